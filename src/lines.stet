@@ -1,0 +1,61 @@
+// Splits an email into lines, and each line into its quotation prefix and what its author wrote.
+// It works on bytes, so that mail in any ASCII-based encoding passes through unharmed.
+
+pub fn is_whitespace(byte: u8) -> Bool { byte is ' ' | '\t' | '\r' | '\n' }
+
+// The four parts of a line, in order. Any of them may be empty.
+pub type Line {
+  pub readonly quote: [u8],  // up to the last of the leading `>` marks
+  pub readonly indent: [u8],
+  pub readonly text: [u8],
+  pub readonly trailer: [u8],  // trailing whitespace, with the line break
+}
+  claim every byte in @quote { byte == '>' or is_whitespace(byte) }
+  claim every byte in @indent { is_whitespace(byte) }
+  claim every byte in @trailer { is_whitespace(byte) }
+
+pub spec fn Line.source(self) -> [u8] { @quote + @indent + @text + @trailer }
+
+// How many times the line has been quoted.
+pub fn Line.depth(self) -> Int { @quote.count(byte => byte == '>') }
+
+pub fn Line.new(source: [u8]) -> Line {
+  claim result.source() == source
+
+  // No mark of the prefix is mistaken for text, so the depth counts them all.
+  claim if result.text.first() is some(byte) { byte != '>' and not is_whitespace(byte) }
+
+  end = end_of_visible(source)
+  start = source[..end].find_where(byte => byte != '>' and not is_whitespace(byte)) else end
+  quote_end = end_of_visible(source[..start])
+  Line {
+    quote: source[..quote_end],
+    indent: source[quote_end..start],
+    text: source[start..end],
+    trailer: source[end..],
+  }
+}
+
+fn end_of_visible(bytes: [u8]) -> Size {
+  claim result <= bytes.size
+  claim every at in result..bytes.size { is_whitespace(bytes[at]) }
+
+  last = bytes.find_last_where(byte => not is_whitespace(byte)) else return 0
+  last + 1
+}
+
+pub fn split_lines(email: [u8]) -> List<Line> {
+  claim result.flat_map(line => line.source()) == email
+
+  var lines = List<Line>(), start = 0
+  while start < email.size {
+    invariant 0 <= start <= email.size
+    invariant lines.flat_map(line => line.source()) == email[..start]
+
+    end = if email[start..].find('\n') is some(at) { start + at + 1 } else { email.size }
+    lines.push(Line(email[start..end]))
+    start = end
+  }
+
+  lines
+}
