@@ -1,0 +1,80 @@
+// Separates the messages of a thread. Everything after this works on one passage at a time, so it
+// has no way to join lines of different messages.
+import ./lines { Line }
+
+const header_names: List<Text> = [
+  "from", "sent", "date", "to", "cc", "bcc", "subject", "reply-to", "received", "message-id",
+  "von", "gesendet", "betreff", "de", "envoyé", "objet", "enviado", "asunto",
+]
+
+const attribution_endings: List<Text> = [
+  "wrote:", "writes:", "schrieb:", "écrit :", "escribió:", ">:", "forwarded message:",
+]
+
+// Whether a mail program wrote this line, to show where a message begins or ends.
+pub fn is_boundary(text: [u8]) -> Bool {
+  is_header(text) or is_attribution(text) or is_separator(text) or is_quoted_by_name(text)
+}
+
+fn is_header(text: [u8]) -> Bool {
+  if text.starts_with("From ") and text.has('@') { return true }
+  (before, some(_)) = text.cut(':') else return false
+  header_names.any(name => before.trim().equals_no_case_ascii(name))
+}
+
+// "On 3 May, Ann wrote:" is often wrapped itself, so either half counts.
+fn is_attribution(text: [u8]) -> Bool {
+  if attribution_endings.any(ending => text.ends_with(ending)) { return true }
+  text.starts_with("On ")
+    and text.has(',')
+    and text.any(byte => byte.is_digit())
+    and not text.contains("  ")
+}
+
+// A signature's "--", or a title between dashes such as "-----Original Message-----".
+fn is_separator(text: [u8]) -> Bool {
+  text == "--".bytes
+    or (text.starts_with("---") and text.ends_with("---") and text.any(byte => byte.is_letter()))
+}
+
+// As in "Ann> some text".
+fn is_quoted_by_name(text: [u8]) -> Bool {
+  (name, some(_)) = text.cut('>') else return false
+  name.all(byte => byte.is_letter())
+}
+
+fn is_authored(line: Line) -> Bool { not line.text.is_empty() and not is_boundary(line.text) }
+
+fn are_one_message(above: Line, below: Line) -> Bool {
+  above.depth() == below.depth() and is_authored(above) and is_authored(below)
+}
+
+// Neighboring lines of one message. A blank line or a boundary is a passage by itself.
+pub type Passage { pub readonly lines: [Line] }
+  claim @lines.size > 0
+  claim every line in @lines { line.depth() == @lines[0].depth() }
+  claim @lines.size == 1 or every line in @lines { is_authored(line) }
+
+fn first_passage(lines: [Line]) -> Passage {
+  require lines.size > 0
+  claim result.lines.size <= lines.size and result.lines == lines[..result.lines.size]
+
+  end = lines.find_where(line => not are_one_message(lines[0], line)) else lines.size
+  Passage { lines: lines[..max(end, 1)] }
+}
+
+pub fn split_passages(lines: [Line]) -> List<Passage> {
+  claim result.flat_map(passage => passage.lines) == lines
+
+  var passages = List<Passage>(), start = 0
+  while start < lines.size {
+    invariant 0 <= start <= lines.size
+    invariant passages.flat_map(passage => passage.lines) == lines[..start]
+
+    passage = first_passage(lines[start..])
+    start += passage.lines.size
+    passages.push(passage)
+  }
+
+  passages
+}

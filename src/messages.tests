@@ -1,0 +1,35 @@
+fn passage_sizes(email: Str) -> List<Int> {
+  all_lines = lines.split_lines(email)
+  split_passages(all_lines).map(passage => Int(passage.lines.size))
+}
+
+test "a passage ends where the quoting level changes" {
+  expect passage_sizes("a\nb\n> c\n> > d\n>> e\n>>f\n> g\n") == [2, 1, 3, 1]
+}
+
+test "a passage ends at a blank line, quoted or not" {
+  expect passage_sizes("a\n\nb\n> c\n>\n> d\n") == [1, 1, 1, 1, 1, 1]
+}
+
+test "a passage ends where another message begins at the same level" {
+  boundary = each(
+    "-----Original Message-----",
+    "---------- Forwarded message ---------",
+    "Begin forwarded message:",
+    "From: Ann <ann@example.com>",
+    "From ann@example.com Mon May  3 10:00:00 2027",
+    "SUBJECT: totals",
+    "De : Anne",
+    "On Mon, 3 May 2027, Ann wrote:",
+    "On Mon, 3 May 2027 at 10:00, Ann <ann@example.com>",
+    "wrote:",
+    "Am 03.05.2027 um 10:00 schrieb Ann <ann@example.com>:",
+    "-- ",
+    "Ann> shipped",
+  )
+  expect passage_sizes("> a\n> b\n> {boundary}\n> c\n") == [2, 1, 1]
+}
+
+test "what a table holds is no boundary" {
+  expect not is_boundary(each("On hold", "From    To", "Date    10:30", "-----", "a -> b", "-"))
+}
