@@ -1,0 +1,163 @@
+// Measures where a line's words fall on the screen, and which of them begin a cell.
+import unicode
+import ./lines { Line }
+
+const tab_stop = 8
+
+pub type Kind =
+  | bar     // a vertical border, or a junction in a rule
+  | stroke  // a stretch of a rule
+  | number
+  | capital
+  | lowercase
+  | other
+
+// Positions are screen columns, counted from the end of the quotation prefix.
+pub data Word { text: [u8], kind: Kind, start: Int, end: Int, opens_cell: Bool }
+
+pub data Shape {
+  text: [u8],
+  words: List<Word>,
+  start: Int,
+  end: Int,
+  is_rule: Bool,  // a horizontal line, such as "+----+--+"
+}
+
+pub fn Shape.new(text: [u8], start: Int) -> Shape {
+  is_rule = is_drawn(text) and text.utf8_lossy().char_list().count(c => ink(c) is :flat) >= 3
+  Shape { text, words: find_words(text, start, is_rule), start, end: advance(text, start), is_rule }
+}
+
+// The space that follows the `>` marks belongs to the prefix if every line has it.
+pub fn measure(passage: [Line]) -> List<Shape> {
+  is_padded = passage.all(line => line.depth() > 0 and line.indent.starts_with(" "))
+  padding = if is_padded { 1 } else { 0 }
+  passage.map(line => Shape(line.text, advance(line.indent[padding..], 0)))
+}
+
+pub fn Shape.cell_count(self) -> Int { @words.count(word => word.opens_cell) }
+
+// Whether a mail program could have wrapped this line further.
+pub fn Shape.is_breakable(self) -> Bool { @text.any(lines.is_whitespace) }
+
+// The width of what a mail program would have had to fit on the line above.
+pub fn Shape.first_word_width(self) -> Int {
+  advance(@text[..@text.find_where(lines.is_whitespace) else @text.size], 0)
+}
+
+pub fn Shape.moved_to(self, start: Int) -> Shape {
+  if @text.has('\t') { return Shape(@text, start) }
+  shift = start - @start
+  words = @words.map(word => Word { ..word, start: word.start + shift, end: word.end + shift })
+  Shape { text: @text, words, start, end: @end + shift, is_rule: @is_rule }
+}
+
+// A byte that isn't UTF-8 is read as Latin-1.
+fn char_at(text: [u8], at: Int) -> (Char, Size) { text.decode_char(at) else (Char(text[at]), 1) }
+
+fn step(position: Int, c: Char) -> Int {
+  if c == '\t' { (position + 1).round_up(tab_stop) } else { position + unicode.char_width(c) }
+}
+
+fn advance(text: [u8], start: Int) -> Int {
+  var position = start, at = 0
+  while at < text.size {
+    (c, size) = char_at(text, at)
+    position = step(position, c)
+    at += size
+  }
+
+  position
+}
+
+type Ink = blank | upright | junction | flat | writing
+
+table ink(c: Char) -> Ink {
+  ' ' or '\t' or '\u{a0}' or '\u{3000}' => :blank
+  '|' or '│' or '┃' or '║'              => :upright
+  '-' or '=' or '_' or ':' or '─' or '━' or '═' => :flat
+  '+' or '┌'..='╰'                      => :junction
+  else                                  => :writing
+}
+
+// Whether the text has only the characters that borders are drawn with.
+pub fn is_drawn(text: [u8]) -> Bool { text.utf8_lossy().chars.all(c => ink(c) is not :writing) }
+
+fn find_words(text: [u8], start: Int, is_rule: Bool) -> List<Word> {
+  var words = List<Word>(), at = 0, blanks_from = 0, position = start
+  while at < text.size {
+    (c, size) = char_at(text, at)
+    if ink(c) is :blank {
+      position = step(position, c)
+      at += size
+      continue
+    }
+
+    letters = text[at..if is_bar(c, is_rule) { at + size } else { word_end(text, at, is_rule) }]
+    kind: Kind = if is_bar(c, is_rule) {
+      :bar
+    } else if is_rule {
+      :stroke
+    } else {
+      kind_of(letters)
+    }
+
+    opens_cell = kind is :bar | :stroke or opens_cell_after(words, text[blanks_from..at], position)
+    end = advance(letters, position)
+    words.push(Word { text: letters, kind, start: position, end, opens_cell })
+    position = end
+    at += letters.size
+    blanks_from = at
+  }
+
+  if is_rule { pad_strokes(edit words) }
+  words
+}
+
+fn is_bar(c: Char, is_rule: Bool) -> Bool {
+  ink(c) is :upright or (is_rule and ink(c) is :junction)
+}
+
+fn word_end(text: [u8], start: Int, is_rule: Bool) -> Int {
+  var at = start
+  while at < text.size {
+    (c, size) = char_at(text, at)
+    if ink(c) is :blank or is_bar(c, is_rule) { break }
+    at += size
+  }
+
+  at
+}
+
+fn kind_of(word: [u8]) -> Kind {
+  (first, _) = char_at(word, 0)
+  if unicode.is_upper(first) { return :capital }
+  if unicode.is_lower(first) { return :lowercase }
+  if word.any(byte => byte.is_digit()) { :number } else { :other }
+}
+
+// Prose has wide spaces too: two after a sentence, and any number after a list's marker.
+fn opens_cell_after(earlier: [Word], blanks: [u8], start: Int) -> Bool {
+  previous = earlier.last() else return true
+  if previous.kind is :bar { return true }
+  if earlier.size == 1 and is_list_marker(previous.text) { return false }
+  blanks.has('\t') or start - previous.end >= if ends_clause(previous.text) { 3 } else { 2 }
+}
+
+pub fn ends_clause(text: [u8]) -> Bool {
+  text.last_where(byte => byte is not '"' | '\'' | ')') is some('.' | ',' | ';' | ':' | '?' | '!')
+}
+
+fn is_list_marker(word: [u8]) -> Bool {
+  ["-", "*", "+", "o", "•"].any(bullet => word == bullet.bytes)
+    or (word.size <= 4 and word.last() is some('.' | ')' | ']'))
+}
+
+// "+-----+" spans "| abc |", so a stroke stands for a cell that's narrower at each junction.
+fn pad_strokes(edit words: List<Word>) {
+  for at in 1..words.size {
+    if words[at - 1].end != words[at].start { continue }
+    if words[at - 1].end - words[at - 1].start > 1 { words[at - 1].end -= 1 }
+    if words[at].end - words[at].start > 1 { words[at].start += 1 }
+  }
+}
