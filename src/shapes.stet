@@ -35,6 +35,18 @@ pub fn measure(passage: [Line]) -> List<Shape> {
   passage.map(line => Shape(line.text, advance(line.indent[padding..], 0)))
 }
 
+pub data Span { start: Int, end: Int }
+
+pub fn Shape.cells(self) -> List<Span> {
+  var cells = List<Span>()
+  for word in @words {
+    if word.opens_cell { cells.push(Span { start: word.start, end: word.end }) }
+    cells[cells.size - 1].end = word.end
+  }
+
+  cells
+}
+
 pub fn Shape.cell_count(self) -> Int { @words.count(word => word.opens_cell) }
 
 // Whether a mail program could have wrapped this line further.

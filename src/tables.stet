@@ -1,0 +1,95 @@
+// Finds the tables in a passage, by looking for nearby lines whose cells line up.
+import ./shapes { Shape }
+
+// How many fragments may come between two lines that line up.
+pub const max_fragments = 8
+
+// Lines are named by their indexes in the passage.
+pub data Table {
+  anchors: List<Int>,  // lines that show so much of the pattern that each must begin a row
+  first: Int,
+  last: Int,  // the last line that shows any of the pattern
+}
+
+// Returns the first table that begins at line `from` or later.
+pub fn find_table(passage: [Shape], from: Int) -> Table? {
+  for seed in from..passage.size {
+    if gap_count(passage[seed]) > 0 and grow_table(passage, seed) is some(found) { return found }
+  }
+
+  none
+}
+
+fn gap_count(line: Shape) -> Int { line.cell_count() - 1 }
+
+fn grow_table(passage: [Shape], seed: Int) -> Table? {
+  var anchors: List<Int> = [seed], members: List<Int> = [seed], fullest = seed
+  for at in seed + 1..passage.size {
+    if at - members[members.size - 1] > max_fragments + 1 { break }
+    line = passage[at]
+    fits = line_up(passage[fullest], line)
+      or anchors.last_items(3).any(anchor => line_up(passage[anchor], line))
+    if not fits { continue }
+    members.push(at)
+    if gap_count(line) * 3 >= gap_count(passage[fullest]) * 2 { anchors.push(at) }
+    if gap_count(line) > gap_count(passage[fullest]) { fullest = at }
+  }
+
+  if not is_convincing(passage, members) { return none }
+  Table { anchors, first: seed, last: members[members.size - 1] }
+}
+
+// Stray double spaces in prose can line up by chance in two lines, but hardly in three.
+fn is_convincing(passage: [Shape], members: [Int]) -> Bool {
+  members.size >= 3 or (members.size == 2 and members.any(at => looks_tabular(passage[at])))
+}
+
+fn looks_tabular(line: Shape) -> Bool { line.words.size <= 2 * line.cell_count() }
+
+// Either line may be the shorter, since a wrapped row has only the first of the columns.
+fn line_up(a: Shape, b: Shape) -> Bool {
+  if gap_count(a) < 1 or gap_count(b) < 1 { return false }
+  confirmed_in_a = confirmed_gaps(a, b) else return false
+  confirmed_in_b = confirmed_gaps(b, a) else return false
+  (confirmed_in_a * 2 > gap_count(a) or confirmed_in_b * 2 > gap_count(b)) and share_an_edge(a, b)
+}
+
+// Counts the gaps of `line` that lead to a cell with an edge where a word of `other` has one.
+// Words count, since a column's widest cell may be a single space from its neighbor. Returns none
+// if a word of `other` runs right across a gap.
+fn confirmed_gaps(line: Shape, other: Shape) -> Int? {
+  cells = line.cells()
+  var confirmed = 0
+  for at in 1..cells.size {
+    cell = cells[at]
+    gap_start = min(cells[at - 1].end, cell.start - 1)
+    if word_over(other, gap_start) is some(word)
+        and word.end > max(cells[at - 1].end, cell.start - 1) {
+      return none
+    }
+
+    if word_over(other, cell.start)?.start == cell.start
+        or word_over(other, cell.end - 1)?.end == cell.end {
+      confirmed += 1
+    }
+  }
+
+  confirmed
+}
+
+fn word_over(line: Shape, position: Int) -> shapes.Span? {
+  word = try line.words.get(line.words.partition_point(each => each.end <= position))
+  if word.start <= position { shapes.Span { start: word.start, end: word.end } } else { none }
+}
+
+// Every line begins at the margin, so the first cells show nothing.
+fn share_an_edge(a: Shape, b: Shape) -> Bool {
+  ours = a.cells()
+  theirs = b.cells()
+  ours[1..].any(cell => {
+    at = theirs.partition_point(each => each.end <= cell.start)
+    at > 0
+      and theirs.get(at) is some(other)
+      and (other.start == cell.start or other.end == cell.end)
+  })
+}

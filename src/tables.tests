@@ -1,0 +1,37 @@
+import ./lines
+
+fn table_in(text: Str) -> Table? {
+  all_lines = lines.split_lines(text)
+  find_table(shapes.measure(all_lines), 0)
+}
+
+test "the beginnings of rows are found among prose and fragments" {
+  text = """
+    Here are the orders:
+    Item       Qty  Price  Status
+    Widget       2  10.00  Shipped
+    Gadget      15
+    12.50  Pending
+    Doohickeys 100   3.00
+    Lost
+    Thanks
+    """
+  expect table_in(text) == Table { anchors: [1, 2], first: 1, last: 5 }
+}
+
+test "two rows make a table" {
+  expect table_in("Name  Port\nweb   80") == Table { anchors: [0, 1], first: 0, last: 1 }
+  expect table_in("|a|b|\n|c|d|") is not none
+}
+
+test "prose and lists aren't tables" {
+  text = each(
+    "",
+    "Name  Port",
+    "a  b\nccccc  d",
+    "It broke.  We tried\nit again.  No luck.\nIt is ok.  Thanks.",
+    "1.  Open the lid\n2.  Pull the tab\n3.  Close it",
+    "we had a look at  the logs and\nfound that it is  not there at all",
+  )
+  expect table_in(text) is none
+}
