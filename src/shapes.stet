@@ -116,7 +116,10 @@ fn find_words(text: [u8], start: Int, is_rule: Bool) -> List<Word> {
 
     opens_cell = kind is :bar | :stroke or opens_cell_after(words, text[blanks_from..at], position)
     end = advance(letters, position)
-    words.push(Word { text: letters, kind, start: position, end, opens_cell })
+    if end > position {
+      words.push(Word { text: letters, kind, start: position, end, opens_cell })
+    }
+
     position = end
     at += letters.size
     blanks_from = at
