@@ -163,9 +163,13 @@ pub fn ends_clause(text: [u8]) -> Bool {
   text.last_where(byte => byte is not '"' | '\'' | ')') is some('.' | ',' | ';' | ':' | '?' | '!')
 }
 
+const marker_punctuation = ascii_set(".()[]")
+
 fn is_list_marker(word: [u8]) -> Bool {
-  ["-", "*", "+", "o", "•"].any(bullet => word == bullet.bytes)
-    or (word.size <= 4 and word.last() is some('.' | ')' | ']'))
+  if ["-", "*", "+", "o", "•"].any(bullet => word == bullet.bytes) { return true }
+  label = word.trim_chars(marker_punctuation)
+  label.size < word.size
+    and (label.size == 1 or label.all(byte => byte is '0'..='9' | 'i' | 'v' | 'x'))
 }
 
 // "+-----+" spans "| abc |", so a stroke stands for a cell that's narrower at each junction.

@@ -1,0 +1,104 @@
+// Scores one way of reading some lines as a row. A cost measures surprise: 0 is a row just like the
+// intact ones, 2 is an oddity such as an empty cell, and 8 is something that rows don't do.
+import ./layout { Cell, Column, Contents, Layout }
+import ./shapes { Shape, Word, ends_clause }
+
+const oddity = 2
+const misfit = 8
+
+// One fault, such as a cell that pushes the others aside, shouldn't be counted once for each cell.
+const max_alignment_cost = 12
+const max_vacancy_cost = 6
+
+pub fn row_cost(pattern: Layout, cells: [Cell], is_heading: Bool) -> Int {
+  var alignment = 0, contents = 0, filled = 0, previous: Int? = none
+  for cell in cells {
+    at = cell.column else {
+      alignment += misfit
+      continue
+    }
+
+    if at == previous {
+      alignment += 2 * oddity
+      continue
+    }
+
+    previous = at
+    filled += 1
+    alignment += alignment_cost(pattern.columns[at], cell)
+    if not is_heading {
+      contents += contents_cost(pattern.columns[at].contents, cell)
+    }
+  }
+
+  vacancies = (pattern.columns.size - filled) * oddity
+  min(alignment, max_alignment_cost) + min(vacancies, max_vacancy_cost) + contents
+}
+
+pub fn alignment_cost(column: Column, cell: Cell) -> Int {
+  starts_right = cell.start() == column.usual_start
+  ends_right = cell.end() == column.usual_end
+  is_aligned = match column.alignment {
+    :left => starts_right
+    :right => ends_right
+    :unknown => if cell.is_number() { ends_right } else { starts_right }
+  }
+
+  if is_aligned { 0 } else if cell.start() == column.start or ends_right { 1 } else { oddity }
+}
+
+fn contents_cost(contents: Contents, cell: Cell) -> Int {
+  if contents.cells == 0 or cell.words[0].kind is :bar | :stroke | :other { return 0 }
+  is_wrong_kind = contents.numbers == if cell.is_number() { 0 } else { contents.cells }
+  is_wordy = contents.phrases == 0 and cell.words.size > 2
+  if is_wrong_kind or is_wordy { oddity + 1 } else { 0 }
+}
+
+// The cost of a line break inside a cell, before `word`.
+pub fn continuation_cost(contents: Contents, word: Word, is_heading: Bool) -> Int {
+  if is_heading {
+    return if word.kind is :capital { 5 } else { oddity }
+  }
+
+  if contents.cells >= 3 and contents.widths.size == 1 and contents.most_words <= 2 {
+    return misfit
+  }
+
+  base = if contents.phrases == 0 {
+    6
+  } else if contents.phrases * 3 < contents.cells {
+    3
+  } else {
+    1
+  }
+
+  if word.kind is :capital and not contents.has_inner_capitals { base + oddity } else { base }
+}
+
+// The cost of leaving a line of one cell where it is. Between rows it could be a section's label,
+// and outside them it could be the text around the table.
+pub fn stray_cost(pattern: Layout, line: Shape, is_between_rows: Bool) -> Int {
+  word = line.words[0]
+  if word.kind is :bar { return max_alignment_cost }
+  if line.text.ends_with(":") { return 0 }
+  if word.kind is :number and line.words.size <= 2 { return misfit }
+  if not is_between_rows and line.words.size > 3 { return oddity }
+  if word.kind is not :capital {
+    return if is_between_rows { 7 } else { 5 }
+  }
+
+  is_familiar = pattern.columns[1..].any(column => column.contents.vocabulary.has(word.text))
+  base = if is_between_rows { 5 } else { 1 }
+  if is_familiar { base + oddity } else { base }
+}
+
+const sign_offs: List<Text> = ["thanks", "thank", "thx", "regards", "cheers", "best", "sincerely"]
+const punctuation = ascii_set(".,!")
+
+// Outside the rows, such a line is never joined, however well it would fit.
+pub fn reads_as_prose(line: Shape) -> Bool {
+  if line.cell_count() != 1 { return false }
+  word = line.words[0]
+  sign_offs.any(sign_off => word.text.trim_chars(punctuation).equals_no_case_ascii(sign_off))
+    or (word.kind is :capital and (ends_clause(line.text) or line.words.size > 4))
+}
