@@ -51,7 +51,8 @@ fn contents_cost(contents: Contents, cell: Cell) -> Int {
   if contents.cells == 0 or cell.words[0].kind is :bar | :stroke | :other { return 0 }
   is_wrong_kind = contents.numbers == if cell.is_number() { 0 } else { contents.cells }
   is_wordy = contents.phrases == 0 and cell.words.size > 2
-  if is_wrong_kind or is_wordy { oddity + 1 } else { 0 }
+  if is_wrong_kind or is_wordy { return oddity + 1 }
+  if cell.is_number() and not contents.notations.has(cell.notation()) { 1 } else { 0 }
 }
 
 // The cost of a line break inside a cell, before `word`.

@@ -12,6 +12,7 @@ pub data Contents {
   has_inner_capitals: Bool = false,
   widths: Set<Int> = Set(),
   vocabulary: Set<List<u8>> = Set(),
+  notations: Set<List<u8>> = Set(),
 }
 
 pub data Column {
@@ -32,6 +33,11 @@ pub data Cell { words: [Word], column: Int? } where words.size > 0
 pub fn Cell.start(self) -> Int { @words[0].start }
 pub fn Cell.end(self) -> Int { @words[@words.size - 1].end }
 pub fn Cell.is_number(self) -> Bool { @words[0].kind is :number }
+
+// What's around a number's digits tells a date from a price, and both from a count.
+pub fn Cell.notation(self) -> List<u8> {
+  @words[0].text.filter(byte => not byte.is_digit() and byte != ',')
+}
 
 // The first row that isn't a rule is taken to be the heading.
 pub fn Layout.new(rows: [Shape]) -> Layout {
@@ -92,7 +98,11 @@ fn inked_runs(rows: [Shape]) -> List<Span> {
 
 fn Contents.add(edit self, cell: Cell) {
   @cells += 1
-  if cell.is_number() { @numbers += 1 }
+  if cell.is_number() {
+    @numbers += 1
+    @notations.add(cell.notation())
+  }
+
   if cell.words.size > 1 { @phrases += 1 }
   if cell.words[1..].any(word => word.kind is :capital) { @has_inner_capitals = true }
   @most_words = max(@most_words, cell.words.size)

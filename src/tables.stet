@@ -11,6 +11,10 @@ pub data Table {
   last: Int,  // the last line that shows any of the pattern
 }
 
+pub fn Table.is_anchor(self, at: Int) -> Bool {
+  @anchors.get(@anchors.partition_point(anchor => anchor < at)) == at
+}
+
 // Returns the first table that begins at line `from` or later.
 pub fn find_table(passage: [Shape], from: Int) -> Table? {
   for seed in from..passage.size {

@@ -1,0 +1,38 @@
+import ./lines
+
+const intact = """
+  Item                  Shipped on     Price  Status
+  Widget                2027-01-04     10.00  Left at the door
+  Gadget                2027-01-05      2.50  Lost on the way
+
+  """
+
+// Where the fragment starts in the best row that joins it to the head.
+fn best_start(head: Str, fragment: Str) -> Int? {
+  text = "{intact}{head}\n{fragment}"
+  all_lines = lines.split_lines(text)
+  passage = shapes.measure(all_lines)
+  found = tables.find_table(passage, 0) else panic("the intact rows line up")
+  evidence = Evidence { passage, found, pattern: Layout(passage[..3]), wraps: Widths(passage) }
+  joined = evidence.rows_from(3, 5).filter(row => row.is_joined())
+  best = try joined.min_by(row => row.cost)
+  best.pieces[1].start
+}
+
+test "a fragment goes where its cells line up" {
+  expect best_start("Nut                   2027-01-06", "1.00  Sent") == 38
+  expect best_start("Nut                   2027-01-06", "100.00") == 36
+  expect best_start("Nut                   2027-01-06      1.00", "Sent") == 44
+  expect best_start("Total", "13.50") == 37
+}
+
+test "a fragment can go on with the last cell" {
+  expect best_start("Nut                   2027-01-06      1.00  Held up at the", "border") == 59
+}
+
+test "what doesn't fit isn't joined" {
+  head = "Nut                   2027-01-06      1.00  Held up at the"
+  expect best_start(head, each("1.00     Sent", "-----", "Any ideas?")) is none
+  expect best_start(head, "                                            border") is none
+  expect best_start("Nut", "Bolt                  2027-01-07      1.00") is none
+}
