@@ -1,7 +1,8 @@
 // Mends a whole email, one passage at a time.
 import ./lines { split_lines }
 import ./messages { split_passages }
-import ./rewrite { Edit, wording }
+import ./repairs { plan_repairs }
+import ./rewrite { wording }
 
 pub fn mend(email: [u8]) -> List<u8> {
   claim wording(result) == wording(email)
@@ -13,7 +14,7 @@ pub fn mend(email: [u8]) -> List<u8> {
     invariant wording(output)
       == wording(passages[..at].flat_map(done => done.lines).flat_map(line => line.source()))
 
-    output.append(rewrite.rewrite(passage, List.filled(passage.lines.size, Edit.keep)))
+    output.append(rewrite.rewrite(passage, plan_repairs(passage.lines).edits))
   }
 
   output

@@ -26,11 +26,20 @@ pub fn Row.is_joined(self) -> Bool { @pieces.size > 1 }
 pub fn Row.width(self) -> Int { @pieces[@pieces.size - 1].end }
 
 pub fn Row.shape(self) -> Shape {
-  Shape { ..@pieces[0], words: @pieces.flat_map(piece => piece.words), end: @width() }
+  var whole = copy @pieces[0]
+  for piece in @pieces[1..] { whole.append(piece) }
+  whole
+}
+
+// Holds, for each line in turn, the rows that could begin there. One of them is the line alone.
+pub type Choices = List<List<Row>>
+
+pub fn Evidence.choices(self, start: Int, end: Int) -> Choices {
+  List.filled_by(end - start, offset => @rows_from(start + offset, end))
 }
 
 // Returns the rows that could begin with line `first` and end before line `limit`.
-pub fn Evidence.rows_from(self, first: Int, limit: Int) -> List<Row> {
+fn Evidence.rows_from(self, first: Int, limit: Int) -> List<Row> {
   var rows: List<Row> = [Row { first, pieces: [@passage[first]], cost: @cost_alone(first) }]
   var beam = copy rows
   for next in first + 1..min(first + 1 + max_fragments, limit) {

@@ -64,6 +64,18 @@ pub fn Shape.moved_to(self, start: Int) -> Shape {
   Shape { text: @text, words, start, end: @end + shift, is_rule: @is_rule }
 }
 
+// Adds the words of a piece that has been moved past this line's end. `text` stays the first
+// piece's.
+pub fn Shape.append(edit self, piece: Shape) {
+  from piece
+
+  seam = @words.size
+  @words.extend(piece.words)
+  @words[seam].opens_cell =
+    opens_cell_after(@words[..seam], piece.words[0].kind, piece.words[0].start)
+  @end = piece.end
+}
+
 // A byte that isn't UTF-8 is read as Latin-1.
 fn char_at(text: [u8], at: Int) -> (Char, Size) { text.decode_char(at) else (Char(text[at]), 1) }
 
@@ -114,7 +126,7 @@ fn find_words(text: [u8], start: Int, is_rule: Bool) -> List<Word> {
       kind_of(letters)
     }
 
-    opens_cell = kind is :bar | :stroke or opens_cell_after(words, text[blanks_from..at], position)
+    opens_cell = text[blanks_from..at].has('\t') or opens_cell_after(words, kind, position)
     end = advance(letters, position)
     if end > position {
       words.push(Word { text: letters, kind, start: position, end, opens_cell })
@@ -152,11 +164,11 @@ fn kind_of(word: [u8]) -> Kind {
 }
 
 // Prose has wide spaces too: two after a sentence, and any number after a list's marker.
-fn opens_cell_after(earlier: [Word], blanks: [u8], start: Int) -> Bool {
+fn opens_cell_after(earlier: [Word], kind: Kind, start: Int) -> Bool {
   previous = earlier.last() else return true
-  if previous.kind is :bar { return true }
+  if previous.kind is :bar or kind is :bar | :stroke { return true }
   if earlier.size == 1 and is_list_marker(previous.text) { return false }
-  blanks.has('\t') or start - previous.end >= if ends_clause(previous.text) { 3 } else { 2 }
+  start - previous.end >= if ends_clause(previous.text) { 3 } else { 2 }
 }
 
 pub fn ends_clause(text: [u8]) -> Bool {

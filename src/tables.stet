@@ -9,6 +9,10 @@ pub data Table {
   anchors: List<Int>,  // lines that show so much of the pattern that each must begin a row
   first: Int,
   last: Int,  // the last line that shows any of the pattern
+  // The lines to look at go further, since a heading may be too loosely aligned to have been found,
+  // and the last row may have fragments.
+  start: Int,
+  end: Int,
 }
 
 pub fn Table.is_anchor(self, at: Int) -> Bool {
@@ -18,7 +22,9 @@ pub fn Table.is_anchor(self, at: Int) -> Bool {
 // Returns the first table that begins at line `from` or later.
 pub fn find_table(passage: [Shape], from: Int) -> Table? {
   for seed in from..passage.size {
-    if gap_count(passage[seed]) > 0 and grow_table(passage, seed) is some(found) { return found }
+    if gap_count(passage[seed]) > 0 and grow_table(passage, from, seed) is some(found) {
+      return found
+    }
   }
 
   none
@@ -26,7 +32,7 @@ pub fn find_table(passage: [Shape], from: Int) -> Table? {
 
 fn gap_count(line: Shape) -> Int { line.cell_count() - 1 }
 
-fn grow_table(passage: [Shape], seed: Int) -> Table? {
+fn grow_table(passage: [Shape], from: Int, seed: Int) -> Table? {
   var anchors: List<Int> = [seed], members: List<Int> = [seed], fullest = seed
   for at in seed + 1..passage.size {
     if at - members[members.size - 1] > max_fragments + 1 { break }
@@ -40,7 +46,9 @@ fn grow_table(passage: [Shape], seed: Int) -> Table? {
   }
 
   if not is_convincing(passage, members) { return none }
-  Table { anchors, first: seed, last: members[members.size - 1] }
+  last = members[members.size - 1]
+  start = max(from, seed - max_fragments)
+  Table { anchors, first: seed, last, start, end: min(passage.size, last + 1 + max_fragments) }
 }
 
 // Stray double spaces in prose can line up by chance in two lines, but hardly in three.

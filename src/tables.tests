@@ -16,11 +16,12 @@ test "the beginnings of rows are found among prose and fragments" {
     Lost
     Thanks
     """
-  expect table_in(text) == Table { anchors: [1, 2], first: 1, last: 5 }
+  expect table_in(text) == Table { anchors: [1, 2], first: 1, last: 5, start: 0, end: 8 }
 }
 
 test "two rows make a table" {
-  expect table_in("Name  Port\nweb   80") == Table { anchors: [0, 1], first: 0, last: 1 }
+  expect table_in("Name  Port\nweb   80")
+    == Table { anchors: [0, 1], first: 0, last: 1, start: 0, end: 2 }
   expect table_in("|a|b|\n|c|d|") is not none
 }
 

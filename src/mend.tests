@@ -1,0 +1,100 @@
+fn mended(email: Str) -> Text { mend(email).utf8_lossy() }
+
+fn is_left_alone(email: Str) -> Bool { mended(email) == email }
+
+test "wrapped rows are joined under the columns of the intact ones" {
+  broken = """
+    Can you look into these?
+
+    > > These were late:
+    > > Order  Customer           Qty    Total  Status
+    > > 1001   Acme Ltd             2    10.00  Sent
+    > > 1002   Bolt and Sons       15   112.50
+    > > Backordered
+    > > 1003   Cogs Inc.            1     3.00  Not sent
+    > > 1004   Dynamo             120  1300.00  Held at
+    > > the border
+    > > Thanks
+    """
+  expect mended(broken) == """
+    Can you look into these?
+
+    > > These were late:
+    > > Order  Customer           Qty    Total  Status
+    > > 1001   Acme Ltd             2    10.00  Sent
+    > > 1002   Bolt and Sons       15   112.50  Backordered
+    > > 1003   Cogs Inc.            1     3.00  Not sent
+    > > 1004   Dynamo             120  1300.00  Held at the border
+    > > Thanks
+    """
+}
+
+test "a fragment that fills the missing columns is joined, even if no width explains the break" {
+  broken = """
+    Name      Qty   Price   Status
+    Widget    2     10.00   Shipped
+    Gadget    5
+    12.50   Pending
+    Nut       1     3.00    Shipped
+    """
+  expect mended(broken) == broken.replace("5\n12.50", "5     12.50")
+}
+
+const unfinished = """
+  > Order  Customer           Qty    Total  Status
+  > 1001   Acme Ltd             2    10.00  Sent
+  > 1002   Bolt and Sons       15
+  """
+
+test "line endings and bytes that aren't UTF-8 are kept" {
+  start = concat([[0xe9, '\n'], unfinished.replace("\n", " \r\n")])
+  expect mend(concat([start, " \r\n> 112.50  Lost\r\n"])) == concat([start, "   112.50  Lost\r\n"])
+}
+
+test "a fragment of another message isn't joined, however well it fits" {
+  expect mended("{unfinished}\n> 112.50  Lost\n") == "{unfinished}   112.50  Lost\n"
+  between = each("", "> > ", "> -----Original Message-----\n> ", "> Ann wrote:\n> ", "Why?\n> ")
+  expect is_left_alone("{unfinished}\n{between}112.50  Lost\n")
+}
+
+test "two tables in one passage each have their own columns" {
+  broken = """
+    {unfinished}
+    > 112.50  Lost
+    > And the hosts:
+    > Host                 Address           Rack    Port
+    > mail.example.com     10.0.0.1          A       25
+    > www.example.com      10.0.0.2          B
+    > 65000
+    """
+  expect mended(broken) == broken.replace("15\n> ", "15   ").replace("B\n> ", "B       ")
+}
+
+test "wrapped prose is left alone" {
+  expect is_left_alone("""
+    > > We tried it twice.  Both times the export stopped at the same
+    > > row.
+    > > We have the logs.   They are attached, along with the settings that
+    > > we use.
+    > > 1.  Open the report and choose the first of the two export buttons
+    > > there
+    > > 2.  Wait
+    """)
+}
+
+test "an intact table is left alone, with its labels, empty cells and cells of two lines" {
+  expect is_left_alone("""
+    Stock
+    Item            Qty    Price   Supplier            Remark
+    ---------------------------------------------------------
+    Fruit
+    Apples           12     1.20   Hill Farm           bruised in
+                                                       transit
+    Pears             3     2.00   Hill Farm
+    Nuts
+    Almonds         100    11.00
+                      5    12.00   Valley Growers      late
+    Total           120
+    Bob
+    """)
+}

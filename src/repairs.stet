@@ -1,0 +1,41 @@
+// Decides on the repairs to one passage.
+import ./layout { Layout }
+import ./lines { Line }
+import ./readings { best_reading }
+import ./rewrite { Edit, Gap }
+import ./rows { Evidence, Row }
+import ./shapes { Shape }
+import ./tables { Table, find_table }
+import ./widths { Widths }
+
+pub data Plan { edits: List<Edit> }
+
+pub fn plan_repairs(source: [Line]) -> Plan {
+  passage = shapes.measure(source)
+  var plan = Plan { edits: List.filled(source.size, Edit.keep) }, from = 0
+  while find_table(passage, from) is some(found) {
+    evidence = gather_evidence(passage, found)
+    choices = evidence.choices(found.start, found.end)
+    reading = best_reading(choices)
+    from = found.last + 1
+    for row in reading.filter(each => each.is_joined()) {
+      from = max(from, row.end())
+      for at in 1..row.pieces.size { plan.edits[row.first + at] = :join(gap_before(row, at)) }
+    }
+  }
+
+  plan
+}
+
+fn gather_evidence(passage: [Shape], found: Table) -> Evidence {
+  Evidence {
+    passage,
+    found,
+    pattern: Layout(found.anchors.map(at => passage[at])),
+    wraps: Widths(passage[found.first..=found.last]),
+  }
+}
+
+fn gap_before(row: Row, piece: Int) -> Gap {
+  Gap { spaces: row.pieces[piece].start - row.pieces[piece - 1].end }
+}
