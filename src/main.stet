@@ -3,7 +3,8 @@ import cli
 import io
 import ./mend
 
-// Prints an email with the tables that quoting and wrapping broke put back together.
+// Prints an email with the tables that quoting and wrapping broke put back together. Rows that
+// remain uncertain are noted on standard error.
 data Options {
   file: cli.FileOrDash?,  // the email, as plain text (default: standard input)
 }
@@ -16,9 +17,11 @@ fn main() -> u8 {
     return io.report(2, "tablemend: {e}")
   }
 
-  io.write_stdout(mend.mend(email)) catch e {
+  mended = mend.mend(email)
+  io.write_stdout(mended.text) catch e {
     return io.report(3, "tablemend: the output is incomplete: {e}")
   }
 
+  for note in mended.notes { io.print_error("tablemend: {note}") }
   0
 }

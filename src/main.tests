@@ -32,3 +32,14 @@ test "lost output exits with 3" with scenarios {
     expect process.wait_for_exit(1m) == 3
   })
 }
+
+test "the repaired email goes to standard output, and the notes to standard error" with scenarios {
+  input = "> Name    Qty  Price\n> Widget  2    10.00\n> Gadget  5\n> 12.50\n> Nut     1    11.00\n"
+  with_tool(() => {
+    expect run_command("", input: input) == CommandResult {
+      stdout: input.replace("5\n> ", "5    "),
+      stderr: "tablemend: line 3 (input lines 3-4): "
+        + "joined by alignment alone, since no wrap width explains the break\n",
+    }
+  })
+}

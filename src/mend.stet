@@ -1,21 +1,58 @@
 // Mends a whole email, one passage at a time.
+import ./doubts { Doubt }
 import ./lines { split_lines }
-import ./messages { split_passages }
-import ./repairs { plan_repairs }
+import ./messages { Passage, split_passages }
+import ./repairs { Plan, plan_repairs }
 import ./rewrite { wording }
 
-pub fn mend(email: [u8]) -> List<u8> {
-  claim wording(result) == wording(email)
+pub data Mended { text: List<u8>, notes: List<Text> }
+
+pub fn mend(email: [u8]) -> Mended {
+  claim wording(result.text) == wording(email)
 
   all_lines = split_lines(email)
   passages = split_passages(all_lines)
+  plans = passages.map(passage => plan_repairs(passage.lines))
+  Mended { text: write_passages(passages, plans), notes: write_notes(plans) }
+}
+
+spec fn source(passages: [Passage]) -> [u8] {
+  passages.flat_map(passage => passage.lines).flat_map(line => line.source())
+}
+
+fn write_passages(passages: [Passage], plans: [Plan]) -> List<u8> {
+  claim wording(result) == wording(source(passages))
+
   var output = List<u8>()
   for at, passage in passages {
-    invariant wording(output)
-      == wording(passages[..at].flat_map(done => done.lines).flat_map(line => line.source()))
+    invariant wording(output) == wording(source(passages[..at]))
 
-    output.append(rewrite.rewrite(passage, plan_repairs(passage.lines).edits))
+    output.append(rewrite.rewrite(passage, plans[at].edits))
   }
 
   output
+}
+
+fn write_notes(plans: [Plan]) -> List<Text> {
+  var all_doubts = List<Doubt>(), output_lines = List<Int>(), output_line = 0
+  for plan in plans {
+    offset = output_lines.size
+    for doubt in plan.doubts {
+      all_doubts.push(Doubt { ..doubt, first: offset + doubt.first, end: offset + doubt.end })
+    }
+
+    for change in plan.edits {
+      if change is not :join(_) { output_line += 1 }
+      output_lines.push(output_line)
+    }
+  }
+
+  all_doubts.map(doubt => {
+    in_output = name_lines(output_lines[doubt.first], output_lines[doubt.end - 1])
+    "{in_output} (input {name_lines(doubt.first + 1, doubt.end)}): {doubt.reason.message}"
+  })
+}
+
+fn name_lines(first: Int, last: Int) -> Text {
+  if first == last { "line {first}" } else { "lines {first}-{last}" }
 }

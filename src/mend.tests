@@ -1,4 +1,4 @@
-fn mended(email: Str) -> Text { mend(email).utf8_lossy() }
+fn mended(email: Str) -> Text { mend(email).text.utf8_lossy() }
 
 fn is_left_alone(email: Str) -> Bool { mended(email) == email }
 
@@ -48,7 +48,8 @@ const unfinished = """
 
 test "line endings and bytes that aren't UTF-8 are kept" {
   start = concat([[0xe9, '\n'], unfinished.replace("\n", " \r\n")])
-  expect mend(concat([start, " \r\n> 112.50  Lost\r\n"])) == concat([start, "   112.50  Lost\r\n"])
+  expect mend(concat([start, " \r\n> 112.50  Lost\r\n"])).text
+    == concat([start, "   112.50  Lost\r\n"])
 }
 
 test "a fragment of another message isn't joined, however well it fits" {

@@ -26,3 +26,26 @@ fn costs_to_end(choices: Choices) -> List<Int> {
 
   remaining
 }
+
+// For each line, how far apart the best reading that joins it to the line above and the best one
+// that doesn't are in cost. It's none if no reading joins it.
+pub fn margins(choices: Choices) -> List<Int?> {
+  remaining = costs_to_end(choices)
+  var spent = List<Int?>.filled(choices.size + 1, none), joined = copy spent, found = List<Int?>()
+  spent[0] = 0
+  for at, candidates in choices {
+    so_far = spent[at] else panic("the line above can always stay alone")
+    found.push(joined[at].map(total => (total - so_far - remaining[at]).abs()))
+    for row in candidates {
+      end = at + row.pieces.size
+      lower(edit spent[end], so_far + row.cost)
+      for fragment in at + 1..end {
+        lower(edit joined[fragment], so_far + row.cost + remaining[end])
+      }
+    }
+  }
+
+  found
+}
+
+fn lower(edit least: Int?, cost: Int) { least = min(least else cost, cost) }

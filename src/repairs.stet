@@ -1,4 +1,5 @@
 // Decides on the repairs to one passage.
+import ./doubts { Doubt, doubts_about }
 import ./layout { Layout }
 import ./lines { Line }
 import ./readings { best_reading }
@@ -8,7 +9,7 @@ import ./shapes { Shape }
 import ./tables { Table, find_table }
 import ./widths { Widths }
 
-pub data Plan { edits: List<Edit> }
+pub data Plan { edits: List<Edit>, doubts: List<Doubt> = [] }
 
 pub fn plan_repairs(source: [Line]) -> Plan {
   passage = shapes.measure(source)
@@ -17,6 +18,7 @@ pub fn plan_repairs(source: [Line]) -> Plan {
     evidence = gather_evidence(passage, found)
     choices = evidence.choices(found.start, found.end)
     reading = best_reading(choices)
+    plan.doubts.append(doubts_about(evidence, choices, reading))
     from = found.last + 1
     for row in reading.filter(each => each.is_joined()) {
       from = max(from, row.end())

@@ -1,0 +1,58 @@
+// Finds the rows that a person should check.
+import ./readings
+import ./rows { Choices, Evidence, Row }
+
+// A rival reading that costs at most this much more is a real possibility.
+const close_call = 2
+
+// A line that costs this much by itself is neither a row nor a label.
+const out_of_place = 7
+
+pub table Reason     | message: Str {
+  maybe_separate     | "joined, but these could be separate lines"
+  maybe_other_column | "joined, but a fragment fits another column too"
+  unexplained_break  | "joined by alignment alone, since no wrap width explains the break"
+  maybe_fragment     | "left alone, but could belong to the row above"
+  fits_nowhere       | "left alone, since it fits neither the columns nor the row above"
+}
+
+// About the lines `first..end` of the input.
+pub data Doubt { first: Int, end: Int, reason: Reason }
+
+pub fn doubts_about(evidence: Evidence, choices: Choices, reading: [Row]) -> List<Doubt> {
+  start = evidence.found.start
+  margins = readings.margins(choices)
+  was_wrapped = reading.any(row => row.is_joined())
+  reading.filter_map(row => {
+    at = row.first - start
+    reason = if row.is_joined() {
+      doubt_of_join(row, choices[at], margins[at + 1..row.end() - start])
+    } else {
+      is_inside = evidence.found.first < row.first <= evidence.found.last + 1
+      doubt_of_line(
+        row,
+        margins[at],
+        was_wrapped and is_inside and not evidence.found.is_anchor(row.first),
+      )
+    }
+
+    Doubt { first: row.first, end: row.end(), reason: try reason }
+  })
+}
+
+fn is_close(margin: Int?) -> Bool { margin is some(size) and size <= close_call }
+
+fn doubt_of_join(row: Row, rivals: [Row], margins: [Int?]) -> Reason? {
+  is_ambiguous = rivals.any(rival => {
+    rival.end() == row.end() and rival.columns != row.columns and rival.cost < row.cost + close_call
+  })
+
+  if is_ambiguous { return :maybe_other_column }
+  if row.breaks.has(:unexplained) { return :unexplained_break }
+  if margins.any(is_close) { :maybe_separate } else { none }
+}
+
+fn doubt_of_line(row: Row, margin: Int?, is_among_fragments: Bool) -> Reason? {
+  if is_close(margin) { return :maybe_fragment }
+  if is_among_fragments and row.cost >= out_of_place { :fits_nowhere } else { none }
+}
