@@ -6,6 +6,9 @@ import ./shapes { Shape, Word, ends_clause }
 const oddity = 2
 const misfit = 8
 
+// For a fragment that also lines up with the first columns where it stands.
+pub const row_like_fragment = oddity
+
 // One fault, such as a cell that pushes the others aside, shouldn't be counted once for each cell.
 const max_alignment_cost = 12
 const max_vacancy_cost = 6
@@ -74,6 +77,12 @@ pub fn continuation_cost(contents: Contents, word: Word, is_heading: Bool) -> In
   }
 
   if word.kind is :capital and not contents.has_inner_capitals { base + oddity } else { base }
+}
+
+// The cost of a line break between two cells.
+pub fn gap_cost(previous: Word, word: Word) -> Int {
+  is_tight = word.start - previous.end < 2 and previous.kind is not :bar and word.kind is not :bar
+  if is_tight { 1 } else { 0 }
 }
 
 // The cost of leaving a line of one cell where it is. Between rows it could be a section's label,

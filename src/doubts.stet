@@ -12,6 +12,7 @@ pub table Reason     | message: Str {
   maybe_separate     | "joined, but these could be separate lines"
   maybe_other_column | "joined, but a fragment fits another column too"
   unexplained_break  | "joined by alignment alone, since no wrap width explains the break"
+  no_intact_row      | "no full row was intact, so the last columns' spacing is inferred"
   maybe_fragment     | "left alone, but could belong to the row above"
   fits_nowhere       | "left alone, since it fits neither the columns nor the row above"
 }
@@ -20,6 +21,16 @@ pub table Reason     | message: Str {
 pub data Doubt { first: Int, end: Int, reason: Reason }
 
 pub fn doubts_about(evidence: Evidence, choices: Choices, reading: [Row]) -> List<Doubt> {
+  var doubts = doubts_about_rows(evidence, choices, reading)
+  joined = reading.filter(row => row.is_joined())
+  if evidence.is_guessed and joined.first() is some(top) and joined.last() is some(bottom) {
+    doubts.push(Doubt { first: top.first, end: bottom.end(), reason: :no_intact_row })
+  }
+
+  doubts
+}
+
+fn doubts_about_rows(evidence: Evidence, choices: Choices, reading: [Row]) -> List<Doubt> {
   start = evidence.found.start
   margins = readings.margins(choices)
   was_wrapped = reading.any(row => row.is_joined())

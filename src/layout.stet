@@ -142,6 +142,15 @@ fn commonest(values: [Int]) -> (Int, Int) {
   (winner.key, winner.value)
 }
 
+pub fn Layout.end(self) -> Int { @columns[@columns.size - 1].end }
+pub fn Layout.has_borders(self) -> Bool { @columns.any(column => column.is_border) }
+
+// The space to leave before a new column.
+pub fn Layout.gutter(self) -> Int {
+  gutters = List.filled_by(@columns.size - 1, at => @columns[at + 1].start - @columns[at].end)
+  if @has_borders() { 1 } else { max(gutters.min() else 2, 2) }
+}
+
 // Groups a row's words into cells. A single space parts two cells if a column begins after it.
 pub fn Layout.cells(self, words: [Word]) -> List<Cell> {
   var cells = List<Cell>(), from = 0

@@ -47,6 +47,7 @@ fn write_notes(plans: [Plan]) -> List<Text> {
     }
   }
 
+  all_doubts.sort_by(doubt => doubt.first)
   all_doubts.map(doubt => {
     in_output = name_lines(output_lines[doubt.first], output_lines[doubt.end - 1])
     "{in_output} (input {name_lines(doubt.first + 1, doubt.end)}): {doubt.reason.message}"

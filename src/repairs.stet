@@ -1,13 +1,12 @@
 // Decides on the repairs to one passage.
 import ./doubts { Doubt, doubts_about }
-import ./layout { Layout }
+import ./inference { gather_evidence }
 import ./lines { Line }
 import ./readings { best_reading }
 import ./rewrite { Edit, Gap }
-import ./rows { Evidence, Row }
-import ./shapes { Shape }
-import ./tables { Table, find_table }
-import ./widths { Widths }
+import ./rows { Row }
+import ./shapes
+import ./tables { find_table }
 
 pub data Plan { edits: List<Edit>, doubts: List<Doubt> = [] }
 
@@ -27,15 +26,6 @@ pub fn plan_repairs(source: [Line]) -> Plan {
   }
 
   plan
-}
-
-fn gather_evidence(passage: [Shape], found: Table) -> Evidence {
-  Evidence {
-    passage,
-    found,
-    pattern: Layout(found.anchors.map(at => passage[at])),
-    wraps: Widths(passage[found.first..=found.last]),
-  }
 }
 
 fn gap_before(row: Row, piece: Int) -> Gap {

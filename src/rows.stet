@@ -10,7 +10,13 @@ const beam_width = 6
 const columns_ahead = 12
 
 // What's known about a table.
-pub data Evidence { passage: [Shape], found: read Table, pattern: Layout, wraps: Widths }
+pub data Evidence {
+  passage: [Shape],
+  found: read Table,
+  pattern: Layout,
+  wraps: Widths,
+  is_guessed: Bool = false,  // whether the last columns come from fragments alone
+}
 
 // Consecutive lines, read as one row.
 pub data Row {
@@ -18,6 +24,7 @@ pub data Row {
   pieces: List<Shape>,  // its lines, each moved to its place in the row
   breaks: List<Break> = [],
   columns: List<Int?> = [],  // of its cells
+  overhangs: Bool = false,   // whether a fragment has cells past the last column
   cost: Int = 0,
 }
 
@@ -44,12 +51,16 @@ fn Evidence.rows_from(self, first: Int, limit: Int) -> List<Row> {
   var beam = copy rows
   for next in first + 1..min(first + 1 + max_fragments, limit) {
     if beam.is_empty() or not @could_continue(first, next) { break }
-    beam = beam.flat_map(row => @extensions(row, @passage[next]))
-    beam.sort_by(row => (row.cost, row.width()))
-    beam.truncate(beam_width)
+    beam = cheapest(beam.flat_map(row => @extensions(row, @passage[next])))
     rows.extend(beam)
   }
 
+  rows
+}
+
+fn cheapest(take rows: List<Row>) -> List<Row> {
+  rows.sort_by(row => (row.cost, row.width()))
+  rows.truncate(beam_width)
   rows
 }
 
@@ -69,7 +80,7 @@ fn fills_columns(cells: [Cell]) -> Bool {
   cells.size > 1 and cells.all(cell => cell.column is not none)
 }
 
-fn Evidence.is_heading(self, at: Int) -> Bool {
+pub fn Evidence.is_heading(self, at: Int) -> Bool {
   at <= @found.first or (at <= @found.last and @passage[@found.first..at].all(is_border))
 }
 
@@ -101,11 +112,18 @@ fn Evidence.could_begin_row(self, head: Shape, fragment: Shape) -> Bool {
 }
 
 fn Evidence.extensions(self, row: Row, fragment: Shape) -> List<Row> {
+  placed = @placements(row, fragment, @starts_to_try(row.width(), fragment))
+  placed.filter(longer => not longer.overhangs)
+}
+
+fn Evidence.placements(self, row: Row, fragment: Shape, starts: [Int]) -> List<Row> {
+  from self, row, fragment
+
   // A fragment can only be indented like its row, or by what's left of the gap before it. Any more
   // was put there by the author, as for the second line of a cell.
   least_gap = if fragment.start > row.pieces[0].start { fragment.start } else { 1 }
-  starts = @starts_to_try(row.width(), fragment).filter(start => start >= row.width() + least_gap)
-  starts.filter_map(start => @extended(row, fragment.moved_to(start)))
+  possible = starts.filter(start => start >= row.width() + least_gap)
+  possible.filter_map(start => @extended(row, fragment.moved_to(start)))
 }
 
 // The fragment either goes on with the last cell, or has one of its first cells at a column's edge.
@@ -122,24 +140,73 @@ fn Evidence.starts_to_try(self, width: Int, fragment: Shape) -> List<Int> {
   starts
 }
 
-// Returns none if the piece doesn't fall in the columns.
+// Returns none if the piece straddles columns, or falls between them.
 fn Evidence.extended(self, row: Row, piece: Shape) -> Row? {
   var longer = copy row
   longer.pieces.push(piece)
   longer.breaks.push(@wraps.judge(longer.pieces))
   whole = longer.shape()
-  cells = @pattern.cells(whole.words)
+  all_cells = @pattern.cells(whole.words)
+  edge = max(@pattern.end(), row.pieces[0].end)
+  cells = all_cells[..all_cells.partition_point(cell => cell.start() < edge)]
+  longer.overhangs = cells.size < all_cells.size
   if cells.any(cell => cell.end() > piece.start and cell.column is none) { return none }
   longer.columns = cells.map(cell => cell.column)
   longer.cost = costs.row_cost(@pattern, cells, @is_heading(row.first))
-    + longer.breaks.sum(line_break => line_break.cost)
-    + longer.pieces[1..].sum(joined => @seam_cost(cells, joined, @is_heading(row.first)))
+  for at in 1..longer.pieces.size {
+    longer.cost += longer.breaks[at - 1].cost + @seam_cost(longer, at, cells)
+    if @found.is_member(row.first + at) { longer.cost += costs.row_like_fragment }
+  }
+
   longer
 }
 
-fn Evidence.seam_cost(self, cells: [Cell], piece: Shape, is_heading: Bool) -> Int {
-  word = piece.words[0]
-  cell = cells.first_where(each => each.start() < word.start < each.end()) else return 0
-  column = cell.column else return 0
-  costs.continuation_cost(@pattern.columns[column].contents, word, is_heading)
+// The cost of how the row's piece number `at` meets the one before it.
+fn Evidence.seam_cost(self, row: Row, at: Int, cells: [Cell]) -> Int {
+  above = row.pieces[at - 1]
+  previous = above.words[above.words.size - 1]
+  word = row.pieces[at].words[0]
+  if cells.first_where(cell => cell.start() < word.start < cell.end())?.column is some(column) {
+    return costs.continuation_cost(@pattern.columns[column].contents, word, @is_heading(row.first))
+  }
+
+  costs.gap_cost(previous, word)
+}
+
+// Returns ways to rebuild a row that reach past the known columns.
+pub fn Evidence.sketches_from(self, first: Int, limit: Int) -> List<Row> {
+  var sketches = List<Row>(), beam: List<Row> = [Row { first, pieces: [@passage[first]] }]
+  for next in first + 1..min(first + 1 + max_fragments, limit) {
+    if not @could_continue(first, next) { break }
+    beam = cheapest(beam.flat_map(row => @sketched_extensions(row, @passage[next])))
+    sketches.extend(beam.filter(row => row.overhangs))
+  }
+
+  sketches
+}
+
+fn Evidence.sketched_extensions(self, row: Row, fragment: Shape) -> List<Row> {
+  var starts = @starts_to_try(row.width(), fragment)
+  starts.push_unique(@new_column_start(row, fragment))
+  @placements(row, fragment, starts)
+}
+
+fn Evidence.new_column_start(self, row: Row, fragment: Shape) -> Int {
+  start = max(row.width(), @pattern.end()) + @pattern.gutter()
+  own_width = leading_number_width(fragment) else return start
+
+  // Numbers align on the right, so leave room for the widest.
+  var widest = own_width
+  for at in @found.first..@found.end {
+    if leading_number_width(@passage[at]) is some(width) and not @found.is_anchor(at) {
+      widest = max(widest, width)
+    }
+  }
+
+  start + widest - own_width
+}
+
+fn leading_number_width(line: Shape) -> Int? {
+  word = try line.words.first()
+  if word.kind is :number { word.end - word.start } else { none }
 }

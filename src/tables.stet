@@ -7,16 +7,20 @@ pub const max_fragments = 8
 // Lines are named by their indexes in the passage.
 pub data Table {
   anchors: List<Int>,  // lines that show so much of the pattern that each must begin a row
+  members: List<Int>,  // those, and the lines that show a little of it
   first: Int,
-  last: Int,  // the last line that shows any of the pattern
+  last: Int,
   // The lines to look at go further, since a heading may be too loosely aligned to have been found,
   // and the last row may have fragments.
   start: Int,
   end: Int,
 }
 
-pub fn Table.is_anchor(self, at: Int) -> Bool {
-  @anchors.get(@anchors.partition_point(anchor => anchor < at)) == at
+pub fn Table.is_anchor(self, at: Int) -> Bool { has_sorted(@anchors, at) }
+pub fn Table.is_member(self, at: Int) -> Bool { has_sorted(@members, at) }
+
+fn has_sorted(indexes: [Int], at: Int) -> Bool {
+  indexes.get(indexes.partition_point(index => index < at)) == at
 }
 
 // Returns the first table that begins at line `from` or later.
@@ -41,14 +45,28 @@ fn grow_table(passage: [Shape], from: Int, seed: Int) -> Table? {
       or anchors.last_items(3).any(anchor => line_up(passage[anchor], line))
     if not fits { continue }
     members.push(at)
-    if gap_count(line) * 3 >= gap_count(passage[fullest]) * 2 { anchors.push(at) }
+    if must_begin_row(line, passage[fullest]) { anchors.push(at) }
     if gap_count(line) > gap_count(passage[fullest]) { fullest = at }
   }
 
   if not is_convincing(passage, members) { return none }
   last = members[members.size - 1]
   start = max(from, seed - max_fragments)
-  Table { anchors, first: seed, last, start, end: min(passage.size, last + 1 + max_fragments) }
+  Table {
+    anchors,
+    members,
+    first: seed,
+    last,
+    start,
+    end: min(passage.size, last + 1 + max_fragments),
+  }
+}
+
+// A fragment can match a column or two by chance, but seldom most of the table's, or all of its
+// own.
+fn must_begin_row(member: Shape, fullest: Shape) -> Bool {
+  gaps = gap_count(member)
+  gaps * 3 >= gap_count(fullest) * 2 or (gaps >= 2 and shared_edges(member, fullest) == gaps)
 }
 
 // Stray double spaces in prose can line up by chance in two lines, but hardly in three.
@@ -63,7 +81,8 @@ fn line_up(a: Shape, b: Shape) -> Bool {
   if gap_count(a) < 1 or gap_count(b) < 1 { return false }
   confirmed_in_a = confirmed_gaps(a, b) else return false
   confirmed_in_b = confirmed_gaps(b, a) else return false
-  (confirmed_in_a * 2 > gap_count(a) or confirmed_in_b * 2 > gap_count(b)) and share_an_edge(a, b)
+  (confirmed_in_a * 2 > gap_count(a) or confirmed_in_b * 2 > gap_count(b))
+    and shared_edges(a, b) > 0
 }
 
 // Counts the gaps of `line` that lead to a cell with an edge where a word of `other` has one.
@@ -95,10 +114,10 @@ fn word_over(line: Shape, position: Int) -> shapes.Span? {
 }
 
 // Every line begins at the margin, so the first cells show nothing.
-fn share_an_edge(a: Shape, b: Shape) -> Bool {
+fn shared_edges(a: Shape, b: Shape) -> Int {
   ours = a.cells()
   theirs = b.cells()
-  ours[1..].any(cell => {
+  ours[1..].count(cell => {
     at = theirs.partition_point(each => each.end <= cell.start)
     at > 0
       and theirs.get(at) is some(other)

@@ -16,12 +16,15 @@ test "the beginnings of rows are found among prose and fragments" {
     Lost
     Thanks
     """
-  expect table_in(text) == Table { anchors: [1, 2], first: 1, last: 5, start: 0, end: 8 }
+
+  // "Pending" happens to end where "Qty" does, which isn't enough to make its line an anchor.
+  expect table_in(text)
+    == Table { anchors: [1, 2], members: [1, 2, 3, 4, 5], first: 1, last: 5, start: 0, end: 8 }
 }
 
 test "two rows make a table" {
   expect table_in("Name  Port\nweb   80")
-    == Table { anchors: [0, 1], first: 0, last: 1, start: 0, end: 2 }
+    == Table { anchors: [0, 1], members: [0, 1], first: 0, last: 1, start: 0, end: 2 }
   expect table_in("|a|b|\n|c|d|") is not none
 }
 
