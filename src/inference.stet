@@ -24,6 +24,7 @@ pub fn gather_evidence(passage: [Shape], found: Table) -> Evidence {
     evidence.is_guessed = true
   }
 
+  evidence.wraps = widths_as_mended(evidence)
   evidence
 }
 
@@ -77,4 +78,12 @@ fn layout_as_mended(evidence: Evidence) -> Layout {
   reading = best_reading(choices)
   anchored = reading.filter(row => evidence.found.is_anchor(row.first))
   Layout(anchored.map(row => row.shape()))
+}
+
+fn widths_as_mended(evidence: Evidence) -> Widths {
+  choices = evidence.choices(evidence.found.start, evidence.found.end)
+  reading = best_reading(choices)
+  var wraps = copy evidence.wraps
+  wraps.learn(reading.map(row => row.pieces))
+  wraps
 }

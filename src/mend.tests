@@ -99,3 +99,24 @@ test "an intact table is left alone, with its labels, empty cells and cells of t
     Bob
     """)
 }
+
+test "rows that two replies wrapped at different widths are joined" {
+  broken = """
+    > > > Order  Customer          Total  Remarks
+    > > > 1001   Acme Ltd          10.00  paid in full
+    > > > 1002   Bolt and Sons    112.50  customer called twice and
+    > > > got
+    > > > no answer from us
+    > > > 1003   Cogs               3.00  waiting for parts from
+    > > > Berlin
+    > > > since last Monday
+    > > > Bob
+    """
+  expect mended(broken) == """
+    > > > Order  Customer          Total  Remarks
+    > > > 1001   Acme Ltd          10.00  paid in full
+    > > > 1002   Bolt and Sons    112.50  customer called twice and got no answer from us
+    > > > 1003   Cogs               3.00  waiting for parts from Berlin since last Monday
+    > > > Bob
+    """
+}
