@@ -103,12 +103,30 @@ pub fn stray_cost(pattern: Layout, line: Shape, is_between_rows: Bool) -> Int {
 }
 
 const sign_offs: List<Text> = ["thanks", "thank", "thx", "regards", "cheers", "best", "sincerely"]
-const punctuation = ascii_set(".,!")
+const punctuation = ascii_set(".,!?")
+
+// A sign-off, or a database's count of the rows. Outside the rows, it's never a fragment.
+pub fn is_closing(line: Shape) -> Bool {
+  if line.cell_count() != 1 { return false }
+  first = line.words[0]
+  if first.kind is :number {
+    return line.words.get(1) is some(word) and word.text.starts_with("row")
+  }
+
+  sign_offs.any(sign_off => first.text.trim_chars(punctuation).equals_no_case_ascii(sign_off))
+}
 
 // Outside the rows, such a line is never joined, however well it would fit.
 pub fn reads_as_prose(line: Shape) -> Bool {
   if line.cell_count() != 1 { return false }
-  word = line.words[0]
-  sign_offs.any(sign_off => word.text.trim_chars(punctuation).equals_no_case_ascii(sign_off))
-    or (word.kind is :capital and (ends_clause(line.text) or line.words.size > 4))
+  is_sentence = line.words[0].kind is :capital and (ends_clause(line.text) or line.words.size > 4)
+  is_sentence or is_closing(line) or (line.words.size > 3 and line.words.any(is_personal))
+}
+
+// Letters speak of "I" and "you", and tables seldom do.
+fn is_personal(word: Word) -> Bool {
+  bare = word.text.trim_chars(punctuation)
+  ["i", "me", "my", "we", "you", "your", "please"].any(
+    pronoun => bare.equals_no_case_ascii(pronoun)
+  )
 }

@@ -48,3 +48,8 @@ test "an amount is noted if the width doesn't tell its column" {
   expect mend.mend(ledger.replace("In\n", "In  Checked\n")).notes
     == ["line 4 (input lines 4-5): {Reason.maybe_other_column.message}"]
 }
+
+test "a sentence that would fill the last row is left, and noted" {
+  expect notes_on("> 1003   Cogs                 1     3.00\n> Returned unopened.\n")
+    == ["line 7 (input line 8): {Reason.maybe_fragment.message}"]
+}

@@ -120,3 +120,14 @@ test "rows that two replies wrapped at different widths are joined" {
     > > > Bob
     """
 }
+
+test "the text after a table isn't taken for the end of its last cell" {
+  after = each("(2 rows)", "2 rows in set", "Bob", "Any ideas?", "let me know if it helps", "thx")
+  expect is_left_alone("""
+    Order | Customer      | Total  | Remarks
+    ------+---------------+--------+-------------------------------
+    1001  | Acme Ltd      |  10.00 | paid in May
+    1002  | Bolt and Sons | 112.50 | waiting for parts from Berlin
+    {after}
+    """)
+}

@@ -66,12 +66,12 @@ fn cheapest(take rows: List<Row>) -> List<Row> {
 
 fn Evidence.cost_alone(self, at: Int) -> Int {
   line = @passage[at]
-  if line.words.is_empty() { return 0 }
+  if line.words.is_empty() or @is_surrounding_prose(at) { return 0 }
   cells = @pattern.cells(line.words)
   as_row = costs.row_cost(@pattern, cells, @is_heading(at))
   if line.cell_count() > 1 { return as_row }
   if line.is_rule or line.start >= @pattern.columns[0].end { return 0 }
-  as_stray = costs.stray_cost(@pattern, line, @found.first < at < @found.last)
+  as_stray = costs.stray_cost(@pattern, line, @found.is_between_rows(at))
   if fills_columns(cells) { min(as_row, as_stray) } else { as_stray }
 }
 
@@ -91,8 +91,13 @@ fn Evidence.could_continue(self, first: Int, next: Int) -> Bool {
   fragment = @passage[next]
   if @found.is_anchor(next) or head.words.is_empty() or fragment.words.is_empty() { return false }
   if head.is_rule or fragment.is_rule { return head.is_rule and fragment.is_rule }
-  if not (@found.first < next < @found.last) and costs.reads_as_prose(fragment) { return false }
+  if not @found.is_between_rows(next) and costs.is_closing(fragment) { return false }
+  if @is_surrounding_prose(next - 1) { return false }
   @found.is_anchor(first) or @could_begin_row(head, @passage[first + 1])
+}
+
+fn Evidence.is_surrounding_prose(self, at: Int) -> Bool {
+  not @found.is_between_rows(at) and costs.reads_as_prose(@passage[at])
 }
 
 fn Evidence.could_begin_row(self, head: Shape, fragment: Shape) -> Bool {
@@ -158,6 +163,8 @@ fn Evidence.extended(self, row: Row, piece: Shape) -> Row? {
     if @found.is_member(row.first + at) { longer.cost += costs.row_like_fragment }
   }
 
+  // Joining prose must always lose, but it stays a choice so that a near miss is noted.
+  if @is_surrounding_prose(row.end()) { longer.cost = max(longer.cost, row.cost + 1) }
   longer
 }
 

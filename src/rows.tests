@@ -32,7 +32,7 @@ test "a fragment can go on with the last cell" {
 
 test "what doesn't fit isn't joined" {
   head = "Nut                   2027-01-06      1.00  Held up at the"
-  expect best_start(head, each("1.00     Sent", "-----", "Any ideas?")) is none
+  expect best_start(head, each("1.00     Sent", "-----", "Thanks")) is none
   expect best_start(head, "                                            border") is none
   expect best_start("Nut", "Bolt                  2027-01-07      1.00") is none
 }

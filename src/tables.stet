@@ -18,6 +18,7 @@ pub data Table {
 
 pub fn Table.is_anchor(self, at: Int) -> Bool { has_sorted(@anchors, at) }
 pub fn Table.is_member(self, at: Int) -> Bool { has_sorted(@members, at) }
+pub fn Table.is_between_rows(self, at: Int) -> Bool { @first < at < @last }
 
 fn has_sorted(indexes: [Int], at: Int) -> Bool {
   indexes.get(indexes.partition_point(index => index < at)) == at
