@@ -68,14 +68,8 @@ pub fn continuation_cost(contents: Contents, word: Word, is_heading: Bool) -> In
     return misfit
   }
 
-  base = if contents.phrases == 0 {
-    6
-  } else if contents.phrases * 3 < contents.cells {
-    3
-  } else {
-    1
-  }
-
+  ratio = contents.single_words / (1 + 2 * contents.phrases)
+  base = min(1 + ratio, if contents.phrases == 0 { 6 } else { 3 })
   if word.kind is :capital and not contents.has_inner_capitals { base + oddity } else { base }
 }
 

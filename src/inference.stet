@@ -14,7 +14,7 @@ pub fn gather_evidence(passage: [Shape], found: Table) -> Evidence {
   var evidence = Evidence {
     passage,
     found,
-    pattern: Layout(found.anchors.map(at => passage[at])),
+    pattern: Layout(found.anchors.map(at => passage[at]), cut_anchors(found)),
     wraps: Widths(passage[found.first..=found.last]),
   }
 
@@ -28,16 +28,29 @@ pub fn gather_evidence(passage: [Shape], found: Table) -> Evidence {
   evidence
 }
 
+// The positions in `found.anchors` of those that something other than a row follows.
+fn cut_anchors(found: Table) -> Set<Int> {
+  var cut = Set<Int>()
+  for position, at in found.anchors {
+    if at + 1 < found.end and not found.is_member(at + 1) { cut.add(position) }
+  }
+
+  cut
+}
+
 fn guess_wider_layout(evidence: Evidence) -> Layout? {
   sample = evidence.found.anchors.first_items(sample_rows)
   end = evidence.found.anchors.get(sample_rows) else evidence.found.end
   choices = evidence.choices(evidence.found.first, end)
   var best: Layout? = none, least_cost = best_reading(choices).sum(row => row.cost)
+  cut = cut_anchors(evidence.found)
   var tried = Set<List<(Int, Int)>>()
   for anchor in sample {
     for sketch in evidence.sketches_from(anchor, end) {
-      guess =
-        Layout(sample.map(at => if at == anchor { sketch.shape() } else { evidence.passage[at] }))
+      guess = Layout(
+        sample.map(at => if at == anchor { sketch.shape() } else { evidence.passage[at] }),
+        cut,
+      )
       edges = guess.columns.map(column => (column.start, column.end))
       if not adds_columns(evidence.pattern, guess) or tried.has(edges) { continue }
       tried.add(edges)

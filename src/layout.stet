@@ -7,7 +7,8 @@ pub type Alignment = left | right | unknown
 pub data Contents {
   cells: Int = 0,
   numbers: Int = 0,
-  phrases: Int = 0,  // cells of several words
+  phrases: Int = 0,       // cells of several words
+  single_words: Int = 0,  // cells of one word, not counting those that a wrap may have cut
   most_words: Int = 0,
   has_inner_capitals: Bool = false,
   widths: Set<Int> = Set(),
@@ -39,8 +40,9 @@ pub fn Cell.notation(self) -> List<u8> {
   @words[0].text.filter(byte => not byte.is_digit() and byte != ',')
 }
 
-// The first row that isn't a rule is taken to be the heading.
-pub fn Layout.new(rows: [Shape]) -> Layout {
+// The first row that isn't a rule is taken to be the heading. `cut` has the indexes of the rows
+// whose last cells may go on in a fragment.
+pub fn Layout.new(rows: [Shape], cut: Set<Int> = Set()) -> Layout {
   spans = column_spans(rows)
   heading = rows.find_where(row => not row.is_rule)
   var cells = List.filled(spans.size, List<Cell>()), contents = List.filled(spans.size, Contents {})
@@ -48,7 +50,8 @@ pub fn Layout.new(rows: [Shape]) -> Layout {
     for words in row.words.chunks_by(word => span_of(spans, word.start)) {
       column = span_of(spans, words[0].start)
       cell = Cell { words, column }
-      if at != heading and not row.is_rule { contents[column].add(cell) }
+      is_whole = cell.end() < row.end or not cut.has(at)
+      if at != heading and not row.is_rule { contents[column].add(cell, is_whole) }
       cells[column].push(cell)
     }
   }
@@ -96,14 +99,19 @@ fn inked_runs(rows: [Shape]) -> List<Span> {
   runs
 }
 
-fn Contents.add(edit self, cell: Cell) {
+fn Contents.add(edit self, cell: Cell, is_whole: Bool) {
   @cells += 1
   if cell.is_number() {
     @numbers += 1
     @notations.add(cell.notation())
   }
 
-  if cell.words.size > 1 { @phrases += 1 }
+  if cell.words.size > 1 {
+    @phrases += 1
+  } else if is_whole or cell.is_number() {
+    @single_words += 1
+  }
+
   if cell.words[1..].any(word => word.kind is :capital) { @has_inner_capitals = true }
   @most_words = max(@most_words, cell.words.size)
   @widths.add(cell.end() - cell.start())

@@ -131,3 +131,15 @@ test "the text after a table isn't taken for the end of its last cell" {
     {after}
     """)
 }
+
+test "a column of phrases is mended even if each was cut after its first word" {
+  broken = """
+    Order  Shipped on    Quantity      Total  Buyer
+    1001   2027-01-04           2      10.00  Acme
+    Ltd
+    1002   2027-01-05          15     112.50  Bolts
+    and Sons
+    1003   2027-01-06           1       3.00  Dynamo
+    """
+  expect mended(broken) == broken.replace("\nLtd", " Ltd").replace("\nand", " and")
+}
