@@ -42,12 +42,14 @@ fn grow_table(passage: [Shape], from: Int, seed: Int) -> Table? {
   for at in seed + 1..passage.size {
     if at - members[members.size - 1] > max_fragments + 1 { break }
     line = passage[at]
-    fits = line_up(passage[fullest], line)
-      or anchors.last_items(3).any(anchor => line_up(passage[anchor], line))
-    if not fits { continue }
+    mates = ([fullest] + anchors.last_items(3)).filter(anchor => line_up(passage[anchor], line))
+    if mates.is_empty() { continue }
     members.push(at)
-    if must_begin_row(line, passage[fullest]) { anchors.push(at) }
-    if gap_count(line) > gap_count(passage[fullest]) { fullest = at }
+    if is_full_enough(line, passage[fullest])
+        and mates.any(mate => mostly_agrees(line, passage[mate])) {
+      anchors.push(at)
+      if gap_count(line) > gap_count(passage[fullest]) { fullest = at }
+    }
   }
 
   if not is_convincing(passage, members) { return none }
@@ -65,9 +67,14 @@ fn grow_table(passage: [Shape], from: Int, seed: Int) -> Table? {
 
 // A fragment can match a column or two by chance, but seldom most of the table's, or all of its
 // own.
-fn must_begin_row(member: Shape, fullest: Shape) -> Bool {
+fn is_full_enough(member: Shape, fullest: Shape) -> Bool {
   gaps = gap_count(member)
   gaps * 3 >= gap_count(fullest) * 2 or (gaps >= 2 and shared_edges(member, fullest) == gaps)
+}
+
+fn mostly_agrees(member: Shape, anchor: Shape) -> Bool {
+  comparable = member.words[1..].count(word => word.opens_cell and word.start < anchor.end)
+  shared_edges(member, anchor) * 2 > comparable
 }
 
 // Stray double spaces in prose can line up by chance in two lines, but hardly in three.

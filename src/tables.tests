@@ -39,3 +39,12 @@ test "prose and lists aren't tables" {
   )
   expect table_in(text) is none
 }
+
+test "a fragment with many cells isn't an anchor because one of them lines up" {
+  text = """
+    Unit price   Customer   Remarks
+      96178.67   Dynamo     late
+    62   3907    db1
+    """
+  expect table_in(text)?.anchors == [0, 1]
+}
