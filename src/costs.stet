@@ -41,7 +41,15 @@ pub fn row_cost(pattern: Layout, cells: [Cell], is_heading: Bool) -> Int {
 pub fn alignment_cost(column: Column, cell: Cell) -> Int {
   starts_right = cell.start() == column.usual_start
   ends_right = cell.end() == column.usual_end
-  is_aligned = match column.alignment {
+
+  // A heading on the left says nothing about the numbers below it.
+  alignment = if column.contents.cells == 0 and cell.is_number() {
+    :right
+  } else {
+    column.alignment
+  }
+
+  is_aligned = match alignment {
     :left => starts_right
     :right => ends_right
     :unknown => if cell.is_number() { ends_right } else { starts_right }

@@ -29,27 +29,28 @@ test "a fragment that fits nowhere is noted" {
     == ["line 7 (input line 8): {Reason.fits_nowhere.message}"]
 }
 
-const ledger = """
-  Date        Description of the entry       Out    In
-  2027-01-04  Paper                         5.00
-  2027-01-05  Refund                              2.00
-  2027-01-06  Transfer
-  7.00
-  2027-01-07  Ink                           9.00
-  """
+test "an amount is noted if it could be a debit or a credit" {
+  mended = mend.mend("""
+    Date        Description of the entry       Out    In
+    2027-01-04  Paper                         5.00
+    2027-01-05  Refund                              2.00
+    2027-01-06  Transfer
+    7.00
+    2027-01-07  Ink                           9.00
+    """)
+  expect mended.text.contains("2027-01-06  Transfer                      7.00\n")
+  expect mended.notes == ["line 4 (input lines 4-5): {Reason.maybe_other_column.message}"]
+}
 
-test "an amount that would have fitted under Out must be from In" {
-  mended = mend.mend(ledger)
-  expect mended.text.contains("Transfer                              7.00\n")
+test "a name that would have fitted under Owner must be from Backup" {
+  mended = mend.mend("""
+    Date        Description of the task   Owner      Backup
+    2027-01-04  Paper                     alexandra
+    2027-01-05  Refund                               bob
+    2027-01-06  Transfer
+    alexandra
+    2027-01-07  Ink                       bob
+    """)
+  expect mended.text.contains("2027-01-06  Transfer                             alexandra\n")
   expect mended.notes == []
-}
-
-test "an amount is noted if the width doesn't tell its column" {
-  expect mend.mend(ledger.replace("In\n", "In  Checked\n")).notes
-    == ["line 4 (input lines 4-5): {Reason.maybe_other_column.message}"]
-}
-
-test "a sentence that would fill the last row is left, and noted" {
-  expect notes_on("> 1003   Cogs                 1     3.00\n> Returned unopened.\n")
-    == ["line 7 (input line 8): {Reason.maybe_fragment.message}"]
 }

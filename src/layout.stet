@@ -119,8 +119,8 @@ fn Contents.add(edit self, cell: Cell, is_whole: Bool) {
 }
 
 fn Column.new(span: Span, cells: [Cell], contents: Contents) -> Column {
-  (usual_start, left_votes) = commonest(cells.map(cell => cell.start()))
-  (usual_end, right_votes) = commonest(cells.map(cell => cell.end()))
+  (usual_start, left_votes) = commonest(cells.map(cell => cell.start()).sorted())
+  (usual_end, right_votes) = commonest(cells.map(cell => cell.end()).sorted().reversed())
   alignment: Alignment = if left_votes > right_votes {
     :left
   } else if left_votes < right_votes {
@@ -141,7 +141,7 @@ fn Column.new(span: Span, cells: [Cell], contents: Contents) -> Column {
   }
 }
 
-// Returns the value and its count.
+// Returns the value and its count. In a tie, the first one wins.
 fn commonest(values: [Int]) -> (Int, Int) {
   var counts = Map<Int, Int>()
   for value in values { counts.increment(value) }

@@ -143,3 +143,25 @@ test "a column of phrases is mended even if each was cut after its first word" {
     """
   expect mended(broken) == broken.replace("\nLtd", " Ltd").replace("\nand", " and")
 }
+
+test "a rule that couldn't be wrapped shows where the borders go" {
+  broken = """
+    >  Order | Customer                  | Shipped on | Paid | Total
+    > -------+---------------------------+------------+------+--------
+    >   1001 | Acme Ltd                  | 2027-01-04 |
+    > |  10.00
+    >   1002 | Bolt and Sons             | 2027-01-05 | yes  |
+    > 112.50
+    >   1003 | Cogs                      | 2027-01-06 | no   |
+    > 3.00
+    > (3 rows)
+    """
+  expect mended(broken) == """
+    >  Order | Customer                  | Shipped on | Paid | Total
+    > -------+---------------------------+------------+------+--------
+    >   1001 | Acme Ltd                  | 2027-01-04 |      |  10.00
+    >   1002 | Bolt and Sons             | 2027-01-05 | yes  | 112.50
+    >   1003 | Cogs                      | 2027-01-06 | no   |   3.00
+    > (3 rows)
+    """
+}

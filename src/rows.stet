@@ -118,7 +118,17 @@ fn Evidence.could_begin_row(self, head: Shape, fragment: Shape) -> Bool {
 
 fn Evidence.extensions(self, row: Row, fragment: Shape) -> List<Row> {
   placed = @placements(row, fragment, @starts_to_try(row.width(), fragment))
-  placed.filter(longer => not longer.overhangs)
+  var fitting = placed.filter(longer => not longer.overhangs)
+
+  // The width may choose a cell's column, but only alignment chooses its place there. Otherwise a
+  // cell would be nudged to the right, just to explain the break.
+  fitting.sort_by(longer => (longer.cost - longer.breaks.sum(each => each.cost), longer.cost))
+  var best = List<Row>()
+  for longer in take fitting {
+    if not best.any(kept => kept.columns == longer.columns) { best.push(longer) }
+  }
+
+  best
 }
 
 fn Evidence.placements(self, row: Row, fragment: Shape, starts: [Int]) -> List<Row> {

@@ -105,7 +105,7 @@ table ink(c: Char) -> Ink {
 }
 
 // Whether the text has only the characters that borders are drawn with.
-pub fn is_drawn(text: [u8]) -> Bool { text.utf8_lossy().chars.all(c => ink(c) is not :writing) }
+fn is_drawn(text: [u8]) -> Bool { text.utf8_lossy().chars.all(c => ink(c) is not :writing) }
 
 fn find_words(text: [u8], start: Int, is_rule: Bool) -> List<Word> {
   var words = List<Word>(), at = 0, blanks_from = 0, position = start
@@ -184,11 +184,14 @@ fn is_list_marker(word: [u8]) -> Bool {
     and (label.size == 1 or label.all(byte => byte is '0'..='9' | 'i' | 'v' | 'x'))
 }
 
-// "+-----+" spans "| abc |", so a stroke stands for a cell that's narrower at each junction.
+// "+-----+" spans "| abc |", so between junctions a stroke stands for a cell that's narrower.
 fn pad_strokes(edit words: List<Word>) {
-  for at in 1..words.size {
-    if words[at - 1].end != words[at].start { continue }
-    if words[at - 1].end - words[at - 1].start > 1 { words[at - 1].end -= 1 }
-    if words[at].end - words[at].start > 1 { words[at].start += 1 }
+  for at in 0..words.size {
+    touches_bar =
+      words.get(at - 1)?.end == words[at].start or words.get(at + 1)?.start == words[at].end
+    if touches_bar and words[at].end - words[at].start > 2 {
+      words[at].start += 1
+      words[at].end -= 1
+    }
   }
 }

@@ -23,6 +23,7 @@ test "a rule has the cells of the rows that it borders" {
   rule = Shape(each("+-----+---+", "├─────┼───┤"), 0)
   expect rule.is_rule
   expect cell_starts(rule) == cell_starts(Shape("| abc | d |", 0))
+  expect cell_starts(Shape("-----+---", 0)) == cell_starts(Shape("abc | d", 1))
   expect not Shape(each("-", "|   |", "│", "-5"), 0).is_rule
 }
 
