@@ -99,9 +99,14 @@ pub fn stray_cost(pattern: Layout, line: Shape, is_between_rows: Bool) -> Int {
     return if is_between_rows { 7 } else { 5 }
   }
 
-  is_familiar = pattern.columns[1..].any(column => column.contents.vocabulary.has(word.text))
   base = if is_between_rows { 5 } else { 1 }
-  if is_familiar { base + oddity } else { base }
+  if could_be_label(pattern, line) { base } else { base + oddity }
+}
+
+// A label is capitalized, and isn't a value that the later columns are known to hold.
+pub fn could_be_label(pattern: Layout, line: Shape) -> Bool {
+  if line.cell_count() != 1 or line.words[0].kind is not :capital { return false }
+  not pattern.columns[1..].any(column => column.contents.vocabulary.has(line.words[0].text))
 }
 
 const sign_offs: List<Text> = ["thanks", "thank", "thx", "regards", "cheers", "best", "sincerely"]

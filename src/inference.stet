@@ -1,8 +1,9 @@
 // Gathers the evidence about a table. If no row reaches its last columns intact, this rebuilds one
 // row in each plausible way, and keeps the columns under which the other rows read best.
+import ./costs
 import ./layout { Layout }
 import ./readings { best_reading }
-import ./rows { Evidence }
+import ./rows { Evidence, Row }
 import ./shapes { Shape }
 import ./tables { Table }
 import ./widths { Widths }
@@ -24,7 +25,9 @@ pub fn gather_evidence(passage: [Shape], found: Table) -> Evidence {
     evidence.is_guessed = true
   }
 
-  evidence.wraps = widths_as_mended(evidence)
+  Lessons { wraps, has_labels } = learn_from_first_reading(evidence)
+  evidence.wraps = wraps
+  evidence.has_labels = has_labels
   evidence
 }
 
@@ -80,9 +83,19 @@ fn cost_of_guess(evidence: Evidence, guess: Layout, end: Int) -> Int? {
   known = evidence.pattern.columns.size
   reaching = reading.filter(row => row.columns.last() is some(some(at)) and at >= known)
   if reaching.size < 2 or not evidence.is_heading(reaching[0].first) { return none }
+  if are_labels(evidence, reading, reaching) { return none }
 
   // The extra point for each row makes a last column of running text the likelier explanation.
   reading.sum(row => row.cost) + reaching.size
+}
+
+// Section labels can pass for a last column, but they never repeat, and many rows have none.
+fn are_labels(evidence: Evidence, reading: [Row], reaching: [Row]) -> Bool {
+  fragments = reaching.flat_map(row => copy row.pieces[1..])
+  row_count = reading.count(row => evidence.found.is_anchor(row.first))
+  fragments.all(fragment => costs.could_be_label(evidence.pattern, fragment))
+    and Set.of(fragments.map(fragment => copy fragment.text)).size == fragments.size
+    and reaching.size * 4 <= row_count * 3
 }
 
 // One rebuilt row shows where the columns are, but it takes all of them to show their alignment.
@@ -93,10 +106,30 @@ fn layout_as_mended(evidence: Evidence) -> Layout {
   Layout(anchored.map(row => row.shape()))
 }
 
-fn widths_as_mended(evidence: Evidence) -> Widths {
+data Lessons { wraps: Widths, has_labels: Bool }
+
+// What holds of the table as a whole helps to settle its close calls.
+fn learn_from_first_reading(evidence: Evidence) -> Lessons {
   choices = evidence.choices(evidence.found.start, evidence.found.end)
   reading = best_reading(choices)
   var wraps = copy evidence.wraps
   wraps.learn(reading.map(row => row.pieces))
-  wraps
+  has_labels = reading.any(row => {
+    evidence.found.is_between_rows(row.first)
+      and not row.is_joined()
+      and costs.could_be_label(evidence.pattern, row.pieces[0])
+      and is_break_deliberate(evidence, row.first)
+  })
+
+  Lessons { wraps, has_labels }
+}
+
+// The line above has all its cells, and wasn't too long.
+fn is_break_deliberate(evidence: Evidence, at: Int) -> Bool {
+  above = evidence.passage[at - 1]
+  columns = evidence.pattern.columns
+  is_full = evidence.found.is_anchor(at - 1) and above.end > columns[columns.size - 1].start
+  above.is_rule
+    or (is_full
+      and (evidence.is_heading(at - 1) or evidence.wraps.had_room(above, evidence.passage[at])))
 }

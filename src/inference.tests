@@ -47,3 +47,16 @@ test "one stray line doesn't make a new column" {
     """
   expect mended(intact) == intact
 }
+
+test "one plain label shows that the others are labels too" {
+  intact = """
+    Item            Qty    Price   Supplier            Remark
+    Fruit
+    Apples           12     1.20   Hill Farm           a bit late
+    Vegetables
+    Leeks             3     2.00   Hill Farm
+    Confectionery
+    Fudge           100    11.00   Valley Sweets       late
+    """
+  expect mended(intact) == intact
+}

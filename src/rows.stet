@@ -15,6 +15,7 @@ pub data Evidence {
   found: read Table,
   pattern: Layout,
   wraps: Widths,
+  has_labels: Bool = false,  // whether some lines between the rows are plainly section labels
   is_guessed: Bool = false,  // whether the last columns come from fragments alone
 }
 
@@ -66,7 +67,7 @@ fn cheapest(take rows: List<Row>) -> List<Row> {
 
 fn Evidence.cost_alone(self, at: Int) -> Int {
   line = @passage[at]
-  if line.words.is_empty() or @is_surrounding_prose(at) { return 0 }
+  if line.words.is_empty() or @stands_alone(at) { return 0 }
   cells = @pattern.cells(line.words)
   as_row = costs.row_cost(@pattern, cells, @is_heading(at))
   if line.cell_count() > 1 { return as_row }
@@ -92,11 +93,13 @@ fn Evidence.could_continue(self, first: Int, next: Int) -> Bool {
   if @found.is_anchor(next) or head.words.is_empty() or fragment.words.is_empty() { return false }
   if head.is_rule or fragment.is_rule { return head.is_rule and fragment.is_rule }
   if not @found.is_between_rows(next) and costs.is_closing(fragment) { return false }
-  if @is_surrounding_prose(next - 1) { return false }
+  if @stands_alone(next - 1) { return false }
   @found.is_anchor(first) or @could_begin_row(head, @passage[first + 1])
 }
 
-fn Evidence.is_surrounding_prose(self, at: Int) -> Bool {
+// Whether the line is a section's label, or the prose around the table.
+fn Evidence.stands_alone(self, at: Int) -> Bool {
+  if @has_labels and costs.could_be_label(@pattern, @passage[at]) { return true }
   not @found.is_between_rows(at) and costs.reads_as_prose(@passage[at])
 }
 
@@ -173,8 +176,8 @@ fn Evidence.extended(self, row: Row, piece: Shape) -> Row? {
     if @found.is_member(row.first + at) { longer.cost += costs.row_like_fragment }
   }
 
-  // Joining prose must always lose, but it stays a choice so that a near miss is noted.
-  if @is_surrounding_prose(row.end()) { longer.cost = max(longer.cost, row.cost + 1) }
+  // Joining such a line must always lose, but it stays a choice so that a near miss is noted.
+  if @stands_alone(row.end()) { longer.cost = max(longer.cost, row.cost + 1) }
   longer
 }
 

@@ -72,3 +72,8 @@ pub fn Widths.judge(self, pieces: [Shape]) -> Break {
   most_votes = between[min(pieces[pieces.size - 2].end, between.size)..].max() else 0
   if most_votes >= 2 { :explained } else if most_votes >= 0 { :possible } else { :unlikely }
 }
+
+// Whether the first word of `next` would have fitted at the end of `line`.
+pub fn Widths.had_room(self, line: Shape, next: Shape) -> Bool {
+  line.end + 1 + next.first_word_width() <= @last
+}
