@@ -163,7 +163,7 @@ pub fn Layout.gutter(self) -> Int {
 pub fn Layout.cells(self, words: [Word]) -> List<Cell> {
   var cells = List<Cell>(), from = 0
   for at in 1..=words.size {
-    if at == words.size or words[at].opens_cell or @begins_column(words[at - 1], words[at]) {
+    if at == words.size or words[at].opens_cell or @begins_column(words[from..at], words[at]) {
       cells.push(Cell { words: words[from..at], column: @column_holding(words[from..at]) })
       from = at
     }
@@ -172,9 +172,11 @@ pub fn Layout.cells(self, words: [Word]) -> List<Cell> {
   cells
 }
 
-fn Layout.begins_column(self, previous: Word, word: Word) -> Bool {
-  column = @columns.get(@first_column_past(word.start)) else return false
-  previous.end <= column.start
+fn Layout.begins_column(self, cell_so_far: [Word], word: Word) -> Bool {
+  at = @first_column_past(word.start)
+  column = @columns.get(at) else return false
+  @first_column_past(cell_so_far[0].start) < at
+    and cell_so_far[cell_so_far.size - 1].end <= column.start
     and (word.start == column.usual_start or word.end == column.usual_end)
 }
 

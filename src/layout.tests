@@ -40,3 +40,8 @@ test "a cell falls in a column, or in none" {
 test "a character of no width makes no column" {
   expect layout_of("\u{200b}  a  b\n  c  d").columns.size == 2
 }
+
+test "a cell that's aligned on the right may begin in the gutter" {
+  heading = Shape("Item   Unit price", 0)
+  expect layout_of("Nut          1.00\nBolt        12.00").cells(heading.words).size == 2
+}

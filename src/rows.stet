@@ -94,7 +94,7 @@ fn Evidence.could_continue(self, first: Int, next: Int) -> Bool {
   if head.is_rule or fragment.is_rule { return head.is_rule and fragment.is_rule }
   if not @found.is_between_rows(next) and costs.is_closing(fragment) { return false }
   if @stands_alone(next - 1) { return false }
-  @found.is_anchor(first) or @could_begin_row(head, @passage[first + 1])
+  @found.is_anchor(first) or @could_begin_row(first)
 }
 
 // Whether the line is a section's label, or the prose around the table.
@@ -103,8 +103,13 @@ fn Evidence.stands_alone(self, at: Int) -> Bool {
   not @found.is_between_rows(at) and costs.reads_as_prose(@passage[at])
 }
 
-fn Evidence.could_begin_row(self, head: Shape, fragment: Shape) -> Bool {
+fn Evidence.could_begin_row(self, first: Int) -> Bool {
+  head = @passage[first]
+  fragment = @passage[first + 1]
   cells = @pattern.cells(head.words)
+
+  // Past the rows, a line that doesn't wholly fit may belong to a neighboring table.
+  if not @found.is_between_rows(first) and cells.any(cell => cell.column is none) { return false }
   if head.cell_count() > 1 {
     return cells[1..].any(cell => {
       cell.column is some(at) and at > 0 and costs.alignment_cost(@pattern.columns[at], cell) <= 1

@@ -87,10 +87,20 @@ fn looks_tabular(line: Shape) -> Bool { line.words.size <= 2 * line.cell_count()
 // Either line may be the shorter, since a wrapped row has only the first of the columns.
 fn line_up(a: Shape, b: Shape) -> Bool {
   if gap_count(a) < 1 or gap_count(b) < 1 { return false }
+  if not borders_agree(a, b) or not borders_agree(b, a) { return false }
   confirmed_in_a = confirmed_gaps(a, b) else return false
   confirmed_in_b = confirmed_gaps(b, a) else return false
   (confirmed_in_a * 2 > gap_count(a) or confirmed_in_b * 2 > gap_count(b))
     and shared_edges(a, b) > 0
+}
+
+fn borders_agree(line: Shape, other: Shape) -> Bool {
+  if not other.words.any(word => word.kind is :bar) { return true }
+  line.words.all(word => {
+    word.kind is not :bar
+      or word.start >= other.end
+      or word_over(other, word.start)?.end == word.end
+  })
 }
 
 // Counts the gaps of `line` that lead to a cell with an edge where a word of `other` has one.

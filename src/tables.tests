@@ -48,3 +48,7 @@ test "a fragment with many cells isn't an anchor because one of them lines up" {
     """
   expect table_in(text)?.anchors == [0, 1]
 }
+
+test "lines with borders line up only if all their borders do" {
+  expect table_in("| Price | Status | Qty |\n| Total | Customer       |") is none
+}
