@@ -72,10 +72,9 @@ pub fn continuation_cost(contents: Contents, word: Word, is_heading: Bool) -> In
     return if word.kind is :capital { 5 } else { oddity }
   }
 
-  if contents.cells >= 3 and contents.widths.size == 1 and contents.most_words <= 2 {
-    return misfit
-  }
-
+  // Dates and codes don't run on.
+  is_formulaic = contents.numbers == contents.cells or contents.single_words == contents.cells
+  if contents.cells >= 3 and contents.widths.size == 1 and is_formulaic { return misfit }
   ratio = contents.single_words / (1 + 2 * contents.phrases)
   base = min(1 + ratio, if contents.phrases == 0 { 6 } else { 3 })
   if word.kind is :capital and not contents.has_inner_capitals { base + oddity } else { base }

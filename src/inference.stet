@@ -28,6 +28,9 @@ pub fn gather_evidence(passage: [Shape], found: Table) -> Evidence {
   Lessons { wraps, has_labels } = learn_from_first_reading(evidence)
   evidence.wraps = wraps
   evidence.has_labels = has_labels
+
+  // A single mended row would only vouch for itself.
+  if evidence.wraps.is_confirmed { evidence.pattern = layout_as_mended(evidence) }
   evidence
 }
 
@@ -98,7 +101,7 @@ fn are_labels(evidence: Evidence, reading: [Row], reaching: [Row]) -> Bool {
     and reaching.size * 4 <= row_count * 3
 }
 
-// One rebuilt row shows where the columns are, but it takes all of them to show their alignment.
+// The mended rows show the alignment and the contents of the columns that were cut off.
 fn layout_as_mended(evidence: Evidence) -> Layout {
   choices = evidence.choices(evidence.found.first, evidence.found.end)
   reading = best_reading(choices)

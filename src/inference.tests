@@ -60,3 +60,17 @@ test "one plain label shows that the others are labels too" {
     """
   expect mended(intact) == intact
 }
+
+test "the other mended rows show that the line after the table is a fragment" {
+  broken = """
+    Order   Unit price   Status        Qty   Customer
+    3799          4.99   Lost           63   Bolt and
+    Sons
+    6226      27472.33   Lost          803   Acme Ltd
+    3642        627.57   Pending        83   Cogs and
+    Daughters
+    1387       6060.50   Shipped         1   Nuts and
+    Sons
+    """
+  expect mended(broken) == broken.replace("and\n", "and ")
+}
