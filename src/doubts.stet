@@ -1,6 +1,11 @@
 // Finds the rows that a person should check.
+import ./costs
+import ./lines { Line }
+import ./messages
 import ./readings
 import ./rows { Choices, Evidence, Row }
+import ./shapes { Shape }
+import ./widths
 
 // A rival reading that costs at most this much more is a real possibility.
 const close_call = 2
@@ -14,6 +19,7 @@ pub table Reason     | message: Str {
   unexplained_break  | "joined by alignment alone, since no wrap width explains the break"
   no_intact_row      | "no full row was intact, so the last columns' spacing is inferred"
   maybe_fragment     | "left alone, but could belong to the row above"
+  other_level        | "left alone: this could be one row, but its lines are quoted at different levels"
   fits_nowhere       | "left alone, since it fits neither the columns nor the row above"
 }
 
@@ -33,7 +39,7 @@ pub fn doubts_about(evidence: Evidence, choices: Choices, reading: [Row]) -> Lis
 fn doubts_about_rows(evidence: Evidence, choices: Choices, reading: [Row]) -> List<Doubt> {
   start = evidence.found.start
   margins = readings.margins(choices)
-  was_wrapped = reading.any(row => row.is_joined())
+  was_wrapped = shows_wrapping(evidence, reading)
   reading.filter_map(row => {
     at = row.first - start
     reason = if row.is_joined() {
@@ -51,6 +57,16 @@ fn doubts_about_rows(evidence: Evidence, choices: Choices, reading: [Row]) -> Li
   })
 }
 
+// A table may be too badly broken for any join, and then many of its lines are out of place.
+fn shows_wrapping(evidence: Evidence, reading: [Row]) -> Bool {
+  found = evidence.found
+  strays = reading.count(row => {
+    row.cost >= out_of_place and found.is_between_rows(row.first) and not found.is_anchor(row.first)
+  })
+
+  reading.any(row => row.is_joined()) or strays * 3 >= found.anchors.size
+}
+
 fn is_close(margin: Int?) -> Bool { margin is some(size) and size <= close_call }
 
 fn doubt_of_join(row: Row, rivals: [Row], margins: [Int?]) -> Reason? {
@@ -66,4 +82,26 @@ fn doubt_of_join(row: Row, rivals: [Row], margins: [Int?]) -> Reason? {
 fn doubt_of_line(row: Row, margin: Int?, is_among_fragments: Bool) -> Reason? {
   if is_close(margin) { return :maybe_fragment }
   if is_among_fragments and row.cost >= out_of_place { :fits_nowhere } else { none }
+}
+
+// Some mail programs wrap a quoted line without quoting the overflow. Nothing tells that from an
+// inline reply for certain, so it's never joined.
+pub fn doubts_across_levels(all_lines: [Line]) -> List<Doubt> {
+  var doubts = List<Doubt>()
+  for at in 1..all_lines.size {
+    if may_have_lost_quotes(all_lines[at - 1], all_lines[at]) {
+      doubts.push(Doubt { first: at - 1, end: at + 1, reason: :other_level })
+    }
+  }
+
+  doubts
+}
+
+fn may_have_lost_quotes(above: Line, below: Line) -> Bool {
+  if below.depth() >= above.depth() or not messages.is_authored(below) { return false }
+  row = Shape(above.text, above.quote.size + above.indent.size)
+  fragment = Shape(below.text, 0)
+  row.cell_count() >= 3
+    and row.end > widths.narrowest_likely_width
+    and not costs.reads_as_prose(fragment)
 }

@@ -54,3 +54,15 @@ test "a name that would have fitted under Owner must be from Backup" {
   expect mended.text.contains("2027-01-06  Transfer                             alexandra\n")
   expect mended.notes == []
 }
+
+test "a fragment that may have lost its quotes is noted, and a reply isn't" {
+  row = "> 1003   Cogs                 1     3.00\n"
+  expect notes_on("{row}Backordered\n{last_row}")
+    == ["lines 6-7 (input lines 7-8): {Reason.other_level.message}"]
+  expect notes_on("{row}Was this one paid?\n{last_row}") == []
+}
+
+test "a table that can't be mended at all is noted" {
+  expect mend.mend("Name  Port  Rack\n1.00     2.00    3.00  4\nweb   80    A\n").notes
+    == ["line 2 (input line 2): {Reason.fits_nowhere.message}"]
+}

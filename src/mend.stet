@@ -1,6 +1,6 @@
 // Mends a whole email, one passage at a time.
 import ./doubts { Doubt }
-import ./lines { split_lines }
+import ./lines { Line, split_lines }
 import ./messages { Passage, split_passages }
 import ./repairs { Plan, plan_repairs }
 import ./rewrite { wording }
@@ -13,7 +13,7 @@ pub fn mend(email: [u8]) -> Mended {
   all_lines = split_lines(email)
   passages = split_passages(all_lines)
   plans = passages.map(passage => plan_repairs(passage.lines))
-  Mended { text: write_passages(passages, plans), notes: write_notes(plans) }
+  Mended { text: write_passages(passages, plans), notes: write_notes(all_lines, plans) }
 }
 
 spec fn source(passages: [Passage]) -> [u8] {
@@ -33,8 +33,9 @@ fn write_passages(passages: [Passage], plans: [Plan]) -> List<u8> {
   output
 }
 
-fn write_notes(plans: [Plan]) -> List<Text> {
-  var all_doubts = List<Doubt>(), output_lines = List<Int>(), output_line = 0
+fn write_notes(all_lines: [Line], plans: [Plan]) -> List<Text> {
+  var all_doubts = doubts.doubts_across_levels(all_lines)
+  var output_lines = List<Int>(), output_line = 0
   for plan in plans {
     offset = output_lines.size
     for doubt in plan.doubts {

@@ -43,7 +43,7 @@ fn is_quoted_by_name(text: [u8]) -> Bool {
   name.all(byte => byte.is_letter())
 }
 
-fn is_authored(line: Line) -> Bool { not line.text.is_empty() and not is_boundary(line.text) }
+pub fn is_authored(line: Line) -> Bool { not line.text.is_empty() and not is_boundary(line.text) }
 
 fn are_one_message(above: Line, below: Line) -> Bool {
   above.depth() == below.depth() and is_authored(above) and is_authored(below)

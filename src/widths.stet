@@ -3,7 +3,7 @@
 import ./shapes { Shape }
 
 // Mail programs wrap at 60 to 80 columns, less the prefix. Half of that is hard to believe.
-const narrowest_likely_width = 36
+pub const narrowest_likely_width = 36
 
 pub data Widths {
   last: Int,  // the narrowest wrap was at least this wide, since it spared a line this long
