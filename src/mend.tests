@@ -165,3 +165,19 @@ test "a rule that couldn't be wrapped shows where the borders go" {
     > (3 rows)
     """
 }
+
+test "a mended table's prefixes are all spelled alike, and an intact one's are left" {
+  intact = ">{unfinished.replace("\n", "\n> ")}"
+  expect is_left_alone(intact)
+  expect mended("{intact}\n>> 112.50  Lost") == "{unfinished.replace(">", ">>")}   112.50  Lost"
+}
+
+test "a table of tabs is mended with tabs" {
+  start = "Order\tCustomer\tQty\tTotal\tStatus\n1001\tAcme Ltd\t2\t10.00\tSent\n1002\tBolt\t\t15"
+  expect mended("{start}\n112.50\tLost\n") == "{start}\t112.50\tLost\n"
+}
+
+test "wide characters and no-break spaces count for the room that they take" {
+  start = "{unfinished}   112.50  Lost\n> 1003   東京商事             7\u{a0}"
+  expect mended("{start}\n> 3.00  Sent") == "{start}    3.00  Sent"
+}

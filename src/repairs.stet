@@ -5,8 +5,8 @@ import ./lines { Line }
 import ./readings { best_reading }
 import ./rewrite { Edit, Gap }
 import ./rows { Row }
-import ./shapes
-import ./tables { find_table }
+import ./shapes { tab_stop }
+import ./tables { Table, find_table }
 
 pub data Plan { edits: List<Edit>, doubts: List<Doubt> = [] }
 
@@ -23,11 +23,30 @@ pub fn plan_repairs(source: [Line]) -> Plan {
       from = max(from, row.end())
       for at in 1..row.pieces.size { plan.edits[row.first + at] = :join(gap_before(row, at)) }
     }
+
+    if reading.any(row => row.is_joined()) { plan.even_out_prefixes(source, found) }
   }
 
   plan
 }
 
+// Rows wouldn't line up behind a mix of ">>" and "> >".
+fn Plan.even_out_prefixes(edit self, source: [Line], found: Table) {
+  for at in found.first..=found.last {
+    if @edits[at] is :keep and source[at].quote != source[found.first].quote {
+      @edits[at] = :requote(found.first)
+    }
+  }
+}
+
+// A row that's laid out with tabs gets tabs, since spaces would line up behind only some prefixes.
 fn gap_before(row: Row, piece: Int) -> Gap {
-  Gap { spaces: row.pieces[piece].start - row.pieces[piece - 1].end }
+  start = row.pieces[piece - 1].end
+  end = row.pieces[piece].start
+  tabs = end / tab_stop - start / tab_stop
+  if row.pieces[0].is_tabbed() and end % tab_stop == 0 and end - start > 1 {
+    Gap { tabs }
+  } else {
+    Gap { spaces: end - start }
+  }
 }

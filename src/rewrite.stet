@@ -8,7 +8,8 @@ pub data Gap { tabs: Size = 0, spaces: Size = 0 }
 // What happens to one line.
 pub type Edit =
   | keep
-  | join(Gap)  // to the end of the line above
+  | requote(like: Size)  // spell its prefix as that line of the passage does
+  | join(Gap)            // to the end of the line above
 
 pub spec fn visible(bytes: [u8]) -> [u8] { bytes.filter(byte => not is_whitespace(byte)) }
 
@@ -16,9 +17,13 @@ pub spec fn wording(bytes: [u8]) -> [u8] {
   bytes.filter(byte => not is_whitespace(byte) and byte != '>')
 }
 
-// A `>` inside the text stays, and those of the prefix go only when the line is joined.
-spec fn survivors(line: Line, change: Edit) -> [u8] {
-  if change is :join(_) { visible(line.text) } else { visible(line.quote) + visible(line.text) }
+// A `>` inside the text always stays, unlike those of the prefix.
+spec fn survivors(all_lines: [Line], line: Line, change: Edit) -> [u8] {
+  match change {
+    :join(_) => visible(line.text)
+    :requote(like) if like < all_lines.size => visible(all_lines[like].quote) + visible(line.text)
+    else => visible(line.quote) + visible(line.text)
+  }
 }
 
 fn Gap.bytes(self) -> List<u8> {
@@ -29,7 +34,7 @@ fn Gap.bytes(self) -> List<u8> {
 
 fn rewrite_line(all_lines: [Line], edits: [Edit], at: Int) -> List<u8> {
   require 0 <= at < all_lines.size == edits.size
-  claim visible(result) == survivors(all_lines[at], edits[at])
+  claim visible(result) == survivors(all_lines, all_lines[at], edits[at])
   claim wording(result) == wording(all_lines[at].source())
   claim if edits.all(change => change is :keep) { result == all_lines[at].source() }
   claim if at == edits.size - 1 { result.ends_with(all_lines[at].trailer) }
@@ -37,6 +42,7 @@ fn rewrite_line(all_lines: [Line], edits: [Edit], at: Int) -> List<u8> {
   line = all_lines[at]
   opening: List<u8> = match edits[at] {
     :keep => line.quote + line.indent
+    :requote(like) => all_lines[like].quote + line.indent
     :join(gap) => gap.bytes()
   }
 
@@ -46,8 +52,8 @@ fn rewrite_line(all_lines: [Line], edits: [Edit], at: Int) -> List<u8> {
 
 pub fn rewrite(passage: Passage, edits: [Edit]) -> List<u8> {
   require edits.size == passage.lines.size, edits[0] is not :join(_)
-  claim visible(result)
-    == range_list(0, edits.size).flat_map(at => survivors(passage.lines[at], edits[at]))
+  claim visible(result) == range_list(0, edits.size)
+    .flat_map(at => survivors(passage.lines, passage.lines[at], edits[at]))
   claim wording(result) == wording(passage.lines.flat_map(line => line.source()))
   claim if edits.all(change => change is :keep) {
     result == passage.lines.flat_map(line => line.source())
@@ -58,8 +64,8 @@ pub fn rewrite(passage: Passage, edits: [Edit]) -> List<u8> {
 
   var output = List<u8>()
   for at in 0..edits.size {
-    invariant visible(output)
-      == range_list(0, at).flat_map(done => survivors(passage.lines[done], edits[done]))
+    invariant visible(output) == range_list(0, at)
+      .flat_map(done => survivors(passage.lines, passage.lines[done], edits[done]))
     invariant wording(output) == wording(passage.lines[..at].flat_map(line => line.source()))
     invariant if edits.all(change => change is :keep) {
       output == passage.lines[..at].flat_map(line => line.source())

@@ -125,7 +125,7 @@ fn Evidence.could_begin_row(self, first: Int) -> Bool {
 }
 
 fn Evidence.extensions(self, row: Row, fragment: Shape) -> List<Row> {
-  placed = @placements(row, fragment, @starts_to_try(row.width(), fragment))
+  placed = @placements(row, fragment, @starts_to_try(row, fragment))
   var fitting = placed.filter(longer => not longer.overhangs)
 
   // The width may choose a cell's column, but only alignment chooses its place there. Otherwise a
@@ -150,13 +150,14 @@ fn Evidence.placements(self, row: Row, fragment: Shape, starts: [Int]) -> List<R
 }
 
 // The fragment either goes on with the last cell, or has one of its first cells at a column's edge.
-fn Evidence.starts_to_try(self, width: Int, fragment: Shape) -> List<Int> {
+fn Evidence.starts_to_try(self, row: Row, fragment: Shape) -> List<Int> {
+  width = row.width()
   var starts: List<Int> = [width + 1]
   cells = fragment.moved_to(0).cells()
   for column in @pattern.columns[@pattern.first_column_past(width)..].first_items(columns_ahead) {
     for cell in cells.first_items(2) {
       starts.push_unique(column.usual_start - cell.start)
-      starts.push_unique(column.usual_end - cell.end)
+      if not row.pieces[0].is_tabbed() { starts.push_unique(column.usual_end - cell.end) }
     }
   }
 
@@ -211,7 +212,7 @@ pub fn Evidence.sketches_from(self, first: Int, limit: Int) -> List<Row> {
 }
 
 fn Evidence.sketched_extensions(self, row: Row, fragment: Shape) -> List<Row> {
-  var starts = @starts_to_try(row.width(), fragment)
+  var starts = @starts_to_try(row, fragment)
   starts.push_unique(@new_column_start(row, fragment))
   @placements(row, fragment, starts)
 }

@@ -2,7 +2,7 @@
 import unicode
 import ./lines { Line }
 
-const tab_stop = 8
+pub const tab_stop = 8
 
 pub type Kind =
   | bar     // a vertical border, or a junction in a rule
@@ -48,6 +48,9 @@ pub fn Shape.cells(self) -> List<Span> {
 }
 
 pub fn Shape.cell_count(self) -> Int { @words.count(word => word.opens_cell) }
+
+// Whether tabs alone lay the line out, so that all its cells are aligned on the left.
+pub fn Shape.is_tabbed(self) -> Bool { @text.has('\t') and not @text.contains("  ") }
 
 // Whether a mail program could have wrapped this line further.
 pub fn Shape.is_breakable(self) -> Bool { @text.any(lines.is_whitespace) }
