@@ -1,0 +1,45 @@
+// Some gateways cut every long line at one width, even inside a word. Such a cut loses nothing, so
+// the pieces go back together with just the spaces that they still have.
+import ./costs
+import ./lines { Line }
+import ./rows { Row }
+import ./shapes { Shape }
+import ./tables { Table }
+
+// Returns the table's cut rows, or none if it wasn't cut in this way.
+pub fn undo_cuts(source: [Line], passage: [Shape], found: Table) -> List<Row>? {
+  from passage
+
+  if passage[found.first..found.end].any(line => line.text.has('\t')) { return none }
+  width = try found.anchors.map(at => full_width(source[at], passage[at])).max()
+  var cut_rows = List<Row>(), at = found.first
+  while at <= found.last {
+    // Any other fragment shows that the lines were wrapped at their spaces.
+    if not found.is_member(at) { return none }
+    var row = Row { first: at, pieces: [passage[at]] }
+    while full_width(source[at], passage[at]) == width {
+      at += 1
+      if at == found.end or found.is_anchor(at) { return none }
+      if at > found.last and costs.reads_as_prose(passage[at]) { return none }
+      row.pieces.push(passage[at].moved_to(row.pieces.size * width + passage[at].start))
+    }
+
+    at += 1
+    if row.is_joined() { cut_rows.push(row) }
+  }
+
+  if shows_cutting(cut_rows) { cut_rows } else { none }
+}
+
+fn full_width(line: Line, shape: Shape) -> Int {
+  shape.end + line.trailer.count(byte => byte == ' ')
+}
+
+// A column of even width also ends every line at one place. But only a cut leaves some lines padded
+// to that place with spaces, and others ending in a word.
+fn shows_cutting(cut_rows: [Row]) -> Bool {
+  in_words = cut_rows.count(row => row.pieces[0].end == row.pieces[1].start)
+  cut_rows.size >= 3
+    and 0 < in_words < cut_rows.size
+    and cut_rows.any(row => row.pieces[0].end != cut_rows[0].pieces[0].end)
+}

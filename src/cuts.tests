@@ -1,0 +1,26 @@
+import ./mend
+
+fn mended(email: Str) -> Text { mend.mend(email).text.utf8_lossy() }
+
+const orders: List<Text> = [
+  "Order  Customer          Total  Status       Remarks",
+  "1001   Acme Ltd          10.00  Backordered  until May",
+  "1002   Bolt and Sons    112.50  Lost         claim sent",
+  "1003   Cogs               3.00  Sent",
+]
+
+test "rows that were cut at a fixed width go back exactly" {
+  width = each(38, 40, 42)
+  cut = orders.map(row => if row.size > width {
+    "> {row[..width]}\n> {row[width..]}"
+  } else {
+    "> {row}"
+  })
+
+  expect mended(cut.join("\n")) == orders.map(row => "> {row}").join("\n")
+}
+
+test "rows that are only padded to one width aren't taken to be cut" {
+  padded = (orders + ["Total"]).map(row => row.pad_end(55)).join("\n")
+  expect mended(padded) == padded
+}
