@@ -181,3 +181,33 @@ test "wide characters and no-break spaces count for the room that they take" {
   start = "{unfinished}   112.50  Lost\n> 1003   東京商事             7\u{a0}"
   expect mended("{start}\n> 3.00  Sent") == "{start}    3.00  Sent"
 }
+
+test "a word that was broken after its hyphen goes back together" {
+  start = "{unfinished}   112.50  Back-"
+  expect mended("{start}\n> ordered") == "{start}ordered"
+}
+
+test "a rule that was too long for a line goes back together" {
+  broken = """
+    +-------+--------------------------+------------+----
+    ----+
+    | Order | Customer                 | Shipped on |
+    Total |
+    +-------+--------------------------+------------+----
+    ----+
+    |  1001 | Acme Ltd                 | 2027-01-04 |
+    10.00 |
+    |  1002 | Bolt and Sons            | 2027-01-05 |
+    112.50 |
+    +-------+--------------------------+------------+----
+    ----+
+    """
+  expect mended(broken) == """
+    +-------+--------------------------+------------+--------+
+    | Order | Customer                 | Shipped on |  Total |
+    +-------+--------------------------+------------+--------+
+    |  1001 | Acme Ltd                 | 2027-01-04 |  10.00 |
+    |  1002 | Bolt and Sons            | 2027-01-05 | 112.50 |
+    +-------+--------------------------+------------+--------+
+    """
+}

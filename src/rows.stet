@@ -33,6 +33,10 @@ pub fn Row.end(self) -> Int { @first + @pieces.size }
 pub fn Row.is_joined(self) -> Bool { @pieces.size > 1 }
 pub fn Row.width(self) -> Int { @pieces[@pieces.size - 1].end }
 
+fn Row.least_gap(self) -> Int {
+  if @pieces[@pieces.size - 1].may_end_mid_word() { 0 } else { 1 }
+}
+
 pub fn Row.shape(self) -> Shape {
   var whole = copy @pieces[0]
   for piece in @pieces[1..] { whole.append(piece) }
@@ -144,7 +148,7 @@ fn Evidence.placements(self, row: Row, fragment: Shape, starts: [Int]) -> List<R
 
   // A fragment can only be indented like its row, or by what's left of the gap before it. Any more
   // was put there by the author, as for the second line of a cell.
-  least_gap = if fragment.start > row.pieces[0].start { fragment.start } else { 1 }
+  least_gap = if fragment.start > row.pieces[0].start { fragment.start } else { row.least_gap() }
   possible = starts.filter(start => start >= row.width() + least_gap)
   possible.filter_map(start => @extended(row, fragment.moved_to(start)))
 }
@@ -152,7 +156,8 @@ fn Evidence.placements(self, row: Row, fragment: Shape, starts: [Int]) -> List<R
 // The fragment either goes on with the last cell, or has one of its first cells at a column's edge.
 fn Evidence.starts_to_try(self, row: Row, fragment: Shape) -> List<Int> {
   width = row.width()
-  var starts: List<Int> = [width + 1]
+  var starts: List<Int> = [width + row.least_gap()]
+  starts.push_unique(width + 1)
   cells = fragment.moved_to(0).cells()
   for column in @pattern.columns[@pattern.first_column_past(width)..].first_items(columns_ahead) {
     for cell in cells.first_items(2) {
@@ -190,6 +195,7 @@ fn Evidence.extended(self, row: Row, piece: Shape) -> Row? {
 // The cost of how the row's piece number `at` meets the one before it.
 fn Evidence.seam_cost(self, row: Row, at: Int, cells: [Cell]) -> Int {
   above = row.pieces[at - 1]
+  if above.end == row.pieces[at].start { return 0 }
   previous = above.words[above.words.size - 1]
   word = row.pieces[at].words[0]
   if cells.first_where(cell => cell.start() < word.start < cell.end())?.column is some(column) {

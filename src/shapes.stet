@@ -24,7 +24,7 @@ pub data Shape {
 }
 
 pub fn Shape.new(text: [u8], start: Int) -> Shape {
-  is_rule = is_drawn(text) and text.utf8_lossy().char_list().count(c => ink(c) is :flat) >= 3
+  is_rule = draws_rule(text)
   Shape { text, words: find_words(text, start, is_rule), start, end: advance(text, start), is_rule }
 }
 
@@ -55,6 +55,12 @@ pub fn Shape.is_tabbed(self) -> Bool { @text.has('\t') and not @text.contains(" 
 // Whether a mail program could have wrapped this line further.
 pub fn Shape.is_breakable(self) -> Bool { @text.any(lines.is_whitespace) }
 
+// Mail programs may break a word after a hyphen, and a rule that's too long for a line anywhere.
+pub fn Shape.may_end_mid_word(self) -> Bool {
+  if @is_rule { return not @is_breakable() }
+  @words.last() is some(word) and word.kind is not :other and word.text.ends_with("-")
+}
+
 // The width of what a mail program would have had to fit on the line above.
 pub fn Shape.first_word_width(self) -> Int {
   advance(@text[..@text.find_where(lines.is_whitespace) else @text.size], 0)
@@ -76,6 +82,10 @@ pub fn Shape.append(edit self, piece: Shape) {
   @words.extend(piece.words)
   @words[seam].opens_cell =
     opens_cell_after(@words[..seam], piece.words[0].kind, piece.words[0].start)
+  if piece.start == @end and @words[seam - 1].kind is :stroke and @words[seam].kind is :stroke {
+    @words[seam - 1].end = @words.remove(seam).end
+  }
+
   @end = piece.end
 }
 
@@ -107,8 +117,12 @@ table ink(c: Char) -> Ink {
   else                                  => :writing
 }
 
-// Whether the text has only the characters that borders are drawn with.
-fn is_drawn(text: [u8]) -> Bool { text.utf8_lossy().chars.all(c => ink(c) is not :writing) }
+// A dash or two by themselves are a cell's way of saying "nothing".
+fn draws_rule(text: [u8]) -> Bool {
+  inks = text.utf8_lossy().chars.map(ink)
+  not inks.has(:writing)
+    and inks.count(each => each is :flat) >= if inks.has(:junction) { 1 } else { 3 }
+}
 
 fn find_words(text: [u8], start: Int, is_rule: Bool) -> List<Word> {
   var words = List<Word>(), at = 0, blanks_from = 0, position = start
