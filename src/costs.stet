@@ -8,6 +8,7 @@ const misfit = 8
 
 // For a fragment that also lines up with the first columns where it stands.
 pub const row_like_fragment = oddity
+pub const indented_fragment = oddity
 
 // One fault, such as a cell that pushes the others aside, shouldn't be counted once for each cell.
 const max_alignment_cost = 12

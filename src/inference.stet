@@ -77,7 +77,7 @@ fn adds_columns(known: Layout, guess: Layout) -> Bool {
   not known.has_borders() or guess.columns[count - 1].is_border or guess.columns[count].is_border
 }
 
-// Returns none unless the heading and another row reach the new columns, since one rebuilt row
+// Returns none unless the heading and other rows reach the new columns, since one rebuilt row
 // always agrees with itself.
 fn cost_of_guess(evidence: Evidence, guess: Layout, end: Int) -> Int? {
   supposed = Evidence { ..evidence, pattern: guess }
@@ -85,7 +85,8 @@ fn cost_of_guess(evidence: Evidence, guess: Layout, end: Int) -> Int? {
   reading = best_reading(choices)
   known = evidence.pattern.columns.size
   reaching = reading.filter(row => row.columns.last() is some(some(at)) and at >= known)
-  if reaching.size < 2 or not evidence.is_heading(reaching[0].first) { return none }
+  needed = if known > 2 { 2 } else { 3 }
+  if reaching.size < needed or not evidence.is_heading(reaching[0].first) { return none }
   if are_labels(evidence, reading, reaching) { return none }
 
   // The extra point for each row makes a last column of running text the likelier explanation.

@@ -1,5 +1,6 @@
 // Tries joining a line with the ones below it, at each distance that could restore the alignment.
 import ./costs
+import ./fragments
 import ./layout { Cell, Layout }
 import ./shapes { Shape }
 import ./tables { Table, max_fragments }
@@ -94,8 +95,7 @@ fn is_border(line: Shape) -> Bool { line.is_rule or line.text.size <= 2 }
 fn Evidence.could_continue(self, first: Int, next: Int) -> Bool {
   head = @passage[first]
   fragment = @passage[next]
-  if @found.is_anchor(next) or head.words.is_empty() or fragment.words.is_empty() { return false }
-  if head.is_rule or fragment.is_rule { return head.is_rule and fragment.is_rule }
+  if @found.is_anchor(next) or not fragments.could_follow(head, fragment) { return false }
   if not @found.is_between_rows(next) and costs.is_closing(fragment) { return false }
   if @stands_alone(next - 1) { return false }
   @found.is_anchor(first) or @could_begin_row(first)
@@ -169,7 +169,7 @@ fn Evidence.starts_to_try(self, row: Row, fragment: Shape) -> List<Int> {
   starts
 }
 
-// Returns none if the piece straddles columns, or falls between them.
+// Returns none if the piece straddles columns, falls between them or has nothing to speak for it.
 fn Evidence.extended(self, row: Row, piece: Shape) -> Row? {
   var longer = copy row
   longer.pieces.push(piece)
@@ -180,16 +180,33 @@ fn Evidence.extended(self, row: Row, piece: Shape) -> Row? {
   cells = all_cells[..all_cells.partition_point(cell => cell.start() < edge)]
   longer.overhangs = cells.size < all_cells.size
   if cells.any(cell => cell.end() > piece.start and cell.column is none) { return none }
+  if not longer.overhangs and not @has_support(longer, cells) { return none }
   longer.columns = cells.map(cell => cell.column)
   longer.cost = costs.row_cost(@pattern, cells, @is_heading(row.first))
   for at in 1..longer.pieces.size {
     longer.cost += longer.breaks[at - 1].cost + @seam_cost(longer, at, cells)
     if @found.is_member(row.first + at) { longer.cost += costs.row_like_fragment }
+    if @passage[row.first + at].start > 1 { longer.cost += costs.indented_fragment }
   }
 
   // Joining such a line must always lose, but it stays a choice so that a near miss is noted.
   if @stands_alone(row.end()) { longer.cost = max(longer.cost, row.cost + 1) }
   longer
+}
+
+// The last piece must put a cell under a column, unless it only finishes one that the wrap cut.
+fn Evidence.has_support(self, row: Row, cells: [Cell]) -> Bool {
+  piece = row.pieces[row.pieces.size - 1]
+  first_new = cells.find_where(cell => cell.start() >= piece.start)
+    else return row.breaks.last() != :unexplained and @passage[row.end() - 1].start <= 1
+
+  for at in max(first_new, 1)..cells.size {
+    column = cells[at].column else continue
+    is_aligned = costs.alignment_cost(@pattern.columns[column], cells[at]) <= 1
+    if is_aligned and column != cells[at - 1].column { return true }
+  }
+
+  false
 }
 
 // The cost of how the row's piece number `at` meets the one before it.

@@ -49,6 +49,9 @@ pub fn Shape.cells(self) -> List<Span> {
 
 pub fn Shape.cell_count(self) -> Int { @words.count(word => word.opens_cell) }
 
+// Whether the cells are short, as most tables' are.
+pub fn Shape.is_terse(self) -> Bool { @words.size <= 2 * @cell_count() }
+
 // Whether tabs alone lay the line out, so that all its cells are aligned on the left.
 pub fn Shape.is_tabbed(self) -> Bool { @text.has('\t') and not @text.contains("  ") }
 
@@ -194,7 +197,7 @@ pub fn ends_clause(text: [u8]) -> Bool {
 
 const marker_punctuation = ascii_set(".()[]")
 
-fn is_list_marker(word: [u8]) -> Bool {
+pub fn is_list_marker(word: [u8]) -> Bool {
   if ["-", "*", "+", "o", "•"].any(bullet => word == bullet.bytes) { return true }
   label = word.trim_chars(marker_punctuation)
   label.size < word.size

@@ -52,7 +52,7 @@ fn grow_table(passage: [Shape], from: Int, seed: Int) -> Table? {
     }
   }
 
-  if not is_convincing(passage, members) { return none }
+  if not is_convincing(passage, anchors, members.size) { return none }
   last = members[members.size - 1]
   start = max(from, seed - max_fragments)
   Table {
@@ -77,12 +77,16 @@ fn mostly_agrees(member: Shape, anchor: Shape) -> Bool {
   shared_edges(member, anchor) * 2 > comparable
 }
 
-// Stray double spaces in prose can line up by chance in two lines, but hardly in three.
-fn is_convincing(passage: [Shape], members: [Int]) -> Bool {
-  members.size >= 3 or (members.size == 2 and members.any(at => looks_tabular(passage[at])))
+// Stray wide spaces can line up by chance, so the fewer the rows, the more like a table they must
+// be.
+fn is_convincing(passage: [Shape], anchors: [Int], member_count: Int) -> Bool {
+  terse = anchors.filter(at => passage[at].is_terse())
+  match anchors.size {
+    1 => member_count > 1 and terse.any(at => gap_count(passage[at]) >= 2)
+    2 => not terse.is_empty()
+    else => true
+  }
 }
-
-fn looks_tabular(line: Shape) -> Bool { line.words.size <= 2 * line.cell_count() }
 
 // Either line may be the shorter, since a wrapped row has only the first of the columns.
 fn line_up(a: Shape, b: Shape) -> Bool {

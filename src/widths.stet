@@ -23,7 +23,7 @@ pub table Break | cost: Int {
 pub fn Widths.new(table_lines: [Shape]) -> Widths {
   var last = 0
   for line in table_lines {
-    if line.is_breakable() and line.cell_count() > 1 { last = max(last, line.end) }
+    if line.is_breakable() { last = max(last, line.end) }
   }
 
   Widths { last }

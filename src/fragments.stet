@@ -1,0 +1,31 @@
+// Rules out the lines that can't be the rest of a row, whatever the columns are. Pasted code, logs
+// and lists often have a few lines that line up, and these rules keep them as they are.
+import ./shapes { Shape, is_list_marker }
+
+pub fn could_follow(head: Shape, line: Shape) -> Bool {
+  if head.words.is_empty() or line.words.is_empty() { return false }
+  if head.is_rule or line.is_rule { return head.is_rule and line.is_rule }
+  not (is_indented_text(line)
+    or is_list_item(line)
+    or is_punctuation(line)
+    or repeats_tag(head, line))
+}
+
+// A wrap starts the overflow at the margin. Only what's plainly cells gets the benefit of the
+// doubt.
+fn is_indented_text(line: Shape) -> Bool { line.start > 1 and not line.is_terse() }
+
+fn is_list_item(line: Shape) -> Bool {
+  line.cell_count() == 1 and line.words.size > 2 and is_list_marker(line.words[0].text)
+}
+
+// Such as "..." or "}". A dash or a bar can be part of a row.
+fn is_punctuation(line: Shape) -> Bool {
+  line.text.all(byte => byte < 0x80 and not byte.is_letter() and byte is not '0'..='9' | '-' | '|')
+}
+
+// Such as the "#" before each line of a comment.
+fn repeats_tag(head: Shape, line: Shape) -> Bool {
+  tag = head.words[0]
+  tag.kind is not :bar and not tag.text[0].is_digit() and tag.text == line.words[0].text
+}
