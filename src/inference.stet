@@ -87,10 +87,21 @@ fn cost_of_guess(evidence: Evidence, guess: Layout, end: Int) -> Int? {
   reaching = reading.filter(row => row.columns.last() is some(some(at)) and at >= known)
   needed = if known > 2 { 2 } else { 3 }
   if reaching.size < needed or not evidence.is_heading(reaching[0].first) { return none }
+  if reaching.count(row => swallows_a_row(evidence, row)) * 2 >= reaching.size { return none }
   if are_labels(evidence, reading, reaching) { return none }
 
   // The extra point for each row makes a last column of running text the likelier explanation.
   reading.sum(row => row.cost) + reaching.size
+}
+
+// Loosely aligned rows, joined in pairs, can pass for a table that's twice as wide.
+fn swallows_a_row(evidence: Evidence, row: Row) -> Bool {
+  for at in 1..row.pieces.size {
+    is_as_full = row.pieces[at].cell_count() == row.pieces[0].cell_count()
+    if is_as_full and evidence.found.is_member(row.first + at) { return true }
+  }
+
+  false
 }
 
 // Section labels can pass for a last column, but they never repeat, and many rows have none.

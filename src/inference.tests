@@ -74,3 +74,16 @@ test "the other mended rows show that the line after the table is a fragment" {
     """
   expect mended(broken) == broken.replace("and\n", "and ")
 }
+
+test "loosely aligned rows aren't joined in pairs" {
+  intact = """
+    docs/getting-started.md                  | 154 ++++++++------
+    src/export.c                             |  69 +++++--
+    src/export.h                             |   4 +-
+    src/report.c                             |  10 ++-
+    src/report.h                             |   2 +
+    test/export.sh                           | 101 ++++++++
+    """
+  loose = each(intact, intact.replace("|", " M "))
+  expect mended(loose) == loose
+}

@@ -122,10 +122,13 @@ fn Evidence.could_begin_row(self, first: Int) -> Bool {
 
   if costs.reads_as_prose(head) or cells.any(cell => cell.column is none) { return false }
 
+  if cells.size > 2 { return true }
+
   // "Total" is all that's left of its line when the wrap comes in the long gap after it.
-  cells.size > 2
-    or fragment.cell_count() > 1
-    or (fragment.words.size == 1 and fragment.words[0].kind is :number)
+  first > @found.first
+    and head.words[0].kind is :capital | :lowercase
+    and fragment.words[0].kind is :number
+    and fragment.words.size == fragment.cell_count()
 }
 
 fn Evidence.extensions(self, row: Row, fragment: Shape) -> List<Row> {

@@ -72,7 +72,10 @@ fn is_full_enough(member: Shape, fullest: Shape) -> Bool {
   gaps * 3 >= gap_count(fullest) * 2 or (gaps >= 2 and shared_edges(member, fullest) == gaps)
 }
 
+fn has_inner_border(line: Shape) -> Bool { line.words[1..].any(word => word.kind is :bar) }
+
 fn mostly_agrees(member: Shape, anchor: Shape) -> Bool {
+  if has_inner_border(member) and has_inner_border(anchor) { return true }
   comparable = member.words[1..].count(word => word.opens_cell and word.start < anchor.end)
   shared_edges(member, anchor) * 2 > comparable
 }
