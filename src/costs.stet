@@ -2,12 +2,11 @@
 // intact ones, 2 is an oddity such as an empty cell, and 8 is something that rows don't do.
 import ./layout { Cell, Column, Contents, Layout }
 import ./shapes { Shape, Word, ends_clause }
+import ./widths { Break }
 
 const oddity = 2
 const misfit = 8
 
-// For a fragment that also lines up with the first columns where it stands.
-pub const row_like_fragment = oddity
 pub const indented_fragment = oddity
 
 // One fault, such as a cell that pushes the others aside, shouldn't be counted once for each cell.
@@ -53,7 +52,11 @@ pub fn alignment_cost(column: Column, cell: Cell) -> Int {
   is_aligned = match alignment {
     :left => starts_right
     :right => ends_right
-    :unknown => if cell.is_number() { ends_right } else { starts_right }
+    :unknown => if cell.is_number() or column.contents.numbers > 0 {
+      ends_right
+    } else {
+      starts_right
+    }
   }
 
   if is_aligned { 0 } else if cell.start() == column.start or ends_right { 1 } else { oddity }
@@ -85,6 +88,11 @@ pub fn continuation_cost(contents: Contents, word: Word, is_heading: Bool) -> In
 pub fn gap_cost(previous: Word, word: Word) -> Int {
   is_tight = word.start - previous.end < 2 and previous.kind is not :bar and word.kind is not :bar
   if is_tight { 1 } else { 0 }
+}
+
+// The cost of joining a line that also lines up with the first columns where it stands.
+pub fn row_like_cost(line_break: Break) -> Int {
+  if line_break is :unexplained | :unlikely { max_vacancy_cost } else { oddity }
 }
 
 // The cost of leaving a line of one cell where it is. Between rows it could be a section's label,

@@ -4,7 +4,10 @@ import ./shapes { Shape, is_list_marker }
 
 pub fn could_follow(head: Shape, line: Shape) -> Bool {
   if head.words.is_empty() or line.words.is_empty() { return false }
-  if head.is_rule or line.is_rule { return head.is_rule and line.is_rule }
+  if head.is_rule or line.is_rule {
+    return head.is_rule and (line.is_rule or line.text == "|".bytes)
+  }
+
   not (is_indented_text(line)
     or is_list_item(line)
     or is_punctuation(line)

@@ -98,11 +98,16 @@ fn cost_of_guess(evidence: Evidence, guess: Layout, end: Int) -> Int? {
 fn swallows_a_row(evidence: Evidence, row: Row) -> Bool {
   for at in 1..row.pieces.size {
     is_as_full = row.pieces[at].cell_count() == row.pieces[0].cell_count()
-    if is_as_full and evidence.found.is_member(row.first + at) { return true }
+    is_unlike_heading = has_numbers(row.pieces[at]) and not has_numbers(row.pieces[0])
+    if (is_as_full or is_unlike_heading) and evidence.found.is_member(row.first + at) {
+      return true
+    }
   }
 
   false
 }
+
+fn has_numbers(line: Shape) -> Bool { line.words.any(word => word.kind is :number) }
 
 // Section labels can pass for a last column, but they never repeat, and many rows have none.
 fn are_labels(evidence: Evidence, reading: [Row], reaching: [Row]) -> Bool {

@@ -87,3 +87,27 @@ test "loosely aligned rows aren't joined in pairs" {
   loose = each(intact, intact.replace("|", " M "))
   expect mended(loose) == loose
 }
+
+test "where all columns are equally wide, fragments are told from short rows" {
+  broken = """
+    Host      Rack      Cores     Memory    Disks     Uptime
+    Owner     State     Zone
+    db1       A         16        64        4         120
+    ann       up        east
+    web2      B         8         16        1         3
+    bob       down      west
+    """
+  expect mended(broken) == """
+    Host      Rack      Cores     Memory    Disks     Uptime    Owner     State     Zone
+    db1       A         16        64        4         120       ann       up        east
+    web2      B         8         16        1         3         bob       down      west
+    """
+  intact = """
+    Host      Rack      Cores     Memory    Disks     Uptime
+    db2       A         16
+    db3       A         16
+    db1       A         16        64        4         120
+    web2      B         8
+    """
+  expect mended(intact) == intact
+}

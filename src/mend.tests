@@ -174,7 +174,7 @@ test "a mended table's prefixes are all spelled alike, and an intact one's are l
 
 test "a table of tabs is mended with tabs" {
   start = "Order\tCustomer\tQty\tTotal\tStatus\n1001\tAcme Ltd\t2\t10.00\tSent\n1002\tBolt\t\t15"
-  expect mended("{start}\n112.50\tLost\n") == "{start}\t112.50\tLost\n"
+  expect mended("{start}\nBackordered\n") == "{start}\t\tBackordered\n"
 }
 
 test "wide characters and no-break spaces count for the room that they take" {

@@ -188,7 +188,10 @@ fn Evidence.extended(self, row: Row, piece: Shape) -> Row? {
   longer.cost = costs.row_cost(@pattern, cells, @is_heading(row.first))
   for at in 1..longer.pieces.size {
     longer.cost += longer.breaks[at - 1].cost + @seam_cost(longer, at, cells)
-    if @found.is_member(row.first + at) { longer.cost += costs.row_like_fragment }
+    if @found.is_member(row.first + at) {
+      longer.cost += costs.row_like_cost(longer.breaks[at - 1])
+    }
+
     if @passage[row.first + at].start > 1 { longer.cost += costs.indented_fragment }
   }
 

@@ -42,13 +42,18 @@ fn grow_table(passage: [Shape], from: Int, seed: Int) -> Table? {
   for at in seed + 1..passage.size {
     if at - members[members.size - 1] > max_fragments + 1 { break }
     line = passage[at]
-    mates = ([fullest] + anchors.last_items(3)).filter(anchor => line_up(passage[anchor], line))
+    mates =
+      ([seed, fullest] + anchors.last_items(3)).filter(anchor => line_up(passage[anchor], line))
     if mates.is_empty() { continue }
     members.push(at)
-    if is_full_enough(line, passage[fullest])
-        and mates.any(mate => mostly_agrees(line, passage[mate])) {
-      anchors.push(at)
-      if gap_count(line) > gap_count(passage[fullest]) { fullest = at }
+    if not mates.any(mate => mostly_agrees(line, passage[mate])) { continue }
+
+    // A rule without spaces escapes the wrap, so the rows can't be expected to be as long.
+    has_standard = passage[fullest].is_breakable()
+    if has_standard and not is_full_enough(line, passage[fullest]) { continue }
+    anchors.push(at)
+    if not has_standard or (line.is_breakable() and gap_count(line) > gap_count(passage[fullest])) {
+      fullest = at
     }
   }
 
@@ -65,11 +70,13 @@ fn grow_table(passage: [Shape], from: Int, seed: Int) -> Table? {
   }
 }
 
-// A fragment can match a column or two by chance, but seldom most of the table's, or all of its
-// own.
+// A fragment can match the first columns, above all where they're equally wide, but seldom most of
+// them.
 fn is_full_enough(member: Shape, fullest: Shape) -> Bool {
   gaps = gap_count(member)
-  gaps * 3 >= gap_count(fullest) * 2 or (gaps >= 2 and shared_edges(member, fullest) == gaps)
+  is_sparse_row =
+    gaps >= 2 and shared_edges(member, fullest) == gaps and member.end * 3 >= fullest.end * 2
+  is_sparse_row or gaps * 3 >= gap_count(fullest) * 2
 }
 
 fn has_inner_border(line: Shape) -> Bool { line.words[1..].any(word => word.kind is :bar) }

@@ -1,0 +1,155 @@
+// Makes up emails, wraps and quotes them as mail programs do, and compares the repair with the
+// original. Nothing here shares code with the mender.
+import random { Rng }
+import ./mend { mend }
+
+table Field | heading: Str | is_numeric: Bool | values: Str {
+  order     | "Order"      | false            | "A-1001;B-2040;C-3977;D-4125"
+  customer  | "Customer"   | false            | "Acme Ltd;Bolt and Sons;Cogs Inc.;Dynamo;Eastern Trading Co"
+  quantity  | "Qty"        | true             | "1;7;15;42;380;2500"
+  price     | "Unit price" | true             | "0.99;3.50;12.00;480.25;19999.00"
+  date      | "Date"       | false            | "2027-01-04;2027-03-19;2027-11-30"
+  status    | "Status"     | false            | "Open;Shipped;Backordered;Lost"
+  host      | "Host"       | false            | "db1;web-frontend-2;mail.example.com"
+  remarks   | "Remarks"    | false            | "paid;no answer;stops after page two;waiting on parts from abroad"
+}
+
+type Style = plain | underlined | boxed
+
+fn make_table(edit rng: Rng, style: Style) -> List<Text> {
+  fields = rng.sample(Field.all, rng.between(5, 8))
+  var rows: List<List<Text>> = [fields.map(field => copy field.heading)]
+  for _ in 0..rng.between(3, 8) {
+    rows.push(fields.map(field => {
+      values = field.values.split(';').list()
+      copy values[rng.below(values.size)]
+    }))
+  }
+
+  var dashes = List<Text>()
+  for at, field in fields {
+    width = rows.map(row => row[at].size).max() else 0
+    dashes.push("-".repeat(width))
+    for edit row in rows {
+      row[at] = if field.is_numeric { row[at].pad_start(width) } else { row[at].pad_end(width) }
+    }
+  }
+
+  if style is :boxed {
+    rule: List<Text> = ["+-{dashes.join("-+-")}-+"]
+    boxed = rows.map(row => "| {row.join(" | ")} |")
+    return rule + boxed[..1] + rule + boxed[1..] + rule
+  }
+
+  if style is :underlined { rows.insert(1, dashes) }
+  rows.map(row => {
+    line = row.join("  ")
+    copy line.trim_end()
+  })
+}
+
+// Breaks each long line at the last space that fits, and drops the spaces there.
+fn wrap(text: [Text], width: Int) -> List<Text> {
+  var wrapped = List<Text>()
+  for line in text {
+    var rest: Str = line
+    while rest.size > width and rest[..=width].find_last(' ') is some(space) {
+      wrapped.push(rest[..space].trim_end())
+      rest = rest[space..].trim_start()
+    }
+
+    wrapped.push(rest)
+  }
+
+  wrapped
+}
+
+fn wrap_at_each(text: [Text], widths: [Int]) -> List<Text> {
+  var wrapped = copy text
+  for width in widths { wrapped = wrap(wrapped, width) }
+  wrapped
+}
+
+const opening: List<Text> = [
+  "We went through all of the open orders again this morning.  These are the ones that are wrong:",
+]
+
+const closing: List<Text> = [
+  "Could you have a look at these and let us know what is going on with them before Friday?",
+  "Bob",
+]
+
+fn quoted_letter(rows: [Text], widths: [Int]) -> Text {
+  letter = wrap_at_each(opening, widths) + rows + wrap_at_each(closing, widths)
+  letter.map(line => "{"> ".repeat(widths.size)}{line}\n").join("")
+}
+
+fn words_by_line(text: Str) -> List<Text> {
+  text.lines().map(line => line.words().list().join(" "))
+}
+
+test "an intact table and the prose around it are left alone" (seed: u32, style: Style) {
+  var rng = random.new(seed)
+  email = quoted_letter(make_table(edit rng, style), [76, 70])
+  mended = mend(email)
+  expect mended.text.utf8_lossy() == email
+  expect mended.notes == []
+}
+
+// The mender guesses, so this holds it to a rate on a fixed set of emails.
+test "nearly all wrapped tables get their rows back, and the others get a note" {
+  set_time_limit(120s)
+  replies = each(1, 2, 3)
+  var wrong = 0
+  for seed in 0..90 {
+    var rng = random.new(seed)
+    rows = make_table(edit rng, Style.all[seed % 3])
+    first_width = rng.between(68, 78)
+    widths = List.filled_by(replies, reply => first_width - 4 * reply)
+    original = quoted_letter(rows, widths)
+    mended = mend(quoted_letter(wrap_at_each(rows, widths), widths))
+    text = mended.text.utf8_lossy()
+    if mended.notes.is_empty() { expect text == original }
+    if words_by_line(text) != words_by_line(original) { wrong += 1 }
+  }
+
+  expect wrong <= 4 * replies
+}
+
+const scraps: List<Text> = [
+  "\n",
+  "\n",
+  "\r\n",
+  "\n> ",
+  ">",
+  " ",
+  "  ",
+  "    ",
+  "\t",
+  "|",
+  "+",
+  "---",
+  "-",
+  "a",
+  "Word",
+  "1.50",
+  "\u{a0}",
+  "\u{200b}",
+  "東",
+  "│",
+  ".",
+  "a rather long stretch of running text",
+]
+
+test "a damaged table never crashes the mender" (seed: u32, style: Style, damage: u8) {
+  set_time_limit(120s)
+  var rng = random.new(seed)
+  rows = make_table(edit rng, style)
+  var email = wrap(rows, rng.between(30, 78)).join("\n").into_bytes()
+  for _ in 0..damage / 8 {
+    at = rng.below(email.size)
+    email = concat([email[..at], scraps[rng.below(scraps.size)], email[at + rng.below(2)..]])
+  }
+
+  expect mend(email).text.count(byte => byte.is_letter()) == email.count(byte => byte.is_letter())
+}
