@@ -97,7 +97,7 @@ fn cost_of_guess(evidence: Evidence, guess: Layout, end: Int) -> Int? {
 // Loosely aligned rows, joined in pairs, can pass for a table that's twice as wide.
 fn swallows_a_row(evidence: Evidence, row: Row) -> Bool {
   for at in 1..row.pieces.size {
-    is_as_full = row.pieces[at].cell_count() == row.pieces[0].cell_count()
+    is_as_full = row.pieces[at].cell_count() >= row.pieces[0].cell_count()
     is_unlike_heading = has_numbers(row.pieces[at]) and not has_numbers(row.pieces[0])
     if (is_as_full or is_unlike_heading) and evidence.found.is_member(row.first + at) {
       return true

@@ -177,7 +177,7 @@ fn Layout.begins_column(self, cell_so_far: [Word], word: Word) -> Bool {
   column = @columns.get(at) else return false
   @first_column_past(cell_so_far[0].start) < at
     and cell_so_far[cell_so_far.size - 1].end <= column.start
-    and (word.start == column.usual_start or word.end == column.usual_end)
+    and ([column.start, column.usual_start].has(word.start) or word.end == column.usual_end)
 }
 
 pub fn Layout.first_column_past(self, position: Int) -> Int {

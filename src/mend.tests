@@ -211,3 +211,16 @@ test "a rule that was too long for a line goes back together" {
     +-------+--------------------------+------------+--------+
     """
 }
+
+test "headings that are single spaces apart still show the columns" {
+  broken = """
+    Filesystem      1024-blocks     Used Available Capacity Mounted
+    on
+    rootfs             12000000        0  12000000       0% /
+    scratch            24000000     4000  23996000       1% /scratch
+    archive           260000000 12000000  80000000      14%
+    /srv/archive/old
+    backup             12000000        0  12000000       0% /backup
+    """
+  expect mended(broken) == broken.replace("\non", " on").replace("%\n", "% ")
+}

@@ -75,16 +75,24 @@ fn grow_table(passage: [Shape], from: Int, seed: Int) -> Table? {
 fn is_full_enough(member: Shape, fullest: Shape) -> Bool {
   gaps = gap_count(member)
   is_sparse_row =
-    gaps >= 2 and shared_edges(member, fullest) == gaps and member.end * 3 >= fullest.end * 2
+    gaps >= 2 and shared_edges(member, fullest) == gaps and is_nearly_as_long(member, fullest)
   is_sparse_row or gaps * 3 >= gap_count(fullest) * 2
 }
+
+fn is_nearly_as_long(line: Shape, other: Shape) -> Bool { line.end * 3 >= other.end * 2 }
 
 fn has_inner_border(line: Shape) -> Bool { line.words[1..].any(word => word.kind is :bar) }
 
 fn mostly_agrees(member: Shape, anchor: Shape) -> Bool {
   if has_inner_border(member) and has_inner_border(anchor) { return true }
   comparable = member.words[1..].count(word => word.opens_cell and word.start < anchor.end)
-  shared_edges(member, anchor) * 2 > comparable
+  if shared_edges(member, anchor) * 2 > comparable { return true }
+
+  // Headings may be single spaces apart, and then only their words show the columns.
+  is_nearly_as_long(member, anchor)
+    and confirmed_gaps(member, anchor) is some(confirmed)
+    and confirmed >= 3
+    and confirmed * 2 > comparable
 }
 
 // Stray wide spaces can line up by chance, so the fewer the rows, the more like a table they must
