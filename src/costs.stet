@@ -103,18 +103,25 @@ pub fn stray_cost(pattern: Layout, line: Shape, is_between_rows: Bool) -> Int {
   if line.text.ends_with(":") { return 0 }
   if word.kind is :number and line.words.size <= 2 { return misfit }
   if not is_between_rows and line.words.size > 3 { return oddity }
-  if word.kind is not :capital {
-    return if is_between_rows { 7 } else { 5 }
+  base = match (word.kind, is_between_rows) {
+    (:capital, false) => 1
+    (:capital, true) | (_, false) => 5
+    else => 7
   }
 
-  base = if is_between_rows { 5 } else { 1 }
-  if could_be_label(pattern, line) { base } else { base + oddity }
+  is_value = is_familiar(pattern, word) and (word.kind is :capital or line.words.size == 1)
+  if is_value { base + oddity } else { base }
 }
 
-// A label is capitalized, and isn't a value that the later columns are known to hold.
+// Whether the later columns are known to hold this word.
+fn is_familiar(pattern: Layout, word: Word) -> Bool {
+  pattern.columns[1..].any(column => column.contents.vocabulary.has(word.text))
+}
+
 pub fn could_be_label(pattern: Layout, line: Shape) -> Bool {
-  if line.cell_count() != 1 or line.words[0].kind is not :capital { return false }
-  not pattern.columns[1..].any(column => column.contents.vocabulary.has(line.words[0].text))
+  line.cell_count() == 1
+    and line.words[0].kind is :capital
+    and not is_familiar(pattern, line.words[0])
 }
 
 const sign_offs: List<Text> = ["thanks", "thank", "thx", "regards", "cheers", "best", "sincerely"]

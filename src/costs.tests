@@ -39,3 +39,8 @@ test "sentences and sign-offs read as prose" {
   expect reads_as_prose(Shape(each("Thanks", "cheers!", "Any ideas?", "Let me know if it is"), 0))
   expect not reads_as_prose(Shape(each("Lost", "the door.", "Yes.   No."), 0))
 }
+
+test "a value that a column already holds is unlikely to stand alone" {
+  expect stray_cost(orders(), Shape("door", 0), false)
+    > stray_cost(orders(), Shape("bob", 0), false)
+}
