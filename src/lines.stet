@@ -21,6 +21,7 @@ pub fn Line.depth(self) -> Int { @quote.count(byte => byte == '>') }
 
 pub fn Line.new(source: [u8]) -> Line {
   claim result.source() == source
+  claim if source.ends_with("\n") { result.trailer.ends_with("\n") }
 
   // No mark of the prefix is mistaken for text, so the depth counts them all.
   claim if result.text.first() is some(byte) { byte != '>' and not is_whitespace(byte) }
@@ -47,10 +48,16 @@ fn end_of_visible(bytes: [u8]) -> Size {
 pub fn split_lines(email: [u8]) -> List<Line> {
   claim result.flat_map(line => line.source()) == email
 
+  // No line runs on into the next, which may be another message's.
+  claim every at in 0..result.size - 1 { result[at].trailer.ends_with("\n") }
+
   var lines = List<Line>(), start = 0
   while start < email.size {
     invariant 0 <= start <= email.size
     invariant lines.flat_map(line => line.source()) == email[..start]
+    invariant every at in 0..lines.size {
+      lines[at].trailer.ends_with("\n") or (at == lines.size - 1 and start == email.size)
+    }
 
     end = if email[start..].find('\n') is some(at) { start + at + 1 } else { email.size }
     lines.push(Line(email[start..end]))

@@ -5,27 +5,36 @@ import ./messages { Passage, split_passages }
 import ./repairs { Plan, plan_repairs }
 import ./rewrite { wording }
 
-pub data Mended { text: List<u8>, notes: List<Text> }
+pub data Mended { text: List<u8>, has_repairs: Bool, notes: List<Text> }
 
 pub fn mend(email: [u8]) -> Mended {
   claim wording(result.text) == wording(email)
+  claim result.has_repairs or result.text == email
 
   all_lines = split_lines(email)
   passages = split_passages(all_lines)
   plans = passages.map(passage => plan_repairs(passage.lines))
-  Mended { text: write_passages(passages, plans), notes: write_notes(all_lines, plans) }
+  Mended {
+    text: write_passages(passages, plans),
+    has_repairs: not plans.all(keeps_all),
+    notes: write_notes(all_lines, plans),
+  }
 }
 
 spec fn source(passages: [Passage]) -> [u8] {
   passages.flat_map(passage => passage.lines).flat_map(line => line.source())
 }
 
+fn keeps_all(plan: Plan) -> Bool { plan.edits.all(change => change is :keep) }
+
 fn write_passages(passages: [Passage], plans: [Plan]) -> List<u8> {
   claim wording(result) == wording(source(passages))
+  claim if plans.all(keeps_all) { result == source(passages) }
 
   var output = List<u8>()
   for at, passage in passages {
     invariant wording(output) == wording(source(passages[..at]))
+    invariant if plans.all(keeps_all) { output == source(passages[..at]) }
 
     output.append(rewrite.rewrite(passage, plans[at].edits))
   }

@@ -93,7 +93,7 @@ test "an intact table and the prose around it are left alone" (seed: u32, style:
   email = quoted_letter(make_table(edit rng, style), [76, 70])
   mended = mend(email)
   expect mended.text.utf8_lossy() == email
-  expect mended.notes == []
+  expect not mended.has_repairs and mended.notes == []
 }
 
 // The mender guesses, so this holds it to a rate on a fixed set of emails.
