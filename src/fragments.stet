@@ -11,6 +11,7 @@ pub fn could_follow(head: Shape, line: Shape) -> Bool {
   not (is_indented_text(line)
     or is_list_item(line)
     or is_punctuation(line)
+    or is_statement(line)
     or repeats_tag(head, line))
 }
 
@@ -25,6 +26,12 @@ fn is_list_item(line: Shape) -> Bool {
 // Such as "..." or "}". A dash or a bar can be part of a row.
 fn is_punctuation(line: Shape) -> Bool {
   line.text.all(byte => byte < 0x80 and not byte.is_letter() and byte is not '0'..='9' | '-' | '|')
+}
+
+// Code with aligned comments looks like a table, and its other lines like fragments.
+fn is_statement(line: Shape) -> Bool {
+  is_call = line.words[0].text[1..].has('(') and line.text.ends_with(")")
+  line.cell_count() == 1 and (is_call or line.text.last() is some(';' | '{' | '}'))
 }
 
 // Such as the "#" before each line of a comment.

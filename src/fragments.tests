@@ -4,6 +4,7 @@ test "what can't be the rest of a row" {
   head = Shape("#  name   what it does", 0)
   expect could_follow(head, Shape(each("and more", "12.50  Sent", "-", "|"), 0))
   expect not could_follow(head, Shape(each("# and more", "...", "}", "* a new item", "-----"), 0))
+  expect not could_follow(head, Shape(each("resize(80, 24)", "return 1;"), 0))
 }
 
 test "cells may be indented, and text may not" {
