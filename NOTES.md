@@ -14,3 +14,18 @@
 4. A table that's already intact comes out exactly as it went in.
 5. A wrapped row comes back on one line, with its cells under the columns of the intact rows.
 6. When a row could as well be read another way, I'm told which row it is.
+
+## Other rules
+- A quotation prefix is all the `>` marks that begin a line, however they're spaced. So a fragment
+  that itself begins with `>` counts as quoted more deeply, and isn't joined.
+- At one quoting level, a message ends at a header such as "From:", an attribution such as "Ann
+  wrote:", a title between dashes, a signature's "--", or a line that's quoted by name ("Ann> ").
+- A table ends at a blank line and where its message is interrupted. It takes at least two lines that
+  line up, so a wrapped row with no neighbors is left alone, without a note.
+- Lines are joined and never split, so rows that were run together into a paragraph stay that way.
+- Up to eight fragments are joined to one row.
+- When joining and not joining are equally likely, the lines stay apart.
+- A sentence, a sign-off or a count such as "(3 rows)" after the last row is never joined.
+- In a mended table, every row's prefix is spelled like the first row's.
+- Widths are columns on a screen, with a tab stop every eight. Bytes that aren't UTF-8 are measured
+  as Latin-1. MIME, quoted-printable and HTML aren't decoded.
