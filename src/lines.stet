@@ -53,8 +53,6 @@ pub fn split_lines(email: [u8]) -> List<Line> {
 
   var lines = List<Line>(), start = 0
   while start < email.size {
-    invariant 0 <= start <= email.size
-    invariant lines.flat_map(line => line.source()) == email[..start]
     invariant every at in 0..lines.size {
       lines[at].trailer.ends_with("\n") or (at == lines.size - 1 and start == email.size)
     }

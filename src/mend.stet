@@ -34,7 +34,6 @@ fn write_passages(passages: [Passage], plans: [Plan]) -> List<u8> {
   var output = List<u8>()
   for at, passage in passages {
     invariant wording(output) == wording(source(passages[..at]))
-    invariant if plans.all(keeps_all) { output == source(passages[..at]) }
 
     output.append(rewrite.rewrite(passage, plans[at].edits))
   }

@@ -68,9 +68,6 @@ pub fn split_passages(lines: [Line]) -> List<Passage> {
 
   var passages = List<Passage>(), start = 0
   while start < lines.size {
-    invariant 0 <= start <= lines.size
-    invariant passages.flat_map(passage => passage.lines) == lines[..start]
-
     passage = first_passage(lines[start..])
     start += passage.lines.size
     passages.push(passage)

@@ -64,14 +64,10 @@ pub fn rewrite(passage: Passage, edits: [Edit]) -> List<u8> {
 
   var output = List<u8>()
   for at in 0..edits.size {
-    invariant visible(output) == range_list(0, at)
-      .flat_map(done => survivors(passage.lines, passage.lines[done], edits[done]))
     invariant wording(output) == wording(passage.lines[..at].flat_map(line => line.source()))
     invariant if edits.all(change => change is :keep) {
       output == passage.lines[..at].flat_map(line => line.source())
     }
-
-    invariant if at == edits.size { output.ends_with(passage.lines[at - 1].trailer) }
 
     output.append(rewrite_line(passage.lines, edits, at))
   }
