@@ -41,10 +41,11 @@ set apart by spaces, tabs or borders.
 
 ## What's proved
 For every input:
-- The mended text has exactly the input's bytes, in order, apart from whitespace and `>`. A `>` can
-  only go if it's in a line's quotation prefix.
-- Lines are only joined within one quoting level, and never across a blank line or a line that was
-  recognized as a message's boundary. Recognizing those, such as "Ann wrote:", is only tested.
+- The mended text has exactly the input's bytes, in order, apart from whitespace and `>`.
+- The email is divided into passages, each at one quoting level, that never span a blank line or a
+  recognized boundary between messages. Recognizing those, such as "Ann wrote:", is only tested.
+- Rewriting a passage keeps its last line break, and every `>` that isn't in a quotation prefix.
+  That the passages are then put end to end, so that messages never run together, is only tested.
 - If no repair is chosen, the mended text is the input, byte for byte.
 
 ## What's only tested
