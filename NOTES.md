@@ -1,10 +1,5 @@
 # Notes
 
-## Open questions
-- **Should a fragment that lost some of its `>` marks be joined?** Some mail programs wrap a quoted
-  line and don't quote the overflow. That looks just like a short inline reply, and the spec says
-  that different messages are never joined. So it's left where it is, with a note.
-
 ## Rules that must always hold
 1. Nothing that anyone wrote is lost, added or reordered. Only whitespace, line breaks and
    quotation prefixes change.
@@ -18,6 +13,8 @@
 ## Other rules
 - A quotation prefix is all the `>` marks that begin a line, however they're spaced. So a fragment
   that itself begins with `>` counts as quoted more deeply, and isn't joined.
+- A fragment that lost some of its `>` marks stays where it is, with a note, since it looks just like
+  a short inline reply.
 - At one quoting level, a message ends at a header such as "From:", an attribution such as "Ann
   wrote:", a title between dashes, a signature's "--", or a line that's quoted by name ("Ann> ").
 - A table ends at a blank line and where its message is interrupted. It takes at least two lines that
