@@ -1,0 +1,51 @@
+import ./mend { Mended, mend }
+
+fn mended(email: Str) -> Text { mend(email).text.utf8_lossy() }
+
+fn left_with_note(email: Str, line: Int) -> Mended {
+  note = "line {line} (input line {line}): left alone, but could belong to the row above"
+  Mended { text: email.bytes, has_repairs: false, notes: [note] }
+}
+
+test "a disk's long name isn't joined to the heading" {
+  listing = """
+    Filesystem           1K-blocks      Used Available Use% Mounted on
+    /dev/mapper/VolGroup00-LogVol00
+                          18156292   3456789  13762321  21% /
+    /dev/sda1               101086     12345     83522  13% /boot
+    tmpfs                   517552         0    517552   0% /dev/shm
+    """
+  expect mend(listing) == left_with_note(listing, 2)
+}
+
+test "an exception isn't joined to its log entry" {
+  log = """
+    2027-01-04 10:00:01  INFO   Starting service
+    2027-01-04 10:00:02  WARN   Slow response from upstream
+    2027-01-04 10:00:03  ERROR  Unhandled exception while processing order
+    java.lang.NullPointerException
+    2027-01-04 10:00:04  INFO   Stopping
+    """
+  expect mend(log) == left_with_note(log, 4)
+}
+
+test "a shell's prompt isn't joined to the last file's name" {
+  listing = """
+    -rw-r--r--  1 root root   4096 Jan  8 04:56 config.yaml
+    -rw-r--r--  1 root root    130 Jan  8 04:56 data.db
+    -rw-r--r--  1 root root  22130 Jan  8 04:56 application-2027-01-08.log
+    root@host:~#
+    """
+  expect mend(listing) == left_with_note(listing, 4)
+}
+
+test "a row that lacks its last cell is mended, even if it's the only broken one" {
+  broken = """
+    > Order  Customer           Qty    Total  Status
+    > 1001   Acme Ltd             2    10.00  Not sent
+    > 1002   Bolt and Sons       15   112.50
+    > Backordered
+    > 1003   Cogs                 1     3.00  Sent
+    """
+  expect mended(broken) == broken.replace("112.50\n> ", "112.50  ")
+}
