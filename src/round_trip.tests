@@ -96,6 +96,20 @@ test "an intact table and the prose around it are left alone" (seed: u32, style:
   expect not mended.has_repairs and mended.notes == []
 }
 
+const odd_words: List<Text> = [
+  "root@host:~#", "/dev/mapper/vg0", "java.io.IOException", "retrying", "paid", "Lost", "Killed",
+  "404", "[truncated]", "$", "ls",
+]
+
+test "one line of any words never changes a table of full rows" (seed: u32, style: Style) {
+  var rng = random.new(seed)
+  var rows = make_table(edit rng, style)
+  odd_line = rng.sample(odd_words, rng.between(1, 3)).join(" ")
+  rows.insert(1 + rng.below(rows.size), odd_line)
+  email = quoted_letter(rows, [76])
+  expect mend(email).text.utf8_lossy() == email
+}
+
 // The mender guesses, so this holds it to a rate on a fixed set of emails.
 test "nearly all wrapped tables get their rows back, and the others get a note" {
   set_time_limit(120s)
