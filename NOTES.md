@@ -7,8 +7,10 @@
    joined.
 3. Ordinary prose comes out exactly as it went in.
 4. A table that's already intact comes out exactly as it went in.
-5. A wrapped row comes back on one line, with its cells under the columns of the intact rows.
+5. A wrapped row comes back on one line, with its cells under the columns of the intact rows, unless
+   rule 7 forbids it.
 6. When a row could as well be read another way, I'm told which row it is.
+7. A table is never changed on the strength of one line that would only lengthen a last cell.
 
 ## Other rules
 - A quotation prefix is all the `>` marks that begin a line, however they're spaced. So a fragment

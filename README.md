@@ -39,6 +39,12 @@ widths from them. Then it tries each fragment at each place where it could fit, 
 reading that's most like the intact rows (src/costs.stet). A close call gets a note. Columns may be
 set apart by spaces, tabs or borders.
 
+One line that would only lengthen the last cell above it can't be told from a shell's prompt or an
+exception in a log. If that would be a table's only join, the table is left byte for byte and the
+line gets a note. So a table whose only break is inside its last cell stays broken. Two or more such
+lines can still be taken for a wrap. A row that lacks its last cell or its closing border is mended
+even if it's the only broken one.
+
 ## What's proved
 For every input:
 - The mended text has exactly the input's bytes, in order, apart from whitespace and `>`.

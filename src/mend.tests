@@ -183,8 +183,8 @@ test "wide characters and no-break spaces count for the room that they take" {
 }
 
 test "a word that was broken after its hyphen goes back together" {
-  start = "{unfinished}   112.50  Back-"
-  expect mended("{start}\n> ordered") == "{start}ordered"
+  rest = "112.50  Lost\n> 1003   Cogs                 1     3.00  Back-"
+  expect mended("{unfinished}\n> {rest}\n> ordered") == "{unfinished}   {rest}ordered"
 }
 
 test "a rule that was too long for a line goes back together" {

@@ -5,7 +5,7 @@ import ./inference { gather_evidence }
 import ./lines { Line }
 import ./readings { best_reading }
 import ./rewrite { Edit, Gap }
-import ./rows { Row }
+import ./rows { Evidence, Row }
 import ./shapes { Shape, tab_stop }
 import ./tables { Table, find_table }
 
@@ -31,9 +31,40 @@ pub fn plan_repairs(source: [Line]) -> Plan {
 fn Plan.unwrap(edit self, source: [Line], passage: [Shape], found: Table) {
   evidence = gather_evidence(passage, found)
   choices = evidence.choices(found.start, found.end)
-  reading = best_reading(choices)
-  @doubts.append(doubts_about(evidence, choices, reading))
+  var reading = best_reading(choices)
+  refused = lone_overflow(evidence, reading)
+  if refused is not none {
+    reading = choices.flat_map(rivals => rivals.filter(row => not row.is_joined()))
+  }
+
+  @doubts.append(doubts_about(evidence, choices, reading).filter(doubt => doubt.first != refused))
+  if refused is some(at) {
+    @doubts.push(Doubt { first: at, end: at + 1, reason: :maybe_fragment })
+  }
+
   @join_rows(source, found, reading)
+}
+
+// Returns the table's only fragment, if it would just lengthen a row's last cell. Nothing tells
+// that from a shell's prompt under a listing, or an exception in a log.
+fn lone_overflow(evidence: Evidence, reading: [Row]) -> Int? {
+  joined = reading.filter(row => row.is_joined())
+
+  // A join that's away from the rows may be in a neighboring table, and can't vouch for this one.
+  own = joined.filter(row => row.end() >= evidence.found.first and row.first <= evidence.found.last)
+  [only] = (if own.is_empty() { joined } else { own }) else return none
+  if only.pieces.size == 2 and not gains_cell(evidence, only) { only.first + 1 } else { none }
+}
+
+// A border counts as a cell.
+fn gains_cell(evidence: Evidence, row: Row) -> Bool {
+  head_cells = evidence.pattern.cells(row.pieces[0].words)
+  if row.columns[row.columns.size - 1] != head_cells[head_cells.size - 1].column { return true }
+
+  // The layout misses a column that's always a single space from its neighbor, as file names are.
+  others = evidence.found.anchors.filter(at => at != row.first and not evidence.passage[at].is_rule)
+  others.size > 1
+    and others.all(at => evidence.passage[at].words.any(word => word.start == row.pieces[1].start))
 }
 
 fn Plan.join_rows(edit self, source: [Line], found: Table, reading: [Row]) {

@@ -49,3 +49,32 @@ test "a row that lacks its last cell is mended, even if it's the only broken one
     """
   expect mended(broken) == broken.replace("112.50\n> ", "112.50  ")
 }
+
+test "so is one that lacks its closing border" {
+  intact = """
+    | Order | Customer      |  Total | Status             |
+    | 1001  | Acme Ltd      |  10.00 | Not sent           |
+    | 1002  | Bolt and Sons | 112.50 | Held at the border |
+    | 1003  | Cogs          |   3.00 | Sent               |
+    """
+  expect mended(intact.replace(" border |", each("\nborder |", " border\n|"))) == intact
+}
+
+test "so is one whose last column is a single space from its neighbor" {
+  intact = """
+    -rw-r--r--  1 root root   4096 Jan  8 04:56 config.yaml
+    -rw-r--r--  1 root root  22130 Jan  8 04:56 application-2027-01-08.log
+    -rw-r--r--  1 root root    130 Jan  8 04:56 data.db
+    """
+  expect mended(intact.replace(" application", "\napplication")) == intact
+}
+
+test "a table whose only break is inside a last cell is left, prefixes and all" {
+  broken = """
+    > > Order  Customer           Qty    Total  Status
+    >> 1001   Acme Ltd             2    10.00  Not sent
+    > > 1002   Bolt and Sons       15   112.50  {each("Held at", "Back-")}
+    > > ordered
+    """
+  expect mend(broken) == left_with_note(broken, 4)
+}
