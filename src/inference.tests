@@ -111,3 +111,52 @@ test "where all columns are equally wide, fragments are told from short rows" {
     """
   expect mended(intact) == intact
 }
+
+test "last cells that wrapped are mended, though all the intact ones are single words" {
+  broken = """
+    > > Invoice    Date        Item                   Qty   Price     Total  Status
+    > > INV-78282  2026-03-06  USB-C cable 2m         250  918.54  9,423.83  OK
+    > > INV-31420  2026-03-14  Docking station          2  950.50  9,093.53  Overdue
+    > > INV-62206  2026-06-15  Toner cartridge black    1  673.90  7,729.05  OK
+    > > INV-87980  2026-04-08  Docking station        250  557.14  1,762.90  Waiting
+    > > for courier
+    > > INV-74042  2026-01-21  27in monitor             2  137.66    946.37  Paid
+    > > INV-91479  2026-08-05  Docking station         12  884.47  7,850.75  OK
+    > > INV-91143  2026-12-03  Rack rails               5  467.42  1,462.41  Damaged
+    > > in transit
+    > > INV-96661  2026-01-10  USB-C cable 2m           5  731.44  3,601.60  Damaged
+    > > in transit
+    > > INV-86770  2026-10-07  Toner cartridge black  250  833.27  1,229.38  Paid
+    > > INV-65094  2026-07-02  Annual support plan      2  727.34  9,565.05  OK
+    > > INV-16566  2026-02-22  Annual support plan      5  806.48  5,631.81  Refund
+    > > requested
+    """
+  expect mended(broken) == """
+    > > Invoice    Date        Item                   Qty   Price     Total  Status
+    > > INV-78282  2026-03-06  USB-C cable 2m         250  918.54  9,423.83  OK
+    > > INV-31420  2026-03-14  Docking station          2  950.50  9,093.53  Overdue
+    > > INV-62206  2026-06-15  Toner cartridge black    1  673.90  7,729.05  OK
+    > > INV-87980  2026-04-08  Docking station        250  557.14  1,762.90  Waiting for courier
+    > > INV-74042  2026-01-21  27in monitor             2  137.66    946.37  Paid
+    > > INV-91479  2026-08-05  Docking station         12  884.47  7,850.75  OK
+    > > INV-91143  2026-12-03  Rack rails               5  467.42  1,462.41  Damaged in transit
+    > > INV-96661  2026-01-10  USB-C cable 2m           5  731.44  3,601.60  Damaged in transit
+    > > INV-86770  2026-10-07  Toner cartridge black  250  833.27  1,229.38  Paid
+    > > INV-65094  2026-07-02  Annual support plan      2  727.34  9,565.05  OK
+    > > INV-16566  2026-02-22  Annual support plan      5  806.48  5,631.81  Refund requested
+    """
+}
+
+test "two last cells that wrapped vouch for each other" {
+  broken = """
+    > Invoice    Customer             Item                    Price  Status
+    > INV-88908  Wingtip              27in monitor           492.46  OK
+    > INV-18854  Contoso              Docking station        795.75  OK
+    > INV-70351  Tailspin Toys        Toner cartridge black  999.86  Refund
+    > requested
+    > INV-99331  Initech Europe GmbH  Rack rails             717.60  OK
+    > INV-78968  Acme Ltd             SSD 2TB                550.46  Waiting
+    > for courier
+    """
+  expect mended(broken) == broken.replace("\n> requested", " requested").replace("\n> for", " for")
+}
