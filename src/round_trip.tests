@@ -64,7 +64,7 @@ fn wrap(text: [Text], width: Int) -> List<Text> {
   wrapped
 }
 
-fn wrap_at_each(text: [Text], widths: [Int]) -> List<Text> {
+pub fn wrap_at_each(text: [Text], widths: [Int]) -> List<Text> {
   var wrapped = copy text
   for width in widths { wrapped = wrap(wrapped, width) }
   wrapped

@@ -1,0 +1,62 @@
+// Draws invoice tables like those that customers paste, and wraps them. Nothing here shares code
+// with the mender.
+import random { Rng }
+import ./mend { mend }
+import ./round_trip { wrap_at_each }
+
+// Each # in a value stands for any digit.
+table Field | heading: Str | is_numeric: Bool | values: Str {
+  invoice   | "Invoice"    | false            | "INV-#####"
+  date      | "Date"       | false            | "2026-10-1#;2026-02-0#"
+  customer  | "Customer"   | false            | "Globex;Wingtip;Tailspin Toys;Bolt and Sons;Initech Europe GmbH"
+  host      | "Host"       | false            | "db-##.example.net;web-##.example.net;cache-##.example.net"
+  item      | "Item"       | false            | "SSD 2TB;Rack rails;27in monitor;Docking station;Toner cartridge black"
+  quantity  | "Qty"        | true             | "#;##;###"
+  price     | "Price"      | true             | "##.##;###.##"
+  total     | "Total"      | true             | "###.##;#,###.##"
+  status    | "Status"     | false            | "OK;Paid;Overdue;Waiting for courier;Damaged in transit;Refund requested"
+}
+
+fn draw_value(edit rng: Rng, field: Field) -> Text {
+  values = field.values.split(';').list()
+  var value = ""
+  for c in values[rng.below(values.size)].chars {
+    if c == '#' { value.add_int(1 + rng.below(9)) } else { value.push_char(c) }
+  }
+
+  value
+}
+
+// Every table begins with Invoice and ends with Status.
+fn draw_invoices(edit rng: Rng) -> List<Text> {
+  var rows = List<Text>.filled(rng.between(4, 13), "")
+  gutter = " ".repeat(2 + rng.below(2))
+  for field in Field.all {
+    if field is not :invoice | :status and rng.below(4) == 0 { continue }
+    var cells: List<Text> = [field.heading]
+    for _ in 1..rows.size { cells.push(draw_value(edit rng, field)) }
+    width = cells.map(cell => cell.size).max() else 0
+    for at, cell in cells {
+      rows[at] += (if field.is_numeric { cell.pad_start(width) } else { cell.pad_end(width) })
+        + gutter
+    }
+  }
+
+  rows.map(row => copy row.trim_end())
+}
+
+fn quoted(text: [Text]) -> Text { text.map(line => "> {line}\n").join("") }
+
+// The mender guesses, so these tests hold it to a fixed set of tables.
+test "two or more rows that wrapped inside their last cells all come back" {
+  set_time_limit(120s)
+  for seed in 0..150 {
+    var rng = random.new(seed)
+    rows = draw_invoices(edit rng)
+    width = rows[0].size + 1 + rng.below(6)
+    wrapped = wrap_at_each(rows, [width])
+    if width >= 50 and wrapped.size >= rows.size + 2 {
+      expect mend(quoted(wrapped)).text.utf8_lossy() == quoted(rows)
+    }
+  }
+}
