@@ -1,6 +1,7 @@
 // Gathers the evidence about a table. If no row reaches its last columns intact, this rebuilds one
 // row in each plausible way, and keeps the columns under which the other rows read best.
 import ./costs
+import ./fragments { could_follow }
 import ./layout { Layout }
 import ./readings { best_reading }
 import ./rows { Evidence, Row }
@@ -18,6 +19,10 @@ pub fn gather_evidence(passage: [Shape], found: Table) -> Evidence {
     pattern: Layout(found.anchors.map(at => passage[at]), cut_anchors(found)),
     wraps: Widths(passage[found.first..=found.last]),
   }
+
+  // A row that escaped the wrap has a short last cell, so those alone are a biased sample.
+  run_ons = found.anchors.count(at => runs_on(evidence, at))
+  if run_ons > 1 { evidence.pattern.add_phrases_to_last_column(run_ons) }
 
   if guess_wider_layout(evidence) is some(guess) {
     evidence.pattern = guess
@@ -42,6 +47,17 @@ fn cut_anchors(found: Table) -> Set<Int> {
   }
 
   cut
+}
+
+// Whether the row's last cell seems to go on in the next line, with a word that it had no room for.
+fn runs_on(evidence: Evidence, anchor: Int) -> Bool {
+  row = evidence.passage[anchor]
+  next = evidence.passage.get(anchor + 1) else return false
+  row.end > evidence.pattern.last_column_start()
+    and next.cell_count() == 1
+    and next.words[0].is_running_text()
+    and could_follow(row, next)
+    and not evidence.wraps.had_room(row, next)
 }
 
 fn guess_wider_layout(evidence: Evidence) -> Layout? {
@@ -147,8 +163,7 @@ fn learn_from_first_reading(evidence: Evidence) -> Lessons {
 // The line above has all its cells, and wasn't too long.
 fn is_break_deliberate(evidence: Evidence, at: Int) -> Bool {
   above = evidence.passage[at - 1]
-  columns = evidence.pattern.columns
-  is_full = evidence.found.is_anchor(at - 1) and above.end > columns[columns.size - 1].start
+  is_full = evidence.found.is_anchor(at - 1) and above.end > evidence.pattern.last_column_start()
   above.is_rule
     or (is_full
       and (evidence.is_heading(at - 1) or evidence.wraps.had_room(above, evidence.passage[at])))

@@ -151,7 +151,12 @@ fn commonest(values: [Int]) -> (Int, Int) {
 }
 
 pub fn Layout.end(self) -> Int { @columns[@columns.size - 1].end }
+pub fn Layout.last_column_start(self) -> Int { @columns[@columns.size - 1].start }
 pub fn Layout.has_borders(self) -> Bool { @columns.any(column => column.is_border) }
+
+pub fn Layout.add_phrases_to_last_column(edit self, count: Int) {
+  @columns[@columns.size - 1].contents.phrases += count
+}
 
 // The space to leave before a new column.
 pub fn Layout.gutter(self) -> Int {

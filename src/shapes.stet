@@ -15,6 +15,11 @@ pub type Kind =
 // Positions are screen columns, counted from the end of the quotation prefix.
 pub data Word { text: [u8], kind: Kind, start: Int, end: Int, opens_cell: Bool }
 
+// A label, a host or a shell's prompt isn't. The last character may be punctuation.
+pub fn Word.is_running_text(self) -> Bool {
+  @kind is :lowercase and @text[..@text.size - 1].all(byte => byte.is_letter() or byte >= 0x80)
+}
+
 pub data Shape {
   text: [u8],
   words: List<Word>,
