@@ -1,0 +1,68 @@
+import ./mend
+
+fn mended(email: Str) -> Text { mend.mend(email).text.utf8_lossy() }
+
+test "the last row's fragment is joined, though two of its cells line up with the first columns" {
+  broken = """
+    > Invoice    Date        Customer       Host                  Item
+    > Qty     Total  Status
+    > INV-68456  2026-10-17  Globex         cache-15.example.net  Toner
+    > cartridge black    5  7,026.63  Not received
+    > INV-35387  2026-06-08  Wingtip        db-09.example.net     Rack rails
+    > 250  3,158.86  Charged twice
+    > INV-67974  2026-12-08  Bolt and Sons  web-07.example.net    USB-C
+    > cable 2m         250  7,891.19  Refund requested
+    > INV-62214  2026-03-03  Tailspin Toys  web-28.example.net    27in
+    > monitor            40  1,883.18  Not received
+    """
+  expect mended(broken) == """
+    > Invoice    Date        Customer       Host                  Item                   Qty     Total  Status
+    > INV-68456  2026-10-17  Globex         cache-15.example.net  Toner cartridge black    5  7,026.63  Not received
+    > INV-35387  2026-06-08  Wingtip        db-09.example.net     Rack rails             250  3,158.86  Charged twice
+    > INV-67974  2026-12-08  Bolt and Sons  web-07.example.net    USB-C cable 2m         250  7,891.19  Refund requested
+    > INV-62214  2026-03-03  Tailspin Toys  web-28.example.net    27in monitor            40  1,883.18  Not received
+    """
+}
+
+test "a table is mended, though most of its fragments line up with the first columns" {
+  broken = """
+    > Invoice     Date         Customer              Host                   Item
+    > Qty      Total   Status
+    > INV-27189   2026-08-18   Fabrikam Inc          cache-12.example.net
+    > Annual support plan       2   8,069.56   Paid
+    > INV-12290   2026-02-27   Bolt and Sons         web-37.example.net
+    > USB-C cable 2m           40     757.36   Waiting for courier
+    > INV-21410   2026-12-10   Initech Europe GmbH   cache-01.example.net
+    > Docking station          12   5,961.50   Charged twice
+    > INV-46689   2026-07-10   Contoso               db-16.example.net
+    > Docking station         250   3,114.57   Not received
+    > INV-91311   2026-01-26   Wingtip               cache-10.example.net   27in
+    > monitor              2   1,722.63   Charged twice
+    > INV-60326   2026-11-17   Acme Ltd              web-37.example.net
+    > Toner cartridge black    12   8,106.35   Charged twice
+    > INV-54788   2026-03-16   Wingtip               db-07.example.net      Rack
+    > rails                1   4,073.44   Overdue
+    > INV-76050   2026-04-26   Tailspin Toys         db-22.example.net
+    > USB-C cable 2m            2   7,828.36   OK
+    > INV-27933   2026-03-25   Fabrikam Inc          db-15.example.net      27in
+    > monitor              2   5,007.74   Damaged in transit
+    > INV-76491   2026-08-07   Bolt and Sons         cache-37.example.net   Rack
+    > rails              250   9,269.49   Refund requested
+    > INV-13469   2026-08-20   Acme Ltd              db-20.example.net
+    > Keyboard UK              40   8,950.18   Refund requested
+    """
+  expect mended(broken) == """
+    > Invoice     Date         Customer              Host                   Item                    Qty      Total   Status
+    > INV-27189   2026-08-18   Fabrikam Inc          cache-12.example.net   Annual support plan       2   8,069.56   Paid
+    > INV-12290   2026-02-27   Bolt and Sons         web-37.example.net     USB-C cable 2m           40     757.36   Waiting for courier
+    > INV-21410   2026-12-10   Initech Europe GmbH   cache-01.example.net   Docking station          12   5,961.50   Charged twice
+    > INV-46689   2026-07-10   Contoso               db-16.example.net      Docking station         250   3,114.57   Not received
+    > INV-91311   2026-01-26   Wingtip               cache-10.example.net   27in monitor              2   1,722.63   Charged twice
+    > INV-60326   2026-11-17   Acme Ltd              web-37.example.net     Toner cartridge black    12   8,106.35   Charged twice
+    > INV-54788   2026-03-16   Wingtip               db-07.example.net      Rack rails                1   4,073.44   Overdue
+    > INV-76050   2026-04-26   Tailspin Toys         db-22.example.net      USB-C cable 2m            2   7,828.36   OK
+    > INV-27933   2026-03-25   Fabrikam Inc          db-15.example.net      27in monitor              2   5,007.74   Damaged in transit
+    > INV-76491   2026-08-07   Bolt and Sons         cache-37.example.net   Rack rails              250   9,269.49   Refund requested
+    > INV-13469   2026-08-20   Acme Ltd              db-20.example.net      Keyboard UK              40   8,950.18   Refund requested
+    """
+}
