@@ -60,3 +60,38 @@ test "two or more rows that wrapped inside their last cells all come back" {
     }
   }
 }
+
+fn ink(line: Str) -> Int { line.bytes.count(byte => byte is not ' ' | '>') }
+
+// A line is known by how much was written before it, which no repair changes.
+fn line_starts(text: Str) -> List<Int> {
+  var starts = List<Int>(), written = 0
+  for line in text.lines() {
+    starts.push(written)
+    written += ink(line)
+  }
+
+  starts
+}
+
+test "a piece that's left over has a note with its own line number" {
+  set_time_limit(120s)
+  replies = each(1, 2, 3)
+  for seed in 0..150 {
+    var rng = random.new(seed)
+    rows = draw_invoices(edit rng)
+    first_width = rng.between(60, 78)
+    wrapped = wrap_at_each(rows, List.filled_by(replies, reply => first_width - 4 * reply))
+    longest = wrapped.filter(line => line.has(' ')).map(line => line.size).max() else 0
+    mended = mend(quoted(wrapped))
+    row_starts = line_starts(quoted(rows))
+    output_starts = line_starts(mended.text.utf8_lossy())
+    for at, start in line_starts(quoted(wrapped)) {
+      if row_starts.has(start) or not output_starts.has(start) { continue }
+      (first_word, _) = wrapped[at].cut(' ')
+      if mended.has_repairs or wrapped[at - 1].size + 1 + first_word.size > longest {
+        expect mended.notes.any(note => note.contains("(input line {at + 1}): left alone"))
+      }
+    }
+  }
+}

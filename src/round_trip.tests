@@ -110,6 +110,19 @@ test "one line of any words never changes a table of full rows" (seed: u32, styl
   expect mend(email).text.utf8_lossy() == email
 }
 
+test "such a line is named if it's between rows, and had no room above" (seed: u32, style: Style) {
+  var rng = random.new(seed)
+  var rows = make_table(edit rng, style)
+  words = rng.sample(odd_words, rng.between(1, 3))
+  at = 1 + rng.below(rows.size - 1)
+  rows.insert(at, words.join(" "))
+  longest = rows.filter(row => row.has(' ')).map(row => row.size).max() else 0
+  if rows[at - 1].size + 1 + words[0].size > longest {
+    notes = mend(rows.join("\n")).notes
+    expect notes.any(note => note.contains("(input line {at + 1}): left alone"))
+  }
+}
+
 // The mender guesses, so this holds it to a rate on a fixed set of emails.
 test "nearly all wrapped tables get their rows back, and the others get a note" {
   set_time_limit(120s)
