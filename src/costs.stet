@@ -14,7 +14,20 @@ const max_alignment_cost = 12
 const max_vacancy_cost = 6
 
 pub fn row_cost(pattern: Layout, cells: [Cell], is_heading: Bool) -> Int {
-  var alignment = 0, contents = 0, filled = 0, previous: Int? = none
+  var filled = 0, previous: Int? = none
+  for cell in cells {
+    if cell.column is some(at) and at != previous {
+      filled += 1
+      previous = at
+    }
+  }
+
+  vacancies = (pattern.columns.size - filled) * oddity
+  cells_cost(pattern, cells, is_heading) + min(vacancies, max_vacancy_cost)
+}
+
+fn cells_cost(pattern: Layout, cells: [Cell], is_heading: Bool) -> Int {
+  var alignment = 0, contents = 0, previous: Int? = none
   for cell in cells {
     at = cell.column else {
       alignment += misfit
@@ -27,15 +40,20 @@ pub fn row_cost(pattern: Layout, cells: [Cell], is_heading: Bool) -> Int {
     }
 
     previous = at
-    filled += 1
     alignment += alignment_cost(pattern.columns[at], cell)
     if not is_heading {
       contents += contents_cost(pattern.columns[at].contents, cell)
     }
   }
 
-  vacancies = (pattern.columns.size - filled) * oddity
-  min(alignment, max_alignment_cost) + min(vacancies, max_vacancy_cost) + contents
+  min(alignment, max_alignment_cost) + contents
+}
+
+// A row may lack any of its cells, but those that it has must suit their columns. A line that stops
+// short, as a fragment does, is allowed no oddity.
+pub fn reads_as_row(pattern: Layout, line: Shape) -> Bool {
+  limit = if line.end > pattern.last_column_start() { 2 * oddity } else { oddity }
+  cells_cost(pattern, pattern.cells(line.words), false) < limit
 }
 
 pub fn alignment_cost(column: Column, cell: Cell) -> Int {

@@ -1,4 +1,5 @@
 // Decides on the repairs to one passage.
+import ./anchors { without_false_anchors }
 import ./cuts { undo_cuts }
 import ./doubts { Doubt, doubts_about }
 import ./inference { gather_evidence }
@@ -18,7 +19,7 @@ pub fn plan_repairs(source: [Line]) -> Plan {
     if undo_cuts(source, passage, found) is some(cut_rows) {
       plan.join_rows(source, found, cut_rows)
     } else {
-      plan.unwrap(source, passage, found)
+      plan.unwrap(source, passage, without_false_anchors(passage, found))
     }
 
     last_join = plan.edits[found.last..found.end].find_last_where(change => change is :join(_))

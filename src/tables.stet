@@ -81,7 +81,7 @@ fn is_full_enough(member: Shape, fullest: Shape) -> Bool {
 
 fn is_nearly_as_long(line: Shape, other: Shape) -> Bool { line.end * 3 >= other.end * 2 }
 
-fn has_inner_border(line: Shape) -> Bool { line.words[1..].any(word => word.kind is :bar) }
+pub fn has_inner_border(line: Shape) -> Bool { line.words[1..].any(word => word.kind is :bar) }
 
 fn mostly_agrees(member: Shape, anchor: Shape) -> Bool {
   if has_inner_border(member) and has_inner_border(anchor) { return true }
@@ -114,6 +114,13 @@ fn line_up(a: Shape, b: Shape) -> Bool {
   confirmed_in_b = confirmed_gaps(b, a) else return false
   (confirmed_in_a * 2 > gap_count(a) or confirmed_in_b * 2 > gap_count(b))
     and shared_edges(a, b) > 0
+}
+
+// Whether the line has several cells, and each is at a column of the heading, as far as that goes.
+pub fn keeps_to_columns(line: Shape, heading: Shape) -> Bool {
+  cells = line.cells()
+  cells.size > 1
+    and confirmed_gaps(line, heading) == cells[1..].count(cell => cell.start < heading.end)
 }
 
 fn borders_agree(line: Shape, other: Shape) -> Bool {
