@@ -1,5 +1,11 @@
 # Notes
 
+## Open questions
+- **Is a bare name under the last row a sign-off?** "Bob" needs no note, but "Traders" under
+  "Northwind" must have one, and they look alike. For now, one capitalized word is a sign-off only
+  if nothing else in the table is left over and the last row looks finished: it has its last cell,
+  and that is a number or a border, or ends as an earlier row's does. Any other name can get a note.
+
 ## Rules that must always hold
 1. Nothing that anyone wrote is lost, added or reordered. Only whitespace, line breaks and
    quotation prefixes change.
@@ -11,6 +17,8 @@
    rule 7 forbids it.
 6. When a row could as well be read another way, I'm told which row it is.
 7. A table is never changed on the strength of one line that would only lengthen a last cell.
+8. When a table is mended and one of its rows is left in pieces, a note names the piece that was
+   left.
 
 ## Other rules
 - A quotation prefix is all the `>` marks that begin a line, however they're spaced. So a fragment
@@ -24,7 +32,9 @@
 - Lines are joined and never split, so rows that were run together into a paragraph stay that way.
 - Up to eight fragments are joined to one row.
 - When joining and not joining are equally likely, the lines stay apart.
-- A sentence, a sign-off or a count such as "(3 rows)" after the last row is never joined.
+- A sentence, a sign-off or a count such as "(3 rows)" after the last row is never joined, and needs
+  no note. Capitalized words with a full stop, such as "Inc.", aren't joined there either, but are
+  noted like any other line that's left over.
 - In a mended table, every row's prefix is spelled like the first row's.
 - Widths are columns on a screen, with a tab stop every eight. Bytes that aren't UTF-8 are measured
   as Latin-1. MIME, quoted-printable and HTML aren't decoded.

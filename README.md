@@ -45,6 +45,12 @@ line gets a note. So a table whose only break is inside its last cell stays brok
 lines can still be taken for a wrap. A row that lacks its last cell or its closing border is mended
 even if it's the only broken one.
 
+A line between the rows, or right under the last, that is neither a row nor joined to one gets a
+"left alone" note with its own line number, if its first word wouldn't have fitted on the line above.
+The measure is the table's longest line that has a space in it. In a mended table it gets one unless
+the row above has its last cell and room for that word. A sentence, a sign-off or a count after the
+last row needs none.
+
 ## What's proved
 For every input:
 - The mended text has exactly the input's bytes, in order, apart from whitespace and `>`.

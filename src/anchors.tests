@@ -66,3 +66,17 @@ test "a table is mended, though most of its fragments line up with the first col
     > INV-13469   2026-08-20   Acme Ltd              db-20.example.net      Keyboard UK              40   8,950.18   Refund requested
     """
 }
+
+test "a listing's rows aren't taken for fragments because their gaps differ" {
+  listing = """
+    drwxr-xr-x  1 root root 123456 Jan 21 04:56 config.yaml
+    -rw-r--r-- 12 root root  22130 Jan  8 04:56 config.json
+    -rw-r--r--  2 root root 123456 Jan  8 04:56 config.toml
+    -rw-r--r--  2 root root  22130 Jan  8 04:56 a
+    drwxr-xr-x  1 root root    130 Jan  8 04:56 data.db
+    -rw-r--r--  2 root root   4096 Jan  8 04:56 mail.db
+    drwxr-xr-x 12 root root    130 Jan  8 04:56 backup.yaml
+    bob@web1:~$ ls -l
+    """
+  expect mended(listing) == listing
+}

@@ -153,7 +153,12 @@ pub fn is_closing(line: Shape) -> Bool {
     return line.words.get(1) is some(word) and word.text.starts_with("row")
   }
 
-  sign_offs.any(sign_off => first.text.trim_chars(punctuation).equals_no_case_ascii(sign_off))
+  // As in "Kind regards".
+  is_sign_off(first) or (first.kind is :capital and line.words is [_, last] and is_sign_off(last))
+}
+
+fn is_sign_off(word: Word) -> Bool {
+  sign_offs.any(sign_off => word.text.trim_chars(punctuation).equals_no_case_ascii(sign_off))
 }
 
 // Outside the rows, such a line is never joined, however well it would fit.

@@ -6,13 +6,13 @@ import ./rows { Row }
 import ./shapes { Shape }
 import ./tables { Table }
 
-// Returns the table's cut rows, or none if it wasn't cut in this way.
+// Returns the table's rows, or none if it wasn't cut in this way.
 pub fn undo_cuts(source: [Line], passage: [Shape], found: Table) -> List<Row>? {
   from passage
 
   if passage[found.first..found.end].any(line => line.text.has('\t')) { return none }
   width = try found.anchors.map(at => full_width(source[at], passage[at])).max()
-  var cut_rows = List<Row>(), at = found.first
+  var reading = List<Row>(), at = found.first
   while at <= found.last {
     // Any other fragment shows that the lines were wrapped at their spaces.
     if not found.is_member(at) { return none }
@@ -25,10 +25,10 @@ pub fn undo_cuts(source: [Line], passage: [Shape], found: Table) -> List<Row>? {
     }
 
     at += 1
-    if row.is_joined() { cut_rows.push(row) }
+    reading.push(row)
   }
 
-  if shows_cutting(cut_rows) { cut_rows } else { none }
+  if shows_cutting(reading.filter(row => row.is_joined())) { reading } else { none }
 }
 
 fn full_width(line: Line, shape: Shape) -> Int {

@@ -24,3 +24,9 @@ test "rows that are only padded to one width aren't taken to be cut" {
   padded = (orders + ["Total"]).map(row => row.pad_end(55)).join("\n")
   expect mended(padded) == padded
 }
+
+test "a line that's left under a table that was cut is named" {
+  cut = orders.map(row => if row.size > 40 { "{row[..40]}\n{row[40..]}" } else { copy row })
+  expect mend.mend("{cut.join("\n")}\nyesterday").notes
+    == ["line 5 (input line 8): left alone, but could belong to the row above"]
+}

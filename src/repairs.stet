@@ -3,33 +3,55 @@ import ./anchors { without_false_anchors }
 import ./cuts { undo_cuts }
 import ./doubts { Doubt, doubts_about }
 import ./inference { gather_evidence }
+import ./layout { Layout }
+import ./leftovers { find_leftovers }
 import ./lines { Line }
 import ./readings { best_reading }
 import ./rewrite { Edit, Gap }
 import ./rows { Evidence, Row }
 import ./shapes { Shape, tab_stop }
 import ./tables { Table, find_table }
+import ./widths { Widths }
 
 pub data Plan { edits: List<Edit>, doubts: List<Doubt> = [] }
 
 pub fn plan_repairs(source: [Line]) -> Plan {
   passage = shapes.measure(source)
   var plan = Plan { edits: List.filled(source.size, Edit.keep) }, from = 0
+  var leftovers = List<Int>()
   while find_table(passage, from) is some(found) {
-    if undo_cuts(source, passage, found) is some(cut_rows) {
-      plan.join_rows(source, found, cut_rows)
+    // The table before looked past its last row, but this one is the judge of its own lines.
+    leftovers.truncate(leftovers.partition_point(at => at <= found.first))
+    if undo_cuts(source, passage, found) is some(reading) {
+      leftovers.append(plan.uncut(source, passage, found, reading))
     } else {
-      plan.unwrap(source, passage, without_false_anchors(passage, found))
+      leftovers.append(plan.unwrap(source, passage, without_false_anchors(passage, found)))
     }
 
     last_join = plan.edits[found.last..found.end].find_last_where(change => change is :join(_))
     from = found.last + (last_join else 0) + 1
   }
 
+  plan.note_leftovers(leftovers)
   plan
 }
 
-fn Plan.unwrap(edit self, source: [Line], passage: [Shape], found: Table) {
+// Returns the lines that are left over, in order.
+fn Plan.uncut(
+  edit self,
+  source: [Line],
+  passage: [Shape],
+  found: Table,
+  reading: [Row],
+) -> List<Int> {
+  @join_rows(source, found, reading)
+  pattern = Layout(reading.map(row => row.shape()))
+  wraps = Widths(passage[found.first..=found.last])
+  find_leftovers(Evidence { passage, found, pattern, wraps }, reading)
+}
+
+// Returns the lines that are left over, in order.
+fn Plan.unwrap(edit self, source: [Line], passage: [Shape], found: Table) -> List<Int> {
   evidence = gather_evidence(passage, found)
   choices = evidence.choices(found.start, found.end)
   var reading = best_reading(choices)
@@ -39,11 +61,19 @@ fn Plan.unwrap(edit self, source: [Line], passage: [Shape], found: Table) {
   }
 
   @doubts.append(doubts_about(evidence, choices, reading).filter(doubt => doubt.first != refused))
-  if refused is some(at) {
-    @doubts.push(Doubt { first: at, end: at + 1, reason: :maybe_fragment })
-  }
-
   @join_rows(source, found, reading)
+  var leftovers = find_leftovers(evidence, reading)
+  if refused is some(at) { leftovers.push_unique(at) }
+  leftovers.sorted()
+}
+
+fn Plan.note_leftovers(edit self, leftovers: [Int]) {
+  noted = Set.of(@doubts.map(doubt => (doubt.first, doubt.end)))
+  for at in leftovers {
+    if @edits[at] is not :join(_) and not noted.has((at, at + 1)) {
+      @doubts.push(Doubt { first: at, end: at + 1, reason: :maybe_fragment })
+    }
+  }
 }
 
 // Returns the table's only fragment, if it would just lengthen a row's last cell. Nothing tells

@@ -118,9 +118,19 @@ fn line_up(a: Shape, b: Shape) -> Bool {
 
 // Whether the line has several cells, and each is at a column of the heading, as far as that goes.
 pub fn keeps_to_columns(line: Shape, heading: Shape) -> Bool {
+  if words_line_up(line, heading) { return true }
   cells = line.cells()
   cells.size > 1
     and confirmed_gaps(line, heading) == cells[1..].count(cell => cell.start < heading.end)
+}
+
+// In a listing whose columns are single spaces apart, the gaps differ from row to row, and only the
+// words show that two lines are alike. Four running is more than chance.
+pub fn words_line_up(line: Shape, other: Shape) -> Bool {
+  line.words.size > 4 and line.words[1..=4].all(word => {
+    word_over(other, word.start)?.start == word.start
+      or word_over(other, word.end - 1)?.end == word.end
+  })
 }
 
 fn borders_agree(line: Shape, other: Shape) -> Bool {

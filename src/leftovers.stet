@@ -1,0 +1,76 @@
+// Finds the lines of a table that ended up in none of its rows. It doesn't ask how near they came
+// to being joined, since a bad guess is just when they have to be named.
+import ./costs
+import ./rows { Evidence, Row }
+import ./shapes { Shape }
+import ./tables { words_line_up }
+
+pub fn find_leftovers(evidence: Evidence, reading: [Row]) -> List<Int> {
+  is_mended = reading.any(row => row.is_joined())
+  var leftovers = List<Int>()
+  for position, above in reading {
+    at = above.end()
+    if at <= evidence.found.first or at == evidence.passage.size { continue }
+    line = reading.get(position + 1)?.shape() else copy evidence.passage[at]
+    if is_row(evidence, above, line, is_mended) { continue }
+    is_piece = could_be_overflow(evidence, above, line, is_mended)
+    if at <= evidence.found.last {
+      if is_piece { leftovers.push(at) }
+      continue
+    }
+
+    is_signature = leftovers.is_empty() and is_name(line) and is_finished(evidence, reading, above)
+    if is_signature or resumes_letter(line) { break }
+    if is_piece { leftovers.push(at) }
+    may_go_on = line.cell_count() > 1 or (is_piece and is_mended)
+    if not may_go_on { break }
+  }
+
+  leftovers
+}
+
+fn is_row(evidence: Evidence, above: Row, line: Shape, is_mended: Bool) -> Bool {
+  at = above.end()
+  if line.is_rule {
+    return not above.pieces[0].is_rule or line.end == above.width()
+  }
+
+  if evidence.found.is_anchor(at) { return true }
+
+  // Two short rows could be the halves of one.
+  last_column = evidence.pattern.last_column_start()
+  if is_mended and max(above.width(), evidence.passage[at].end) <= last_column { return false }
+  if words_line_up(line, evidence.passage[evidence.found.first]) { return true }
+  (line.cell_count() > 1 or line.end > last_column)
+    and evidence.pattern.cells(line.words).size > 1
+    and costs.reads_as_row(evidence.pattern, line)
+}
+
+// A mended table was wrapped, perhaps more than once or in a long gap, so there a short line above
+// doesn't show that the break was meant. Only a full row with room to spare does.
+fn could_be_overflow(evidence: Evidence, above: Row, line: Shape, is_mended: Bool) -> Bool {
+  not evidence.wraps.had_room(above.shape(), line)
+    or (is_mended and above.width() <= evidence.pattern.last_column_start())
+}
+
+// "Inc." and "Trading Co." end like sentences, but could well be the rest of a cell.
+fn resumes_letter(line: Shape) -> Bool {
+  is_title = line.words.all(word => word.kind is :capital) and line.text.ends_with(".")
+  costs.is_closing(line) or (costs.reads_as_prose(line) and not is_title)
+}
+
+fn is_name(line: Shape) -> Bool {
+  line.words is [word] and word.kind is :capital and word.text[1..].all(byte => byte is 'a'..='z')
+}
+
+// Whether the row has its last cell, and ends with a number, a border or as an earlier row does.
+fn is_finished(evidence: Evidence, reading: [Row], row: Row) -> Bool {
+  ending = evidence.passage[row.end() - 1].words.last() else return false
+  is_usual = reading.any(other => {
+    evidence.found.first <= other.first < row.first
+      and evidence.passage[other.end() - 1].words.last()?.text == ending.text
+  })
+
+  row.width() > evidence.pattern.last_column_start()
+    and (is_usual or (ending.opens_cell and ending.kind is :number | :bar | :stroke))
+}
