@@ -78,3 +78,17 @@ test "a table whose only break is inside a last cell is left, prefixes and all" 
     """
   expect mend(broken) == left_with_note(broken, 4)
 }
+
+test "a listing's rows aren't joined in pairs, with the prompt as one more" {
+  listing = """
+    -rw-r--r--  1 root root 123456 Jan  8 04:56 application-2027-01-08.log
+    drwxr-xr-x 12 root root   4096 Jan 21 04:56 backups
+    -rw-r--r-- 12 root root   4096 Jan  8 04:56 data.db
+    drwxr-xr-x  1 root root    130 Jan 21 04:56 a
+    -rw-r--r--  1 root root  22130 Jan  8 04:56 b
+    drwxr-xr-x  1 root root    130 Jan  8 04:56 c
+    -rw-r--r--  2 root root  22130 Jan  8 04:56 config.yaml
+    $ exit
+    """
+  expect mended(listing) == listing
+}
