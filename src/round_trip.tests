@@ -180,3 +180,33 @@ test "a damaged table never crashes the mender" (seed: u32, style: Style, damage
 
   expect mend(email).text.count(byte => byte.is_letter()) == email.count(byte => byte.is_letter())
 }
+
+fn pick(edit rng: Rng, choices: Str) -> Text {
+  values = choices.split(';').list()
+  values[rng.below(values.size)]
+}
+
+test "no file listing is changed, whatever the widths of its numbers" {
+  set_time_limit(120s)
+  for seed in 0..300 {
+    var rng = random.new(seed), listing = ""
+    for _ in 0..rng.between(2, 9) {
+      for choices in [
+        "-rw-r--r--;drwxr-xr-x",
+        " 1; 2;12",
+        "root root;root root;www  adm ",
+        "   130;  4096; 22130;123456",
+        "Jan;Jan;Dec",
+        " 8;21",
+        "04:56;11:07; 2025",
+      ] {
+        listing += pick(edit rng, choices) + " "
+      }
+
+      listing += pick(edit rng, "a;data.db;config.yaml;application-2027-01-08.log") + "\n"
+    }
+
+    listing += pick(edit rng, ";root@host:~#;$ exit;bob@web1:~$ ls -l")
+    expect mend(listing).text.utf8_lossy() == listing
+  }
+}
