@@ -4,6 +4,9 @@ import ./shapes { Shape }
 // How many fragments may come between two lines that line up.
 pub const max_fragments = 8
 
+// This many words in a row seldom line up by chance.
+const telling_words = 4
+
 // Lines are named by their indexes in the passage.
 pub data Table {
   anchors: List<Int>,  // lines that show so much of the pattern that each must begin a row
@@ -42,6 +45,12 @@ fn grow_table(passage: [Shape], from: Int, seed: Int) -> Table? {
   for at in seed + 1..passage.size {
     if at - members[members.size - 1] > max_fragments + 1 { break }
     line = passage[at]
+    if members.last() == at - 1 and are_one_listing(passage[seed], line) {
+      members.push(at)
+      anchors.push(at)
+      continue
+    }
+
     mates =
       ([seed, fullest] + anchors.last_items(3)).filter(anchor => line_up(passage[anchor], line))
     if mates.is_empty() { continue }
@@ -125,12 +134,19 @@ pub fn keeps_to_columns(line: Shape, heading: Shape) -> Bool {
 }
 
 // In a listing whose columns are single spaces apart, the gaps differ from row to row, and only the
-// words show that two lines are alike. Four running is more than chance.
+// words show that two lines are alike.
 pub fn words_line_up(line: Shape, other: Shape) -> Bool {
-  line.words.size > 4 and line.words[1..=4].all(word => {
+  line.words.size > telling_words and line.words[1..=telling_words].all(word => {
     word_over(other, word.start)?.start == word.start
       or word_over(other, word.end - 1)?.end == word.end
   })
+}
+
+// Where all columns are equally wide, a fragment's words line up too, but only after wide gaps.
+fn are_one_listing(a: Shape, b: Shape) -> Bool {
+  words_line_up(a, b)
+    and words_line_up(b, a)
+    and a.words[1..=telling_words].any(word => not word.opens_cell)
 }
 
 fn borders_agree(line: Shape, other: Shape) -> Bool {
