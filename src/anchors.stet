@@ -21,16 +21,31 @@ fn anchors_under_heading(passage: [Shape], found: Table, top: Int) -> List<Int> 
   next = passage.get(top + 1) else return found.anchors
   if next.is_rule or keeps_to_columns(next, heading) { return found.anchors }
   regular = found.anchors.filter(at => at <= top or keeps_to_columns(passage[at], heading))
-  if can_set_standard(found, regular) { regular } else { found.anchors }
+  if can_set_standard(found, regular) { with_runs(found, regular) } else { found.anchors }
 }
 
 fn anchors_like_sure_ones(passage: [Shape], found: Table) -> List<Int> {
   sure = found.anchors.filter(at => is_sure(passage, found, at))
   if not can_set_standard(found, sure) { return found.anchors }
   pattern = Layout(sure.map(at => passage[at]))
-  found.anchors.filter(at => {
-    is_sure(passage, found, at) or costs.reads_as_row(pattern, passage[at])
+  regular = found.anchors.filter(at => {
+    is_sure(passage, found, at)
+      or words_line_up(passage[at], passage[found.first])
+      or costs.reads_as_row(pattern, passage[at])
   })
+
+  with_runs(found, regular)
+}
+
+// Three odd anchors together are likelier to be a second table that shares the first columns.
+fn with_runs(found: Table, regular: [Int]) -> List<Int> {
+  kept = Set.of(regular)
+  var anchors = List<Int>()
+  for run in found.anchors.chunks_by(at => kept.has(at)) {
+    if kept.has(run[0]) or run.size >= 3 { anchors.extend(run) }
+  }
+
+  anchors
 }
 
 fn can_set_standard(found: Table, some_anchors: [Int]) -> Bool {

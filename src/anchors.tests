@@ -80,3 +80,16 @@ test "a listing's rows aren't taken for fragments because their gaps differ" {
     """
   expect mended(listing) == listing
 }
+
+test "nor are those of a second table that shares the first columns" {
+  intact = """
+    Invoice     Date         Qty      Total   Status
+    INV-23357   2026-10-13     5   1,029.33   Damaged in transit
+    INV-13584   2026-03-10   250   8,754.26   OK
+    Invoice     Date         Item           Qty    Price      Total   Status
+    INV-24847   2026-08-07   27in monitor    12   794.81   7,330.45   Not received
+    INV-58565   2026-12-28   Keyboard UK      1   840.15     788.04   Damaged in transit
+    INV-13507   2026-07-21   Rack rails       2   574.06   5,377.80   Not received
+    """
+  expect mended(intact) == intact
+}
