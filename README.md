@@ -46,10 +46,10 @@ lines can still be taken for a wrap. A row that lacks its last cell or its closi
 even if it's the only broken one.
 
 A line between the rows, or right under the last, that is neither a row nor joined to one gets a
-"left alone" note with its own line number, if its first word wouldn't have fitted on the line above.
-The measure is the table's longest line that has a space in it. In a mended table it gets one unless
-the row above has its last cell and room for that word. A sentence, a sign-off or a count after the
-last row needs none.
+"left alone" note with its own line number, if its first word wouldn't have fitted on the line
+above. The measure is the table's longest line that has a space in it. In a mended table such a line
+is noted unless the row above has its last cell and room for that word. A sentence, a sign-off or a
+count after the last row needs no note.
 
 ## What's proved
 For every input:
@@ -62,8 +62,12 @@ For every input:
 
 ## What's only tested
 Choosing the repairs is guesswork, and so it's only tested that prose and intact tables are left
-alone, that rows come back aligned, and that doubtful rows are noted. So are reading and printing.
-The tests include made-up emails that are wrapped up to three times, and a table of 20,000 rows.
+alone, that a lone line never lengthens a last cell, that rows come back aligned, and that doubtful
+rows and leftover pieces are noted. So are reading and printing. The tests include made-up emails
+and invoices that are wrapped up to three times, file listings, and a table of 20,000 rows.
 
-A guess can be wrong. The usual mistake is a short line right under a table's longest row, which
-looks just like that row's overflow. Pasted code with aligned comments is the likeliest to have one.
+A guess can be wrong. The usual mistake is a short line right under a long row, which looks just
+like that row's overflow or its missing last cell. Pasted code with aligned comments is the
+likeliest to have those. Two tables that share their first columns, with no blank line between, can
+be taken for one. Rarely, a piece lines up with the first columns as well as the rows do. It's then
+taken for a row, and has no note.
