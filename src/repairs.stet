@@ -92,7 +92,8 @@ fn gains_cell(evidence: Evidence, row: Row) -> Bool {
   head_cells = evidence.pattern.cells(row.pieces[0].words)
   if row.columns[row.columns.size - 1] != head_cells[head_cells.size - 1].column { return true }
 
-  // The layout misses a column that's always a single space from its neighbor, as file names are.
+  // The layout misses a column that's always a single space after a number, as file names are.
+  if row.pieces[0].words.last()?.kind != :number { return false }
   others = evidence.found.anchors.filter(at => at != row.first and not evidence.passage[at].is_rule)
   others.size > 1
     and others.all(at => evidence.passage[at].words.any(word => word.start == row.pieces[1].start))

@@ -69,6 +69,16 @@ test "so is one whose last column is a single space from its neighbor" {
   expect mended(intact.replace(" application", "\napplication")) == intact
 }
 
+test "a phrase that every row repeats doesn't make a column for a lone line to fill" {
+  intact = """
+    Order  Shipped on  Qty    Total  Customer
+    java.io.IOException
+    1001   2027-01-04    2    10.00  Bolt and Sons
+    1002   2027-01-05   15   112.50  Bolt and Sons
+    """
+  expect mend(intact) == left_with_note(intact, 2)
+}
+
 test "a table whose only break is inside a last cell is left, prefixes and all" {
   broken = """
     > > Order  Customer           Qty    Total  Status
