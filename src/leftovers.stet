@@ -12,6 +12,7 @@ pub fn find_leftovers(evidence: Evidence, reading: [Row]) -> List<Int> {
     at = above.end()
     if at <= evidence.found.first or at == evidence.passage.size { continue }
     line = reading.get(position + 1)?.shape() else copy evidence.passage[at]
+    if at > evidence.found.last and resumes_letter(line) { break }
     if is_row(evidence, above, line, is_mended) { continue }
     is_piece = could_be_overflow(evidence, above, line, is_mended)
     if at <= evidence.found.last {
@@ -19,8 +20,7 @@ pub fn find_leftovers(evidence: Evidence, reading: [Row]) -> List<Int> {
       continue
     }
 
-    is_signature = leftovers.is_empty() and is_name(line) and is_finished(evidence, reading, above)
-    if is_signature or resumes_letter(line) { break }
+    if leftovers.is_empty() and is_name(line) and is_finished(evidence, reading, above) { break }
     if is_piece { leftovers.push(at) }
     may_go_on = line.cell_count() > 1 or (is_piece and is_mended)
     if not may_go_on { break }

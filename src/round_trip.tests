@@ -96,6 +96,11 @@ test "an intact table and the prose around it are left alone" (seed: u32, style:
   expect not mended.has_repairs and mended.notes == []
 }
 
+test "a sentence whose words line up with a border by chance isn't a row with a piece left over" {
+  var rng = random.new(2262159624)
+  expect mend(quoted_letter(make_table(edit rng, :boxed), [76, 70])).notes == []
+}
+
 const odd_words: List<Text> = [
   "root@host:~#", "/dev/mapper/vg0", "java.io.IOException", "retrying", "paid", "Lost", "Killed",
   "404", "[truncated]", "$", "ls",
