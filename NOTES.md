@@ -32,6 +32,9 @@
 - Lines are joined and never split, so rows that were run together into a paragraph stay that way.
 - Up to eight fragments are joined to one row.
 - When joining and not joining are equally likely, the lines stay apart.
+- A line that's joined to the end of a row's last cell has the row named, unless it plainly runs on:
+  it begins with a lowercase word, and no intact row's last cell is just the words before it. So
+  are the rows of a last column that only some rows have, and that could be a set of labels.
 - A sentence, a sign-off or a count such as "(3 rows)" after the last row is never joined, and needs
   no note. Capitalized words with a full stop, such as "Inc.", aren't joined there either, but are
   noted like any other line that's left over.

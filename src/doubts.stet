@@ -1,10 +1,11 @@
 // Finds the rows that a person should check.
 import ./costs
+import ./layout { Layout }
 import ./lines { Line }
 import ./messages
 import ./readings
 import ./rows { Choices, Evidence, Row }
-import ./shapes { Shape }
+import ./shapes { Shape, Word }
 import ./widths
 
 // A rival reading that costs at most this much more is a real possibility.
@@ -40,10 +41,13 @@ fn doubts_about_rows(evidence: Evidence, choices: Choices, reading: [Row]) -> Li
   start = evidence.found.start
   margins = readings.margins(choices)
   was_wrapped = shows_wrapping(evidence, reading)
+  endings = intact_endings(evidence, reading)
+  could_be_intact = could_be_labeled(evidence, reading)
   reading.filter_map(row => {
     at = row.first - start
     reason = if row.is_joined() {
-      doubt_of_join(row, choices[at], margins[at + 1..row.end() - start])
+      could_be_shorter = could_be_intact or could_end_sooner(evidence.pattern, endings, row)
+      doubt_of_join(row, choices[at], margins[at + 1..row.end() - start], could_be_shorter)
     } else {
       is_inside = evidence.found.first < row.first <= evidence.found.last + 1
       doubt_of_line(
@@ -69,15 +73,56 @@ fn shows_wrapping(evidence: Evidence, reading: [Row]) -> Bool {
 
 fn is_close(margin: Int?) -> Bool { margin is some(size) and size <= close_call }
 
-fn doubt_of_join(row: Row, rivals: [Row], margins: [Int?]) -> Reason? {
+fn doubt_of_join(row: Row, rivals: [Row], margins: [Int?], could_be_shorter: Bool) -> Reason? {
   is_ambiguous = rivals.any(rival => {
     rival.end() == row.end() and rival.columns != row.columns and rival.cost < row.cost + close_call
   })
 
   if is_ambiguous { return :maybe_other_column }
   if row.breaks.has(:unexplained) { return :unexplained_break }
-  if margins.any(is_close) { :maybe_separate } else { none }
+  if margins.any(is_close) or could_be_shorter { :maybe_separate } else { none }
 }
+
+// Whether the row is whole without its last pieces, which could as well be a label or a sentence.
+// The costs can't tell, since any two such lines seem to confirm a wrap width.
+fn could_end_sooner(pattern: Layout, endings: Set<List<u8>>, row: Row) -> Bool {
+  whole = row.shape()
+  cells = pattern.cells(whole.words)
+  last = cells[cells.size - 1]
+  row.pieces[1..].any(piece => {
+    earlier = last.words[..last.words.partition_point(word => word.start < piece.start)]
+    goes_on = piece.words[0].is_running_text() and not endings.has(phrase(earlier))
+    not earlier.is_empty() and not piece.is_rule and not goes_on
+  })
+}
+
+// Labels can also pass for a last column that no intact row has. They're few, or never repeat.
+fn could_be_labeled(evidence: Evidence, reading: [Row]) -> Bool {
+  if not evidence.is_guessed { return false }
+  fragments = reading.flat_map(row => copy row.pieces[1..])
+  distinct = Set.of(fragments.map(fragment => copy fragment.text))
+  fragments.all(fragment => fragment.cell_count() == 1)
+    and (fragments.size <= 3 or distinct.size == fragments.size)
+    and reading.any(row => is_intact(evidence, row))
+}
+
+fn is_intact(evidence: Evidence, row: Row) -> Bool {
+  not row.is_joined() and not row.pieces[0].is_rule and evidence.found.is_anchor(row.first)
+}
+
+// The last cells of the rows that needed no repair.
+fn intact_endings(evidence: Evidence, reading: [Row]) -> Set<List<u8>> {
+  var endings = Set<List<u8>>()
+  for row in reading {
+    if not is_intact(evidence, row) { continue }
+    cells = evidence.pattern.cells(row.pieces[0].words)
+    endings.add(phrase(cells[cells.size - 1].words))
+  }
+
+  endings
+}
+
+fn phrase(words: [Word]) -> List<u8> { words.flat_map(word => copy word.text) }
 
 fn doubt_of_line(row: Row, margin: Int?, is_among_fragments: Bool) -> Reason? {
   if is_close(margin) { return :maybe_fragment }

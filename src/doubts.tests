@@ -66,3 +66,53 @@ test "a table that can't be mended at all is noted" {
   expect mend.mend("Name  Port  Rack\n1.00     2.00    3.00  4\nweb   80    A\n").notes
     == ["line 2 (input line 2): {Reason.fits_nowhere.message}"]
 }
+
+// The two lines come under the longest rows, where a wrap would have left its overflow.
+fn invoices_with(first: Str, second: Str) -> Text {
+  """
+    Invoice    Customer          Total  Status
+    INV-78282  Globex         9,423.83  Not received
+    INV-31420  Bolt and Sons    793.53  Waiting for courier
+    {first}
+    INV-62206  Wingtip        7,729.05  Waiting for courier
+    INV-87980  Globex         1,762.90  Damaged in transit
+    {second}
+    INV-74042  Wingtip          946.37  Damaged in transit
+    """
+}
+
+test "two labels that are taken for a wrap have their rows named" {
+  label = each("Credit notes", "2026 orders", "[archived]", "credit notes")
+  expect mend.mend(invoices_with(label, "Open items")).notes == [
+    "line 3 (input lines 3-4): {Reason.maybe_separate.message}",
+    "line 5 (input lines 6-7): {Reason.maybe_separate.message}",
+  ]
+}
+
+test "so do two that are taken for a last column" {
+  notes = mend.mend("""
+    Invoice    Customer  Host                  Qty  Status
+    Second quarter
+    INV-74741  Wingtip   cache-96.example.net    7  Paid
+    INV-33487  Globex    cache-77.example.net   93  Overdue
+    Paid invoices
+    INV-41159  Globex    db-15.example.net       2  OK
+    """).notes
+  expect notes == [
+    "line 1 (input lines 1-2): {Reason.maybe_separate.message}",
+    "lines 1-3 (input lines 1-5): {Reason.no_intact_row.message}",
+    "line 3 (input lines 4-5): {Reason.maybe_separate.message}",
+  ]
+}
+
+test "phrases that plainly run on need no note" {
+  mended = mend.mend("""
+    Invoice    Customer             Item                    Price  Status
+    INV-88908  Wingtip              27in monitor           492.46  OK
+    INV-70351  Tailspin Toys        Toner cartridge black  999.86  Refund
+    requested
+    INV-78968  Acme Ltd             SSD 2TB                550.46  Waiting
+    for courier
+    """)
+  expect mended.text.count(byte => byte == '\n') == 3 and mended.notes == []
+}

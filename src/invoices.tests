@@ -95,3 +95,33 @@ test "a piece that's left over has a note with its own line number" {
     }
   }
 }
+
+const labels: List<Text> = [
+  "Credit notes", "Hardware", "Overdue", "EMEA", "Older than 90 days", "2026 orders", "[archived]",
+]
+
+// Whether a note says that this line of the input, counted from 1, may be wrongly joined.
+fn doubts_join(note: Str, line: Int) -> Bool {
+  (_, some(rest)) = note.cut_text("(input lines ") else return false
+  (range, some(_)) = rest.cut_text("): joined") else return false
+  [first, last] = range.split('-').filter_map(number => number.to_int()) else return false
+  first < line <= last
+}
+
+test "a section's label stays on its own line, or its row is named" {
+  set_time_limit(120s)
+  label_count = each(2, 3)
+  for seed in 0..250 {
+    var rng = random.new(seed)
+    var rows = draw_invoices(edit rng)
+    for label in rng.sample(labels, label_count) {
+      rows.insert(1 + rng.below(rows.size - 1), label)
+    }
+
+    mended = mend(quoted(rows))
+    output_starts = line_starts(mended.text.utf8_lossy())
+    for at, start in line_starts(quoted(rows)) {
+      expect output_starts.has(start) or mended.notes.any(note => doubts_join(note, at + 1))
+    }
+  }
+}
