@@ -30,6 +30,7 @@
 - A table ends at a blank line and where its message is interrupted. It takes at least two lines that
   line up, so a wrapped row with no neighbors is left alone, without a note.
 - Lines are joined and never split, so rows that were run together into a paragraph stay that way.
+- Three neighboring lines with the same cells in the same columns are never joined to each other.
 - Up to eight fragments are joined to one row.
 - When joining and not joining are equally likely, the lines stay apart.
 - A line that's joined to the end of a row's last cell has the row named, unless it plainly runs on:

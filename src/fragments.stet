@@ -15,6 +15,25 @@ pub fn could_follow(head: Shape, line: Shape) -> Bool {
     or repeats_tag(head, line))
 }
 
+// Whether the line and the one above are two rows, even if a wider table next to them has room for
+// both on one line. Two fragments can match by chance, so it takes a third row.
+pub fn is_next_row(passage: [Shape], at: Int) -> Bool {
+  matches_above(passage, at) and (matches_above(passage, at - 1) or matches_above(passage, at + 1))
+}
+
+fn matches_above(passage: [Shape], at: Int) -> Bool {
+  0 < at < passage.size and are_matching_rows(passage[at - 1], passage[at])
+}
+
+fn are_matching_rows(above: Shape, below: Shape) -> Bool {
+  if above.cell_count() < 2 or above.cell_count() != below.cell_count() { return false }
+  ours = above.cells()
+  theirs = below.cells()
+  every at in 0..ours.size {
+    ours[at].start == theirs[at].start or ours[at].end == theirs[at].end
+  }
+}
+
 // A wrap starts the overflow at the margin. Only what's plainly cells gets the benefit of the
 // doubt.
 fn is_indented_text(line: Shape) -> Bool { line.start > 1 and not line.is_terse() }

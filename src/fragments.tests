@@ -24,3 +24,22 @@ test "pasted code is left alone" {
     """
   expect mend.mend(code).text == code.bytes
 }
+
+test "rows match if each cell shares an edge with the one above" {
+  above = Shape("Widget    2  Sent", 0)
+  expect are_matching_rows(above, Shape("Nut     120  Lost at sea", 0))
+  expect not are_matching_rows(above, Shape(each("Nut     120", "Nut     12   Lost", "Nut"), 0))
+  expect not are_matching_rows(Shape("plain text", 0), Shape("plain text", 0))
+}
+
+test "the rows of a narrow table aren't joined to fill the columns of a wide one" {
+  intact = """
+    Invoice     Date         Customer            Host                Qty   Status
+    INV-85759   2026-02-03   Northwind Traders   db-65.example.net   283   Refund requested
+    INV-99347   2026-10-12   Wingtip             db-75.example.net     9   Paid
+    Order      Qty  Status
+    ORD-43986    3  Not received
+    ORD-82292   71  Refund requested
+    """
+  expect mend.mend(intact).text.utf8_lossy() == intact
+}

@@ -97,7 +97,7 @@ fn Evidence.could_continue(self, first: Int, next: Int) -> Bool {
   fragment = @passage[next]
   if @found.is_anchor(next) or not fragments.could_follow(head, fragment) { return false }
   if not @found.is_between_rows(next) and costs.is_closing(fragment) { return false }
-  if @stands_alone(next - 1) { return false }
+  if @stands_alone(next - 1) or fragments.is_next_row(@passage, next) { return false }
   @found.is_anchor(first) or @could_begin_row(first)
 }
 
