@@ -27,8 +27,10 @@
   a short inline reply.
 - At one quoting level, a message ends at a header such as "From:", an attribution such as "Ann
   wrote:", a title between dashes, a signature's "--", or a line that's quoted by name ("Ann> ").
-- A table ends at a blank line and where its message is interrupted. It takes at least two lines that
-  line up, so a wrapped row with no neighbors is left alone, without a note.
+- A table ends at a blank line, where its message is interrupted, and at a new heading that has the
+  first word of its own, and one more. The very same heading ends it only after a sentence.
+- A table takes at least two lines that line up, so a wrapped row with no neighbors is left alone,
+  without a note.
 - Lines are joined and never split, so rows that were run together into a paragraph stay that way.
 - Three neighboring lines with the same cells in the same columns are never joined to each other.
 - Up to eight fragments are joined to one row.

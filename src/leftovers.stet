@@ -3,7 +3,7 @@
 import ./costs
 import ./rows { Evidence, Row }
 import ./shapes { Shape }
-import ./tables { words_line_up }
+import ./tables { is_new_heading, words_line_up }
 
 pub fn find_leftovers(evidence: Evidence, reading: [Row]) -> List<Int> {
   is_mended = reading.any(row => row.is_joined())
@@ -12,7 +12,7 @@ pub fn find_leftovers(evidence: Evidence, reading: [Row]) -> List<Int> {
     at = above.end()
     if at <= evidence.found.first or at == evidence.passage.size { continue }
     line = reading.get(position + 1)?.shape() else copy evidence.passage[at]
-    if at > evidence.found.last and resumes_letter(line) { break }
+    if at > evidence.found.last and ends_table(evidence, line, at) { break }
     if is_row(evidence, above, line, is_mended) { continue }
     is_piece = could_be_overflow(evidence, above, line, is_mended)
     if at <= evidence.found.last {
@@ -51,6 +51,10 @@ fn is_row(evidence: Evidence, above: Row, line: Shape, is_mended: Bool) -> Bool 
 fn could_be_overflow(evidence: Evidence, above: Row, line: Shape, is_mended: Bool) -> Bool {
   not evidence.wraps.had_room(above.shape(), line)
     or (is_mended and above.width() <= evidence.pattern.last_column_start())
+}
+
+fn ends_table(evidence: Evidence, line: Shape, at: Int) -> Bool {
+  resumes_letter(line) or is_new_heading(evidence.passage, evidence.found.anchors, at)
 }
 
 // "Inc." and "Trading Co." end like sentences, but could well be the rest of a cell.

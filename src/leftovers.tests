@@ -49,3 +49,7 @@ test "the rows of a table right below aren't taken for pieces" {
   broken = orders.replace("         Northwind", "\nNorthwind")
   expect named("{broken}\n{hosts}").all(line => line <= 6)
 }
+
+test "nor is a new heading" {
+  expect named("{orders}\nOrder  Qty  Shelf\n1004     7  B") == []
+}

@@ -224,3 +224,19 @@ test "headings that are single spaces apart still show the columns" {
     """
   expect mended(broken) == broken.replace("\non", " on").replace("%\n", "% ")
 }
+
+test "the prose between two tables with the same columns isn't joined to a row" {
+  prose = each("These ones are already paid.", "I found more, which we thought\nwere closed.")
+  broken = """
+    Invoice    Customer             Qty   Price  Status
+    INV-33132  Globex               137  713.99  Damaged
+    in transit
+    INV-53183  Tailspin Toys          4   81.68  Refund
+    requested
+    INV-16111  Bolt and Sons          8  328.31  Overdue
+    {prose}
+    Invoice    Customer             Qty   Price  Status
+    INV-48138  Tailspin Toys         49   72.11  Paid
+    """
+  expect mended(broken) == broken.replace("\nin ", " in ").replace("\nrequested", " requested")
+}

@@ -1,4 +1,5 @@
 // Finds the tables in a passage, by looking for nearby lines whose cells line up.
+import ./costs
 import ./shapes { Shape }
 
 // How many fragments may come between two lines that line up.
@@ -42,9 +43,15 @@ fn gap_count(line: Shape) -> Int { line.cell_count() - 1 }
 
 fn grow_table(passage: [Shape], from: Int, seed: Int) -> Table? {
   var anchors: List<Int> = [seed], members: List<Int> = [seed], fullest = seed
+  var limit = passage.size
   for at in seed + 1..passage.size {
     if at - members[members.size - 1] > max_fragments + 1 { break }
     line = passage[at]
+    if is_new_heading(passage, anchors, at) {
+      limit = at
+      break
+    }
+
     if members.last() == at - 1 and are_one_listing(passage[seed], line) {
       members.push(at)
       anchors.push(at)
@@ -69,15 +76,33 @@ fn grow_table(passage: [Shape], from: Int, seed: Int) -> Table? {
   if not is_convincing(passage, anchors, members.size) { return none }
   last = members[members.size - 1]
   start = max(from, seed - max_fragments)
-  Table {
-    anchors,
-    members,
-    first: seed,
-    last,
-    start,
-    end: min(passage.size, last + 1 + max_fragments),
-  }
+  Table { anchors, members, first: seed, last, start, end: min(limit, last + 1 + max_fragments) }
 }
+
+// Two tables can share their first columns, but then the second heading begins as the first does.
+// A heading that's only repeated for a new page has nothing but rows and fragments before it.
+pub fn is_new_heading(passage: [Shape], anchors: [Int], at: Int) -> Bool {
+  heading = passage[anchors[0]]
+  line = passage[at]
+  if gap_count(line) < 1 or line.words[0].text != heading.words[0].text { return false }
+  if anchors.size < 2 or line.words[0].kind is not :capital | :lowercase { return false }
+  previous = anchors[anchors.size - 1]
+  row = passage[previous]
+  not has_digit(heading)
+    and not has_digit(line)
+    and has_digit(row)
+    and row.words[0].text != heading.words[0].text
+    and shares_later_word(line, heading)
+    and (line.text != heading.text or passage[previous + 1..at].any(costs.reads_as_prose))
+}
+
+// A fragment may well begin with one of the heading's words, but seldom has two.
+fn shares_later_word(line: Shape, heading: Shape) -> Bool {
+  titles = Set.of(heading.words[1..].map(word => copy word.text))
+  line.words[1..].any(word => word.kind is :capital | :lowercase and titles.has(word.text))
+}
+
+fn has_digit(line: Shape) -> Bool { line.text.any(byte => byte.is_digit()) }
 
 // A fragment can match the first columns, above all where they're equally wide, but seldom most of
 // them.

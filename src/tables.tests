@@ -52,3 +52,15 @@ test "a fragment with many cells isn't an anchor because one of them lines up" {
 test "lines with borders line up only if all their borders do" {
   expect table_in("| Price | Status | Qty |\n| Total | Customer       |") is none
 }
+
+const stock = "Item    Qty  Price\nWidget    2  10.00\nGadget   15  12.50\n"
+
+test "a table ends at a new heading, but not at one that's repeated for a new page" {
+  expect table_in("{stock}Item    Qty  Shelf\nNut       4  B\n")?.end == 3
+  expect table_in("{stock}These ones are sold.\n{stock}")?.last == 2
+  expect table_in("{stock}{stock}")?.last == 5
+}
+
+test "a fragment isn't a new heading because it begins with the same word" {
+  expect table_in("{stock}Item    sold\nNut       4   1.00\n")?.last == 4
+}
