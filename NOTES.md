@@ -41,6 +41,7 @@
 - A sentence, a sign-off or a count such as "(3 rows)" after the last row is never joined, and needs
   no note. Capitalized words with a full stop, such as "Inc.", aren't joined there either, but are
   noted like any other line that's left over.
-- In a mended table, every row's prefix is spelled like the first row's.
+- In a mended table, every row's prefix is spelled like the first row's. A sentence or a label
+  between the rows keeps its own.
 - Widths are columns on a screen, with a tab stop every eight. Bytes that aren't UTF-8 are measured
   as Latin-1. MIME, quoted-printable and HTML aren't decoded.

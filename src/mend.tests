@@ -240,3 +240,13 @@ test "the prose between two tables with the same columns isn't joined to a row" 
     """
   expect mended(broken) == broken.replace("\nin ", " in ").replace("\nrequested", " requested")
 }
+
+test "a sentence between a mended table's rows keeps its own prefix" {
+  rest = """
+    >> These came later:
+    >> 1003   Cogs                 1     3.00  Sent
+    """
+  start = unfinished.replace(">", "> >")
+  expect mended("{start}\n> > 112.50  Lost\n{rest}")
+    == "{start}   112.50  Lost\n{rest.replace(">> 1003", "> > 1003")}"
+}

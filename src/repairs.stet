@@ -80,12 +80,13 @@ fn Plan.note_leftovers(edit self, leftovers: [Int]) {
 // that from a shell's prompt under a listing, or an exception in a log.
 fn lone_overflow(evidence: Evidence, reading: [Row]) -> Int? {
   joined = reading.filter(row => row.is_joined())
-
-  // A join that's away from the rows may be in a neighboring table, and can't vouch for this one.
-  own = joined.filter(row => row.end() >= evidence.found.first and row.first <= evidence.found.last)
+  own = joined.filter(row => is_own(evidence.found, row))
   [only] = (if own.is_empty() { joined } else { own }) else return none
   if only.pieces.size == 2 and not gains_cell(evidence, only) { only.first + 1 } else { none }
 }
+
+// A join that's away from the rows may be in a neighboring table, and can't vouch for this one.
+fn is_own(found: Table, row: Row) -> Bool { row.end() >= found.first and row.first <= found.last }
 
 // A border counts as a cell.
 fn gains_cell(evidence: Evidence, row: Row) -> Bool {
@@ -104,13 +105,19 @@ fn Plan.join_rows(edit self, source: [Line], found: Table, reading: [Row]) {
     for at in 1..row.pieces.size { @edits[row.first + at] = :join(gap_before(row, at)) }
   }
 
-  if reading.any(row => row.is_joined()) { @even_out_prefixes(source, found) }
+  if reading.any(row => row.is_joined() and is_own(found, row)) {
+    @even_out_prefixes(source, found, reading)
+  }
 }
 
-// Rows wouldn't line up behind a mix of ">>" and "> >".
-fn Plan.even_out_prefixes(edit self, source: [Line], found: Table) {
-  for at in found.first..=found.last {
-    if @edits[at] is :keep and source[at].quote != source[found.first].quote {
+// Rows wouldn't line up behind a mix of ">>" and "> >". Plain text has nothing to line up.
+fn Plan.even_out_prefixes(edit self, source: [Line], found: Table, reading: [Row]) {
+  for row in reading {
+    at = row.first
+    is_row = found.is_member(at) or row.is_joined() or not row.pieces[0].is_plain_text()
+    if found.first <= at <= found.last
+        and is_row
+        and source[at].quote != source[found.first].quote {
       @edits[at] = :requote(found.first)
     }
   }

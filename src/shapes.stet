@@ -54,6 +54,9 @@ pub fn Shape.cells(self) -> List<Span> {
 
 pub fn Shape.cell_count(self) -> Int { @words.count(word => word.opens_cell) }
 
+// Whether the line is one run of words at the margin, as prose and labels are.
+pub fn Shape.is_plain_text(self) -> Bool { @cell_count() <= 1 and @start <= 1 and not @is_rule }
+
 // Whether the cells are short, as most tables' are.
 pub fn Shape.is_terse(self) -> Bool { @words.size <= 2 * @cell_count() }
 
