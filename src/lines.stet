@@ -10,21 +10,24 @@ pub type Line {
   pub readonly text: [u8],
   pub readonly trailer: [u8],  // trailing whitespace, with the line break
 }
-  claim every byte in @quote { byte == '>' or is_whitespace(byte) }
-  claim every byte in @indent { is_whitespace(byte) }
+  claim every byte in @quote { byte is '>' | ' ' | '\t' | '\r' }
+  claim every byte in @indent { byte is ' ' | '\t' | '\r' }
+  claim every byte in @text { byte != '\n' }
   claim every byte in @trailer { is_whitespace(byte) }
+  // No mark of the prefix is mistaken for text, so the depth counts them all.
+  claim if @text.first() is some(byte) { byte != '>' and not is_whitespace(byte) }
 
 pub spec fn Line.source(self) -> [u8] { @quote + @indent + @text + @trailer }
+
+pub spec fn source_of(lines: [Line]) -> [u8] { lines.flat_map(line => line.source()) }
 
 // How many times the line has been quoted.
 pub fn Line.depth(self) -> Int { @quote.count(byte => byte == '>') }
 
 pub fn Line.new(source: [u8]) -> Line {
+  proved require every at in 0..source.size - 1 { source[at] != '\n' }
   claim result.source() == source
   claim if source.ends_with("\n") { result.trailer.ends_with("\n") }
-
-  // No mark of the prefix is mistaken for text, so the depth counts them all.
-  claim if result.text.first() is some(byte) { byte != '>' and not is_whitespace(byte) }
 
   end = end_of_visible(source)
   start = source[..end].find_where(byte => byte != '>' and not is_whitespace(byte)) else end
@@ -45,11 +48,15 @@ fn end_of_visible(bytes: [u8]) -> Size {
   last + 1
 }
 
+pub spec fn have_line_breaks(lines: [Line]) -> Bool {
+  every at in 0..lines.size - 1 { lines[at].trailer.ends_with("\n") }
+}
+
 pub fn split_lines(email: [u8]) -> List<Line> {
-  claim result.flat_map(line => line.source()) == email
+  claim source_of(result) == email
 
   // No line runs on into the next, which may be another message's.
-  claim every at in 0..result.size - 1 { result[at].trailer.ends_with("\n") }
+  claim have_line_breaks(result)
 
   var lines = List<Line>(), start = 0
   while start < email.size {

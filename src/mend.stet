@@ -1,14 +1,16 @@
 // Mends a whole email, one passage at a time.
 import ./doubts { Doubt }
-import ./lines { Line, split_lines }
+import ./lines { Line, source_of, split_lines }
 import ./messages { Passage, split_passages }
 import ./repairs { Plan, plan_repairs }
-import ./rewrite { wording }
+import ./rewrite
+import ./writing { is_whole_lines, writing_in }
 
 pub data Mended { text: List<u8>, has_repairs: Bool, notes: List<Text> }
 
 pub fn mend(email: [u8]) -> Mended {
-  claim wording(result.text) == wording(email)
+  // Every byte that anyone wrote stays in its order and at its quoting level.
+  claim writing_in(result.text) == writing_in(email)
   claim result.has_repairs or result.text == email
 
   all_lines = split_lines(email)
@@ -22,20 +24,28 @@ pub fn mend(email: [u8]) -> Mended {
 }
 
 spec fn source(passages: [Passage]) -> [u8] {
-  passages.flat_map(passage => passage.lines).flat_map(line => line.source())
+  source_of(passages.flat_map(passage => passage.lines))
 }
 
 fn keeps_all(plan: Plan) -> Bool { plan.edits.all(change => change is :keep) }
 
 fn write_passages(passages: [Passage], plans: [Plan]) -> List<u8> {
-  claim wording(result) == wording(source(passages))
+  proved require every at in 0..passages.size - 1 { passages[at].ends_line() }
+  claim writing_in(result) == writing_in(source(passages))
   claim if plans.all(keeps_all) { result == source(passages) }
 
   var output = List<u8>()
   for at, passage in passages {
-    invariant wording(output) == wording(source(passages[..at]))
+    invariant writing_in(output) == writing_in(source(passages[..at]))
+    invariant at == passages.size or is_whole_lines(output)
+    invariant at == passages.size or is_whole_lines(source(passages[..at]))
+    invariant if plans.all(keeps_all) { output == source(passages[..at]) }
 
-    output.append(rewrite.rewrite(passage, plans[at].edits))
+    text = rewrite.rewrite(passage, plans[at].edits)
+    prove source(passages[..at + 1]) == source(passages[..at]) + source_of(passage.lines)
+    proof writing.writing_of_lines(output, text)
+    proof writing.writing_of_lines(source(passages[..at]), source_of(passage.lines))
+    output.append(text)
   }
 
   output

@@ -1,6 +1,6 @@
 // Separates the messages of a thread. Everything after this works on one passage at a time, so it
 // has no way to join lines of different messages.
-import ./lines { Line }
+import ./lines { Line, have_line_breaks }
 
 const header_names: List<Text> = [
   "from", "sent", "date", "to", "cc", "bcc", "subject", "reply-to", "received", "message-id",
@@ -51,12 +51,15 @@ fn are_one_message(above: Line, below: Line) -> Bool {
 
 // Neighboring lines of one message. A blank line or a boundary is a passage by itself.
 pub type Passage { pub readonly lines: [Line] }
-  claim @lines.size > 0
+  claim @lines.size > 0 and have_line_breaks(@lines)
   claim every line in @lines { line.depth() == @lines[0].depth() }
   claim @lines.size == 1 or every line in @lines { is_authored(line) }
 
+pub spec fn Passage.ends_line(self) -> Bool { @lines[@lines.size - 1].trailer.ends_with("\n") }
+
 fn first_passage(lines: [Line]) -> Passage {
   require lines.size > 0
+  proved require have_line_breaks(lines)
   claim result.lines.size <= lines.size and result.lines == lines[..result.lines.size]
 
   end = lines.find_where(line => not are_one_message(lines[0], line)) else lines.size
@@ -64,10 +67,16 @@ fn first_passage(lines: [Line]) -> Passage {
 }
 
 pub fn split_passages(lines: [Line]) -> List<Passage> {
+  proved require have_line_breaks(lines)
   claim result.flat_map(passage => passage.lines) == lines
+  claim every at in 0..result.size - 1 { result[at].ends_line() }
 
   var passages = List<Passage>(), start = 0
   while start < lines.size {
+    invariant every at in 0..passages.size {
+      passages[at].ends_line() or (at == passages.size - 1 and start == lines.size)
+    }
+
     passage = first_passage(lines[start..])
     start += passage.lines.size
     passages.push(passage)

@@ -1,7 +1,10 @@
 // Writes a passage back out. Whoever decides on repairs can only ask for an Edit, and no Edit can
 // harm what was written.
-import ./lines { Line, is_whitespace }
+import ./lines { Line, source_of }
 import ./messages { Passage }
+import ./writing { Scan, Written, at_depth, line_start, scan, writing_in }
+
+part proofs/rewrite
 
 pub data Gap { tabs: Size = 0, spaces: Size = 0 }
 
@@ -11,33 +14,42 @@ pub type Edit =
   | requote(like: Size)  // spell its prefix as that line of the passage does
   | join(Gap)            // to the end of the line above
 
-pub spec fn visible(bytes: [u8]) -> [u8] { bytes.filter(byte => not is_whitespace(byte)) }
+pub spec fn is_joined(edits: [Edit], at: Int) -> Bool { edits.get(at) is some(:join(_)) }
 
-pub spec fn wording(bytes: [u8]) -> [u8] {
-  bytes.filter(byte => not is_whitespace(byte) and byte != '>')
+// What becomes of one line, for claims about the output.
+pub spec fn rewritten_line(all_lines: [Line], edits: [Edit], at: Int) -> [u8] {
+  line = all_lines.get(at) else return []
+  opening_of(all_lines, line, edits.get(at) else :keep)
+    + line.text
+    + (if is_joined(edits, at + 1) { [] } else { line.trailer })
 }
 
-// A `>` inside the text always stays, unlike those of the prefix.
-spec fn survivors(all_lines: [Line], line: Line, change: Edit) -> [u8] {
+spec fn opening_of(all_lines: [Line], line: Line, change: Edit) -> [u8] {
   match change {
-    :join(_) => visible(line.text)
-    :requote(like) if like < all_lines.size => visible(all_lines[like].quote) + visible(line.text)
-    else => visible(line.quote) + visible(line.text)
+    :join(gap) => repeated_byte('\t', gap.tabs) + repeated_byte(' ', gap.spaces)
+    :requote(like) if like < all_lines.size => all_lines[like].quote + line.indent
+    else => line.quote + line.indent
   }
 }
 
+pub spec fn rewritten(all_lines: [Line], edits: [Edit]) -> [u8] {
+  rewritten_up_to(all_lines, edits, all_lines.size)
+}
+
+spec fn rewritten_up_to(all_lines: [Line], edits: [Edit], end: Int) -> [u8] {
+  if end <= 0 { return [] }
+  rewritten_up_to(all_lines, edits, end - 1) + rewritten_line(all_lines, edits, end - 1)
+}
+
 fn Gap.bytes(self) -> List<u8> {
-  claim every byte in result { is_whitespace(byte) }
+  claim result == repeated_byte('\t', @tabs) + repeated_byte(' ', @spaces)
 
   List.filled(@tabs, u8('\t')) + List.filled(@spaces, u8(' '))
 }
 
 fn rewrite_line(all_lines: [Line], edits: [Edit], at: Int) -> List<u8> {
   require 0 <= at < all_lines.size == edits.size
-  claim visible(result) == survivors(all_lines, all_lines[at], edits[at])
-  claim wording(result) == wording(all_lines[at].source())
-  claim if edits.all(change => change is :keep) { result == all_lines[at].source() }
-  claim if at == edits.size - 1 { result.ends_with(all_lines[at].trailer) }
+  claim result == rewritten_line(all_lines, edits, at)
 
   line = all_lines[at]
   opening: List<u8> = match edits[at] {
@@ -52,22 +64,18 @@ fn rewrite_line(all_lines: [Line], edits: [Edit], at: Int) -> List<u8> {
 
 pub fn rewrite(passage: Passage, edits: [Edit]) -> List<u8> {
   require edits.size == passage.lines.size, edits[0] is not :join(_)
-  claim visible(result) == range_list(0, edits.size)
-    .flat_map(at => survivors(passage.lines, passage.lines[at], edits[at]))
-  claim wording(result) == wording(passage.lines.flat_map(line => line.source()))
-  claim if edits.all(change => change is :keep) {
-    result == passage.lines.flat_map(line => line.source())
-  }
+  claim result == rewritten(passage.lines, edits)
+  claim writing_in(result) == writing_in(source_of(passage.lines))
+  claim if edits.all(change => change is :keep) { result == source_of(passage.lines) }
 
   // The last line keeps its line break, so the passage can't run into the next one.
   claim result.ends_with(passage.lines[edits.size - 1].trailer)
 
+  proof keeps_writing(passage, edits)
+  proof keeps_source(passage.lines, edits, edits.size)
   var output = List<u8>()
   for at in 0..edits.size {
-    invariant wording(output) == wording(passage.lines[..at].flat_map(line => line.source()))
-    invariant if edits.all(change => change is :keep) {
-      output == passage.lines[..at].flat_map(line => line.source())
-    }
+    invariant output == rewritten_up_to(passage.lines, edits, at)
 
     output.append(rewrite_line(passage.lines, edits, at))
   }
