@@ -13,6 +13,14 @@ pub fn mend(email: [u8]) -> Mended {
   claim writing_in(result.text) == writing_in(email)
   claim result.has_repairs or result.text == email
 
+  spec parts = split_passages(split_lines(email))
+
+  // What becomes of a passage depends on its own lines alone, whatever is mended elsewhere.
+  claim result.text == parts.flat_map(passage => mended_passage(passage))
+
+  // Messages never run together: a passage keeps just its own writing, and the line break after it.
+  claim every passage in parts { keeps_to_itself(passage) }
+
   all_lines = split_lines(email)
   passages = split_passages(all_lines)
   plans = passages.map(passage => plan_repairs(passage.lines))
@@ -23,16 +31,33 @@ pub fn mend(email: [u8]) -> Mended {
   }
 }
 
+// The claims on `plan_repairs` say which edits these can be.
+spec fn mended_passage(passage: Passage) -> [u8] {
+  rewrite.rewritten(passage.lines, plan_repairs(passage.lines).edits)
+}
+
 spec fn source(passages: [Passage]) -> [u8] {
   source_of(passages.flat_map(passage => passage.lines))
+}
+
+spec fn keeps_to_itself(passage: Passage) -> Bool {
+  writing_in(mended_passage(passage)) == writing_in(source_of(passage.lines))
+    and (not passage.ends_line() or mended_passage(passage).ends_with("\n"))
 }
 
 fn keeps_all(plan: Plan) -> Bool { plan.edits.all(change => change is :keep) }
 
 fn write_passages(passages: [Passage], plans: [Plan]) -> List<u8> {
   proved require every at in 0..passages.size - 1 { passages[at].ends_line() }
+  proved require plans.size == passages.size
+  proved require every at, passage in passages {
+    plan_repairs(passage.lines) returns _ and plan_repairs(passage.lines).edits == plans[at].edits
+  }
+
   claim writing_in(result) == writing_in(source(passages))
   claim if plans.all(keeps_all) { result == source(passages) }
+  claim result == passages.flat_map(passage => mended_passage(passage))
+  claim every passage in passages { keeps_to_itself(passage) }
 
   var output = List<u8>()
   for at, passage in passages {
@@ -40,6 +65,8 @@ fn write_passages(passages: [Passage], plans: [Plan]) -> List<u8> {
     invariant at == passages.size or is_whole_lines(output)
     invariant at == passages.size or is_whole_lines(source(passages[..at]))
     invariant if plans.all(keeps_all) { output == source(passages[..at]) }
+    invariant output == passages[..at].flat_map(done => mended_passage(done))
+    invariant every done in passages[..at] { keeps_to_itself(done) }
 
     text = rewrite.rewrite(passage, plans[at].edits)
     prove source(passages[..at + 1]) == source(passages[..at]) + source_of(passage.lines)

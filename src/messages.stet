@@ -62,6 +62,9 @@ fn first_passage(lines: [Line]) -> Passage {
   proved require have_line_breaks(lines)
   claim result.lines.size <= lines.size and result.lines == lines[..result.lines.size]
 
+  // It goes as far as it can.
+  claim if lines.get(result.lines.size) is some(next) { not are_one_message(lines[0], next) }
+
   end = lines.find_where(line => not are_one_message(lines[0], line)) else lines.size
   Passage { lines: lines[..max(end, 1)] }
 }
