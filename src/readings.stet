@@ -1,10 +1,20 @@
 // Chooses among the possible rows: a reading divides some lines into rows, and the cheapest wins.
-import ./rows { Choices, Row }
+import ./rows { Choices, Row, are_choices_from, covers }
 
 pub fn best_reading(choices: Choices) -> List<Row> {
+  spec start = start_of(choices)
+  claim if are_choices_from(start, choices) { covers(result, start, start + choices.size) }
+  claim every row in result { choices.any(rivals => rivals.has(row)) }
+
   remaining = costs_to_end(choices)
   var reading = List<Row>(), at = 0
   while at < choices.size {
+    invariant if are_choices_from(start, choices) {
+      at <= choices.size and covers(reading, start, start + at)
+    }
+
+    invariant every chosen in reading { choices.any(rivals => rivals.has(chosen)) }
+
     // In a tie, the lines stay apart.
     row = choices[at].min_by(
       each => (each.cost + remaining[at + each.pieces.size], each.pieces.size)
@@ -15,6 +25,8 @@ pub fn best_reading(choices: Choices) -> List<Row> {
 
   reading
 }
+
+spec fn start_of(choices: Choices) -> Int { choices.first()?.first()?.first else 0 }
 
 // The cost of the best reading of the lines from each one on.
 fn costs_to_end(choices: Choices) -> List<Int> {

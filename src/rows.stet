@@ -47,15 +47,68 @@ pub fn Row.shape(self) -> Shape {
 // Holds, for each line in turn, the rows that could begin there. One of them is the line alone.
 pub type Choices = List<List<Row>>
 
+// Each row begins at its own line, and ends within them all.
+pub spec fn are_choices_from(start: Int, choices: Choices) -> Bool {
+  every at, rivals in choices {
+    every row in rivals {
+      row.first == start + at and 1 <= row.pieces.size <= choices.size - at
+    }
+  }
+}
+
+// Each of the lines `start..end` is in just one of the rows, which are in order.
+pub spec fn covers(reading: [Row], start: Int, end: Int) -> Bool {
+  (if reading.size == 0 {
+    start == end
+  } else {
+    reading[0].first == start and end_of(reading[reading.size - 1]) == end
+  })
+    and every row in reading { start <= row.first < end_of(row) <= end }
+    and every at in 1..reading.size { reading[at].first == end_of(reading[at - 1]) }
+}
+
+pub spec fn end_of(row: Row) -> Int { row.first + row.pieces.size }
+
+// Whether the row has the line `at` as a fragment.
+pub spec fn Row.joins(self, at: Int) -> Bool { @first < at < end_of(self) }
+
+// The row begins with its own line, and swallows no row of an intact table.
+pub spec fn is_fair(passage: [Shape], row: Row) -> Bool {
+  0 <= row.first < end_of(row) <= passage.size
+    and row.pieces[0] == passage[row.first]
+    and every at in row.first + 1..end_of(row) { not fragments.is_next_row(passage, at) }
+}
+
 pub fn Evidence.choices(self, start: Int, end: Int) -> Choices {
+  claim result.size == end - start and are_choices_from(start, result)
+  claim every rivals in result {
+    every row in rivals { is_fair(@passage, row) }
+  }
+
+  claim every rivals in result { rivals.size > 0 and rivals[0].pieces.size == 1 }
+
   List.filled_by(end - start, offset => @rows_from(start + offset, end))
 }
 
 // Returns the rows that could begin with line `first` and end before line `limit`.
 fn Evidence.rows_from(self, first: Int, limit: Int) -> List<Row> {
+  claim result.size > 0 and result[0].pieces.size == 1
+  claim every row in result {
+    row.first == first and end_of(row) <= max(limit, first + 1) and is_fair(@passage, row)
+  }
+
   var rows: List<Row> = [Row { first, pieces: [@passage[first]], cost: @cost_alone(first) }]
   var beam = copy rows
   for next in first + 1..min(first + 1 + max_fragments, limit) {
+    invariant every row in beam {
+      row.first == first and end_of(row) == next and is_fair(@passage, row)
+    }
+
+    invariant rows.size > 0 and rows[0].pieces.size == 1
+    invariant every row in rows {
+      row.first == first and end_of(row) <= max(limit, first + 1) and is_fair(@passage, row)
+    }
+
     if beam.is_empty() or not @could_continue(first, next) { break }
     beam = cheapest(beam.flat_map(row => @extensions(row, @passage[next])))
     rows.extend(beam)
@@ -131,7 +184,15 @@ fn Evidence.could_begin_row(self, first: Int) -> Bool {
     and fragment.words.size == fragment.cell_count()
 }
 
+spec fn extends(longer: Row, row: Row) -> Bool {
+  longer.first == row.first
+    and longer.pieces.size == row.pieces.size + 1
+    and (row.pieces.size == 0 or longer.pieces[0] == row.pieces[0])
+}
+
 fn Evidence.extensions(self, row: Row, fragment: Shape) -> List<Row> {
+  claim every longer in result { extends(longer, row) }
+
   placed = @placements(row, fragment, @starts_to_try(row, fragment))
   var fitting = placed.filter(longer => not longer.overhangs)
 
@@ -148,6 +209,7 @@ fn Evidence.extensions(self, row: Row, fragment: Shape) -> List<Row> {
 
 fn Evidence.placements(self, row: Row, fragment: Shape, starts: [Int]) -> List<Row> {
   from self, row, fragment
+  claim every longer in result { extends(longer, row) }
 
   // A fragment can only be indented like its row, or by what's left of the gap before it. Any more
   // was put there by the author, as for the second line of a cell.
@@ -174,6 +236,8 @@ fn Evidence.starts_to_try(self, row: Row, fragment: Shape) -> List<Int> {
 
 // Returns none if the piece straddles columns, falls between them or has nothing to speak for it.
 fn Evidence.extended(self, row: Row, piece: Shape) -> Row? {
+  claim if result is some(made) { extends(made, row) }
+
   var longer = copy row
   longer.pieces.push(piece)
   longer.breaks.push(@wraps.judge(longer.pieces))
