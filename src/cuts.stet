@@ -6,9 +6,15 @@ import ./rows { Row }
 import ./shapes { Shape }
 import ./tables { Table }
 
+pub spec fn are_cut_rows(found: Table, reading: [Row]) -> Bool {
+  reading.filter(row => row.pieces.size > 1).size >= 3
+    and every row in reading { found.first <= row.first <= found.last }
+}
+
 // Returns the table's rows, or none if it wasn't cut in this way.
 pub fn undo_cuts(source: [Line], passage: [Shape], found: Table) -> List<Row>? {
   from passage
+  claim if result is some(cut_rows) { are_cut_rows(found, cut_rows) }
 
   if passage[found.first..found.end].any(line => line.text.has('\t')) { return none }
   width = try found.anchors.map(at => full_width(source[at], passage[at])).max()

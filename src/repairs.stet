@@ -7,19 +7,31 @@ import ./layout { Layout }
 import ./leftovers { find_leftovers }
 import ./lines { Line }
 import ./readings { best_reading }
-import ./rewrite { Edit, Gap }
+import ./rewrite { Edit, Gap, is_joined }
 import ./rows { Evidence, Row }
+import ./rules { ReadTable, follows_tables }
 import ./shapes { Shape, tab_stop }
 import ./tables { Table, find_table }
 import ./widths { Widths }
 
-pub data Plan { edits: List<Edit>, doubts: List<Doubt> = [] }
+pub data Plan {
+  edits: List<Edit>,
+  doubts: List<Doubt> = [],
+  tables: ProofOnly<List<ReadTable>> = proof_only([]),
+}
 
 pub fn plan_repairs(source: [Line]) -> Plan {
+  claim result.edits.size == source.size and follows_tables(result.edits, result.tables)
+
+  // A table is never changed on the strength of one line that would only lengthen a last cell.
+  claim every each in result.tables { not each.rests_on_one_overflow() }
+
   passage = shapes.measure(source)
   var plan = Plan { edits: List.filled(source.size, Edit.keep) }, from = 0
   var leftovers = List<Int>()
   while find_table(passage, from) is some(found) {
+    invariant plan.edits.size == source.size and plan.is_sound()
+
     // The table before looked past its last row, but this one is the judge of its own lines.
     leftovers.truncate(leftovers.partition_point(at => at <= found.first))
     if undo_cuts(source, passage, found) is some(reading) {
@@ -36,6 +48,10 @@ pub fn plan_repairs(source: [Line]) -> Plan {
   plan
 }
 
+spec fn Plan.is_sound(self) -> Bool {
+  follows_tables(@edits, @tables) and every each in @tables { not each.rests_on_one_overflow() }
+}
+
 // Returns the lines that are left over, in order.
 fn Plan.uncut(
   edit self,
@@ -44,24 +60,28 @@ fn Plan.uncut(
   found: Table,
   reading: [Row],
 ) -> List<Int> {
-  @join_rows(source, found, reading)
+  proved require cuts.are_cut_rows(found, reading)
+  claim @edits.size == (old @edits).size
+  claim if (old self).is_sound() { @is_sound() }
+
   pattern = Layout(reading.map(row => row.shape()))
-  wraps = Widths(passage[found.first..=found.last])
-  find_leftovers(Evidence { passage, found, pattern, wraps }, reading)
+  evidence = Evidence { passage, found, pattern, wraps: Widths(passage[found.first..=found.last]) }
+  @adopt(source, evidence, reading)
+  find_leftovers(evidence, reading)
 }
 
 // Returns the lines that are left over, in order.
 fn Plan.unwrap(edit self, source: [Line], passage: [Shape], found: Table) -> List<Int> {
+  claim @edits.size == (old @edits).size
+  claim if (old self).is_sound() { @is_sound() }
+
   evidence = gather_evidence(passage, found)
   choices = evidence.choices(found.start, found.end)
   var reading = best_reading(choices)
   refused = lone_overflow(evidence, reading)
-  if refused is not none {
-    reading = choices.flat_map(rivals => rivals.filter(row => not row.is_joined()))
-  }
-
+  if refused is not none { reading = choices.map(rivals => copy rivals[0]) }
   @doubts.append(doubts_about(evidence, choices, reading).filter(doubt => doubt.first != refused))
-  @join_rows(source, found, reading)
+  @adopt(source, evidence, reading)
   var leftovers = find_leftovers(evidence, reading)
   if refused is some(at) { leftovers.push_unique(at) }
   leftovers.sorted()
@@ -79,6 +99,8 @@ fn Plan.note_leftovers(edit self, leftovers: [Int]) {
 // Returns the table's only fragment, if it would just lengthen a row's last cell. Nothing tells
 // that from a shell's prompt under a listing, or an exception in a log.
 fn lone_overflow(evidence: Evidence, reading: [Row]) -> Int? {
+  claim if result is none { not ReadTable { evidence, reading }.rests_on_one_overflow() }
+
   joined = reading.filter(row => row.is_joined())
   own = joined.filter(row => is_own(evidence.found, row))
   [only] = (if own.is_empty() { joined } else { own }) else return none
@@ -90,8 +112,15 @@ fn is_own(found: Table, row: Row) -> Bool { row.end() >= found.first and row.fir
 
 // A border counts as a cell.
 fn gains_cell(evidence: Evidence, row: Row) -> Bool {
+  claim if result { not rules.just_lengthens_last_cell(evidence, row) }
+
   head_cells = evidence.pattern.cells(row.pieces[0].words)
-  if row.columns[row.columns.size - 1] != head_cells[head_cells.size - 1].column { return true }
+  whole = row.shape()
+  cells = evidence.pattern.cells(whole.words)
+  last = cells[cells.size - 1]
+  if last.start() >= row.pieces[1].start and last.column != head_cells[head_cells.size - 1].column {
+    return true
+  }
 
   // The layout misses a column that's always a single space after a number, as file names are.
   if row.pieces[0].words.last()?.kind != :number { return false }
@@ -100,25 +129,61 @@ fn gains_cell(evidence: Evidence, row: Row) -> Bool {
     and others.all(at => evidence.passage[at].words.any(word => word.start == row.pieces[1].start))
 }
 
-fn Plan.join_rows(edit self, source: [Line], found: Table, reading: [Row]) {
-  for row in reading {
-    for at in 1..row.pieces.size { @edits[row.first + at] = :join(gap_before(row, at)) }
+// Every edit is made here, so each way of reading a table has to meet these conditions.
+fn Plan.adopt(edit self, source: [Line], evidence: Evidence, reading: [Row]) {
+  spec adopted = ReadTable { evidence, reading }
+  proved require not adopted.rests_on_one_overflow()
+  claim @edits.size == (old @edits).size and identical(@tables, old @tables + [adopted])
+  claim if (old self).is_sound() { @is_sound() }
+
+  join_rows(edit @edits, reading)
+  if reading.any(row => row.is_joined() and is_own(evidence.found, row)) {
+    even_out_prefixes(edit @edits, source, evidence.found, reading)
   }
 
-  if reading.any(row => row.is_joined() and is_own(found, row)) {
-    @even_out_prefixes(source, found, reading)
+  @tables = proof_only(@tables + [adopted])
+}
+
+fn join_rows(edit edits: [Edit], reading: [Row]) {
+  claim every at in 0..edits.size {
+    if reading.any(row => row.joins(at)) {
+      is_joined(edits, at)
+    } else {
+      edits[at] == (old edits)[at]
+    }
+  }
+
+  for done, row in reading {
+    invariant every at in 0..edits.size {
+      if reading[..done].any(each => each.joins(at)) {
+        is_joined(edits, at)
+      } else {
+        edits[at] == (old edits)[at]
+      }
+    }
+
+    join_row(edit edits, row)
   }
 }
 
+fn join_row(edit edits: [Edit], row: Row) {
+  claim every at in 0..edits.size {
+    if row.joins(at) { is_joined(edits, at) } else { edits[at] == (old edits)[at] }
+  }
+
+  for piece in 1..row.pieces.size { edits[row.first + piece] = :join(gap_before(row, piece)) }
+}
+
 // Rows wouldn't line up behind a mix of ">>" and "> >". Plain text has nothing to line up.
-fn Plan.even_out_prefixes(edit self, source: [Line], found: Table, reading: [Row]) {
+fn even_out_prefixes(edit edits: [Edit], source: [Line], found: Table, reading: [Row]) {
+  claim every at in 0..edits.size { is_joined(edits, at) == is_joined(old edits, at) }
+
   for row in reading {
     at = row.first
+    if at < found.first or at > found.last or edits[at] is not :keep { continue }
     is_row = found.is_member(at) or row.is_joined() or not row.pieces[0].is_plain_text()
-    if found.first <= at <= found.last
-        and is_row
-        and source[at].quote != source[found.first].quote {
-      @edits[at] = :requote(found.first)
+    if is_row and source[at].quote != source[found.first].quote {
+      edits[at] = :requote(found.first)
     }
   }
 }

@@ -44,7 +44,7 @@ pub fn Row.shape(self) -> Shape {
   whole
 }
 
-// Holds, for each line in turn, the rows that could begin there. One of them is the line alone.
+// Holds, for each line in turn, the rows that could begin there. The first is the line alone.
 pub type Choices = List<List<Row>>
 
 // Each row begins at its own line, and ends within them all.
