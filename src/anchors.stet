@@ -7,6 +7,8 @@ import ./tables { Table, has_inner_border, keeps_to_columns, words_line_up }
 import ./widths { narrowest_likely_width }
 
 pub fn without_false_anchors(passage: [Shape], take found: Table) -> Table {
+  claim result == Table { ..old found, anchors: result.anchors }
+
   top = found.anchors.first_where(at => not passage[at].is_rule) else return found
   is_narrow = found.anchors.all(at => passage[at].end <= narrowest_likely_width)
   if is_narrow or has_inner_border(passage[top]) { return found }

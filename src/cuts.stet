@@ -2,28 +2,39 @@
 // the pieces go back together with just the spaces that they still have.
 import ./costs
 import ./lines { Line }
-import ./rows { Row }
+import ./rows { Row, end_of, is_in_order }
 import ./shapes { Shape }
 import ./tables { Table }
 
 pub spec fn are_cut_rows(found: Table, reading: [Row]) -> Bool {
   reading.filter(row => row.pieces.size > 1).size >= 3
-    and every row in reading { found.first <= row.first <= found.last }
+    and is_in_order(reading)
+    and every row in reading {
+      found.first <= row.first <= found.last and end_of(row) <= found.end
+    }
 }
 
 // Returns the table's rows, or none if it wasn't cut in this way.
 pub fn undo_cuts(source: [Line], passage: [Shape], found: Table) -> List<Row>? {
   from passage
+  proved require found.is_in_order()
   claim if result is some(cut_rows) { are_cut_rows(found, cut_rows) }
 
   if passage[found.first..found.end].any(line => line.text.has('\t')) { return none }
   width = try found.anchors.map(at => full_width(source[at], passage[at])).max()
   var reading = List<Row>(), at = found.first
   while at <= found.last {
+    invariant found.first <= at and is_in_order(reading)
+    invariant every done in reading {
+      found.first <= done.first <= found.last and end_of(done) <= min(at, found.end)
+    }
+
     // Any other fragment shows that the lines were wrapped at their spaces.
     if not found.is_member(at) { return none }
     var row = Row { first: at, pieces: [passage[at]] }
     while full_width(source[at], passage[at]) == width {
+      invariant end_of(row) == at + 1 <= found.end
+
       at += 1
       if at == found.end or found.is_anchor(at) { return none }
       if at > found.last and costs.reads_as_prose(passage[at]) { return none }

@@ -13,6 +13,8 @@ import ./widths { Widths }
 const sample_rows = 12
 
 pub fn gather_evidence(passage: [Shape], found: Table) -> Evidence {
+  claim result.passage == passage and result.found == found
+
   var evidence = Evidence {
     passage,
     found,

@@ -1,14 +1,25 @@
 // Finds the lines of a table that ended up in none of its rows. It doesn't ask how near they came
 // to being joined, since a bad guess is just when they have to be named.
 import ./costs
-import ./rows { Evidence, Row }
+import ./rows { Evidence, Row, end_of, is_in_order }
+import ./rules { ReadTable, leaves_piece }
 import ./shapes { Shape }
 import ./tables { is_new_heading, words_line_up }
 
 pub fn find_leftovers(evidence: Evidence, reading: [Row]) -> List<Int> {
+  spec whole = ReadTable { evidence, reading }
+  proved require is_in_order(reading)
+  claim every piece in 0..evidence.passage.size {
+    if whole.leaves(piece) { result.has(piece) }
+  }
+
   is_mended = reading.any(row => row.is_joined())
   var leftovers = List<Int>()
   for position, above in reading {
+    invariant every done in 0..position {
+      if leaves_piece(evidence, reading, done) { leftovers.has(end_of(reading[done])) }
+    }
+
     at = above.end()
     if at <= evidence.found.first or at == evidence.passage.size { continue }
     line = reading.get(position + 1)?.shape() else copy evidence.passage[at]
@@ -53,7 +64,7 @@ fn could_be_overflow(evidence: Evidence, above: Row, line: Shape, is_mended: Boo
     or (is_mended and above.width() <= evidence.pattern.last_column_start())
 }
 
-fn ends_table(evidence: Evidence, line: Shape, at: Int) -> Bool {
+pub fn ends_table(evidence: Evidence, line: Shape, at: Int) -> Bool {
   resumes_letter(line) or is_new_heading(evidence.passage, evidence.found.anchors, at)
 }
 

@@ -8,8 +8,8 @@ import ./leftovers { find_leftovers }
 import ./lines { Line }
 import ./readings { best_reading }
 import ./rewrite { Edit, Gap, is_joined }
-import ./rows { Evidence, Row }
-import ./rules { ReadTable, follows_tables }
+import ./rows { Evidence, Row, end_of, is_in_order }
+import ./rules { ReadTable, follows_tables, names_line }
 import ./shapes { Shape, tab_stop }
 import ./tables { Table, find_table }
 import ./widths { Widths }
@@ -26,33 +26,65 @@ pub fn plan_repairs(source: [Line]) -> Plan {
   // A table is never changed on the strength of one line that would only lengthen a last cell.
   claim every each in result.tables { not each.rests_on_one_overflow() }
 
-  passage = shapes.measure(source)
-  var plan = Plan { edits: List.filled(source.size, Edit.keep) }, from = 0
-  var leftovers = List<Int>()
-  while find_table(passage, from) is some(found) {
-    invariant plan.edits.size == source.size and plan.is_sound()
-
-    // The table before looked past its last row, but this one is the judge of its own lines.
-    leftovers.truncate(leftovers.partition_point(at => at <= found.first))
-    if undo_cuts(source, passage, found) is some(reading) {
-      leftovers.append(plan.uncut(source, passage, found, reading))
-    } else {
-      leftovers.append(plan.unwrap(source, passage, without_false_anchors(passage, found)))
-    }
-
-    last_join = plan.edits[found.last..found.end].find_last_where(change => change is :join(_))
-    from = found.last + (last_join else 0) + 1
+  // Each piece that's left over has a note of its own.
+  claim every at in 0..source.size {
+    if result.leaves(at) { is_joined(result.edits, at) or names_line(result.doubts, at) }
   }
 
-  plan.note_leftovers(leftovers)
+  passage = shapes.measure(source)
+  var plan = Plan { edits: List.filled(source.size, Edit.keep) }, from = 0
+  var leftovers = List<Int>(), latest = List<Int>()
+  while find_table(passage, from) is some(found) {
+    invariant plan.edits.size == source.size and plan.is_sound()
+    invariant every at in 0..source.size {
+      if plan.leaves(at) { leftovers.has(at) or (latest.has(at) and at <= from) }
+    }
+
+    // The table before looked past its last row, but this one is the judge of its own lines.
+    leftovers.append(latest.filter(at => at <= found.first))
+    spec before = plan
+    prove every at in 0..source.size {
+      if before.leaves(at) { leftovers.has(at) }
+    }
+
+    latest = if undo_cuts(source, passage, found) is some(reading) {
+      plan.uncut(source, passage, found, reading)
+    } else {
+      plan.unwrap(source, passage, without_false_anchors(passage, found))
+    }
+
+    prove plan.lists_new_pieces(before, found, latest)
+    from = end_of_last_row(plan.edits, found)
+  }
+
+  plan.note_leftovers(leftovers + latest)
   plan
+}
+
+fn end_of_last_row(edits: [Edit], found: Table) -> Int {
+  claim result > found.last and every at in result..found.end { not is_joined(edits, at) }
+
+  last_join = edits[found.last..found.end].find_last_where(change => change is :join(_))
+  found.last + (last_join else 0) + 1
+}
+
+pub spec fn Plan.leaves(self, at: Int) -> Bool { @tables.any(each => each.leaves(at)) }
+
+// The list has the pieces of the table that was added since `before`, which come before the next
+// one.
+spec fn Plan.lists_new_pieces(self, before: Plan, found: Table, pieces: [Int]) -> Bool {
+  every at in 0..@edits.size {
+    if @leaves(at) and not before.leaves(at) {
+      pieces.has(at) and (at <= found.last + 1 or (at <= found.end and is_joined(@edits, at - 1)))
+    }
+  }
 }
 
 spec fn Plan.is_sound(self) -> Bool {
   follows_tables(@edits, @tables) and every each in @tables { not each.rests_on_one_overflow() }
 }
 
-// Returns the lines that are left over, in order.
+// Returns the lines that are left over.
 fn Plan.uncut(
   edit self,
   source: [Line],
@@ -61,18 +93,17 @@ fn Plan.uncut(
   reading: [Row],
 ) -> List<Int> {
   proved require cuts.are_cut_rows(found, reading)
-  claim @edits.size == (old @edits).size
+  claim @edits.size == (old @edits).size and @lists_new_pieces(old self, found, result)
   claim if (old self).is_sound() { @is_sound() }
 
   pattern = Layout(reading.map(row => row.shape()))
   evidence = Evidence { passage, found, pattern, wraps: Widths(passage[found.first..=found.last]) }
   @adopt(source, evidence, reading)
-  find_leftovers(evidence, reading)
 }
 
-// Returns the lines that are left over, in order.
+// Returns the lines that are left over.
 fn Plan.unwrap(edit self, source: [Line], passage: [Shape], found: Table) -> List<Int> {
-  claim @edits.size == (old @edits).size
+  claim @edits.size == (old @edits).size and @lists_new_pieces(old self, found, result)
   claim if (old self).is_sound() { @is_sound() }
 
   evidence = gather_evidence(passage, found)
@@ -81,15 +112,23 @@ fn Plan.unwrap(edit self, source: [Line], passage: [Shape], found: Table) -> Lis
   refused = lone_overflow(evidence, reading)
   if refused is not none { reading = choices.map(rivals => copy rivals[0]) }
   @doubts.append(doubts_about(evidence, choices, reading).filter(doubt => doubt.first != refused))
-  @adopt(source, evidence, reading)
-  var leftovers = find_leftovers(evidence, reading)
+  var leftovers = @adopt(source, evidence, reading)
   if refused is some(at) { leftovers.push_unique(at) }
-  leftovers.sorted()
+  leftovers
 }
 
 fn Plan.note_leftovers(edit self, leftovers: [Int]) {
-  noted = Set.of(@doubts.map(doubt => (doubt.first, doubt.end)))
-  for at in leftovers {
+  claim identical(self, Plan { ..old self, doubts: @doubts })
+  claim every at in leftovers { is_joined(@edits, at) or names_line(@doubts, at) }
+
+  left_alone = @doubts.filter(doubt => doubt.reason is :maybe_fragment | :fits_nowhere)
+  noted = Set.of(left_alone.map(doubt => (doubt.first, doubt.end)))
+  for done, at in leftovers {
+    invariant every doubt in left_alone { @doubts.has(doubt) }
+    invariant every each in leftovers[..done] {
+      is_joined(@edits, each) or names_line(@doubts, each)
+    }
+
     if @edits[at] is not :join(_) and not noted.has((at, at + 1)) {
       @doubts.push(Doubt { first: at, end: at + 1, reason: :maybe_fragment })
     }
@@ -130,10 +169,12 @@ fn gains_cell(evidence: Evidence, row: Row) -> Bool {
 }
 
 // Every edit is made here, so each way of reading a table has to meet these conditions.
-fn Plan.adopt(edit self, source: [Line], evidence: Evidence, reading: [Row]) {
+// Returns the lines that are left over.
+fn Plan.adopt(edit self, source: [Line], evidence: Evidence, reading: [Row]) -> List<Int> {
   spec adopted = ReadTable { evidence, reading }
   proved require not adopted.rests_on_one_overflow()
-  claim @edits.size == (old @edits).size and identical(@tables, old @tables + [adopted])
+  proved require is_in_order(reading) and every row in reading { end_of(row) <= evidence.found.end }
+  claim @edits.size == (old @edits).size and @lists_new_pieces(old self, evidence.found, result)
   claim if (old self).is_sound() { @is_sound() }
 
   join_rows(edit @edits, reading)
@@ -142,6 +183,7 @@ fn Plan.adopt(edit self, source: [Line], evidence: Evidence, reading: [Row]) {
   }
 
   @tables = proof_only(@tables + [adopted])
+  find_leftovers(evidence, reading)
 }
 
 fn join_rows(edit edits: [Edit], reading: [Row]) {

@@ -63,8 +63,15 @@ pub spec fn covers(reading: [Row], start: Int, end: Int) -> Bool {
   } else {
     reading[0].first == start and end_of(reading[reading.size - 1]) == end
   })
+    and is_in_order(reading)
     and every row in reading { start <= row.first < end_of(row) <= end }
     and every at in 1..reading.size { reading[at].first == end_of(reading[at - 1]) }
+}
+
+pub spec fn is_in_order(reading: [Row]) -> Bool {
+  every later in 0..reading.size {
+    every earlier in 0..later { end_of(reading[earlier]) <= reading[later].first }
+  }
 }
 
 pub spec fn end_of(row: Row) -> Int { row.first + row.pieces.size }

@@ -1,6 +1,11 @@
 // The rules of NOTES.md, in the terms that the claims use. None of this runs.
+import ./costs
+import ./doubts { Doubt }
+import ./leftovers
 import ./rewrite { Edit, is_joined }
 import ./rows { Evidence, Row, end_of }
+import ./shapes { Shape }
+import ./tables { words_line_up }
 
 // A table that was found, and the rows that it was finally read as.
 pub spec data ReadTable { evidence: Evidence, reading: List<Row> }
@@ -8,8 +13,10 @@ pub spec data ReadTable { evidence: Evidence, reading: List<Row> }
 pub spec fn ReadTable.joins(self, at: Int) -> Bool { @reading.any(row => row.joins(at)) }
 
 // Lines are joined just where the tables' rows say, so a rule about those is one about the output.
-pub spec fn follows_tables(edits: [Edit], tables: [ReadTable]) -> Bool {
-  every at in 0..edits.size { is_joined(edits, at) == tables.any(each => each.joins(at)) }
+pub spec fn follows_tables(edits: [Edit], all_tables: [ReadTable]) -> Bool {
+  every at in 0..edits.size {
+    is_joined(edits, at) == all_tables.any(each => each.joins(at))
+  }
 }
 
 // Rule 7. A join that's away from the table's rows is no second witness.
@@ -33,5 +40,47 @@ pub spec fn just_lengthens_last_cell(evidence: Evidence, row: Row) -> Bool {
       and evidence.passage.get(at) is some(other)
       and not other.is_rule
       and other.words.all(word => word.start != fragment.start)
+  }
+}
+
+// Rule 8. Whether the line under the row at `position` is a piece that has to be named, unless it's
+// joined after all. That covers the lines between the rows, and the one right under the last.
+pub spec fn leaves_piece(evidence: Evidence, reading: [Row], position: Int) -> Bool {
+  above = reading.get(position) else return false
+  at = end_of(above)
+  found = evidence.found
+  if not (0 <= found.first < at < evidence.passage.size and above.first <= found.last) {
+    return false
+  }
+
+  line = reading.get(position + 1)?.shape() else evidence.passage[at]
+  could_be_name = line.words is [word] and word.kind is :capital
+  if at > found.last and (leftovers.ends_table(evidence, line, at) or could_be_name) {
+    return false
+  }
+
+  if lines_up_as_row(evidence, line, at) { return false }
+  is_mended = reading.any(row => row.pieces.size > 1)
+  above.shape().end + 1 + line.first_word_width() > evidence.wraps.last
+    or (is_mended and above.width() <= evidence.pattern.last_column_start())
+}
+
+spec fn lines_up_as_row(evidence: Evidence, line: Shape, at: Int) -> Bool {
+  line.is_rule
+    or evidence.found.anchors.has(at)
+    or (evidence.passage.get(evidence.found.first) is some(top) and words_line_up(line, top))
+    or (evidence.pattern.cells(line.words).size > 1 and costs.reads_as_row(evidence.pattern, line))
+}
+
+pub spec fn ReadTable.leaves(self, at: Int) -> Bool {
+  any position, above in @reading {
+    end_of(above) == at and leaves_piece(@evidence, @reading, position)
+  }
+}
+
+// Whether a note names this line and no other, and says that it was left alone.
+pub spec fn names_line(all_doubts: [Doubt], at: Int) -> Bool {
+  any doubt in all_doubts {
+    doubt.first == at and doubt.end == at + 1 and doubt.reason is :maybe_fragment | :fits_nowhere
   }
 }

@@ -20,6 +20,8 @@ pub data Table {
   end: Int,
 }
 
+pub spec fn Table.is_in_order(self) -> Bool { @start <= @first <= @last < @end }
+
 pub fn Table.is_anchor(self, at: Int) -> Bool { has_sorted(@anchors, at) }
 pub fn Table.is_member(self, at: Int) -> Bool { has_sorted(@members, at) }
 pub fn Table.is_between_rows(self, at: Int) -> Bool { @first < at < @last }
@@ -30,6 +32,8 @@ fn has_sorted(indexes: [Int], at: Int) -> Bool {
 
 // Returns the first table that begins at line `from` or later.
 pub fn find_table(passage: [Shape], from: Int) -> Table? {
+  claim if result is some(next) { from <= next.start and next.is_in_order() }
+
   for seed in from..passage.size {
     if gap_count(passage[seed]) > 0 and grow_table(passage, from, seed) is some(found) {
       return found
@@ -42,6 +46,9 @@ pub fn find_table(passage: [Shape], from: Int) -> Table? {
 fn gap_count(line: Shape) -> Int { line.cell_count() - 1 }
 
 fn grow_table(passage: [Shape], from: Int, seed: Int) -> Table? {
+  proved require from <= seed < passage.size
+  claim if result is some(found) { from <= found.start and found.is_in_order() }
+
   var anchors: List<Int> = [seed], members: List<Int> = [seed], fullest = seed
   var limit = passage.size
   for at in seed + 1..passage.size {
