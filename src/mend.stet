@@ -1,7 +1,7 @@
 // Mends a whole email, one passage at a time.
-import ./doubts { Doubt }
-import ./lines { Line, source_of, split_lines }
+import ./lines { source_of, split_lines }
 import ./messages { Passage, split_passages }
+import ./notes { has_note, write_notes }
 import ./repairs { Plan, plan_repairs }
 import ./rewrite
 import ./writing { is_whole_lines, writing_in }
@@ -21,9 +21,20 @@ pub fn mend(email: [u8]) -> Mended {
   // Messages never run together: a passage keeps just its own writing, and the line break after it.
   claim every passage in parts { keeps_to_itself(passage) }
 
+  // Every doubt becomes a note, with its lines' numbers in the whole input.
+  claim every at, passage in parts {
+    every doubt in plan_repairs(passage.lines).doubts {
+      has_note(result.notes, parts[..at].sum(above => above.lines.size), doubt)
+    }
+  }
+
   all_lines = split_lines(email)
   passages = split_passages(all_lines)
   plans = passages.map(passage => plan_repairs(passage.lines))
+  prove every at in 0..plans.size {
+    notes.lines_above(plans, at) == passages[..at].sum(above => above.lines.size)
+  }
+
   Mended {
     text: write_passages(passages, plans),
     has_repairs: not plans.all(keeps_all),
@@ -76,30 +87,4 @@ fn write_passages(passages: [Passage], plans: [Plan]) -> List<u8> {
   }
 
   output
-}
-
-fn write_notes(all_lines: [Line], plans: [Plan]) -> List<Text> {
-  var all_doubts = doubts.doubts_across_levels(all_lines)
-  var output_lines = List<Int>(), output_line = 0
-  for plan in plans {
-    offset = output_lines.size
-    for doubt in plan.doubts {
-      all_doubts.push(Doubt { ..doubt, first: offset + doubt.first, end: offset + doubt.end })
-    }
-
-    for change in plan.edits {
-      if change is not :join(_) { output_line += 1 }
-      output_lines.push(output_line)
-    }
-  }
-
-  all_doubts.sort_by(doubt => doubt.first)
-  all_doubts.map(doubt => {
-    in_output = name_lines(output_lines[doubt.first], output_lines[doubt.end - 1])
-    "{in_output} (input {name_lines(doubt.first + 1, doubt.end)}): {doubt.reason.message}"
-  })
-}
-
-fn name_lines(first: Int, last: Int) -> Text {
-  if first == last { "line {first}" } else { "lines {first}-{last}" }
 }

@@ -1,0 +1,93 @@
+// Words the doubts as notes, which name lines by their numbers in the output and the input.
+import ./doubts { Doubt }
+import ./lines { Line }
+import ./repairs { Plan }
+
+// Whether a note gives the doubt, which is about a passage that has `offset` lines above it.
+pub spec fn has_note(notes: [Text], offset: Int, doubt: Doubt) -> Bool {
+  ending = note_ending(offset + doubt.first + 1, offset + doubt.end, doubt.reason)
+  notes.any(note => note.bytes.ends_with(ending))
+}
+
+spec fn note_ending(first: Int, last: Int, reason: doubts.Reason) -> [u8] {
+  " (input ".bytes + line_names(first, last) + "): ".bytes + reason.message.bytes
+}
+
+spec fn line_names(first: Int, last: Int) -> [u8] {
+  if first == last { return "line ".bytes + signed_decimal(first) }
+  "lines ".bytes + signed_decimal(first) + "-".bytes + signed_decimal(last)
+}
+
+pub spec fn lines_above(plans: [Plan], at: Int) -> Int {
+  plans.first_items(max(at, 0)).sum(plan => plan.edits.size)
+}
+
+pub fn write_notes(all_lines: [Line], plans: [Plan]) -> List<Text> {
+  claim every at, plan in plans {
+    every doubt in plan.doubts { has_note(result, lines_above(plans, at), doubt) }
+  }
+
+  placed = place_doubts(plans)
+  spec of_plans = placed
+  all_doubts = (doubts.doubts_across_levels(all_lines) + placed).sorted_by(doubt => doubt.first)
+  output_lines = number_output_lines(plans)
+  notes = all_doubts.map(doubt => write_note(doubt, output_lines))
+  prove every doubt in all_doubts { has_note(notes, 0, doubt) }
+  prove every doubt in of_plans { has_note(notes, 0, doubt) }
+  notes
+}
+
+// Returns the plans' doubts, with their lines counted from the top of the email.
+fn place_doubts(plans: [Plan]) -> List<Doubt> {
+  claim every at, plan in plans { has_moved(result, lines_above(plans, at), plan.doubts) }
+
+  var placed = List<Doubt>(), offset = 0
+  for done, plan in plans {
+    invariant offset == lines_above(plans, done)
+    invariant every at in 0..done { has_moved(placed, lines_above(plans, at), plans[at].doubts) }
+
+    placed.append(plan.doubts.map(doubt => {
+      Doubt { ..doubt, first: offset + doubt.first, end: offset + doubt.end }
+    }))
+
+    offset += plan.edits.size
+  }
+
+  placed
+}
+
+spec fn has_moved(placed: [Doubt], offset: Int, originals: [Doubt]) -> Bool {
+  every doubt in originals {
+    any moved in placed {
+      moved.first == offset + doubt.first
+        and moved.end == offset + doubt.end
+        and moved.reason == doubt.reason
+    }
+  }
+}
+
+// For each line of the input, the line of the output that it's on.
+fn number_output_lines(plans: [Plan]) -> List<Int> {
+  var output_lines = List<Int>(), output_line = 0
+  for plan in plans {
+    for change in plan.edits {
+      if change is not :join(_) { output_line += 1 }
+      output_lines.push(output_line)
+    }
+  }
+
+  output_lines
+}
+
+fn write_note(doubt: Doubt, output_lines: [Int]) -> Text {
+  claim result.bytes.ends_with(note_ending(doubt.first + 1, doubt.end, doubt.reason))
+
+  in_output = name_lines(output_lines[doubt.first], output_lines[doubt.end - 1])
+  "{in_output} (input {name_lines(doubt.first + 1, doubt.end)}): {doubt.reason.message}"
+}
+
+fn name_lines(first: Int, last: Int) -> Text {
+  claim result.bytes == line_names(first, last)
+
+  if first == last { "line {first}" } else { "lines {first}-{last}" }
+}
