@@ -1,42 +1,46 @@
 // Some gateways cut every long line at one width, even inside a word. Such a cut loses nothing, so
 // the pieces go back together with just the spaces that they still have.
 import ./costs
+import ./fragments { is_next_row }
 import ./lines { Line }
 import ./rows { Row, end_of, is_in_order }
 import ./shapes { Shape }
 import ./tables { Table }
 
-pub spec fn are_cut_rows(found: Table, reading: [Row]) -> Bool {
+pub spec fn are_cut_rows(passage: [Shape], found: Table, reading: [Row]) -> Bool {
   reading.filter(row => row.pieces.size > 1).size >= 3
     and is_in_order(reading)
-    and every row in reading {
-      found.first <= row.first <= found.last and end_of(row) <= found.end
-    }
+    and every row in reading { is_row_of(passage, found, row) }
+}
+
+spec fn is_row_of(passage: [Shape], found: Table, row: Row) -> Bool {
+  found.first <= row.first <= found.last
+    and end_of(row) <= found.end
+    and rows.is_fair(passage, row)
+    and every at in row.first..end_of(row) { not rows.is_prose_outside(passage, found, at) }
 }
 
 // Returns the table's rows, or none if it wasn't cut in this way.
 pub fn undo_cuts(source: [Line], passage: [Shape], found: Table) -> List<Row>? {
   from passage
-  proved require found.is_in_order()
-  claim if result is some(cut_rows) { are_cut_rows(found, cut_rows) }
+  proved require found.has_sane_bounds()
+  claim if result is some(cut_rows) { are_cut_rows(passage, found, cut_rows) }
 
   if passage[found.first..found.end].any(line => line.text.has('\t')) { return none }
   width = try found.anchors.map(at => full_width(source[at], passage[at])).max()
   var reading = List<Row>(), at = found.first
   while at <= found.last {
     invariant found.first <= at and is_in_order(reading)
-    invariant every done in reading {
-      found.first <= done.first <= found.last and end_of(done) <= min(at, found.end)
-    }
+    invariant every done in reading { is_row_of(passage, found, done) and end_of(done) <= at }
 
     // Any other fragment shows that the lines were wrapped at their spaces.
     if not found.is_member(at) { return none }
     var row = Row { first: at, pieces: [passage[at]] }
     while full_width(source[at], passage[at]) == width {
-      invariant end_of(row) == at + 1 <= found.end
+      invariant end_of(row) == at + 1 and is_row_of(passage, found, row)
 
       at += 1
-      if at == found.end or found.is_anchor(at) { return none }
+      if at == found.end or found.is_anchor(at) or is_next_row(passage, at) { return none }
       if at > found.last and costs.reads_as_prose(passage[at]) { return none }
       row.pieces.push(passage[at].moved_to(row.pieces.size * width + passage[at].start))
     }

@@ -1,10 +1,12 @@
 // Chooses among the possible rows: a reading divides some lines into rows, and the cheapest wins.
-import ./rows { Choices, Row, are_choices_from, covers }
+import ./rows { Choices, Row, are_choices_from, covers, must_lose }
 
 pub fn best_reading(choices: Choices) -> List<Row> {
   spec start = start_of(choices)
   claim if are_choices_from(start, choices) { covers(result, start, start + choices.size) }
-  claim every row in result { choices.any(rivals => rivals.has(row)) }
+  claim if are_choices_from(start, choices) {
+    every row in result { may_win(choices, row) }
+  }
 
   remaining = costs_to_end(choices)
   var reading = List<Row>(), at = 0
@@ -13,7 +15,9 @@ pub fn best_reading(choices: Choices) -> List<Row> {
       at <= choices.size and covers(reading, start, start + at)
     }
 
-    invariant every chosen in reading { choices.any(rivals => rivals.has(chosen)) }
+    invariant if are_choices_from(start, choices) {
+      every chosen in reading { may_win(choices, chosen) }
+    }
 
     // In a tie, the lines stay apart.
     row = choices[at].min_by(
@@ -26,17 +30,35 @@ pub fn best_reading(choices: Choices) -> List<Row> {
   reading
 }
 
+spec fn may_win(choices: Choices, row: Row) -> Bool {
+  any at, rivals in choices { rivals.has(row) and not must_lose(choices, at, row) }
+}
+
 spec fn start_of(choices: Choices) -> Int { choices.first()?.first()?.first else 0 }
 
 // The cost of the best reading of the lines from each one on.
 fn costs_to_end(choices: Choices) -> List<Int> {
+  claim result.size == choices.size + 1
+  claim every at, rivals in choices { is_least(result, at, rivals) }
+
   var remaining = List.filled(choices.size + 1, 0)
   for at in reverse 0..choices.size {
+    invariant remaining.size == choices.size + 1
+    invariant every done in at..choices.size { is_least(remaining, done, choices[done]) }
+
     totals = choices[at].map(row => row.cost + remaining[at + row.pieces.size])
     remaining[at] = totals.min() else panic("a line can always stay alone")
   }
 
   remaining
+}
+
+spec fn is_least(remaining: [Int], at: Int, rivals: [Row]) -> Bool {
+  every row in rivals {
+    if 0 <= at < at + row.pieces.size < remaining.size {
+      remaining[at] <= row.cost + remaining[at + row.pieces.size]
+    }
+  }
 }
 
 // For each line, how far apart the best reading that joins it to the line above and the best one

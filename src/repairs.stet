@@ -23,6 +23,9 @@ pub data Plan {
 pub fn plan_repairs(source: [Line]) -> Plan {
   claim result.edits.size == source.size and follows_tables(result.edits, result.tables)
 
+  // Mending a table leaves the prose and the intact tables around it alone.
+  claim every each in result.tables { each.spares_the_rest(shapes.measure(source)) }
+
   // A table is never changed on the strength of one line that would only lengthen a last cell.
   claim every each in result.tables { not each.rests_on_one_overflow() }
 
@@ -35,7 +38,7 @@ pub fn plan_repairs(source: [Line]) -> Plan {
   var plan = Plan { edits: List.filled(source.size, Edit.keep) }, from = 0
   var leftovers = List<Int>(), latest = List<Int>()
   while find_table(passage, from) is some(found) {
-    invariant plan.edits.size == source.size and plan.is_sound()
+    invariant plan.edits.size == source.size and plan.is_sound(passage)
     invariant every at in 0..source.size {
       if plan.leaves(at) { leftovers.has(at) or (latest.has(at) and at <= from) }
     }
@@ -80,8 +83,10 @@ spec fn Plan.lists_new_pieces(self, before: Plan, found: Table, pieces: [Int]) -
   }
 }
 
-spec fn Plan.is_sound(self) -> Bool {
-  follows_tables(@edits, @tables) and every each in @tables { not each.rests_on_one_overflow() }
+spec fn Plan.is_sound(self, passage: [Shape]) -> Bool {
+  follows_tables(@edits, @tables) and every each in @tables {
+    not each.rests_on_one_overflow() and each.spares_the_rest(passage)
+  }
 }
 
 // Returns the lines that are left over.
@@ -92,9 +97,9 @@ fn Plan.uncut(
   found: Table,
   reading: [Row],
 ) -> List<Int> {
-  proved require cuts.are_cut_rows(found, reading)
+  proved require cuts.are_cut_rows(passage, found, reading) and found.has_sane_bounds()
   claim @edits.size == (old @edits).size and @lists_new_pieces(old self, found, result)
-  claim if (old self).is_sound() { @is_sound() }
+  claim if (old self).is_sound(passage) { @is_sound(passage) }
 
   pattern = Layout(reading.map(row => row.shape()))
   evidence = Evidence { passage, found, pattern, wraps: Widths(passage[found.first..=found.last]) }
@@ -103,8 +108,9 @@ fn Plan.uncut(
 
 // Returns the lines that are left over.
 fn Plan.unwrap(edit self, source: [Line], passage: [Shape], found: Table) -> List<Int> {
+  proved require found.has_sane_bounds()
   claim @edits.size == (old @edits).size and @lists_new_pieces(old self, found, result)
-  claim if (old self).is_sound() { @is_sound() }
+  claim if (old self).is_sound(passage) { @is_sound(passage) }
 
   evidence = gather_evidence(passage, found)
   choices = evidence.choices(found.start, found.end)
@@ -172,10 +178,11 @@ fn gains_cell(evidence: Evidence, row: Row) -> Bool {
 // Returns the lines that are left over.
 fn Plan.adopt(edit self, source: [Line], evidence: Evidence, reading: [Row]) -> List<Int> {
   spec adopted = ReadTable { evidence, reading }
-  proved require not adopted.rests_on_one_overflow()
+  spec passage = evidence.passage
+  proved require not adopted.rests_on_one_overflow() and adopted.spares_the_rest(passage)
   proved require is_in_order(reading) and every row in reading { end_of(row) <= evidence.found.end }
   claim @edits.size == (old @edits).size and @lists_new_pieces(old self, evidence.found, result)
-  claim if (old self).is_sound() { @is_sound() }
+  claim if (old self).is_sound(passage) { @is_sound(passage) }
 
   join_rows(edit @edits, reading)
   if reading.any(row => row.is_joined() and is_own(evidence.found, row)) {

@@ -86,6 +86,37 @@ pub spec fn is_fair(passage: [Shape], row: Row) -> Bool {
     and every at in row.first + 1..end_of(row) { not fragments.is_next_row(passage, at) }
 }
 
+// A sentence, a sign-off or a count, above the table's first row or under its last.
+pub spec fn is_prose_outside(passage: [Shape], found: Table, at: Int) -> Bool {
+  (at < found.first or at > found.last)
+    and passage.get(at) is some(line)
+    and costs.reads_as_prose(line)
+}
+
+pub spec fn spares_prose(passage: [Shape], found: Table, row: Row) -> Bool {
+  row.pieces.size == 1
+    or every at in row.first..end_of(row) { not is_prose_outside(passage, found, at) }
+}
+
+// It costs more than a rival that leaves out its last line.
+pub spec fn is_undercut(row: Row, rivals: [Row]) -> Bool {
+  rivals.any(rival => rival.pieces.size == row.pieces.size - 1 and rival.cost < row.cost)
+}
+
+// A row that takes in prose is only offered so that a near miss can be noted.
+spec fn Evidence.may_offer(self, row: Row, rivals: [Row]) -> Bool {
+  spares_prose(@passage, @found, row)
+    or (is_prose_outside(@passage, @found, end_of(row) - 1) and is_undercut(row, rivals))
+}
+
+// Its last line costs nothing alone, so the row can't be in the best reading.
+pub spec fn must_lose(choices: Choices, at: Int, row: Row) -> Bool {
+  choices.get(at) is some(rivals)
+    and is_undercut(row, rivals)
+    and choices.get(at + row.pieces.size - 1) is some(next)
+    and next.any(alone => alone.pieces.size == 1 and alone.cost == 0)
+}
+
 pub fn Evidence.choices(self, start: Int, end: Int) -> Choices {
   claim result.size == end - start and are_choices_from(start, result)
   claim every rivals in result {
@@ -93,6 +124,11 @@ pub fn Evidence.choices(self, start: Int, end: Int) -> Choices {
   }
 
   claim every rivals in result { rivals.size > 0 and rivals[0].pieces.size == 1 }
+  claim every at, rivals in result {
+    every row in rivals {
+      spares_prose(@passage, @found, row) or must_lose(result, at, row)
+    }
+  }
 
   List.filled_by(end - start, offset => @rows_from(start + offset, end))
 }
@@ -103,6 +139,9 @@ fn Evidence.rows_from(self, first: Int, limit: Int) -> List<Row> {
   claim every row in result {
     row.first == first and end_of(row) <= max(limit, first + 1) and is_fair(@passage, row)
   }
+
+  claim every row in result { @may_offer(row, result) }
+  claim if is_prose_outside(@passage, @found, first) { result[0].cost == 0 }
 
   var rows: List<Row> = [Row { first, pieces: [@passage[first]], cost: @cost_alone(first) }]
   var beam = copy rows
@@ -115,6 +154,10 @@ fn Evidence.rows_from(self, first: Int, limit: Int) -> List<Row> {
     invariant every row in rows {
       row.first == first and end_of(row) <= max(limit, first + 1) and is_fair(@passage, row)
     }
+
+    invariant every row in beam { rows.has(row) }
+    invariant every row in rows { @may_offer(row, rows) }
+    invariant every at in first..next - 1 { not is_prose_outside(@passage, @found, at) }
 
     if beam.is_empty() or not @could_continue(first, next) { break }
     beam = cheapest(beam.flat_map(row => @extensions(row, @passage[next])))
@@ -191,14 +234,15 @@ fn Evidence.could_begin_row(self, first: Int) -> Bool {
     and fragment.words.size == fragment.cell_count()
 }
 
-spec fn extends(longer: Row, row: Row) -> Bool {
+spec fn Evidence.extends(self, longer: Row, row: Row) -> Bool {
   longer.first == row.first
     and longer.pieces.size == row.pieces.size + 1
     and (row.pieces.size == 0 or longer.pieces[0] == row.pieces[0])
+    and (not is_prose_outside(@passage, @found, end_of(row)) or longer.cost > row.cost)
 }
 
 fn Evidence.extensions(self, row: Row, fragment: Shape) -> List<Row> {
-  claim every longer in result { extends(longer, row) }
+  claim every longer in result { @extends(longer, row) }
 
   placed = @placements(row, fragment, @starts_to_try(row, fragment))
   var fitting = placed.filter(longer => not longer.overhangs)
@@ -216,7 +260,7 @@ fn Evidence.extensions(self, row: Row, fragment: Shape) -> List<Row> {
 
 fn Evidence.placements(self, row: Row, fragment: Shape, starts: [Int]) -> List<Row> {
   from self, row, fragment
-  claim every longer in result { extends(longer, row) }
+  claim every longer in result { @extends(longer, row) }
 
   // A fragment can only be indented like its row, or by what's left of the gap before it. Any more
   // was put there by the author, as for the second line of a cell.
@@ -243,7 +287,7 @@ fn Evidence.starts_to_try(self, row: Row, fragment: Shape) -> List<Int> {
 
 // Returns none if the piece straddles columns, falls between them or has nothing to speak for it.
 fn Evidence.extended(self, row: Row, piece: Shape) -> Row? {
-  claim if result is some(made) { extends(made, row) }
+  claim if result is some(made) { @extends(made, row) }
 
   var longer = copy row
   longer.pieces.push(piece)

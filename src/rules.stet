@@ -84,3 +84,15 @@ pub spec fn names_line(all_doubts: [Doubt], at: Int) -> Bool {
     doubt.first == at and doubt.end == at + 1 and doubt.reason is :maybe_fragment | :fits_nowhere
   }
 }
+
+// Rules 3 and 4. A table's joins stay within eight lines of its rows, and take neither a sentence
+// that's outside them nor a row of an intact table.
+pub spec fn ReadTable.spares_the_rest(self, passage: [Shape]) -> Bool {
+  found = @evidence.found
+  every row in @reading {
+    found.first - 8 <= row.first
+      and end_of(row) - 1 <= found.last + 8
+      and rows.is_fair(passage, row)
+      and rows.spares_prose(passage, found, row)
+  }
+}

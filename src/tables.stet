@@ -20,7 +20,9 @@ pub data Table {
   end: Int,
 }
 
-pub spec fn Table.is_in_order(self) -> Bool { @start <= @first <= @last < @end }
+pub spec fn Table.has_sane_bounds(self) -> Bool {
+  @first - max_fragments <= @start <= @first <= @last < @end <= @last + 1 + max_fragments
+}
 
 pub fn Table.is_anchor(self, at: Int) -> Bool { has_sorted(@anchors, at) }
 pub fn Table.is_member(self, at: Int) -> Bool { has_sorted(@members, at) }
@@ -32,7 +34,7 @@ fn has_sorted(indexes: [Int], at: Int) -> Bool {
 
 // Returns the first table that begins at line `from` or later.
 pub fn find_table(passage: [Shape], from: Int) -> Table? {
-  claim if result is some(next) { from <= next.start and next.is_in_order() }
+  claim if result is some(next) { from <= next.start and next.has_sane_bounds() }
 
   for seed in from..passage.size {
     if gap_count(passage[seed]) > 0 and grow_table(passage, from, seed) is some(found) {
@@ -47,7 +49,7 @@ fn gap_count(line: Shape) -> Int { line.cell_count() - 1 }
 
 fn grow_table(passage: [Shape], from: Int, seed: Int) -> Table? {
   proved require from <= seed < passage.size
-  claim if result is some(found) { from <= found.start and found.is_in_order() }
+  claim if result is some(found) { from <= found.start and found.has_sane_bounds() }
 
   var anchors: List<Int> = [seed], members: List<Int> = [seed], fullest = seed
   var limit = passage.size
