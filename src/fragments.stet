@@ -1,5 +1,6 @@
 // Rules out the lines that can't be the rest of a row, whatever the columns are. Pasted code, logs
 // and lists often have a few lines that line up, and these rules keep them as they are.
+import ./rules
 import ./shapes { Shape, is_list_marker }
 
 pub fn could_follow(head: Shape, line: Shape) -> Bool {
@@ -18,6 +19,8 @@ pub fn could_follow(head: Shape, line: Shape) -> Bool {
 // Whether the line and the one above are two rows, even if a wider table next to them has room for
 // both on one line. Two fragments can match by chance, so it takes a third row.
 pub fn is_next_row(passage: [Shape], at: Int) -> Bool {
+  claim result == rules.is_intact_row(passage, at)
+
   matches_above(passage, at) and (matches_above(passage, at - 1) or matches_above(passage, at + 1))
 }
 
@@ -26,6 +29,8 @@ fn matches_above(passage: [Shape], at: Int) -> Bool {
 }
 
 fn are_matching_rows(above: Shape, below: Shape) -> Bool {
+  claim result == rules.have_same_columns(above, below)
+
   if above.cell_count() < 2 or above.cell_count() != below.cell_count() { return false }
   ours = above.cells()
   theirs = below.cells()

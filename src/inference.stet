@@ -13,7 +13,7 @@ import ./widths { Widths }
 const sample_rows = 12
 
 pub fn gather_evidence(passage: [Shape], found: Table) -> Evidence {
-  claim result.passage == passage and result.found == found
+  claim identical(result.passage, passage) and identical(result.found, found)
 
   var evidence = Evidence {
     passage,

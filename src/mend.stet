@@ -4,6 +4,8 @@ import ./messages { Passage, split_passages }
 import ./notes { has_note, write_notes }
 import ./repairs { Plan, plan_repairs }
 import ./rewrite
+import ./rules { needs_no_repair }
+import ./shapes
 import ./writing { is_whole_lines, writing_in }
 
 pub data Mended { text: List<u8>, has_repairs: Bool, notes: List<Text> }
@@ -21,6 +23,13 @@ pub fn mend(email: [u8]) -> Mended {
   // Messages never run together: a passage keeps just its own writing, and the line break after it.
   claim every passage in parts { keeps_to_itself(passage) }
 
+  // A passage that has no columns, or is one intact table, comes out byte for byte.
+  claim every passage in parts {
+    if needs_no_repair(shapes.measure(passage.lines)) {
+      mended_passage(passage) == source_of(passage.lines)
+    }
+  }
+
   // Every doubt becomes a note, with its lines' numbers in the whole input.
   claim every at, passage in parts {
     every doubt in plan_repairs(passage.lines).doubts {
@@ -37,7 +46,7 @@ pub fn mend(email: [u8]) -> Mended {
 
   Mended {
     text: write_passages(passages, plans),
-    has_repairs: not plans.all(keeps_all),
+    has_repairs: not plans.all(plan => plan.keeps_all()),
     notes: write_notes(all_lines, plans),
   }
 }
@@ -54,9 +63,9 @@ spec fn source(passages: [Passage]) -> [u8] {
 spec fn keeps_to_itself(passage: Passage) -> Bool {
   writing_in(mended_passage(passage)) == writing_in(source_of(passage.lines))
     and (not passage.ends_line() or mended_passage(passage).ends_with("\n"))
+    and (not plan_repairs(passage.lines).keeps_all()
+      or mended_passage(passage) == source_of(passage.lines))
 }
-
-fn keeps_all(plan: Plan) -> Bool { plan.edits.all(change => change is :keep) }
 
 fn write_passages(passages: [Passage], plans: [Plan]) -> List<u8> {
   proved require every at in 0..passages.size - 1 { passages[at].ends_line() }
@@ -66,7 +75,7 @@ fn write_passages(passages: [Passage], plans: [Plan]) -> List<u8> {
   }
 
   claim writing_in(result) == writing_in(source(passages))
-  claim if plans.all(keeps_all) { result == source(passages) }
+  claim if plans.all(plan => plan.keeps_all()) { result == source(passages) }
   claim result == passages.flat_map(passage => mended_passage(passage))
   claim every passage in passages { keeps_to_itself(passage) }
 
@@ -75,7 +84,7 @@ fn write_passages(passages: [Passage], plans: [Plan]) -> List<u8> {
     invariant writing_in(output) == writing_in(source(passages[..at]))
     invariant at == passages.size or is_whole_lines(output)
     invariant at == passages.size or is_whole_lines(source(passages[..at]))
-    invariant if plans.all(keeps_all) { output == source(passages[..at]) }
+    invariant if plans.all(plan => plan.keeps_all()) { output == source(passages[..at]) }
     invariant output == passages[..at].flat_map(done => mended_passage(done))
     invariant every done in passages[..at] { keeps_to_itself(done) }
 

@@ -14,6 +14,8 @@ import ./shapes { Shape, tab_stop }
 import ./tables { Table, find_table }
 import ./widths { Widths }
 
+part proofs/repairs
+
 pub data Plan {
   edits: List<Edit>,
   doubts: List<Doubt> = [],
@@ -21,10 +23,19 @@ pub data Plan {
 }
 
 pub fn plan_repairs(source: [Line]) -> Plan {
+  spec measured = shapes.measure(source)
   claim result.edits.size == source.size and follows_tables(result.edits, result.tables)
 
   // Mending a table leaves the prose and the intact tables around it alone.
-  claim every each in result.tables { each.spares_the_rest(shapes.measure(source)) }
+  claim every each in result.tables { each.spares_the_rest(measured) }
+  claim rules.requotes_only_rows(measured, result.edits, result.tables)
+  claim every at in 0..source.size {
+    if rules.is_intact_row(measured, at) { not is_joined(result.edits, at) }
+  }
+
+  // Where nothing is joined, nothing changes at all.
+  claim result.keeps_all() or result.edits.any(change => change is :join(_))
+  claim if rules.needs_no_repair(measured) { result.keeps_all() }
 
   // A table is never changed on the strength of one line that would only lengthen a last cell.
   claim every each in result.tables { not each.rests_on_one_overflow() }
@@ -39,6 +50,7 @@ pub fn plan_repairs(source: [Line]) -> Plan {
   var leftovers = List<Int>(), latest = List<Int>()
   while find_table(passage, from) is some(found) {
     invariant plan.edits.size == source.size and plan.is_sound(passage)
+    invariant if rules.has_no_columns(passage) { plan.keeps_all() }
     invariant every at in 0..source.size {
       if plan.leaves(at) { leftovers.has(at) or (latest.has(at) and at <= from) }
     }
@@ -60,6 +72,8 @@ pub fn plan_repairs(source: [Line]) -> Plan {
     from = end_of_last_row(plan.edits, found)
   }
 
+  proof edits_need_joins(plan, passage)
+  proof spares_intact_tables(plan, passage)
   plan.note_leftovers(leftovers + latest)
   plan
 }
@@ -83,11 +97,9 @@ spec fn Plan.lists_new_pieces(self, before: Plan, found: Table, pieces: [Int]) -
   }
 }
 
-spec fn Plan.is_sound(self, passage: [Shape]) -> Bool {
-  follows_tables(@edits, @tables) and every each in @tables {
-    not each.rests_on_one_overflow() and each.spares_the_rest(passage)
-  }
-}
+pub fn Plan.keeps_all(self) -> Bool { @edits.all(change => change is :keep) }
+
+spec fn Plan.is_sound(self, passage: [Shape]) -> Bool { rules.are_sound(passage, @edits, @tables) }
 
 // Returns the lines that are left over.
 fn Plan.uncut(
@@ -118,7 +130,9 @@ fn Plan.unwrap(edit self, source: [Line], passage: [Shape], found: Table) -> Lis
   refused = lone_overflow(evidence, reading)
   if refused is not none { reading = choices.map(rivals => copy rivals[0]) }
   @doubts.append(doubts_about(evidence, choices, reading).filter(doubt => doubt.first != refused))
+  prove if (old self).is_sound(passage) { @is_sound(evidence.passage) }
   var leftovers = @adopt(source, evidence, reading)
+  prove if (old self).is_sound(passage) { @is_sound(evidence.passage) }
   if refused is some(at) { leftovers.push_unique(at) }
   leftovers
 }
@@ -186,7 +200,7 @@ fn Plan.adopt(edit self, source: [Line], evidence: Evidence, reading: [Row]) -> 
 
   join_rows(edit @edits, reading)
   if reading.any(row => row.is_joined() and is_own(evidence.found, row)) {
-    even_out_prefixes(edit @edits, source, evidence.found, reading)
+    even_out_prefixes(edit @edits, source, evidence, reading)
   }
 
   @tables = proof_only(@tables + [adopted])
@@ -224,10 +238,21 @@ fn join_row(edit edits: [Edit], row: Row) {
 }
 
 // Rows wouldn't line up behind a mix of ">>" and "> >". Plain text has nothing to line up.
-fn even_out_prefixes(edit edits: [Edit], source: [Line], found: Table, reading: [Row]) {
+fn even_out_prefixes(edit edits: [Edit], source: [Line], evidence: Evidence, reading: [Row]) {
+  spec mended = ReadTable { evidence, reading }
+  proved require every row in reading { rows.is_fair(evidence.passage, row) }
+  proved require reading.any(row => row.is_joined() and is_own(evidence.found, row))
   claim every at in 0..edits.size { is_joined(edits, at) == is_joined(old edits, at) }
+  claim every at, change in edits {
+    change == (old edits)[at] or mended.may_requote(evidence.passage, at)
+  }
 
+  found = evidence.found
   for row in reading {
+    invariant every line, change in edits {
+      change == (old edits)[line] or mended.may_requote(evidence.passage, line)
+    }
+
     at = row.first
     if at < found.first or at > found.last or edits[at] is not :keep { continue }
     is_row = found.is_member(at) or row.is_joined() or not row.pieces[0].is_plain_text()

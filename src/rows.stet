@@ -2,6 +2,7 @@
 import ./costs
 import ./fragments
 import ./layout { Cell, Layout }
+import ./rules
 import ./shapes { Shape }
 import ./tables { Table, max_fragments }
 import ./widths { Break, Widths }
@@ -83,7 +84,7 @@ pub spec fn Row.joins(self, at: Int) -> Bool { @first < at < end_of(self) }
 pub spec fn is_fair(passage: [Shape], row: Row) -> Bool {
   0 <= row.first < end_of(row) <= passage.size
     and row.pieces[0] == passage[row.first]
-    and every at in row.first + 1..end_of(row) { not fragments.is_next_row(passage, at) }
+    and every at in row.first + 1..end_of(row) { not rules.is_intact_row(passage, at) }
 }
 
 // A sentence, a sign-off or a count, above the table's first row or under its last.

@@ -5,7 +5,7 @@ import ./leftovers
 import ./rewrite { Edit, is_joined }
 import ./rows { Evidence, Row, end_of }
 import ./shapes { Shape }
-import ./tables { words_line_up }
+import ./tables { Table, words_line_up }
 
 // A table that was found, and the rows that it was finally read as.
 pub spec data ReadTable { evidence: Evidence, reading: List<Row> }
@@ -21,11 +21,14 @@ pub spec fn follows_tables(edits: [Edit], all_tables: [ReadTable]) -> Bool {
 
 // Rule 7. A join that's away from the table's rows is no second witness.
 pub spec fn ReadTable.rests_on_one_overflow(self) -> Bool {
-  found = @evidence.found
   joined = @reading.filter(row => row.pieces.size > 1)
-  own = joined.filter(row => end_of(row) >= found.first and row.first <= found.last)
+  own = joined.filter(row => is_among_rows(@evidence.found, row))
   (joined is [only] and just_lengthens_last_cell(@evidence, only))
     or (own is [only] and just_lengthens_last_cell(@evidence, only))
+}
+
+spec fn is_among_rows(found: Table, row: Row) -> Bool {
+  end_of(row) >= found.first and row.first <= found.last
 }
 
 pub spec fn just_lengthens_last_cell(evidence: Evidence, row: Row) -> Bool {
@@ -95,4 +98,55 @@ pub spec fn ReadTable.spares_the_rest(self, passage: [Shape]) -> Bool {
       and rows.is_fair(passage, row)
       and rows.spares_prose(passage, found, row)
   }
+}
+
+// Only a table that had a row joined has prefixes respelled, and never that of plain text.
+pub spec fn ReadTable.may_requote(self, passage: [Shape], at: Int) -> Bool {
+  found = @evidence.found
+  found.first <= at <= found.last
+    and @reading.any(row => row.pieces.size > 1 and is_among_rows(found, row))
+    and passage.get(at) is some(line)
+    and (found.members.has(at) or @joins(at + 1) or not line.is_plain_text())
+}
+
+pub spec fn requotes_only_rows(passage: [Shape], edits: [Edit], all_tables: [ReadTable]) -> Bool {
+  every at, change in edits {
+    if change is :requote(_) { all_tables.any(each => each.may_requote(passage, at)) }
+  }
+}
+
+// Three or more lines with as many cells each, where every cell shares an edge with the one above.
+pub spec fn is_intact_table(passage: [Shape], start: Int, end: Int) -> Bool {
+  0 <= start
+    and start + 3 <= end <= passage.size
+    and every at in start + 1..end { have_same_columns(passage[at - 1], passage[at]) }
+}
+
+// Any row of such a table but its first.
+pub spec fn is_intact_row(passage: [Shape], at: Int) -> Bool {
+  is_intact_table(passage, at - 2, at + 1) or is_intact_table(passage, at - 1, at + 2)
+}
+
+pub spec fn have_same_columns(above: Shape, below: Shape) -> Bool {
+  above.cell_count() >= 2
+    and above.cell_count() == below.cell_count()
+    and every at, cell in above.cells() {
+      below.cells().get(at) is some(other) and (other.start == cell.start or other.end == cell.end)
+    }
+}
+
+pub spec fn has_no_columns(passage: [Shape]) -> Bool {
+  every line in passage { line.cell_count() <= 1 }
+}
+
+pub spec fn needs_no_repair(passage: [Shape]) -> Bool {
+  has_no_columns(passage) or is_intact_table(passage, 0, passage.size)
+}
+
+pub spec fn are_sound(passage: [Shape], edits: [Edit], all_tables: [ReadTable]) -> Bool {
+  follows_tables(edits, all_tables)
+    and requotes_only_rows(passage, edits, all_tables)
+    and every each in all_tables {
+      each.spares_the_rest(passage) and not each.rests_on_one_overflow()
+    }
 }

@@ -35,6 +35,7 @@ fn has_sorted(indexes: [Int], at: Int) -> Bool {
 // Returns the first table that begins at line `from` or later.
 pub fn find_table(passage: [Shape], from: Int) -> Table? {
   claim if result is some(next) { from <= next.start and next.has_sane_bounds() }
+  claim result is none or passage.any(line => line.cell_count() > 1)
 
   for seed in from..passage.size {
     if gap_count(passage[seed]) > 0 and grow_table(passage, from, seed) is some(found) {
