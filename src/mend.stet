@@ -6,13 +6,16 @@ import ./repairs { Plan, plan_repairs }
 import ./rewrite
 import ./rules { needs_no_repair }
 import ./shapes
-import ./writing { is_whole_lines, writing_in }
+import ./writing { is_whole_lines, line_breaks, writing_in }
 
 pub data Mended { text: List<u8>, has_repairs: Bool, notes: List<Text> }
 
 pub fn mend(email: [u8]) -> Mended {
   // Every byte that anyone wrote stays in its order and at its quoting level.
   claim writing_in(result.text) == writing_in(email)
+
+  // An email that comes out with as many lines as it had is unchanged.
+  claim result.has_repairs == (line_breaks(result.text) < line_breaks(email))
   claim result.has_repairs or result.text == email
 
   spec parts = split_passages(split_lines(email))
@@ -70,12 +73,17 @@ spec fn keeps_to_itself(passage: Passage) -> Bool {
 fn write_passages(passages: [Passage], plans: [Plan]) -> List<u8> {
   proved require every at in 0..passages.size - 1 { passages[at].ends_line() }
   proved require plans.size == passages.size
+  proved require every plan in plans {
+    plan.keeps_all() or plan.edits.any(change => change is :join(_))
+  }
+
   proved require every at, passage in passages {
     plan_repairs(passage.lines) returns _ and plan_repairs(passage.lines).edits == plans[at].edits
   }
 
   claim writing_in(result) == writing_in(source(passages))
   claim if plans.all(plan => plan.keeps_all()) { result == source(passages) }
+  claim plans.all(plan => plan.keeps_all()) or line_breaks(result) < line_breaks(source(passages))
   claim result == passages.flat_map(passage => mended_passage(passage))
   claim every passage in passages { keeps_to_itself(passage) }
 
@@ -85,6 +93,8 @@ fn write_passages(passages: [Passage], plans: [Plan]) -> List<u8> {
     invariant at == passages.size or is_whole_lines(output)
     invariant at == passages.size or is_whole_lines(source(passages[..at]))
     invariant if plans.all(plan => plan.keeps_all()) { output == source(passages[..at]) }
+    invariant line_breaks(output) + plans[..at].count(plan => not plan.keeps_all())
+      <= line_breaks(source(passages[..at]))
     invariant output == passages[..at].flat_map(done => mended_passage(done))
     invariant every done in passages[..at] { keeps_to_itself(done) }
 

@@ -2,7 +2,7 @@
 // harm what was written.
 import ./lines { Line, source_of }
 import ./messages { Passage }
-import ./writing { Scan, Written, at_depth, line_start, scan, writing_in }
+import ./writing { Scan, Written, at_depth, line_breaks, line_start, scan, writing_in }
 
 part proofs/rewrite
 
@@ -67,12 +67,15 @@ pub fn rewrite(passage: Passage, edits: [Edit]) -> List<u8> {
   claim result == rewritten(passage.lines, edits)
   claim writing_in(result) == writing_in(source_of(passage.lines))
   claim if edits.all(change => change is :keep) { result == source_of(passage.lines) }
+  claim line_breaks(result) + edits.count(change => change is :join(_))
+    <= line_breaks(source_of(passage.lines))
 
   // The last line keeps its line break, so the passage can't run into the next one.
   claim result.ends_with(passage.lines[edits.size - 1].trailer)
 
   proof keeps_writing(passage, edits)
   proof keeps_source(passage.lines, edits, edits.size)
+  proof joins_take_breaks(passage.lines, edits, edits.size)
   var output = List<u8>()
   for at in 0..edits.size {
     invariant output == rewritten_up_to(passage.lines, edits, at)

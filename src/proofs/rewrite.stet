@@ -10,6 +10,24 @@ proof fn keeps_source(all_lines: [Line], edits: [Edit], end: Int) {
   if end > 0 { keeps_source(all_lines, edits, end - 1) }
 }
 
+proof fn joins_take_breaks(all_lines: [Line], edits: [Edit], end: Int) {
+  require 0 <= end <= all_lines.size == edits.size
+  require lines.have_line_breaks(all_lines), not is_joined(edits, 0)
+
+  spec joins =
+    edits[..end].count(change => change is :join(_)) + (if is_joined(edits, end) { 1 } else { 0 })
+  claim line_breaks(rewritten_up_to(all_lines, edits, end)) + joins
+    <= line_breaks(source_of(all_lines[..end]))
+
+  if end > 0 {
+    joins_take_breaks(all_lines, edits, end - 1)
+    line = all_lines[end - 1]
+    prove source_of(all_lines[..end]) == source_of(all_lines[..end - 1]) + line.source()
+    prove line_breaks(opening_of(all_lines, line, edits[end - 1])) == 0
+    prove end == edits.size or line_breaks(line.trailer) >= 1
+  }
+}
+
 // Any edits leave the same writing, and the source is what's left by edits that keep every line.
 proof fn keeps_writing(passage: Passage, edits: [Edit]) {
   require edits.size == passage.lines.size, not is_joined(edits, 0)
