@@ -26,9 +26,10 @@ pub fn mend(email: [u8]) -> Mended {
   // Messages never run together: a passage keeps just its own writing, and the line break after it.
   claim every passage in parts { keeps_to_itself(passage) }
 
-  // A passage that has no columns, or is one intact table, comes out byte for byte.
+  // A passage of prose, or of one intact table, comes out byte for byte.
   claim every passage in parts {
-    if needs_no_repair(shapes.measure(passage.lines)) {
+    if passage.lines.all(line => shapes.is_plain_prose(line.text))
+        or needs_no_repair(shapes.measure(passage.lines)) {
       mended_passage(passage) == source_of(passage.lines)
     }
   }

@@ -35,6 +35,7 @@ pub fn plan_repairs(source: [Line]) -> Plan {
 
   // Where nothing is joined, nothing changes at all.
   claim result.keeps_all() or result.edits.any(change => change is :join(_))
+  claim if source.all(line => shapes.is_plain_prose(line.text)) { result.keeps_all() }
   claim if rules.needs_no_repair(measured) { result.keeps_all() }
 
   // A table is never changed on the strength of one line that would only lengthen a last cell.

@@ -28,7 +28,21 @@ pub data Shape {
   is_rule: Bool,  // a horizontal line, such as "+----+--+"
 }
 
+// Printable ASCII with no `|`, and with one space at a time.
+spec fn is_single_spaced(text: [u8]) -> Bool {
+  every at, byte in text {
+    ' ' <= byte <= '~' and byte != '|' and not (byte == ' ' and text.get(at + 1) == ' ')
+  }
+}
+
+// What's prose by its bytes alone, however lines are measured.
+pub spec fn is_plain_prose(text: [u8]) -> Bool {
+  is_single_spaced(text) and text.any(byte => byte is 'a'..='z' | 'A'..='Z')
+}
+
 pub fn Shape.new(text: [u8], start: Int) -> Shape {
+  claim if is_plain_prose(text) { result.cell_count() <= 1 }
+
   is_rule = draws_rule(text)
   Shape { text, words: find_words(text, start, is_rule), start, end: advance(text, start), is_rule }
 }
@@ -101,13 +115,21 @@ pub fn Shape.append(edit self, piece: Shape) {
 }
 
 // A byte that isn't UTF-8 is read as Latin-1.
-fn char_at(text: [u8], at: Int) -> (Char, Size) { text.decode_char(at) else (Char(text[at]), 1) }
+fn char_at(text: [u8], at: Int) -> (Char, Size) {
+  claim if text.get(at) is some(byte) and byte < 0x80 { result == (Char(byte), 1) }
+
+  text.decode_char(at) else (Char(text[at]), 1)
+}
 
 fn step(position: Int, c: Char) -> Int {
+  claim if ' ' <= c <= '~' { result == position + 1 }
+
   if c == '\t' { (position + 1).round_up(tab_stop) } else { position + unicode.char_width(c) }
 }
 
 fn advance(text: [u8], start: Int) -> Int {
+  claim if text.all(byte => ' ' <= byte <= '~') { result == start + text.size }
+
   var position = start, at = 0
   while at < text.size {
     (c, size) = char_at(text, at)
@@ -130,14 +152,27 @@ table ink(c: Char) -> Ink {
 
 // A dash or two by themselves are a cell's way of saying "nothing".
 fn draws_rule(text: [u8]) -> Bool {
+  claim if is_plain_prose(text) { not result }
+
+  if text.any(byte => byte.is_letter()) { return false }
   inks = text.utf8_lossy().chars.map(ink)
   not inks.has(:writing)
     and inks.count(each => each is :flat) >= if inks.has(:junction) { 1 } else { 3 }
 }
 
 fn find_words(text: [u8], start: Int, is_rule: Bool) -> List<Word> {
+  spec is_prose = is_single_spaced(text) and not is_rule
+  claim if is_prose { result.count(word => word.opens_cell) <= 1 }
+
   var words = List<Word>(), at = 0, blanks_from = 0, position = start
   while at < text.size {
+    invariant 0 <= blanks_from <= at <= text.size
+    invariant if is_prose { words.count(word => word.opens_cell) <= 1 }
+    invariant if is_prose { words.all(word => word.kind is not :bar) }
+    invariant if is_prose and words.last() is some(word) {
+      position == word.end or (position == word.end + 1 and text.get(at - 1) == ' ')
+    }
+
     (c, size) = char_at(text, at)
     if ink(c) is :blank {
       position = step(position, c)
