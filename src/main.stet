@@ -12,6 +12,11 @@ data Options {
 Options is cli.Cli { file as "FILE" }
 
 fn main() -> u8 {
+  // A run that ends well has printed the mended email, and nothing else.
+  claim if result == 0 {
+    last io.Reader.read_all returned input and io.printed() == mend.mend(input).text
+  }
+
   options = cli.read<Options>("tablemend") catch e { return cli.report(e) }
   email = io.reader_or_stdin(options.file?.path()).read_all() catch e {
     return io.report(2, "tablemend: {e}")
