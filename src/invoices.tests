@@ -125,3 +125,56 @@ test "a section's label stays on its own line, or its row is named" {
     }
   }
 }
+
+const sentences: List<Text> = [
+  "These ones are already paid.",
+  "And here are the rest:",
+  "Can you check the others as well?",
+]
+
+test "a sentence and an intact table are untouched, right next to a table that's mended" {
+  set_time_limit(120s)
+  is_intact_first = each(false, true)
+  var mended_count = 0
+  for seed in 0..100 {
+    var rng = random.new(seed)
+    broken = quoted(wrap_at_each(draw_invoices(edit rng), [rng.between(60, 78)]))
+    intact = quoted(draw_invoices(edit rng))
+    sentence = quoted(rng.sample(sentences, 1))
+    mended =
+      mend(if is_intact_first { intact + sentence + broken } else { broken + sentence + intact })
+    if is_intact_first {
+      expect mended.text.starts_with(intact + sentence)
+    } else {
+      expect mended.text.ends_with("\n{sentence}{intact}")
+    }
+
+    if mended.has_repairs { mended_count += 1 }
+  }
+
+  expect mended_count >= 85
+}
+
+test "a note's two line numbers name the same text, in any passage" (seed: u32) {
+  set_time_limit(120s)
+  var rng = random.new(seed), email = ""
+  for _ in 0..2 {
+    email += "Hello\n" + quoted(wrap_at_each(draw_invoices(edit rng)[..4], [60]) + labels[..1])
+  }
+
+  mended = mend(email)
+  input_starts = line_starts(email)
+  output_starts = line_starts(mended.text.utf8_lossy())
+  for note in mended.notes {
+    [in_output, in_input] =
+      note.split_text("(input ").map(first_number) else panic("a note has two parts")
+    start = input_starts[in_input - 1]
+    expect output_starts.find_last_where(each => each <= start) == in_output - 1
+  }
+}
+
+// As in "lines 3-4".
+fn first_number(line_names: Str) -> Int {
+  numbers = line_names.split_in(ascii_set(" -)")).filter_map(part => part.to_int())
+  numbers[0]
+}
