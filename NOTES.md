@@ -5,6 +5,10 @@
   "Northwind" must have one, and they look alike. For now, one capitalized word is a sign-off only
   if nothing else in the table is left over and the last row looks finished: it has its last cell,
   and that is a number or a border, or ends as an earlier row's does. Any other name can get a note.
+- **Should every join that only lengthens a last cell have a note?** A lowercase label, such as
+  "hardware" under "Paid", looks just like "requested" under "Refund". For now neither is noted, so
+  that plain wraps stay quiet. Nor is a label that's taken for a row's empty last cell, unless it's
+  a close call.
 
 ## Rules that must always hold
 1. Nothing that anyone wrote is lost, added or reordered. Only whitespace, line breaks and

@@ -12,7 +12,7 @@ data Options {
 Options is cli.Cli { file as "FILE" }
 
 fn main() -> u8 {
-  // A run that ends well has printed the mended email, and nothing else.
+  // Success means that just the mended email was printed. `--help` quits inside `cli.read`.
   claim if result == 0 {
     last io.Reader.read_all returned input and io.printed() == mend.mend(input).text
   }
