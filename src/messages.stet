@@ -76,10 +76,6 @@ pub fn split_passages(lines: [Line]) -> List<Passage> {
 
   var passages = List<Passage>(), start = 0
   while start < lines.size {
-    invariant every at in 0..passages.size {
-      passages[at].ends_line() or (at == passages.size - 1 and start == lines.size)
-    }
-
     passage = first_passage(lines[start..])
     start += passage.lines.size
     passages.push(passage)

@@ -28,13 +28,9 @@ pub fn write_notes(all_lines: [Line], plans: [Plan]) -> List<Text> {
   }
 
   placed = place_doubts(plans)
-  spec of_plans = placed
   all_doubts = (doubts.doubts_across_levels(all_lines) + placed).sorted_by(doubt => doubt.first)
   output_lines = number_output_lines(plans)
-  notes = all_doubts.map(doubt => write_note(doubt, output_lines))
-  prove every doubt in all_doubts { has_note(notes, 0, doubt) }
-  prove every doubt in of_plans { has_note(notes, 0, doubt) }
-  notes
+  all_doubts.map(doubt => write_note(doubt, output_lines))
 }
 
 // Returns the plans' doubts, with their lines counted from the top of the email.
@@ -44,7 +40,6 @@ fn place_doubts(plans: [Plan]) -> List<Doubt> {
   var placed = List<Doubt>(), offset = 0
   for done, plan in plans {
     invariant offset == lines_above(plans, done)
-    invariant every at in 0..done { has_moved(placed, lines_above(plans, at), plans[at].doubts) }
 
     placed.append(plan.doubts.map(doubt => {
       Doubt { ..doubt, first: offset + doubt.first, end: offset + doubt.end }

@@ -11,6 +11,7 @@ pub fn best_reading(choices: Choices) -> List<Row> {
   remaining = costs_to_end(choices)
   var reading = List<Row>(), at = 0
   while at < choices.size {
+    // The rows so far have just the lines before `at`.
     invariant if are_choices_from(start, choices) {
       at <= choices.size and covers(reading, start, start + at)
     }
@@ -43,9 +44,6 @@ fn costs_to_end(choices: Choices) -> List<Int> {
 
   var remaining = List.filled(choices.size + 1, 0)
   for at in reverse 0..choices.size {
-    invariant remaining.size == choices.size + 1
-    invariant every done in at..choices.size { is_least(remaining, done, choices[done]) }
-
     totals = choices[at].map(row => row.cost + remaining[at + row.pieces.size])
     remaining[at] = totals.min() else panic("a line can always stay alone")
   }

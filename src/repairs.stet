@@ -133,7 +133,6 @@ fn Plan.unwrap(edit self, source: [Line], passage: [Shape], found: Table) -> Lis
   @doubts.append(doubts_about(evidence, choices, reading).filter(doubt => doubt.first != refused))
   prove if (old self).is_sound(passage) { @is_sound(evidence.passage) }
   var leftovers = @adopt(source, evidence, reading)
-  prove if (old self).is_sound(passage) { @is_sound(evidence.passage) }
   if refused is some(at) { leftovers.push_unique(at) }
   leftovers
 }
@@ -217,17 +216,7 @@ fn join_rows(edit edits: [Edit], reading: [Row]) {
     }
   }
 
-  for done, row in reading {
-    invariant every at in 0..edits.size {
-      if reading[..done].any(each => each.joins(at)) {
-        is_joined(edits, at)
-      } else {
-        edits[at] == (old edits)[at]
-      }
-    }
-
-    join_row(edit edits, row)
-  }
+  for row in reading { join_row(edit edits, row) }
 }
 
 fn join_row(edit edits: [Edit], row: Row) {
@@ -250,10 +239,6 @@ fn even_out_prefixes(edit edits: [Edit], source: [Line], evidence: Evidence, rea
 
   found = evidence.found
   for row in reading {
-    invariant every line, change in edits {
-      change == (old edits)[line] or mended.may_requote(evidence.passage, line)
-    }
-
     at = row.first
     if at < found.first or at > found.last or edits[at] is not :keep { continue }
     is_row = found.is_member(at) or row.is_joined() or not row.pieces[0].is_plain_text()

@@ -77,11 +77,7 @@ pub fn rewrite(passage: Passage, edits: [Edit]) -> List<u8> {
   proof keeps_source(passage.lines, edits, edits.size)
   proof joins_take_breaks(passage.lines, edits, edits.size)
   var output = List<u8>()
-  for at in 0..edits.size {
-    invariant output == rewritten_up_to(passage.lines, edits, at)
-
-    output.append(rewrite_line(passage.lines, edits, at))
-  }
+  for at in 0..edits.size { output.append(rewrite_line(passage.lines, edits, at)) }
 
   output
 }

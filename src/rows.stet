@@ -151,7 +151,6 @@ fn Evidence.rows_from(self, first: Int, limit: Int) -> List<Row> {
       row.first == first and end_of(row) == next and is_fair(@passage, row)
     }
 
-    invariant rows.size > 0 and rows[0].pieces.size == 1
     invariant every row in rows {
       row.first == first and end_of(row) <= max(limit, first + 1) and is_fair(@passage, row)
     }

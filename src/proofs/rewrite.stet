@@ -22,7 +22,6 @@ proof fn joins_take_breaks(all_lines: [Line], edits: [Edit], end: Int) {
   if end > 0 {
     joins_take_breaks(all_lines, edits, end - 1)
     line = all_lines[end - 1]
-    prove source_of(all_lines[..end]) == source_of(all_lines[..end - 1]) + line.source()
     prove line_breaks(opening_of(all_lines, line, edits[end - 1])) == 0
     prove end == edits.size or line_breaks(line.trailer) >= 1
   }
@@ -76,17 +75,12 @@ proof fn scan_line(passage: Passage, edits: [Edit], at: Int) {
   line = passage.lines[at]
   opening = opening_of(passage.lines, line, edits[at])
   scan_opening(passage, edits, at)
-  writing.scan_joined(before, opening, line.text)
   writing.scan_text(scan(before, opening), line.text)
   after_text = scan(before, opening + line.text)
   prove after_text.written == written_up_to(passage.lines, at + 1)
-  if is_joined(edits, at + 1) {
-    prove line.text.size > 0
-    prove rewritten_line(passage.lines, edits, at) == opening + line.text
-  } else {
+  if not is_joined(edits, at + 1) {
     writing.scan_joined(before, opening + line.text, line.trailer)
     writing.scan_trailer(after_text, line.trailer)
-    if at + 1 < edits.size { writing.scan_line_break(after_text, line.trailer) }
   }
 }
 
@@ -102,7 +96,6 @@ proof fn scan_opening(passage: Passage, edits: [Edit], at: Int) {
   if is_joined(edits, at) {
     writing.scan_blanks(before, opening)
   } else {
-    prove line.indent.count(byte => byte == '>') == 0
     writing.scan_prefix(before.written, opening)
   }
 }

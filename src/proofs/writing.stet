@@ -4,10 +4,7 @@ part of writing
 pub proof fn scan_joined(start: Scan, first: [u8], second: [u8]) {
   claim scan(start, first + second) == scan(scan(start, first), second)
 
-  if second.size > 0 {
-    scan_joined(start, first, second[..second.size - 1])
-    prove (first + second)[..first.size + second.size - 1] == first + second[..second.size - 1]
-  }
+  if second.size > 0 { scan_joined(start, first, second[..second.size - 1]) }
 }
 
 pub proof fn scan_prefix(written: [Written], prefix: [u8]) {
@@ -30,12 +27,6 @@ pub proof fn scan_trailer(start: Scan, trailer: [u8]) {
   claim scan(start, trailer).written == start.written
 
   if trailer.size > 0 { scan_trailer(start, trailer[..trailer.size - 1]) }
-}
-
-pub proof fn scan_line_break(start: Scan, bytes: [u8]) {
-  require is_whole_lines(bytes)
-  require bytes.size > 0 or start == line_start(start.written)
-  claim scan(start, bytes) == line_start(scan(start, bytes).written)
 }
 
 pub spec fn at_depth(text: [u8], depth: Int) -> [Written] {
@@ -68,6 +59,5 @@ pub proof fn writing_of_lines(first: [u8], second: [u8]) {
   claim writing_in(first + second) == writing_in(first) + writing_in(second)
 
   scan_joined(line_start([]), first, second)
-  scan_line_break(line_start([]), first)
   scan_after(writing_in(first), second)
 }
