@@ -3,13 +3,14 @@
 import ./costs
 import ./fragments { is_next_row }
 import ./lines { Line }
-import ./rows { Row, end_of, is_in_order }
+import ./rows { Row, covers, end_of }
+import ./rules { has_every_line }
 import ./shapes { Shape }
 import ./tables { Table }
 
 pub spec fn are_cut_rows(passage: [Shape], found: Table, reading: [Row]) -> Bool {
   reading.filter(row => row.pieces.size > 1).size >= 3
-    and is_in_order(reading)
+    and has_every_line(found, reading)
     and every row in reading { is_row_of(passage, found, row) }
 }
 
@@ -30,7 +31,7 @@ pub fn undo_cuts(source: [Line], passage: [Shape], found: Table) -> List<Row>? {
   width = try found.anchors.map(at => full_width(source[at], passage[at])).max()
   var reading = List<Row>(), at = found.first
   while at <= found.last {
-    invariant found.first <= at and is_in_order(reading)
+    invariant covers(reading, found.first, at)
     invariant every done in reading { is_row_of(passage, found, done) and end_of(done) <= at }
 
     // Any other fragment shows that the lines were wrapped at their spaces.

@@ -8,7 +8,7 @@ import ./leftovers { find_leftovers }
 import ./lines { Line }
 import ./readings { best_reading }
 import ./rewrite { Edit, Gap, is_joined }
-import ./rows { Evidence, Row, end_of, is_in_order }
+import ./rows { Evidence, Row, end_of }
 import ./rules { ReadTable, follows_tables, names_line }
 import ./shapes { Shape, tab_stop }
 import ./tables { Table, find_table }
@@ -42,6 +42,7 @@ pub fn plan_repairs(source: [Line]) -> Plan {
   claim every each in result.tables { not each.rests_on_one_overflow() }
 
   // Each piece that's left over has a note of its own.
+  claim every each in result.tables { rules.has_every_line(each.evidence.found, each.reading) }
   claim every at in 0..source.size {
     if result.leaves(at) { is_joined(result.edits, at) or names_line(result.doubts, at) }
   }
@@ -194,7 +195,8 @@ fn Plan.adopt(edit self, source: [Line], evidence: Evidence, reading: [Row]) -> 
   spec adopted = ReadTable { evidence, reading }
   spec passage = evidence.passage
   proved require not adopted.rests_on_one_overflow() and adopted.spares_the_rest(passage)
-  proved require is_in_order(reading) and every row in reading { end_of(row) <= evidence.found.end }
+  proved require rules.has_every_line(evidence.found, reading)
+  proved require every row in reading { end_of(row) <= evidence.found.end }
   claim @edits.size == (old @edits).size and @lists_new_pieces(old self, evidence.found, result)
   claim if (old self).is_sound(passage) { @is_sound(passage) }
 

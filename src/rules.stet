@@ -81,6 +81,13 @@ pub spec fn ReadTable.leaves(self, at: Int) -> Bool {
   }
 }
 
+// A line that was in no row couldn't be found to be left over.
+pub spec fn has_every_line(found: Table, reading: [Row]) -> Bool {
+  top = reading.first() else return false
+  end = end_of(reading[reading.size - 1])
+  top.first <= found.first and found.last < end and rows.covers(reading, top.first, end)
+}
+
 // Whether a note names this line and no other, and says that it was left alone.
 pub spec fn names_line(all_doubts: [Doubt], at: Int) -> Bool {
   any doubt in all_doubts {
@@ -147,6 +154,8 @@ pub spec fn are_sound(passage: [Shape], edits: [Edit], all_tables: [ReadTable]) 
   follows_tables(edits, all_tables)
     and requotes_only_rows(passage, edits, all_tables)
     and every each in all_tables {
-      each.spares_the_rest(passage) and not each.rests_on_one_overflow()
+      each.spares_the_rest(passage)
+        and has_every_line(each.evidence.found, each.reading)
+        and not each.rests_on_one_overflow()
     }
 }
