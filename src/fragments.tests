@@ -43,3 +43,14 @@ test "the rows of a narrow table aren't joined to fill the columns of a wide one
     """
   expect mend.mend(intact).text.utf8_lossy() == intact
 }
+
+test "a spreadsheet's rows aren't joined in pairs, though its tabs don't line up" {
+  sheet = """
+    Total\tStatus\tInvoice\tPrice\tQty
+    4,836.45\tOverdue\tINV-71153\t889.14\t47
+    412.49\tRefund requested\tINV-66563\t18.71\t2
+    1,411.65\tOverdue\tINV-85494\t199.99\t7
+    363.68\tDamaged in transit\tINV-18699\t85.44\t519
+    """
+  expect mend.mend(sheet).text.utf8_lossy() == sheet
+}
