@@ -178,3 +178,23 @@ fn first_number(line_names: Str) -> Int {
   numbers = line_names.split_in(ascii_set(" -)")).filter_map(part => part.to_int())
   numbers[0]
 }
+
+test "a spreadsheet is untouched, even with empty cells and prose around it" {
+  set_time_limit(120s)
+  for seed in 0..150 {
+    var rng = random.new(seed)
+    fields = rng.sample(Field.all, rng.between(2, 8))
+    var rows: List<Text> = ["Here they are:", fields.map(field => field.heading).join("\t")]
+    for _ in 0..rng.between(3, 10) {
+      var row = draw_value(edit rng, fields[0]) + "\t" + draw_value(edit rng, fields[1])
+      for field in fields[2..] {
+        row += "\t" + (if rng.below(6) == 0 { "" } else { draw_value(edit rng, field) })
+      }
+
+      rows.push(row.trim_end())
+    }
+
+    email = quoted(rows + sentences[..1])
+    expect mend(email).text.utf8_lossy() == email
+  }
+}

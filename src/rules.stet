@@ -129,9 +129,16 @@ pub spec fn is_intact_table(passage: [Shape], start: Int, end: Int) -> Bool {
     and every at in start + 1..end { have_same_columns(passage[at - 1], passage[at]) }
 }
 
-// Any row of such a table but its first.
+// Three or more lines with as many tabs each, as a spreadsheet's are, whether or not they line up.
+pub spec fn is_sheet(passage: [Shape]) -> Bool {
+  passage.size >= 3 and every line in passage { line.tab_count() == passage[0].tab_count() > 0 }
+}
+
+// Any row of either kind of table but its first.
 pub spec fn is_intact_row(passage: [Shape], at: Int) -> Bool {
-  is_intact_table(passage, at - 2, at + 1) or is_intact_table(passage, at - 1, at + 2)
+  is_intact_table(passage, at - 2, at + 1)
+    or is_intact_table(passage, at - 1, at + 2)
+    or (0 < at < passage.size and is_sheet(passage))
 }
 
 pub spec fn have_same_columns(above: Shape, below: Shape) -> Bool {
@@ -147,7 +154,7 @@ pub spec fn has_no_columns(passage: [Shape]) -> Bool {
 }
 
 pub spec fn needs_no_repair(passage: [Shape]) -> Bool {
-  has_no_columns(passage) or is_intact_table(passage, 0, passage.size)
+  has_no_columns(passage) or is_intact_table(passage, 0, passage.size) or is_sheet(passage)
 }
 
 pub spec fn are_sound(passage: [Shape], edits: [Edit], all_tables: [ReadTable]) -> Bool {

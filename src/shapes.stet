@@ -68,6 +68,8 @@ pub fn Shape.cells(self) -> List<Span> {
 
 pub fn Shape.cell_count(self) -> Int { @words.count(word => word.opens_cell) }
 
+pub fn Shape.tab_count(self) -> Int { @text.count(byte => byte == '\t') }
+
 // Whether the line is one run of words at the margin, as prose and labels are.
 pub fn Shape.is_plain_text(self) -> Bool { @cell_count() <= 1 and @start <= 1 and not @is_rule }
 
