@@ -3,6 +3,8 @@
 import ./rules
 import ./shapes { Shape, is_list_marker }
 
+const nearby_lines = 12
+
 pub fn could_follow(head: Shape, line: Shape) -> Bool {
   if head.words.is_empty() or line.words.is_empty() { return false }
   if head.is_rule or line.is_rule {
@@ -19,9 +21,31 @@ pub fn could_follow(head: Shape, line: Shape) -> Bool {
 // Whether the line and the one above are two rows, even if a wider table next to them has room for
 // both on one line. Two fragments can match by chance, so it takes a third row.
 pub fn is_next_row(passage: [Shape], at: Int) -> Bool {
-  claim result == rules.is_intact_row(passage, at)
+  claim if rules.is_intact_row(passage, at) { result }
 
+  if is_next_in_sheet(passage, at) { return true }
   matches_above(passage, at) and (matches_above(passage, at - 1) or matches_above(passage, at + 1))
+}
+
+// A spreadsheet's rows needn't line up, but its full ones have equally many tabs. Two lines with
+// more than that between them can't be one row.
+fn is_next_in_sheet(passage: [Shape], at: Int) -> Bool {
+  claim if 0 < at < passage.size and rules.is_sheet(passage) { result }
+
+  if not (0 < at < passage.size) or passage[at].tab_count() == 0 { return false }
+  nearby = passage[max(at - nearby_lines, 0)..min(at + nearby_lines, passage.size)]
+  counts = nearby.map(line => line.tab_count())
+  full = counts.max() else panic("the line itself is nearby")
+  if passage[at - 1].tab_count() + passage[at].tab_count() <= full { return false }
+  if counts.all(count => count == 0 or count == full) { return true }
+
+  // A row may have lost the tabs of its empty last cells. But a wrapped row has lost some too, so
+  // this takes a full line that isn't padded with tabs, and that plainly has a row under it.
+  any next in 1..nearby.size {
+    counts[next - 1] == full
+      and not nearby[next - 1].text.contains("\t\t")
+      and (counts[next] == full or (nearby[next].has_digit() and not nearby[next - 1].has_digit()))
+  }
 }
 
 fn matches_above(passage: [Shape], at: Int) -> Bool {

@@ -68,6 +68,7 @@ pub fn Shape.cells(self) -> List<Span> {
 
 pub fn Shape.cell_count(self) -> Int { @words.count(word => word.opens_cell) }
 
+pub fn Shape.has_digit(self) -> Bool { @text.any(byte => byte.is_digit()) }
 pub fn Shape.tab_count(self) -> Int { @text.count(byte => byte == '\t') }
 
 // Whether the line is one run of words at the margin, as prose and labels are.

@@ -98,9 +98,9 @@ pub fn is_new_heading(passage: [Shape], anchors: [Int], at: Int) -> Bool {
   if anchors.size < 2 or line.words[0].kind is not :capital | :lowercase { return false }
   previous = anchors[anchors.size - 1]
   row = passage[previous]
-  not has_digit(heading)
-    and not has_digit(line)
-    and has_digit(row)
+  not heading.has_digit()
+    and not line.has_digit()
+    and row.has_digit()
     and row.words[0].text != heading.words[0].text
     and shares_later_word(line, heading)
     and (line.text != heading.text or passage[previous + 1..at].any(costs.reads_as_prose))
@@ -111,8 +111,6 @@ fn shares_later_word(line: Shape, heading: Shape) -> Bool {
   titles = Set.of(heading.words[1..].map(word => copy word.text))
   line.words[1..].any(word => word.kind is :capital | :lowercase and titles.has(word.text))
 }
-
-fn has_digit(line: Shape) -> Bool { line.text.any(byte => byte.is_digit()) }
 
 // A fragment can match the first columns, above all where they're equally wide, but seldom most of
 // them.
