@@ -250,3 +250,31 @@ test "a sentence between a mended table's rows keeps its own prefix" {
   expect mended("{start}\n> > 112.50  Lost\n{rest}")
     == "{start}   112.50  Lost\n{rest.replace(">> 1003", "> > 1003")}"
 }
+
+test "justified prose isn't taken for a table" {
+  expect is_left_alone("""
+    > However, if you cease  all  violation  of  this  License,  then  your
+    > license   from  a  particular  copyright  holder  is  reinstated  (a)
+    > provisionally, unless and until the copyright holder  explicitly  and
+    > finally   terminates  your  license,  and  (b)  permanently,  if  the
+    > copyright holder fails  to  notify  you  of  the  violation  by  some
+    > reasonable means prior to 60 days after the cessation.
+    """)
+}
+
+test "nor is wrapped prose with stray double spaces" {
+  expect is_left_alone("""
+    > The requirement to provide Installation  Information does not
+    > include  a
+    > requirement to continue  to provide  support service, warranty, or
+    > updates
+    > for a work that has been modified or installed by the recipient,  or
+    > for the
+    > User Product in  which it has been modified or installed. Access to
+    > a
+    > network  may be denied when  the modification  itself materially and
+    > adversely affects the operation of the network or violates the rules
+    > and
+    > protocols for communication across the network.
+    """)
+}
