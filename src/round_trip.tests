@@ -215,3 +215,39 @@ test "no file listing is changed, whatever the widths of its numbers" {
     expect mend(listing).text.utf8_lossy() == listing
   }
 }
+
+const complaint = """
+  We ordered the parts in March, and were told that they would arrive within two weeks. Nothing has
+  come so far, although the whole amount was taken from our account on the same day. When I called
+  your office, nobody could find the order or explain what had happened to it. Our own customers are
+  waiting, so we need either a firm delivery date or a complete refund before the end of this month.
+  Otherwise we will have to look for another supplier.
+  """
+
+// Spreads the missing spaces over the line's gaps, starting from any of them.
+fn justify(edit rng: Rng, line: Str, width: Int) -> Text {
+  var words: List<Text> = line.words().map(word => "{word}")
+  first = rng.below(words.size)
+  for extra in 0..width - line.size { words[(first + extra) % (words.size - 1)] += " " }
+  words.join(" ")
+}
+
+test "no paragraph is changed, whether it's justified or has stray spaces" {
+  set_time_limit(120s)
+  is_justified = each(false, true)
+  for seed in 0..300 {
+    var rng = random.new(seed), typed = ""
+    for word in complaint.words() {
+      typed += word + (if not is_justified and rng.below(6) == 0 { "  " } else { " " })
+    }
+
+    width = rng.between(60, 76)
+    var paragraph = wrap([typed.trim_end()], width)
+    if is_justified {
+      for at in 0..paragraph.size - 1 { paragraph[at] = justify(edit rng, paragraph[at], width) }
+    }
+
+    email = wrap(paragraph, rng.between(56, 80)).join("\n")
+    expect mend(email).text.utf8_lossy() == email
+  }
+}
