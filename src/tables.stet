@@ -8,6 +8,9 @@ pub const max_fragments = 8
 // This many words in a row seldom line up by chance.
 const telling_words = 4
 
+// Nor do the wide spaces of this many lines of prose.
+const telling_rows = 3
+
 // Lines are named by their indexes in the passage.
 pub data Table {
   anchors: List<Int>,  // lines that show so much of the pattern that each must begin a row
@@ -140,12 +143,31 @@ fn mostly_agrees(member: Shape, anchor: Shape) -> Bool {
 // Stray wide spaces can line up by chance, so the fewer the rows, the more like a table they must
 // be.
 fn is_convincing(passage: [Shape], anchors: [Int], member_count: Int) -> Bool {
+  if is_paragraph(passage, anchors) { return false }
   terse = anchors.filter(at => passage[at].is_terse())
   match anchors.size {
     1 => member_count > 1 and terse.any(at => gap_count(passage[at]) >= 2)
     2 => not terse.is_empty()
     else => true
   }
+}
+
+// Running text has wide spaces when it's justified or loosely typed. But it's mostly lowercase
+// words, a line's spaces are much alike, and the wide ones are scattered.
+fn is_paragraph(passage: [Shape], anchors: [Int]) -> Bool {
+  if anchors.any(at => is_padded(passage[at])) { return false }
+  text = passage[anchors[0]..=anchors[anchors.size - 1]]
+  running = text.sum(line => line.words.count(word => word.is_running_text()))
+  if running * 2 <= text.sum(line => line.words.size) { return false }
+  starts = anchors.flat_map(at => passage[at].cells()[1..].map(cell => cell.start))
+  starts.size < Set.of(starts).size * telling_rows
+}
+
+// Whether one of the line's gaps is much wider than another, or has a tab or a border.
+fn is_padded(line: Shape) -> Bool {
+  words = line.words
+  gaps = List.filled_by(words.size - 1, at => words[at + 1].start - words[at].end).sorted()
+  has_inner_border(line) or line.tab_count() > 0 or gaps.any(gap => gap > gaps[0] + 2)
 }
 
 // Either line may be the shorter, since a wrapped row has only the first of the columns.
