@@ -160,3 +160,13 @@ test "two last cells that wrapped vouch for each other" {
     """
   expect mended(broken) == broken.replace("\n> requested", " requested").replace("\n> for", " for")
 }
+
+test "rows whose columns are single spaces apart aren't joined in pairs" {
+  intact = """
+    Date       Status   Price Item                  Invoice
+    2026-12-09 Overdue 711.69 SSD 2TB
+    2026-11-06 Overdue  39.35 27in monitor          INV-75511
+    2026-10-02 Overdue 977.38 Toner cartridge black INV-76581
+    """
+  expect mend.mend(intact).text.utf8_lossy() == intact
+}
