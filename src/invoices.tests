@@ -28,9 +28,9 @@ fn draw_value(edit rng: Rng, field: Field) -> Text {
 }
 
 // Every table begins with Invoice and ends with Status.
-fn draw_invoices(edit rng: Rng) -> List<Text> {
+fn draw_invoices(edit rng: Rng, least_gutter: Int = 2) -> List<Text> {
   var rows = List<Text>.filled(rng.between(4, 13), "")
-  gutter = " ".repeat(2 + rng.below(2))
+  gutter = " ".repeat(least_gutter + rng.below(2))
   for field in Field.all {
     if field is not :invoice | :status and rng.below(4) == 0 { continue }
     var cells: List<Text> = [field.heading]
@@ -195,6 +195,15 @@ test "a spreadsheet is untouched, even with empty cells and prose around it" {
     }
 
     email = quoted(rows + sentences[..1])
+    expect mend(email).text.utf8_lossy() == email
+  }
+}
+
+test "an intact table is untouched, however close its columns are" {
+  set_time_limit(120s)
+  for seed in 0..600 {
+    var rng = random.new(seed)
+    email = quoted(draw_invoices(edit rng, least_gutter: 1))
     expect mend(email).text.utf8_lossy() == email
   }
 }
