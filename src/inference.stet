@@ -6,7 +6,7 @@ import ./layout { Layout }
 import ./readings { best_reading }
 import ./rows { Evidence, Row }
 import ./shapes { Shape }
-import ./tables { Table }
+import ./tables { Table, has_edges_of }
 import ./widths { Widths }
 
 // Each guess is tried on this many rows.
@@ -114,7 +114,9 @@ fn cost_of_guess(evidence: Evidence, guess: Layout, end: Int) -> Int? {
 
 // Loosely aligned rows, joined in pairs, can pass for a table that's twice as wide.
 fn swallows_a_row(evidence: Evidence, row: Row) -> Bool {
+  top = evidence.passage[evidence.found.first]
   for at in 1..row.pieces.size {
+    if has_edges_of(evidence.passage[row.first + at], top) { return true }
     is_as_full = row.pieces[at].cell_count() >= row.pieces[0].cell_count()
     is_unlike_heading = has_numbers(row.pieces[at]) and not has_numbers(row.pieces[0])
     if (is_as_full or is_unlike_heading) and evidence.found.is_member(row.first + at) {

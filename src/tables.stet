@@ -191,10 +191,20 @@ pub fn keeps_to_columns(line: Shape, heading: Shape) -> Bool {
 // In a listing whose columns are single spaces apart, the gaps differ from row to row, and only the
 // words show that two lines are alike.
 pub fn words_line_up(line: Shape, other: Shape) -> Bool {
-  line.words.size > telling_words and line.words[1..=telling_words].all(word => {
-    word_over(other, word.start)?.start == word.start
-      or word_over(other, word.end - 1)?.end == word.end
-  })
+  line.words.size > telling_words and line.words[1..=telling_words].all(word => meets(other, word))
+}
+
+// Whether the line has an edge at most of the other's words, as far as it goes. That allows for
+// empty cells, and cells of several words. Tabs and borders meet too easily by chance.
+pub fn has_edges_of(line: Shape, other: Shape) -> Bool {
+  if other.tab_count() > 0 or has_inner_border(other) { return false }
+  reached = other.words[1..].filter(word => word.start < line.end)
+  met = reached.count(word => meets(line, word))
+  met >= 3 and met * 3 >= reached.size * 2
+}
+
+fn meets(line: Shape, word: shapes.Word) -> Bool {
+  word_over(line, word.start)?.start == word.start or word_over(line, word.end - 1)?.end == word.end
 }
 
 // Where all columns are equally wide, a fragment's words line up too, but only after wide gaps.
