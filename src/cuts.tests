@@ -30,3 +30,9 @@ test "a line that's left under a table that was cut is named" {
   expect mend.mend("{cut.join("\n")}\nyesterday").notes
     == ["line 5 (input line 8): left alone, but could belong to the row above"]
 }
+
+test "a piece may have nothing in it but a no-break space" {
+  padded = orders[..3] + ["{orders[3]}    \u{a0}"]
+  cut = padded.map(row => "{row[..40]}\n{row[40..]}")
+  expect mended(cut.join("\n")) == padded.join("\n")
+}
