@@ -64,6 +64,11 @@ fn wrap(text: [Text], width: Int) -> List<Text> {
   wrapped
 }
 
+// Breaks each long line at the width, even inside a word, and drops nothing.
+pub fn cut_at(text: [Text], width: Int) -> List<Text> {
+  text.flat_map(line => line.bytes.chunks(width).map(piece => piece.utf8_lossy()))
+}
+
 pub fn wrap_at_each(text: [Text], widths: [Int]) -> List<Text> {
   var wrapped = copy text
   for width in widths { wrapped = wrap(wrapped, width) }
@@ -184,6 +189,21 @@ test "a damaged table never crashes the mender" (seed: u32, style: Style, damage
   }
 
   expect mend(email).text.count(byte => byte.is_letter()) == email.count(byte => byte.is_letter())
+}
+
+test "nor does any scrap in place of any line, however the table was broken" {
+  set_time_limit(120s)
+  var rng = random.new(1)
+  var rows = make_table(edit rng, each(Style.all))
+  rows.truncate(4)
+  broken = if each(false, true) { cut_at(rows, each(44, 50)) } else { wrap(rows, 50) }
+  for at in 0..broken.size {
+    for scrap in scraps {
+      email = (broken[..at] + [scrap] + broken[at + 1..]).join("\n").into_bytes()
+      expect mend(email).text.count(byte => byte.is_letter())
+        == email.count(byte => byte.is_letter())
+    }
+  }
 }
 
 fn pick(edit rng: Rng, choices: Str) -> Text {
