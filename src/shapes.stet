@@ -106,15 +106,16 @@ pub fn Shape.moved_to(self, start: Int) -> Shape {
 pub fn Shape.append(edit self, piece: Shape) {
   from piece
 
+  is_touching = piece.start == @end
+  @end = piece.end
+  if piece.words.is_empty() { return }
   seam = @words.size
   @words.extend(piece.words)
   @words[seam].opens_cell =
     opens_cell_after(@words[..seam], piece.words[0].kind, piece.words[0].start)
-  if piece.start == @end and @words[seam - 1].kind is :stroke and @words[seam].kind is :stroke {
+  if is_touching and @words[seam - 1].kind is :stroke and @words[seam].kind is :stroke {
     @words[seam - 1].end = @words.remove(seam).end
   }
-
-  @end = piece.end
 }
 
 // A byte that isn't UTF-8 is read as Latin-1.
