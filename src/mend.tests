@@ -278,3 +278,18 @@ test "nor is wrapped prose with stray double spaces" {
     > protocols for communication across the network.
     """)
 }
+
+const ends_with_empty_cell = """
+  Order  Customer           Qty    Total  Status
+  1001   Acme Ltd             2    10.00  Not sent to Acme
+  1002   Bolt and Sons       15   112.50  Held at the
+  northern border
+  1003   Dynamo               7    12.50  Held at the
+  southern border
+  1004   Cogs                 1     3.00
+  """
+
+test "another's message isn't joined to a row along with its attribution" {
+  reply = "\nann.meier@example.com schrieb am 03.05.2027:\nok\n"
+  expect mended(ends_with_empty_cell + reply).ends_with(reply)
+}
