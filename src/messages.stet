@@ -4,11 +4,16 @@ import ./lines { Line, have_line_breaks }
 
 const header_names: List<Text> = [
   "from", "sent", "date", "to", "cc", "bcc", "subject", "reply-to", "received", "message-id",
-  "von", "gesendet", "betreff", "de", "envoyé", "objet", "enviado", "asunto",
+  "von", "gesendet", "betreff", "de", "envoyé", "objet", "enviado", "asunto", "van", "da", "från",
+  "fra", "od",
 ]
 
 const attribution_endings: List<Text> = [
   "wrote:", "writes:", "schrieb:", "écrit :", "escribió:", ">:", "forwarded message:",
+]
+
+const attribution_verbs: List<Text> = [
+  "wrote", "schrieb", "schreef", "skrev", "scritto", "escreveu", "écrit",
 ]
 
 // Whether a mail program wrote this line, to show where a message begins or ends.
@@ -19,16 +24,26 @@ pub fn is_boundary(text: [u8]) -> Bool {
 fn is_header(text: [u8]) -> Bool {
   if text.starts_with("From ") and text.has('@') { return true }
   (before, some(_)) = text.cut(':') else return false
-  header_names.any(name => before.trim().equals_no_case_ascii(name))
+  bare = before.strip_suffix("\u{a0}") else before
+  header_names.any(name => bare.trim_chars("*").trim().equals_no_case_ascii(name))
 }
 
 // "On 3 May, Ann wrote:" is often wrapped itself, so either half counts.
 fn is_attribution(text: [u8]) -> Bool {
   if attribution_endings.any(ending => text.ends_with(ending)) { return true }
-  text.starts_with("On ")
-    and text.has(',')
-    and text.any(byte => byte.is_digit())
-    and not text.contains("  ")
+  if text.contains("  ") or text.has('\t') { return false }
+  if text.starts_with("On ") and text.has(',') and text.any(byte => byte.is_digit()) { return true }
+
+  // As in "2027/5/3 Ann <ann@example.com>".
+  if text.ends_with(">") { return text[0].is_digit() and text.has('@') }
+  (text.ends_with(":") or text.ends_with("："))
+    and (text.has('@') or has_time(text) or attribution_verbs.any(verb => text.contains(verb)))
+}
+
+fn has_time(text: [u8]) -> Bool {
+  any at in 2..text.size {
+    text[at - 2].is_digit() and text[at - 1] == ':' and text[at].is_digit()
+  }
 }
 
 // A signature's "--", or a title between dashes such as "-----Original Message-----".
@@ -40,7 +55,7 @@ fn is_separator(text: [u8]) -> Bool {
 // As in "Ann> some text".
 fn is_quoted_by_name(text: [u8]) -> Bool {
   (name, some(_)) = text.cut('>') else return false
-  name.all(byte => byte.is_letter())
+  name.all(byte => byte.is_letter() or byte >= 0x80)
 }
 
 pub fn is_authored(line: Line) -> Bool { not line.text.is_empty() and not is_boundary(line.text) }
