@@ -116,3 +116,24 @@ test "phrases that plainly run on need no note" {
     """)
   expect mended.text.count(byte => byte == '\n') == 3 and mended.notes == []
 }
+
+test "a piece that looks like a quotation or a boundary is named" {
+  piece = each(">90 days", "--", "Sent: 3 May", "On hold since May 3, 2027")
+  expect notes_on("> 1003   Cogs                 1     3.00\n> {piece}\n{last_row}")
+    == ["line 7 (input line 8): {Reason.maybe_fragment.message}"]
+}
+
+test "a piece that lost its quotes is named, though it ends with a full stop" {
+  expect notes_on("> 1003   Cogs                 1     3.00  Sold to\nCogs Inc.\n{last_row}")
+    == ["lines 6-7 (input lines 7-8): {Reason.other_level.message}"]
+}
+
+test "so is one under a row of two cells" {
+  expect mend.mend("""
+    > Host               Remark
+    > db-91.example.net  called twice and got no answer from
+    anyone at the desk
+    > db-92.example.net  fine
+    """).notes
+    == ["lines 2-3 (input lines 2-3): {Reason.other_level.message}"]
+}
