@@ -137,3 +137,8 @@ test "so is one under a row of two cells" {
     """).notes
     == ["lines 2-3 (input lines 2-3): {Reason.other_level.message}"]
 }
+
+test "what plainly begins another message needs no note, right under a row" {
+  after = each("> -- \n", "> -----Original Message-----\n", "> Ann wrote:\n", "> > Is it paid?\n")
+  expect notes_on(last_row + after) == []
+}

@@ -207,3 +207,18 @@ test "an intact table is untouched, however close its columns are" {
     expect mend(email).text.utf8_lossy() == email
   }
 }
+
+test "whatever parts a row's last piece from its message, a note names it" {
+  set_time_limit(120s)
+  piece = each("> >90 days", "> > 1000", "> --", "> Received: no", "> x>5", "late", "Trading Co.")
+  for seed in 0..25 {
+    var rng = random.new(seed)
+    rows = draw_invoices(edit rng)
+    end = 2 + rng.below(rows.size - 1)
+    above = wrap_at_each(rows[..end], [76])
+    notes = mend("{quoted(above)}{piece}\n{quoted(wrap_at_each(rows[end..], [76]))}").notes
+    if rows[end - 1].size > 40 {
+      expect notes.any(note => note.contains("{above.size + 1}): left alone"))
+    }
+  }
+}
