@@ -1,12 +1,8 @@
 // Finds the rows that a person should check.
-import ./costs
 import ./layout { Layout }
-import ./lines { Line }
-import ./messages
 import ./readings
 import ./rows { Choices, Evidence, Row }
-import ./shapes { Shape, Word }
-import ./widths
+import ./shapes { Word }
 
 // A rival reading that costs at most this much more is a real possibility.
 const close_call = 2
@@ -127,26 +123,4 @@ fn phrase(words: [Word]) -> List<u8> { words.flat_map(word => copy word.text) }
 fn doubt_of_line(row: Row, margin: Int?, is_among_fragments: Bool) -> Reason? {
   if is_close(margin) { return :maybe_fragment }
   if is_among_fragments and row.cost >= out_of_place { :fits_nowhere } else { none }
-}
-
-// Some mail programs wrap a quoted line without quoting the overflow. Nothing tells that from an
-// inline reply for certain, so it's never joined.
-pub fn doubts_across_levels(all_lines: [Line]) -> List<Doubt> {
-  var doubts = List<Doubt>()
-  for at in 1..all_lines.size {
-    if may_have_lost_quotes(all_lines[at - 1], all_lines[at]) {
-      doubts.push(Doubt { first: at - 1, end: at + 1, reason: :other_level })
-    }
-  }
-
-  doubts
-}
-
-fn may_have_lost_quotes(above: Line, below: Line) -> Bool {
-  if below.depth() >= above.depth() or not messages.is_authored(below) { return false }
-  row = Shape(above.text, above.quote.size + above.indent.size)
-  fragment = Shape(below.text, 0)
-  row.cell_count() >= 3
-    and row.end > widths.narrowest_likely_width
-    and not costs.reads_as_prose(fragment)
 }

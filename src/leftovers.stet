@@ -69,7 +69,7 @@ pub fn ends_table(evidence: Evidence, line: Shape, at: Int) -> Bool {
 }
 
 // "Inc." and "Trading Co." end like sentences, but could well be the rest of a cell.
-fn resumes_letter(line: Shape) -> Bool {
+pub fn resumes_letter(line: Shape) -> Bool {
   is_title = line.words.all(word => word.kind is :capital) and line.text.ends_with(".")
   costs.is_closing(line) or (costs.reads_as_prose(line) and not is_title)
 }

@@ -2,6 +2,7 @@
 import ./doubts { Doubt }
 import ./lines { Line }
 import ./repairs { Plan }
+import ./strays { doubts_across_passages }
 
 // Whether a note gives the doubt, which is about a passage that has `offset` lines above it.
 pub spec fn has_note(notes: [Text], offset: Int, doubt: Doubt) -> Bool {
@@ -28,7 +29,7 @@ pub fn write_notes(all_lines: [Line], plans: [Plan]) -> List<Text> {
   }
 
   placed = place_doubts(plans)
-  all_doubts = (doubts.doubts_across_levels(all_lines) + placed).sorted_by(doubt => doubt.first)
+  all_doubts = (doubts_across_passages(all_lines) + placed).sorted_by(doubt => doubt.first)
   output_lines = number_output_lines(plans)
   all_doubts.map(doubt => write_note(doubt, output_lines))
 }

@@ -171,7 +171,7 @@ fn is_padded(line: Shape) -> Bool {
 }
 
 // Either line may be the shorter, since a wrapped row has only the first of the columns.
-fn line_up(a: Shape, b: Shape) -> Bool {
+pub fn line_up(a: Shape, b: Shape) -> Bool {
   if gap_count(a) < 1 or gap_count(b) < 1 { return false }
   if not borders_agree(a, b) or not borders_agree(b, a) { return false }
   confirmed_in_a = confirmed_gaps(a, b) else return false

@@ -1,0 +1,64 @@
+// Finds the pieces that fell outside their row's passage. Some mail programs don't quote a line's
+// overflow, and a cell such as ">90 days" or "--" looks like the start of another message. Nothing
+// tells these from a real reply for certain, so they're noted and never joined.
+import ./doubts { Doubt }
+import ./leftovers { resumes_letter }
+import ./lines { Line }
+import ./messages { is_authored, is_boundary }
+import ./shapes { Shape }
+import ./tables { line_up }
+import ./widths { narrowest_likely_width }
+
+// Two replies leave up to this many fragments under the beginning of a row.
+const usual_fragments = 3
+
+pub fn doubts_across_passages(all_lines: [Line]) -> List<Doubt> {
+  var found = List<Doubt>()
+  for at in 1..all_lines.size {
+    above = all_lines[at - 1]
+    line = all_lines[at]
+    if line.depth() < above.depth() {
+      if is_authored(line) and could_be_piece(line) and is_under_row(all_lines, at) {
+        found.push(Doubt { first: at - 1, end: at + 1, reason: :other_level })
+      }
+    } else if line.depth() > above.depth() or is_boundary(line.text) {
+      if could_be_piece(line) and is_under_row(all_lines, at) {
+        found.push(Doubt { first: at, end: at + 1, reason: :maybe_fragment })
+      }
+    }
+  }
+
+  found
+}
+
+fn could_be_piece(line: Line) -> Bool {
+  if line.text.is_empty() { return false }
+  if is_authored(line) { return not resumes_letter(Shape(line.text, 0)) }
+  is_signature = line.text == "--".bytes and line.trailer.starts_with(" ")
+  not (is_signature or line.text.ends_with(":") or line.text.ends_with("---"))
+}
+
+// Whether the line is under the beginning of a row, or under what could be that row's fragments.
+fn is_under_row(all_lines: [Line], at: Int) -> Bool {
+  for above in reverse max(at - 1 - usual_fragments, 0)..at {
+    line = all_lines[above]
+    if line.depth() != all_lines[at - 1].depth() { break }
+    if is_long_row(all_lines, above) { return true }
+    if not is_authored(line) or not could_be_piece(line) { break }
+  }
+
+  false
+}
+
+// One wide space is no sign of a row, unless a line nearby has it too.
+fn is_long_row(all_lines: [Line], at: Int) -> Bool {
+  if not is_authored(all_lines[at]) { return false }
+  row = on_screen(all_lines[at])
+  if row.end <= narrowest_likely_width or row.cell_count() < 2 { return false }
+  if row.cell_count() > 2 { return true }
+  nearby = all_lines[..at].last_items(usual_fragments + 1)
+    + all_lines[at + 1..].first_items(usual_fragments + 1)
+  nearby.any(line => line_up(on_screen(line), row))
+}
+
+fn on_screen(line: Line) -> Shape { Shape(line.text, line.quote.size + line.indent.size) }
