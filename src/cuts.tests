@@ -1,4 +1,5 @@
 import ./mend
+import ./round_trip { cut_at }
 
 fn mended(email: Str) -> Text { mend.mend(email).text.utf8_lossy() }
 
@@ -35,4 +36,27 @@ test "a piece may have nothing in it but a no-break space" {
   padded = orders[..3] + ["{orders[3]}    \u{a0}"]
   cut = padded.map(row => "{row[..40]}\n{row[40..]}")
   expect mended(cut.join("\n")) == padded.join("\n")
+}
+
+test "words go back together, with a note, where the cut fell inside one in every row" {
+  intact: List<Text> = [
+    "Invoice    Date        Price     Total  Status",
+    "INV-56128  2026-12-03  38.19  7,638.26  Waiting for courier",
+    "INV-26453  2026-10-09  98.72  6,144.36  OK",
+    "INV-79432  2026-11-08  19.99    482.19  Overdue",
+  ]
+  result = mend.mend(cut_at(intact, 44).join("\n"))
+  expect result.text.utf8_lossy() == intact.join("\n") and result.notes.size == 3
+}
+
+test "a row is named if a space after its hyphen may have been dropped" {
+  notes = mend.mend("""
+    Order  Customer           Qty    Total  Status
+    1001   Acme Ltd             2    10.00  Not sent
+    1002   Bolt and Sons       15   112.50  Both pre-
+    and post-paid
+    1003   Cogs                 1     3.00  Grade A-
+    or better
+    """).notes
+  expect notes.size == 2 and notes[0].starts_with("line 3 ") and notes[1].starts_with("line 4 ")
 }
