@@ -2,7 +2,7 @@
 // with the mender.
 import random { Rng }
 import ./mend { mend }
-import ./round_trip { wrap_at_each }
+import ./round_trip { cut_at, wrap_at_each }
 
 // Each # in a value stands for any digit.
 table Field | heading: Str | is_numeric: Bool | values: Str {
@@ -219,6 +219,27 @@ test "whatever parts a row's last piece from its message, a note names it" {
     notes = mend("{quoted(above)}{piece}\n{quoted(wrap_at_each(rows[end..], [76]))}").notes
     if rows[end - 1].size > 40 {
       expect notes.any(note => note.contains("{above.size + 1}): left alone"))
+    }
+  }
+}
+
+test "a line with a word that nobody wrote has a note of its own" {
+  set_time_limit(120s)
+  is_cut = each(false, true)
+  for seed in 0..150 {
+    var rng = random.new(seed)
+    rows = draw_invoices(edit rng)
+      .map(row => row.replace("Refund", "Grade-").replace("Damaged", "Damage-"))
+    width = rows[0].size + rng.between(-12, 4)
+    if width < 50 { continue }
+    broken = quoted(if is_cut { cut_at(rows, width) } else { wrap_at_each(rows, [width]) })
+    mended = mend(broken)
+    original = quoted(rows)
+    written = original.words().list()
+    text = mended.text.utf8_lossy()
+    for at, line in text.lines() {
+      if broken.lines().has(line) or line.words().all(word => written.has(word)) { continue }
+      expect mended.notes.any(note => note.starts_with("line {at + 1} "))
     }
   }
 }
