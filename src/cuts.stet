@@ -1,6 +1,7 @@
 // Some gateways cut every long line at one width, even inside a word. Such a cut loses nothing, so
 // the pieces go back together with just the spaces that they still have.
 import ./costs
+import ./doubts { Doubt }
 import ./fragments { is_next_row }
 import ./lines { Line }
 import ./rows { Row, covers, end_of }
@@ -25,7 +26,7 @@ spec fn is_row_of(passage: [Shape], found: Table, row: Row) -> Bool {
 pub fn undo_cuts(source: [Line], passage: [Shape], found: Table) -> List<Row>? {
   from passage
   proved require found.has_sane_bounds()
-  claim if result is some(cut_rows) { are_cut_rows(passage, found, cut_rows) }
+  claim if result is some(all_rows) { are_cut_rows(passage, found, all_rows) }
 
   if passage[found.first..found.end].any(line => line.text.has('\t')) { return none }
   width = try found.anchors.map(at => full_width(source[at], passage[at])).max()
@@ -50,7 +51,9 @@ pub fn undo_cuts(source: [Line], passage: [Shape], found: Table) -> List<Row>? {
     reading.push(row)
   }
 
-  if shows_cutting(reading.filter(row => row.is_joined())) { reading } else { none }
+  cut_rows = reading.filter(row => row.is_joined())
+  if cut_rows.size < 3 { return none }
+  if shows_cutting(cut_rows) or splits_a_title(cut_rows[0]) { reading } else { none }
 }
 
 fn full_width(line: Line, shape: Shape) -> Int {
@@ -61,7 +64,22 @@ fn full_width(line: Line, shape: Shape) -> Int {
 // to that place with spaces, and others ending in a word.
 fn shows_cutting(cut_rows: [Row]) -> Bool {
   in_words = cut_rows.count(row => row.pieces[0].end == row.pieces[1].start)
-  cut_rows.size >= 3
-    and 0 < in_words < cut_rows.size
+  0 < in_words < cut_rows.size
     and cut_rows.any(row => row.pieces[0].end != cut_rows[0].pieces[0].end)
+}
+
+// As in "Stat" and "us", in a heading whose other words all have capitals.
+fn splits_a_title(row: Row) -> Bool {
+  head = row.pieces[0]
+  head.words.all(word => word.kind is :capital | :bar)
+    and row.pieces[1].words.first() is some(rest)
+    and rest.kind is :lowercase
+    and rest.start == head.end
+}
+
+// A split title could also be "Item" and "name", over a column of equally long words.
+pub fn doubts_about_cuts(reading: [Row]) -> List<Doubt> {
+  cut_rows = reading.filter(row => row.is_joined())
+  if shows_cutting(cut_rows) { return [] }
+  cut_rows.map(row => Doubt { first: row.first, end: row.end(), reason: :maybe_mid_word })
 }

@@ -2,7 +2,7 @@
 import ./layout { Layout }
 import ./readings
 import ./rows { Choices, Evidence, Row }
-import ./shapes { Word }
+import ./shapes { Shape, Word }
 
 // A rival reading that costs at most this much more is a real possibility.
 const close_call = 2
@@ -13,6 +13,7 @@ const out_of_place = 7
 pub table Reason     | message: Str {
   maybe_separate     | "joined, but these could be separate lines"
   maybe_other_column | "joined, but a fragment fits another column too"
+  maybe_mid_word     | "joined, but it's unclear whether the break was inside a word"
   unexplained_break  | "joined by alignment alone, since no wrap width explains the break"
   no_intact_row      | "no full row was intact, so the last columns' spacing is inferred"
   maybe_fragment     | "left alone, but could belong to the row above"
@@ -39,11 +40,13 @@ fn doubts_about_rows(evidence: Evidence, choices: Choices, reading: [Row]) -> Li
   was_wrapped = shows_wrapping(evidence, reading)
   endings = intact_endings(evidence, reading)
   could_be_intact = could_be_labeled(evidence, reading)
+  may_be_cut = could_be_cut(evidence, reading)
   reading.filter_map(row => {
     at = row.first - start
     reason = if row.is_joined() {
       could_be_shorter = could_be_intact or could_end_sooner(evidence.pattern, endings, row)
       doubt_of_join(row, choices[at], margins[at + 1..row.end() - start], could_be_shorter)
+        else doubt_of_words(row, if may_be_cut { evidence.wraps.last } else { none })
     } else {
       is_inside = evidence.found.first < row.first <= evidence.found.last + 1
       doubt_of_line(
@@ -77,6 +80,35 @@ fn doubt_of_join(row: Row, rivals: [Row], margins: [Int?], could_be_shorter: Boo
   if is_ambiguous { return :maybe_other_column }
   if row.breaks.has(:unexplained) { return :unexplained_break }
   if margins.any(is_close) or could_be_shorter { :maybe_separate } else { none }
+}
+
+// A wrap moves a whole word down, so one that belongs before the width shows that nothing was cut.
+// After a hyphen, its place is only a guess.
+fn could_be_cut(evidence: Evidence, reading: [Row]) -> Bool {
+  reading.all(row => {
+    [head, fragment, ..] = row.pieces else return true
+    fragment.start >= evidence.wraps.last or head.may_end_mid_word()
+  })
+}
+
+// Nothing shows whether there was a space after a hyphen, or at the width of a cut.
+fn doubt_of_words(row: Row, cut_width: Int?) -> Reason? {
+  for at in 1..row.pieces.size {
+    above = row.pieces[at - 1]
+    piece = row.pieces[at]
+    if piece.is_rule or piece.start > above.end + 1 { continue }
+    if above.words.last()?.kind == :bar or piece.words[0].kind is :bar { continue }
+    if above.may_end_mid_word() or (above.end == cut_width and not begins_phrase(piece)) {
+      return :maybe_mid_word
+    }
+  }
+
+  none
+}
+
+// As "for courier" does, and the "on" of "station" doesn't.
+fn begins_phrase(piece: Shape) -> Bool {
+  piece.words is [first, second, ..] and first.is_link() and not second.opens_cell
 }
 
 // Whether the row is whole without its last pieces, which could as well be a label or a sentence.

@@ -117,6 +117,7 @@ fn Plan.uncut(
 
   pattern = Layout(reading.map(row => row.shape()))
   evidence = Evidence { passage, found, pattern, wraps: Widths(passage[found.first..=found.last]) }
+  @doubts.append(cuts.doubts_about_cuts(reading))
   @adopt(source, evidence, reading)
 }
 

@@ -20,6 +20,13 @@ pub fn Word.is_running_text(self) -> Bool {
   @kind is :lowercase and @text[..@text.size - 1].all(byte => byte.is_letter() or byte >= 0x80)
 }
 
+const links: List<Text> = [
+  "a", "and", "at", "by", "for", "from", "in", "of", "on", "the", "to", "with",
+]
+
+// A word that belongs in the middle of a phrase. "or" is too often the end of a cut "for".
+pub fn Word.is_link(self) -> Bool { links.any(link => @text == link.bytes) }
+
 pub data Shape {
   text: [u8],
   words: List<Word>,
