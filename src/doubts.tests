@@ -142,3 +142,13 @@ test "what plainly begins another message needs no note, right under a row" {
   after = each("> -- \n", "> -----Original Message-----\n", "> Ann wrote:\n", "> > Is it paid?\n")
   expect notes_on(last_row + after) == []
 }
+
+test "two lowercase labels that are taken for a wrap have their rows named" {
+  email = invoices_with("hardware", "older items")
+    .replace("05  Waiting for courier", "05  Paid")
+    .replace("37  Damaged in transit", "37  Paid")
+  expect mend.mend(email).notes == [
+    "line 3 (input lines 3-4): {Reason.maybe_separate.message}",
+    "line 5 (input lines 6-7): {Reason.maybe_separate.message}",
+  ]
+}
