@@ -98,6 +98,7 @@ test "a piece that's left over has a note with its own line number" {
 
 const labels: List<Text> = [
   "Credit notes", "Hardware", "Overdue", "EMEA", "Older than 90 days", "2026 orders", "[archived]",
+  "hardware", "older items", "credit notes",
 ]
 
 // Whether a note says that this line of the input, counted from 1, may be wrongly joined.
