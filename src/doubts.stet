@@ -40,11 +40,13 @@ fn doubts_about_rows(evidence: Evidence, choices: Choices, reading: [Row]) -> Li
   was_wrapped = shows_wrapping(evidence, reading)
   endings = intact_endings(evidence, reading)
   could_be_intact = could_be_labeled(evidence, reading)
+  is_wrap_sure = has_sure_wrap(reading)
   may_be_cut = could_be_cut(evidence, reading)
   reading.filter_map(row => {
     at = row.first - start
     reason = if row.is_joined() {
-      could_be_shorter = could_be_intact or could_end_sooner(evidence.pattern, endings, row)
+      could_be_shorter =
+        could_be_intact or could_end_sooner(evidence.pattern, endings, row, is_wrap_sure)
       doubt_of_join(row, choices[at], margins[at + 1..row.end() - start], could_be_shorter)
         else doubt_of_words(row, if may_be_cut { evidence.wraps.last } else { none })
     } else {
@@ -113,13 +115,13 @@ fn begins_phrase(piece: Shape) -> Bool {
 
 // Whether the row is whole without its last pieces, which could as well be a label or a sentence.
 // The costs can't tell, since any two such lines seem to confirm a wrap width.
-fn could_end_sooner(pattern: Layout, endings: Set<List<u8>>, row: Row) -> Bool {
+fn could_end_sooner(pattern: Layout, endings: Set<List<u8>>, row: Row, is_wrap_sure: Bool) -> Bool {
   whole = row.shape()
   cells = pattern.cells(whole.words)
   last = cells[cells.size - 1]
   row.pieces[1..].any(piece => {
     earlier = last.words[..last.words.partition_point(word => word.start < piece.start)]
-    goes_on = piece.words[0].is_running_text() and not endings.has(phrase(earlier))
+    goes_on = is_wrap_sure and piece.words[0].is_running_text() and not endings.has(phrase(earlier))
     not earlier.is_empty() and not piece.is_rule and not goes_on
   })
 }
@@ -132,6 +134,24 @@ fn could_be_labeled(evidence: Evidence, reading: [Row]) -> Bool {
   fragments.all(fragment => fragment.cell_count() == 1)
     and (fragments.size <= 3 or distinct.size == fragments.size)
     and reading.any(row => is_intact(evidence, row))
+}
+
+// Whether some fragment can't be a label, whatever its case: it adds a cell, is tied to the line
+// above by a word such as "for", or has a twin.
+fn has_sure_wrap(reading: [Row]) -> Bool {
+  var seen = Set<List<u8>>()
+  for row in reading {
+    if row.is_joined() and row.shape().cell_count() > row.pieces[0].cell_count() { return true }
+    for at in 1..row.pieces.size {
+      piece = row.pieces[at]
+      is_tied =
+        begins_phrase(piece) or row.pieces[at - 1].words.last_items(1).any(word => word.is_link())
+      if is_tied or seen.has(piece.text) { return true }
+      seen.add(piece.text)
+    }
+  }
+
+  false
 }
 
 fn is_intact(evidence: Evidence, row: Row) -> Bool {
