@@ -293,3 +293,24 @@ test "another's message isn't joined to a row along with its attribution" {
   reply = "\nann.meier@example.com schrieb am 03.05.2027:\nok\n"
   expect mended(ends_with_empty_cell + reply).ends_with(reply)
 }
+
+test "sentences between the rows aren't added to the cells above them" {
+  expect is_left_alone("""
+    Order  Customer           Qty    Total  Status
+    1001   Acme Ltd             2    10.00  Not sent
+    This one is wrong, please check it.
+    1002   Bolt and Sons       15   112.50  Not sent
+    We never ordered this one.
+    1003   Cogs                 1     3.00  Not sent
+    """)
+}
+
+test "a row with only its first cell doesn't become the last cell of the row above" {
+  expect is_left_alone("""
+    Date         Price  Invoice    Qty  Item          Status
+    2026-11-07   95.43  INV-34521    2  SSD 2TB       Paid
+    2026-11-09   27.33  INV-93937    5  27in monitor
+    2026-12-02
+    2026-12-07   58.93  INV-12773  418  Rack rails    OK
+    """)
+}
