@@ -244,3 +244,16 @@ test "a line with a word that nobody wrote has a note of its own" {
     }
   }
 }
+
+test "an intact table is untouched, with any sentences and bare rows among its rows" {
+  set_time_limit(120s)
+  for seed in 0..300 {
+    var rng = random.new(seed)
+    var rows = draw_invoices(edit rng)
+    for line in rng.sample(sentences + ["INV-10001", "INV-10002"], rng.between(2, 3)) {
+      rows.insert(2 + rng.below(rows.size - 2), line)
+    }
+
+    expect mend(quoted(rows)).text.utf8_lossy() == quoted(rows)
+  }
+}
