@@ -142,6 +142,25 @@ pub fn could_be_label(pattern: Layout, line: Shape) -> Bool {
     and not is_familiar(pattern, line.words[0])
 }
 
+// Whether the line is a date or a code like the first column's, and unlike those of column `rival`.
+pub fn is_bare_row(pattern: Layout, line: Shape, rival: Int) -> Bool {
+  if line.words.size != 1 or not line.has_digit() { return false }
+  notation = Cell { words: line.words, column: 0 }.notation()
+  first = pattern.columns[0].contents
+  other = pattern.columns[rival].contents
+  first.notations.has(notation)
+    and first.widths.has(line.end - line.start)
+    and other.cells > 0
+    and not other.notations.has(notation)
+}
+
+pub fn is_whole_sentence(line: Shape) -> Bool {
+  line.words.size > 2
+    and line.words[0].kind is :capital
+    and line.words[line.words.size - 1].kind is :lowercase
+    and line.text.last() is some('.' | '?' | '!' | ':')
+}
+
 const sign_offs: List<Text> = ["thanks", "thank", "thx", "regards", "cheers", "best", "sincerely"]
 const punctuation = ascii_set(".,!?")
 

@@ -144,8 +144,7 @@ fn has_sure_wrap(reading: [Row]) -> Bool {
     if row.is_joined() and row.shape().cell_count() > row.pieces[0].cell_count() { return true }
     for at in 1..row.pieces.size {
       piece = row.pieces[at]
-      is_tied =
-        begins_phrase(piece) or row.pieces[at - 1].words.last_items(1).any(word => word.is_link())
+      is_tied = begins_phrase(piece) or row.pieces[at - 1].ends_with_link()
       if is_tied or seen.has(piece.text) { return true }
       seen.add(piece.text)
     }

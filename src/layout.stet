@@ -35,7 +35,7 @@ pub fn Cell.start(self) -> Int { @words[0].start }
 pub fn Cell.end(self) -> Int { @words[@words.size - 1].end }
 pub fn Cell.is_number(self) -> Bool { @words[0].kind is :number }
 
-// What's around a number's digits tells a date from a price, and both from a count.
+// What's around the digits tells a date from a price, and both from a count or a code.
 pub fn Cell.notation(self) -> List<u8> {
   @words[0].text.filter(byte => not byte.is_digit() and byte != ',')
 }
@@ -101,11 +101,8 @@ fn inked_runs(rows: [Shape]) -> List<Span> {
 
 fn Contents.add(edit self, cell: Cell, is_whole: Bool) {
   @cells += 1
-  if cell.is_number() {
-    @numbers += 1
-    @notations.add(cell.notation())
-  }
-
+  if cell.is_number() { @numbers += 1 }
+  if cell.words[0].text.any(byte => byte.is_digit()) { @notations.add(cell.notation()) }
   if cell.words.size > 1 {
     @phrases += 1
   } else if is_whole or cell.is_number() {

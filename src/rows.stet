@@ -299,6 +299,7 @@ fn Evidence.extended(self, row: Row, piece: Shape) -> Row? {
   longer.overhangs = cells.size < all_cells.size
   if cells.any(cell => cell.end() > piece.start and cell.column is none) { return none }
   if not longer.overhangs and not @has_support(longer, cells) { return none }
+  if @is_line_of_its_own(longer, cells) { return none }
   longer.columns = cells.map(cell => cell.column)
   longer.cost = costs.row_cost(@pattern, cells, @is_heading(row.first))
   for at in 1..longer.pieces.size {
@@ -328,6 +329,20 @@ fn Evidence.has_support(self, row: Row, cells: [Cell]) -> Bool {
   }
 
   false
+}
+
+// Whether the last piece is a row with only its first cell, or a sentence that would run on from a
+// cell. A sentence can still be a cell by itself, and anything can follow a word such as "for".
+fn Evidence.is_line_of_its_own(self, row: Row, cells: [Cell]) -> Bool {
+  line = @passage[row.end() - 1]
+  if row.overhangs or line.cell_count() > 1 or @passage[row.end() - 2].ends_with_link() {
+    return false
+  }
+
+  last = cells.last() else return false
+  at = last.column else return false
+  runs_on = last.start() < row.pieces[row.pieces.size - 1].start
+  (runs_on and costs.is_whole_sentence(line)) or costs.is_bare_row(@pattern, line, at)
 }
 
 // The cost of how the row's piece number `at` meets the one before it.

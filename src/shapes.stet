@@ -78,6 +78,8 @@ pub fn Shape.cell_count(self) -> Int { @words.count(word => word.opens_cell) }
 pub fn Shape.has_digit(self) -> Bool { @text.any(byte => byte.is_digit()) }
 pub fn Shape.tab_count(self) -> Int { @text.count(byte => byte == '\t') }
 
+pub fn Shape.ends_with_link(self) -> Bool { @words.last() is some(word) and word.is_link() }
+
 // Whether the line is one run of words at the margin, as prose and labels are.
 pub fn Shape.is_plain_text(self) -> Bool { @cell_count() <= 1 and @start <= 1 and not @is_rule }
 
