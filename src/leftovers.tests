@@ -53,3 +53,14 @@ test "the rows of a table right below aren't taken for pieces" {
 test "nor is a new heading" {
   expect named("{orders}\nOrder  Qty  Shelf\n1004     7  B") == []
 }
+
+test "a piece isn't a row because one of its words falls at the second column" {
+  expect named("""
+    Command  Meaning
+    add      fine
+    restore  waiting for parts from the warehouse, which were
+    promised for the end of May
+    commit   fine
+    """)
+    == [4]
+}
