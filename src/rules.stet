@@ -68,11 +68,14 @@ pub spec fn leaves_piece(evidence: Evidence, reading: [Row], position: Int) -> B
     or (is_mended and above.width() <= evidence.pattern.last_column_start())
 }
 
+// Single-spaced text often has a word at one column by chance, so it has to meet two.
 spec fn lines_up_as_row(evidence: Evidence, line: Shape, at: Int) -> Bool {
+  least_cells = if line.cell_count() > 1 { 2 } else { 3 }
   line.is_rule
     or evidence.found.anchors.has(at)
     or (evidence.passage.get(evidence.found.first) is some(top) and words_line_up(line, top))
-    or (evidence.pattern.cells(line.words).size > 1 and costs.reads_as_row(evidence.pattern, line))
+    or (evidence.pattern.cells(line.words).size >= least_cells
+      and costs.reads_as_row(evidence.pattern, line))
 }
 
 pub spec fn ReadTable.leaves(self, at: Int) -> Bool {
