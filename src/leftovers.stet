@@ -52,8 +52,8 @@ fn is_row(evidence: Evidence, above: Row, line: Shape, is_mended: Bool) -> Bool 
   last_column = evidence.pattern.last_column_start()
   if is_mended and max(above.width(), evidence.passage[at].end) <= last_column { return false }
   if words_line_up(line, evidence.passage[evidence.found.first]) { return true }
-  (line.cell_count() > 1 or line.end > last_column)
-    and evidence.pattern.cells(line.words).size > 1
+  cells = evidence.pattern.cells(line.words).size
+  (if line.cell_count() > 1 { cells > 1 } else { cells > 2 and line.end > last_column })
     and costs.reads_as_row(evidence.pattern, line)
 }
 
