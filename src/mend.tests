@@ -314,3 +314,19 @@ test "a row with only its first cell doesn't become the last cell of the row abo
     2026-12-07   58.93  INV-12773  418  Rack rails    OK
     """)
 }
+
+test "a table is mended, though a wider one under it shares its columns" {
+  broken = """
+    Invoice    Date        Customer       Qty   Price     Total  Status
+    INV-55541  2026-12-06  Wingtip         99  578.69  4,835.65  Damaged
+    in transit
+    INV-97325  2026-11-08  Globex         777   44.63  2,329.21  Refund
+    requested
+    We never ordered these.
+    Order       Item                    Qty    Price      Total   Status
+    INV-16583   Toner cartridge black   654    15.66     292.96   Paid
+    INV-65712   Rack rails              936   977.43     775.94   Overdue
+    INV-27587   SSD 2TB                   3   713.51   9,355.83   Refund requested
+    """
+  expect mended(broken) == broken.replace("\nin ", " in ").replace("\nrequested", " requested")
+}
