@@ -257,3 +257,15 @@ test "an intact table is untouched, with any sentences and bare rows among its r
     expect mend(quoted(rows)).text.utf8_lossy() == quoted(rows)
   }
 }
+
+test "two tables with a sentence between them are mended as each would be alone" {
+  set_time_limit(120s)
+  for seed in 0..100 {
+    var rng = random.new(seed)
+    first = quoted(
+      wrap_at_each(draw_invoices(edit rng), [rng.between(60, 78)]) + rng.sample(sentences, 1)
+    )
+    second = quoted(draw_invoices(edit rng)).replace("Invoice", "Receipt")
+    expect mend(first + second).text.utf8_lossy() == mend(first).text.utf8_lossy() + second
+  }
+}
