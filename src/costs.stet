@@ -155,7 +155,8 @@ pub fn is_bare_row(pattern: Layout, line: Shape, rival: Int) -> Bool {
 }
 
 pub fn is_whole_sentence(line: Shape) -> Bool {
-  line.words.size > 2
+  line.cell_count() == 1
+    and line.words.size > 2
     and line.words[0].kind is :capital
     and line.words[line.words.size - 1].kind is :lowercase
     and line.text.last() is some('.' | '?' | '!' | ':')

@@ -92,18 +92,20 @@ fn grow_table(passage: [Shape], from: Int, seed: Int) -> Table? {
   Table { anchors, members, first: seed, last, start, end: min(limit, last + 1 + max_fragments) }
 }
 
-// Two tables can share their first columns, but then the second heading begins as the first does.
-// A heading that's only repeated for a new page has nothing but rows and fragments before it.
+// Two tables can share columns, but then the second heading follows a sentence, or begins as the
+// first does. One that's only repeated for a new page has nothing but rows and fragments before it.
 pub fn is_new_heading(passage: [Shape], anchors: [Int], at: Int) -> Bool {
   heading = passage[anchors[0]]
   line = passage[at]
-  if gap_count(line) < 1 or line.words[0].text != heading.words[0].text { return false }
-  if anchors.size < 2 or line.words[0].kind is not :capital | :lowercase { return false }
+  if gap_count(line) < 1 or line.words[0].kind is not :capital | :lowercase { return false }
   previous = anchors[anchors.size - 1]
   row = passage[previous]
-  not heading.has_digit()
-    and not line.has_digit()
-    and row.has_digit()
+  if anchors.size < 2 or heading.has_digit() or line.has_digit() or not row.has_digit() {
+    return false
+  }
+
+  if line.words[0].kind is :capital and costs.is_whole_sentence(passage[at - 1]) { return true }
+  line.words[0].text == heading.words[0].text
     and row.words[0].text != heading.words[0].text
     and shares_later_word(line, heading)
     and (line.text != heading.text or passage[previous + 1..at].any(costs.reads_as_prose))
