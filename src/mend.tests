@@ -330,3 +330,8 @@ test "a table is mended, though a wider one under it shares its columns" {
     """
   expect mended(broken) == broken.replace("\nin ", " in ").replace("\nrequested", " requested")
 }
+
+test "a euro sign in Windows-1252 takes a column" {
+  start = concat([unfinished, "   112.50  Lost\n> 1003   ", [0x80], "5 voucher           7"])
+  expect mend(concat([start, "\n> 3.00  Sent"])).text == concat([start, "     3.00  Sent"])
+}
