@@ -36,3 +36,8 @@ test "the prefix isn't measured" {
   quoted = lines.split_lines(each("> > a\n>>   b\n", ">a\n>  b\n", "a\n  b\n"))
   expect measure(quoted).map(shape => shape.start) == [0, 2]
 }
+
+test "every byte that isn't UTF-8 takes one column" {
+  text: List<u8> = ['a', u8(each(0x80..0x100)), 'b']
+  expect Shape(text, 0).end == 3
+}
