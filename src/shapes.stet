@@ -127,11 +127,11 @@ pub fn Shape.append(edit self, piece: Shape) {
   }
 }
 
-// A byte that isn't UTF-8 is read as Latin-1.
+// A byte that isn't UTF-8 is read as Latin-1. Where that has control codes, Windows has signs.
 fn char_at(text: [u8], at: Int) -> (Char, Size) {
   claim if text.get(at) is some(byte) and byte < 0x80 { result == (Char(byte), 1) }
 
-  text.decode_char(at) else (Char(text[at]), 1)
+  text.decode_char(at) else (if 0x80 <= text[at] < 0xa0 { '¤' } else { Char(text[at]) }, 1)
 }
 
 fn step(position: Int, c: Char) -> Int {
