@@ -37,3 +37,11 @@ code=0
 "$PROGRAM" missing 2> notes || code=$?
 test "$code" = 2
 grep -q 'no such file or folder' notes
+
+# Without its notes, a doubtful repair would pass for a sure one.
+if [ -w /dev/full ]; then
+  printf 'Name    Qty  Price\nWidget  2    10.00\nGadget  5\n12.50\nNut     1    11.00\n' > doubtful
+  code=0
+  "$PROGRAM" doubtful > out 2> /dev/full || code=$?
+  test "$code" = 3
+fi
