@@ -17,6 +17,8 @@ fn main() -> u8 {
     last io.Reader.read_all returned input and io.printed() == mend.mend(input).text
   }
 
+  claim if result == 0 { Stderr.write never returned :failed(_) }
+
   options = cli.read<Options>("tablemend") catch e { return cli.report(e) }
   email = io.reader_or_stdin(options.file?.path()).read_all() catch e {
     return io.report(2, "tablemend: {e}")
