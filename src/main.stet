@@ -29,6 +29,9 @@ fn main() -> u8 {
     return io.report(3, "tablemend: the output is incomplete: {e}")
   }
 
-  for note in mended.notes { io.print_error("tablemend: {note}") }
+  for note in mended.notes {
+    if Stderr.write("tablemend: {note}\n") is not :done { return 3 }
+  }
+
   0
 }
