@@ -1,5 +1,6 @@
 // Finds the rows that a person should check.
 import ./layout { Layout }
+import ./lines { Line }
 import ./readings
 import ./rows { Choices, Evidence, Row }
 import ./shapes { Shape, Word }
@@ -24,8 +25,13 @@ pub table Reason     | message: Str {
 // About the lines `first..end` of the input.
 pub data Doubt { first: Int, end: Int, reason: Reason }
 
-pub fn doubts_about(evidence: Evidence, choices: Choices, reading: [Row]) -> List<Doubt> {
-  var doubts = doubts_about_rows(evidence, choices, reading)
+pub fn doubts_about(
+  source: [Line],
+  evidence: Evidence,
+  choices: Choices,
+  reading: [Row],
+) -> List<Doubt> {
+  var doubts = doubts_about_rows(source, evidence, choices, reading)
   joined = reading.filter(row => row.is_joined())
   if evidence.is_guessed and joined.first() is some(top) and joined.last() is some(bottom) {
     doubts.push(Doubt { first: top.first, end: bottom.end(), reason: :no_intact_row })
@@ -34,14 +40,19 @@ pub fn doubts_about(evidence: Evidence, choices: Choices, reading: [Row]) -> Lis
   doubts
 }
 
-fn doubts_about_rows(evidence: Evidence, choices: Choices, reading: [Row]) -> List<Doubt> {
+fn doubts_about_rows(
+  source: [Line],
+  evidence: Evidence,
+  choices: Choices,
+  reading: [Row],
+) -> List<Doubt> {
   start = evidence.found.start
   margins = readings.margins(choices)
   was_wrapped = shows_wrapping(evidence, reading)
   endings = intact_endings(evidence, reading)
   could_be_intact = could_be_labeled(evidence, reading)
   is_wrap_sure = has_sure_wrap(reading)
-  may_be_cut = could_be_cut(evidence, reading)
+  may_be_cut = could_be_cut(source, evidence, reading)
   reading.filter_map(row => {
     at = row.first - start
     reason = if row.is_joined() {
@@ -86,9 +97,14 @@ fn doubt_of_join(row: Row, rivals: [Row], margins: [Int?], could_be_shorter: Boo
 
 // A wrap moves a whole word down, so one that belongs before the width shows that nothing was cut.
 // After a hyphen, its place is only a guess.
-fn could_be_cut(evidence: Evidence, reading: [Row]) -> Bool {
+fn could_be_cut(source: [Line], evidence: Evidence, reading: [Row]) -> Bool {
   reading.all(row => {
     [head, fragment, ..] = row.pieces else return true
+
+    // A cut would have kept the space before a whole word.
+    has_space =
+      source[row.first].trailer.starts_with(" ") or evidence.passage[row.first + 1].start > 0
+    if begins_phrase(fragment) and not has_space { return false }
     fragment.start >= evidence.wraps.last or head.may_end_mid_word()
   })
 }

@@ -132,7 +132,9 @@ fn Plan.unwrap(edit self, source: [Line], passage: [Shape], found: Table) -> Lis
   var reading = best_reading(choices)
   refused = lone_overflow(evidence, reading)
   if refused is not none { reading = choices.map(rivals => copy rivals[0]) }
-  @doubts.append(doubts_about(evidence, choices, reading).filter(doubt => doubt.first != refused))
+  @doubts.append(
+    doubts_about(source, evidence, choices, reading).filter(doubt => doubt.first != refused)
+  )
   prove if (old self).is_sound(passage) { @is_sound(evidence.passage) }
   var leftovers = @adopt(source, evidence, reading)
   if refused is some(at) { leftovers.push_unique(at) }
