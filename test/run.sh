@@ -45,3 +45,11 @@ if [ -w /dev/full ]; then
   "$PROGRAM" doubtful > out 2> /dev/full || code=$?
   test "$code" = 3
 fi
+
+# Each of these takes a second or two, unless every line makes the tool go back over earlier ones.
+awk 'BEGIN { for (i = 0; i < 200000; i++) print "+---+---+" }' > rules
+awk 'BEGIN { for (i = 0; i < 800000; i++) printf "x "; for (i = 0; i < 800000; i++) print "a" }' > long
+for email in rules long; do
+  (ulimit -t 30; "$PROGRAM" "$email" > out)
+  cmp "$email" out
+done
