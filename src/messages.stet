@@ -60,7 +60,7 @@ fn is_quoted_by_name(text: [u8]) -> Bool {
 
 pub fn is_authored(line: Line) -> Bool { not line.text.is_empty() and not is_boundary(line.text) }
 
-fn are_one_message(above: Line, below: Line) -> Bool {
+spec fn are_one_message(above: Line, below: Line) -> Bool {
   above.depth() == below.depth() and is_authored(above) and is_authored(below)
 }
 
@@ -80,8 +80,10 @@ fn first_passage(lines: [Line]) -> Passage {
   // It goes as far as it can.
   claim if lines.get(result.lines.size) is some(next) { not are_one_message(lines[0], next) }
 
-  end = lines.find_where(line => not are_one_message(lines[0], line)) else lines.size
-  Passage { lines: lines[..max(end, 1)] }
+  if not is_authored(lines[0]) { return Passage { lines: lines[..1] } }
+  depth = lines[0].depth()
+  end = lines.find_where(line => line.depth() != depth or not is_authored(line)) else lines.size
+  Passage { lines: lines[..end] }
 }
 
 pub fn split_passages(lines: [Line]) -> List<Passage> {

@@ -189,8 +189,10 @@ fn fills_columns(cells: [Cell]) -> Bool {
   cells.size > 1 and cells.all(cell => cell.column is not none)
 }
 
+// The top border and its fragments may come before the heading.
 pub fn Evidence.is_heading(self, at: Int) -> Bool {
-  at <= @found.first or (at <= @found.last and @passage[@found.first..at].all(is_border))
+  lowest = min(@found.last, @found.first + max_fragments + 1)
+  at <= @found.first or (at <= lowest and @passage[@found.first..at].all(is_border))
 }
 
 fn is_border(line: Shape) -> Bool { line.is_rule or line.text.size <= 2 }
