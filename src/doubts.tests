@@ -152,3 +152,17 @@ test "two lowercase labels that are taken for a wrap have their rows named" {
     "line 5 (input lines 6-7): {Reason.maybe_separate.message}",
   ]
 }
+
+test "where every piece lost its quotes, each is named, and the rows under them aren't" {
+  notes = mend.mend("""
+    > Status               Customer             Host
+    Date        Item          Quantity  Invoice
+    > Overdue              Globex
+    cache-56.example.net  2026-11-07  Rack rails           2  INV-57576
+    > Damaged in transit   Initech Europe GmbH  db-55.example.net
+    2026-12-06  27in monitor        12  INV-44571
+    """).notes
+  expect notes == ["1-2", "3-4", "5-6"].map(
+    range => "lines {range} (input lines {range}): {Reason.other_level.message}"
+  )
+}
