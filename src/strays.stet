@@ -21,7 +21,7 @@ pub fn doubts_across_passages(all_lines: [Line]) -> List<Doubt> {
       if is_authored(line) and could_be_piece(line) and is_under_row(all_lines, at) {
         found.push(Doubt { first: at - 1, end: at + 1, reason: :other_level })
       }
-    } else if line.depth() > above.depth() or is_boundary(line.text) {
+    } else if is_deepest(all_lines, at) or is_boundary(line.text) {
       if could_be_piece(line) and is_under_row(all_lines, at) {
         found.push(Doubt { first: at, end: at + 1, reason: :maybe_fragment })
       }
@@ -29,6 +29,12 @@ pub fn doubts_across_passages(all_lines: [Line]) -> List<Doubt> {
   }
 
   found
+}
+
+// A line that only goes back to the level of one just above it continues that message.
+fn is_deepest(all_lines: [Line], at: Int) -> Bool {
+  depth = all_lines[at].depth()
+  all_lines[..at].last_items(usual_fragments + 1).all(line => line.depth() < depth)
 }
 
 fn could_be_piece(line: Line) -> Bool {
@@ -43,22 +49,23 @@ fn is_under_row(all_lines: [Line], at: Int) -> Bool {
   for above in reverse max(at - 1 - usual_fragments, 0)..at {
     line = all_lines[above]
     if line.depth() != all_lines[at - 1].depth() { break }
-    if is_long_row(all_lines, above) { return true }
+    if is_row(all_lines, above) { return true }
     if not is_authored(line) or not could_be_piece(line) { break }
   }
 
   false
 }
 
-// One wide space is no sign of a row, unless a line nearby has it too.
-fn is_long_row(all_lines: [Line], at: Int) -> Bool {
+// A short line, or one with a single wide space, is a row only if it lines up with one nearby.
+fn is_row(all_lines: [Line], at: Int) -> Bool {
   if not is_authored(all_lines[at]) { return false }
   row = on_screen(all_lines[at])
-  if row.end <= narrowest_likely_width or row.cell_count() < 2 { return false }
-  if row.cell_count() > 2 { return true }
+  if row.cell_count() < 2 { return false }
+  if row.cell_count() > 2 and row.end > narrowest_likely_width { return true }
   nearby = all_lines[..at].last_items(usual_fragments + 1)
     + all_lines[at + 1..].first_items(usual_fragments + 1)
-  nearby.any(line => line_up(on_screen(line), row))
+  nearby.map(on_screen)
+    .any(other => max(row.end, other.end) > narrowest_likely_width and line_up(other, row))
 }
 
 fn on_screen(line: Line) -> Shape { Shape(line.text, line.quote.size + line.indent.size) }
