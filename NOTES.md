@@ -6,9 +6,19 @@
   if nothing else in the table is left over and the last row looks finished: it has its last cell,
   and that is a number or a border, or ends as an earlier row's does. Any other name can get a note.
 - **Should every join that only lengthens a last cell have a note?** A lowercase label, such as
-  "hardware" under "Paid", looks just like "requested" under "Refund". For now neither is noted, so
-  that plain wraps stay quiet. Nor is a label that's taken for a row's empty last cell, unless it's
-  a close call.
+  "hardware" under "Paid", looks just like "requested" under "Refund". For now both are noted, unless
+  another piece shows that the table was wrapped. A label such as "in stock" passes for such a piece.
+  A label that's taken for a row's empty last cell is noted only if it's a close call.
+- **Should a table be noted if its rows could be the halves of wider ones?** Rarely, every row's
+  second half lines up under its first, just like a table with two lines to a record. For now it's
+  left with no note. Noting it would also note intact tables that have a heading of two lines.
+- **Should short lines under the last row ever be joined?** "any ideas?" and "bob" can be taken for
+  the rest of its last cell, with a note. Refusing would leave more last rows broken.
+- **Should a spreadsheet's rows be mended, or only spared?** They have one tab between cells and
+  don't line up. Intact ones are left, but often with needless notes, and wrapped ones are seldom
+  mended rightly. Mending them would take counting tabs in place of alignment.
+- **Do "| " and "Ann> " count as quotation prefixes?** For now only `>` does. A table that's quoted by
+  name is left with no note, and a "|" before a fragment is joined along with it.
 
 ## Rules that must always hold
 1. Nothing that anyone wrote is lost, added or reordered. Only whitespace, line breaks and
@@ -26,13 +36,18 @@
 
 ## Other rules
 - A quotation prefix is all the `>` marks that begin a line, however they're spaced. So a fragment
-  that itself begins with `>` counts as quoted more deeply, and isn't joined.
+  that itself begins with `>` counts as quoted more deeply. It isn't joined, and has a note, as does
+  one that looks like the end of a message, such as "--".
 - A fragment that lost some of its `>` marks stays where it is, with a note, since it looks just like
   a short inline reply.
 - At one quoting level, a message ends at a header such as "From:", an attribution such as "Ann
-  wrote:", a title between dashes, a signature's "--", or a line that's quoted by name ("Ann> ").
-- A table ends at a blank line, where its message is interrupted, and at a new heading that has the
-  first word of its own, and one more. The very same heading ends it only after a sentence.
+  wrote:", a title between dashes, a signature's "--", or a line that's quoted by name ("Ann> "). In
+  any language, a single-spaced line with an address or a time is an attribution if it ends in ":".
+- A table ends at a blank line, where its message is interrupted, and at a new heading that follows
+  a sentence, or has the first word of its own and one more. The very same heading ends it only after
+  a sentence.
+- Lines of mostly lowercase words with evenly sized gaps are prose, unless their wide gaps line up on
+  about three lines.
 - A table takes at least two lines that line up, so a wrapped row with no neighbors is left alone,
   without a note.
 - Lines are joined and never split, so rows that were run together into a paragraph stay that way.
@@ -40,12 +55,17 @@
 - Up to eight fragments are joined to one row.
 - When joining and not joining are equally likely, the lines stay apart.
 - A line that's joined to the end of a row's last cell has the row named, unless it plainly runs on:
-  it begins with a lowercase word, and no intact row's last cell is just the words before it. So
-  are the rows of a last column that only some rows have, and that could be a set of labels.
+  it begins with a lowercase word, no intact row's last cell is just the words before it, and some
+  piece in the table adds a cell, is repeated or is tied on by a word such as "for". So are the rows
+  of a last column that only some rows have, and that could be a set of labels.
+- A row is named if its break may have been inside a word: after a hyphen, or where the table could
+  as well have been cut at a fixed width.
+- A whole sentence never lengthens a cell, and a date or a code like the first column's isn't moved
+  to a column that has none like it. Either can still follow a word such as "for".
 - A sentence, a sign-off or a count such as "(3 rows)" after the last row is never joined, and needs
   no note. Capitalized words with a full stop, such as "Inc.", aren't joined there either, but are
   noted like any other line that's left over.
 - In a mended table, every row's prefix is spelled like the first row's. A sentence or a label
   between the rows keeps its own.
-- Widths are columns on a screen, with a tab stop every eight. Bytes that aren't UTF-8 are measured
-  as Latin-1. MIME, quoted-printable and HTML aren't decoded.
+- Widths are columns on a screen, with a tab stop every eight. Bytes that aren't UTF-8 take one
+  column each. MIME, quoted-printable and HTML aren't decoded.

@@ -31,7 +31,7 @@ tablemend: line 5 (input line 6): left alone, but could belong to the row above
 
 The last line is a note, on standard error. "Spares" would have fitted on the line above, so it may
 be a label. The exit code is 0 with or without notes, 2 for a wrong option or unreadable input, and
-3 if the output couldn't be written.
+3 if the output or a note couldn't be written.
 
 ## How it decides
 It separates the messages, finds lines whose cells line up, and learns the columns and the wrap
@@ -59,6 +59,7 @@ messages in it.
 
 - **Nothing is lost (1).** The output has exactly the input's bytes, in order, apart from whitespace
   and the `>` marks that begin a line. The `>` of `a -> b` stays. The command prints just that text.
+  That a join neither splits a word nor runs two together, without a note, is only tested.
 - **Messages stay apart (2).** Each of those bytes stays at its quoting level. Each passage keeps its
   own bytes and the line break after it. Recognizing a boundary at one level, such as "Ann wrote:",
   is only tested.
@@ -69,6 +70,8 @@ messages in it.
     `|`. So is any other passage in which no line has two cells.
   - Three neighboring lines with the same cells in the same columns are never joined to each other.
     A passage that's all such lines is unchanged.
+  - So is a passage of three or more lines that have equally many tabs inside them, at least one, as
+    a spreadsheet's rows do.
   - A table's joins stay within eight lines of its rows, and never take a sentence, a sign-off or a
     count from above its first row or under its last.
   - A line that takes no part in a join can only have its prefix respelled, and only inside a table
@@ -80,7 +83,9 @@ messages in it.
 - **A piece that's left is named (8).** Take a line between a mended table's rows, or right under the
   last. It's joined, or has a "left alone" note with its own input line number, unless it lines up as
   a row, is a horizontal rule, or is under a full row that had room for its first word. Under the
-  last row, the proof also leaves out prose, a new heading and a single capitalized word.
+  last row, the proof also leaves out prose, a new heading and a single capitalized word. It stops at
+  the end of the passage, so naming a piece that looks like another message is only tested.
+- **No note is lost quietly.** The exit code isn't 0 if writing a note failed.
 
 Where these speak of a table, its rows, its columns or its width, they mean those that the tool
 found. Finding them is only tested. The claims are on `mend` (src/mend.stet) and `plan_repairs`
@@ -92,11 +97,14 @@ prose and other intact tables are left alone, such as one with labels or empty c
 doubtful row is seen to be so (6). That every doubt then becomes a note is proved. The notes' output
 line numbers, printing the notes, reading the input, and that the tool neither crashes nor hangs are
 only tested. The tests include made-up emails and invoices that are wrapped up to three times,
-invoices with section labels, neighboring tables, file listings, and a table of 20,000 rows.
+invoices with section labels, neighboring tables, file listings, spreadsheets, justified prose, and a
+table of 20,000 rows.
 
 A guess can be wrong. The usual mistake is a short line right under a long row, which looks just
 like that row's overflow or its missing last cell. Pasted code with aligned comments is the
-likeliest to have those, and labels in lowercase can be joined with no note. Two tables that share
-some columns, with no blank line between, can be taken for one, and the prose between them joined to
-a row. Rarely, a piece lines up with the first columns as well as the rows do. It's then taken for a
-row, and has no note.
+likeliest to have those, and a label in lowercase can be joined with no note in a table that was
+wrapped. Two tables that share some columns, with no blank line or sentence between, can be taken for
+one. Rarely, justified prose that was then wrapped is taken for a table, or a piece lines up with the
+first columns as well as the rows do. It's then taken for a row, and has no note.
+
+Ragged lines with many wide spaces and no real columns are slow: a few seconds for 500 of them.

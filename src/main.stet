@@ -17,6 +17,7 @@ fn main() -> u8 {
     last io.Reader.read_all returned input and io.printed() == mend.mend(input).text
   }
 
+  // Nor was any note lost.
   claim if result == 0 { Stderr.write never returned :failed(_) }
 
   options = cli.read<Options>("tablemend") catch e { return cli.report(e) }
