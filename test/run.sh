@@ -53,3 +53,18 @@ for email in rules long; do
   (ulimit -t 30; "$PROGRAM" "$email" > out)
   cmp "$email" out
 done
+
+# A log with unpadded fields has lines that line up by chance, and none that needs joining.
+awk 'function pick(choices,  all) {
+  seed = (seed * 75 + 74) % 65537
+  return all[seed % split(choices, all, ";") + 1]
+}
+BEGIN {
+  for (i = 0; i < 8000; i++)
+    printf "2027-01-04 %02d:%02d:%02d  %s  %s  %s  %s\n", i / 3600, i / 60 % 60, i % 60,
+      pick("INFO;DEBUG;WARN;ERROR"), pick("db.pool;billing;api;auth.session"),
+      pick("main;worker-1;worker-12"), pick("Connected to database;Order 1042 saved;User logged in")
+}' > log
+(ulimit -t 10; "$PROGRAM" log > out 2> notes)
+cmp log out
+test ! -s notes
