@@ -269,3 +269,28 @@ test "two tables with a sentence between them are mended as each would be alone"
     expect mend(first + second).text.utf8_lossy() == mend(first).text.utf8_lossy() + second
   }
 }
+
+test "whole rows are untouched and get no note, however wide their gaps are" {
+  set_time_limit(120s)
+  spread = each(1, 3, 9)
+  for seed in 0..100 {
+    var rng = random.new(seed), email = ""
+    var fields = rng.sample(Field.all, rng.between(0, 4)) + [Field.status, Field.total]
+    rng.shuffle(edit fields)
+
+    // Whole rows' first words all have a digit or none does, which isn't so of the items.
+    fields = rng.sample(Field.all.filter(field => field is not :item), 1) + fields
+    for row in 0..rng.between(4, 10) {
+      email += if rng.below(4) == 0 { ">" } else { "> " }
+      for at, field in fields {
+        if at > 0 { email += " ".repeat(2 + rng.below(spread)) }
+        email += if row == 0 { field.heading } else { draw_value(edit rng, field) }
+      }
+
+      email += "\n"
+    }
+
+    mended = mend(email)
+    expect mended.text.utf8_lossy() == email and mended.notes == []
+  }
+}

@@ -33,6 +33,13 @@ pub fn plan_repairs(source: [Line]) -> Plan {
     if rules.is_intact_row(measured, at) { not is_joined(result.edits, at) }
   }
 
+  // A whole row is neither joined to the line above it nor noted as a piece, however ragged it is.
+  claim every at in 0..source.size {
+    if rules.is_whole_row(measured, at) {
+      not is_joined(result.edits, at) and not names_line(result.doubts, at)
+    }
+  }
+
   // Where nothing is joined, nothing changes at all.
   claim result.keeps_all() or result.edits.any(change => change is :join(_))
   claim if source.all(line => shapes.is_plain_prose(line.text)) { result.keeps_all() }

@@ -152,6 +152,22 @@ pub spec fn have_same_columns(above: Shape, below: Shape) -> Bool {
     }
 }
 
+// Rule 9. The line is one of three neighbors that have the same kinds of cells.
+pub spec fn is_whole_row(passage: [Shape], at: Int) -> Bool {
+  are_whole_rows(passage, at - 2) or are_whole_rows(passage, at - 1) or are_whole_rows(passage, at)
+}
+
+pub spec fn are_whole_rows(passage: [Shape], start: Int) -> Bool {
+  if start < 0 or start + 3 > passage.size { return false }
+  top = passage[start]
+  cells = top.lettered_cells()
+  cells.size >= 3 and cells.has(true) and cells.has(false) and every at in start..start + 3 {
+    not passage[at].text.has('|')
+      and passage[at].lettered_cells() == cells
+      and passage[at].has_digit_in_first_word() == top.has_digit_in_first_word()
+  }
+}
+
 pub spec fn has_no_columns(passage: [Shape]) -> Bool {
   every line in passage { line.cell_count() <= 1 }
 }

@@ -78,6 +78,29 @@ pub fn Shape.cell_count(self) -> Int { @words.count(word => word.opens_cell) }
 pub fn Shape.has_digit(self) -> Bool { @text.any(byte => byte.is_digit()) }
 pub fn Shape.tab_count(self) -> Int { @text.count(byte => byte == '\t') }
 
+pub fn Shape.has_digit_in_first_word(self) -> Bool {
+  @words.first() is some(word) and word.text.any(byte => byte.is_digit())
+}
+
+// For each cell, whether it has a letter. Here any two spaces part cells, and nothing else does.
+pub fn Shape.lettered_cells(self) -> List<Bool> {
+  var cells: List<Bool> = [false], spaces = 0, at = 0
+  while at < @text.size {
+    (c, size) = char_at(@text, at)
+    at += size
+    if ink(c) is :blank and c != '\t' {
+      spaces += 1
+      continue
+    }
+
+    if spaces >= 2 { cells.push(false) }
+    if unicode.is_letter(c) { cells[cells.size - 1] = true }
+    spaces = 0
+  }
+
+  cells
+}
+
 pub fn Shape.ends_with_link(self) -> Bool { @words.last() is some(word) and word.is_link() }
 
 // Whether the line is one run of words at the margin, as prose and labels are.
