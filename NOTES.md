@@ -28,11 +28,16 @@
 3. Ordinary prose comes out exactly as it went in.
 4. A table that's already intact comes out exactly as it went in.
 5. A wrapped row comes back on one line, with its cells under the columns of the intact rows, unless
-   rule 7 forbids it.
+   rule 7 or 9 forbids it.
 6. When a row could as well be read another way, I'm told which row it is.
 7. A table is never changed on the strength of one line that would only lengthen a last cell.
 8. When a table is mended and one of its rows is left in pieces, a note names the piece that was
-   left.
+   left, unless that looks like a whole row.
+9. Whole rows are never joined to each other, however ragged their columns. Three neighboring lines
+   with no `|` are whole rows if they have equally many cells, at least three, counting any two spaces
+   as a gap; the same cells have a letter in each, and some cells have one and some don't; and their
+   first words all have a digit, or none does. None of the three is joined to the line above it or
+   noted as a piece, though one may take its own overflow.
 
 ## Other rules
 - A quotation prefix is all the `>` marks that begin a line, however they're spaced. So a fragment
@@ -52,6 +57,7 @@
   without a note.
 - Lines are joined and never split, so rows that were run together into a paragraph stay that way.
 - Three neighboring lines with the same cells in the same columns are never joined to each other.
+- In rule 9, a letter is one of any alphabet, and a no-break space is a space.
 - Up to eight fragments are joined to one row.
 - When joining and not joining are equally likely, the lines stay apart.
 - A line that's joined to the end of a row's last cell has the row named, unless it plainly runs on:

@@ -25,6 +25,8 @@ pub table Reason     | message: Str {
 // About the lines `first..end` of the input.
 pub data Doubt { first: Int, end: Int, reason: Reason }
 
+pub fn Doubt.is_about_piece(self) -> Bool { @reason is :maybe_fragment | :fits_nowhere }
+
 pub fn doubts_about(
   source: [Line],
   evidence: Evidence,

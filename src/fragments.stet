@@ -2,6 +2,7 @@
 // and lists often have a few lines that line up, and these rules keep them as they are.
 import ./rules
 import ./shapes { Shape, is_list_marker }
+import ./whole_rows { is_whole_row }
 
 const nearby_lines = 12
 
@@ -23,7 +24,7 @@ pub fn could_follow(head: Shape, line: Shape) -> Bool {
 pub fn is_next_row(passage: [Shape], at: Int) -> Bool {
   claim if rules.is_intact_row(passage, at) { result }
 
-  if is_next_in_sheet(passage, at) { return true }
+  if is_next_in_sheet(passage, at) or is_whole_row(passage, at) { return true }
   matches_above(passage, at) and (matches_above(passage, at - 1) or matches_above(passage, at + 1))
 }
 

@@ -74,6 +74,23 @@ fn line_starts(text: Str) -> List<Int> {
   starts
 }
 
+fn kinds_of_cells(line: Str) -> (Bool, List<Bool>) {
+  (first_word, _) = line.cut(' ')
+  cells = line.split_text("  ").filter(cell => not cell.is_blank())
+  (
+    first_word.bytes.any(byte => byte.is_digit()),
+    cells.map(cell => cell.bytes.any(byte => byte.is_letter())),
+  )
+}
+
+fn looks_like_whole_row(text: [Text], at: Int) -> Bool {
+  kinds = kinds_of_cells(text[at])
+  if kinds.1.size < 3 or not kinds.1.has(true) or not kinds.1.has(false) { return false }
+  any start in max(at - 2, 0)..min(at + 1, text.size - 2) {
+    text[start..start + 3].all(line => kinds_of_cells(line) == kinds)
+  }
+}
+
 test "a piece that's left over has a note with its own line number" {
   set_time_limit(120s)
   replies = each(1, 2, 3)
@@ -88,6 +105,7 @@ test "a piece that's left over has a note with its own line number" {
     output_starts = line_starts(mended.text.utf8_lossy())
     for at, start in line_starts(quoted(wrapped)) {
       if row_starts.has(start) or not output_starts.has(start) { continue }
+      if looks_like_whole_row(wrapped, at) { continue }
       (first_word, _) = wrapped[at].cut(' ')
       if mended.has_repairs or wrapped[at - 1].size + 1 + first_word.size > longest {
         expect mended.notes.any(note => note.contains("(input line {at + 1}): left alone"))

@@ -5,6 +5,7 @@ import ./rows { Evidence, Row, end_of, is_in_order }
 import ./rules { ReadTable, leaves_piece }
 import ./shapes { Shape }
 import ./tables { is_new_heading, words_line_up }
+import ./whole_rows { is_whole_row }
 
 pub fn find_leftovers(evidence: Evidence, reading: [Row]) -> List<Int> {
   spec whole = ReadTable { evidence, reading }
@@ -31,7 +32,8 @@ pub fn find_leftovers(evidence: Evidence, reading: [Row]) -> List<Int> {
       continue
     }
 
-    if leftovers.is_empty() and is_name(line) and is_finished(evidence, reading, above) { break }
+    could_sign_off = is_name(line) and is_finished(evidence, reading, above)
+    if could_sign_off and leftovers.all(other => is_whole_row(evidence.passage, other)) { break }
     if is_piece { leftovers.push(at) }
     may_go_on = line.cell_count() > 1 or (is_piece and is_mended)
     if not may_go_on { break }

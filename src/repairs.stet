@@ -12,6 +12,7 @@ import ./rows { Evidence, Row, end_of }
 import ./rules { ReadTable, follows_tables, names_line }
 import ./shapes { Shape, tab_stop }
 import ./tables { Table, find_table }
+import ./whole_rows { is_whole_row }
 import ./widths { Widths }
 
 part proofs/repairs
@@ -51,7 +52,9 @@ pub fn plan_repairs(source: [Line]) -> Plan {
   // Each piece that's left over has a note of its own.
   claim every each in result.tables { rules.has_every_line(each.evidence.found, each.reading) }
   claim every at in 0..source.size {
-    if result.leaves(at) { is_joined(result.edits, at) or names_line(result.doubts, at) }
+    if result.leaves(at) and not rules.is_whole_row(measured, at) {
+      is_joined(result.edits, at) or names_line(result.doubts, at)
+    }
   }
 
   passage = shapes.measure(source)
@@ -84,6 +87,7 @@ pub fn plan_repairs(source: [Line]) -> Plan {
   proof edits_need_joins(plan, passage)
   proof spares_intact_tables(plan, passage)
   plan.note_leftovers(leftovers + latest)
+  plan.drop_notes_on_rows(passage)
   plan
 }
 
@@ -152,7 +156,7 @@ fn Plan.note_leftovers(edit self, leftovers: [Int]) {
   claim identical(self, Plan { ..old self, doubts: @doubts })
   claim every at in leftovers { is_joined(@edits, at) or names_line(@doubts, at) }
 
-  left_alone = @doubts.filter(doubt => doubt.reason is :maybe_fragment | :fits_nowhere)
+  left_alone = @doubts.filter(doubt => doubt.is_about_piece())
   noted = Set.of(left_alone.map(doubt => (doubt.first, doubt.end)))
   for done, at in leftovers {
     invariant every doubt in left_alone { @doubts.has(doubt) }
@@ -164,6 +168,16 @@ fn Plan.note_leftovers(edit self, leftovers: [Int]) {
       @doubts.push(Doubt { first: at, end: at + 1, reason: :maybe_fragment })
     }
   }
+}
+
+// A row that doesn't line up is left over too, but it's no piece.
+fn Plan.drop_notes_on_rows(edit self, passage: [Shape]) {
+  claim identical(self, Plan { ..old self, doubts: @doubts })
+  claim every at in 0..passage.size {
+    names_line(@doubts, at) == (names_line(old @doubts, at) and not rules.is_whole_row(passage, at))
+  }
+
+  @doubts.retain(doubt => not (doubt.is_about_piece() and is_whole_row(passage, doubt.first)))
 }
 
 // Returns the table's only fragment, if it would just lengthen a row's last cell. Nothing tells

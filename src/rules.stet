@@ -137,11 +137,12 @@ pub spec fn is_sheet(passage: [Shape]) -> Bool {
   passage.size >= 3 and every line in passage { line.tab_count() == passage[0].tab_count() > 0 }
 }
 
-// Any row of either kind of table but its first.
+// Any row of either kind of table but its first, or any whole row.
 pub spec fn is_intact_row(passage: [Shape], at: Int) -> Bool {
   is_intact_table(passage, at - 2, at + 1)
     or is_intact_table(passage, at - 1, at + 2)
     or (0 < at < passage.size and is_sheet(passage))
+    or is_whole_row(passage, at)
 }
 
 pub spec fn have_same_columns(above: Shape, below: Shape) -> Bool {

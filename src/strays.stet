@@ -7,6 +7,7 @@ import ./lines { Line }
 import ./messages { is_authored, is_boundary }
 import ./shapes { Shape }
 import ./tables { line_up }
+import ./whole_rows { is_whole_row }
 import ./widths { narrowest_likely_width }
 
 // Two replies leave up to this many fragments under the beginning of a row.
@@ -28,7 +29,12 @@ pub fn doubts_across_passages(all_lines: [Line]) -> List<Doubt> {
     }
   }
 
-  found
+  found.filter(doubt => not is_whole(all_lines, doubt.end - 1))
+}
+
+fn is_whole(all_lines: [Line], at: Int) -> Bool {
+  above = all_lines[..at].last_items(2)
+  is_whole_row((above + all_lines[at..].first_items(3)).map(on_screen), above.size)
 }
 
 // A line that only goes back to the level of one just above it continues that message.

@@ -35,3 +35,51 @@ test "nor are rows that differ in the space after their marks" {
     """
   expect mend(email) == untouched(email)
 }
+
+fn whole_lines(text: Str) -> List<Int> {
+  passage = text.lines().map(line => Shape(line, 0))
+  List.filled_by(passage.size, at => at).filter(at => is_whole_row(passage, at))
+}
+
+test "it takes three neighbors with the same kinds of cells" {
+  third = each("A-3  Cogs Inc.  7", "3 b      Жук  €7", "A-3\u{a0} 東京  -")
+  expect whole_lines("Id  Name  Qty\nA-1  Acme  2\nA-2   Bolt and Sons  15\n{third}\nx")
+    == [1, 2, 3]
+}
+
+test "a line that differs in any of those ways isn't a third" {
+  third = each(
+    "A-3  Cogs 7",
+    "A-3  Cogs\t\t7",
+    "A-3  Cogs  7  8",
+    "A-3  Cogs  7kg",
+    "A 3  Cogs  7",
+    "A-3  Co|gs  7",
+    "and\nA-3  Cogs  7",
+  )
+  expect whole_lines("A-1  Acme  2\nA-2   Bolt and Sons  15\n{third}") == []
+}
+
+test "two cells aren't enough, nor are cells of one kind" {
+  expect whole_lines(each("Acme  2\n", "A-1  Acme  Sent\n", "1  2.00  3\n").repeat(3)) == []
+}
+
+test "a whole row can still take its own overflow" {
+  broken = """
+    Invoice    Date        Customer             Total  Status
+    INV-10001  2026-01-04  Acme Ltd            120.00  Waiting
+    for courier
+    INV-10002  2026-02-04  Contoso            99.00  Paid
+    INV-10003  2026-03-04   Northwind Traders  200.00  OK
+    INV-10004  2026-03-09  Globex              310.00  Damaged
+    in transit
+    """
+  expect mend(broken).text.utf8_lossy() == broken.replace("\nfor", " for").replace("\nin", " in")
+}
+
+test "a whole row isn't noted as a piece of another message's row" {
+  rows = "INV-10001  2026-01-04  Northwind Traders  120.00\n".repeat(3)
+  quoted = rows.replace("INV", "> INV")
+  email = each(quoted + rows, rows + quoted)
+  expect mend(email) == untouched(email)
+}
