@@ -312,3 +312,35 @@ test "whole rows are untouched and get no note, however wide their gaps are" {
     expect mended.text.utf8_lossy() == email and mended.notes == []
   }
 }
+
+const remarks: List<Text> = [
+  "The next ones were sent in March.",
+  "Why was this one charged twice?",
+  "any ideas?",
+  "Still open?",
+  "This one is wrong!",
+  "These are from 2026:",
+  "Please refund INV-10001.",
+  "2 more?",
+]
+
+test "a remark among wrapped rows comes out byte for byte, as does what follows the last" {
+  set_time_limit(120s)
+  rows_per_remark = each(1, 4)
+  for seed in 0..100 {
+    var rng = random.new(seed), email = "", added = List<Text>()
+    rows = draw_invoices(edit rng)
+    width = rng.between(56, 78)
+    for at, row in rows {
+      email += quoted(wrap_at_each([row], [width])).replace(">", "> >")
+      is_last = at == rows.size - 1
+      if at == 0 or (rng.below(rows_per_remark) > 0 and not is_last) { continue }
+      remark = ">> {remarks[rng.below(remarks.size)]} \n{if is_last { ">> bob\n" } else { "" }}"
+      email += remark
+      added.push(remark)
+    }
+
+    text = mend(email).text.utf8_lossy()
+    for remark in added { expect text.count(remark) == email.count(remark) }
+  }
+}

@@ -41,6 +41,15 @@ pub fn plan_repairs(source: [Line]) -> Plan {
     }
   }
 
+  // A remark keeps its own line and its prefix, and under the last row it ends the table.
+  claim every at in 0..source.size {
+    if rules.is_spared_remark(measured, result.tables, at) {
+      result.edits[at] is :keep and not is_joined(result.edits, at + 1)
+    }
+  }
+
+  claim every each in result.tables { each.stops_at_remark(measured) }
+
   // Where nothing is joined, nothing changes at all.
   claim result.keeps_all() or result.edits.any(change => change is :join(_))
   claim if source.all(line => shapes.is_plain_prose(line.text)) { result.keeps_all() }

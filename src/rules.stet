@@ -2,6 +2,7 @@
 import ./costs
 import ./doubts { Doubt }
 import ./leftovers
+import ./remarks { is_remark }
 import ./rewrite { Edit, is_joined }
 import ./rows { Evidence, Row, end_of }
 import ./shapes { Shape }
@@ -166,6 +167,24 @@ pub spec fn are_whole_rows(passage: [Shape], start: Int) -> Bool {
     not passage[at].text.has('|')
       and passage[at].lettered_cells() == cells
       and passage[at].has_digit_in_first_word() == top.has_digit_in_first_word()
+  }
+}
+
+// Rule 10. The line is a remark, and out of reach of any table whose rows end in sentences.
+pub spec fn is_spared_remark(passage: [Shape], all_tables: [ReadTable], at: Int) -> Bool {
+  passage.get(at) is some(line) and is_remark(line) and every each in all_tables {
+    found = each.evidence.found
+    not found.ends_in_sentences or at < found.first - 8 or at > found.last + 8
+  }
+}
+
+// Nothing is joined from a remark under the last row on.
+pub spec fn ReadTable.stops_at_remark(self, passage: [Shape]) -> Bool {
+  found = @evidence.found
+  found.ends_in_sentences or every at, line in passage {
+    if at > found.last and is_remark(line) {
+      every row in @reading { row.pieces.size == 1 or end_of(row) <= at }
+    }
   }
 }
 

@@ -21,6 +21,7 @@ pub data Table {
   // and the last row may have fragments.
   start: Int,
   end: Int,
+  ends_in_sentences: Bool = false,  // whether most rows do, so that a piece can look like a remark
 }
 
 pub spec fn Table.has_sane_bounds(self) -> Bool {
