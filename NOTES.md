@@ -12,8 +12,6 @@
 - **Should a table be noted if its rows could be the halves of wider ones?** Rarely, every row's
   second half lines up under its first, just like a table with two lines to a record. For now it's
   left with no note. Noting it would also note intact tables that have a heading of two lines.
-- **Should short lines under the last row ever be joined?** "any ideas?" and "bob" can be taken for
-  the rest of its last cell, with a note. Refusing would leave more last rows broken.
 - **Should a spreadsheet's rows be mended, or only spared?** They have one tab between cells and
   don't line up. Intact ones are left, but often with needless notes, and wrapped ones are seldom
   mended rightly. Mending them would take counting tabs in place of alignment.
@@ -28,7 +26,7 @@
 3. Ordinary prose comes out exactly as it went in.
 4. A table that's already intact comes out exactly as it went in.
 5. A wrapped row comes back on one line, with its cells under the columns of the intact rows, unless
-   rule 7 or 9 forbids it.
+   rule 7, 9 or 10 forbids it.
 6. When a row could as well be read another way, I'm told which row it is.
 7. A table is never changed on the strength of one line that would only lengthen a last cell.
 8. When a table is mended and one of its rows is left in pieces, a note names the piece that was
@@ -38,6 +36,10 @@
    as a gap; the same cells have a letter in each, and some cells have one and some don't; and their
    first words all have a digit, or none does. None of the three is joined to the line above it or
    noted as a piece, though one may take its own overflow.
+10. A remark between a table's rows, or under the last, comes out exactly as it went in. Under the
+    last row it ends the table. A remark is a single-spaced line that has two or more words and ends
+    in `?`, or else has three or more, begins with a capital, has a lowercase word, and ends in `.`,
+    `!` or `:`. The one exception is a table where most rows end in one of those four marks.
 
 ## Other rules
 - A quotation prefix is all the `>` marks that begin a line, however they're spaced. So a fragment
@@ -58,6 +60,11 @@
 - Lines are joined and never split, so rows that were run together into a paragraph stay that way.
 - Three neighboring lines with the same cells in the same columns are never joined to each other.
 - In rule 9, a letter is one of any alphabet, and a no-break space is a space.
+- In rule 10, a lowercase word is one that begins with a lowercase letter. "Most rows" leaves out the
+  heading, looks past a closing border, and takes at least two. What looks like a remark counts as a
+  row's ending only if the row lacks a cell without it, or could run on into it.
+- A remark can still have a "left alone" note, where it could be the rest of a row. Under the last row
+  of a table that wasn't mended, that takes a close call.
 - Up to eight fragments are joined to one row.
 - When joining and not joining are equally likely, the lines stay apart.
 - A line that's joined to the end of a row's last cell has the row named, unless it plainly runs on:

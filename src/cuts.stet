@@ -4,6 +4,7 @@ import ./costs
 import ./doubts { Doubt }
 import ./fragments { is_next_row }
 import ./lines { Line }
+import ./remarks { is_set_apart }
 import ./rows { Row, covers, end_of }
 import ./rules { has_every_line }
 import ./shapes { Shape }
@@ -19,7 +20,7 @@ spec fn is_row_of(passage: [Shape], found: Table, row: Row) -> Bool {
   found.first <= row.first <= found.last
     and end_of(row) <= found.end
     and rows.is_fair(passage, row)
-    and every at in row.first..end_of(row) { not rows.is_prose_outside(passage, found, at) }
+    and every at in row.first..end_of(row) { not rows.is_prose(passage, found, at) }
 }
 
 // Returns the table's rows, or none if it wasn't cut in this way.
@@ -36,7 +37,7 @@ pub fn undo_cuts(source: [Line], passage: [Shape], found: Table) -> List<Row>? {
     invariant every done in reading { is_row_of(passage, found, done) and end_of(done) <= at }
 
     // Any other fragment shows that the lines were wrapped at their spaces.
-    if not found.is_member(at) { return none }
+    if not found.is_member(at) or is_set_apart(passage, found, at) { return none }
     var row = Row { first: at, pieces: [passage[at]] }
     while full_width(source[at], passage[at]) == width {
       invariant end_of(row) == at + 1 and is_row_of(passage, found, row)
@@ -44,6 +45,7 @@ pub fn undo_cuts(source: [Line], passage: [Shape], found: Table) -> List<Row>? {
       at += 1
       if at == found.end or found.is_anchor(at) or is_next_row(passage, at) { return none }
       if at > found.last and costs.reads_as_prose(passage[at]) { return none }
+      if is_set_apart(passage, found, at) { return none }
       row.pieces.push(passage[at].moved_to(row.pieces.size * width + passage[at].start))
     }
 

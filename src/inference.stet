@@ -4,6 +4,7 @@ import ./costs
 import ./fragments { could_follow }
 import ./layout { Layout }
 import ./readings { best_reading }
+import ./remarks { is_set_apart }
 import ./rows { Evidence, Row }
 import ./shapes { Shape }
 import ./tables { Table, has_edges_of }
@@ -158,6 +159,7 @@ fn learn_from_first_reading(evidence: Evidence) -> Lessons {
     evidence.found.is_between_rows(row.first)
       and not row.is_joined()
       and costs.could_be_label(evidence.pattern, row.pieces[0])
+      and not is_set_apart(evidence.passage, evidence.found, row.first)
       and is_break_deliberate(evidence, row.first)
   })
 

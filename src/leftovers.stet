@@ -1,6 +1,7 @@
 // Finds the lines of a table that ended up in none of its rows. It doesn't ask how near they came
 // to being joined, since a bad guess is just when they have to be named.
 import ./costs
+import ./remarks { is_set_apart }
 import ./rows { Evidence, Row, end_of, is_in_order }
 import ./rules { ReadTable, leaves_piece }
 import ./shapes { Shape }
@@ -25,6 +26,10 @@ pub fn find_leftovers(evidence: Evidence, reading: [Row]) -> List<Int> {
     if at <= evidence.found.first or at == evidence.passage.size { continue }
     line = reading.get(position + 1)?.shape() else copy evidence.passage[at]
     if at > evidence.found.last and ends_table(evidence, line, at) { break }
+    is_last_remark = at > evidence.found.last and is_set_apart(evidence.passage, evidence.found, at)
+
+    // In a table that was wrapped, even a remark could be the rest of the last row.
+    if is_last_remark and not is_mended { break }
     if is_row(evidence, above, line, is_mended) { continue }
     is_piece = could_be_overflow(evidence, above, line, is_mended)
     if at <= evidence.found.last {
@@ -35,7 +40,7 @@ pub fn find_leftovers(evidence: Evidence, reading: [Row]) -> List<Int> {
     could_sign_off = is_name(line) and is_finished(evidence, reading, above)
     if could_sign_off and leftovers.all(other => is_whole_row(evidence.passage, other)) { break }
     if is_piece { leftovers.push(at) }
-    may_go_on = line.cell_count() > 1 or (is_piece and is_mended)
+    may_go_on = line.cell_count() > 1 or (is_piece and is_mended and not is_last_remark)
     if not may_go_on { break }
   }
 

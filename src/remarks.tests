@@ -1,4 +1,5 @@
 import ./mend { mend }
+import ./round_trip
 
 fn mended(email: Str) -> Text { mend(email).text.utf8_lossy() }
 
@@ -71,4 +72,74 @@ test "under the last row, it ends the table" {
     > bob
 
     """
+}
+
+test "an indented remark keeps its prefix too" {
+  broken = """
+    > > Order  Customer           Qty    Total  Status
+    > > 1001   Acme Ltd             2    10.00  Sent
+    >>     Was it really?
+    > > 1002   Bolt and Sons       15   112.50
+    > > Backordered
+    """
+  expect mended(broken) == broken.replace("\n> > Back", "  Back")
+}
+
+test "a remark that could be an empty last cell is left, and noted" {
+  email = """
+    Order  Customer           Qty    Total     Status
+    1001   Acme Ltd             2    10.00     Not sent
+    1002   Cogs                 1     3.00     Held up
+    1003   Bolt and Sons       15   112.50
+    Backordered since last May.
+    """
+  expect mended(email) == email
+  expect mend(email).notes
+    == ["line 5 (input line 5): left alone, but could belong to the row above"]
+}
+
+test "a remark under an intact table needs no note" {
+  expect mend("Order  Qty  Total\n1001     2  10.00\n1002    15  12.50\nany ideas?\nbob").notes
+    == []
+}
+
+test "a remark isn't taken for a sign that other pieces are labels" {
+  broken = """
+    Invoice    Date        Customer       Qty   Price
+    Total
+    ---------  ----------  -------------  ---  ------
+    --------
+    Please refund the first.
+    INV-71873  2026-09-13  Wingtip          7  873.77
+    1,559.84
+    INV-33556  2026-09-18  Tailspin Toys   11   97.56
+    5,784.94
+    """
+  remark = "Please refund the first.\n"
+  expect mended(broken).replace(remark, "") == mended(broken.replace(remark, ""))
+  expect mended(broken).lines().size == 5
+}
+
+test "error messages and questions come back, though their pieces look like remarks" {
+  intact = """
+    Time      Host                  Component     Message
+    10:00:01  cache-22.example.net  auth.session  The disk is full.
+    10:00:02  db-38.example.net     billing.jobs  Is the host up?
+    10:00:03  db-17.example.net     api.gateways  The disk is full.
+    10:00:04  web-01.example.net    auth.session  Is the key still valid?
+    """
+  broken = round_trip.wrap_at_each(intact.lines().map(line => copy line), [each(49, 53)])
+  expect mended(broken.join("\n")) == intact
+}
+
+test "a remark doesn't tip a table whose other rows are split" {
+  broken = """
+    Invoice     Date         Host                 Message
+    INV-73645   2026-05-15   web-64.example.net   Timed out.
+    INV-39189   2026-01-11   db-76.example.net    Waiting for
+    courier
+    any ideas?
+    INV-46885   2026-02-12   db-89.example.net    Paid
+    """
+  expect mended(broken).contains("\nany ideas?\n")
 }

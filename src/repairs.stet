@@ -7,6 +7,7 @@ import ./layout { Layout }
 import ./leftovers { find_leftovers }
 import ./lines { Line }
 import ./readings { best_reading }
+import ./remarks { is_set_apart, with_row_endings }
 import ./rewrite { Edit, Gap, is_joined }
 import ./rows { Evidence, Row, end_of }
 import ./rules { ReadTable, follows_tables, names_line }
@@ -69,12 +70,14 @@ pub fn plan_repairs(source: [Line]) -> Plan {
   passage = shapes.measure(source)
   var plan = Plan { edits: List.filled(source.size, Edit.keep) }, from = 0
   var leftovers = List<Int>(), latest = List<Int>()
-  while find_table(passage, from) is some(found) {
+  while find_table(passage, from) is some(next) {
     invariant plan.edits.size == source.size and plan.is_sound(passage)
     invariant if rules.has_no_columns(passage) { plan.keeps_all() }
     invariant every at in 0..source.size {
       if plan.leaves(at) { leftovers.has(at) or (latest.has(at) and at <= from) }
     }
+
+    found = with_row_endings(passage, next)
 
     // The table before looked past its last row, but this one is the judge of its own lines.
     leftovers.append(latest.filter(at => at <= found.first))
@@ -95,6 +98,7 @@ pub fn plan_repairs(source: [Line]) -> Plan {
 
   proof edits_need_joins(plan, passage)
   proof spares_intact_tables(plan, passage)
+  proof spares_remarks(plan, passage)
   plan.note_leftovers(leftovers + latest)
   plan.drop_notes_on_rows(passage)
   plan
@@ -186,7 +190,8 @@ fn Plan.drop_notes_on_rows(edit self, passage: [Shape]) {
     names_line(@doubts, at) == (names_line(old @doubts, at) and not rules.is_whole_row(passage, at))
   }
 
-  @doubts.retain(doubt => not (doubt.is_about_piece() and is_whole_row(passage, doubt.first)))
+  @doubts =
+    @doubts.filter(doubt => not (doubt.is_about_piece() and is_whole_row(passage, doubt.first)))
 }
 
 // Returns the table's only fragment, if it would just lengthen a row's last cell. Nothing tells
@@ -276,6 +281,7 @@ fn even_out_prefixes(edit edits: [Edit], source: [Line], evidence: Evidence, rea
   for row in reading {
     at = row.first
     if at < found.first or at > found.last or edits[at] is not :keep { continue }
+    if is_set_apart(evidence.passage, found, at) { continue }
     is_row = found.is_member(at) or row.is_joined() or not row.pieces[0].is_plain_text()
     if is_row and source[at].quote != source[found.first].quote {
       edits[at] = :requote(found.first)

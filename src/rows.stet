@@ -2,6 +2,7 @@
 import ./costs
 import ./fragments
 import ./layout { Cell, Layout }
+import ./remarks { is_set_apart }
 import ./rules
 import ./shapes { Shape }
 import ./tables { Table, max_fragments }
@@ -87,16 +88,17 @@ pub spec fn is_fair(passage: [Shape], row: Row) -> Bool {
     and every at in row.first + 1..end_of(row) { not rules.is_intact_row(passage, at) }
 }
 
-// A sentence, a sign-off or a count, above the table's first row or under its last.
-pub spec fn is_prose_outside(passage: [Shape], found: Table, at: Int) -> Bool {
+// A remark, or else a sentence, a sign-off or a count above the table's first row or under its
+// last.
+pub spec fn is_prose(passage: [Shape], found: Table, at: Int) -> Bool {
+  if rules.is_set_apart(passage, found, at) { return true }
   (at < found.first or at > found.last)
     and passage.get(at) is some(line)
     and costs.reads_as_prose(line)
 }
 
 pub spec fn spares_prose(passage: [Shape], found: Table, row: Row) -> Bool {
-  row.pieces.size == 1
-    or every at in row.first..end_of(row) { not is_prose_outside(passage, found, at) }
+  row.pieces.size == 1 or every at in row.first..end_of(row) { not is_prose(passage, found, at) }
 }
 
 // It costs more than a rival that leaves out its last line.
@@ -107,7 +109,7 @@ pub spec fn is_undercut(row: Row, rivals: [Row]) -> Bool {
 // A row that takes in prose is only offered so that a near miss can be noted.
 spec fn Evidence.may_offer(self, row: Row, rivals: [Row]) -> Bool {
   spares_prose(@passage, @found, row)
-    or (is_prose_outside(@passage, @found, end_of(row) - 1) and is_undercut(row, rivals))
+    or (is_prose(@passage, @found, end_of(row) - 1) and is_undercut(row, rivals))
 }
 
 // Its last line costs nothing alone, so the row can't be in the best reading.
@@ -142,7 +144,7 @@ fn Evidence.rows_from(self, first: Int, limit: Int) -> List<Row> {
   }
 
   claim every row in result { @may_offer(row, result) }
-  claim if is_prose_outside(@passage, @found, first) { result[0].cost == 0 }
+  claim if is_prose(@passage, @found, first) { result[0].cost == 0 }
 
   var rows: List<Row> = [Row { first, pieces: [@passage[first]], cost: @cost_alone(first) }]
   var beam = copy rows
@@ -157,7 +159,7 @@ fn Evidence.rows_from(self, first: Int, limit: Int) -> List<Row> {
 
     invariant every row in beam { rows.has(row) }
     invariant every row in rows { @may_offer(row, rows) }
-    invariant every at in first..next - 1 { not is_prose_outside(@passage, @found, at) }
+    invariant every at in first..next - 1 { not is_prose(@passage, @found, at) }
 
     if beam.is_empty() or not @could_continue(first, next) { break }
     beam = cheapest(beam.flat_map(row => @extensions(row, @passage[next])))
@@ -206,8 +208,9 @@ fn Evidence.could_continue(self, first: Int, next: Int) -> Bool {
   @found.is_anchor(first) or @could_begin_row(first)
 }
 
-// Whether the line is a section's label, or the prose around the table.
+// Whether the line is a section's label, a remark, or the prose around the table.
 fn Evidence.stands_alone(self, at: Int) -> Bool {
+  if is_set_apart(@passage, @found, at) { return true }
   if @has_labels and costs.could_be_label(@pattern, @passage[at]) { return true }
   not @found.is_between_rows(at) and costs.reads_as_prose(@passage[at])
 }
@@ -240,7 +243,7 @@ spec fn Evidence.extends(self, longer: Row, row: Row) -> Bool {
   longer.first == row.first
     and longer.pieces.size == row.pieces.size + 1
     and (row.pieces.size == 0 or longer.pieces[0] == row.pieces[0])
-    and (not is_prose_outside(@passage, @found, end_of(row)) or longer.cost > row.cost)
+    and (not is_prose(@passage, @found, end_of(row)) or longer.cost > row.cost)
 }
 
 fn Evidence.extensions(self, row: Row, fragment: Shape) -> List<Row> {
@@ -364,7 +367,7 @@ fn Evidence.seam_cost(self, row: Row, at: Int, cells: [Cell]) -> Int {
 pub fn Evidence.sketches_from(self, first: Int, limit: Int) -> List<Row> {
   var sketches = List<Row>(), beam: List<Row> = [Row { first, pieces: [@passage[first]] }]
   for next in first + 1..min(first + 1 + max_fragments, limit) {
-    if not @could_continue(first, next) { break }
+    if not @could_continue(first, next) or is_set_apart(@passage, @found, next) { break }
     beam = cheapest(beam.flat_map(row => @sketched_extensions(row, @passage[next])))
     sketches.extend(beam.filter(row => row.overhangs))
   }

@@ -2,7 +2,6 @@
 import ./costs
 import ./doubts { Doubt }
 import ./leftovers
-import ./remarks { is_remark }
 import ./rewrite { Edit, is_joined }
 import ./rows { Evidence, Row, end_of }
 import ./shapes { Shape }
@@ -65,6 +64,10 @@ pub spec fn leaves_piece(evidence: Evidence, reading: [Row], position: Int) -> B
 
   if lines_up_as_row(evidence, line, at) { return false }
   is_mended = reading.any(row => row.pieces.size > 1)
+  if at > found.last and is_set_apart(evidence.passage, found, at) and not is_mended {
+    return false
+  }
+
   above.shape().end + 1 + line.first_word_width() > evidence.wraps.last
     or (is_mended and above.width() <= evidence.pattern.last_column_start())
 }
@@ -111,12 +114,14 @@ pub spec fn ReadTable.spares_the_rest(self, passage: [Shape]) -> Bool {
   }
 }
 
-// Only a table that had a row joined has prefixes respelled, and never that of plain text.
+// Only a table that had a row joined has prefixes respelled, and never that of plain text or a
+// remark.
 pub spec fn ReadTable.may_requote(self, passage: [Shape], at: Int) -> Bool {
   found = @evidence.found
   found.first <= at <= found.last
     and @reading.any(row => row.pieces.size > 1 and is_among_rows(found, row))
     and passage.get(at) is some(line)
+    and not is_set_apart(passage, found, at)
     and (found.members.has(at) or @joins(at + 1) or not line.is_plain_text())
 }
 
@@ -140,6 +145,7 @@ pub spec fn is_sheet(passage: [Shape]) -> Bool {
 
 // Any row of either kind of table but its first, or any whole row.
 pub spec fn is_intact_row(passage: [Shape], at: Int) -> Bool {
+  opaque
   is_intact_table(passage, at - 2, at + 1)
     or is_intact_table(passage, at - 1, at + 2)
     or (0 < at < passage.size and is_sheet(passage))
@@ -160,6 +166,7 @@ pub spec fn is_whole_row(passage: [Shape], at: Int) -> Bool {
 }
 
 pub spec fn are_whole_rows(passage: [Shape], start: Int) -> Bool {
+  opaque
   if start < 0 or start + 3 > passage.size { return false }
   top = passage[start]
   cells = top.lettered_cells()
@@ -172,17 +179,24 @@ pub spec fn are_whole_rows(passage: [Shape], start: Int) -> Bool {
 
 // Rule 10. The line is a remark, and out of reach of any table whose rows end in sentences.
 pub spec fn is_spared_remark(passage: [Shape], all_tables: [ReadTable], at: Int) -> Bool {
-  passage.get(at) is some(line) and is_remark(line) and every each in all_tables {
+  passage.get(at) is some(line) and line.is_remark and every each in all_tables {
     found = each.evidence.found
     not found.ends_in_sentences or at < found.first - 8 or at > found.last + 8
   }
+}
+
+// A remark, or any line after one that's under the last row.
+pub spec fn is_set_apart(passage: [Shape], found: Table, at: Int) -> Bool {
+  opaque
+  not found.ends_in_sentences
+    and any above, line in passage { (above == at or found.last < above < at) and line.is_remark }
 }
 
 // Nothing is joined from a remark under the last row on.
 pub spec fn ReadTable.stops_at_remark(self, passage: [Shape]) -> Bool {
   found = @evidence.found
   found.ends_in_sentences or every at, line in passage {
-    if at > found.last and is_remark(line) {
+    if at > found.last and line.is_remark {
       every row in @reading { row.pieces.size == 1 or end_of(row) <= at }
     }
   }

@@ -32,7 +32,8 @@ pub data Shape {
   words: List<Word>,
   start: Int,
   end: Int,
-  is_rule: Bool,  // a horizontal line, such as "+----+--+"
+  is_rule: Bool,    // a horizontal line, such as "+----+--+"
+  is_remark: Bool,  // a question or a sentence, such as a customer writes among the rows
 }
 
 // Printable ASCII with no `|`, and with one space at a time.
@@ -51,7 +52,9 @@ pub fn Shape.new(text: [u8], start: Int) -> Shape {
   claim if is_plain_prose(text) { result.cell_count() <= 1 }
 
   is_rule = draws_rule(text)
-  Shape { text, words: find_words(text, start, is_rule), start, end: advance(text, start), is_rule }
+  words = find_words(text, start, is_rule)
+  is_remark = reads_as_remark(text, words)
+  Shape { text, words, start, end: advance(text, start), is_rule, is_remark }
 }
 
 // The space that follows the `>` marks belongs to the prefix if every line has it.
@@ -130,7 +133,7 @@ pub fn Shape.moved_to(self, start: Int) -> Shape {
   if @text.has('\t') { return Shape(@text, start) }
   shift = start - @start
   words = @words.map(word => Word { ..word, start: word.start + shift, end: word.end + shift })
-  Shape { text: @text, words, start, end: @end + shift, is_rule: @is_rule }
+  Shape { text: @text, words, start, end: @end + shift, is_rule: @is_rule, is_remark: @is_remark }
 }
 
 // Adds the words of a piece that has been moved past this line's end. `text` stays the first
@@ -272,6 +275,14 @@ fn opens_cell_after(earlier: [Word], kind: Kind, start: Int) -> Bool {
 
 pub fn ends_clause(text: [u8]) -> Bool {
   text.last_where(byte => byte is not '"' | '\'' | ')') is some('.' | ',' | ';' | ':' | '?' | '!')
+}
+
+pub fn ends_in_mark(text: [u8]) -> Bool { text.last() is some('.' | '?' | '!' | ':') }
+
+fn reads_as_remark(text: [u8], words: [Word]) -> Bool {
+  if not ends_in_mark(text) or text.contains("  ") or text.has('\t') { return false }
+  if text.ends_with("?") { return words.size >= 2 }
+  words.size >= 3 and words[0].kind is :capital and words.any(word => word.kind is :lowercase)
 }
 
 const marker_punctuation = ascii_set(".()[]")

@@ -41,3 +41,14 @@ test "every byte that isn't UTF-8 takes one column" {
   text: List<u8> = ['a', u8(each(0x80..0x100)), 'b']
   expect Shape(text, 0).end == 3
 }
+
+test "a question of two words is a remark, and so is a sentence of three" {
+  text = each("any ideas?", "Still Open?", "Sent in March.", "Über die Hälfte!", "See these 2:")
+  expect Shape(text, 0).is_remark
+}
+
+test "what's shorter, all capitalized, unfinished or in cells isn't" {
+  text = each("Why?", "Not sent.", "Acme Trading Co.", "sent in March.", "Sent in March")
+  expect not Shape(text, 0).is_remark
+  expect not Shape("2{each("  ", "\t")}Is it paid?", 0).is_remark
+}

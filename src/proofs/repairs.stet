@@ -24,3 +24,43 @@ proof fn spares_intact_tables(plan: Plan, passage: [Shape]) {
     every at in 0..passage.size { not is_joined(plan.edits, at) }
   }
 }
+
+proof fn spares_remarks(plan: Plan, passage: [Shape]) {
+  require plan.edits.size == passage.size <= Size.max_items(), plan.is_sound(passage)
+  claim every each in plan.tables { each.stops_at_remark(passage) }
+  claim every at in 0..passage.size {
+    if rules.is_spared_remark(passage, plan.tables, at) {
+      plan.edits[at] is :keep and not is_joined(plan.edits, at + 1)
+    }
+  }
+
+  prove every each in plan.tables {
+    each.stops_at_remark(passage) and joins_no_remark(each, passage)
+  } by {
+    table_spares_remarks(each, passage)
+  }
+}
+
+spec fn joins_no_remark(read_table: ReadTable, passage: [Shape]) -> Bool {
+  found = read_table.evidence.found
+  every at, line in passage {
+    if line.is_remark and (read_table.joins(at) or read_table.joins(at + 1)) {
+      found.ends_in_sentences and found.first - 8 <= at <= found.last + 8
+    }
+  }
+}
+
+proof fn table_spares_remarks(read_table: ReadTable, passage: [Shape]) {
+  require passage.size <= Size.max_items(), read_table.spares_the_rest(passage)
+  claim read_table.stops_at_remark(passage) and joins_no_remark(read_table, passage)
+
+  found = read_table.evidence.found
+  prove every row in read_table.reading {
+    row.pieces.size == 1
+      or every at in row.first..end_of(row) { not rules.is_set_apart(passage, found, at) }
+  }
+
+  prove every row in read_table.reading {
+    row.pieces.size == 1 or not rules.is_set_apart(passage, found, end_of(row) - 1)
+  }
+}
