@@ -344,3 +344,44 @@ test "a remark among wrapped rows comes out byte for byte, as does what follows 
     for remark in added { expect text.count(remark) == email.count(remark) }
   }
 }
+
+test "a table is mended the same, whichever of its lines have a space after their marks" {
+  set_time_limit(120s)
+  (usual, other) = each(("> ", ">"), (">", "> "))
+  for seed in 0..75 {
+    var rng = random.new(seed), alike = "", mixed = ""
+    rows = draw_invoices(edit rng)
+    width = rng.between(56, 78)
+    odd_row = 1 + rng.below(rows.size - 1)
+    for at, row in rows {
+      for line in wrap_at_each([row], [width]) {
+        is_odd = at == odd_row or (not mixed.is_empty() and rng.below(2) == 0)
+        alike += "{usual}{line}\n"
+        mixed += "{if is_odd { other } else { usual }}{line}\n"
+      }
+    }
+
+    expected = mend(alike)
+    mended = mend(mixed)
+    expect mended.text.utf8_lossy()
+      == if expected.has_repairs { expected.text.utf8_lossy() } else { mixed }
+    expect mended.notes == expected.notes
+  }
+}
+
+test "a space that lines up a first column of numbers isn't taken for part of the prefix" {
+  set_time_limit(120s)
+  for seed in 0..100 {
+    var rng = random.new(seed)
+    var rows = draw_invoices(edit rng)
+    first = 99 - rng.below(rows.size - 1)
+    for at in 0..rows.size {
+      number = if at == 0 { "No" } else { "{first + at}" }
+      rows[at] = "{number.pad_start(3)}  {rows[at]}"
+    }
+
+    wrapped = wrap_at_each(rows, [rng.between(56, 78)]).join("\n")
+    expect mend(">{wrapped.replace("\n", "\n>")}").text
+      == ">".bytes + mend(wrapped).text.replace("\n", "\n>")
+  }
+}
