@@ -78,6 +78,9 @@
 - A sentence, a sign-off or a count such as "(3 rows)" after the last row is never joined, and needs
   no note. Capitalized words with a full stop, such as "Inc.", aren't joined there either, but are
   noted like any other line that's left over.
+- Where only some lines have a space after their last `>`, it counts as part of the prefix in just the
+  tables whose rows line up better that way. If such a table was cut at a fixed width, a row is named
+  when its fragment has that space, which could have been between two words.
 - In a mended table, every row's prefix is spelled like the first row's. A sentence or a label
   between the rows keeps its own.
 - Widths are columns on a screen, with a tab stop every eight. Bytes that aren't UTF-8 take one

@@ -80,8 +80,16 @@ fn splits_a_title(row: Row) -> Bool {
 }
 
 // A split title could also be "Item" and "name", over a column of equally long words.
-pub fn doubts_about_cuts(reading: [Row]) -> List<Doubt> {
+pub fn doubts_about_cuts(passage: [Shape], reading: [Row]) -> List<Doubt> {
   cut_rows = reading.filter(row => row.is_joined())
-  if shows_cutting(cut_rows) { return [] }
-  cut_rows.map(row => Doubt { first: row.first, end: row.end(), reason: :maybe_mid_word })
+  is_sure = shows_cutting(cut_rows)
+
+  // Where prefixes differ, a fragment's first space could as well be the one between two words.
+  is_mixed = reading.any(row => not passage[row.first].has_spaced_prefix)
+  doubtful = cut_rows.filter(row => {
+    not is_sure
+      or (is_mixed and passage[row.first + 1..row.end()].any(line => line.has_spaced_prefix))
+  })
+
+  doubtful.map(row => Doubt { first: row.first, end: row.end(), reason: :maybe_mid_word })
 }

@@ -24,7 +24,12 @@ pub fn could_follow(head: Shape, line: Shape) -> Bool {
 pub fn is_next_row(passage: [Shape], at: Int) -> Bool {
   claim if rules.is_intact_row(passage, at) { result }
 
-  if is_next_in_sheet(passage, at) or is_whole_row(passage, at) { return true }
+  is_next_in_sheet(passage, at) or is_whole_row(passage, at) or is_aligned_row(passage, at)
+}
+
+pub fn is_aligned_row(passage: [Shape], at: Int) -> Bool {
+  claim result == rules.is_aligned_row(passage, at)
+
   matches_above(passage, at) and (matches_above(passage, at - 1) or matches_above(passage, at + 1))
 }
 

@@ -24,6 +24,8 @@ pub spec fn source_of(lines: [Line]) -> [u8] { lines.flat_map(line => line.sourc
 // How many times the line has been quoted.
 pub fn Line.depth(self) -> Int { @quote.count(byte => byte == '>') }
 
+pub fn Line.has_space_after_marks(self) -> Bool { @depth() > 0 and @indent.starts_with(" ") }
+
 pub fn Line.new(source: [u8]) -> Line {
   proved require every at in 0..source.size - 1 { source[at] != '\n' }
   claim result.source() == source

@@ -6,9 +6,10 @@ import ./inference { gather_evidence }
 import ./layout { Layout }
 import ./leftovers { find_leftovers }
 import ./lines { Line }
+import ./prefixes { measure_past_prefixes }
 import ./readings { best_reading }
 import ./remarks { is_set_apart, with_row_endings }
-import ./rewrite { Edit, Gap, is_joined }
+import ./rewrite { Edit, Gap, Spacing, is_joined }
 import ./rows { Evidence, Row, end_of }
 import ./rules { ReadTable, follows_tables, names_line }
 import ./shapes { Shape, tab_stop }
@@ -25,14 +26,17 @@ pub data Plan {
 }
 
 pub fn plan_repairs(source: [Line]) -> Plan {
-  spec measured = shapes.measure(source)
+  spec as_written = shapes.measure(source)
+  spec measured = measure_past_prefixes(source)
   claim result.edits.size == source.size and follows_tables(result.edits, result.tables)
 
   // Mending a table leaves the prose and the intact tables around it alone.
   claim every each in result.tables { each.spares_the_rest(measured) }
   claim rules.requotes_only_rows(measured, result.edits, result.tables)
   claim every at in 0..source.size {
-    if rules.is_intact_row(measured, at) { not is_joined(result.edits, at) }
+    if rules.is_intact_row(measured, at) or rules.is_aligned_row(as_written, at) {
+      not is_joined(result.edits, at)
+    }
   }
 
   // A whole row is neither joined to the line above it nor noted as a piece, however ragged it is.
@@ -54,7 +58,7 @@ pub fn plan_repairs(source: [Line]) -> Plan {
   // Where nothing is joined, nothing changes at all.
   claim result.keeps_all() or result.edits.any(change => change is :join(_))
   claim if source.all(line => shapes.is_plain_prose(line.text)) { result.keeps_all() }
-  claim if rules.needs_no_repair(measured) { result.keeps_all() }
+  claim if rules.needs_no_repair(as_written) { result.keeps_all() }
 
   // A table is never changed on the strength of one line that would only lengthen a last cell.
   claim every each in result.tables { not each.rests_on_one_overflow() }
@@ -67,7 +71,7 @@ pub fn plan_repairs(source: [Line]) -> Plan {
     }
   }
 
-  passage = shapes.measure(source)
+  passage = measure_past_prefixes(source)
   var plan = Plan { edits: List.filled(source.size, Edit.keep) }, from = 0
   var leftovers = List<Int>(), latest = List<Int>()
   while find_table(passage, from) is some(next) {
@@ -98,6 +102,7 @@ pub fn plan_repairs(source: [Line]) -> Plan {
 
   proof edits_need_joins(plan, passage)
   proof spares_intact_tables(plan, passage)
+  proof rows_are_aligned(as_written)
   proof spares_remarks(plan, passage)
   plan.note_leftovers(leftovers + latest)
   plan.drop_notes_on_rows(passage)
@@ -141,7 +146,7 @@ fn Plan.uncut(
 
   pattern = Layout(reading.map(row => row.shape()))
   evidence = Evidence { passage, found, pattern, wraps: Widths(passage[found.first..=found.last]) }
-  @doubts.append(cuts.doubts_about_cuts(reading))
+  @doubts.append(cuts.doubts_about_cuts(passage, reading))
   @adopt(source, evidence, reading)
 }
 
@@ -283,10 +288,20 @@ fn even_out_prefixes(edit edits: [Edit], source: [Line], evidence: Evidence, rea
     if at < found.first or at > found.last or edits[at] is not :keep { continue }
     if is_set_apart(evidence.passage, found, at) { continue }
     is_row = found.is_member(at) or row.is_joined() or not row.pieces[0].is_plain_text()
-    if is_row and source[at].quote != source[found.first].quote {
-      edits[at] = :requote(found.first)
+    spacing = respacing(
+      evidence.passage[at].has_spaced_prefix,
+      evidence.passage[found.first].has_spaced_prefix,
+    )
+    if is_row and (source[at].quote != source[found.first].quote or spacing is not :same) {
+      edits[at] = :requote(found.first, spacing)
     }
   }
+}
+
+table respacing(has_space: Bool, needs_space: Bool) -> Spacing {
+  false | true  => :add_space
+  true  | false => :drop_space
+  _     | _     => :same
 }
 
 // A row that's laid out with tabs gets tabs, since spaces would line up behind only some prefixes.

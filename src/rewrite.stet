@@ -8,11 +8,14 @@ part proofs/rewrite
 
 pub data Gap { tabs: Size = 0, spaces: Size = 0 }
 
+// What happens right after a line's last `>`.
+pub type Spacing = same | add_space | drop_space
+
 // What happens to one line.
 pub type Edit =
   | keep
-  | requote(like: Size)  // spell its prefix as that line of the passage does
-  | join(Gap)            // to the end of the line above
+  | requote(like: Size, Spacing)  // spell its prefix as that line of the passage does
+  | join(Gap)                     // to the end of the line above
 
 pub spec fn is_joined(edits: [Edit], at: Int) -> Bool { edits.get(at) is some(:join(_)) }
 
@@ -27,7 +30,8 @@ pub spec fn rewritten_line(all_lines: [Line], edits: [Edit], at: Int) -> [u8] {
 spec fn opening_of(all_lines: [Line], line: Line, change: Edit) -> [u8] {
   match change {
     :join(gap) => repeated_byte('\t', gap.tabs) + repeated_byte(' ', gap.spaces)
-    :requote(like) if like < all_lines.size => all_lines[like].quote + line.indent
+    :requote(like, spacing) if like < all_lines.size =>
+      all_lines[like].quote + added(spacing) + kept(line.indent, spacing)
     else => line.quote + line.indent
   }
 }
@@ -39,6 +43,14 @@ pub spec fn rewritten(all_lines: [Line], edits: [Edit]) -> [u8] {
 spec fn rewritten_up_to(all_lines: [Line], edits: [Edit], end: Int) -> [u8] {
   if end <= 0 { return [] }
   rewritten_up_to(all_lines, edits, end - 1) + rewritten_line(all_lines, edits, end - 1)
+}
+
+fn added(spacing: Spacing) -> [u8] {
+  if spacing is :add_space { " ".bytes } else { "".bytes }
+}
+
+fn kept(indent: [u8], spacing: Spacing) -> [u8] {
+  if spacing is :drop_space and indent.first() == ' ' { indent[1..] } else { indent }
 }
 
 fn Gap.bytes(self) -> List<u8> {
@@ -54,7 +66,7 @@ fn rewrite_line(all_lines: [Line], edits: [Edit], at: Int) -> List<u8> {
   line = all_lines[at]
   opening: List<u8> = match edits[at] {
     :keep => line.quote + line.indent
-    :requote(like) => all_lines[like].quote + line.indent
+    :requote(like, spacing) => all_lines[like].quote + added(spacing) + kept(line.indent, spacing)
     :join(gap) => gap.bytes()
   }
 

@@ -127,7 +127,7 @@ pub spec fn ReadTable.may_requote(self, passage: [Shape], at: Int) -> Bool {
 
 pub spec fn requotes_only_rows(passage: [Shape], edits: [Edit], all_tables: [ReadTable]) -> Bool {
   every at, change in edits {
-    if change is :requote(_) { all_tables.any(each => each.may_requote(passage, at)) }
+    if change is :requote(_, _) { all_tables.any(each => each.may_requote(passage, at)) }
   }
 }
 
@@ -138,6 +138,12 @@ pub spec fn is_intact_table(passage: [Shape], start: Int, end: Int) -> Bool {
     and every at in start + 1..end { have_same_columns(passage[at - 1], passage[at]) }
 }
 
+// Any row of such a table but its first.
+pub spec fn is_aligned_row(passage: [Shape], at: Int) -> Bool {
+  opaque
+  is_intact_table(passage, at - 2, at + 1) or is_intact_table(passage, at - 1, at + 2)
+}
+
 // Three or more lines with as many tabs each, as a spreadsheet's are, whether or not they line up.
 pub spec fn is_sheet(passage: [Shape]) -> Bool {
   passage.size >= 3 and every line in passage { line.tab_count() == passage[0].tab_count() > 0 }
@@ -146,8 +152,7 @@ pub spec fn is_sheet(passage: [Shape]) -> Bool {
 // Any row of either kind of table but its first, or any whole row.
 pub spec fn is_intact_row(passage: [Shape], at: Int) -> Bool {
   opaque
-  is_intact_table(passage, at - 2, at + 1)
-    or is_intact_table(passage, at - 1, at + 2)
+  is_aligned_row(passage, at)
     or (0 < at < passage.size and is_sheet(passage))
     or is_whole_row(passage, at)
 }

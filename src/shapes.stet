@@ -32,8 +32,9 @@ pub data Shape {
   words: List<Word>,
   start: Int,
   end: Int,
-  is_rule: Bool,    // a horizontal line, such as "+----+--+"
+  is_rule: Bool,  // a horizontal line, such as "+----+--+"
   is_remark: Bool,  // a question or a sentence, such as a customer writes among the rows
+  has_spaced_prefix: Bool = false,  // whether the prefix is taken to end with a space
 }
 
 // Printable ASCII with no `|`, and with one space at a time.
@@ -59,9 +60,13 @@ pub fn Shape.new(text: [u8], start: Int) -> Shape {
 
 // The space that follows the `>` marks belongs to the prefix if every line has it.
 pub fn measure(passage: [Line]) -> List<Shape> {
-  is_padded = passage.all(line => line.depth() > 0 and line.indent.starts_with(" "))
-  padding = if is_padded { 1 } else { 0 }
-  passage.map(line => Shape(line.text, advance(line.indent[padding..], 0)))
+  has_spaced_prefix = passage.all(line => line.has_space_after_marks())
+  passage.map(line => measure_line(line, has_spaced_prefix))
+}
+
+pub fn measure_line(line: Line, has_spaced_prefix: Bool) -> Shape {
+  indent = if has_spaced_prefix { line.indent[1..] } else { line.indent }
+  Shape { ..Shape(line.text, advance(indent, 0)), has_spaced_prefix }
 }
 
 pub data Span { start: Int, end: Int }

@@ -143,6 +143,12 @@ fn mostly_agrees(member: Shape, anchor: Shape) -> Bool {
     and confirmed * 2 > comparable
 }
 
+// How many cell edges the lines share, or 0 unless one keeps to the other's columns.
+pub fn agreement(a: Shape, b: Shape) -> Int {
+  if not line_up(a, b) or (a.start != b.start and a.cells()[0].end != b.cells()[0].end) { return 0 }
+  if keeps_to_columns(a, b) or keeps_to_columns(b, a) { shared_edges(a, b) } else { 0 }
+}
+
 // Stray wide spaces can line up by chance, so the fewer the rows, the more like a table they must
 // be.
 fn is_convincing(passage: [Shape], anchors: [Int], member_count: Int) -> Bool {

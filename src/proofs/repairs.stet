@@ -25,6 +25,12 @@ proof fn spares_intact_tables(plan: Plan, passage: [Shape]) {
   }
 }
 
+proof fn rows_are_aligned(passage: [Shape]) {
+  claim if rules.is_intact_table(passage, 0, passage.size) {
+    every at in 1..passage.size { rules.is_aligned_row(passage, at) }
+  }
+}
+
 proof fn spares_remarks(plan: Plan, passage: [Shape]) {
   require plan.edits.size == passage.size <= Size.max_items(), plan.is_sound(passage)
   claim every each in plan.tables { each.stops_at_remark(passage) }
