@@ -83,3 +83,14 @@ test "a whole row isn't noted as a piece of another message's row" {
   email = each(quoted + rows, rows + quoted)
   expect mend(email) == untouched(email)
 }
+
+test "a spreadsheet's rows get no note" {
+  email = """
+    > Invoice\tCustomer\tItem\tQty\tPrice\tTotal
+    > INV-84551\tFabrikam Inc\tKeyboard UK\t2\t687.44\t5,705.16
+    > INV-75209\tTailspin Toys\tKeyboard UK\t40\t701.86\t7,113.01
+    > INV-29143\tWingtip\t27in monitor\t12\t523.74\t1,420.02
+
+    """
+  expect mend(email) == untouched(email)
+}
