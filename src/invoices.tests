@@ -385,3 +385,21 @@ test "a space that lines up a first column of numbers isn't taken for part of th
       == ">".bytes + mend(wrapped).text.replace("\n", "\n>")
   }
 }
+
+test "a spreadsheet gets no note, with any sentences right above and below it" {
+  set_time_limit(120s)
+  for seed in 0..200 {
+    var rng = random.new(seed)
+    fields = rng.sample(Field.all, rng.between(2, 8))
+    var rows: List<Text> = [fields.map(field => field.heading).join("\t")]
+    for _ in 0..rng.between(2, 10) {
+      rows.push(fields.map(field => draw_value(edit rng, field)).join("\t"))
+    }
+
+    above = rng.sample(sentences + remarks, rng.below(2))
+    below = rng.sample(sentences + remarks, rng.below(2))
+    email = quoted(above + rows + below)
+    mended = mend(email)
+    expect mended.text.utf8_lossy() == email and mended.notes == []
+  }
+}

@@ -46,6 +46,11 @@ pub fn plan_repairs(source: [Line]) -> Plan {
     }
   }
 
+  // Nor is a spreadsheet's row noted as one.
+  claim every at in 0..source.size {
+    if rules.is_sheet_row(measured, at) { not names_line(result.doubts, at) }
+  }
+
   // A remark keeps its own line and its prefix, and under the last row it ends the table.
   claim every at in 0..source.size {
     if rules.is_spared_remark(measured, result.tables, at) {

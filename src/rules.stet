@@ -182,6 +182,16 @@ pub spec fn are_whole_rows(passage: [Shape], start: Int) -> Bool {
   }
 }
 
+// The line is one of three neighbors with as many tabs each, whatever is around them.
+pub spec fn is_sheet_row(passage: [Shape], at: Int) -> Bool {
+  have_equal_tabs(passage, at - 2) or have_equal_tabs(passage, at - 1) or have_equal_tabs(passage, at)
+}
+
+pub spec fn have_equal_tabs(passage: [Shape], start: Int) -> Bool {
+  opaque
+  0 <= start and start + 3 <= passage.size and is_sheet(passage[start..start + 3])
+}
+
 // Rule 10. The line is a remark, and out of reach of any table whose rows end in sentences.
 pub spec fn is_spared_remark(passage: [Shape], all_tables: [ReadTable], at: Int) -> Bool {
   passage.get(at) is some(line) and line.is_remark and every each in all_tables {
