@@ -65,6 +65,9 @@
   row's ending only if the row lacks a cell without it, or could run on into it.
 - A remark can still have a "left alone" note, where it could be the rest of a row. Under the last row
   of a table that wasn't mended, that takes a close call.
+- Three or more neighboring lines with equally many tabs inside them, at least one, get no "left
+  alone" note. Nor does a sentence right above or below them, unless something in their passage was
+  mended.
 - Up to eight fragments are joined to one row.
 - When joining and not joining are equally likely, the lines stay apart.
 - A line that's joined to the end of a row's last cell has the row named, unless it plainly runs on:

@@ -6,7 +6,7 @@ import ./rows { Evidence, Row, end_of, is_in_order }
 import ./rules { ReadTable, leaves_piece }
 import ./shapes { Shape }
 import ./tables { is_new_heading, words_line_up }
-import ./whole_rows { is_whole_row }
+import ./whole_rows { is_sheet_row, looks_whole }
 
 pub fn find_leftovers(evidence: Evidence, reading: [Row]) -> List<Int> {
   spec whole = ReadTable { evidence, reading }
@@ -38,7 +38,7 @@ pub fn find_leftovers(evidence: Evidence, reading: [Row]) -> List<Int> {
     }
 
     could_sign_off = is_name(line) and is_finished(evidence, reading, above)
-    if could_sign_off and leftovers.all(other => is_whole_row(evidence.passage, other)) { break }
+    if could_sign_off and leftovers.all(other => looks_whole(evidence.passage, other)) { break }
     if is_piece { leftovers.push(at) }
     may_go_on = line.cell_count() > 1 or (is_piece and is_mended and not is_last_remark)
     if not may_go_on { break }
@@ -79,6 +79,17 @@ pub fn ends_table(evidence: Evidence, line: Shape, at: Int) -> Bool {
 pub fn resumes_letter(line: Shape) -> Bool {
   is_title = line.words.all(word => word.kind is :capital) and line.text.ends_with(".")
   costs.is_closing(line) or (costs.reads_as_prose(line) and not is_title)
+}
+
+// Lines that are left over just because rows don't line up. Where something was mended, a sentence
+// could still be the rest of a row.
+pub fn needs_no_note(passage: [Shape], at: Int, is_unchanged: Bool) -> Bool {
+  claim result == rules.needs_no_note(passage, at, is_unchanged)
+
+  if looks_whole(passage, at) { return true }
+  is_unchanged
+    and (is_sheet_row(passage, at - 1) or is_sheet_row(passage, at + 1))
+    and (passage[at].is_remark or resumes_letter(passage[at]))
 }
 
 fn is_name(line: Shape) -> Bool {

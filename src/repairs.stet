@@ -4,7 +4,7 @@ import ./cuts { undo_cuts }
 import ./doubts { Doubt, doubts_about }
 import ./inference { gather_evidence }
 import ./layout { Layout }
-import ./leftovers { find_leftovers }
+import ./leftovers { find_leftovers, needs_no_note }
 import ./lines { Line }
 import ./prefixes { measure_past_prefixes }
 import ./readings { best_reading }
@@ -14,7 +14,6 @@ import ./rows { Evidence, Row, end_of }
 import ./rules { ReadTable, follows_tables, names_line }
 import ./shapes { Shape, tab_stop }
 import ./tables { Table, find_table }
-import ./whole_rows { is_whole_row }
 import ./widths { Widths }
 
 part proofs/repairs
@@ -71,7 +70,7 @@ pub fn plan_repairs(source: [Line]) -> Plan {
   // Each piece that's left over has a note of its own.
   claim every each in result.tables { rules.has_every_line(each.evidence.found, each.reading) }
   claim every at in 0..source.size {
-    if result.leaves(at) and not rules.is_whole_row(measured, at) {
+    if result.leaves(at) and not rules.needs_no_note(measured, at, result.keeps_all()) {
       is_joined(result.edits, at) or names_line(result.doubts, at)
     }
   }
@@ -110,7 +109,7 @@ pub fn plan_repairs(source: [Line]) -> Plan {
   proof rows_are_aligned(as_written)
   proof spares_remarks(plan, passage)
   plan.note_leftovers(leftovers + latest)
-  plan.drop_notes_on_rows(passage)
+  plan.drop_needless_notes(passage)
   plan
 }
 
@@ -193,15 +192,17 @@ fn Plan.note_leftovers(edit self, leftovers: [Int]) {
   }
 }
 
-// A row that doesn't line up is left over too, but it's no piece.
-fn Plan.drop_notes_on_rows(edit self, passage: [Shape]) {
+fn Plan.drop_needless_notes(edit self, passage: [Shape]) {
   claim identical(self, Plan { ..old self, doubts: @doubts })
   claim every at in 0..passage.size {
-    names_line(@doubts, at) == (names_line(old @doubts, at) and not rules.is_whole_row(passage, at))
+    names_line(@doubts, at)
+      == (names_line(old @doubts, at) and not rules.needs_no_note(passage, at, @keeps_all()))
   }
 
-  @doubts =
-    @doubts.filter(doubt => not (doubt.is_about_piece() and is_whole_row(passage, doubt.first)))
+  is_unchanged = @keeps_all()
+  @doubts = @doubts.filter(
+    doubt => not (doubt.is_about_piece() and needs_no_note(passage, doubt.first, is_unchanged))
+  )
 }
 
 // Returns the table's only fragment, if it would just lengthen a row's last cell. Nothing tells

@@ -184,12 +184,23 @@ pub spec fn are_whole_rows(passage: [Shape], start: Int) -> Bool {
 
 // The line is one of three neighbors with as many tabs each, whatever is around them.
 pub spec fn is_sheet_row(passage: [Shape], at: Int) -> Bool {
-  have_equal_tabs(passage, at - 2) or have_equal_tabs(passage, at - 1) or have_equal_tabs(passage, at)
+  have_equal_tabs(passage, at - 2)
+    or have_equal_tabs(passage, at - 1)
+    or have_equal_tabs(passage, at)
 }
 
 pub spec fn have_equal_tabs(passage: [Shape], start: Int) -> Bool {
   opaque
   0 <= start and start + 3 <= passage.size and is_sheet(passage[start..start + 3])
+}
+
+// A row of either kind, or a sentence next to a spreadsheet in a passage that's unchanged.
+pub spec fn needs_no_note(passage: [Shape], at: Int, is_unchanged: Bool) -> Bool {
+  if is_whole_row(passage, at) or is_sheet_row(passage, at) { return true }
+  is_unchanged
+    and (is_sheet_row(passage, at - 1) or is_sheet_row(passage, at + 1))
+    and passage.get(at) is some(line)
+    and (line.is_remark or leftovers.resumes_letter(line))
 }
 
 // Rule 10. The line is a remark, and out of reach of any table whose rows end in sentences.

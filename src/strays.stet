@@ -7,7 +7,7 @@ import ./lines { Line }
 import ./messages { is_authored, is_boundary }
 import ./shapes { Shape }
 import ./tables { line_up }
-import ./whole_rows { is_whole_row }
+import ./whole_rows { is_sheet_row, looks_whole }
 import ./widths { narrowest_likely_width }
 
 // Two replies leave up to this many fragments under the beginning of a row.
@@ -20,7 +20,11 @@ pub fn doubts_across_passages(all_lines: [Line]) -> List<Doubt> {
     line = all_lines[at]
     if line.depth() < above.depth() {
       if is_authored(line) and could_be_piece(line) and is_under_row(all_lines, at) {
-        found.push(Doubt { first: at - 1, end: at + 1, reason: :other_level })
+        if not is_in_sheet(all_lines, at - 1) {
+          found.push(Doubt { first: at - 1, end: at + 1, reason: :other_level })
+        } else if not on_screen(line).is_remark {
+          found.push(Doubt { first: at, end: at + 1, reason: :maybe_fragment })
+        }
       }
     } else if is_deepest(all_lines, at) or is_boundary(line.text) {
       if could_be_piece(line) and is_under_row(all_lines, at) {
@@ -29,12 +33,22 @@ pub fn doubts_across_passages(all_lines: [Line]) -> List<Doubt> {
     }
   }
 
-  found.filter(doubt => not is_whole(all_lines, doubt.end - 1))
+  found.filter(doubt => {
+    (nearby, piece) = with_neighbors(all_lines, doubt.end - 1)
+    not looks_whole(nearby, piece)
+  })
 }
 
-fn is_whole(all_lines: [Line], at: Int) -> Bool {
+// No "left alone" note may name a spreadsheet's row, even as the beginning of a longer one.
+fn is_in_sheet(all_lines: [Line], at: Int) -> Bool {
+  (nearby, row) = with_neighbors(all_lines, at)
+  is_sheet_row(nearby, row)
+}
+
+// Returns the line with two on each side, and its index among them.
+fn with_neighbors(all_lines: [Line], at: Int) -> (List<Shape>, Int) {
   above = all_lines[..at].last_items(2)
-  is_whole_row((above + all_lines[at..].first_items(3)).map(on_screen), above.size)
+  ((above + all_lines[at..].first_items(3)).map(on_screen), above.size)
 }
 
 // A line that only goes back to the level of one just above it continues that message.

@@ -3,6 +3,26 @@
 import ./rules
 import ./shapes { Shape }
 
+// Such a line is never noted as a piece. But equal tabs don't stop a join, since the halves of a
+// row that's padded with tabs often have them.
+pub fn looks_whole(passage: [Shape], at: Int) -> Bool {
+  is_whole_row(passage, at) or is_sheet_row(passage, at)
+}
+
+pub fn is_sheet_row(passage: [Shape], at: Int) -> Bool {
+  claim result == rules.is_sheet_row(passage, at)
+
+  begins_sheet(passage, at - 2) or begins_sheet(passage, at - 1) or begins_sheet(passage, at)
+}
+
+fn begins_sheet(passage: [Shape], start: Int) -> Bool {
+  claim result == rules.have_equal_tabs(passage, start)
+
+  if start < 0 or start + 3 > passage.size { return false }
+  tabs = passage[start].tab_count()
+  tabs > 0 and passage[start + 1].tab_count() == tabs and passage[start + 2].tab_count() == tabs
+}
+
 pub fn is_whole_row(passage: [Shape], at: Int) -> Bool {
   claim result == rules.is_whole_row(passage, at)
 

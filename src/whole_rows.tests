@@ -94,3 +94,23 @@ test "a spreadsheet's rows get no note" {
     """
   expect mend(email) == untouched(email)
 }
+
+const sheet = """
+  > Invoice\tCustomer\tItem\tQty\tTotal
+  > INV-29143\tFabrikam Inc\t27in monitor\t12\t1,420.02
+  > INV-75209\tTailspin Toys\tKeyboard UK\t40\t7,113.01
+  """
+
+test "nor does a name or a reply under them" {
+  expect mend("{sheet}\n{each("> Bob", "any ideas?")}").notes == []
+}
+
+test "nor a sentence between two spreadsheets" {
+  sentence = each("And here are the rest:", "Please check these and let me know")
+  expect mend("{sheet}\n> {sentence}\n{sheet}").notes == []
+}
+
+test "a piece under them is named by itself, with or without its marks" {
+  expect mend("{sheet}\n{each("> ", "")}overdue").notes
+    == ["line 4 (input line 4): left alone, but could belong to the row above"]
+}
