@@ -54,3 +54,20 @@ test "a spreadsheet's rows aren't joined in pairs, though its tabs don't line up
     """
   expect mend.mend(sheet).text.utf8_lossy() == sheet
 }
+
+test "nor are those of a narrow spreadsheet, a sentence away from a wide one" {
+  sheets = """
+    Invoice\tCustomer\tItem\tQty\tPrice\tTotal
+    INV-54817\tFabrikam Inc\t27in monitor\t16\t38.19\t7,214.48
+    INV-89932\tGlobex\tRack rails\t233\t867.64\t473.75
+    INV-18711\tTailspin Toys\tToner cartridge black\t259\t65.73\t9,372.63
+    INV-31942\tContoso\tKeyboard UK\t173\t49.42\t324.89
+    And here are the rest:
+    Invoice\tPrice\tTotal
+    INV-51181\t85.35\t619.55
+    INV-69178\t48.38\t911.27
+    INV-62795\t181.51\t3,959.73
+    INV-62282\t667.38\t3,239.94
+    """
+  expect mend.mend(sheets).text.utf8_lossy() == sheets
+}
