@@ -386,20 +386,37 @@ test "a space that lines up a first column of numbers isn't taken for part of th
   }
 }
 
+fn draw_sheet(edit rng: Rng) -> List<Text> {
+  fields = rng.sample(Field.all, rng.between(2, 8))
+  var rows: List<Text> = [fields.map(field => field.heading).join("\t")]
+  for _ in 0..rng.between(2, 10) {
+    rows.push(fields.map(field => draw_value(edit rng, field)).join("\t"))
+  }
+
+  rows
+}
+
 test "a spreadsheet gets no note, with any sentences right above and below it" {
   set_time_limit(120s)
   for seed in 0..200 {
     var rng = random.new(seed)
-    fields = rng.sample(Field.all, rng.between(2, 8))
-    var rows: List<Text> = [fields.map(field => field.heading).join("\t")]
-    for _ in 0..rng.between(2, 10) {
-      rows.push(fields.map(field => draw_value(edit rng, field)).join("\t"))
-    }
-
+    rows = draw_sheet(edit rng)
     above = rng.sample(sentences + remarks, rng.below(2))
     below = rng.sample(sentences + remarks, rng.below(2))
     email = quoted(above + rows + below)
     mended = mend(email)
     expect mended.text.utf8_lossy() == email and mended.notes == []
+  }
+}
+
+test "two spreadsheets with a remark between them are untouched and get no note" {
+  set_time_limit(120s)
+  for seed in 0..200 {
+    var rng = random.new(seed)
+    var rows = draw_sheet(edit rng)
+    rows += rng.sample(remarks, 1)
+    rows += draw_sheet(edit rng)
+    mended = mend(quoted(rows))
+    expect mended.text.utf8_lossy() == quoted(rows) and mended.notes == []
   }
 }
