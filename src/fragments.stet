@@ -2,7 +2,7 @@
 // and lists often have a few lines that line up, and these rules keep them as they are.
 import ./rules
 import ./shapes { Shape, is_list_marker }
-import ./whole_rows { is_whole_row }
+import ./whole_rows { is_sheet_row, is_whole_row }
 
 const nearby_lines = 12
 
@@ -39,6 +39,7 @@ fn is_next_in_sheet(passage: [Shape], at: Int) -> Bool {
   claim if 0 < at < passage.size and rules.is_sheet(passage) { result }
 
   if not (0 < at < passage.size) or passage[at].tab_count() == 0 { return false }
+  if is_in_sheet_of_its_own(passage, at) { return true }
   nearby = passage[max(at - nearby_lines, 0)..min(at + nearby_lines, passage.size)]
   counts = nearby.map(line => line.tab_count())
   full = counts.max() else panic("the line itself is nearby")
@@ -52,6 +53,18 @@ fn is_next_in_sheet(passage: [Shape], at: Int) -> Bool {
       and not nearby[next - 1].text.contains("\t\t")
       and (counts[next] == full or (nearby[next].has_digit() and not nearby[next - 1].has_digit()))
   }
+}
+
+// What's past a remark may be another sheet, with more columns.
+fn is_in_sheet_of_its_own(passage: [Shape], at: Int) -> Bool {
+  above = passage[..at].last_items(nearby_lines)
+  below = passage[at..].first_items(nearby_lines)
+  start = above.find_last_where(line => line.is_remark) else 0
+  end = below.find_where(line => line.is_remark) else below.size
+  tabs = passage[at].tab_count()
+  is_sheet_row(passage, at)
+    and passage[at - 1].tab_count() == tabs
+    and passage[at - above.size + start..at + end].all(line => [0, tabs].has(line.tab_count()))
 }
 
 fn matches_above(passage: [Shape], at: Int) -> Bool {
