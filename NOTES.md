@@ -1,22 +1,9 @@
 # Notes
 
 ## Open questions
-- **Is a bare name under the last row a sign-off?** "Bob" needs no note, but "Traders" under
-  "Northwind" must have one, and they look alike. For now, one capitalized word is a sign-off only
-  if nothing else in the table is left over and the last row looks finished: it has its last cell,
-  and that is a number or a border, or ends as an earlier row's does. Any other name can get a note.
-- **Should every join that only lengthens a last cell have a note?** A lowercase label, such as
-  "hardware" under "Paid", looks just like "requested" under "Refund". For now both are noted, unless
-  another piece shows that the table was wrapped. A label such as "in stock" passes for such a piece.
-  A label that's taken for a row's empty last cell is noted only if it's a close call.
-- **Should a table be noted if its rows could be the halves of wider ones?** Rarely, every row's
-  second half lines up under its first, just like a table with two lines to a record. For now it's
-  left with no note. Noting it would also note intact tables that have a heading of two lines.
-- **Should a spreadsheet's rows be mended, or only spared?** They have one tab between cells and
-  don't line up. Intact ones are left, but often with needless notes, and wrapped ones are seldom
-  mended rightly. Mending them would take counting tabs in place of alignment.
-- **Do "| " and "Ann> " count as quotation prefixes?** For now only `>` does. A table that's quoted by
-  name is left with no note, and a "|" before a fragment is joined along with it.
+- **Are sentences under most rows remarks, or a last column?** If those rows lack their last cell, or
+  the table has no heading, they look just like error messages that were wrapped whole. So do lowercase
+  questions under nearly every row. For now such a table is rule 10's exception, and they can be joined.
 
 ## Rules that must always hold
 1. Nothing that anyone wrote is lost, added or reordered. Only whitespace, line breaks and
@@ -45,6 +32,8 @@
 - A quotation prefix is all the `>` marks that begin a line, however they're spaced. So a fragment
   that itself begins with `>` counts as quoted more deeply. It isn't joined, and has a note, as does
   one that looks like the end of a message, such as "--".
+- Only `>` is a quotation mark. A table that's quoted by name ("Ann> ") is left with no note, and a "|"
+  before a fragment is joined along with it.
 - A fragment that lost some of its `>` marks stays where it is, with a note, since it looks just like
   a short inline reply.
 - At one quoting level, a message ends at a header such as "From:", an attribution such as "Ann
@@ -65,6 +54,9 @@
   row's ending only if the row lacks a cell without it, or could run on into it.
 - A remark can still have a "left alone" note, where it could be the rest of a row. Under the last row
   of a table that wasn't mended, that takes a close call.
+- Where every row's second half lines up under its first, the table is taken to have two lines to a
+  record, and is left with no note.
+- A spreadsheet's rows are spared, but not reliably mended if they were wrapped.
 - Three or more neighboring lines with equally many tabs inside them, at least one, get no "left
   alone" note. Nor does a sentence right above or below them, unless something in their passage was
   mended.
@@ -73,14 +65,20 @@
 - A line that's joined to the end of a row's last cell has the row named, unless it plainly runs on:
   it begins with a lowercase word, no intact row's last cell is just the words before it, and some
   piece in the table adds a cell, is repeated or is tied on by a word such as "for". So are the rows
-  of a last column that only some rows have, and that could be a set of labels.
+  of a last column that only some rows have, and that could be a set of labels. A label such as "in
+  stock" passes for a piece that's tied on, and one that's taken for a row's empty last cell is noted
+  only if it's a close call.
 - A row is named if its break may have been inside a word: after a hyphen, or where the table could
   as well have been cut at a fixed width.
-- A whole sentence never lengthens a cell, and a date or a code like the first column's isn't moved
-  to a column that has none like it. Either can still follow a word such as "for".
+- Even in rule 10's exception, a whole sentence doesn't lengthen a cell. Nor, in any table, is a date or
+  a code like the first column's moved to a column that has none like it. Either can still follow a
+  word such as "for".
 - A sentence, a sign-off or a count such as "(3 rows)" after the last row is never joined, and needs
   no note. Capitalized words with a full stop, such as "Inc.", aren't joined there either, but are
   noted like any other line that's left over.
+- One capitalized word under the last row, such as "Bob", is a sign-off only if nothing else in the
+  table is left over and that row looks finished: it has its last cell, and that is a number or a
+  border, or ends as an earlier row's does. Any other name can get a note.
 - Where only some lines have a space after their last `>`, it counts as part of the prefix in just the
   tables whose rows line up better that way. If such a table was cut at a fixed width, a row is named
   when its fragment has that space, which could have been between two words.

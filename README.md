@@ -39,6 +39,16 @@ widths from them. Then it tries each fragment at each place where it could fit, 
 reading that's most like the intact rows (src/costs.stet). A close call gets a note. Columns may be
 set apart by spaces, tabs or borders.
 
+Where only some lines have a space after their last `>`, a table is measured with and without it, and
+mended in the way that lines its rows up. So `> 99` above `>100` keeps its space.
+
+Two kinds of line are never joined to the line above, wherever they would fit. NOTES.md defines them,
+in rules 9 and 10:
+- *Whole rows* are three neighboring lines with the same kinds of cells, as in a log with unpadded
+  fields or a table that was lined up by eye.
+- A *remark* is a question or a sentence among the rows. Under the last row it ends the table. The
+  exception is a table whose rows mostly end as sentences do, such as one of error messages.
+
 One line that would only lengthen the last cell above it can't be told from a shell's prompt or an
 exception in a log. If that would be a table's only join, the table is left byte for byte and the
 line gets a note. So a table whose only break is inside its last cell stays broken. Two or more such
@@ -50,7 +60,15 @@ A line between the rows, or right under the last, that is neither a row nor join
 "left alone" note with its own line number, if its first word wouldn't have fitted on the line
 above. The measure is the table's longest line that has a space in it. In a mended table such a line
 is noted unless the row above has its last cell and room for that word. A sentence, a sign-off or a
-count after the last row needs no note.
+count after the last row needs no note, though a remark there can have one if it could be the rest of
+that row. Whole rows get no such note, nor do three or more neighboring lines with equally many tabs.
+
+## Limits
+- Wrapped spreadsheet rows aren't reliably mended.
+- Only `>` is a quotation mark, and not "| " or "Ann> ".
+- A piece that looks like a whole row can be left with no note.
+- Ragged rows can still be joined if they aren't whole rows by rule 9: if there are only two, or all
+  their cells have letters, or none does.
 
 ## What's proved
 These hold for every email on which the tool finishes. The numbers are those of the rules in
@@ -78,13 +96,20 @@ messages in it.
     that had a row joined.
 
   Telling where a line's cells are, and whether it's a sentence, is only tested.
+- **Whole rows stay apart (9).** Within a passage, none is joined to the line above it or noted as a
+  piece. Nor is any of three neighboring lines with equally many tabs noted as one. Telling which
+  cells have letters or digits is only tested, as is leaving out such notes where two passages meet.
+- **A remark is untouched (10).** It keeps its own line and its prefix, and a table joins nothing from
+  a remark under its last row on. That leaves out the tables whose rows end as sentences do, and the
+  eight lines on each side of them. Recognizing a remark, and such a table, is only tested.
 - **No table is changed for one line that only lengthens a last cell (7).** After a number, a word
   that lines up with one in every other row counts as a new cell, as a listing's file name does.
 - **A piece that's left is named (8).** Take a line between a mended table's rows, or right under the
   last. It's joined, or has a "left alone" note with its own input line number, unless it lines up as
-  a row, is a horizontal rule, or is under a full row that had room for its first word. Under the
-  last row, the proof also leaves out prose, a new heading and a single capitalized word. It stops at
-  the end of the passage, so naming a piece that looks like another message is only tested.
+  a row, looks like a whole row or a spreadsheet's, is a horizontal rule, or is under a full row that
+  had room for its first word. Under the last row, the proof also leaves out prose, a new heading and
+  a single capitalized word. It stops at the end of the passage, so naming a piece that looks like
+  another message is only tested.
 - **No note is lost quietly.** The exit code isn't 0 if writing a note failed.
 
 Where these speak of a table, its rows, its columns or its width, they mean those that the tool
@@ -92,13 +117,14 @@ found. Finding them is only tested. The claims are on `mend` (src/mend.stet) and
 (src/repairs.stet), in the terms of src/writing.stet and src/rules.stet.
 
 ## What's only tested
-Choosing the repairs is guesswork. So it's only tested that rows come back aligned (5), that other
-prose and other intact tables are left alone, such as one with labels or empty cells, and that a
-doubtful row is seen to be so (6). That every doubt then becomes a note is proved. The notes' output
-line numbers, printing the notes, reading the input, and that the tool neither crashes nor hangs are
-only tested. The tests include made-up emails and invoices that are wrapped up to three times,
-invoices with section labels, neighboring tables, file listings, spreadsheets, justified prose, and a
-table of 20,000 rows.
+Choosing the repairs is guesswork. So it's only tested that rows come back aligned (5), behind any
+mix of prefixes, that other prose and other intact tables are left alone, such as one with labels or
+empty cells, and that a doubtful row is seen to be so (6). That every doubt then becomes a note is
+proved. The notes' output line numbers, printing the notes, reading the input, and that the tool
+neither crashes nor hangs are only tested. The tests include made-up emails and invoices that are
+wrapped up to three times, invoices with section labels, neighboring tables, file listings,
+spreadsheets, justified prose, ragged tables, remarks, a log of 8,000 entries and a table of 20,000
+rows.
 
 A guess can be wrong. The usual mistake is a short line right under a long row, which looks just
 like that row's overflow or its missing last cell. Pasted code with aligned comments is the
@@ -107,4 +133,5 @@ wrapped. Two tables that share some columns, with no blank line or sentence betw
 one. Rarely, justified prose that was then wrapped is taken for a table, or a piece lines up with the
 first columns as well as the rows do. It's then taken for a row, and has no note.
 
-Ragged lines with many wide spaces and no real columns are slow: a few seconds for 500 of them.
+Ragged lines with many wide spaces and no real columns are slow, unless they're whole rows: a few
+seconds for 500 of them.
