@@ -30,8 +30,11 @@ pub spec fn rewritten_line(all_lines: [Line], edits: [Edit], at: Int) -> [u8] {
 spec fn opening_of(all_lines: [Line], line: Line, change: Edit) -> [u8] {
   match change {
     :join(gap) => repeated_byte('\t', gap.tabs) + repeated_byte(' ', gap.spaces)
-    :requote(like, spacing) if like < all_lines.size =>
-      all_lines[like].quote + added(spacing) + kept(line.indent, spacing)
+    :requote(like, :add_space) if like < all_lines.size =>
+      all_lines[like].quote + " ".bytes + line.indent
+    :requote(like, :drop_space) if like < all_lines.size and line.indent.first() == ' ' =>
+      all_lines[like].quote + line.indent[1..]
+    :requote(like, _) if like < all_lines.size => all_lines[like].quote + line.indent
     else => line.quote + line.indent
   }
 }
@@ -45,12 +48,12 @@ spec fn rewritten_up_to(all_lines: [Line], edits: [Edit], end: Int) -> [u8] {
   rewritten_up_to(all_lines, edits, end - 1) + rewritten_line(all_lines, edits, end - 1)
 }
 
-fn added(spacing: Spacing) -> [u8] {
-  if spacing is :add_space { " ".bytes } else { "".bytes }
-}
-
-fn kept(indent: [u8], spacing: Spacing) -> [u8] {
-  if spacing is :drop_space and indent.first() == ' ' { indent[1..] } else { indent }
+fn respaced(indent: [u8], spacing: Spacing) -> List<u8> {
+  match spacing {
+    :add_space => " ".bytes + indent
+    :drop_space if indent.first() == ' ' => indent[1..]
+    else => indent
+  }
 }
 
 fn Gap.bytes(self) -> List<u8> {
@@ -66,7 +69,7 @@ fn rewrite_line(all_lines: [Line], edits: [Edit], at: Int) -> List<u8> {
   line = all_lines[at]
   opening: List<u8> = match edits[at] {
     :keep => line.quote + line.indent
-    :requote(like, spacing) => all_lines[like].quote + added(spacing) + kept(line.indent, spacing)
+    :requote(like, spacing) => all_lines[like].quote + respaced(line.indent, spacing)
     :join(gap) => gap.bytes()
   }
 
