@@ -56,8 +56,11 @@ fn most_rows_end_in_marks(passage: [Shape], found: Table) -> Bool {
 // What looks like a remark only ends a row that's unfinished without it. Otherwise a remark under
 // each row would make its own exception.
 fn ending_of(stretch: [Shape], all_cells: Int, has_heading: Bool, wraps: Widths) -> Ending {
+  // Where rows are too ragged to be found, a remark says little about the few that were.
+  hides_a_row = stretch[1..].any(line => line.cell_count() >= all_cells and not line.is_rule)
   var cells = 0, ending = Ending.unmarked
   for at, line in stretch {
+    if line.is_remark and hides_a_row { break }
     is_full = at > 0 and cells >= all_cells and not stretch[at - 1].ends_with_link()
     if line.is_rule or (is_full and ending is :marked) { break }
     if is_full and (line.is_remark or costs.reads_as_prose(line)) {

@@ -143,3 +143,15 @@ test "a remark doesn't tip a table whose other rows are split" {
     """
   expect mended(broken).contains("\nany ideas?\n")
 }
+
+test "nor do remarks under the only rows of a ragged table that line up" {
+  email = """
+    Invoice      Date      Host                Item             Qty     Price   Total  Status
+    INV-72678    2026-03-18  web-37.example.net  Docking station     8  957.77  632.92    Charged twice
+    The next ones were sent in March.
+    INV-29515  2026-03-12    web-85.example.net    27in monitor    319  539.54  5,662.71    Charged twice
+    INV-86558   2026-07-18    db-77.example.net  USB-C cable 2m   4  68.36    773.51  Waiting for courier
+    This one is wrong!
+    """
+  expect mended(email).contains("\nThe next ones were sent in March.\n")
+}
