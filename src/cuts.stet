@@ -33,6 +33,7 @@ pub fn undo_cuts(source: [Line], passage: [Shape], found: Table) -> List<Row>? {
   width = try found.anchors.map(at => full_width(source[at], passage[at])).max()
   var reading = List<Row>(), at = found.first
   while at <= found.last {
+    // The rows so far have just the lines before `at`, and none that must be spared.
     invariant covers(reading, found.first, at)
     invariant every done in reading { is_row_of(passage, found, done) and end_of(done) <= at }
 

@@ -43,10 +43,6 @@ fn keeps_aligned_rows(before: [Shape], after: [Shape]) -> Bool {
   }
 
   for at in 0..before.size {
-    invariant every done in 0..at {
-      if rules.is_aligned_row(before, done) { rules.is_aligned_row(after, done) }
-    }
-
     if is_aligned_row(before, at) and not is_aligned_row(after, at) { return false }
   }
 

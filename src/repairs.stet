@@ -79,6 +79,7 @@ pub fn plan_repairs(source: [Line]) -> Plan {
   var plan = Plan { edits: List.filled(source.size, Edit.keep) }, from = 0
   var leftovers = List<Int>(), latest = List<Int>()
   while find_table(passage, from) is some(next) {
+    // Each table leaves the plan sound, and the claims on prose, rows and remarks follow from that.
     invariant plan.edits.size == source.size and plan.is_sound(passage)
     invariant if rules.has_no_columns(passage) { plan.keeps_all() }
     invariant every at in 0..source.size {

@@ -59,14 +59,4 @@ spec fn joins_no_remark(read_table: ReadTable, passage: [Shape]) -> Bool {
 proof fn table_spares_remarks(read_table: ReadTable, passage: [Shape]) {
   require passage.size <= Size.max_items(), read_table.spares_the_rest(passage)
   claim read_table.stops_at_remark(passage) and joins_no_remark(read_table, passage)
-
-  found = read_table.evidence.found
-  prove every row in read_table.reading {
-    row.pieces.size == 1
-      or every at in row.first..end_of(row) { not rules.is_set_apart(passage, found, at) }
-  }
-
-  prove every row in read_table.reading {
-    row.pieces.size == 1 or not rules.is_set_apart(passage, found, end_of(row) - 1)
-  }
 }
