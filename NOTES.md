@@ -1,19 +1,19 @@
 # Notes
 
 ## Open questions
-- **Are sentences under most rows remarks, or a last column?** If those rows lack their last cell, or
-  the table has no heading, they look just like error messages that were wrapped whole. So do lowercase
-  questions under nearly every row. For now such a table is rule 10's exception, and they can be joined.
+- **Should `>500ms` keep its sign under a row that's quoted only once?** It has as many marks as that
+  row, so it's no stray, and rule 12 doesn't cover it. For now it stays where it is if the table takes
+  strays and all its rows have a space after their marks. Elsewhere its `>` is read as a prefix.
 
 ## Rules that must always hold
 1. Nothing that anyone wrote is lost, added or reordered. Only whitespace, line breaks and
    quotation prefixes change.
 2. One person's words never end up on another's line: fragments from different messages are never
-   joined.
+   joined, and every word stays at its quoting level. The one exception is rule 11.
 3. Ordinary prose comes out exactly as it went in.
 4. A table that's already intact comes out exactly as it went in.
 5. A wrapped row comes back on one line, with its cells under the columns of the intact rows, unless
-   rule 7, 9 or 10 forbids it.
+   rule 7, 9, 10, 11 or 12 forbids it.
 6. When a row could as well be read another way, I'm told which row it is.
 7. A table is never changed on the strength of one line that would only lengthen a last cell.
 8. When a table is mended and one of its rows is left in pieces, a note names the piece that was
@@ -27,6 +27,16 @@
     last row it ends the table. A remark is a single-spaced line that has two or more words and ends
     in `?`, or else has three or more, begins with a capital, has a lowercase word, and ends in `.`,
     `!` or `:`. The one exception is a table where most rows end in one of those four marks.
+11. A word changes level only with `--requote`, and only by joining an unfinished row above it that's
+    quoted more deeply. Its line is a stray: one with fewer `>` marks than a table's rows, that lies
+    between them or runs on from the last. A row is unfinished until its pieces reach the table's
+    closing border or, where there's none, its last column, which is the mended heading's if it has one.
+12. A stray is never joined if it's a remark, in any table, or if it lacks the space that its row has
+    after the last `>`. At least two rows of a table take a stray, counting the heading, or none does.
+13. A stray that isn't joined comes out byte for byte, and nothing is joined to it.
+14. Every line whose level changed is listed in its table's one "requoted" note, and has no "left
+    alone" note.
+15. If no stray is joined, `--requote` changes nothing, except that no note says to try it.
 
 ## Other rules
 - A quotation prefix is all the `>` marks that begin a line, however they're spaced. So a fragment
@@ -34,8 +44,15 @@
   one that looks like the end of a message, such as "--".
 - Only `>` is a quotation mark. A table that's quoted by name ("Ann> ") is left with no note, and a "|"
   before a fragment is joined along with it.
-- A fragment that lost some of its `>` marks stays where it is, with a note, since it looks just like
-  a short inline reply.
+- Without `--requote`, a fragment that lost some of its `>` marks stays where it is, since it looks
+  just like a short inline reply. Its note ends in "(try --requote)".
+- With `--requote`, a table is read as if its strays had their marks, and then each row stops at its
+  first stray that's refused. One that's left doesn't end the table, and is noted like any other line.
+- A table that takes no stray is read as without the option, whatever other tables take. So is what
+  follows a table: a new heading, another table, or the lines after a remark under the last row.
+  Rule 13 doesn't stop those from being mended at their own level.
+- In rule 11, the first row is a heading unless one of its cells is a number or its first word has a
+  digit. A table that opens with a border closes with its last one, unless some line runs across that.
 - At one quoting level, a message ends at a header such as "From:", an attribution such as "Ann
   wrote:", a title between dashes, a signature's "--", or a line that's quoted by name ("Ann> "). In
   any language, a single-spaced line with an address or a time is an attribution if it ends in ":".
@@ -52,6 +69,8 @@
 - In rule 10, a lowercase word is one that begins with a lowercase letter. "Most rows" leaves out the
   heading, looks past a closing border, and takes at least two. What looks like a remark counts as a
   row's ending only if the row lacks a cell without it, or could run on into it.
+- Sentences under most rows make a table rule 10's exception if those rows lack their last cell, or
+  it has no heading. So do lowercase questions under nearly every row. They can then be joined.
 - A remark can still have a "left alone" note, where it could be the rest of a row. Under the last row
   of a table that wasn't mended, that takes a close call.
 - Where every row's second half lines up under its first, the table is taken to have two lines to a
