@@ -31,7 +31,7 @@ pub fn plan_repairs(source: [Line]) -> Plan {
 
   // Mending a table leaves the prose and the intact tables around it alone.
   claim every each in result.tables { each.spares_the_rest(measured) }
-  claim rules.requotes_only_rows(measured, result.edits, result.tables)
+  claim rules.respells_only_rows(measured, result.edits, result.tables)
   claim every at in 0..source.size {
     if rules.is_intact_row(measured, at) or rules.is_aligned_row(as_written, at) {
       not is_joined(result.edits, at)
@@ -286,7 +286,7 @@ fn even_out_prefixes(edit edits: [Edit], source: [Line], evidence: Evidence, rea
   proved require reading.any(row => row.is_joined() and is_own(evidence.found, row))
   claim every at in 0..edits.size { is_joined(edits, at) == is_joined(old edits, at) }
   claim every at, change in edits {
-    change == (old edits)[at] or mended.may_requote(evidence.passage, at)
+    change == (old edits)[at] or mended.may_respell(evidence.passage, at)
   }
 
   found = evidence.found
@@ -300,7 +300,7 @@ fn even_out_prefixes(edit edits: [Edit], source: [Line], evidence: Evidence, rea
       evidence.passage[found.first].has_spaced_prefix,
     )
     if is_row and (source[at].quote != source[found.first].quote or spacing is not :same) {
-      edits[at] = :requote(found.first, spacing)
+      edits[at] = :respell(found.first, spacing)
     }
   }
 }

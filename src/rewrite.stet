@@ -14,7 +14,7 @@ pub type Spacing = same | add_space | drop_space
 // What happens to one line.
 pub type Edit =
   | keep
-  | requote(like: Size, Spacing)  // spell its prefix as that line of the passage does
+  | respell(like: Size, Spacing)  // spell its prefix as that line of the passage does
   | join(Gap)                     // to the end of the line above
 
 pub spec fn is_joined(edits: [Edit], at: Int) -> Bool { edits.get(at) is some(:join(_)) }
@@ -30,11 +30,11 @@ pub spec fn rewritten_line(all_lines: [Line], edits: [Edit], at: Int) -> [u8] {
 spec fn opening_of(all_lines: [Line], line: Line, change: Edit) -> [u8] {
   match change {
     :join(gap) => repeated_byte('\t', gap.tabs) + repeated_byte(' ', gap.spaces)
-    :requote(like, :add_space) if like < all_lines.size =>
+    :respell(like, :add_space) if like < all_lines.size =>
       all_lines[like].quote + " ".bytes + line.indent
-    :requote(like, :drop_space) if like < all_lines.size and line.indent.first() == ' ' =>
+    :respell(like, :drop_space) if like < all_lines.size and line.indent.first() == ' ' =>
       all_lines[like].quote + line.indent[1..]
-    :requote(like, _) if like < all_lines.size => all_lines[like].quote + line.indent
+    :respell(like, _) if like < all_lines.size => all_lines[like].quote + line.indent
     else => line.quote + line.indent
   }
 }
@@ -69,7 +69,7 @@ fn rewrite_line(all_lines: [Line], edits: [Edit], at: Int) -> List<u8> {
   line = all_lines[at]
   opening: List<u8> = match edits[at] {
     :keep => line.quote + line.indent
-    :requote(like, spacing) => all_lines[like].quote + respaced(line.indent, spacing)
+    :respell(like, spacing) => all_lines[like].quote + respaced(line.indent, spacing)
     :join(gap) => gap.bytes()
   }
 

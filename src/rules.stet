@@ -116,7 +116,7 @@ pub spec fn ReadTable.spares_the_rest(self, passage: [Shape]) -> Bool {
 
 // Only a table that had a row joined has prefixes respelled, and never that of plain text or a
 // remark.
-pub spec fn ReadTable.may_requote(self, passage: [Shape], at: Int) -> Bool {
+pub spec fn ReadTable.may_respell(self, passage: [Shape], at: Int) -> Bool {
   found = @evidence.found
   found.first <= at <= found.last
     and @reading.any(row => row.pieces.size > 1 and is_among_rows(found, row))
@@ -125,9 +125,9 @@ pub spec fn ReadTable.may_requote(self, passage: [Shape], at: Int) -> Bool {
     and (found.members.has(at) or @joins(at + 1) or not line.is_plain_text())
 }
 
-pub spec fn requotes_only_rows(passage: [Shape], edits: [Edit], all_tables: [ReadTable]) -> Bool {
+pub spec fn respells_only_rows(passage: [Shape], edits: [Edit], all_tables: [ReadTable]) -> Bool {
   every at, change in edits {
-    if change is :requote(_, _) { all_tables.any(each => each.may_requote(passage, at)) }
+    if change is :respell(_, _) { all_tables.any(each => each.may_respell(passage, at)) }
   }
 }
 
@@ -238,7 +238,7 @@ pub spec fn needs_no_repair(passage: [Shape]) -> Bool {
 
 pub spec fn are_sound(passage: [Shape], edits: [Edit], all_tables: [ReadTable]) -> Bool {
   follows_tables(edits, all_tables)
-    and requotes_only_rows(passage, edits, all_tables)
+    and respells_only_rows(passage, edits, all_tables)
     and every each in all_tables {
       each.spares_the_rest(passage)
         and has_every_line(each.evidence.found, each.reading)
