@@ -55,8 +55,12 @@ fn doubts_about_rows(
   could_be_intact = could_be_labeled(evidence, reading)
   is_wrap_sure = has_sure_wrap(reading)
   may_be_cut = could_be_cut(source, evidence, reading)
-  reading.filter_map(row => {
-    at = row.first - start
+  reading.filter_map(chosen => {
+    at = chosen.first - start
+
+    // Refusing strays keeps just a row's pieces, so its breaks and its cost come from the choices.
+    row = choices[at].first_where(rival => rival.pieces == chosen.pieces)
+      else panic("a row's first pieces are a choice too")
     reason = if row.is_joined() {
       could_be_shorter =
         could_be_intact or could_end_sooner(evidence.pattern, endings, row, is_wrap_sure)

@@ -26,6 +26,11 @@ pub fn Line.depth(self) -> Int { @quote.count(byte => byte == '>') }
 
 pub fn Line.has_space_after_marks(self) -> Bool { @depth() > 0 and @indent.starts_with(" ") }
 
+// Whether the line lacks some of the marks of its passage, whose level is that of its first line.
+pub fn is_stray(passage: [Line], at: Int) -> Bool {
+  0 <= at < passage.size and passage[at].depth() != passage[0].depth()
+}
+
 pub fn Line.new(source: [u8]) -> Line {
   proved require every at in 0..source.size - 1 { source[at] != '\n' }
   claim result.source() == source

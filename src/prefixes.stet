@@ -19,10 +19,9 @@ pub fn measure_past_prefixes(source: [Line]) -> List<Shape> {
   }
 
   as_written = shapes.measure(source)
-  spaced = source.count(line => line.has_space_after_marks())
-  if spaced == 0 or spaced == source.size or as_written.all(line => line.cell_count() <= 1) {
-    return as_written
-  }
+  is_mixed =
+    source.any(line => line.has_space_after_marks()) and not shapes.has_spaced_prefixes(source)
+  if not is_mixed or as_written.all(line => line.cell_count() <= 1) { return as_written }
 
   trimmed = source.map(line => measure_line(line, line.has_space_after_marks()))
   to_trim = lines_to_trim(as_written, trimmed)

@@ -5,9 +5,10 @@ import ./doubts { Doubt, doubts_about }
 import ./inference { gather_evidence }
 import ./layout { Layout }
 import ./leftovers { find_leftovers, needs_no_note }
-import ./lines { Line }
+import ./lines { Line, is_stray }
 import ./prefixes { measure_past_prefixes }
 import ./readings { best_reading }
+import ./refusals { shortened, without_refused_strays }
 import ./remarks { is_set_apart, with_row_endings }
 import ./rewrite { Edit, Gap, Spacing, is_joined }
 import ./rows { Evidence, Row, end_of }
@@ -151,8 +152,13 @@ fn Plan.uncut(
 
   pattern = Layout(reading.map(row => row.shape()))
   evidence = Evidence { passage, found, pattern, wraps: Widths(passage[found.first..=found.last]) }
-  @doubts.append(cuts.doubts_about_cuts(passage, reading))
-  @adopt(source, evidence, reading)
+  var allowed = without_refused_strays(source, evidence, reading)
+  if lone_overflow(evidence, allowed) is not none {
+    allowed = shortened(passage, reading, reading.map(_ => 1))
+  }
+
+  @doubts.append(cuts.doubts_about_cuts(passage, allowed))
+  @adopt(source, evidence, allowed)
 }
 
 // Returns the lines that are left over.
@@ -163,7 +169,7 @@ fn Plan.unwrap(edit self, source: [Line], passage: [Shape], found: Table) -> Lis
 
   evidence = gather_evidence(passage, found)
   choices = evidence.choices(found.start, found.end)
-  var reading = best_reading(choices)
+  var reading = without_refused_strays(source, evidence, best_reading(choices))
   refused = lone_overflow(evidence, reading)
   if refused is not none { reading = choices.map(rivals => copy rivals[0]) }
   @doubts.append(
@@ -290,17 +296,16 @@ fn even_out_prefixes(edit edits: [Edit], source: [Line], evidence: Evidence, rea
   }
 
   found = evidence.found
+  top = found.members.first_where(at => not is_stray(source, at)) else return
   for row in reading {
     at = row.first
     if at < found.first or at > found.last or edits[at] is not :keep { continue }
-    if is_set_apart(evidence.passage, found, at) { continue }
+    if is_set_apart(evidence.passage, found, at) or is_stray(source, at) { continue }
     is_row = found.is_member(at) or row.is_joined() or not row.pieces[0].is_plain_text()
-    spacing = respacing(
-      evidence.passage[at].has_spaced_prefix,
-      evidence.passage[found.first].has_spaced_prefix,
-    )
-    if is_row and (source[at].quote != source[found.first].quote or spacing is not :same) {
-      edits[at] = :respell(found.first, spacing)
+    spacing =
+      respacing(evidence.passage[at].has_spaced_prefix, evidence.passage[top].has_spaced_prefix)
+    if is_row and (source[at].quote != source[top].quote or spacing is not :same) {
+      edits[at] = :respell(top, spacing)
     }
   }
 }

@@ -1,6 +1,6 @@
 // Measures where a line's words fall on the screen, and which of them begin a cell.
 import unicode
-import ./lines { Line }
+import ./lines { Line, is_stray }
 
 pub const tab_stop = 8
 
@@ -58,14 +58,20 @@ pub fn Shape.new(text: [u8], start: Int) -> Shape {
   Shape { text, words, start, end: advance(text, start), is_rule, is_remark }
 }
 
-// The space that follows the `>` marks belongs to the prefix if every line has it.
+// The space that follows the `>` marks belongs to the prefix if every line has it. A stray may have
+// lost it along with its marks.
+pub fn has_spaced_prefixes(passage: [Line]) -> Bool {
+  every at, line in passage { line.has_space_after_marks() or is_stray(passage, at) }
+}
+
 pub fn measure(passage: [Line]) -> List<Shape> {
-  has_spaced_prefix = passage.all(line => line.has_space_after_marks())
+  has_spaced_prefix = has_spaced_prefixes(passage)
   passage.map(line => measure_line(line, has_spaced_prefix))
 }
 
 pub fn measure_line(line: Line, has_spaced_prefix: Bool) -> Shape {
-  indent = if has_spaced_prefix { line.indent[1..] } else { line.indent }
+  has_space = has_spaced_prefix and line.has_space_after_marks()
+  indent = if has_space { line.indent[1..] } else { line.indent }
   Shape { ..Shape(line.text, advance(indent, 0)), has_spaced_prefix }
 }
 

@@ -1,0 +1,128 @@
+// A stray can look just like an inline reply. A table is read as if its strays had their marks, and
+// only then are some of those joins refused. A search that knew the refusals would get around them,
+// as by making a new column of the words that only lengthen the last one.
+import ./layout { Layout }
+import ./lines { Line, is_stray }
+import ./rows { Evidence, Row }
+import ./shapes { Shape }
+
+pub fn without_refused_strays(
+  source: [Line],
+  evidence: Evidence,
+  take reading: List<Row>,
+) -> List<Row> {
+  if not reading.any(row => joins_stray(source, row)) { return reading }
+  passage = evidence.passage
+
+  // Under a row that's quoted once, ">500ms" isn't even a stray.
+  is_spaced =
+    evidence.found.anchors.all(at => is_stray(source, at) or source[at].has_space_after_marks())
+  plausible =
+    shortened(passage, reading, reading.map(row => plausible_pieces(source, row, is_spaced)))
+  finish = find_finish(source, evidence, plausible)
+  allowed = shortened(passage, plausible, plausible.map(row => needed_pieces(source, row, finish)))
+  if allowed.count(row => joins_stray(source, row)) >= 2 { return allowed }
+  shortened(passage, reading, reading.map(row => pieces_before_stray(source, row)))
+}
+
+pub fn joins_stray(source: [Line], row: Row) -> Bool {
+  row.is_joined() and any at in row.first..row.end() { is_stray(source, at) }
+}
+
+// How many of the row's pieces come before one that's refused for how it looks.
+fn plausible_pieces(source: [Line], row: Row, is_spaced: Bool) -> Int {
+  if is_stray(source, row.first) { return 1 }
+  for piece in 1..row.pieces.size {
+    at = row.first + piece
+    has_sign = may_begin_with_sign(source[row.first], source[at])
+    if has_sign and is_spaced { return piece }
+    if is_stray(source, at) and (has_sign or row.pieces[piece].is_remark) { return piece }
+  }
+
+  row.pieces.size
+}
+
+// Whether the line's last `>` could mean "more than".
+fn may_begin_with_sign(row: Line, line: Line) -> Bool {
+  line.depth() > 0 and row.has_space_after_marks() and not line.has_space_after_marks()
+}
+
+// How many of the row's pieces come before a stray that it's finished without.
+fn needed_pieces(source: [Line], row: Row, finish: Finish) -> Int {
+  for piece in 1..row.pieces.size {
+    if is_stray(source, row.first + piece) and finish.is_reached_by(row.pieces[..piece]) {
+      return piece
+    }
+  }
+
+  row.pieces.size
+}
+
+fn pieces_before_stray(source: [Line], row: Row) -> Int {
+  for piece in 0..row.pieces.size {
+    if is_stray(source, row.first + piece) { return max(piece, 1) }
+  }
+
+  row.pieces.size
+}
+
+// Each row keeps as many pieces as `sizes` says, and its other lines become rows by themselves.
+pub fn shortened(passage: [Shape], reading: [Row], sizes: [Int]) -> List<Row> {
+  from passage, reading
+
+  var shorter = List<Row>()
+  for position, row in reading {
+    size = sizes[position]
+    shorter.push(Row { first: row.first, pieces: row.pieces[..size] })
+    for at in row.first + size..row.end() { shorter.push(Row { first: at, pieces: [passage[at]] }) }
+  }
+
+  shorter
+}
+
+// Where a table's rows are finished.
+pub data Finish {
+  start: Int,            // of the closing border, or else of the last column
+  borders: Int? = none,  // how many a row has with the closing one, however narrow its cells are
+}
+
+fn Finish.is_reached_by(self, pieces: [Shape]) -> Bool {
+  pieces[pieces.size - 1].end > @start
+    or (@borders is some(all_borders) and count_borders(pieces) >= all_borders)
+}
+
+fn count_borders(pieces: [Shape]) -> Int {
+  pieces.sum(piece => piece.words.count(word => word.kind is :bar))
+}
+
+fn find_finish(source: [Line], evidence: Evidence, reading: [Row]) -> Finish {
+  own = reading.filter(
+    row => evidence.found.is_member(row.first) and not is_stray(source, row.first)
+  )
+  pattern = evidence.pattern
+  if closing_border(pattern, own) is some(start) {
+    return Finish { start, borders: own.map(row => count_borders(row.pieces)).max() }
+  }
+
+  Finish { start: last_title_start(pattern, own) else pattern.last_column_start() }
+}
+
+// Replies can pass for a column beyond the closing border, but no line runs on into that.
+fn closing_border(pattern: Layout, table_rows: [Row]) -> Int? {
+  border = try pattern.columns.last_where(column => column.is_border)
+  if border.end == pattern.end() { return border.start }
+  is_crossed = table_rows.any(row => {
+    row.pieces.any(piece => piece.start <= border.start and border.end < piece.end)
+  })
+
+  if pattern.columns[0].is_border and not is_crossed { border.start } else { none }
+}
+
+// Where the column of the heading's last title starts, or none if there's no heading.
+fn last_title_start(pattern: Layout, table_rows: [Row]) -> Int? {
+  top = try table_rows.first_where(row => not row.pieces[0].is_rule)
+  heading = top.shape()
+  cells = pattern.cells(heading.words)
+  if heading.has_digit_in_first_word() or cells.any(cell => cell.is_number()) { return none }
+  pattern.columns.get(pattern.first_column_past(cells[cells.size - 1].start()))?.start
+}
