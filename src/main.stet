@@ -7,6 +7,7 @@ import ./mend
 // remain uncertain are noted on standard error.
 data Options {
   file: cli.FileOrDash?,  // the email, as plain text (default: standard input)
+  requote: Bool,          // also join a row's overflow that lost some or all of its > marks
 }
 
 Options is cli.Cli { file as "FILE" }
@@ -25,7 +26,7 @@ fn main() -> u8 {
     return io.report(2, "tablemend: {e}")
   }
 
-  mended = mend.mend(email)
+  mended = mend.mend(email, options.requote)
   io.write_stdout(mended.text) catch e {
     return io.report(3, "tablemend: the output is incomplete: {e}")
   }

@@ -25,6 +25,15 @@ test "a missing file or a wrong option exits with 2" with scenarios {
   })
 }
 
+test "--requote is an option, and --help describes it" with scenarios {
+  input = "> Name    Qty  Price\n> Widget  2    10.00\n> Gadget  5\n112.50\n> Nut     1\n111.00\n"
+  with_tool(() => {
+    expect run_command("", input: input).stdout == input
+    expect run_command("--requote", input: input).stdout == input.replace("\n11", "   11")
+    expect run_command("--help").stdout.contains("overflow that lost")
+  })
+}
+
 test "lost output exits with 3" with scenarios {
   with_tool(() => {
     process = start_command("letter")

@@ -1,8 +1,9 @@
 // Mends a whole email, one passage at a time.
-import ./lines { source_of, split_lines }
+import ./lines { Line, source_of, split_lines }
 import ./messages { Passage, split_passages }
 import ./notes { has_note, write_notes }
 import ./repairs { Plan, plan_repairs }
+import ./requote { plan_with_strays }
 import ./rewrite
 import ./rules { needs_no_repair }
 import ./shapes
@@ -10,7 +11,7 @@ import ./writing { is_whole_lines, line_breaks, writing_in }
 
 pub data Mended { text: List<u8>, has_repairs: Bool, notes: List<Text> }
 
-pub fn mend(email: [u8]) -> Mended {
+pub fn mend(email: [u8], may_requote: Bool = false) -> Mended {
   // Every byte that anyone wrote stays in its order and at its quoting level.
   claim writing_in(result.text) == writing_in(email)
 
@@ -42,8 +43,7 @@ pub fn mend(email: [u8]) -> Mended {
   }
 
   all_lines = split_lines(email)
-  passages = split_passages(all_lines)
-  plans = passages.map(passage => plan_repairs(passage.lines))
+  (passages, plans) = plan_passages(all_lines, may_requote)
   prove every at in 0..plans.size {
     notes.lines_above(plans, at) == passages[..at].sum(above => above.lines.size)
   }
@@ -53,6 +53,15 @@ pub fn mend(email: [u8]) -> Mended {
     has_repairs: not plans.all(plan => plan.keeps_all()),
     notes: write_notes(all_lines, plans),
   }
+}
+
+fn plan_passages(all_lines: [Line], may_requote: Bool) -> (List<Passage>, List<Plan>) {
+  proved require lines.have_line_breaks(all_lines)
+
+  if may_requote { return plan_with_strays(all_lines) }
+  passages = split_passages(all_lines)
+  plans = passages.map(passage => plan_repairs(passage.lines))
+  (passages, plans)
 }
 
 // The claims on `plan_repairs` say which edits these can be.

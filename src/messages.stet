@@ -1,5 +1,5 @@
 // Separates the messages of a thread. Everything after this works on one passage at a time, so it
-// has no way to join lines of different messages.
+// has no way to join lines of different messages, unless --requote gives a passage strays.
 import ./lines { Line, have_line_breaks }
 
 const header_names: List<Text> = [
@@ -64,18 +64,24 @@ spec fn are_one_message(above: Line, below: Line) -> Bool {
   above.depth() == below.depth() and is_authored(above) and is_authored(below)
 }
 
-// Neighboring lines of one message. A blank line or a boundary is a passage by itself.
+// Neighboring lines of one message, with any strays. A blank line or a boundary is a passage by
+// itself.
 pub type Passage { pub readonly lines: [Line] }
   claim @lines.size > 0 and have_line_breaks(@lines)
-  claim every line in @lines { line.depth() == @lines[0].depth() }
+  claim every line in @lines { line.depth() <= @lines[0].depth() }
   claim @lines.size == 1 or every line in @lines { is_authored(line) }
 
 pub spec fn Passage.ends_line(self) -> Bool { @lines[@lines.size - 1].trailer.ends_with("\n") }
 
-fn first_passage(lines: [Line]) -> Passage {
+pub spec fn Passage.has_one_level(self) -> Bool {
+  every line in @lines { line.depth() == @lines[0].depth() }
+}
+
+pub fn first_passage(lines: [Line]) -> Passage {
   require lines.size > 0
   proved require have_line_breaks(lines)
   claim result.lines.size <= lines.size and result.lines == lines[..result.lines.size]
+  claim result.has_one_level()
 
   // It goes as far as it can.
   claim if lines.get(result.lines.size) is some(next) { not are_one_message(lines[0], next) }
@@ -86,10 +92,23 @@ fn first_passage(lines: [Line]) -> Passage {
   Passage { lines: lines[..end] }
 }
 
+// Like the first passage, but it goes on through lines that have fewer marks than its first.
+pub fn first_stretch(lines: [Line]) -> Passage {
+  require lines.size > 0
+  proved require have_line_breaks(lines)
+  claim result.lines.size <= lines.size and result.lines == lines[..result.lines.size]
+
+  if not is_authored(lines[0]) { return Passage { lines: lines[..1] } }
+  depth = lines[0].depth()
+  end = lines.find_where(line => line.depth() > depth or not is_authored(line)) else lines.size
+  Passage { lines: lines[..end] }
+}
+
 pub fn split_passages(lines: [Line]) -> List<Passage> {
   proved require have_line_breaks(lines)
   claim result.flat_map(passage => passage.lines) == lines
   claim every at in 0..result.size - 1 { result[at].ends_line() }
+  claim every passage in result { passage.has_one_level() }
 
   var passages = List<Passage>(), start = 0
   while start < lines.size {

@@ -13,7 +13,7 @@ import ./remarks { is_set_apart, with_row_endings }
 import ./rewrite { Edit, Gap, Spacing, is_joined }
 import ./rows { Evidence, Row, end_of }
 import ./rules { ReadTable, follows_tables, names_line }
-import ./shapes { Shape, tab_stop }
+import ./shapes { Shape, Span, tab_stop }
 import ./tables { Table, find_table }
 import ./widths { Widths }
 
@@ -22,6 +22,7 @@ part proofs/repairs
 pub data Plan {
   edits: List<Edit>,
   doubts: List<Doubt> = [],
+  extents: List<Span> = [],  // each table's lines, from its first row to the end of its last
   tables: ProofOnly<List<ReadTable>> = proof_only([]),
 }
 
@@ -104,6 +105,7 @@ pub fn plan_repairs(source: [Line]) -> Plan {
 
     prove plan.lists_new_pieces(before, found, latest)
     from = end_of_last_row(plan.edits, found)
+    plan.extents.push(Span { start: found.first, end: from })
   }
 
   proof edits_need_joins(plan, passage)
@@ -135,6 +137,24 @@ spec fn Plan.lists_new_pieces(self, before: Plan, found: Table, pieces: [Int]) -
 }
 
 pub fn Plan.keeps_all(self) -> Bool { @edits.all(change => change is :keep) }
+
+pub fn Plan.joined_strays(self, source: [Line]) -> List<Int> {
+  var strays = List<Int>()
+  for at, change in @edits {
+    if change is :join(_) and is_stray(source, at) { strays.push(at) }
+  }
+
+  strays
+}
+
+// The position in `extents` of the table that joined this line.
+pub fn Plan.table_of(self, at: Int) -> Int { @extents.partition_point(extent => extent.end <= at) }
+
+// The first line of the row that this line ends up in.
+pub fn Plan.row_start(self, at: Int) -> Int {
+  @edits[..=at].find_last_where(change => change is not :join(_))
+    else panic("a passage's first line is never joined")
+}
 
 spec fn Plan.is_sound(self, passage: [Shape]) -> Bool { rules.are_sound(passage, @edits, @tables) }
 
