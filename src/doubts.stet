@@ -1,6 +1,6 @@
 // Finds the rows that a person should check.
 import ./layout { Layout }
-import ./lines { Line }
+import ./lines { Line, is_stray }
 import ./readings
 import ./rows { Choices, Evidence, Row }
 import ./shapes { Shape, Word }
@@ -20,10 +20,16 @@ pub table Reason     | message: Str {
   maybe_fragment     | "left alone, but could belong to the row above"
   other_level        | "left alone: this could be one row, but its lines are quoted at different levels"
   fits_nowhere       | "left alone, since it fits neither the columns nor the row above"
+  requoted           | "requoted input lines "
 }
 
 // About the lines `first..end` of the input.
-pub data Doubt { first: Int, end: Int, reason: Reason }
+pub data Doubt {
+  first: Int,
+  end: Int,
+  reason: Reason,
+  listed: List<Int> = [],  // the lines to name after the message, counted from `first`
+}
 
 pub fn Doubt.is_about_piece(self) -> Bool { @reason is :maybe_fragment | :fits_nowhere }
 
@@ -72,6 +78,7 @@ fn doubts_about_rows(
         row,
         margins[at],
         was_wrapped and is_inside and not evidence.found.is_anchor(row.first),
+        is_stray(source, row.first),
       )
     }
 
@@ -193,7 +200,10 @@ fn intact_endings(evidence: Evidence, reading: [Row]) -> Set<List<u8>> {
 
 fn phrase(words: [Word]) -> List<u8> { words.flat_map(word => copy word.text) }
 
-fn doubt_of_line(row: Row, margin: Int?, is_among_fragments: Bool) -> Reason? {
+fn doubt_of_line(row: Row, margin: Int?, is_among_fragments: Bool, lacks_marks: Bool) -> Reason? {
   if is_close(margin) { return :maybe_fragment }
-  if is_among_fragments and row.cost >= out_of_place { :fits_nowhere } else { none }
+  if not is_among_fragments or row.cost < out_of_place { return none }
+
+  // A stray may have been refused, however well it fitted.
+  if lacks_marks and margin is not none { :maybe_fragment } else { :fits_nowhere }
 }

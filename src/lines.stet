@@ -26,6 +26,8 @@ pub fn Line.depth(self) -> Int { @quote.count(byte => byte == '>') }
 
 pub fn Line.has_space_after_marks(self) -> Bool { @depth() > 0 and @indent.starts_with(" ") }
 
+pub fn Line.with_marks_of(self, other: Line) -> Line { Line { ..self, quote: other.quote } }
+
 // Whether the line lacks some of the marks of its passage, whose level is that of its first line.
 pub fn is_stray(passage: [Line], at: Int) -> Bool {
   0 <= at < passage.size and passage[at].depth() != passage[0].depth()

@@ -2,16 +2,28 @@
 import ./doubts { Doubt }
 import ./lines { Line }
 import ./repairs { Plan }
+import ./requote { requoted_tables }
+import ./shapes { Span }
 import ./strays { doubts_across_passages }
 
 // Whether a note gives the doubt, which is about a passage that has `offset` lines above it.
 pub spec fn has_note(notes: [Text], offset: Int, doubt: Doubt) -> Bool {
-  ending = note_ending(offset + doubt.first + 1, offset + doubt.end, doubt.reason)
+  ending = note_ending(offset + doubt.first + 1, offset + doubt.end, doubt)
   notes.any(note => note.bytes.ends_with(ending))
 }
 
-spec fn note_ending(first: Int, last: Int, reason: doubts.Reason) -> [u8] {
-  " (input ".bytes + line_names(first, last) + "): ".bytes + reason.message.bytes
+spec fn note_ending(first: Int, last: Int, doubt: Doubt) -> [u8] {
+  " (input ".bytes
+    + line_names(first, last)
+    + "): ".bytes
+    + doubt.reason.message.bytes
+    + line_list(first, doubt.listed)
+}
+
+spec fn line_list(first: Int, offsets: [Int]) -> [u8] {
+  last = offsets.last() else return []
+  if offsets.size == 1 { return signed_decimal(first + last) }
+  line_list(first, offsets[..offsets.size - 1]) + ", ".bytes + signed_decimal(first + last)
 }
 
 spec fn line_names(first: Int, last: Int) -> [u8] {
@@ -29,7 +41,8 @@ pub fn write_notes(all_lines: [Line], plans: [Plan]) -> List<Text> {
   }
 
   placed = place_doubts(plans)
-  all_doubts = (doubts_across_passages(all_lines) + placed).sorted_by(doubt => doubt.first)
+  across = doubts_across_passages(all_lines, place_requoted_tables(all_lines, plans))
+  all_doubts = (across + placed).sorted_by(doubt => doubt.first)
   output_lines = number_output_lines(plans)
   all_doubts.map(doubt => write_note(doubt, output_lines))
 }
@@ -52,12 +65,26 @@ fn place_doubts(plans: [Plan]) -> List<Doubt> {
   placed
 }
 
+fn place_requoted_tables(all_lines: [Line], plans: [Plan]) -> List<Span> {
+  var placed = List<Span>(), offset = 0
+  for plan in plans {
+    for found in requoted_tables(all_lines[offset..offset + plan.edits.size], plan) {
+      placed.push(Span { start: offset + found.start, end: offset + found.end })
+    }
+
+    offset += plan.edits.size
+  }
+
+  placed
+}
+
 spec fn has_moved(placed: [Doubt], offset: Int, originals: [Doubt]) -> Bool {
   every doubt in originals {
     any moved in placed {
       moved.first == offset + doubt.first
         and moved.end == offset + doubt.end
         and moved.reason == doubt.reason
+        and moved.listed == doubt.listed
     }
   }
 }
@@ -76,10 +103,23 @@ fn number_output_lines(plans: [Plan]) -> List<Int> {
 }
 
 fn write_note(doubt: Doubt, output_lines: [Int]) -> Text {
-  claim result.bytes.ends_with(note_ending(doubt.first + 1, doubt.end, doubt.reason))
+  claim result.bytes.ends_with(note_ending(doubt.first + 1, doubt.end, doubt))
 
   in_output = name_lines(output_lines[doubt.first], output_lines[doubt.end - 1])
-  "{in_output} (input {name_lines(doubt.first + 1, doubt.end)}): {doubt.reason.message}"
+  in_input = name_lines(doubt.first + 1, doubt.end)
+  "{in_output} (input {in_input}): {doubt.reason.message}{list_lines(doubt.first + 1, doubt.listed)}"
+}
+
+fn list_lines(first: Int, offsets: [Int]) -> Text {
+  claim result.bytes == line_list(first, offsets)
+
+  var list = ""
+  for done, offset in offsets {
+    if done > 0 { list.add(", ") }
+    list.add_int(first + offset)
+  }
+
+  list
 }
 
 fn name_lines(first: Int, last: Int) -> Text {

@@ -114,6 +114,7 @@ pub fn plan_repairs(source: [Line]) -> Plan {
   proof spares_remarks(plan, passage)
   plan.note_leftovers(leftovers + latest)
   plan.drop_needless_notes(passage)
+  plan.note_joined_strays(source)
   plan
 }
 
@@ -138,10 +139,14 @@ spec fn Plan.lists_new_pieces(self, before: Plan, found: Table, pieces: [Int]) -
 
 pub fn Plan.keeps_all(self) -> Bool { @edits.all(change => change is :keep) }
 
+pub fn Plan.joins_stray(self, source: [Line], at: Int) -> Bool {
+  @edits.get(at) is some(:join(_)) and is_stray(source, at)
+}
+
 pub fn Plan.joined_strays(self, source: [Line]) -> List<Int> {
   var strays = List<Int>()
-  for at, change in @edits {
-    if change is :join(_) and is_stray(source, at) { strays.push(at) }
+  for at in 0..@edits.size {
+    if @joins_stray(source, at) { strays.push(at) }
   }
 
   strays
@@ -154,6 +159,12 @@ pub fn Plan.table_of(self, at: Int) -> Int { @extents.partition_point(extent => 
 pub fn Plan.row_start(self, at: Int) -> Int {
   @edits[..=at].find_last_where(change => change is not :join(_))
     else panic("a passage's first line is never joined")
+}
+
+fn Plan.row_end(self, at: Int) -> Int {
+  var end = at + 1
+  while @edits.get(end) is some(:join(_)) { end += 1 }
+  end
 }
 
 spec fn Plan.is_sound(self, passage: [Shape]) -> Bool { rules.are_sound(passage, @edits, @tables) }
@@ -230,6 +241,20 @@ fn Plan.drop_needless_notes(edit self, passage: [Shape]) {
   @doubts = @doubts.filter(
     doubt => not (doubt.is_about_piece() and needs_no_note(passage, doubt.first, is_unchanged))
   )
+}
+
+fn Plan.note_joined_strays(edit self, source: [Line]) {
+  // The table above may have doubted a line that the next one joined.
+  @doubts =
+    @doubts.filter(doubt => not (doubt.is_about_piece() and @joins_stray(source, doubt.first)))
+  joined = @joined_strays(source)
+  @doubts.append(joined.chunks_by(at => @table_of(at)).map(strays => @list_strays(strays)))
+}
+
+fn Plan.list_strays(self, strays: [Int]) -> Doubt {
+  first = @row_start(strays[0])
+  end = @row_end(strays[strays.size - 1])
+  Doubt { first, end, reason: :requoted, listed: strays.map(at => at - first) }
 }
 
 // Returns the table's only fragment, if it would just lengthen a row's last cell. Nothing tells

@@ -2,6 +2,10 @@ import ./mend { mend }
 
 fn requoted(email: Str) -> Text { mend(email, may_requote: true).text.utf8_lossy() }
 
+fn notes_on(email: Str) -> List<Text> { mend(email, may_requote: true).notes }
+
+const left_alone = "left alone, but could belong to the row above"
+
 // Joins each of these lines to the one above, after this many spaces.
 fn with_joins(email: Str, spaces: Int, strays: [Str]) -> Text {
   var text: Text = email
@@ -34,6 +38,7 @@ const statement = """
 test "overflow that lost its marks rejoins its rows, and prose that did stays" {
   expect requoted(statement)
     == with_joins(statement, 2, ["Status", "Charged twice", "Refund requested", "Overdue"])
+  expect notes_on(statement) == ["lines 4-9 (input lines 4-13): requoted input lines 5, 8, 10, 13"]
 }
 
 test "without the option, no stray is joined" {
@@ -57,6 +62,8 @@ test "one row's pieces can be at several levels" {
 
     """
   expect requoted(email) == email.replace("\n|\n> ", " | ")
+  expect notes_on(email)
+    .has("lines 1-4 (input lines 1-12): requoted input lines 2, 3, 5, 6, 8, 9, 11, 12")
 }
 
 test "replies under finished rows stay" {
@@ -95,6 +102,12 @@ test "a stray that's left doesn't end the table" {
     """
   expect requoted(email)
     == with_joins(email, 2, ["> Status", "> Charged twice", "> Refund requested", "> Overdue"])
+  expect notes_on(email) == [
+    "lines 1-10 (input lines 1-14): requoted input lines 2, 5, 8, 14",
+    "line 4 (input line 6): {left_alone}",
+    "line 7 (input line 10): {left_alone}",
+    "line 9 (input line 12): {left_alone}",
+  ]
 }
 
 test "a table's only stray stays" {
@@ -107,6 +120,7 @@ test "a table's only stray stays" {
 
     """
   expect requoted(email) == email
+  expect notes_on(email) is [note] and note.starts_with("lines 3-4 (input lines 3-4): left alone")
 }
 
 test "a cell that begins with a sign keeps it" {
@@ -123,6 +137,10 @@ test "a cell that begins with a sign keeps it" {
 
     """
   expect requoted(email) == with_joins(email, 2, ["Latency", "240ms", "115ms"])
+  expect notes_on(email) == [
+    "lines 1-6 (input lines 1-9): requoted input lines 2, 5, 9",
+    "line 5 (input line 7): {left_alone}",
+  ]
 }
 
 test "a stray that lines up as a row stays, and a blank line ends the table" {
@@ -143,6 +161,7 @@ test "a stray that lines up as a row stays, and a blank line ends the table" {
 
     """
   expect requoted(email) == with_joins(email, 2, ["Status", "Charged twice", "> Refund requested"])
+  expect notes_on(email) == ["lines 1-3 (input lines 1-5): requoted input lines 2, 5"]
 }
 
 const orders = """
@@ -197,4 +216,25 @@ test "the rows are spelled like the first, and a stray that's left keeps its pre
   row = ">  1004   Dynamo             120  1300.00  Sent \r\n"
   email = orders.replace("> > 1003", "{row}>> 1003")
   expect requoted(email) == requoted(orders).replace("> > 1003", "{row}> > 1003")
+}
+
+const orders_note = "lines 3-4 (input lines 3-6): requoted input lines 4, 6"
+
+test "each table has its own note" {
+  other = each(hosts, hosts.replace("> ", "> > "))
+  expect notes_on("{orders}> > And these too:\n{other}")
+    == [orders_note, "lines 8-9 (input lines 10-13): requoted input lines 11, 13"]
+}
+
+test "a piece that's left under the last row is named, even if it looks like another message" {
+  piece = each("> for now", "for now", "> > --", "> > >90 days")
+  expect notes_on(orders + piece) is [first, second]
+    and first == orders_note
+    and second.starts_with("line 5 (input line 7): left alone")
+}
+
+test "under the last row, a stray is noted just where a line with all its marks would be" {
+  email = "{orders}> > 1009   Zed                  1     3.00  Sent\n"
+  line = each("ok", "Bob", "for now", "Thanks", "1010   Yak                  2     4.00  Sent")
+  expect notes_on(email + each("", "> ") + line) == notes_on("{email}> > {line}")
 }

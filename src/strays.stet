@@ -1,11 +1,11 @@
 // Finds the pieces that fell outside their row's passage. Some mail programs don't quote a line's
 // overflow, and a cell such as ">90 days" or "--" looks like the start of another message. Nothing
-// tells these from a real reply for certain, so they're noted and never joined.
+// tells these from a real reply for certain, so they're noted, and only --requote joins any.
 import ./doubts { Doubt }
 import ./leftovers { resumes_letter }
 import ./lines { Line }
 import ./messages { is_authored, is_boundary }
-import ./shapes { Shape }
+import ./shapes { Shape, Span }
 import ./tables { line_up }
 import ./whole_rows { is_sheet_row, looks_whole }
 import ./widths { narrowest_likely_width }
@@ -13,7 +13,25 @@ import ./widths { narrowest_likely_width }
 // Two replies leave up to this many fragments under the beginning of a row.
 const usual_fragments = 3
 
-pub fn doubts_across_passages(all_lines: [Line]) -> List<Doubt> {
+// A table that took strays has judged them all as its own lines, and the one under its last row
+// too.
+pub fn doubts_across_passages(all_lines: [Line], requoted_tables: [Span]) -> List<Doubt> {
+  if requoted_tables.is_empty() { return find_parted_pieces(all_lines) }
+  var restored = copy all_lines, is_judged = List.filled(all_lines.size, false)
+  for found in requoted_tables {
+    for at in found.start..found.end {
+      restored[at] = all_lines[at].with_marks_of(all_lines[found.start])
+    }
+
+    if all_lines.get(found.end) is some(next) and is_authored(next) {
+      is_judged[found.end] = next.depth() <= all_lines[found.start].depth()
+    }
+  }
+
+  find_parted_pieces(restored).filter(doubt => not is_judged[doubt.end - 1])
+}
+
+fn find_parted_pieces(all_lines: [Line]) -> List<Doubt> {
   var found = List<Doubt>()
   for at in 1..all_lines.size {
     above = all_lines[at - 1]
