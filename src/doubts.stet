@@ -19,6 +19,7 @@ pub table Reason     | message: Str {
   no_intact_row      | "no full row was intact, so the last columns' spacing is inferred"
   maybe_fragment     | "left alone, but could belong to the row above"
   other_level        | "left alone: this could be one row, but its lines are quoted at different levels"
+  try_requote        | "left alone: this could be one row, but its lines are quoted at different levels (try --requote)"
   fits_nowhere       | "left alone, since it fits neither the columns nor the row above"
   requoted           | "requoted input lines "
 }

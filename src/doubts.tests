@@ -58,7 +58,7 @@ test "a name that would have fitted under Owner must be from Backup" {
 test "a fragment that may have lost its quotes is noted, and a reply isn't" {
   row = "> 1003   Cogs                 1     3.00\n"
   expect notes_on("{row}Backordered\n{last_row}")
-    == ["lines 6-7 (input lines 7-8): {Reason.other_level.message}"]
+    == ["lines 6-7 (input lines 7-8): {Reason.try_requote.message}"]
   expect notes_on("{row}Was this one paid?\n{last_row}") == []
 }
 
@@ -125,7 +125,7 @@ test "a piece that looks like a quotation or a boundary is named" {
 
 test "a piece that lost its quotes is named, though it ends with a full stop" {
   expect notes_on("> 1003   Cogs                 1     3.00  Sold to\nCogs Inc.\n{last_row}")
-    == ["lines 6-7 (input lines 7-8): {Reason.other_level.message}"]
+    == ["lines 6-7 (input lines 7-8): {Reason.try_requote.message}"]
 }
 
 test "so is one under a row of two cells" {
@@ -135,7 +135,7 @@ test "so is one under a row of two cells" {
     anyone at the desk
     > db-92.example.net  fine
     """).notes
-    == ["lines 2-3 (input lines 2-3): {Reason.other_level.message}"]
+    == ["lines 2-3 (input lines 2-3): {Reason.try_requote.message}"]
 }
 
 test "what plainly begins another message needs no note, right under a row" {
@@ -163,6 +163,6 @@ test "where every piece lost its quotes, each is named, and the rows under them 
     2026-12-06  27in monitor        12  INV-44571
     """).notes
   expect notes == ["1-2", "3-4", "5-6"].map(
-    range => "lines {range} (input lines {range}): {Reason.other_level.message}"
+    range => "lines {range} (input lines {range}): {Reason.try_requote.message}"
   )
 }

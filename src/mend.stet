@@ -51,7 +51,7 @@ pub fn mend(email: [u8], may_requote: Bool = false) -> Mended {
   Mended {
     text: write_passages(passages, plans),
     has_repairs: not plans.all(plan => plan.keeps_all()),
-    notes: write_notes(all_lines, plans),
+    notes: write_notes(all_lines, plans, may_requote),
   }
 }
 

@@ -35,13 +35,13 @@ pub spec fn lines_above(plans: [Plan], at: Int) -> Int {
   plans.first_items(max(at, 0)).sum(plan => plan.edits.size)
 }
 
-pub fn write_notes(all_lines: [Line], plans: [Plan]) -> List<Text> {
+pub fn write_notes(all_lines: [Line], plans: [Plan], may_requote: Bool) -> List<Text> {
   claim every at, plan in plans {
     every doubt in plan.doubts { has_note(result, lines_above(plans, at), doubt) }
   }
 
   placed = place_doubts(plans)
-  across = doubts_across_passages(all_lines, place_requoted_tables(all_lines, plans))
+  across = doubts_across_passages(all_lines, place_requoted_tables(all_lines, plans), may_requote)
   all_doubts = (across + placed).sorted_by(doubt => doubt.first)
   output_lines = number_output_lines(plans)
   all_doubts.map(doubt => write_note(doubt, output_lines))

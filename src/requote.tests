@@ -6,6 +6,9 @@ fn notes_on(email: Str) -> List<Text> { mend(email, may_requote: true).notes }
 
 const left_alone = "left alone, but could belong to the row above"
 
+const other_level =
+  "left alone: this could be one row, but its lines are quoted at different levels"
+
 // Joins each of these lines to the one above, after this many spaces.
 fn with_joins(email: Str, spaces: Int, strays: [Str]) -> Text {
   var text: Text = email
@@ -41,8 +44,11 @@ test "overflow that lost its marks rejoins its rows, and prose that did stays" {
   expect notes_on(statement) == ["lines 4-9 (input lines 4-13): requoted input lines 5, 8, 10, 13"]
 }
 
-test "without the option, no stray is joined" {
+test "without the option, no stray is joined, and the notes say to try it" {
   expect mend(statement).text.utf8_lossy() == statement
+  expect mend(statement).notes == ["4-5", "7-8", "9-10", "12-13"].map(
+    range => "lines {range} (input lines {range}): {other_level} (try --requote)"
+  )
 }
 
 test "one row's pieces can be at several levels" {
@@ -120,7 +126,7 @@ test "a table's only stray stays" {
 
     """
   expect requoted(email) == email
-  expect notes_on(email) is [note] and note.starts_with("lines 3-4 (input lines 3-4): left alone")
+  expect notes_on(email) == ["lines 3-4 (input lines 3-4): {other_level}"]
 }
 
 test "a cell that begins with a sign keeps it" {

@@ -1,7 +1,7 @@
 // Finds the pieces that fell outside their row's passage. Some mail programs don't quote a line's
 // overflow, and a cell such as ">90 days" or "--" looks like the start of another message. Nothing
 // tells these from a real reply for certain, so they're noted, and only --requote joins any.
-import ./doubts { Doubt }
+import ./doubts { Doubt, Reason }
 import ./leftovers { resumes_letter }
 import ./lines { Line }
 import ./messages { is_authored, is_boundary }
@@ -15,8 +15,13 @@ const usual_fragments = 3
 
 // A table that took strays has judged them all as its own lines, and the one under its last row
 // too.
-pub fn doubts_across_passages(all_lines: [Line], requoted_tables: [Span]) -> List<Doubt> {
-  if requoted_tables.is_empty() { return find_parted_pieces(all_lines) }
+pub fn doubts_across_passages(
+  all_lines: [Line],
+  requoted_tables: [Span],
+  may_requote: Bool,
+) -> List<Doubt> {
+  lost_marks: Reason = if may_requote { :other_level } else { :try_requote }
+  if requoted_tables.is_empty() { return find_parted_pieces(all_lines, lost_marks) }
   var restored = copy all_lines, is_judged = List.filled(all_lines.size, false)
   for found in requoted_tables {
     for at in found.start..found.end {
@@ -28,10 +33,10 @@ pub fn doubts_across_passages(all_lines: [Line], requoted_tables: [Span]) -> Lis
     }
   }
 
-  find_parted_pieces(restored).filter(doubt => not is_judged[doubt.end - 1])
+  find_parted_pieces(restored, lost_marks).filter(doubt => not is_judged[doubt.end - 1])
 }
 
-fn find_parted_pieces(all_lines: [Line]) -> List<Doubt> {
+fn find_parted_pieces(all_lines: [Line], lost_marks: Reason) -> List<Doubt> {
   var found = List<Doubt>()
   for at in 1..all_lines.size {
     above = all_lines[at - 1]
@@ -39,7 +44,7 @@ fn find_parted_pieces(all_lines: [Line]) -> List<Doubt> {
     if line.depth() < above.depth() {
       if is_authored(line) and could_be_piece(line) and is_under_row(all_lines, at) {
         if not is_in_sheet(all_lines, at - 1) {
-          found.push(Doubt { first: at - 1, end: at + 1, reason: :other_level })
+          found.push(Doubt { first: at - 1, end: at + 1, reason: lost_marks })
         } else if not on_screen(line).is_remark {
           found.push(Doubt { first: at, end: at + 1, reason: :maybe_fragment })
         }
