@@ -28,7 +28,7 @@ fn draw_value(edit rng: Rng, field: Field) -> Text {
 }
 
 // Every table begins with Invoice and ends with Status.
-fn draw_invoices(edit rng: Rng, least_gutter: Int = 2) -> List<Text> {
+pub fn draw_invoices(edit rng: Rng, least_gutter: Int = 2) -> List<Text> {
   var rows = List<Text>.filled(rng.between(4, 13), "")
   gutter = " ".repeat(least_gutter + rng.below(2))
   for field in Field.all {
@@ -64,7 +64,7 @@ test "two or more rows that wrapped inside their last cells all come back" {
 fn ink(line: Str) -> Int { line.bytes.count(byte => byte is not ' ' | '>') }
 
 // A line is known by how much was written before it, which no repair changes.
-fn line_starts(text: Str) -> List<Int> {
+pub fn line_starts(text: Str) -> List<Int> {
   var starts = List<Int>(), written = 0
   for line in text.lines() {
     starts.push(written)

@@ -14,9 +14,9 @@ table Field | heading: Str | is_numeric: Bool | values: Str {
   remarks   | "Remarks"    | false            | "paid;no answer;stops after page two;waiting on parts from abroad"
 }
 
-type Style = plain | underlined | boxed
+pub type Style = plain | underlined | boxed
 
-fn make_table(edit rng: Rng, style: Style) -> List<Text> {
+pub fn make_table(edit rng: Rng, style: Style) -> List<Text> {
   fields = rng.sample(Field.all, rng.between(5, 8))
   var rows: List<List<Text>> = [fields.map(field => copy field.heading)]
   for _ in 0..rng.between(3, 8) {

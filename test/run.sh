@@ -33,6 +33,18 @@ expect_mended
 # What's intact passes through a pipe.
 "$PROGRAM" < original | cmp - original
 
+# Here the prefix came before the wrap, so every row of a long table has a stray.
+orders 20000 | quote > original
+sed -E 's/^(.{45})  /\1\n/' original > broken
+test "$(wc -l < broken)" -eq 40002
+(ulimit -t 30; "$PROGRAM" --requote broken > out 2> notes)
+
+# No row is intact to show the last gap, so it's inferred, just as with the marks put back by hand.
+sed -E 's/^(.{45})/\1   /' original | cmp - out
+sed '/^>/!s/^/> /' broken | "$PROGRAM" 2> /dev/null | cmp - out
+echo "tablemend: lines 1-20001 (input lines 1-40002): requoted input lines $(seq -s ', ' 2 2 40002)" > listed
+grep requoted notes | cmp - listed
+
 code=0
 "$PROGRAM" missing 2> notes || code=$?
 test "$code" = 2
