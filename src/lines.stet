@@ -29,7 +29,13 @@ pub fn Line.has_space_after_marks(self) -> Bool { @depth() > 0 and @indent.start
 pub fn Line.with_marks_of(self, other: Line) -> Line { Line { ..self, quote: other.quote } }
 
 // Whether the line lacks some of the marks of its passage, whose level is that of its first line.
+pub spec fn lacks_marks(passage: [Line], at: Int) -> Bool {
+  passage.get(at) is some(line) and line.depth() != passage[0].depth()
+}
+
 pub fn is_stray(passage: [Line], at: Int) -> Bool {
+  claim result == lacks_marks(passage, at)
+
   0 <= at < passage.size and passage[at].depth() != passage[0].depth()
 }
 

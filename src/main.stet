@@ -15,7 +15,9 @@ Options is cli.Cli { file as "FILE" }
 fn main() -> u8 {
   // Success means that just the mended email was printed. `--help` quits inside `cli.read`.
   claim if result == 0 {
-    last io.Reader.read_all returned input and io.printed() == mend.mend(input).text
+    last cli.read<Options> returned chosen
+      and last io.Reader.read_all returned input
+      and io.printed() == mend.mend(input, chosen.requote).text
   }
 
   // Nor was any note lost.

@@ -7,19 +7,22 @@ import ./requote { plan_with_strays }
 import ./rewrite
 import ./rules { needs_no_repair }
 import ./shapes
-import ./writing { is_whole_lines, line_breaks, writing_in }
+import ./writing { bytes_of, is_whole_lines, line_breaks, writing_in }
 
 pub data Mended { text: List<u8>, has_repairs: Bool, notes: List<Text> }
 
 pub fn mend(email: [u8], may_requote: Bool = false) -> Mended {
-  // Every byte that anyone wrote stays in its order and at its quoting level.
-  claim writing_in(result.text) == writing_in(email)
+  // Every byte that anyone wrote stays in its order, and without the option at its quoting level.
+  claim bytes_of(writing_in(result.text)) == bytes_of(writing_in(email))
+  claim may_requote or writing_in(result.text) == writing_in(email)
 
   // An email that comes out with as many lines as it had is unchanged.
   claim result.has_repairs == (line_breaks(result.text) < line_breaks(email))
   claim result.has_repairs or result.text == email
 
-  spec parts = split_passages(split_lines(email))
+  spec parts = plan_passages(split_lines(email), may_requote).0
+  claim source(parts) == email
+  claim may_requote or parts == split_passages(split_lines(email))
 
   // What becomes of a passage depends on its own lines alone, whatever is mended elsewhere.
   claim result.text == parts.flat_map(passage => mended_passage(passage))
@@ -42,6 +45,17 @@ pub fn mend(email: [u8], may_requote: Bool = false) -> Mended {
     }
   }
 
+  // Only a joined stray changes level. It goes deeper, and one of those doubts lists it.
+  claim every passage in parts {
+    every at, line in passage.lines {
+      if lines.lacks_marks(passage.lines, at)
+          and rewrite.is_joined(plan_repairs(passage.lines).edits, at) {
+        line.depth() < passage.lines[0].depth()
+          and rules.lists_line(plan_repairs(passage.lines).doubts, at)
+      }
+    }
+  }
+
   all_lines = split_lines(email)
   (passages, plans) = plan_passages(all_lines, may_requote)
   prove every at in 0..plans.size {
@@ -57,6 +71,9 @@ pub fn mend(email: [u8], may_requote: Bool = false) -> Mended {
 
 fn plan_passages(all_lines: [Line], may_requote: Bool) -> (List<Passage>, List<Plan>) {
   proved require lines.have_line_breaks(all_lines)
+  claim requote.are_planned(all_lines, result.0, result.1)
+  claim may_requote or result.0 == split_passages(all_lines)
+  claim may_requote or every passage in result.0 { passage.has_one_level() }
 
   if may_requote { return plan_with_strays(all_lines) }
   passages = split_passages(all_lines)
@@ -74,7 +91,7 @@ spec fn source(passages: [Passage]) -> [u8] {
 }
 
 spec fn keeps_to_itself(passage: Passage) -> Bool {
-  writing_in(mended_passage(passage)) == writing_in(source_of(passage.lines))
+  rewrite.has_writing_of(mended_passage(passage), passage, plan_repairs(passage.lines).edits)
     and (not passage.ends_line() or mended_passage(passage).ends_with("\n"))
     and (not plan_repairs(passage.lines).keeps_all()
       or mended_passage(passage) == source_of(passage.lines))
@@ -91,7 +108,9 @@ fn write_passages(passages: [Passage], plans: [Plan]) -> List<u8> {
     plan_repairs(passage.lines) returns _ and plan_repairs(passage.lines).edits == plans[at].edits
   }
 
-  claim writing_in(result) == writing_in(source(passages))
+  spec has_no_strays = every passage in passages { passage.has_one_level() }
+  claim bytes_of(writing_in(result)) == bytes_of(writing_in(source(passages)))
+  claim if has_no_strays { writing_in(result) == writing_in(source(passages)) }
   claim if plans.all(plan => plan.keeps_all()) { result == source(passages) }
   claim plans.all(plan => plan.keeps_all()) or line_breaks(result) < line_breaks(source(passages))
   claim result == passages.flat_map(passage => mended_passage(passage))
@@ -99,7 +118,8 @@ fn write_passages(passages: [Passage], plans: [Plan]) -> List<u8> {
 
   var output = List<u8>()
   for at, passage in passages {
-    invariant writing_in(output) == writing_in(source(passages[..at]))
+    invariant bytes_of(writing_in(output)) == bytes_of(writing_in(source(passages[..at])))
+    invariant if has_no_strays { writing_in(output) == writing_in(source(passages[..at])) }
     invariant at == passages.size or is_whole_lines(output)
     invariant at == passages.size or is_whole_lines(source(passages[..at]))
     invariant if plans.all(plan => plan.keeps_all()) { output == source(passages[..at]) }

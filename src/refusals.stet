@@ -2,8 +2,9 @@
 // only then are some of those joins refused. A search that knew the refusals would get around them,
 // as by making a new column of the words that only lengthen the last one.
 import ./layout { Layout }
-import ./lines { Line, is_stray }
-import ./rows { Evidence, Row }
+import ./lines { Line, is_stray, lacks_marks }
+import ./rows { Evidence, Row, covers, end_of }
+import ./rules { is_fair_reading, takes_only_plausible_strays, takes_strays_while_unfinished }
 import ./shapes { Shape }
 
 pub fn without_refused_strays(
@@ -11,32 +12,51 @@ pub fn without_refused_strays(
   evidence: Evidence,
   take reading: List<Row>,
 ) -> List<Row> {
-  if not reading.any(row => joins_stray(source, row)) { return reading }
+  proved require is_fair_reading(evidence.passage, evidence.found, reading)
+  claim is_fair_reading(evidence.passage, evidence.found, result)
+  claim rules.heeds_refusals(source, evidence, result)
+
+  if not reading.any(row => touches_stray(source, row)) { return reading }
   passage = evidence.passage
 
   // Under a row that's quoted once, ">500ms" isn't even a stray.
   is_spaced =
     evidence.found.anchors.all(at => is_stray(source, at) or source[at].has_space_after_marks())
-  plausible =
-    shortened(passage, reading, reading.map(row => plausible_pieces(source, row, is_spaced)))
+  plausible = shortened(
+    evidence,
+    reading,
+    reading.map(row => plausible_pieces(source, passage, row, is_spaced)),
+  )
   finish = find_finish(source, evidence, plausible)
-  allowed = shortened(passage, plausible, plausible.map(row => needed_pieces(source, row, finish)))
-  if allowed.count(row => joins_stray(source, row)) >= 2 { return allowed }
-  shortened(passage, reading, reading.map(row => pieces_before_stray(source, row)))
+  allowed = shortened(evidence, plausible, plausible.map(row => needed_pieces(source, row, finish)))
+  prove every row in allowed { takes_only_plausible_strays(source, passage, row) }
+  prove every row in allowed { takes_strays_while_unfinished(source, evidence.pattern, row) }
+  if allowed.count(row => takes_stray(source, row)) >= 2 { return allowed }
+  shortened(evidence, reading, reading.map(row => pieces_before_stray(source, row)))
 }
 
-pub fn joins_stray(source: [Line], row: Row) -> Bool {
-  row.is_joined() and any at in row.first..row.end() { is_stray(source, at) }
+fn takes_stray(source: [Line], row: Row) -> Bool {
+  claim result == rules.takes_stray(source, row)
+
+  any at in row.first + 1..row.end() { is_stray(source, at) }
+}
+
+fn touches_stray(source: [Line], row: Row) -> Bool {
+  takes_stray(source, row) or (row.is_joined() and is_stray(source, row.first))
 }
 
 // How many of the row's pieces come before one that's refused for how it looks.
-fn plausible_pieces(source: [Line], row: Row, is_spaced: Bool) -> Int {
+fn plausible_pieces(source: [Line], passage: [Shape], row: Row, is_spaced: Bool) -> Int {
+  require row.pieces.size > 0
+  claim 1 <= result <= row.pieces.size
+  claim takes_only_plausible_strays(source, passage, Row { ..row, pieces: row.pieces[..result] })
+
   if is_stray(source, row.first) { return 1 }
   for piece in 1..row.pieces.size {
     at = row.first + piece
     has_sign = may_begin_with_sign(source[row.first], source[at])
     if has_sign and is_spaced { return piece }
-    if is_stray(source, at) and (has_sign or row.pieces[piece].is_remark) { return piece }
+    if is_stray(source, at) and (has_sign or passage[at].is_remark) { return piece }
   }
 
   row.pieces.size
@@ -49,6 +69,12 @@ fn may_begin_with_sign(row: Line, line: Line) -> Bool {
 
 // How many of the row's pieces come before a stray that it's finished without.
 fn needed_pieces(source: [Line], row: Row, finish: Finish) -> Int {
+  require row.pieces.size > 0
+  claim 1 <= result <= row.pieces.size
+  claim every piece in 1..result {
+    if lacks_marks(source, row.first + piece) { row.pieces[piece - 1].end <= finish.start }
+  }
+
   for piece in 1..row.pieces.size {
     if is_stray(source, row.first + piece) and finish.is_reached_by(row.pieces[..piece]) {
       return piece
@@ -59,6 +85,10 @@ fn needed_pieces(source: [Line], row: Row, finish: Finish) -> Int {
 }
 
 fn pieces_before_stray(source: [Line], row: Row) -> Int {
+  require row.pieces.size > 0
+  claim 1 <= result <= row.pieces.size
+  claim result == 1 or every at in row.first..row.first + result { not lacks_marks(source, at) }
+
   for piece in 0..row.pieces.size {
     if is_stray(source, row.first + piece) { return max(piece, 1) }
   }
@@ -67,21 +97,63 @@ fn pieces_before_stray(source: [Line], row: Row) -> Int {
 }
 
 // Each row keeps as many pieces as `sizes` says, and its other lines become rows by themselves.
-pub fn shortened(passage: [Shape], reading: [Row], sizes: [Int]) -> List<Row> {
-  from passage, reading
+pub fn shortened(evidence: Evidence, reading: [Row], sizes: [Int]) -> List<Row> {
+  from evidence, reading
+  proved require is_fair_reading(evidence.passage, evidence.found, reading)
+  proved require sizes.size == reading.size
+  proved require every position, row in reading { 1 <= sizes[position] <= row.pieces.size }
+  claim is_fair_reading(evidence.passage, evidence.found, result)
+  claim every row in result { is_shortened(row, reading, sizes) }
 
   var shorter = List<Row>()
   for position, row in reading {
-    size = sizes[position]
-    shorter.push(Row { first: row.first, pieces: row.pieces[..size] })
-    for at in row.first + size..row.end() { shorter.push(Row { first: at, pieces: [passage[at]] }) }
+    invariant covers(
+      shorter,
+      reading[0].first,
+      if position == 0 { reading[0].first } else { end_of(reading[position - 1]) },
+    )
+    invariant every done in shorter {
+      rows.is_fair(evidence.passage, done)
+        and rows.spares_prose(evidence.passage, evidence.found, done)
+    }
+
+    invariant every done in shorter { is_shortened(done, reading, sizes) }
+
+    shorter.append(split_row(evidence.passage, row, sizes[position]))
   }
 
   shorter
 }
 
+spec fn is_shortened(row: Row, reading: [Row], sizes: [Int]) -> Bool {
+  row.pieces.size == 1 or any position, whole in reading {
+    row.first == whole.first
+      and sizes.get(position) == row.pieces.size
+      and row.pieces == whole.pieces.first_items(row.pieces.size)
+  }
+}
+
+fn split_row(passage: [Shape], row: Row, size: Int) -> List<Row> {
+  from passage, row
+  proved require 1 <= size <= row.pieces.size and rows.is_fair(passage, row)
+  claim result.size > 0 and covers(result, row.first, end_of(row))
+  claim every each in result {
+    rows.is_fair(passage, each)
+      and (each.pieces.size == 1 or (each.first == row.first and each.pieces == row.pieces[..size]))
+  }
+
+  var parts: List<Row> = [Row { first: row.first, pieces: row.pieces[..size] }]
+  for at in row.first + size..row.end() {
+    invariant parts.size > 0 and covers(parts, row.first, at)
+
+    parts.push(Row { first: at, pieces: [passage[at]] })
+  }
+
+  parts
+}
+
 // Where a table's rows are finished.
-pub data Finish {
+data Finish {
   start: Int,            // of the closing border, or else of the last column
   borders: Int? = none,  // how many a row has with the closing one, however narrow its cells are
 }
@@ -96,6 +168,8 @@ fn count_borders(pieces: [Shape]) -> Int {
 }
 
 fn find_finish(source: [Line], evidence: Evidence, reading: [Row]) -> Finish {
+  claim any column in evidence.pattern.columns { column.start == result.start }
+
   own = reading.filter(
     row => evidence.found.is_member(row.first) and not is_stray(source, row.first)
   )

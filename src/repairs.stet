@@ -5,7 +5,7 @@ import ./doubts { Doubt, doubts_about }
 import ./inference { gather_evidence }
 import ./layout { Layout }
 import ./leftovers { find_leftovers, needs_no_note }
-import ./lines { Line, is_stray }
+import ./lines { Line, is_stray, lacks_marks }
 import ./prefixes { measure_past_prefixes }
 import ./readings { best_reading }
 import ./refusals { shortened, without_refused_strays }
@@ -77,12 +77,25 @@ pub fn plan_repairs(source: [Line]) -> Plan {
     }
   }
 
+  // A stray is only joined to an unfinished row, and with a note. Otherwise it's untouched.
+  claim result.spares_strays(source, measured) and rewrite.keeps_levels(source, result.edits)
+  claim every at in 0..source.size {
+    if lacks_marks(source, at) {
+      if is_joined(result.edits, at) {
+        rules.lists_line(result.doubts, at) and not names_line(result.doubts, at)
+      } else {
+        result.edits[at] is :keep and not is_joined(result.edits, at + 1)
+      }
+    }
+  }
+
   passage = measure_past_prefixes(source)
   var plan = Plan { edits: List.filled(source.size, Edit.keep) }, from = 0
   var leftovers = List<Int>(), latest = List<Int>()
   while find_table(passage, from) is some(next) {
     // Each table leaves the plan sound, and the claims on prose, rows and remarks follow from that.
     invariant plan.edits.size == source.size and plan.is_sound(passage)
+    invariant plan.spares_strays(source, passage)
     invariant if rules.has_no_columns(passage) { plan.keeps_all() }
     invariant every at in 0..source.size {
       if plan.leaves(at) { leftovers.has(at) or (latest.has(at) and at <= from) }
@@ -112,6 +125,7 @@ pub fn plan_repairs(source: [Line]) -> Plan {
   proof spares_intact_tables(plan, passage)
   proof rows_are_aligned(as_written)
   proof spares_remarks(plan, passage)
+  proof spares_left_strays(plan, source, passage)
   plan.note_leftovers(leftovers + latest)
   plan.drop_needless_notes(passage)
   plan.note_joined_strays(source)
@@ -144,6 +158,10 @@ pub fn Plan.joins_stray(self, source: [Line], at: Int) -> Bool {
 }
 
 pub fn Plan.joined_strays(self, source: [Line]) -> List<Int> {
+  claim every at in 0..@edits.size {
+    result.has(at) == (is_joined(@edits, at) and lacks_marks(source, at))
+  }
+
   var strays = List<Int>()
   for at in 0..@edits.size {
     if @joins_stray(source, at) { strays.push(at) }
@@ -169,6 +187,13 @@ fn Plan.row_end(self, at: Int) -> Int {
 
 spec fn Plan.is_sound(self, passage: [Shape]) -> Bool { rules.are_sound(passage, @edits, @tables) }
 
+spec fn Plan.spares_strays(self, source: [Line], passage: [Shape]) -> Bool {
+  rewrite.respells_no_stray(source, @edits) and every each in @tables {
+    identical(each.evidence.passage, passage)
+      and rules.heeds_refusals(source, each.evidence, each.reading)
+  }
+}
+
 // Returns the lines that are left over.
 fn Plan.uncut(
   edit self,
@@ -180,12 +205,13 @@ fn Plan.uncut(
   proved require cuts.are_cut_rows(passage, found, reading) and found.has_sane_bounds()
   claim @edits.size == (old @edits).size and @lists_new_pieces(old self, found, result)
   claim if (old self).is_sound(passage) { @is_sound(passage) }
+  claim if (old self).spares_strays(source, passage) { @spares_strays(source, passage) }
 
   pattern = Layout(reading.map(row => row.shape()))
   evidence = Evidence { passage, found, pattern, wraps: Widths(passage[found.first..=found.last]) }
   var allowed = without_refused_strays(source, evidence, reading)
   if lone_overflow(evidence, allowed) is not none {
-    allowed = shortened(passage, reading, reading.map(_ => 1))
+    allowed = shortened(evidence, reading, reading.map(_ => 1))
   }
 
   @doubts.append(cuts.doubts_about_cuts(passage, allowed))
@@ -197,6 +223,7 @@ fn Plan.unwrap(edit self, source: [Line], passage: [Shape], found: Table) -> Lis
   proved require found.has_sane_bounds()
   claim @edits.size == (old @edits).size and @lists_new_pieces(old self, found, result)
   claim if (old self).is_sound(passage) { @is_sound(passage) }
+  claim if (old self).spares_strays(source, passage) { @spares_strays(source, passage) }
 
   evidence = gather_evidence(passage, found)
   choices = evidence.choices(found.start, found.end)
@@ -244,14 +271,33 @@ fn Plan.drop_needless_notes(edit self, passage: [Shape]) {
 }
 
 fn Plan.note_joined_strays(edit self, source: [Line]) {
+  claim identical(self, Plan { ..old self, doubts: @doubts })
+  claim every at in 0..@edits.size {
+    if is_joined(@edits, at) and lacks_marks(source, at) {
+      rules.lists_line(@doubts, at) and not names_line(@doubts, at)
+    } else {
+      names_line(@doubts, at) == names_line(old @doubts, at)
+    }
+  }
+
   // The table above may have doubted a line that the next one joined.
   @doubts =
     @doubts.filter(doubt => not (doubt.is_about_piece() and @joins_stray(source, doubt.first)))
   joined = @joined_strays(source)
-  @doubts.append(joined.chunks_by(at => @table_of(at)).map(strays => @list_strays(strays)))
+  by_table = joined.chunks_by(at => @table_of(at))
+  prove by_table.flat_map(strays => strays) == joined
+  prove every at in joined { by_table.any(strays => strays.has(at)) }
+  lists = by_table.map(strays => @list_strays(strays))
+  prove every at in joined { rules.lists_line(lists, at) }
+  @doubts.append(lists)
 }
 
 fn Plan.list_strays(self, strays: [Int]) -> Doubt {
+  claim result.reason is :requoted
+  claim every at in strays {
+    any offset in result.listed { result.first + offset == at }
+  }
+
   first = @row_start(strays[0])
   end = @row_end(strays[strays.size - 1])
   Doubt { first, end, reason: :requoted, listed: strays.map(at => at - first) }
@@ -297,9 +343,11 @@ fn Plan.adopt(edit self, source: [Line], evidence: Evidence, reading: [Row]) -> 
   spec passage = evidence.passage
   proved require not adopted.rests_on_one_overflow() and adopted.spares_the_rest(passage)
   proved require rules.has_every_line(evidence.found, reading)
+  proved require rules.heeds_refusals(source, evidence, reading)
   proved require every row in reading { end_of(row) <= evidence.found.end }
   claim @edits.size == (old @edits).size and @lists_new_pieces(old self, evidence.found, result)
   claim if (old self).is_sound(passage) { @is_sound(passage) }
+  claim if (old self).spares_strays(source, passage) { @spares_strays(source, passage) }
 
   join_rows(edit @edits, reading)
   if reading.any(row => row.is_joined() and is_own(evidence.found, row)) {
@@ -339,6 +387,8 @@ fn even_out_prefixes(edit edits: [Edit], source: [Line], evidence: Evidence, rea
   claim every at, change in edits {
     change == (old edits)[at] or mended.may_respell(evidence.passage, at)
   }
+
+  claim if rewrite.respells_no_stray(source, old edits) { rewrite.respells_no_stray(source, edits) }
 
   found = evidence.found
   top = found.members.first_where(at => not is_stray(source, at)) else return

@@ -6,12 +6,34 @@ import ./messages { Passage, first_passage, first_stretch }
 import ./repairs { Plan, plan_repairs }
 import ./shapes { Shape, Span }
 
+// The passages have just these lines, and each has its plan.
+pub spec fn are_planned(all_lines: [Line], passages: [Passage], plans: [Plan]) -> Bool {
+  passages.flat_map(passage => passage.lines) == all_lines
+    and plans.size == passages.size
+    and every at in 0..passages.size - 1 { passages[at].ends_line() }
+    and every at, passage in passages { is_plan_of(passage, plans[at]) }
+}
+
+pub spec fn is_plan_of(passage: Passage, plan: Plan) -> Bool {
+  plan_repairs(passage.lines) returns _
+    and plan_repairs(passage.lines).edits == plan.edits
+    and plan_repairs(passage.lines).doubts == plan.doubts
+}
+
 pub fn plan_with_strays(all_lines: [Line]) -> (List<Passage>, List<Plan>) {
   proved require have_line_breaks(all_lines)
+  claim are_planned(all_lines, result.0, result.1)
 
   sizes = propose_passages(all_lines)
   var passages = List<Passage>(), plans = List<Plan>(), start = 0
   while start < all_lines.size {
+    invariant 0 <= start <= all_lines.size and plans.size == passages.size
+    invariant passages.flat_map(done => done.lines) == all_lines[..start]
+    invariant every at, done in passages { is_plan_of(done, plans[at]) }
+    invariant every at, done in passages {
+      done.ends_line() or (at == passages.size - 1 and start == all_lines.size)
+    }
+
     (passage, plan) = plan_first_passage(all_lines[start..], sizes.get(start))
     start += passage.lines.size
     passages.push(passage)
@@ -23,6 +45,8 @@ pub fn plan_with_strays(all_lines: [Line]) -> (List<Passage>, List<Plan>) {
 
 fn plan_first_passage(rest: [Line], proposed_size: Int?) -> (Passage, Plan) {
   proved require have_line_breaks(rest)
+  claim result.0.lines.size <= rest.size and result.0.lines == rest[..result.0.lines.size]
+  claim is_plan_of(result.0, result.1)
 
   if proposed_size is some(size) {
     proposed = first_stretch(rest[..size])

@@ -1,8 +1,8 @@
 // Writes a passage back out. Whoever decides on repairs can only ask for an Edit, and no Edit can
-// harm what was written.
-import ./lines { Line, source_of }
+// lose or reorder what was written.
+import ./lines { Line, lacks_marks, source_of }
 import ./messages { Passage }
-import ./writing { Scan, Written, at_depth, line_breaks, line_start, scan, writing_in }
+import ./writing { Scan, Written, at_depth, bytes_of, line_breaks, line_start, scan, writing_in }
 
 part proofs/rewrite
 
@@ -18,6 +18,29 @@ pub type Edit =
   | join(Gap)                     // to the end of the line above
 
 pub spec fn is_joined(edits: [Edit], at: Int) -> Bool { edits.get(at) is some(:join(_)) }
+
+pub spec fn respells_no_stray(all_lines: [Line], edits: [Edit]) -> Bool {
+  every at, change in edits {
+    if change is :respell(like, _) {
+      not lacks_marks(all_lines, at) and not lacks_marks(all_lines, like)
+    }
+  }
+}
+
+// With such edits, the only lines that change level are the strays that are joined.
+pub spec fn keeps_levels(all_lines: [Line], edits: [Edit]) -> Bool {
+  respells_no_stray(all_lines, edits) and every at in 0..edits.size {
+    if lacks_marks(all_lines, at) and is_joined(edits, at + 1) { is_joined(edits, at) }
+  }
+}
+
+// The writing of the lines before `end`. One that's joined is at the passage's level, and any other
+// at its own.
+pub spec fn written_up_to(all_lines: [Line], edits: [Edit], end: Int) -> [Written] {
+  line = all_lines.get(end - 1) else return []
+  depth = if is_joined(edits, end - 1) { all_lines[0].depth() } else { line.depth() }
+  written_up_to(all_lines, edits, end - 1) + at_depth(line.text, depth)
+}
 
 // What becomes of one line, for claims about the output.
 pub spec fn rewritten_line(all_lines: [Line], edits: [Edit], at: Int) -> [u8] {
@@ -77,10 +100,18 @@ fn rewrite_line(all_lines: [Line], edits: [Edit], at: Int) -> List<u8> {
   opening + line.text + closing
 }
 
+pub spec fn has_writing_of(text: [u8], passage: Passage, edits: [Edit]) -> Bool {
+  original = writing_in(source_of(passage.lines))
+  writing_in(text) == written_up_to(passage.lines, edits, passage.lines.size)
+    and bytes_of(writing_in(text)) == bytes_of(original)
+    and (not passage.has_one_level() or writing_in(text) == original)
+}
+
 pub fn rewrite(passage: Passage, edits: [Edit]) -> List<u8> {
   require edits.size == passage.lines.size, edits[0] is not :join(_)
+  proved require keeps_levels(passage.lines, edits)
   claim result == rewritten(passage.lines, edits)
-  claim writing_in(result) == writing_in(source_of(passage.lines))
+  claim has_writing_of(result, passage, edits)
   claim if edits.all(change => change is :keep) { result == source_of(passage.lines) }
   claim line_breaks(result) + edits.count(change => change is :join(_))
     <= line_breaks(source_of(passage.lines))

@@ -1,7 +1,9 @@
 // The rules of NOTES.md, in the terms that the claims use. None of this runs.
 import ./costs
 import ./doubts { Doubt }
+import ./layout { Layout }
 import ./leftovers
+import ./lines { Line, lacks_marks }
 import ./rewrite { Edit, is_joined }
 import ./rows { Evidence, Row, end_of }
 import ./shapes { Shape }
@@ -109,6 +111,16 @@ pub spec fn ReadTable.spares_the_rest(self, passage: [Shape]) -> Bool {
   every row in @reading {
     found.first - 8 <= row.first
       and end_of(row) - 1 <= found.last + 8
+      and rows.is_fair(passage, row)
+      and rows.spares_prose(passage, found, row)
+  }
+}
+
+// What any reading of a table has to be, however many of its joins are refused.
+pub spec fn is_fair_reading(passage: [Shape], found: Table, reading: [Row]) -> Bool {
+  has_every_line(found, reading) and every row in reading {
+    found.first - 8 <= row.first
+      and end_of(row) <= found.end
       and rows.is_fair(passage, row)
       and rows.spares_prose(passage, found, row)
   }
@@ -225,6 +237,52 @@ pub spec fn ReadTable.stops_at_remark(self, passage: [Shape]) -> Bool {
     if at > found.last and line.is_remark {
       every row in @reading { row.pieces.size == 1 or end_of(row) <= at }
     }
+  }
+}
+
+// Rules 11 to 13, for one table.
+pub spec fn heeds_refusals(source: [Line], evidence: Evidence, reading: [Row]) -> Bool {
+  reading.count(row => takes_stray(source, row)) != 1 and every row in reading {
+    takes_only_plausible_strays(source, evidence.passage, row)
+      and takes_strays_while_unfinished(source, evidence.pattern, row)
+  }
+}
+
+pub spec fn takes_stray(source: [Line], row: Row) -> Bool {
+  any at in row.first + 1..end_of(row) { lacks_marks(source, at) }
+}
+
+// A stray is no row's beginning. Nor is one a fragment if it's a remark, or lacks its row's space.
+pub spec fn takes_only_plausible_strays(source: [Line], passage: [Shape], row: Row) -> Bool {
+  every at in row.first + 1..end_of(row) {
+    not lacks_marks(source, row.first)
+      and not (lacks_marks(source, at)
+        and (passage.get(at)?.is_remark == true or lacks_space(source, row.first, at)))
+  }
+}
+
+spec fn lacks_space(source: [Line], first: Int, at: Int) -> Bool {
+  source.get(first) is some(head)
+    and source.get(at) is some(stray)
+    and head.depth() > 0
+    and stray.depth() > 0
+    and head.indent.starts_with(" ")
+    and not stray.indent.starts_with(" ")
+}
+
+// Before each of its strays, the row hasn't reached some column. A border counts as one.
+pub spec fn takes_strays_while_unfinished(source: [Line], pattern: Layout, row: Row) -> Bool {
+  every piece in 1..row.pieces.size {
+    if lacks_marks(source, row.first + piece) {
+      any column in pattern.columns { row.pieces[piece - 1].end <= column.start }
+    }
+  }
+}
+
+// Rule 14. Whether a note says that this line was requoted.
+pub spec fn lists_line(all_doubts: [Doubt], at: Int) -> Bool {
+  any doubt in all_doubts {
+    doubt.reason is :requoted and any offset in doubt.listed { doubt.first + offset == at }
   }
 }
 

@@ -8,6 +8,9 @@ pub spec data Written { byte: u8, depth: Int }
 // Every byte but whitespace and the `>` marks that begin a line.
 pub spec fn writing_in(bytes: [u8]) -> [Written] { scan(line_start([]), bytes).written }
 
+// The same, whatever its levels.
+pub spec fn bytes_of(written: [Written]) -> [u8] { written.map(each => each.byte) }
+
 pub spec fn line_breaks(bytes: [u8]) -> Int { bytes.count(byte => byte == '\n') }
 
 pub spec fn is_whole_lines(bytes: [u8]) -> Bool { bytes.size == 0 or bytes.last() == '\n' }

@@ -60,3 +60,9 @@ proof fn table_spares_remarks(read_table: ReadTable, passage: [Shape]) {
   require passage.size <= Size.max_items(), read_table.spares_the_rest(passage)
   claim read_table.stops_at_remark(passage) and joins_no_remark(read_table, passage)
 }
+
+proof fn spares_left_strays(plan: Plan, source: [Line], passage: [Shape]) {
+  require plan.edits.size == source.size <= Size.max_items()
+  require follows_tables(plan.edits, plan.tables), plan.spares_strays(source, passage)
+  claim rewrite.keeps_levels(source, plan.edits)
+}

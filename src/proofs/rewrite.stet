@@ -30,30 +30,43 @@ proof fn joins_take_breaks(all_lines: [Line], edits: [Edit], end: Int) {
 // Any edits leave the same writing, and the source is what's left by edits that keep every line.
 proof fn keeps_writing(passage: Passage, edits: [Edit]) {
   require edits.size == passage.lines.size, not is_joined(edits, 0)
-  claim writing_in(rewritten(passage.lines, edits)) == writing_in(source_of(passage.lines))
+  require keeps_levels(passage.lines, edits)
+  claim has_writing_of(rewritten(passage.lines, edits), passage, edits)
 
   no_edits = edits.map(_ => Edit.keep)
   keeps_source(passage.lines, no_edits, edits.size)
   scan_lines(passage, no_edits, edits.size)
   scan_lines(passage, edits, edits.size)
+  differs_in_levels_alone(passage, edits, no_edits, edits.size)
 }
 
-spec fn written_up_to(all_lines: [Line], end: Int) -> [Written] {
-  line = all_lines.get(end - 1) else return []
-  written_up_to(all_lines, end - 1) + at_depth(line.text, line.depth())
+proof fn differs_in_levels_alone(passage: Passage, edits: [Edit], others: [Edit], end: Int) {
+  require 0 <= end <= passage.lines.size
+
+  spec ours = written_up_to(passage.lines, edits, end)
+  spec theirs = written_up_to(passage.lines, others, end)
+  claim bytes_of(ours) == bytes_of(theirs)
+  claim if passage.has_one_level() { ours == theirs }
+
+  if end > 0 {
+    differs_in_levels_alone(passage, edits, others, end - 1)
+    line = passage.lines[end - 1]
+    writing.bytes_at_any_depth(line.text, line.depth(), passage.lines[0].depth())
+  }
 }
 
 spec fn scan_before(passage: Passage, edits: [Edit], at: Int) -> Scan {
-  written = written_up_to(passage.lines, at)
+  written = written_up_to(passage.lines, edits, at)
   if not is_joined(edits, at) { return line_start(written) }
   Scan { written, depth: passage.lines[0].depth(), is_in_prefix: false }
 }
 
 proof fn scan_lines(passage: Passage, edits: [Edit], end: Int) {
   require 0 <= end <= edits.size == passage.lines.size, not is_joined(edits, 0)
+  require keeps_levels(passage.lines, edits)
 
   spec after = scan(line_start([]), rewritten_up_to(passage.lines, edits, end))
-  claim after.written == written_up_to(passage.lines, end)
+  claim after.written == written_up_to(passage.lines, edits, end)
   claim end == edits.size or after == scan_before(passage, edits, end)
 
   if end > 0 {
@@ -65,11 +78,11 @@ proof fn scan_lines(passage: Passage, edits: [Edit], end: Int) {
 }
 
 proof fn scan_line(passage: Passage, edits: [Edit], at: Int) {
-  require 0 <= at < edits.size == passage.lines.size
+  require 0 <= at < edits.size == passage.lines.size, keeps_levels(passage.lines, edits)
 
   spec before = scan_before(passage, edits, at)
   spec after = scan(before, rewritten_line(passage.lines, edits, at))
-  claim after.written == written_up_to(passage.lines, at + 1)
+  claim after.written == written_up_to(passage.lines, edits, at + 1)
   claim at + 1 == edits.size or after == scan_before(passage, edits, at + 1)
 
   line = passage.lines[at]
@@ -77,7 +90,7 @@ proof fn scan_line(passage: Passage, edits: [Edit], at: Int) {
   scan_opening(passage, edits, at)
   writing.scan_text(scan(before, opening), line.text)
   after_text = scan(before, opening + line.text)
-  prove after_text.written == written_up_to(passage.lines, at + 1)
+  prove after_text.written == written_up_to(passage.lines, edits, at + 1)
   if not is_joined(edits, at + 1) {
     writing.scan_joined(before, opening + line.text, line.trailer)
     writing.scan_trailer(after_text, line.trailer)
@@ -85,12 +98,12 @@ proof fn scan_line(passage: Passage, edits: [Edit], at: Int) {
 }
 
 proof fn scan_opening(passage: Passage, edits: [Edit], at: Int) {
-  require 0 <= at < edits.size == passage.lines.size
+  require 0 <= at < edits.size == passage.lines.size, keeps_levels(passage.lines, edits)
 
   spec line = passage.lines[at]
   spec before = scan_before(passage, edits, at)
   claim scan(before, opening_of(passage.lines, line, edits[at]))
-    == Scan { ..before, depth: line.depth() }
+    == Scan { ..before, depth: passage.lines[if is_joined(edits, at) { 0 } else { at }].depth() }
 
   opening = opening_of(passage.lines, line, edits[at])
   if is_joined(edits, at) {

@@ -35,6 +35,12 @@ pub spec fn at_depth(text: [u8], depth: Int) -> [Written] {
   if last is ' ' | '\t' | '\r' { before } else { before + [Written { byte: last, depth }] }
 }
 
+pub proof fn bytes_at_any_depth(text: [u8], one: Int, other: Int) {
+  claim bytes_of(at_depth(text, one)) == bytes_of(at_depth(text, other))
+
+  if text.size > 0 { bytes_at_any_depth(text[..text.size - 1], one, other) }
+}
+
 pub proof fn scan_text(start: Scan, text: [u8]) {
   require every byte in text { byte != '\n' }
   require text.first() is not some('>' | ' ' | '\t' | '\r')
