@@ -102,9 +102,11 @@ fn passages_with_strays(stretch: [Line]) -> List<Span> {
   passages
 }
 
+// It takes two rows, so one must come after a stray.
 fn could_take_strays(stretch: [Line]) -> Bool {
   level = stretch[0].depth()
-  stretch.any(line => line.depth() < level)
+  first_stray = stretch.find_where(line => line.depth() < level) else return false
+  stretch[first_stray..].any(line => line.depth() == level)
     and stretch.any(line => line.depth() == level and Shape(line.text, 0).cell_count() > 1)
 }
 

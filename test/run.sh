@@ -45,6 +45,11 @@ sed '/^>/!s/^/> /' broken | "$PROGRAM" 2> /dev/null | cmp - out
 echo "tablemend: lines 1-20001 (input lines 1-40002): requoted input lines $(seq -s ', ' 2 2 40002)" > listed
 grep requoted notes | cmp - listed
 
+# Nor is that table read again for each deeper level above it.
+awk 'BEGIN { for (n = 60; n > 1; n--) { for (i = 0; i < n; i++) printf ">"; print " a  b" } }' > stairs
+cat stairs broken | (ulimit -t 30; "$PROGRAM" --requote > under_stairs 2> notes)
+cat stairs out | cmp - under_stairs
+
 code=0
 "$PROGRAM" missing 2> notes || code=$?
 test "$code" = 2
