@@ -48,6 +48,7 @@
   just like a short inline reply. Its note ends in "(try --requote)".
 - With `--requote`, a table is read as if its strays had their marks, and then each row stops at its
   first stray that's refused. One that's left doesn't end the table, and is noted like any other line.
+  But as ever, rows with more than eight other lines between them are in different tables.
 - A table that takes no stray is read as without the option, whatever other tables take. So is what
   follows a table: a new heading, another table, or the lines after a remark under the last row.
   Rule 13 doesn't stop those from being mended at their own level.

@@ -33,6 +33,42 @@ The last line is a note, on standard error. "Spares" would have fitted on the li
 be a label. The exit code is 0 with or without notes, 2 for a wrong option or unreadable input, and
 3 if the output or a note couldn't be written.
 
+## Overflow that lost its marks
+Many mail programs add `> ` first and wrap afterwards, so a row's overflow has fewer marks than the
+row. Such a *stray* can look just like an inline reply, so it's only joined with `--requote`. Without
+that, its note ends in "(try --requote)".
+
+```sh
+tmp/main --requote <<'END'
+> Invoice    Date        Customer           Item              Total
+Status
+> INV-10001  2026-01-04  Acme Ltd           Docking station  120.00  Paid
+> INV-10002  2026-02-04  Contoso            Toner cartridge   99.00
+Charged twice
+refunded today
+> INV-10003  2026-03-04  Northwind Traders  Support plan     900.00
+Refund requested
+END
+```
+```text
+> Invoice    Date        Customer           Item              Total  Status
+> INV-10001  2026-01-04  Acme Ltd           Docking station  120.00  Paid
+> INV-10002  2026-02-04  Contoso            Toner cartridge   99.00  Charged twice
+refunded today
+> INV-10003  2026-03-04  Northwind Traders  Support plan     900.00  Refund requested
+tablemend: lines 1-5 (input lines 1-8): requoted input lines 2, 5, 8
+tablemend: line 4 (input line 6): left alone, but could belong to the row above
+```
+
+A stray is judged as if it had its row's marks. But it stays, byte for byte, if:
+- its row is finished: that has reached the table's closing border or, where there's none, its last
+  column, which is the mended heading's if there's a heading
+- it's a remark, such as "Was this one paid?"
+- it has no space after its last `>` and its row has one, as in `>500ms`
+- no other row of the table takes a stray
+
+If no stray is joined, the option changes nothing but the hint.
+
 ## How it decides
 It separates the messages, finds lines whose cells line up, and learns the columns and the wrap
 widths from them. Then it tries each fragment at each place where it could fit, and takes the
@@ -64,6 +100,10 @@ count after the last row needs no note, though a remark there can have one if it
 that row. Whole rows get no such note, nor do three or more neighboring lines with equally many tabs.
 
 ## Limits
+- With `--requote`, a short reply under an unfinished row, or under the rows of a table with no
+  heading, can be taken for a cell. Rarely, a row's overflow is put a column too early, which leaves
+  the row unfinished for the reply under it. So check the lines that the "requoted" note lists.
+- A stray that only lengthens an unbordered last cell stays where it is.
 - Wrapped spreadsheet rows aren't reliably mended.
 - Only `>` is a quotation mark, and not "| " or "Ann> ".
 - A piece that looks like a whole row can be left with no note.
@@ -73,14 +113,24 @@ that row. Whole rows get no such note, nor do three or more neighboring lines wi
 ## What's proved
 These hold for every email on which the tool finishes. The numbers are those of the rules in
 NOTES.md. A *passage* is a run of lines at one quoting level, with no blank line or boundary between
-messages in it.
+messages in it. With `--requote`, it also has the strays of a table that takes some.
 
 - **Nothing is lost (1).** The output has exactly the input's bytes, in order, apart from whitespace
   and the `>` marks that begin a line. The `>` of `a -> b` stays. The command prints just that text.
   That a join neither splits a word nor runs two together, without a note, is only tested.
-- **Messages stay apart (2).** Each of those bytes stays at its quoting level. Each passage keeps its
-  own bytes and the line break after it. Recognizing a boundary at one level, such as "Ann wrote:",
-  is only tested.
+- **Messages stay apart (2).** Without `--requote`, each of those bytes stays at its quoting level.
+  With or without it, each passage keeps its own bytes and the line break after it. Recognizing a
+  boundary at one level, such as "Ann wrote:", is only tested.
+- **Only a joined stray changes level (11).** It joins a row above it that's quoted more deeply, and
+  whose pieces so far stop short of one of the table's columns or borders. That they stop short of the
+  closing border, or of the heading's last column, is only tested.
+- **The refusals hold (12, 13).** No stray is joined if it's a remark, if it lacks its row's space
+  after the last `>`, or if no other row of its table takes one. One that isn't joined comes out byte
+  for byte, and nothing is joined to it. That's for the strays in a table's passage. Choosing where
+  that ends is only tested, as is that the option changes nothing if no stray is joined (15).
+- **Each line that changed level is listed in a "requoted" note (14).** That a table has one such
+  note, with the right ranges and no other lines, is only tested. So is that no note about neighboring
+  passages calls such a line "left alone".
 - **Prose and intact tables are left alone (3, 4),** in these cases:
   - An email that comes out with as many lines as it had is unchanged, byte for byte.
   - What becomes of a passage depends on its own lines alone, whatever is mended elsewhere.
@@ -123,8 +173,8 @@ empty cells, and that a doubtful row is seen to be so (6). That every doubt then
 proved. The notes' output line numbers, printing the notes, reading the input, and that the tool
 neither crashes nor hangs are only tested. The tests include made-up emails and invoices that are
 wrapped up to three times, invoices with section labels, neighboring tables, file listings,
-spreadsheets, justified prose, ragged tables, remarks, a log of 8,000 entries and a table of 20,000
-rows.
+spreadsheets, justified prose, ragged tables, remarks, threads that were quoted before they were
+wrapped, inline replies, a log of 8,000 entries and tables of 20,000 rows, with and without strays.
 
 A guess can be wrong. The usual mistake is a short line right under a long row, which looks just
 like that row's overflow or its missing last cell. Pasted code with aligned comments is the
