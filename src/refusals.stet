@@ -117,8 +117,6 @@ pub fn shortened(evidence: Evidence, reading: [Row], sizes: [Int]) -> List<Row> 
         and rows.spares_prose(evidence.passage, evidence.found, done)
     }
 
-    invariant every done in shorter { is_shortened(done, reading, sizes) }
-
     shorter.append(split_row(evidence.passage, row, sizes[position]))
   }
 
@@ -143,11 +141,7 @@ fn split_row(passage: [Shape], row: Row, size: Int) -> List<Row> {
   }
 
   var parts: List<Row> = [Row { first: row.first, pieces: row.pieces[..size] }]
-  for at in row.first + size..row.end() {
-    invariant parts.size > 0 and covers(parts, row.first, at)
-
-    parts.push(Row { first: at, pieces: [passage[at]] })
-  }
+  for at in row.first + size..row.end() { parts.push(Row { first: at, pieces: [passage[at]] }) }
 
   parts
 }

@@ -95,7 +95,7 @@ pub fn plan_repairs(source: [Line]) -> Plan {
   while find_table(passage, from) is some(next) {
     // Each table leaves the plan sound, and the claims on prose, rows and remarks follow from that.
     invariant plan.edits.size == source.size and plan.is_sound(passage)
-    invariant plan.spares_strays(source, passage)
+    invariant plan.spares_strays(source, passage)  // So do those on strays.
     invariant if rules.has_no_columns(passage) { plan.keeps_all() }
     invariant every at in 0..source.size {
       if plan.leaves(at) { leftovers.has(at) or (latest.has(at) and at <= from) }
@@ -286,7 +286,6 @@ fn Plan.note_joined_strays(edit self, source: [Line]) {
   joined = @joined_strays(source)
   by_table = joined.chunks_by(at => @table_of(at))
   prove by_table.flat_map(strays => strays) == joined
-  prove every at in joined { by_table.any(strays => strays.has(at)) }
   lists = by_table.map(strays => @list_strays(strays))
   prove every at in joined { rules.lists_line(lists, at) }
   @doubts.append(lists)

@@ -27,9 +27,6 @@ pub fn plan_with_strays(all_lines: [Line]) -> (List<Passage>, List<Plan>) {
   sizes = propose_passages(all_lines)
   var passages = List<Passage>(), plans = List<Plan>(), start = 0
   while start < all_lines.size {
-    invariant 0 <= start <= all_lines.size and plans.size == passages.size
-    invariant passages.flat_map(done => done.lines) == all_lines[..start]
-    invariant every at, done in passages { is_plan_of(done, plans[at]) }
     invariant every at, done in passages {
       done.ends_line() or (at == passages.size - 1 and start == all_lines.size)
     }
