@@ -132,6 +132,10 @@ fn write_passages(passages: [Passage], plans: [Plan]) -> List<u8> {
     prove source(passages[..at + 1]) == source(passages[..at]) + source_of(passage.lines)
     proof writing.writing_of_lines(output, text)
     proof writing.writing_of_lines(source(passages[..at]), source_of(passage.lines))
+
+    // The same holds with the levels left out, which takes a long search without these steps.
+    proof writing.bytes_of_lines(output, text)
+    proof writing.bytes_of_lines(source(passages[..at]), source_of(passage.lines))
     output.append(text)
   }
 

@@ -9,7 +9,10 @@ pub spec data Written { byte: u8, depth: Int }
 pub spec fn writing_in(bytes: [u8]) -> [Written] { scan(line_start([]), bytes).written }
 
 // The same, whatever its levels.
-pub spec fn bytes_of(written: [Written]) -> [u8] { written.map(each => each.byte) }
+pub spec fn bytes_of(written: [Written]) -> [u8] {
+  opaque
+  written.map(each => each.byte)
+}
 
 pub spec fn line_breaks(bytes: [u8]) -> Int { bytes.count(byte => byte == '\n') }
 

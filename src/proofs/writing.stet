@@ -67,3 +67,11 @@ pub proof fn writing_of_lines(first: [u8], second: [u8]) {
   scan_joined(line_start([]), first, second)
   scan_after(writing_in(first), second)
 }
+
+pub proof fn bytes_of_lines(first: [u8], second: [u8]) {
+  require is_whole_lines(first)
+  claim bytes_of(writing_in(first + second))
+    == bytes_of(writing_in(first)) + bytes_of(writing_in(second))
+
+  writing_of_lines(first, second)
+}
