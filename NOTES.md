@@ -1,9 +1,10 @@
 # Notes
 
 ## Open questions
-- **Should `>500ms` keep its sign under a row that's quoted only once?** It has as many marks as that
-  row, so it's no stray, and rule 12 doesn't cover it. For now it stays where it is if the table takes
-  strays and all its rows have a space after their marks. Elsewhere its `>` is read as a prefix.
+- **Should notes about scattered rows be said once too?** "Lines 3-40, 3 times" wouldn't tell which
+  rows are meant, against rules 6 and 8. So for now a row with no note ends a run, and where two
+  troubles take turns down a table, only one of them runs across the other. One note for them all
+  would need a list of its lines, as the "requoted" note has.
 
 ## Rules that must always hold
 1. Nothing that anyone wrote is lost, added or reordered. Only whitespace, line breaks and
@@ -37,11 +38,19 @@
 14. Every line whose level changed is listed in its table's one "requoted" note, and has no "left
     alone" note.
 15. If no stray is joined, `--requote` changes nothing, except that no note says to try it.
+16. A run of two or more notes with the same wording is one note. It stands where the first stood, and
+    gives their lines and how many they were. So a table whose every row has the same trouble gets one
+    note about it, unless rule 14 forbids it. "Requoted" and "no full row" notes are never in a run.
+17. The counts add up to the number of notes that there would be without runs, taking a note with no
+    count as one.
 
 ## Other rules
 - A quotation prefix is all the `>` marks that begin a line, however they're spaced. So a fragment
   that itself begins with `>` counts as quoted more deeply. It isn't joined, and has a note, as does
   one that looks like the end of a message, such as "--".
+- Under a row that's quoted once, `>500ms` has as many marks as the row, so it's no stray. It stays
+  where it is if the table takes strays and all its rows have a space after their marks. Elsewhere its
+  `>` is read as a prefix.
 - Only `>` is a quotation mark. A table that's quoted by name ("Ann> ") is left with no note, and a "|"
   before a fragment is joined along with it.
 - Without `--requote`, a fragment that lost some of its `>` marks stays where it is, since it looks
@@ -104,5 +113,11 @@
   when its fragment has that space, which could have been between two words.
 - In a mended table, every row's prefix is spelled like the first row's. A sentence or a label
   between the rows keeps its own.
+- A run goes from row to row, and a note about a piece is about the row above it. Horizontal rules,
+  labels and remarks aren't rows. A run ends at a row with no note, a blank line, a boundary between
+  messages, or a line with no note that's more than eight below its row. With none of those between
+  them, two tables can share a run.
+- A run passes over rows that lack its trouble only if their own notes, or runs, lie wholly inside it.
+  A "left alone" run never passes over a line that was requoted.
 - Widths are columns on a screen, with a tab stop every eight. Bytes that aren't UTF-8 take one
   column each. MIME, quoted-printable and HTML aren't decoded.
