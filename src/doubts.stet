@@ -11,17 +11,19 @@ const close_call = 2
 // A line that costs this much by itself is neither a row nor a label.
 const out_of_place = 7
 
-pub table Reason     | message: Str {
-  maybe_separate     | "joined, but these could be separate lines"
-  maybe_other_column | "joined, but a fragment fits another column too"
-  maybe_mid_word     | "joined, but it's unclear whether the break was inside a word"
-  unexplained_break  | "joined by alignment alone, since no wrap width explains the break"
-  no_intact_row      | "no full row was intact, so the last columns' spacing is inferred"
-  maybe_fragment     | "left alone, but could belong to the row above"
-  other_level        | "left alone: this could be one row, but its lines are quoted at different levels"
-  try_requote        | "left alone: this could be one row, but its lines are quoted at different levels (try --requote)"
-  fits_nowhere       | "left alone, since it fits neither the columns nor the row above"
-  requoted           | "requoted input lines "
+pub type Subject = joined_row | left_line | whole_table
+
+pub table Reason     | subject: Subject | message: Str {
+  maybe_separate     | :joined_row      | "joined, but these could be separate lines"
+  maybe_other_column | :joined_row      | "joined, but a fragment fits another column too"
+  maybe_mid_word     | :joined_row      | "joined, but it's unclear whether the break was inside a word"
+  unexplained_break  | :joined_row      | "joined by alignment alone, since no wrap width explains the break"
+  no_intact_row      | :whole_table     | "no full row was intact, so the last columns' spacing is inferred"
+  maybe_fragment     | :left_line       | "left alone, but could belong to the row above"
+  other_level        | :left_line       | "left alone: this could be one row, but its lines are quoted at different levels"
+  try_requote        | :left_line       | "left alone: this could be one row, but its lines are quoted at different levels (try --requote)"
+  fits_nowhere       | :left_line       | "left alone, since it fits neither the columns nor the row above"
+  requoted           | :whole_table     | "requoted input lines "
 }
 
 // About the lines `first..end` of the input.

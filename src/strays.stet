@@ -111,4 +111,4 @@ fn is_row(all_lines: [Line], at: Int) -> Bool {
     .any(other => max(row.end, other.end) > narrowest_likely_width and line_up(other, row))
 }
 
-fn on_screen(line: Line) -> Shape { Shape(line.text, line.quote.size + line.indent.size) }
+pub fn on_screen(line: Line) -> Shape { Shape(line.text, line.quote.size + line.indent.size) }
