@@ -46,7 +46,7 @@ pub fn number_rows(all_lines: [Line], plans: [Plan], all_doubts: [Doubt]) -> Lis
 // A listing's row may be single-spaced, and then only the row above tells it from a label.
 fn begins_row(line: Line, row_above: Line, takes_piece: Bool) -> Bool {
   shape = on_screen(line)
-  if shape.is_rule { return false }
+  if shape.is_rule or shape.words.is_empty() { return false }
   if takes_piece or shape.cell_count() > 1 { return true }
   above = on_screen(row_above)
   words_line_up(shape, above) or has_edges_of(above, shape)

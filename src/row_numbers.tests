@@ -18,6 +18,11 @@ test "a rule, a label or a remark is no row" {
   expect numbered([row, between, row]) == [1, 1, 2]
 }
 
+test "nor is a line with no words" {
+  expect numbered([row, each("> \u{a0}", "> \u{200b}"), row]) == [1, 1, 2]
+  expect numbered([each("\u{a0}", "\u{200b}"), row]) == [0, 1]
+}
+
 test "nor is a piece, whether it's joined or left" {
   expect numbered([row, row[..35], "> Docking station  120.00", row]) == [1, 2, 2, 3]
   expect numbered([row, each("Overdue", "Overdue  12", "> >90 days", "> --"), row]) == [1, 1, 2]
