@@ -5,6 +5,8 @@
   rows are meant, against rules 6 and 8. So for now a row with no note ends a run, and where two
   troubles take turns down a table, only one of them runs across the other. One note for them all
   would need a list of its lines, as the "requoted" note has.
+- **May a "left alone" note's range cover a requoted line?** For now rule 14 is taken to forbid it. So
+  a table whose every row takes one stray and leaves another still gets a note for each row.
 
 ## Rules that must always hold
 1. Nothing that anyone wrote is lost, added or reordered. Only whitespace, line breaks and
@@ -117,7 +119,9 @@
   labels and remarks aren't rows. A run ends at a row with no note, a blank line, a boundary between
   messages, or a line with no note that's more than eight below its row. With none of those between
   them, two tables can share a run.
-- A run passes over rows that lack its trouble only if their own notes, or runs, lie wholly inside it.
-  A "left alone" run never passes over a line that was requoted.
+- A run passes over rows that lack its trouble only if each has a note, or a run, that lies wholly
+  inside the gap. A "left alone" run never passes over a line that was requoted.
+- For rule 8, a run of three or more pieces that have other lines between them ends in a list, such as
+  "(at input lines 2, 4, 6)".
 - Widths are columns on a screen, with a tab stop every eight. Bytes that aren't UTF-8 take one
   column each. MIME, quoted-printable and HTML aren't decoded.

@@ -1,4 +1,5 @@
 import ./mend
+import ./read_notes { read_note }
 import ./round_trip { cut_at }
 
 fn mended(email: Str) -> Text { mend.mend(email).text.utf8_lossy() }
@@ -46,7 +47,8 @@ test "words go back together, with a note, where the cut fell inside one in ever
     "INV-79432  2026-11-08  19.99    482.19  Overdue",
   ]
   result = mend.mend(cut_at(intact, 44).join("\n"))
-  expect result.text.utf8_lossy() == intact.join("\n") and result.notes.size == 3
+  expect result.text.utf8_lossy() == intact.join("\n")
+  expect result.notes.sum(note => read_note(note).count) == 3
 }
 
 test "a row is named if a space after its hyphen may have been dropped" {
@@ -58,5 +60,5 @@ test "a row is named if a space after its hyphen may have been dropped" {
     1003   Cogs                 1     3.00  Grade A-
     or better
     """).notes
-  expect notes.size == 2 and notes[0].starts_with("line 3 ") and notes[1].starts_with("line 4 ")
+  expect notes is [note] and note.starts_with("lines 3-4 (input lines 3-6), 2 times: ")
 }

@@ -162,7 +162,5 @@ test "where every piece lost its quotes, each is named, and the rows under them 
     > Damaged in transit   Initech Europe GmbH  db-55.example.net
     2026-12-06  27in monitor        12  INV-44571
     """).notes
-  expect notes == ["1-2", "3-4", "5-6"].map(
-    range => "lines {range} (input lines {range}): {Reason.try_requote.message}"
-  )
+  expect notes == ["lines 1-6 (input lines 1-6), 3 times: {Reason.try_requote.message}"]
 }

@@ -2,6 +2,7 @@
 // with the mender.
 import random { Rng }
 import ./mend { mend }
+import ./read_notes { named_pieces, read_note }
 import ./round_trip { cut_at, wrap_at_each }
 
 // Each # in a value stands for any digit.
@@ -108,7 +109,7 @@ test "a piece that's left over has a note with its own line number" {
       if looks_like_whole_row(wrapped, at) { continue }
       (first_word, _) = wrapped[at].cut(' ')
       if mended.has_repairs or wrapped[at - 1].size + 1 + first_word.size > longest {
-        expect mended.notes.any(note => note.contains("(input line {at + 1}): left alone"))
+        expect named_pieces(mended.notes).has(at + 1)
       }
     }
   }
@@ -120,11 +121,9 @@ const labels: List<Text> = [
 ]
 
 // Whether a note says that this line of the input, counted from 1, may be wrongly joined.
-fn doubts_join(note: Str, line: Int) -> Bool {
-  (_, some(rest)) = note.cut_text("(input lines ") else return false
-  (range, some(_)) = rest.cut_text("): joined") else return false
-  [first, last] = range.split('-').filter_map(number => number.to_int()) else return false
-  first < line <= last
+fn doubts_join(text: Str, line: Int) -> Bool {
+  note = read_note(text)
+  note.wording.starts_with("joined") and note.input_lines[1..].has(line)
 }
 
 test "a section's label stays on its own line, or its row is named" {
@@ -237,12 +236,13 @@ test "whatever parts a row's last piece from its message, a note names it" {
     above = wrap_at_each(rows[..end], [76])
     notes = mend("{quoted(above)}{piece}\n{quoted(wrap_at_each(rows[end..], [76]))}").notes
     if rows[end - 1].size > 40 {
-      expect notes.any(note => note.contains("{above.size + 1}): left alone"))
+      expect named_pieces(notes).has(above.size + 1)
+        or notes.any(note => note.contains("{above.size + 1}): left alone"))
     }
   }
 }
 
-test "a line with a word that nobody wrote has a note of its own" {
+test "a line with a word that nobody wrote has a note, alone or in a run" {
   set_time_limit(120s)
   is_cut = each(false, true)
   for seed in 0..150 {
@@ -258,7 +258,9 @@ test "a line with a word that nobody wrote has a note of its own" {
     text = mended.text.utf8_lossy()
     for at, line in text.lines() {
       if broken.lines().has(line) or line.words().all(word => written.has(word)) { continue }
-      expect mended.notes.any(note => note.starts_with("line {at + 1} "))
+      expect mended.notes.map(read_note).any(
+        note => note.output_lines.has(at + 1) and (note.output_lines.size == 1 or note.count > 1)
+      )
     }
   }
 }

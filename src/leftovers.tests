@@ -1,13 +1,7 @@
 import ./mend
+import ./read_notes { named_pieces }
 
-// The input lines that have a "left alone" note of their own, once for each note.
-fn named(email: Str) -> List<Int> {
-  mend.mend(email).notes.filter_map(note => {
-    (_, rest) = note.cut_text("(input line ")
-    (number, _) = (try rest).cut_text("): left alone")
-    number.to_int()
-  })
-}
+fn named(email: Str) -> List<Int> { named_pieces(mend.mend(email).notes) }
 
 const orders = """
   Order  Qty    Total  Status       Customer

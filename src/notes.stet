@@ -3,21 +3,37 @@ import ./doubts { Doubt }
 import ./lines { Line }
 import ./repairs { Plan }
 import ./requote { requoted_tables }
+import ./row_numbers { number_rows }
+import ./runs { Run, find_runs }
 import ./shapes { Span }
 import ./strays { doubts_across_passages }
 
-// Whether a note gives the doubt, which is about a passage that has `offset` lines above it.
+// Whether a note gives the doubt, alone or in a run. The doubt is about a passage that has `offset`
+// lines above it.
 pub spec fn has_note(notes: [Text], offset: Int, doubt: Doubt) -> Bool {
-  ending = note_ending(offset + doubt.first + 1, offset + doubt.end, doubt)
-  notes.any(note => note.bytes.ends_with(ending))
+  any run: Run {
+    run.covers(offset, doubt) and notes.any(note => note.bytes.ends_with(note_ending(run)))
+  }
 }
 
-spec fn note_ending(first: Int, last: Int, doubt: Doubt) -> [u8] {
+spec fn note_ending(run: Run) -> [u8] {
+  doubt = run.doubt
   " (input ".bytes
-    + line_names(first, last)
-    + "): ".bytes
+    + line_names(doubt.first + 1, doubt.end)
+    + ")".bytes
+    + (if run.count() == 1 {
+      []
+    } else {
+      ", ".bytes + signed_decimal(run.count()) + " times".bytes
+    })
+    + ": ".bytes
     + doubt.reason.message.bytes
-    + line_list(first, doubt.listed)
+    + line_list(doubt.first + 1, doubt.listed)
+    + (if run.needs_list() {
+      " (at input lines ".bytes + line_list(1, run.starts) + ")".bytes
+    } else {
+      []
+    })
 }
 
 spec fn line_list(first: Int, offsets: [Int]) -> [u8] {
@@ -40,11 +56,17 @@ pub fn write_notes(all_lines: [Line], plans: [Plan], may_requote: Bool) -> List<
     every doubt in plan.doubts { has_note(result, lines_above(plans, at), doubt) }
   }
 
+  all_doubts = gather_doubts(all_lines, plans, may_requote)
+  if all_doubts.is_empty() { return [] }
+  output_lines = number_output_lines(plans)
+  all_runs = find_runs(all_doubts, number_rows(all_lines, plans, all_doubts))
+  all_runs.map(run => write_note(run, output_lines))
+}
+
+fn gather_doubts(all_lines: [Line], plans: [Plan], may_requote: Bool) -> List<Doubt> {
   placed = place_doubts(plans)
   across = doubts_across_passages(all_lines, place_requoted_tables(all_lines, plans), may_requote)
-  all_doubts = (across + placed).sorted_by(doubt => doubt.first)
-  output_lines = number_output_lines(plans)
-  all_doubts.map(doubt => write_note(doubt, output_lines))
+  (across + placed).sorted_by(doubt => doubt.first)
 }
 
 // Returns the plans' doubts, with their lines counted from the top of the email.
@@ -102,12 +124,16 @@ fn number_output_lines(plans: [Plan]) -> List<Int> {
   output_lines
 }
 
-fn write_note(doubt: Doubt, output_lines: [Int]) -> Text {
-  claim result.bytes.ends_with(note_ending(doubt.first + 1, doubt.end, doubt))
+fn write_note(run: Run, output_lines: [Int]) -> Text {
+  claim result.bytes.ends_with(note_ending(run))
 
+  doubt = run.doubt
   in_output = name_lines(output_lines[doubt.first], output_lines[doubt.end - 1])
   in_input = name_lines(doubt.first + 1, doubt.end)
-  "{in_output} (input {in_input}): {doubt.reason.message}{list_lines(doubt.first + 1, doubt.listed)}"
+  times = if run.count() == 1 { "" } else { ", {run.count()} times" }
+  listed = list_lines(doubt.first + 1, doubt.listed)
+  pieces = if run.needs_list() { " (at input lines {list_lines(1, run.starts)})" } else { "" }
+  "{in_output} (input {in_input}){times}: {doubt.reason.message}{listed}{pieces}"
 }
 
 fn list_lines(first: Int, offsets: [Int]) -> Text {

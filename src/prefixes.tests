@@ -59,5 +59,8 @@ test "a cut row is named if its prefix may have taken the space between two word
     >1002   Bolt and Sons    112.50  Lost at sea{" "}
     >in May
     """).notes
-  expect notes.any(note => note.starts_with("line 2 ") and note.ends_with("inside a word"))
+  expect notes.any(
+    note => note.starts_with("lines 1-2 (input lines 1-4), 2 times: ")
+      and note.ends_with("inside a word")
+  )
 }

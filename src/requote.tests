@@ -46,9 +46,12 @@ test "overflow that lost its marks rejoins its rows, and prose that did stays" {
 
 test "without the option, no stray is joined, and the notes say to try it" {
   expect mend(statement).text.utf8_lossy() == statement
-  expect mend(statement).notes == ["4-5", "7-8", "9-10", "12-13"].map(
-    range => "lines {range} (input lines {range}): {other_level} (try --requote)"
-  )
+  expect mend(statement).notes
+    == [
+      "lines 4-5 (input lines 4-5)",
+      "lines 7-10 (input lines 7-10), 2 times",
+      "lines 12-13 (input lines 12-13)",
+    ].map(place => "{place}: {other_level} (try --requote)")
 }
 
 test "one row's pieces can be at several levels" {
@@ -111,8 +114,7 @@ test "a stray that's left doesn't end the table" {
   expect notes_on(email) == [
     "lines 1-10 (input lines 1-14): requoted input lines 2, 5, 8, 14",
     "line 4 (input line 6): {left_alone}",
-    "line 7 (input line 10): {left_alone}",
-    "line 9 (input line 12): {left_alone}",
+    "lines 7-9 (input lines 10-12), 2 times: {left_alone}",
   ]
 }
 

@@ -1,13 +1,37 @@
 // Gathers the doubts that repeat for row after row, so that each such run gets one note.
 import ./doubts { Doubt, Reason }
 
-// `count` doubts with one reason, and the lines from the first of them to the end of the last.
-pub data Run { doubt: Doubt, count: Int = 1 }
+// Doubts that have one reason.
+pub data Run {
+  doubt: Doubt,       // the first, stretched to the end of the last
+  starts: List<Int>,  // the first line of each
+}
+
+pub fn Run.count(self) -> Int { @starts.size }
+
+// Rule 8 has each piece named. A range does that for its two ends, or if it's all pieces.
+pub fn Run.needs_list(self) -> Bool {
+  @doubt.is_about_piece()
+    and @count() > 2
+    and any at in 1..@count() { @starts[at] - @starts[at - 1] > 1 }
+}
+
+// Whether the doubt, moved down by `offset` lines, is one of the run's.
+pub spec fn Run.covers(self, offset: Int, doubt: Doubt) -> Bool {
+  first = offset + doubt.first
+  end = offset + doubt.end
+  if @doubt.reason != doubt.reason or not @starts.has(first) { return false }
+  if @count() == 1 {
+    return @doubt.first == first and @doubt.end == end and @doubt.listed == doubt.listed
+  }
+
+  doubt.reason is not :requoted | :no_intact_row and @doubt.first <= first and end <= @doubt.end
+}
 
 // The doubts are in the order of their first lines, and `row_numbers` has one for each line.
 pub fn find_runs(all_doubts: [Doubt], row_numbers: [Int]) -> List<Run> {
   requoted = requoted_lines(all_doubts)
-  singles = all_doubts.map(doubt => Run { doubt })
+  singles = all_doubts.map(doubt => Run { doubt, starts: [doubt.first] })
 
   // Neighbors go first, since a run can only pass over another that lies wholly inside it.
   unbroken = merge_runs(singles, row_numbers, requoted, may_pass_over: false)
@@ -32,7 +56,7 @@ fn merge_runs(
         and may_share_note(merged[at].doubt, doubt, requoted)
         and skips_no_row(merged[at].doubt, doubt, merged[..passable], row_numbers) {
       merged[at].doubt.end = max(merged[at].doubt.end, doubt.end)
-      merged[at].count += run.count
+      merged[at].starts.extend(run.starts)
     } else {
       latest[doubt.reason] = merged.size
       merged.push(run)

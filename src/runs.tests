@@ -23,7 +23,7 @@ fn runs_in(rows: Str) -> Text {
 fn describe(run: Run) -> Text {
   letter = "xylrn".bytes.first_where(each => reason_for(each) == run.doubt.reason)
     else panic("a run keeps its reason")
-  "{run.count}{Char(letter)} {run.doubt.first + 1}-{run.doubt.end}"
+  "{run.count()}{Char(letter)} {run.doubt.first + 1}-{run.doubt.end}"
 }
 
 test "two doubts are enough for a run, if they have the same reason" {

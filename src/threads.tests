@@ -3,6 +3,7 @@
 import random { Rng }
 import ./invoices { draw_invoices, line_starts }
 import ./mend { mend }
+import ./read_notes { read_note }
 import ./round_trip { make_table, wrap_at_each }
 
 fn draw_widths(edit rng: Rng) -> List<Int> {
@@ -127,8 +128,7 @@ test "the notes list just the lines that changed level, and none as left alone" 
   expect listed_lines(mended.notes) == changed
 }
 
-fn is_left_alone_by(note: Str, line: Int) -> Bool {
-  ["line {line}", "lines {line - 1}-{line}", "lines {line}-{line + 1}"].any(
-    names => note.contains("(input {names}): left alone")
-  )
+fn is_left_alone_by(text: Str, line: Int) -> Bool {
+  note = read_note(text)
+  note.wording.starts_with("left alone") and note.input_lines.has(line)
 }
