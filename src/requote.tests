@@ -151,6 +151,24 @@ test "a cell that begins with a sign keeps it" {
   ]
 }
 
+test "under a row that's quoted once, a sign is read as a prefix unless the table takes strays" {
+  email = """
+    > Service     Region      Host                    Requests  Errors
+    Latency
+    > checkout    eu-west     web-01.example.net         12000       4  9ms
+    > billing     eu-west     web-02.example.net          8400      17
+    240ms
+    > search      us-east     web-03.example.net        450000     120
+    >500ms
+    > login       us-east     web-04.example.net          9000       0  8ms
+
+    """
+  with_sign = with_joins(email, 2, ["Latency", "240ms"])
+  expect requoted(email) == with_sign
+  expect requoted(email.replace("Latency", "> Latency").replace("240ms", "> 240ms"))
+    == with_sign.replace("\n>500ms", "  500ms")
+}
+
 test "a stray that lines up as a row stays, and a blank line ends the table" {
   email = """
     > Invoice    Date        Customer           Item              Total

@@ -6,11 +6,11 @@ import ./mend { mend }
 import ./read_notes { read_note }
 import ./round_trip { make_table, wrap_at_each }
 
-fn draw_widths(edit rng: Rng) -> List<Int> {
+pub fn draw_widths(edit rng: Rng) -> List<Int> {
   List.filled_by(rng.between(1, 3), _ => rng.between(64, 78))
 }
 
-fn after_replies(row: Str, widths: [Int]) -> List<Text> {
+pub fn after_replies(row: Str, widths: [Int]) -> List<Text> {
   var pieces: List<Text> = [row]
   for width in widths {
     pieces = pieces.map(piece => "> {piece}")
@@ -22,7 +22,7 @@ fn after_replies(row: Str, widths: [Int]) -> List<Text> {
   pieces
 }
 
-fn as_email(text: [Text]) -> Text { text.map(line => "{line}\n").join("") }
+pub fn as_email(text: [Text]) -> Text { text.map(line => "{line}\n").join("") }
 
 fn with_marks(email: Str, level: Int) -> Text {
   as_email(email.lines().map(line => "> ".repeat(level) + line.replace("> ", "")))

@@ -45,6 +45,12 @@ sed '/^>/!s/^/> /' broken | "$PROGRAM" 2> /dev/null | cmp - out
 echo "tablemend: lines 1-20001 (input lines 1-40002): requoted input lines $(seq -s ', ' 2 2 40002)" > listed
 grep requoted notes | cmp - listed
 
+# Without the option, all those rows share one note.
+(ulimit -t 30; "$PROGRAM" broken > unchanged 2> notes)
+cmp broken unchanged
+test "$(wc -l < notes)" -eq 1
+grep -q '^tablemend: lines 1-40002 (input lines 1-40002), 20001 times: left alone: ' notes
+
 # Nor is that table read again for each deeper level above it.
 awk 'BEGIN { for (n = 60; n > 1; n--) { for (i = 0; i < n; i++) printf ">"; print " a  b" } }' > stairs
 cat stairs broken | (ulimit -t 30; "$PROGRAM" --requote > under_stairs 2> notes)
