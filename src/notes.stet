@@ -60,10 +60,20 @@ pub fn write_notes(all_lines: [Line], plans: [Plan], may_requote: Bool) -> List<
   if all_doubts.is_empty() { return [] }
   output_lines = number_output_lines(plans)
   all_runs = find_runs(all_doubts, number_rows(all_lines, plans, all_doubts))
-  all_runs.map(run => write_note(run, output_lines))
+  written = all_runs.map(run => write_note(run, output_lines))
+  prove every run in all_runs { written.any(note => note.bytes.ends_with(note_ending(run))) }
+  prove every at, plan in plans {
+    every doubt in plan.doubts {
+      any run in all_runs { run.covers(lines_above(plans, at), doubt) }
+    }
+  }
+
+  written
 }
 
 fn gather_doubts(all_lines: [Line], plans: [Plan], may_requote: Bool) -> List<Doubt> {
+  claim every at, plan in plans { has_moved(result, lines_above(plans, at), plan.doubts) }
+
   placed = place_doubts(plans)
   across = doubts_across_passages(all_lines, place_requoted_tables(all_lines, plans), may_requote)
   (across + placed).sorted_by(doubt => doubt.first)

@@ -28,8 +28,53 @@ pub spec fn Run.covers(self, offset: Int, doubt: Doubt) -> Bool {
   doubt.reason is not :requoted | :no_intact_row and @doubt.first <= first and end <= @doubt.end
 }
 
-// The doubts are in the order of their first lines, and `row_numbers` has one for each line.
+// Whether this run is the other, or the other with more doubts.
+spec fn Run.includes(self, other: Run) -> Bool {
+  self == other
+    or (@doubt.reason == other.doubt.reason
+      and @doubt.reason is not :requoted | :no_intact_row
+      and @starts.size > other.starts.size
+      and @doubt.first <= other.doubt.first
+      and other.doubt.end <= @doubt.end
+      and every start in other.starts { @starts.has(start) })
+}
+
+// A doubt about a whole table singles out none of its rows.
+spec fn is_about_row(doubt: Doubt, row_numbers: [Int], row: Int) -> Bool {
+  top = row_numbers.get(doubt.first) else return false
+  bottom = row_numbers.get(doubt.end - 1) else return false
+  doubt.reason is not :requoted | :no_intact_row and top <= row <= bottom
+}
+
+spec fn has_row(runs: [Run], row_numbers: [Int], row: Int) -> Bool {
+  any run in runs { is_about_row(run.doubt, row_numbers, row) }
+}
+
+spec fn are_in_order(runs: [Run]) -> Bool {
+  every at, run in runs {
+    run.starts.size > 0 and every above in 0..at { runs[above].doubt.first <= run.doubt.first }
+  }
+}
+
+// `row_numbers` has one for each line.
 pub fn find_runs(all_doubts: [Doubt], row_numbers: [Int]) -> List<Run> {
+  proved require every at, doubt in all_doubts {
+    every above in 0..at { all_doubts[above].first <= doubt.first }
+  }
+
+  claim every doubt in all_doubts {
+    any run in result { run.covers(0, doubt) }
+  }
+
+  claim result.sum(run => run.starts.size) == all_doubts.size
+
+  // A doubtful row is never hidden among sound ones: each row in a run's range has a doubt.
+  claim every row: Int {
+    if has_row(result, row_numbers, row) {
+      any doubt in all_doubts { is_about_row(doubt, row_numbers, row) }
+    }
+  }
+
   requoted = requoted_lines(all_doubts)
   singles = all_doubts.map(doubt => Run { doubt, starts: [doubt.first] })
 
@@ -48,8 +93,37 @@ fn merge_runs(
   requoted: Set<Int>,
   may_pass_over: Bool,
 ) -> List<Run> {
+  proved require are_in_order(runs)
+  claim are_in_order(result)
+  claim every run in runs {
+    any whole in result { whole.includes(run) }
+  }
+
+  claim result.sum(run => run.starts.size) == runs.sum(run => run.starts.size)
+  claim every row: Int {
+    if has_row(result, row_numbers, row) { has_row(runs, row_numbers, row) }
+  }
+
   var merged = List<Run>(), latest = Map<Reason, Int>()
-  for run in runs {
+  for done, run in runs {
+    invariant every reason, at in latest {
+      0 <= at < merged.size and merged[at].doubt.reason == reason
+    }
+
+    invariant are_in_order(merged)
+    invariant every whole in merged {
+      every at in done..runs.size { whole.doubt.first <= runs[at].doubt.first }
+    }
+
+    invariant every at in 0..done {
+      any whole in merged { whole.includes(runs[at]) }
+    }
+
+    invariant merged.sum(each => each.starts.size) == runs[..done].sum(each => each.starts.size)
+    invariant every row: Int {
+      if has_row(merged, row_numbers, row) { has_row(runs, row_numbers, row) }
+    }
+
     doubt = run.doubt
     passable = if may_pass_over { merged.size } else { 0 }
     if latest.get(doubt.reason) is some(at)
@@ -77,10 +151,18 @@ fn may_share_note(above: Doubt, below: Doubt, requoted: Set<Int>) -> Bool {
 // Whether each row between the two is in a passable run that lies between them too. Otherwise a
 // range and a count wouldn't tell the reader which rows are meant.
 fn skips_no_row(above: Doubt, below: Doubt, passable: [Run], row_numbers: [Int]) -> Bool {
+  claim if result {
+    every row in row_numbers[above.end - 1] + 1..row_numbers[below.first] {
+      has_row(passable, row_numbers, row)
+    }
+  }
+
   top = row_numbers[above.end - 1]
   bottom = row_numbers[below.first]
   var reached = top
   for other in passable[passable.partition_point(run => row_numbers[run.doubt.first] <= top)..] {
+    invariant every row in top + 1..reached + 1 { has_row(passable, row_numbers, row) }
+
     if row_numbers[other.doubt.first] > reached + 1 { break }
     last = row_numbers[other.doubt.end - 1]
     if last < bottom and other.doubt.reason.subject is not :whole_table {
