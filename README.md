@@ -69,6 +69,38 @@ A stray is judged as if it had its row's marks. But it stays, byte for byte, if:
 
 If no stray is joined, the option changes nothing but the hint.
 
+## Repeated notes
+Where row after row has the same trouble, one note gives all their lines, and how many notes it
+stands for:
+
+```sh
+tmp/main <<'END'
+> Host                  Region      Checks   Failures   Last seen          Latency
+> web-01.example.net    eu-west-1      120          2   2026-12-01 10:00      80ms
+> web-02.example.net    eu-west-1      118          0   2026-12-01 10:01
+> 500ms
+> web-03.example.net    us-east-2      120         14   2026-12-01 10:02
+> 340ms
+> web-04.example.net    us-east-2      119          1   2026-12-01 10:03
+> 95ms
+END
+```
+```text
+> Host                  Region      Checks   Failures   Last seen          Latency
+> web-01.example.net    eu-west-1      120          2   2026-12-01 10:00      80ms
+> web-02.example.net    eu-west-1      118          0   2026-12-01 10:01     500ms
+> web-03.example.net    us-east-2      120         14   2026-12-01 10:02     340ms
+> web-04.example.net    us-east-2      119          1   2026-12-01 10:03      95ms
+tablemend: lines 3-5 (input lines 3-8), 3 times: joined by alignment alone, since no wrap width explains the break
+```
+
+A note with other wording doesn't break such a *run*. But you can still tell which rows to check:
+- A row with no note ends a run, as a blank line does.
+- Notes that are scattered through another's run stay apart.
+- Three or more pieces that were left, with other lines between them, are listed at the end of their
+  note, as in "(at input lines 2, 4, 6)".
+- A "left alone" run ends at a line that was requoted.
+
 ## How it decides
 It separates the messages, finds lines whose cells line up, and learns the columns and the wrap
 widths from them. Then it tries each fragment at each place where it could fit, and takes the
@@ -93,7 +125,7 @@ lines can still be taken for a wrap, but a row is then named if its last piece c
 the only broken one.
 
 A line between the rows, or right under the last, that is neither a row nor joined to one gets a
-"left alone" note with its own line number, if its first word wouldn't have fitted on the line
+"left alone" note that names it, if its first word wouldn't have fitted on the line
 above. The measure is the table's longest line that has a space in it. In a mended table such a line
 is noted unless the row above has its last cell and room for that word. A sentence, a sign-off or a
 count after the last row needs no note, though a remark there can have one if it could be the rest of
@@ -104,6 +136,9 @@ that row. Whole rows get no such note, nor do three or more neighboring lines wi
   heading, can be taken for a cell. Rarely, a row's overflow is put a column too early, which leaves
   the row unfinished for the reply under it. So check the lines that the "requoted" note lists.
 - A stray that only lengthens an unbordered last cell stays where it is.
+- Under a row that's quoted once, the `>` of `>500ms` can't be told from a prefix. The line stays as
+  it is if the table takes strays and all its rows have a space after their marks. Elsewhere it can be
+  joined as `500ms`, without its sign.
 - Wrapped spreadsheet rows aren't reliably mended.
 - Only `>` is a quotation mark, and not "| " or "Ann> ".
 - A piece that looks like a whole row can be left with no note.
@@ -129,8 +164,8 @@ messages in it. With `--requote`, it also has the strays of a table that takes s
   for byte, and nothing is joined to it. That's for the strays in a table's passage. Choosing where
   that ends is only tested, as is that the option changes nothing if no stray is joined (15).
 - **Each line that changed level is listed in a "requoted" note (14).** That a table has one such
-  note, with the right ranges and no other lines, is only tested. So is that no note about neighboring
-  passages calls such a line "left alone".
+  note, with the right ranges and no other lines, is only tested. So is that no run, and no note about
+  neighboring passages, calls such a line "left alone".
 - **Prose and intact tables are left alone (3, 4),** in these cases:
   - An email that comes out with as many lines as it had is unchanged, byte for byte.
   - What becomes of a passage depends on its own lines alone, whatever is mended elsewhere.
@@ -149,17 +184,22 @@ messages in it. With `--requote`, it also has the strays of a table that takes s
 - **Whole rows stay apart (9).** Within a passage, none is joined to the line above it or noted as a
   piece. Nor is any of three neighboring lines with equally many tabs noted as one. Telling which
   cells have letters or digits is only tested, as is leaving out such notes where two passages meet.
+  The proof is of the notes before they're gathered into runs.
 - **A remark is untouched (10).** It keeps its own line and its prefix, and a table joins nothing from
   a remark under its last row on. That leaves out the tables whose rows end as sentences do, and the
   eight lines on each side of them. Recognizing a remark, and such a table, is only tested.
 - **No table is changed for one line that only lengthens a last cell (7).** After a number, a word
   that lines up with one in every other row counts as a new cell, as a listing's file name does.
 - **A piece that's left is named (8).** Take a line between a mended table's rows, or right under the
-  last. It's joined, or has a "left alone" note with its own input line number, unless it lines up as
+  last. It's joined, or has a "left alone" note, alone or as one of a run, unless it lines up as
   a row, looks like a whole row or a spreadsheet's, is a horizontal rule, or is under a full row that
   had room for its first word. Under the last row, the proof also leaves out prose, a new heading and
   a single capitalized word. It stops at the end of the passage, so naming a piece that looks like
-  another message is only tested.
+  another message is only tested. So is that a run lists its pieces if its range doesn't name them.
+- **A run hides nothing (6, 17).** The runs' counts add up to the number of doubts, and every row in a
+  run's range has a doubt of its own. A table's doubt that's in no run has a note with its own input
+  lines and no count, as "requoted" and "no full row" always do. Telling where each row begins is only
+  tested, as are the notes' order and that repeated notes are gathered at all (16).
 - **No note is lost quietly.** The exit code isn't 0 if writing a note failed.
 
 Where these speak of a table, its rows, its columns or its width, they mean those that the tool
@@ -169,8 +209,9 @@ found. Finding them is only tested. The claims are on `mend` (src/mend.stet) and
 ## What's only tested
 Choosing the repairs is guesswork. So it's only tested that rows come back aligned (5), behind any
 mix of prefixes, that other prose and other intact tables are left alone, such as one with labels or
-empty cells, and that a doubtful row is seen to be so (6). That every doubt then becomes a note is
-proved. The notes' output line numbers, printing the notes, reading the input, and that the tool
+empty cells, and that a doubtful row is seen to be so (6). That every doubt in a passage
+then has a note, with its wording and a range that covers its input lines, is proved.
+The notes' output line numbers, printing the notes, reading the input, and that the tool
 neither crashes nor hangs are only tested. The tests include made-up emails and invoices that are
 wrapped up to three times, invoices with section labels, neighboring tables, file listings,
 spreadsheets, justified prose, ragged tables, remarks, threads that were quoted before they were
