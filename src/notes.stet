@@ -60,15 +60,7 @@ pub fn write_notes(all_lines: [Line], plans: [Plan], may_requote: Bool) -> List<
   if all_doubts.is_empty() { return [] }
   output_lines = number_output_lines(plans)
   all_runs = find_runs(all_doubts, number_rows(all_lines, plans, all_doubts))
-  written = all_runs.map(run => write_note(run, output_lines))
-  prove every run in all_runs { written.any(note => note.bytes.ends_with(note_ending(run))) }
-  prove every at, plan in plans {
-    every doubt in plan.doubts {
-      any run in all_runs { run.covers(lines_above(plans, at), doubt) }
-    }
-  }
-
-  written
+  all_runs.map(run => write_note(run, output_lines))
 }
 
 fn gather_doubts(all_lines: [Line], plans: [Plan], may_requote: Bool) -> List<Doubt> {

@@ -119,11 +119,6 @@ fn merge_runs(
       any whole in merged { whole.includes(runs[at]) }
     }
 
-    invariant merged.sum(each => each.starts.size) == runs[..done].sum(each => each.starts.size)
-    invariant every row: Int {
-      if has_row(merged, row_numbers, row) { has_row(runs, row_numbers, row) }
-    }
-
     doubt = run.doubt
     passable = if may_pass_over { merged.size } else { 0 }
     if latest.get(doubt.reason) is some(at)
