@@ -4,6 +4,7 @@ import ./doubts { Doubt }
 import ./lines { Line }
 import ./messages { is_authored }
 import ./repairs { Plan }
+import ./shapes { Shape }
 import ./strays { on_screen }
 import ./tables { has_edges_of, max_fragments, words_line_up }
 
@@ -13,22 +14,25 @@ pub fn number_rows(all_lines: [Line], plans: [Plan], all_doubts: [Doubt]) -> Lis
   left_alone = all_doubts.filter(doubt => doubt.reason.subject is :left_line)
   noted_pieces = Set.of(left_alone.map(doubt => doubt.end - 1))
   var numbers = List<Int>(), number = 0, row_start = 0, is_piece = false
+  var row = Shape("", 0)
   for plan in plans {
     for position, change in plan.edits {
       at = numbers.size
       line = all_lines[at]
-      row = all_lines[row_start]
 
       // Of a row's strays, only the first may have a note. A reply's table has doubts of its own.
-      is_later_stray = is_piece and line.depth() < row.depth() and plan.doubts.is_empty()
+      is_later_stray =
+        is_piece and line.depth() < all_lines[row_start].depth() and plan.doubts.is_empty()
       takes_piece = plan.edits.get(position + 1) is some(:join(_))
       is_piece = change is :join(_) or noted_pieces.has(at)
       if not is_piece {
+        shape = on_screen(line)
         if not is_authored(line) {
           number += 2
-        } else if not is_later_stray and begins_row(line, row, takes_piece) {
+        } else if not is_later_stray and begins_row(shape, row, takes_piece) {
           number += 1
           row_start = at
+          row = shape
         } else if at - row_start > max_fragments {
           number += 2
         } else {
@@ -44,10 +48,8 @@ pub fn number_rows(all_lines: [Line], plans: [Plan], all_doubts: [Doubt]) -> Lis
 }
 
 // A listing's row may be single-spaced, and then only the row above tells it from a label.
-fn begins_row(line: Line, row_above: Line, takes_piece: Bool) -> Bool {
-  shape = on_screen(line)
-  if shape.is_rule or shape.words.is_empty() { return false }
-  if takes_piece or shape.cell_count() > 1 { return true }
-  above = on_screen(row_above)
-  words_line_up(shape, above) or has_edges_of(above, shape)
+fn begins_row(line: Shape, row_above: Shape, takes_piece: Bool) -> Bool {
+  if line.is_rule or line.words.is_empty() { return false }
+  if takes_piece or line.cell_count() > 1 { return true }
+  words_line_up(line, row_above) or has_edges_of(row_above, line)
 }
