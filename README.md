@@ -146,31 +146,35 @@ that row. Whole rows get no such note, nor do three or more neighboring lines wi
   their cells have letters, or none does.
 
 ## What's proved
-These hold for every email on which the tool finishes. The numbers are those of the rules in
-NOTES.md. A *passage* is a run of lines at one quoting level, with no blank line or boundary between
-messages in it. With `--requote`, it also has the strays of a table that takes some.
+These hold for every email on which the tool finishes. They limit what a repair can do, but don't say
+that it's right: a cell can still land under the wrong heading, or a wrapped row be joined to the row
+above, with no note that names it. REVIEWS.md has examples.
 
-- **Nothing is lost (1).** The output has exactly the input's bytes, in order, apart from whitespace
-  and the `>` marks that begin a line. The `>` of `a -> b` stays. The command prints just that text.
-  That a join neither splits a word nor runs two together, without a note, is only tested.
-- **Messages stay apart (2).** Without `--requote`, each of those bytes stays at its quoting level.
-  With or without it, each passage keeps its own bytes and the line break after it. Recognizing a
-  boundary at one level, such as "Ann wrote:", is only tested.
+Tables, rows, columns, cells, sentences, remarks and the boundaries between messages, such as "Ann
+wrote:", are those that the tool found. Finding them is only tested. A *passage* is a stretch of lines
+at one quoting level, with no blank line or boundary in it. With `--requote`, it also has the strays
+of a table that takes some, and choosing where it then ends is only tested. The numbers are those of
+the rules in NOTES.md.
+
+### The email
+- **Nothing is lost (1).** The command prints exactly the input's bytes, in order, apart from
+  whitespace and the `>` marks that begin a line. So the `>` of `a -> b` stays, but that of a line
+  such as `>500ms` can go. It's only tested that a join has a note if it could split a word or run
+  two together.
+- **Messages stay apart (2).** Lines of different passages are never joined. Without `--requote`,
+  every word stays at its quoting level.
 - **Only a joined stray changes level (11).** It joins a row above it that's quoted more deeply, and
-  whose pieces so far stop short of one of the table's columns or borders. That they stop short of the
-  closing border, or of the heading's last column, is only tested.
-- **The refusals hold (12, 13).** No stray is joined if it's a remark, if it lacks its row's space
-  after the last `>`, or if no other row of its table takes one. One that isn't joined comes out byte
-  for byte, and nothing is joined to it. That's for the strays in a table's passage. Choosing where
-  that ends is only tested, as is that the option changes nothing if no stray is joined (15).
-- **Each line that changed level is listed in a "requoted" note (14).** That a table has one such
-  note, with the right ranges and no other lines, is only tested. So is that no run, and no note about
-  neighboring passages, calls such a line "left alone".
-- **Prose and intact tables are left alone (3, 4),** in these cases:
+  that hasn't yet reached one of the table's columns or borders. It's only tested that this is the
+  closing border, or the heading's last column. A reply can be taken for such a stray.
+- **Some strays are always refused (12, 13).** None is joined if it's a remark, if it lacks its row's
+  space after the last `>`, or if no other row of its table takes one. A stray that's left in the
+  table's passage comes out byte for byte, and nothing is joined to it. It's only tested that the
+  option changes nothing if no stray is joined (15).
+- **Some prose and some intact tables are always left alone (3, 4):**
   - An email that comes out with as many lines as it had is unchanged, byte for byte.
   - What becomes of a passage depends on its own lines alone, whatever is mended elsewhere.
-  - A passage is unchanged if each line has a letter, and is single-spaced printable ASCII with no
-    `|`. So is any other passage in which no line has two cells.
+  - A passage is unchanged if no line has two cells. That includes any whose lines all have a letter,
+    and are single-spaced printable ASCII with no `|`.
   - Three neighboring lines with the same cells in the same columns are never joined to each other.
     A passage that's all such lines is unchanged.
   - So is a passage of three or more lines that have equally many tabs inside them, at least one, as
@@ -179,40 +183,47 @@ messages in it. With `--requote`, it also has the strays of a table that takes s
     count from above its first row or under its last.
   - A line that takes no part in a join can only have its prefix respelled, and only inside a table
     that had a row joined.
-
-  Telling where a line's cells are, and whether it's a sentence, is only tested.
-- **Whole rows stay apart (9).** Within a passage, none is joined to the line above it or noted as a
-  piece. Nor is any of three neighboring lines with equally many tabs noted as one. Telling which
-  cells have letters or digits is only tested, as is leaving out such notes where two passages meet.
-  The proof is of the notes before they're gathered into runs.
-- **A remark is untouched (10).** It keeps its own line and its prefix, and a table joins nothing from
-  a remark under its last row on. That leaves out the tables whose rows end as sentences do, and the
-  eight lines on each side of them. Recognizing a remark, and such a table, is only tested.
+- **Whole rows stay apart (9).** Where three neighboring lines of a passage have the same kinds of
+  cells, as rule 9 defines that, none is joined to the line above it. This doesn't protect rows that
+  have wrapped pieces between them.
+- **A remark is untouched (10).** It keeps its own line and its prefix. If it's under a table's last
+  row, that table joins nothing below it. That leaves out the tables whose rows end as sentences do,
+  and the eight lines on each side of them.
 - **No table is changed for one line that only lengthens a last cell (7).** After a number, a word
   that lines up with one in every other row counts as a new cell, as a listing's file name does.
-- **A piece that's left is named (8).** Take a line between a mended table's rows, or right under the
-  last. It's joined, or has a "left alone" note, alone or as one of a run, unless it lines up as
-  a row, looks like a whole row or a spreadsheet's, is a horizontal rule, or is under a full row that
-  had room for its first word. Under the last row, the proof also leaves out prose, a new heading and
-  a single capitalized word. It stops at the end of the passage, so naming a piece that looks like
-  another message is only tested. So is that a run lists its pieces if its range doesn't name them.
-- **A run hides nothing (6, 17).** The runs' counts add up to the number of doubts, and every row in a
-  run's range has a doubt of its own. A table's doubt that's in no run has a note with its own input
-  lines and no count, as "requoted" and "no full row" always do. Telling where each row begins is only
-  tested, as are the notes' order and that repeated notes are gathered at all (16).
-- **No note is lost quietly.** The exit code isn't 0 if writing a note failed.
 
-Where these speak of a table, its rows, its columns or its width, they mean those that the tool
-found. Finding them is only tested. The claims are on `mend` (src/mend.stet) and `plan_repairs`
-(src/repairs.stet), in the terms of src/writing.stet and src/rules.stet.
+### The notes
+A *doubt* is the tool's finding that some lines need a note. Repeated doubts are then gathered into
+runs.
+
+- **Every doubt within a passage has a note (6),** with its wording. The note gives just the doubt's
+  input lines, or else is a run that covers them. "Requoted" and "no full row" notes are never runs.
+- **Each line that changed level is listed in a "requoted" note (14).** It's only tested that a table
+  has one such note, with the right ranges and no other lines.
+- **A piece that's left has a "left alone" note (8).** That's for the lines between a mended table's
+  rows, and the one right under the last, within the passage. It leaves out:
+  - a line that lines up as a row, looks like a whole row or a spreadsheet's, or is a horizontal rule
+  - a line under a full row that had room for its first word
+  - under the last row, prose, a new heading and a single capitalized word
+- **Within a passage, some lines are never doubted as pieces (9, 14):** a whole row, a requoted line,
+  and any of three neighboring lines with equally many tabs. A run's range can still cover one,
+  though it's tested not to cover a requoted line.
+- **Gathering doubts into runs loses none (17).** The runs' counts add up to the number of doubts.
+  Every row in a run's range has some doubt, though it may be one with other wording.
+- **If a note can't be written, the exit code isn't 0.**
+
+The rest is only tested: that each run is printed once, the notes' order and output line numbers,
+that repeats are gathered at all (16), and that a run lists its pieces where its range doesn't name
+them. So are the notes on pieces outside their row's passage, which include every "(try --requote)".
+
+The claims are on `main` (src/main.stet), `mend` (src/mend.stet), `plan_repairs` (src/repairs.stet)
+and `find_runs` (src/runs.stet), in the terms of src/writing.stet and src/rules.stet.
 
 ## What's only tested
 Choosing the repairs is guesswork. So it's only tested that rows come back aligned (5), behind any
 mix of prefixes, that other prose and other intact tables are left alone, such as one with labels or
-empty cells, and that a doubtful row is seen to be so (6). That every doubt in a passage
-then has a note, with its wording and a range that covers its input lines, is proved.
-The notes' output line numbers, printing the notes, reading the input, and that the tool
-neither crashes nor hangs are only tested. The tests include made-up emails and invoices that are
+empty cells, and that a doubtful row is seen to be so (6). Reading the input, and that the tool
+neither crashes nor hangs, are only tested too. The tests include made-up emails and invoices that are
 wrapped up to three times, invoices with section labels, neighboring tables, file listings,
 spreadsheets, justified prose, ragged tables, remarks, threads that were quoted before they were
 wrapped, inline replies, a log of 8,000 entries and tables of 20,000 rows, with and without strays.
