@@ -114,3 +114,146 @@ README.md or NOTES.md names each of these. They were tried, and could hurt a use
 - **Some wrapped tables are left with no note:** one quoted with "Ann> ", one with a no-break space
   between its `>` marks, and one of 30 equally wide columns of numbers, whose pieces line up as rows.
   In one mended table, a piece that lines up in that way was left unnamed too.
+
+## 2027-01-08, second review, at 02875af
+The code is the same as above, so those bugs are still open.
+
+**Tried,** with the built program, where the first review didn't look:
+- 26,000 drawn intact tables: unpadded ones with `|`, `printf` columns that overflow, spreadsheets
+  with empty cells, headings and cells of two lines, and rows that leave out their first or last cells.
+- About 10,000 tables that were cut at a fixed width, and 17,000 with a short line under the last row.
+- About 12,000 with rows of totals, two tables in one passage, debits and credits, Japanese, emoji,
+  no-break spaces, tabs or an indent. Many ledgers had an amount under the wrong heading, but none
+  was found without a note.
+- 3,500 tables, in six styles of border, whose every row lost its marks. Those with just one
+  trouble got one note, unless a horizontal rule had wrapped away from its marks (see the gaps).
+- 60,000 damaged threads of up to three tables and three wraps. None crashed or took over 3 s, and
+  rule 15 held wherever no stray was joined.
+- By hand: psql, kubectl and docker listings, box drawing, format=flowed, and logs, hex dumps and
+  tables of 1,000 rows and up to 80 columns.
+
+### Bugs, worst first
+They need no option, and exit with 0. Each has the "no full row was intact" note, but that's about
+spacing, and is also printed for tables that come out right.
+
+**4. An intact Markdown table has its rows joined to each other.**
+```text
+> | Order | Region | Tax |
+> |---|---|---|
+> | A1001 | us-east-2 | 108.20 |
+> | A1002 | us-east-2 | 22.13 |
+> | A1003 | eu-west-1 | 873.94 |
+> | A1004 | eu-west-1 | 6,939.20 |
+```
+Nothing was wrapped, so the right answer is the input (SPEC.md, and rule 4). The program prints:
+```text
+> | Order | Region | Tax |
+> |---|---|---|
+> | A1001 | us-east-2 | 108.20 | | A1002 | us-east-2 | 22.13 |
+> | A1003 | eu-west-1 | 873.94 | | A1004 | eu-west-1 | 6,939.20 |
+tablemend: lines 3-4 (input lines 3-6): no full row was intact, so the last columns' spacing is inferred
+```
+It's common. Of 3,040 unpadded Markdown tables, 300 were changed, and 164 of those had a joined row
+that no other note named. Of 9,006 that were written as `A1001|40|Open`, with or without spaces or
+outer borders, 1,287 were changed. So were 221 of 2,973 `printf` tables whose long cells push the rest
+of their rows along. Rule 9 leaves out lines with a `|`, but rule 4 doesn't, and README.md's limit on
+ragged rows doesn't mention them.
+
+**5. A table that was cut at a fixed width shows wrong amounts, and no note names the rows.** This one
+was cut at 72 columns, lost the spaces at the ends of its lines, and was quoted:
+```text
+> Order  Customer       Qty  Due              Tax  Host
+> Total
+> A1001  Cogs             1  2026-06-24    879.01  db-17.example.net
+> 42.97
+> A1002  Bolt and Sons   15  2026-12-14    794.90  web-08.example.net    8
+> 45.68
+> A1003  Globex           1  2026-10-15  3,085.34  cache-24.example.net  4
+> 25.70
+```
+The totals are 845.68 and 425.70 (rule 5). At the least, NOTES.md has a row named "where the table
+could as well have been cut at a fixed width". The program shows 45.68 and 25.70 under Total:
+```text
+> Order  Customer       Qty  Due              Tax  Host                     Total
+> A1001  Cogs             1  2026-06-24    879.01  db-17.example.net        42.97
+> A1002  Bolt and Sons   15  2026-12-14    794.90  web-08.example.net    8  45.68
+> A1003  Globex           1  2026-10-15  3,085.34  cache-24.example.net  4  25.70
+tablemend: lines 1-4 (input lines 1-8): no full row was intact, so the last columns' spacing is inferred
+```
+Of 3,236 tables that were cut in this way, 571 had a word or a number split in a row that no note
+named. With their trailing spaces kept, 37 did, as in "202  6-12-10" for a date. One other table came
+out with "Custo mer" and "Globe x", and no note at all.
+
+**6. A line under the table takes the place of the last row's amount, and no note names the row.**
+```text
+> Order  Status  Item        Region      Host
+> Total
+> A1001  Open    Rack rails  ap-south-1  web-19.example.net
+> 5,593.44
+> A1002  Open    Rack rails  us-east-2   cache-19.example.net
+> 468.52
+> A1003  Paid    Toner       ap-south-1  db-06.example.net
+> 356.47
+> 07700 900123
+```
+The right answer has 356.47 under Total, and the phone number on its own line (rules 3 and 5), or
+else a note on that row (rule 6). The program makes the amount part of the host:
+```text
+> Order  Status  Item        Region      Host                                Total
+> A1001  Open    Rack rails  ap-south-1  web-19.example.net               5,593.44
+> A1002  Open    Rack rails  us-east-2   cache-19.example.net               468.52
+> A1003  Paid    Toner       ap-south-1  db-06.example.net 356.47     07700 900123
+tablemend: lines 1-4 (input lines 1-9): no full row was intact, so the last columns' spacing is inferred
+```
+It also happens with a link, "see attached", and whole sentences in Chinese, such as
+"为什么扣了两次款？" ("Why was I charged twice?"). Of 7,473 wrapped tables with one of 11 such lines,
+119 took it in with no note on the row. README.md warns that a short line can pass for a row's overflow
+or missing last cell, but this row already has its own.
+
+**7. A row of totals is left in pieces in a mended table, and no note names the piece.**
+```text
+> Order  Date        Host                  Due         Status
+> Amount
+> A1001  2026-11-10  web-02.example.net    2026-11-05  Paid
+> 350.00
+> A1002  2026-09-22  db-24.example.net     2026-02-18  Paid
+> 90.00
+> A1003  2026-08-05  cache-14.example.net  2026-03-11  Paid
+> 6,800.00
+>                                                      Subtotal
+> 7,240.00
+>                                                      VAT
+> 1,448.00
+>                                                      Total
+> 8,688.00
+```
+The right answer joins 7,240.00 to "Subtotal" (rule 5), or else has a "left alone" note for input line
+10 (rule 8). The program mends the rows on both sides of it, and names only the two sound ones below:
+```text
+> Order  Date        Host                  Due         Status    Amount
+> A1001  2026-11-10  web-02.example.net    2026-11-05  Paid      350.00
+> A1002  2026-09-22  db-24.example.net     2026-02-18  Paid       90.00
+> A1003  2026-08-05  cache-14.example.net  2026-03-11  Paid    6,800.00
+>                                                      Subtotal
+> 7,240.00
+>                                                      VAT     1,448.00
+>                                                      Total   8,688.00
+tablemend: lines 1-8 (input lines 1-14): no full row was intact, so the last columns' spacing is inferred
+tablemend: lines 7-8 (input lines 11-14), 2 times: joined, but these could be separate lines
+```
+Where the labels are further to the right, all three rows of totals can stay broken with no note.
+
+### Known gaps, for the owner to decide
+README.md or NOTES.md names each of these, or the rule that leads to it.
+- **A table with a rule between its rows can still get a note for each row.** Where `fold -s -w 72`
+  wraps a quoted table, each long rule leaves its `>` on a line by itself. That counts as a blank line,
+  which ends a run. So a table of 40 rows got 41 notes, all worded alike, which is the last ticket's
+  complaint.
+- **`--requote` is slow on a wrapped spreadsheet.** With 12 columns, quoted and then wrapped at its
+  spaces, 500 rows took 10 s, and 10,000 (1.1 MB) took two and a half minutes. Without the option,
+  5,000 rows take under 0.1 s.
+- **More wrapped tables stay broken with no note:** one with a blank line between its rows, and one
+  with a title such as "--- January ---" above each row. A heading that begins with "Date:" stays in
+  pieces, unnamed, above its mended rows.
+- **"Refunds:" doesn't keep two tables apart.** In the second of two that shared some columns, a date
+  was joined under Customer, with a note, and the last row's date was left with none.
