@@ -1,4 +1,7 @@
+import random { Rng }
 import ./mend { Mended, mend }
+import ./orders { draw_orders, lines_under, quoted }
+import ./read_notes { read_note }
 
 fn untouched(email: Str) -> Mended { Mended { text: email.bytes, has_repairs: false, notes: [] } }
 
@@ -21,4 +24,38 @@ test "the rows of an unpadded table aren't joined in pairs" {
 
     """
   expect mend(email) == untouched(email)
+}
+
+fn draw_barred_table(edit rng: Rng) -> List<Text> {
+  drawn = draw_orders(edit rng, rng.between(2, 6))
+  var rows = if rng.below(4) == 0 { drawn.padded() } else { drawn.rows }
+  if rng.below(2) == 0 { rows.insert(1, rows[0].map(_ => "---")) }
+  bar = ["|", " | "][rng.below(2)]
+  outer = ["", bar][rng.below(2)]
+  rows.map(row => {
+    line = "{outer}{row.join(bar)}{outer}"
+    copy line.trim()
+  })
+}
+
+test "an intact table with bars is untouched and has no note, whatever is around it" (seed: u32) {
+  var rng = random.new(seed), email = "", table_lines = List<Int>()
+  for _ in 0..rng.between(1, 3) {
+    email += quoted(rng.sample(["Here they are:", "These came later."], 1))
+    for row in draw_barred_table(edit rng) {
+      email += quoted([row])
+      table_lines.push(email.count("\n"))
+    }
+  }
+
+  for line in rng.sample(lines_under, rng.below(3)) {
+    email += "{["> ", ""][rng.below(2)]}{line}\n"
+  }
+
+  mended = mend(email, may_requote: each(false, true))
+  output = mended.text.utf8_lossy()
+  for line in table_lines {
+    expect output.lines().get(line - 1) == email.lines()[line - 1]
+    expect not mended.notes.any(note => read_note(note).input_lines.has(line))
+  }
 }

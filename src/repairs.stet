@@ -66,6 +66,12 @@ pub fn plan_repairs(source: [Line]) -> Plan {
   claim if source.all(line => shapes.is_plain_prose(line.text)) { result.keeps_all() }
   claim if rules.needs_no_repair(as_written) { result.keeps_all() }
 
+  // An intact table with bars is unchanged, padded or not, and none of its lines is noted as a
+  // piece.
+  claim if rules.is_barred_table(as_written) {
+    result.keeps_all() and every at in 0..source.size { not names_line(result.doubts, at) }
+  }
+
   // A table is never changed on the strength of one line that would only lengthen a last cell.
   claim every each in result.tables { not each.rests_on_one_overflow() }
 

@@ -161,6 +161,22 @@ pub spec fn is_sheet(passage: [Shape]) -> Bool {
   passage.size >= 3 and every line in passage { line.tab_count() == passage[0].tab_count() > 0 }
 }
 
+// Rule 18. Apart from horizontal rules, there are two or more lines, and all have the same bars.
+pub spec fn is_barred_table(passage: [Shape]) -> Bool {
+  passage.count(line => not line.is_rule) >= 2 and every one in passage {
+    every other in passage {
+      one.is_rule or other.is_rule or have_same_bars(one.text, other.text)
+    }
+  }
+}
+
+pub spec fn have_same_bars(one: [u8], other: [u8]) -> Bool {
+  one.has('|')
+    and one.count(byte => byte == '|') == other.count(byte => byte == '|')
+    and (one.first() == '|') == (other.first() == '|')
+    and (one.last() == '|') == (other.last() == '|')
+}
+
 // Any row of either kind of table but its first, or any whole row.
 pub spec fn is_intact_row(passage: [Shape], at: Int) -> Bool {
   opaque
