@@ -45,6 +45,9 @@
     note about it, unless rule 14 forbids it. "Requoted" and "no full row" notes are never in a run.
 17. The counts add up to the number of notes that there would be without runs, taking a note with no
     count as one.
+18. A table is intact, padded or not, if all its lines apart from horizontal rules have equally many
+    `|`, at least one, and are alike in whether they begin with one and whether they end with one. It
+    comes out byte for byte, with no note about its rows.
 
 ## Other rules
 - A quotation prefix is all the `>` marks that begin a line, however they're spaced. So a fragment
@@ -56,7 +59,8 @@
 - Only `>` is a quotation mark. A table that's quoted by name ("Ann> ") is left with no note, and a "|"
   before a fragment is joined along with it.
 - Without `--requote`, a fragment that lost some of its `>` marks stays where it is, since it looks
-  just like a short inline reply. Its note ends in "(try --requote)".
+  just like a short inline reply. Its note ends in "(try --requote)", unless it's under a spreadsheet
+  or a table that's intact by rule 18.
 - With `--requote`, a table is read as if its strays had their marks, and then each row stops at its
   first stray that's refused. One that's left doesn't end the table, and is noted like any other line.
   But as ever, rows with more than eight other lines between them are in different tables.
@@ -78,6 +82,10 @@
 - Lines are joined and never split, so rows that were run together into a paragraph stay that way.
 - Three neighboring lines with the same cells in the same columns are never joined to each other.
 - In rule 9, a letter is one of any alphabet, and a no-break space is a space.
+- In rule 18, a table has at least two rows, and may have sentences among them. Up to eight lines with
+  no `|` don't end it, unless other bars follow, with a heading or after a sentence. If it has one
+  such line for every three rows, or fewer, its rows still aren't joined to each other or noted as
+  pieces. They can then take such a line, unless they begin and end with `|`.
 - In rule 10, a lowercase word is one that begins with a lowercase letter. "Most rows" leaves out the
   heading, looks past a closing border, and takes at least two. What looks like a remark counts as a
   row's ending only if the row lacks a cell without it, or could run on into it.

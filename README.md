@@ -117,6 +117,10 @@ in rules 9 and 10:
 - A *remark* is a question or a sentence among the rows. Under the last row it ends the table. The
   exception is a table whose rows mostly end as sentences do, such as one of error messages.
 
+A table with `|` is intact, padded or not, if all its lines apart from horizontal rules have equally
+many, and are alike in whether they begin and end with one. It comes out byte for byte, with no note
+about its rows.
+
 One line that would only lengthen the last cell above it can't be told from a shell's prompt or an
 exception in a log. If that would be a table's only join, the table is left byte for byte and the
 line gets a note. So a table whose only break is inside its last cell stays broken. Two or more such
@@ -142,6 +146,7 @@ that row. Whole rows get no such note, nor do three or more neighboring lines wi
 - Wrapped spreadsheet rows aren't reliably mended.
 - Only `>` is a quotation mark, and not "| " or "Ann> ".
 - A piece that looks like a whole row can be left with no note.
+- A table whose every row broke into halves with the same `|` bars passes for intact, and has no note.
 - Ragged rows can still be joined if they aren't whole rows by rule 9: if there are only two, or all
   their cells have letters, or none does.
 

@@ -2,6 +2,7 @@ import random { Rng }
 import ./mend { Mended, mend }
 import ./orders { draw_orders, lines_under, quoted }
 import ./read_notes { read_note }
+import ./round_trip { wrap_at_each }
 
 fn untouched(email: Str) -> Mended { Mended { text: email.bytes, has_repairs: false, notes: [] } }
 
@@ -58,4 +59,21 @@ test "an intact table with bars is untouched and has no note, whatever is around
     expect output.lines().get(line - 1) == email.lines()[line - 1]
     expect not mended.notes.any(note => read_note(note).input_lines.has(line))
   }
+}
+
+test "rows that were wrapped twice aren't intact, though their halves have the same bars" {
+  intact: List<Text> = [
+    "| Order | Customer          | Host                 |    Total | Region    |    Tax | Item  |",
+    "|-------|-------------------|----------------------|----------|-----------|--------|-------|",
+    "| A1001 | Globex            | cache-38.example.net |    31.19 | eu-west-1 | 919.63 | Toner |",
+    "| A1002 | Northwind Traders | db-14.example.net    | 6,723.80 | us-east-2 |   2.88 | Ink   |",
+    "| A1003 | Cogs              | cache-02.example.net |   113.13 | eu-west-1 | 126.02 | Toner |",
+  ]
+  expect mend(quoted(wrap_at_each(intact, [61, 57]))).text.utf8_lossy() == quoted(intact)
+}
+
+test "a label doesn't get an unpadded table's rows joined" {
+  email = "Qty|Price|Total\n12|354.69|3,615.36\n250|471.48|9,669.00\nSpares\n12|616.59|1,970.35\n"
+    + "1|37.30|1,036.54\n"
+  expect mend(email).text.utf8_lossy() == email
 }

@@ -2,7 +2,7 @@
 // and lists often have a few lines that line up, and these rules keep them as they are.
 import ./rules
 import ./shapes { Shape, is_list_marker }
-import ./whole_rows { is_sheet_row, is_whole_row }
+import ./whole_rows { is_barred_row, is_sheet_row, is_whole_row }
 
 const nearby_lines = 12
 
@@ -24,7 +24,10 @@ pub fn could_follow(head: Shape, line: Shape) -> Bool {
 pub fn is_next_row(passage: [Shape], at: Int) -> Bool {
   claim if rules.is_intact_row(passage, at) { result }
 
-  is_next_in_sheet(passage, at) or is_whole_row(passage, at) or is_aligned_row(passage, at)
+  is_next_in_sheet(passage, at)
+    or is_whole_row(passage, at)
+    or is_aligned_row(passage, at)
+    or is_barred_row(passage, at)
 }
 
 pub fn is_aligned_row(passage: [Shape], at: Int) -> Bool {

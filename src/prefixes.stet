@@ -4,7 +4,7 @@ import ./anchors { without_false_anchors }
 import ./fragments { is_aligned_row }
 import ./lines { Line }
 import ./rules
-import ./shapes { Shape, measure_line }
+import ./shapes { Shape, measure_line, with_barring }
 import ./tables { Table, agreement, find_table, max_fragments }
 
 pub fn measure_past_prefixes(source: [Line]) -> List<Shape> {
@@ -23,7 +23,7 @@ pub fn measure_past_prefixes(source: [Line]) -> List<Shape> {
     source.any(line => line.has_space_after_marks()) and not shapes.has_spaced_prefixes(source)
   if not is_mixed or as_written.all(line => line.cell_count() <= 1) { return as_written }
 
-  trimmed = source.map(line => measure_line(line, line.has_space_after_marks()))
+  trimmed = with_barring(source.map(line => measure_line(line, line.has_space_after_marks())))
   to_trim = lines_to_trim(as_written, trimmed)
   chosen = List.filled_by(source.size, at => if to_trim[at] {
     copy trimmed[at]

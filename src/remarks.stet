@@ -6,10 +6,11 @@ import ./shapes { Shape, ends_in_mark }
 import ./tables { Table }
 import ./widths { Widths }
 
-// Whether the line is a remark, or comes after one that ended the table.
+// Whether the line is a remark, comes after one that ended the table, or is in an intact table.
 pub fn is_set_apart(passage: [Shape], found: Table, at: Int) -> Bool {
   claim result == rules.is_set_apart(passage, found, at)
 
+  if passage.get(at)?.barring == :intact { return true }
   not found.ends_in_sentences
     and any above in min(at, found.last + 1)..at + 1 { passage[above].is_remark }
 }

@@ -177,12 +177,18 @@ pub spec fn have_same_bars(one: [u8], other: [u8]) -> Bool {
     and (one.last() == '|') == (other.last() == '|')
 }
 
-// Any row of either kind of table but its first, or any whole row.
+// The line has the same bars as all the others that have any, in the table that it was found in.
+pub spec fn is_barred_row(passage: [Shape], at: Int) -> Bool {
+  passage.get(at) is some(line) and line.barring is not :unknown
+}
+
+// Any row of an aligned table or a spreadsheet but its first, or any whole or barred row.
 pub spec fn is_intact_row(passage: [Shape], at: Int) -> Bool {
   opaque
   is_aligned_row(passage, at)
     or (0 < at < passage.size and is_sheet(passage))
     or is_whole_row(passage, at)
+    or is_barred_row(passage, at)
 }
 
 pub spec fn have_same_columns(above: Shape, below: Shape) -> Bool {
@@ -222,9 +228,12 @@ pub spec fn have_equal_tabs(passage: [Shape], start: Int) -> Bool {
   0 <= start and start + 3 <= passage.size and is_sheet(passage[start..start + 3])
 }
 
-// A row of either kind, or a sentence next to a spreadsheet in a passage that's unchanged.
+// A row of any of those kinds, or a sentence next to a spreadsheet in a passage that's unchanged.
 pub spec fn needs_no_note(passage: [Shape], at: Int, is_unchanged: Bool) -> Bool {
-  if is_whole_row(passage, at) or is_sheet_row(passage, at) { return true }
+  if is_whole_row(passage, at) or is_sheet_row(passage, at) or is_barred_row(passage, at) {
+    return true
+  }
+
   is_unchanged
     and (is_sheet_row(passage, at - 1) or is_sheet_row(passage, at + 1))
     and passage.get(at) is some(line)
@@ -239,9 +248,10 @@ pub spec fn is_spared_remark(passage: [Shape], all_tables: [ReadTable], at: Int)
   }
 }
 
-// A remark, or any line after one that's under the last row.
+// A line of an intact table with bars, a remark, or any line after one that's under the last row.
 pub spec fn is_set_apart(passage: [Shape], found: Table, at: Int) -> Bool {
   opaque
+  if passage.get(at)?.barring == :intact { return true }
   not found.ends_in_sentences
     and any above, line in passage { (above == at or found.last < above < at) and line.is_remark }
 }

@@ -1,6 +1,8 @@
 // Measures where a line's words fall on the screen, and which of them begin a cell.
 import unicode
+import ./bars { Barring, find_barring }
 import ./lines { Line, is_stray }
+import ./rules
 
 pub const tab_stop = 8
 
@@ -35,6 +37,7 @@ pub data Shape {
   is_rule: Bool,  // a horizontal line, such as "+----+--+"
   is_remark: Bool,  // a question or a sentence, such as a customer writes among the rows
   has_spaced_prefix: Bool = false,  // whether the prefix is taken to end with a space
+  barring: Barring = :unknown,
 }
 
 // Printable ASCII with no `|`, and with one space at a time.
@@ -66,7 +69,19 @@ pub fn has_spaced_prefixes(passage: [Line]) -> Bool {
 
 pub fn measure(passage: [Line]) -> List<Shape> {
   has_spaced_prefix = has_spaced_prefixes(passage)
-  passage.map(line => measure_line(line, has_spaced_prefix))
+  with_barring(passage.map(line => measure_line(line, has_spaced_prefix)))
+}
+
+pub fn with_barring(take passage: List<Shape>) -> List<Shape> {
+  claim result.size == (old passage).size
+    and every at, line in result { line == Shape { ..(old passage)[at], barring: line.barring } }
+
+  claim if rules.is_barred_table(result) {
+    every line in result { line.barring is :intact }
+  }
+
+  for at, barring in find_barring(passage) { passage[at].barring = barring }
+  passage
 }
 
 pub fn measure_line(line: Line, has_spaced_prefix: Bool) -> Shape {

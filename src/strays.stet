@@ -1,6 +1,7 @@
 // Finds the pieces that fell outside their row's passage. Some mail programs don't quote a line's
 // overflow, and a cell such as ">90 days" or "--" looks like the start of another message. Nothing
 // tells these from a real reply for certain, so they're noted, and only --requote joins any.
+import ./bars { Barring, find_barring }
 import ./doubts { Doubt, Reason }
 import ./leftovers { resumes_letter }
 import ./lines { Line }
@@ -38,12 +39,14 @@ pub fn doubts_across_passages(
 
 fn find_parted_pieces(all_lines: [Line], lost_marks: Reason) -> List<Doubt> {
   var found = List<Doubt>()
+  barring = barring_across_levels(all_lines)
   for at in 1..all_lines.size {
+    if barring[at] is not :unknown { continue }
     above = all_lines[at - 1]
     line = all_lines[at]
     if line.depth() < above.depth() {
       if is_authored(line) and could_be_piece(line) and is_under_row(all_lines, at) {
-        if not is_in_sheet(all_lines, at - 1) {
+        if barring[at - 1] is not :intact and not is_in_sheet(all_lines, at - 1) {
           found.push(Doubt { first: at - 1, end: at + 1, reason: lost_marks })
         } else if not on_screen(line).is_remark {
           found.push(Doubt { first: at, end: at + 1, reason: :maybe_fragment })
@@ -60,6 +63,12 @@ fn find_parted_pieces(all_lines: [Line], lost_marks: Reason) -> List<Doubt> {
     (nearby, piece) = with_neighbors(all_lines, doubt.end - 1)
     not looks_whole(nearby, piece)
   })
+}
+
+// A table's bars are compared without regard to levels, since its pieces may have lost their marks.
+fn barring_across_levels(all_lines: [Line]) -> List<Barring> {
+  if all_lines.any(line => line.text.has('|')) { return find_barring(all_lines.map(on_screen)) }
+  List.filled(all_lines.size, Barring.unknown)
 }
 
 // No "left alone" note may name a spreadsheet's row, even as the beginning of a longer one.

@@ -6,7 +6,13 @@ import ./shapes { Shape }
 // Such a line is never noted as a piece. But equal tabs don't stop a join, since the halves of a
 // row that's padded with tabs often have them.
 pub fn looks_whole(passage: [Shape], at: Int) -> Bool {
-  is_whole_row(passage, at) or is_sheet_row(passage, at)
+  is_whole_row(passage, at) or is_sheet_row(passage, at) or is_barred_row(passage, at)
+}
+
+pub fn is_barred_row(passage: [Shape], at: Int) -> Bool {
+  claim result == rules.is_barred_row(passage, at)
+
+  passage.get(at)?.barring is some(:whole | :intact)
 }
 
 pub fn is_sheet_row(passage: [Shape], at: Int) -> Bool {
