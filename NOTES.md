@@ -1,12 +1,7 @@
 # Notes
 
 ## Open questions
-- **Should notes about scattered rows be said once too?** "Lines 3-40, 3 times" wouldn't tell which
-  rows are meant, against rules 6 and 8. So for now a row with no note ends a run, and where two
-  troubles take turns down a table, only one of them runs across the other. One note for them all
-  would need a list of its lines, as the "requoted" note has.
-- **May a "left alone" note's range cover a requoted line?** For now rule 14 is taken to forbid it. So
-  a table whose every row takes one stray and leaves another still gets a note for each row.
+None.
 
 ## Rules that must always hold
 1. Nothing that anyone wrote is lost, added or reordered. Only whitespace, line breaks and
@@ -38,7 +33,7 @@
     after the last `>`. At least two rows of a table take a stray, counting the heading, or none does.
 13. A stray that isn't joined comes out byte for byte, and nothing is joined to it.
 14. Every line whose level changed is listed in its table's one "requoted" note, and has no "left
-    alone" note.
+    alone" note. No such note's range covers it, even in a run.
 15. If no stray is joined, `--requote` changes nothing, except that no note says to try it.
 16. A run of two or more notes with the same wording is one note. It stands where the first stood, and
     gives their lines and how many they were. So a table whose every row has the same trouble gets one
@@ -128,7 +123,7 @@
   messages, or a line with no note that's more than eight below its row. With none of those between
   them, two tables can share a run.
 - A run passes over rows that lack its trouble only if each has a note, or a run, that lies wholly
-  inside the gap. A "left alone" run never passes over a line that was requoted.
+  inside the gap. So notes about scattered rows stay apart.
 - For rule 8, a run of three or more pieces that have other lines between them ends in a list, such as
   "(at input lines 2, 4, 6)".
 - Widths are columns on a screen, with a tab stop every eight. Bytes that aren't UTF-8 take one
