@@ -62,3 +62,22 @@ test "a row is named if a space after its hyphen may have been dropped" {
     """).notes
   expect notes is [note] and note.starts_with("lines 3-4 (input lines 3-6), 2 times: ")
 }
+
+test "an amount goes back together, though the lines lost their trailing spaces" {
+  cut = """
+    > Order  Customer       Qty  Due              Tax  Host
+    > Total
+    > A1001  Cogs             1  2026-06-24    879.01  db-17.example.net
+    > 42.97
+    > A1002  Bolt and Sons   15  2026-12-14    794.90  web-08.example.net    8
+    > 45.68
+    > A1003  Globex           1  2026-10-15  3,085.34  cache-24.example.net  4
+    > 25.70
+    """
+  expect mended(cut) == """
+    > Order  Customer       Qty  Due              Tax  Host                   Total
+    > A1001  Cogs             1  2026-06-24    879.01  db-17.example.net      42.97
+    > A1002  Bolt and Sons   15  2026-12-14    794.90  web-08.example.net    845.68
+    > A1003  Globex           1  2026-10-15  3,085.34  cache-24.example.net  425.70
+    """
+}
