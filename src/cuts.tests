@@ -1,4 +1,6 @@
+import random
 import ./mend
+import ./orders as drawn { draw_wide_table, quoted, silently_wrong }
 import ./read_notes { read_note }
 import ./round_trip { cut_at }
 
@@ -80,4 +82,17 @@ test "an amount goes back together, though the lines lost their trailing spaces"
     > A1002  Bolt and Sons   15  2026-12-14    794.90  web-08.example.net    845.68
     > A1003  Globex           1  2026-10-15  3,085.34  cache-24.example.net  425.70
     """
+}
+
+// The mender guesses, so this holds it to a fixed set of tables.
+test "every row of a table that was cut comes back or is named, with or without trailing spaces" {
+  set_time_limit(120s)
+  is_trimmed = each(false, true)
+  for seed in 0..150 {
+    var rng = random.new(seed)
+    width = rng.between(60, 78)
+    rows = draw_wide_table(edit rng, width)
+    cut = cut_at(rows, width).map(line => if is_trimmed { copy line.trim_end() } else { copy line })
+    expect silently_wrong(rows, mend.mend(quoted(cut))) == []
+  }
 }
