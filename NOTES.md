@@ -104,6 +104,11 @@ None.
   only if it's a close call.
 - A row is named if its break may have been inside a word: after a hyphen, or where the table could
   as well have been cut at a fixed width.
+- A table that was cut at a fixed width goes back exactly, even without its trailing spaces, if three
+  or more rows were cut and every cell then lines up under a title. Without those spaces, the halves of
+  a word are joined with no note if a rule runs across the cut, or their column holds amounts, dates or
+  codes. Otherwise the rows are named, and the halves stay apart unless a title was split or the table
+  would be out of order.
 - Even in rule 10's exception, a whole sentence doesn't lengthen a cell. Nor, in any table, is a date or
   a code like the first column's moved to a column that has none like it. Either can still follow a
   word such as "for".

@@ -1,14 +1,22 @@
-// Some gateways cut every long line at one width, even inside a word. Such a cut loses nothing, so
-// the pieces go back together with just the spaces that they still have.
+// Some gateways cut every long line at one width, even inside a word. Such a cut loses at most the
+// spaces at a line's end, so each piece goes back just where it was.
+import ./anchors { without_false_anchors }
 import ./costs
 import ./doubts { Doubt }
 import ./fragments { is_next_row }
+import ./grids { could_be_heading, is_grid }
+import ./inference { gather_evidence }
+import ./layout { Layout }
 import ./lines { Line }
+import ./readings { best_reading }
 import ./remarks { is_set_apart }
 import ./rows { Row, covers, end_of }
 import ./rules { has_every_line }
-import ./shapes { Shape }
+import ./shapes { Shape, Word }
 import ./tables { Table }
+
+const pieces_under_table = 3
+const usual_gap = 2
 
 pub spec fn are_cut_rows(passage: [Shape], found: Table, reading: [Row]) -> Bool {
   reading.filter(row => row.pieces.size > 1).size >= 3
@@ -23,14 +31,187 @@ spec fn is_row_of(passage: [Shape], found: Table, row: Row) -> Bool {
     and every at in row.first..end_of(row) { not rows.is_prose(passage, found, at) }
 }
 
-// Returns the table's rows, or none if it wasn't cut in this way.
-pub fn undo_cuts(source: [Line], passage: [Shape], found: Table) -> List<Row>? {
+pub data CutTable {
+  reading: List<Row>,
+  is_sure: Bool,  // whether a word that reaches the width is known to go on without a space
+}
+
+// Returns none if the table wasn't cut in this way.
+pub fn undo_cuts(source: [Line], passage: [Shape], found: Table) -> CutTable? {
+  from passage
+  proved require found.has_sane_bounds()
+  claim if result is some(cut) { are_cut_rows(passage, found, cut.reading) }
+
+  if passage[found.first..found.end].any(line => line.text.has('\t')) { return none }
+  width = try found.anchors.map(at => full_width(source[at], passage[at])).max()
+  is_full = List.filled_by(found.end - found.first, offset => {
+    full_width(source[found.first + offset], passage[found.first + offset]) == width
+  })
+
+  exact = rows_cut_at(passage, found, width, is_full)
+  if exact is some(reading) and shows_cutting(reading.filter(row => row.is_joined())) {
+    return CutTable { reading, is_sure: true }
+  }
+
+  if undo_trimmed_cuts(passage, without_false_anchors(passage, found), width) is some(cut) {
+    return cut
+  }
+
+  reading = try exact
+  if splits_a_title(try reading.first_where(row => row.is_joined())) {
+    CutTable { reading, is_sure: false }
+  } else {
+    none
+  }
+}
+
+// Lines that lost their trailing spaces don't show where they were cut. The longest may fall short
+// of the width too, if that was in a gap.
+fn undo_trimmed_cuts(passage: [Shape], found: Table, longest: Int) -> CutTable? {
+  from passage
+  proved require found.has_sane_bounds()
+  claim if result is some(cut) { are_cut_rows(passage, found, cut.reading) }
+
+  // Only a cut leaves a fragment indented.
+  has_indent = any at in found.first + 1..found.end {
+    passage[at].start > 0 and not begins_row(passage, found, at)
+  }
+
+  for width in longest..=longest + (if has_indent { usual_gap } else { 0 }) {
+    reading = grid_cut_at(passage, found, width) else continue
+    if is_plainly_cut_at(reading, width) { return CutTable { reading, is_sure: true } }
+    may_split = reading.any(splits_word)
+    if not may_split and not has_indent { return none }
+    has_split_title = heading_of(reading) is some(heading) and splits_a_title(heading)
+    if not has_split_title and unwraps_neatly(passage, found, reading) { return none }
+    return CutTable { reading, is_sure: not may_split }
+  }
+
+  none
+}
+
+// Each line that begins no row is put at the width, and the columns have to bear that out.
+fn grid_cut_at(passage: [Shape], found: Table, width: Int) -> List<Row>? {
   from passage
   proved require found.has_sane_bounds()
   claim if result is some(all_rows) { are_cut_rows(passage, found, all_rows) }
 
-  if passage[found.first..found.end].any(line => line.text.has('\t')) { return none }
-  width = try found.anchors.map(at => full_width(source[at], passage[at])).max()
+  end = min(found.end, found.last + 1 + pieces_under_table)
+  var goes_on = List.filled_by(end - found.first, offset => {
+    next = found.first + offset + 1
+    next < end and not begins_row(passage, found, next)
+  })
+
+  // The lines under the table are given up one by one, since they may not be the last row's.
+  for last in reverse found.last..end {
+    goes_on[last - found.first] = false
+    reading = rows_cut_at(passage, found, width, goes_on) else continue
+    if reading.any(joins_unlike_words) or crowds_titles(reading) { continue }
+    if is_grid(reading.map(with_whole_words)) { return reading }
+  }
+
+  none
+}
+
+fn begins_row(passage: [Shape], found: Table, at: Int) -> Bool {
+  if passage[at].is_rule { return not passage[at - 1].is_rule }
+  found.is_anchor(at) or (found.is_member(at) and not found.is_anchor(at - 1))
+}
+
+fn touches(row: Row, at: Int) -> Bool { row.pieces.get(at)?.start == row.pieces[at - 1].end }
+
+fn splits_word(row: Row) -> Bool {
+  not row.pieces[0].is_rule and any at in 1..row.pieces.size {
+    are_one_word(row.pieces[at - 1].words.last(), row.pieces[at].words.first())
+  }
+}
+
+fn are_one_word(left: Word?, right: Word?) -> Bool {
+  left is some(a)
+    and right is some(b)
+    and a.end == b.start
+    and a.kind is not :bar
+    and b.kind is not :bar
+}
+
+// A capital seldom follows a small letter, as it would in "Paid" and "Bob".
+fn joins_unlike_words(row: Row) -> Bool {
+  any at in 1..row.pieces.size {
+    touches(row, at)
+      and row.pieces[at - 1].text.last() is some('a'..='z')
+      and row.pieces[at].text.first() is some('A'..='Z')
+  }
+}
+
+// A word that was split keeps the text of its first half.
+fn with_whole_words(row: Row) -> Shape {
+  whole = row.shape()
+  var words = List<Word>()
+  for word in whole.words {
+    if are_one_word(words.last(), word) {
+      words[words.size - 1].end = word.end
+    } else {
+      words.push(word)
+    }
+  }
+
+  Shape { ..whole, words }
+}
+
+// Two titles that are a single space apart make their columns look like one.
+fn crowds_titles(reading: [Row]) -> Bool {
+  heading_of(reading) is some(heading)
+    and heading.pieces is [head, rest, ..]
+    and rest.start == head.end + 1
+    and head.words.last()?.kind == :capital
+    and rest.words.first()?.kind == :capital
+}
+
+// The width could be a column further on, with a space where the lines meet. But not if they meet
+// under one title, and either its rule runs across or the cells are amounts, dates or codes.
+fn is_plainly_cut_at(reading: [Row], width: Int) -> Bool {
+  split = reading.filter(splits_word)
+  heading = heading_of(reading) else return not split.is_empty() and split.all(splits_at_separator)
+  if splits_word(heading) and not splits_a_title(heading) { return false }
+  written = reading.filter(row => not row.pieces[0].is_rule).map(with_whole_words)
+  pattern = Layout(written)
+  column = pattern.first_column_past(width)
+  cells = written.flat_map(row => pattern.cells(row.words).filter(cell => cell.column == column))
+  if not cells.any(cell => cell.start() < width) or cells[0].words.size > 1 { return false }
+  if reading.any(row => row.pieces[0].is_rule and touches(row, 1)) { return true }
+  cells.all(cell => cell.words.size == 1)
+    and split.any(row => not is_plain_word(row.pieces[0].words.last()))
+}
+
+// As in "89." and "35".
+fn splits_at_separator(row: Row) -> Bool {
+  [head, rest, ..] = row.pieces else return false
+  (head.text.last(), rest.text.first()) is (some('.' | ','), some('0'..='9'))
+    | (some('0'..='9'), some('.' | ','))
+}
+
+fn heading_of(reading: [Row]) -> read Row? {
+  top = try reading.first_where(row => not row.pieces[0].is_rule)
+  if could_be_heading(top.pieces[0]) { top } else { none }
+}
+
+fn is_plain_word(word: Word?) -> Bool {
+  word is some(each) and each.text.all(byte => byte.is_letter())
+}
+
+// Whether the table is just as orderly if it was wrapped at its spaces.
+fn unwraps_neatly(passage: [Shape], found: Table, cut: [Row]) -> Bool {
+  choices = gather_evidence(passage, found).choices(found.first, cut[cut.size - 1].end())
+  reading = best_reading(choices)
+  is_grid(reading.map(row => row.shape())) and not crowds_titles(reading)
+}
+
+// `goes_on` says, for each line from the table's first, whether the next one is more of it.
+fn rows_cut_at(passage: [Shape], found: Table, width: Int, goes_on: [Bool]) -> List<Row>? {
+  from passage
+  proved require found.has_sane_bounds()
+  claim if result is some(all_rows) { are_cut_rows(passage, found, all_rows) }
+
   var reading = List<Row>(), at = found.first
   while at <= found.last {
     // The rows so far have just the lines before `at`, and none that must be spared.
@@ -38,15 +219,18 @@ pub fn undo_cuts(source: [Line], passage: [Shape], found: Table) -> List<Row>? {
     invariant every done in reading { is_row_of(passage, found, done) and end_of(done) <= at }
 
     // Any other fragment shows that the lines were wrapped at their spaces.
-    if not found.is_member(at) or is_set_apart(passage, found, at) { return none }
+    if not (found.is_member(at) or passage[at].is_rule) or is_set_apart(passage, found, at) {
+      return none
+    }
+
     var row = Row { first: at, pieces: [passage[at]] }
-    while full_width(source[at], passage[at]) == width {
+    while goes_on[at - found.first] {
       invariant end_of(row) == at + 1 and is_row_of(passage, found, row)
 
       at += 1
       if at == found.end or found.is_anchor(at) or is_next_row(passage, at) { return none }
       if at > found.last and costs.reads_as_prose(passage[at]) { return none }
-      if is_set_apart(passage, found, at) { return none }
+      if is_set_apart(passage, found, at) or row.width() > row.pieces.size * width { return none }
       row.pieces.push(passage[at].moved_to(row.pieces.size * width + passage[at].start))
     }
 
@@ -54,9 +238,7 @@ pub fn undo_cuts(source: [Line], passage: [Shape], found: Table) -> List<Row>? {
     reading.push(row)
   }
 
-  cut_rows = reading.filter(row => row.is_joined())
-  if cut_rows.size < 3 { return none }
-  if shows_cutting(cut_rows) or splits_a_title(cut_rows[0]) { reading } else { none }
+  if reading.count(row => row.is_joined()) < 3 { none } else { reading }
 }
 
 fn full_width(line: Line, shape: Shape) -> Int {
@@ -75,15 +257,14 @@ fn shows_cutting(cut_rows: [Row]) -> Bool {
 fn splits_a_title(row: Row) -> Bool {
   head = row.pieces[0]
   head.words.all(word => word.kind is :capital | :bar)
-    and row.pieces[1].words.first() is some(rest)
+    and row.pieces.get(1)?.words.first() is some(rest)
     and rest.kind is :lowercase
     and rest.start == head.end
 }
 
 // A split title could also be "Item" and "name", over a column of equally long words.
-pub fn doubts_about_cuts(passage: [Shape], reading: [Row]) -> List<Doubt> {
+pub fn doubts_about_cuts(passage: [Shape], reading: [Row], is_sure: Bool) -> List<Doubt> {
   cut_rows = reading.filter(row => row.is_joined())
-  is_sure = shows_cutting(cut_rows)
 
   // Where prefixes differ, a fragment's first space could as well be the one between two words.
   is_mixed = reading.any(row => not passage[row.first].has_spaced_prefix)

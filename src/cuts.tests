@@ -1,6 +1,6 @@
 import random
 import ./mend
-import ./orders as drawn { draw_wide_table, quoted, silently_wrong }
+import ./orders as drawn { draw_wide_table, is_named, quoted, silently_wrong }
 import ./read_notes { read_note }
 import ./round_trip { cut_at }
 
@@ -95,4 +95,27 @@ test "every row of a table that was cut comes back or is named, with or without 
     cut = cut_at(rows, width).map(line => if is_trimmed { copy line.trim_end() } else { copy line })
     expect silently_wrong(rows, mend.mend(quoted(cut))) == []
   }
+}
+
+test "words that meet at the width stay apart, and are named, if nothing shows that they're one" {
+  intact: List<Text> = [
+    "Date        Customer           Host                  Item                   Qty   Price",
+    "2027-05-14  Tailspin Toys      cache-22.example.net  Keyboard UK              5  257.49",
+    "2026-03-01  Northwind Traders  cache-35.example.net  Toner cartridge black   40  712.67",
+    "2026-08-15  Tailspin Toys      db-07.example.net     SSD 2TB                  1  441.68",
+  ]
+  result = mend.mend(quoted(cut_at(intact, 69).map(line => copy line.trim_end())))
+  expect result.text.contains("Toner cartridge black") and is_named(result.notes, 3)
+}
+
+test "an underline that ends at the width doesn't make one number of two" {
+  intact: List<Text> = [
+    "Invoice    Date        Customer             Host                  Qty   Price     Total",
+    "---------  ----------  -------------------  --------------------  ---  ------  --------",
+    "INV-18950  2026-01-05  Acme Ltd             cache-17.example.net   40  907.29  3,910.45",
+    "INV-24749  2027-06-05  Northwind Traders    db-11.example.net       5  532.22  7,374.46",
+    "INV-69995  2026-02-05  Initech Europe GmbH  db-02.example.net       5   38.15  9,208.48",
+  ]
+  cut = cut_at(intact, each(69, 70, 71)).map(line => copy line.trim_end())
+  expect silently_wrong(intact, mend.mend(quoted(cut))) == []
 }

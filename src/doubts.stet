@@ -64,6 +64,8 @@ fn doubts_about_rows(
   could_be_intact = could_be_labeled(evidence, reading)
   is_wrap_sure = has_sure_wrap(reading)
   may_be_cut = could_be_cut(source, evidence, reading)
+  shows_cut =
+    may_be_cut and reading.any(row => row.is_joined() and evidence.passage[row.first + 1].start > 0)
   reading.filter_map(chosen => {
     at = chosen.first - start
 
@@ -75,6 +77,7 @@ fn doubts_about_rows(
         could_be_intact or could_end_sooner(evidence.pattern, endings, row, is_wrap_sure)
       doubt_of_join(row, choices[at], margins[at + 1..row.end() - start], could_be_shorter)
         else doubt_of_words(row, if may_be_cut { evidence.wraps.last } else { none })
+        else doubt_of_cells(evidence, row, shows_cut)
     } else {
       is_inside = evidence.found.first < row.first <= evidence.found.last + 1
       doubt_of_line(
@@ -117,9 +120,10 @@ fn could_be_cut(source: [Line], evidence: Evidence, reading: [Row]) -> Bool {
   reading.all(row => {
     [head, fragment, ..] = row.pieces else return true
 
-    // A cut would have kept the space before a whole word.
-    has_space =
-      source[row.first].trailer.starts_with(" ") or evidence.passage[row.first + 1].start > 0
+    // A cut would have kept the space before a whole word, unless that was left at a line's end.
+    has_space = head.end < evidence.wraps.last
+      or source[row.first].trailer.starts_with(" ")
+      or evidence.passage[row.first + 1].start > 0
     if begins_phrase(fragment) and not has_space { return false }
     fragment.start >= evidence.wraps.last or head.may_end_mid_word()
   })
@@ -138,6 +142,17 @@ fn doubt_of_words(row: Row, cut_width: Int?) -> Reason? {
   }
 
   none
+}
+
+// Only a cut leaves fragments indented. Where some are, two cells could be the halves of a word.
+fn doubt_of_cells(evidence: Evidence, row: Row, shows_cut: Bool) -> Reason? {
+  fragment = evidence.passage[row.first + 1]
+  is_split = row.pieces[0].end == evidence.wraps.last and fragment.start == 0
+  if shows_cut and is_split and fragment.words[0].is_running_text() {
+    :maybe_mid_word
+  } else {
+    none
+  }
 }
 
 // As "for courier" does, and the "on" of "station" doesn't.

@@ -1,6 +1,6 @@
 // Decides on the repairs to one passage.
 import ./anchors { without_false_anchors }
-import ./cuts { undo_cuts }
+import ./cuts { CutTable, undo_cuts }
 import ./doubts { Doubt, doubts_about }
 import ./inference { gather_evidence }
 import ./layout { Layout }
@@ -116,8 +116,8 @@ pub fn plan_repairs(source: [Line]) -> Plan {
       if before.leaves(at) { leftovers.has(at) }
     }
 
-    latest = if undo_cuts(source, passage, found) is some(reading) {
-      plan.uncut(source, passage, found, reading)
+    latest = if undo_cuts(source, passage, found) is some(cut) {
+      plan.uncut(source, passage, found, cut)
     } else {
       plan.unwrap(source, passage, without_false_anchors(passage, found))
     }
@@ -206,13 +206,14 @@ fn Plan.uncut(
   source: [Line],
   passage: [Shape],
   found: Table,
-  reading: [Row],
+  cut: CutTable,
 ) -> List<Int> {
-  proved require cuts.are_cut_rows(passage, found, reading) and found.has_sane_bounds()
+  proved require cuts.are_cut_rows(passage, found, cut.reading) and found.has_sane_bounds()
   claim @edits.size == (old @edits).size and @lists_new_pieces(old self, found, result)
   claim if (old self).is_sound(passage) { @is_sound(passage) }
   claim if (old self).spares_strays(source, passage) { @spares_strays(source, passage) }
 
+  reading = cut.reading
   pattern = Layout(reading.map(row => row.shape()))
   evidence = Evidence { passage, found, pattern, wraps: Widths(passage[found.first..=found.last]) }
   var allowed = without_refused_strays(source, evidence, reading)
@@ -220,7 +221,7 @@ fn Plan.uncut(
     allowed = shortened(evidence, reading, reading.map(_ => 1))
   }
 
-  @doubts.append(cuts.doubts_about_cuts(passage, allowed))
+  @doubts.append(cuts.doubts_about_cuts(passage, allowed, cut.is_sure))
   @adopt(source, evidence, allowed)
 }
 

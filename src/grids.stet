@@ -1,0 +1,38 @@
+// Judges a whole table, once its rows have been put together.
+import ./layout { Cell, Layout }
+import ./shapes { Shape }
+
+// Whether each cell is lined up in a column of its own, and any heading has a title over each.
+pub fn is_grid(rows: [Shape]) -> Bool {
+  written = rows.filter(row => not row.is_rule)
+  top = written.first() else return false
+  pattern = Layout(written)
+  titles = pattern.cells(top.words)
+  if could_be_heading(top) and titles.count(title => title.column != 0) < pattern.columns.size - 1 {
+    return false
+  }
+
+  written.all(row => has_own_columns(pattern.cells(row.words)))
+    and written[1..].all(row => pattern.cells(row.words).all(cell => is_lined_up(pattern, cell)))
+}
+
+pub fn could_be_heading(line: Shape) -> Bool {
+  not line.has_digit_in_first_word()
+    and not line.words.any(word => word.opens_cell and word.kind is :number)
+}
+
+fn has_own_columns(cells: [Cell]) -> Bool {
+  cells.all(cell => cell.column is not none) and every at in 1..cells.size {
+    cells[at].column != cells[at - 1].column and are_apart(cells[at - 1], cells[at])
+  }
+}
+
+fn are_apart(left: Cell, right: Cell) -> Bool {
+  right.words[0].opens_cell or right.start() - left.end() >= 2
+}
+
+fn is_lined_up(pattern: Layout, cell: Cell) -> Bool {
+  cell.column is some(at)
+    and (cell.start() == pattern.columns[at].usual_start
+      or cell.end() == pattern.columns[at].usual_end)
+}
