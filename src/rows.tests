@@ -1,4 +1,5 @@
 import ./lines
+import ./mend { mend }
 
 const intact = """
   Item                  Shipped on     Price  Status
@@ -35,4 +36,25 @@ test "what doesn't fit isn't joined" {
   expect best_start(head, each("1.00     Sent", "-----", "Thanks")) is none
   expect best_start(head, "                                            border") is none
   expect best_start("Nut", "Bolt                  2027-01-07      1.00") is none
+}
+
+test "a phone number under the table doesn't take the last row's amount" {
+  broken = """
+    > Order  Status  Item        Region      Host
+    > Total
+    > A1001  Open    Rack rails  ap-south-1  web-19.example.net
+    > 5,593.44
+    > A1002  Open    Rack rails  us-east-2   cache-19.example.net
+    > 468.52
+    > A1003  Paid    Toner       ap-south-1  db-06.example.net
+    > 356.47
+    > 07700 900123
+    """
+  expect mend(broken).text.utf8_lossy() == """
+    > Order  Status  Item        Region      Host                     Total
+    > A1001  Open    Rack rails  ap-south-1  web-19.example.net    5,593.44
+    > A1002  Open    Rack rails  us-east-2   cache-19.example.net    468.52
+    > A1003  Paid    Toner       ap-south-1  db-06.example.net       356.47
+    > 07700 900123
+    """
 }
