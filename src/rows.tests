@@ -1,5 +1,8 @@
+import random
 import ./lines
 import ./mend { mend }
+import ./orders { draw_wide_table, lines_under, quoted }
+import ./round_trip { wrap_at_each }
 
 const intact = """
   Item                  Shipped on     Price  Status
@@ -57,4 +60,24 @@ test "a phone number under the table doesn't take the last row's amount" {
     > A1003  Paid    Toner       ap-south-1  db-06.example.net       356.47
     > 07700 900123
     """
+}
+
+// The mender guesses, so this holds it to a fixed set of tables.
+test "a line under a table that's mended rightly without it moves none of its cells" {
+  set_time_limit(120s)
+  var compared = 0
+  for seed in 0..120 {
+    var rng = random.new(seed)
+    width = rng.between(60, 78)
+    rows = draw_wide_table(edit rng, width)
+    broken = wrap_at_each(rows, [width])
+    if mend(quoted(broken)).text.utf8_lossy() != quoted(rows) { continue }
+    for line in lines_under {
+      expect mend(quoted(broken + [line])).text.starts_with(quoted(rows).trim_end())
+    }
+
+    compared += 1
+  }
+
+  expect compared >= 100
 }
