@@ -115,6 +115,10 @@ None.
 - A sentence, a sign-off or a count such as "(3 rows)" after the last row is never joined, and needs
   no note. Capitalized words with a full stop, such as "Inc.", aren't joined there either, but are
   noted like any other line that's left over.
+- Once a fragment has given the last row its last cell, a line under it can't push that aside. If the
+  line looks like another row's last cell, that takes a row with no empty cell past the break, whose last
+  is like the others in its column. Nor does such a line lengthen an amount, a date or a code, in a column
+  with no phrases. A last row is named if it takes a cell that's unlike the other rows' last ones.
 - One capitalized word under the last row, such as "Bob", is a sign-off only if nothing else in the
   table is left over and that row looks finished: it has its last cell, and that is a number or a
   border, or ends as an earlier row's does. Any other name can get a note.

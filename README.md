@@ -147,6 +147,9 @@ that row. Whole rows get no such note, nor do three or more neighboring lines wi
   "Docking" and "station". Unless a split title, a rule or a column of amounts, dates or codes settles
   it, the row is named, and may keep a space in its word. In a table with no heading, a split number
   can rarely pass for two cells with no note.
+- A short line under the table can still lengthen the last row's last cell, or fill it if it was empty.
+  The row is then named, unless the line begins with a lowercase word or looks like the other rows' last
+  cells.
 - Wrapped spreadsheet rows aren't reliably mended.
 - Only `>` is a quotation mark, and not "| " or "Ann> ".
 - A piece that looks like a whole row can be left with no note.

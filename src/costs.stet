@@ -88,6 +88,24 @@ fn contents_cost(contents: Contents, cell: Cell) -> Int {
   if cell.is_number() and not contents.notations.has(cell.notation()) { 1 } else { 0 }
 }
 
+// Whether the column has this word, or another amount, date or code that's written like it.
+pub fn is_like_others(contents: Contents, cell: Cell) -> Bool {
+  word = cell.words[0].text
+  contents.vocabulary.has(word)
+    or (word.any(byte => byte.is_digit()) and contents.notations.has(cell.notation()))
+}
+
+// Whether two cells could be of one column, going by how they begin.
+pub fn are_alike(one: [Word], other: [Word]) -> Bool {
+  ours = Cell { words: one, column: none }
+  theirs = Cell { words: other, column: none }
+  if ours.is_number() and theirs.is_number() {
+    return ours.notation() == theirs.notation() and (one.size == 1) == (other.size == 1)
+  }
+
+  one[0].kind == other[0].kind and one[0].is_plain() == other[0].is_plain()
+}
+
 // The cost of a line break inside a cell, before `word`.
 pub fn continuation_cost(contents: Contents, word: Word, is_heading: Bool) -> Int {
   if is_heading {

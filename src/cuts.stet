@@ -99,7 +99,8 @@ fn grid_cut_at(passage: [Shape], found: Table, width: Int) -> List<Row>? {
   end = min(found.end, found.last + 1 + pieces_under_table)
   var goes_on = List.filled_by(end - found.first, offset => {
     next = found.first + offset + 1
-    next < end and not begins_row(passage, found, next)
+    is_long = passage[next - 1].end * 2 > width or found.is_member(next - 1)
+    next < end and is_long and not begins_row(passage, found, next)
   })
 
   // The lines under the table are given up one by one, since they may not be the last row's.
@@ -134,12 +135,12 @@ fn are_one_word(left: Word?, right: Word?) -> Bool {
     and b.kind is not :bar
 }
 
-// A capital seldom follows a small letter, as it would in "Paid" and "Bob".
+// A capital or a digit seldom follows a small letter, as it would in "Paid" and "Bob".
 fn joins_unlike_words(row: Row) -> Bool {
   any at in 1..row.pieces.size {
     touches(row, at)
       and row.pieces[at - 1].text.last() is some('a'..='z')
-      and row.pieces[at].text.first() is some('A'..='Z')
+      and row.pieces[at].text.first() is some('A'..='Z' | '0'..='9')
   }
 }
 
@@ -180,7 +181,7 @@ fn is_plainly_cut_at(reading: [Row], width: Int) -> Bool {
   if not cells.any(cell => cell.start() < width) or cells[0].words.size > 1 { return false }
   if reading.any(row => row.pieces[0].is_rule and touches(row, 1)) { return true }
   cells.all(cell => cell.words.size == 1)
-    and split.any(row => not is_plain_word(row.pieces[0].words.last()))
+    and split.any(row => row.pieces[0].words.last() is some(word) and not word.is_plain())
 }
 
 // As in "89." and "35".
@@ -193,10 +194,6 @@ fn splits_at_separator(row: Row) -> Bool {
 fn heading_of(reading: [Row]) -> read Row? {
   top = try reading.first_where(row => not row.pieces[0].is_rule)
   if could_be_heading(top.pieces[0]) { top } else { none }
-}
-
-fn is_plain_word(word: Word?) -> Bool {
-  word is some(each) and each.text.all(byte => byte.is_letter())
 }
 
 // Whether the table is just as orderly if it was wrapped at its spaces.

@@ -73,8 +73,9 @@ fn doubts_about_rows(
     row = choices[at].first_where(rival => rival.pieces == chosen.pieces)
       else panic("a row's first pieces are a choice too")
     reason = if row.is_joined() {
-      could_be_shorter =
-        could_be_intact or could_end_sooner(evidence.pattern, endings, row, is_wrap_sure)
+      could_be_shorter = could_be_intact
+        or could_end_sooner(evidence.pattern, endings, row, is_wrap_sure)
+        or ends_oddly(evidence, row)
       doubt_of_join(row, choices[at], margins[at + 1..row.end() - start], could_be_shorter)
         else doubt_of_words(row, if may_be_cut { evidence.wraps.last } else { none })
         else doubt_of_cells(evidence, row, shows_cut)
@@ -171,6 +172,14 @@ fn could_end_sooner(pattern: Layout, endings: Set<List<u8>>, row: Row, is_wrap_s
     goes_on = is_wrap_sure and piece.words[0].is_running_text() and not endings.has(phrase(earlier))
     not earlier.is_empty() and not piece.is_rule and not goes_on
   })
+}
+
+// A line under the table can pass for a cell that the last row left empty.
+fn ends_oddly(evidence: Evidence, row: Row) -> Bool {
+  [.., above, piece] = row.pieces else return false
+  row.end() - 1 > evidence.found.last
+    and piece.start > above.end + 1
+    and not evidence.ends_like_a_row(row.end() - 1)
 }
 
 // Labels can also pass for a last column that no intact row has. They're few, or never repeat.

@@ -32,7 +32,10 @@ fn are_apart(left: Cell, right: Cell) -> Bool {
 }
 
 fn is_lined_up(pattern: Layout, cell: Cell) -> Bool {
-  cell.column is some(at)
-    and (cell.start() == pattern.columns[at].usual_start
-      or cell.end() == pattern.columns[at].usual_end)
+  column = pattern.columns[cell.column else return false]
+  match column.alignment {
+    :left => cell.start() == column.usual_start
+    :right => cell.end() == column.usual_end
+    :unknown => cell.start() == column.usual_start or cell.end() == column.usual_end
+  }
 }

@@ -65,7 +65,7 @@ fn runs_on(evidence: Evidence, anchor: Int) -> Bool {
 
 fn guess_wider_layout(evidence: Evidence) -> Layout? {
   sample = evidence.found.anchors.first_items(sample_rows)
-  end = evidence.found.anchors.get(sample_rows) else evidence.found.end
+  end = evidence.found.anchors.get(sample_rows) else evidence.end_of_rows()
   choices = evidence.choices(evidence.found.first, end)
   var best: Layout? = none, least_cost = best_reading(choices).sum(row => row.cost)
   cut = cut_anchors(evidence.found)

@@ -12,6 +12,9 @@ import ./widths { Break, Widths }
 const beam_width = 6
 const columns_ahead = 12
 
+// A line under the table is compared with this many of its rows.
+const rows_compared = 12
+
 // What's known about a table.
 pub data Evidence {
   passage: [Shape],
@@ -162,11 +165,42 @@ fn Evidence.rows_from(self, first: Int, limit: Int) -> List<Row> {
     invariant every at in first..next - 1 { not is_prose(@passage, @found, at) }
 
     if beam.is_empty() or not @could_continue(first, next) { break }
+    if next > @found.last and @is_complete(beam[0]) { beam.truncate(1) }
     beam = cheapest(beam.flat_map(row => @extensions(row, @passage[next])))
     rows.extend(beam)
   }
 
   rows
+}
+
+// Whether the row's fragments have given it its last cell, so that the line under it mustn't push
+// them aside. If that line ends as the rows do, it takes more to be sure.
+fn Evidence.is_complete(self, row: Row) -> Bool {
+  last_column = @pattern.columns.size - 1
+  if not row.is_joined() or row.columns.last() != last_column { return false }
+  if not @ends_like_a_row(row.end()) { return true }
+  whole = row.shape()
+  cells = @pattern.cells(whole.words)
+  added = cells[cells.partition_point(cell => cell.start() < row.pieces[0].end) - 1..]
+  added[0].column == last_column - (added.size - 1)
+    and costs.is_like_others(@pattern.columns[last_column].contents, added[added.size - 1])
+}
+
+// Whether the line has several cells, or one like the last of some earlier row.
+pub fn Evidence.ends_like_a_row(self, at: Int) -> Bool {
+  line = @passage[at]
+  line.cell_count() > 1 or @found.anchors[1..].last_items(rows_compared).any(next_row => {
+    above = @passage[next_row - 1].words
+    above.find_last_where(word => word.opens_cell) is some(start)
+      and costs.are_alike(above[start..], line.words)
+  })
+}
+
+// Leaves out the lines under the last row's first fragment, unless they end as the rows do.
+pub fn Evidence.end_of_rows(self) -> Int {
+  var end = @found.end
+  while end > @found.last + 2 and not @ends_like_a_row(end - 1) { end -= 1 }
+  end
 }
 
 fn cheapest(take rows: List<Row>) -> List<Row> {
@@ -347,7 +381,15 @@ fn Evidence.is_line_of_its_own(self, row: Row, cells: [Cell]) -> Bool {
   last = cells.last() else return false
   at = last.column else return false
   runs_on = last.start() < row.pieces[row.pieces.size - 1].start
-  (runs_on and costs.is_whole_sentence(line)) or costs.is_bare_row(@pattern, line, at)
+  contents = @pattern.columns[at].contents
+
+  // Amounts, dates and codes don't run on into what's under the table.
+  is_past_value = not @passage[row.end() - 2].may_end_mid_word()
+    and row.end() - 1 > @found.last
+    and contents.phrases == 0
+    and not last.words[0].is_plain()
+  (runs_on and (is_past_value or costs.is_whole_sentence(line)))
+    or costs.is_bare_row(@pattern, line, at)
 }
 
 // The cost of how the row's piece number `at` meets the one before it.
@@ -387,7 +429,7 @@ fn Evidence.new_column_start(self, row: Row, fragment: Shape) -> Int {
 
   // Numbers align on the right, so leave room for the widest.
   var widest = own_width
-  for at in @found.first..@found.end {
+  for at in @found.first..@end_of_rows() {
     if leading_number_width(@passage[at]) is some(width) and not @found.is_anchor(at) {
       widest = max(widest, width)
     }

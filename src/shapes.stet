@@ -22,6 +22,9 @@ pub fn Word.is_running_text(self) -> Bool {
   @kind is :lowercase and @text[..@text.size - 1].all(byte => byte.is_letter() or byte >= 0x80)
 }
 
+// An amount, a date, a code or an address isn't.
+pub fn Word.is_plain(self) -> Bool { @text.all(byte => byte.is_letter() or byte >= 0x80) }
+
 const links: List<Text> = [
   "a", "and", "at", "by", "for", "from", "in", "of", "on", "the", "to", "with",
 ]
