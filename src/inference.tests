@@ -170,3 +170,71 @@ test "rows whose columns are single spaces apart aren't joined in pairs" {
     """
   expect mend.mend(intact).text.utf8_lossy() == intact
 }
+
+test "a cell that wrapped between its words isn't split, though the heading would fit either way" {
+  broken = """
+    > Order  Total  Debit  Qty  Email                  Status    Item
+    > Due             Tax
+    > A1001   5.61  70.37   57  ann@example.com        Open      Support
+    > plan     2027-12-06    90.62
+    > A1002  44.18  25.94    4  bob.jones@example.org  Refunded  Docking
+    > station  2027-10-14  6991.76
+    > A1003  60.04  59.64    7  ann@example.com        Overdue   Docking
+    > station  2027-06-13   490.06
+    """
+  expect mended(broken) == """
+    > Order  Total  Debit  Qty  Email                  Status    Item             Due             Tax
+    > A1001   5.61  70.37   57  ann@example.com        Open      Support plan     2027-12-06    90.62
+    > A1002  44.18  25.94    4  bob.jones@example.org  Refunded  Docking station  2027-10-14  6991.76
+    > A1003  60.04  59.64    7  ann@example.com        Overdue   Docking station  2027-06-13   490.06
+    """
+}
+
+test "nor is the only such cell, far down a table" {
+  broken = """
+    > > > Invoice     Customer            Host                   Item
+    > > > Qty      Total   Status
+    > > > INV-80378   Contoso             db-02.example.net      USB-C cable 2m
+    > > > 40   6,668.21   OK
+    > > > INV-96004   Wingtip             web-40.example.net     Rack rails
+    > > > 40      87.54   Overdue
+    > > > INV-56572   Wingtip             db-18.example.net      27in monitor
+    > > > 5   4,944.57   Refund requested
+    > > > INV-59676   Bolt and Sons       web-14.example.net     USB-C cable 2m
+    > > > 12     843.52   OK
+    > > > INV-91803   Fabrikam Inc        db-01.example.net      27in monitor
+    > > > 12   4,441.38   Not received
+    > > > INV-64959   Northwind Traders   cache-40.example.net   Keyboard UK
+    > > > 40   4,978.12   OK
+    > > > INV-27515   Wingtip             db-08.example.net      Docking station
+    > > > 5   9,139.60   Charged twice
+    > > > INV-41842   Acme Ltd            db-11.example.net      SSD 2TB
+    > > > 12   3,597.20   Not received
+    > > > INV-80707   Bolt and Sons       web-15.example.net     27in monitor
+    > > > 1   8,867.83   Damaged in transit
+    > > > INV-27411   Bolt and Sons       web-19.example.net     27in monitor
+    > > > 5   2,144.96   Charged twice
+    > > > INV-96711   Wingtip             db-13.example.net      Keyboard UK
+    > > > 12   4,099.77   Paid
+    > > > INV-44754   Wingtip             cache-13.example.net   Toner cartridge
+    > > > black     2     677.16   Overdue
+    > > > INV-86123   Northwind Traders   web-22.example.net     Keyboard UK
+    > > > 12   7,795.98   Waiting for courier
+    """
+  expect mended(broken) == """
+    > > > Invoice     Customer            Host                   Item                    Qty      Total   Status
+    > > > INV-80378   Contoso             db-02.example.net      USB-C cable 2m           40   6,668.21   OK
+    > > > INV-96004   Wingtip             web-40.example.net     Rack rails               40      87.54   Overdue
+    > > > INV-56572   Wingtip             db-18.example.net      27in monitor              5   4,944.57   Refund requested
+    > > > INV-59676   Bolt and Sons       web-14.example.net     USB-C cable 2m           12     843.52   OK
+    > > > INV-91803   Fabrikam Inc        db-01.example.net      27in monitor             12   4,441.38   Not received
+    > > > INV-64959   Northwind Traders   cache-40.example.net   Keyboard UK              40   4,978.12   OK
+    > > > INV-27515   Wingtip             db-08.example.net      Docking station           5   9,139.60   Charged twice
+    > > > INV-41842   Acme Ltd            db-11.example.net      SSD 2TB                  12   3,597.20   Not received
+    > > > INV-80707   Bolt and Sons       web-15.example.net     27in monitor              1   8,867.83   Damaged in transit
+    > > > INV-27411   Bolt and Sons       web-19.example.net     27in monitor              5   2,144.96   Charged twice
+    > > > INV-96711   Wingtip             db-13.example.net      Keyboard UK              12   4,099.77   Paid
+    > > > INV-44754   Wingtip             cache-13.example.net   Toner cartridge black     2     677.16   Overdue
+    > > > INV-86123   Northwind Traders   web-22.example.net     Keyboard UK              12   7,795.98   Waiting for courier
+    """
+}
