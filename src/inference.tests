@@ -1,5 +1,8 @@
+import random
 import ./doubts { Reason }
 import ./mend
+import ./orders { cells_of, draw_wide_table, is_named, quoted, silently_wrong }
+import ./round_trip { wrap_at_each }
 
 fn mended(email: Str) -> Text { mend.mend(email).text.utf8_lossy() }
 
@@ -237,4 +240,35 @@ test "nor is the only such cell, far down a table" {
     > > > INV-44754   Wingtip             cache-13.example.net   Toner cartridge black     2     677.16   Overdue
     > > > INV-86123   Northwind Traders   web-22.example.net     Keyboard UK              12   7,795.98   Waiting for courier
     """
+}
+
+// The mender guesses, so this holds it to a fixed set of tables.
+test "every row of a wrapped table comes back with its own cells, or is named" {
+  set_time_limit(120s)
+  most_rows = each(4, 20)
+  for seed in 0..200 {
+    var rng = random.new(seed)
+    width = rng.between(60, 78)
+    rows = draw_wide_table(edit rng, width, most_rows: most_rows)
+    expect silently_wrong(rows, mend.mend(quoted(wrap_at_each(rows, [width])))) == []
+  }
+}
+
+test "a joined row with more cells than its heading is always named" (seed: u32) {
+  set_time_limit(120s)
+  var rng = random.new(seed)
+  width = rng.between(60, 78)
+  var rows = draw_wide_table(edit rng, width, percent_empty: rng.below(20))
+
+  // Without its last title, the heading is sure to have too few.
+  if rng.below(2) == 0 { rows[0] = copy rows[0].cut_last(' ').0.trim_end() }
+  broken = quoted(wrap_at_each(rows, List.filled_by(rng.between(1, 2), at => width - 4 * at)))
+  result = mend.mend(broken)
+  text = result.text.utf8_lossy()
+  output = text.lines()
+  for at, line in output {
+    if not broken.lines().has(line) and cells_of(line).size > cells_of(output[0]).size {
+      expect is_named(result.notes, at + 1)
+    }
+  }
 }

@@ -24,10 +24,10 @@ table Field | heading: Str | is_numeric: Bool | values: Str {
 pub data Orders { is_numeric: List<Bool>, rows: List<List<Text>> }
 
 // A row always has its first cell.
-pub fn draw_orders(edit rng: Rng, columns: Int, percent_empty: Int = 0) -> Orders {
+pub fn draw_orders(edit rng: Rng, columns: Int, percent_empty: Int = 0, most_rows: Int = 9) -> Orders {
   fields = [Field.order] + rng.sample(Field.all[1..], columns - 1)
   var rows: List<List<Text>> = [fields.map(field => copy field.heading)]
-  for _ in 0..rng.between(3, 9) {
+  for _ in 0..rng.between(3, most_rows) {
     rows.push(fields.map(field => {
       is_empty = field is not :order and rng.below(100) < percent_empty
       if is_empty { "" } else { draw_value(edit rng, field) }
@@ -67,14 +67,14 @@ pub fn Orders.aligned(self) -> List<Text> {
 }
 
 // Draws until some row is too wide.
-pub fn draw_wide_table(edit rng: Rng, width: Int, percent_empty: Int = 0) -> List<Text> {
+pub fn draw_wide_table(edit rng: Rng, width: Int, percent_empty: Int = 0, most_rows: Int = 9) -> List<Text> {
   loop {
-    rows = draw_orders(edit rng, rng.between(5, 9), percent_empty).aligned()
+    rows = draw_orders(edit rng, rng.between(5, 9), percent_empty, most_rows).aligned()
     if rows.any(row => row.size > width) { return rows }
   }
 }
 
-fn cells_of(line: Str) -> List<Text> {
+pub fn cells_of(line: Str) -> List<Text> {
   line.split_text("  ").filter(cell => not cell.is_blank()).map(cell => copy cell.trim())
 }
 
