@@ -43,6 +43,8 @@ None.
 18. A table is intact, padded or not, if all its lines apart from horizontal rules have equally many
     `|`, at least one, and are alike in whether they begin with one and whether they end with one. It
     comes out byte for byte, with no note about its rows.
+19. A joined row that comes out with more cells than its table's heading is always named. A row is
+    *named* by any note but "no full row was intact" and "requoted", which sound tables get too.
 
 ## Other rules
 - A quotation prefix is all the `>` marks that begin a line, however they're spaced. So a fragment
@@ -81,6 +83,9 @@ None.
   no `|` don't end it, unless other bars follow, with a heading or after a sentence. If it has one
   such line for every three rows, or fewer, its rows still aren't joined to each other or noted as
   pieces. They can then take such a line, unless they begin and end with `|`.
+- In rule 19, borders part cells or, where there are none, a tab or any two spaces. A heading is a line
+  of two or more cells with no digit, or a table's first row if its first word has none. It holds at
+  its quoting level, past any replies, until a blank line, a boundary or another table's heading.
 - In rule 10, a lowercase word is one that begins with a lowercase letter. "Most rows" leaves out the
   heading, looks past a closing border, and takes at least two. What looks like a remark counts as a
   row's ending only if the row lacks a cell without it, or could run on into it.
@@ -102,6 +107,8 @@ None.
   of a last column that only some rows have, and that could be a set of labels. A label such as "in
   stock" passes for a piece that's tied on, and one that's taken for a row's empty last cell is noted
   only if it's a close call.
+- A row is named if a word that could carry on the cell before it is made a cell that doesn't suit its
+  column: any word among numbers, or one in lowercase unless the whole column is, and has a title.
 - A row is named if its break may have been inside a word: after a hyphen, or where the table could
   as well have been cut at a fixed width.
 - A table that was cut at a fixed width goes back exactly, even without its trailing spaces, if three

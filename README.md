@@ -150,6 +150,8 @@ that row. Whole rows get no such note, nor do three or more neighboring lines wi
 - A short line under the table can still lengthen the last row's last cell, or fill it if it was empty.
   The row is then named, unless the line begins with a lowercase word or looks like the other rows' last
   cells.
+- In a table with no heading, a cell that wrapped before a capital, as in "Acme" and "Ltd", can be split
+  in two with no note. Under a heading, a joined row with too many cells is always named.
 - Wrapped spreadsheet rows aren't reliably mended.
 - Only `>` is a quotation mark, and not "| " or "Ann> ".
 - A piece that looks like a whole row can be left with no note.

@@ -5,13 +5,14 @@ import ./shapes { Shape, Word, ends_clause }
 import ./widths { Break }
 
 const oddity = 2
-const misfit = 8
+pub const misfit = 8
 
 pub const indented_fragment = oddity
+pub const untitled_cell = 2 * oddity
 
 // One fault, such as a cell that pushes the others aside, shouldn't be counted once for each cell.
 const max_alignment_cost = 12
-const max_vacancy_cost = 6
+pub const max_vacancy_cost = 6
 
 pub fn row_cost(pattern: Layout, cells: [Cell], is_heading: Bool) -> Int {
   var filled = 0, previous: Int? = none
@@ -118,6 +119,13 @@ pub fn continuation_cost(contents: Contents, word: Word, is_heading: Bool) -> In
   ratio = contents.single_words / (1 + 2 * contents.phrases)
   base = min(1 + ratio, if contents.phrases == 0 { 6 } else { 3 })
   if word.kind is :capital and not contents.has_inner_capitals { base + oddity } else { base }
+}
+
+// A name or a number doesn't carry on from a host or a mail address.
+pub fn ends_address(previous: Word, word: Word) -> Bool {
+  previous.kind is :lowercase
+    and previous.text[..previous.text.size - 1].has('.')
+    and word.kind is :capital | :number
 }
 
 // The cost of a line break between two cells.

@@ -1,4 +1,5 @@
 // Finds the rows that a person should check.
+import ./grids { could_be_heading }
 import ./layout { Layout }
 import ./lines { Line, is_stray }
 import ./readings
@@ -18,6 +19,7 @@ pub table Reason     | subject: Subject | message: Str {
   maybe_other_column | :joined_row      | "joined, but a fragment fits another column too"
   maybe_mid_word     | :joined_row      | "joined, but it's unclear whether the break was inside a word"
   unexplained_break  | :joined_row      | "joined by alignment alone, since no wrap width explains the break"
+  extra_cells        | :joined_row      | "joined, but it has more cells than the heading"
   no_intact_row      | :whole_table     | "no full row was intact, so the last columns' spacing is inferred"
   maybe_fragment     | :left_line       | "left alone, but could belong to the row above"
   other_level        | :left_line       | "left alone: this could be one row, but its lines are quoted at different levels"
@@ -66,6 +68,7 @@ fn doubts_about_rows(
   may_be_cut = could_be_cut(source, evidence, reading)
   shows_cut =
     may_be_cut and reading.any(row => row.is_joined() and evidence.passage[row.first + 1].start > 0)
+  lacks_titles = evidence.is_guessed and not has_heading(evidence)
   reading.filter_map(chosen => {
     at = chosen.first - start
 
@@ -79,6 +82,7 @@ fn doubts_about_rows(
       doubt_of_join(row, choices[at], margins[at + 1..row.end() - start], could_be_shorter)
         else doubt_of_words(row, if may_be_cut { evidence.wraps.last } else { none })
         else doubt_of_cells(evidence, row, shows_cut)
+        else doubt_of_phrase(evidence, row, lacks_titles)
     } else {
       is_inside = evidence.found.first < row.first <= evidence.found.last + 1
       doubt_of_line(
@@ -91,6 +95,11 @@ fn doubts_about_rows(
 
     Doubt { first: row.first, end: row.end(), reason: try reason }
   })
+}
+
+fn has_heading(evidence: Evidence) -> Bool {
+  evidence.passage[evidence.found.first..].first_where(line => not line.is_rule) is some(top)
+    and could_be_heading(top)
 }
 
 // A table may be too badly broken for any join, and then many of its lines are out of place.
@@ -154,6 +163,33 @@ fn doubt_of_cells(evidence: Evidence, row: Row, shows_cut: Bool) -> Reason? {
   } else {
     none
   }
+}
+
+// A word that was made a cell could as well be the rest of the words before it, unless it suits
+// its column. In lowercase, that takes a title too, if only fragments show the column.
+fn doubt_of_phrase(evidence: Evidence, row: Row, lacks_titles: Bool) -> Reason? {
+  if evidence.is_heading(row.first) and could_be_heading(row.pieces[0]) { return none }
+  pattern = evidence.pattern
+  for at in 1..row.pieces.size {
+    piece = row.pieces[at]
+    word = piece.words[0]
+    follows_words =
+      row.pieces[at - 1].words.last() is some(last) and last.text.any(byte => byte.is_letter())
+    if not word.is_plain() or not follows_words or piece.start < row.pieces[at - 1].end + 2 {
+      continue
+    }
+
+    contents = pattern.columns.get(pattern.first_column_past(piece.start))?.contents else continue
+    is_odd = if word.is_running_text() {
+      lacks_titles or contents.running_text < contents.cells
+    } else {
+      contents.numbers * 2 > contents.cells
+    }
+
+    if is_odd { return :maybe_other_column }
+  }
+
+  none
 }
 
 // As "for courier" does, and the "on" of "station" doesn't.

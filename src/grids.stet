@@ -16,10 +16,7 @@ pub fn is_grid(rows: [Shape]) -> Bool {
     and written[1..].all(row => pattern.cells(row.words).all(cell => is_lined_up(pattern, cell)))
 }
 
-pub fn could_be_heading(line: Shape) -> Bool {
-  not line.has_digit_in_first_word()
-    and not line.words.any(word => word.opens_cell and word.kind is :number)
-}
+pub fn could_be_heading(line: Shape) -> Bool { not line.has_digit() }
 
 fn has_own_columns(cells: [Cell]) -> Bool {
   cells.all(cell => cell.column is not none) and every at in 1..cells.size {

@@ -2,16 +2,18 @@
 // row in each plausible way, and keeps the columns under which the other rows read best.
 import ./costs
 import ./fragments { could_follow }
+import ./grids { could_be_heading }
 import ./layout { Layout }
 import ./readings { best_reading }
 import ./remarks { is_set_apart }
 import ./rows { Evidence, Row }
-import ./shapes { Shape }
+import ./shapes { Shape, Span }
 import ./tables { Table, has_edges_of }
 import ./widths { Widths }
 
 // Each guess is tried on this many rows.
 const sample_rows = 12
+const extra_sample_rows = 4
 
 pub fn gather_evidence(passage: [Shape], found: Table) -> Evidence {
   claim identical(result.passage, passage) and identical(result.found, found)
@@ -27,9 +29,8 @@ pub fn gather_evidence(passage: [Shape], found: Table) -> Evidence {
   run_ons = found.anchors.count(at => runs_on(evidence, at))
   if run_ons > 1 { evidence.pattern.add_phrases_to_last_column(run_ons) }
 
-  if guess_wider_layout(evidence) is some(guess) {
+  if guess_columns(evidence) is some(guess) {
     evidence.pattern = guess
-    evidence.pattern = layout_as_mended(evidence)
     evidence.is_guessed = true
   }
 
@@ -38,7 +39,7 @@ pub fn gather_evidence(passage: [Shape], found: Table) -> Evidence {
   evidence.has_labels = has_labels
 
   // A single mended row would only vouch for itself.
-  if evidence.wraps.is_confirmed { evidence.pattern = layout_as_mended(evidence) }
+  if evidence.wraps.is_confirmed { evidence.pattern = layout_of(evidence, read_all(evidence)) }
   evidence
 }
 
@@ -63,14 +64,72 @@ fn runs_on(evidence: Evidence, anchor: Int) -> Bool {
     and not evidence.wraps.had_room(row, next)
 }
 
-fn guess_wider_layout(evidence: Evidence) -> Layout? {
-  sample = evidence.found.anchors.first_items(sample_rows)
-  end = evidence.found.anchors.get(sample_rows) else evidence.end_of_rows()
-  choices = evidence.choices(evidence.found.first, end)
-  var best: Layout? = none, least_cost = best_reading(choices).sum(row => row.cost)
-  cut = cut_anchors(evidence.found)
+// The first guess is tried again if it leaves cells with no title, as when it splits one that
+// wrapped between its words, or if a row further down needs more room than the first ones left.
+fn guess_columns(evidence: Evidence) -> Layout? {
+  sample = List.filled_by(min(sample_rows, evidence.found.anchors.size), at => at)
+  guessed = Evidence {
+    ..evidence,
+    pattern: try guess_wider_layout(evidence, sample, untitled_cost: 0),
+  }
+
+  reading = read_all(guessed)
+  first = layout_of(evidence, reading)
+  misfits = worst_rows_past_sample(evidence, reading)
+  if misfits.is_empty() and count_untitled(reading) == 0 { return first }
+  larger = sample + misfits
+  guess = guess_wider_layout(evidence, larger, costs.untitled_cell) else return first
+  second = layout_of(evidence, read_all(Evidence { ..evidence, pattern: guess }))
+  stretches = stretches_of(evidence, larger)
+  if trouble_with(evidence, second, stretches) < trouble_with(evidence, first, stretches) {
+    second
+  } else {
+    first
+  }
+}
+
+fn trouble_with(evidence: Evidence, pattern: Layout, stretches: [Span]) -> Int {
+  supposed = Evidence { ..evidence, pattern }
+  reading = read_sample(supposed, stretches)
+  reading.sum(row => row.cost) + count_untitled(reading) * costs.untitled_cell
+}
+
+// How many cells of the joined rows are in columns that a joined heading has no title for.
+fn count_untitled(reading: [Row]) -> Int {
+  written = reading.filter(row => not row.pieces[0].is_rule)
+  heading = written.first() else return 0
+  if not heading.is_joined() or not could_be_heading(heading.pieces[0]) { return 0 }
+  written.sum(row => row.columns.count(column => column != 0 and not heading.columns.has(column)))
+}
+
+// Returns their positions in `found.anchors`, in order.
+fn worst_rows_past_sample(evidence: Evidence, reading: [Row]) -> List<Int> {
+  anchors = evidence.found.anchors
+  var row_costs = List.filled(anchors.size, 0)
+  for row in reading {
+    could_be_label = not row.is_joined() and row.pieces[0].cell_count() < 2
+    if row.first < anchors[0] or could_be_label { continue }
+    row_costs[anchors.partition_point(at => at <= row.first) - 1] += row.cost
+  }
+
+  misfits = List
+    .filled_by(anchors.size, at => at)
+    .filter(at => at >= sample_rows and row_costs[at] > costs.max_vacancy_cost)
+  misfits.sorted_by(at => -row_costs[at]).first_items(extra_sample_rows).sorted()
+}
+
+// Goes by the rows at those positions in `found.anchors`.
+fn guess_wider_layout(evidence: Evidence, positions: [Int], untitled_cost: Int) -> Layout? {
+  anchors = evidence.found.anchors
+  stretches = stretches_of(evidence, positions)
+  var best: Layout? = none, least_cost = read_sample(evidence, stretches).sum(row => row.cost)
+  all_cut = cut_anchors(evidence.found)
+  cut = Set.of(List.filled_by(positions.size, at => at).filter(at => all_cut.has(positions[at])))
+  sample = positions.map(position => anchors[position])
   var tried = Set<List<(Int, Int)>>()
   for anchor in sample {
+    end = stretches.first_where(stretch => stretch.end > anchor)?.end
+      else panic("each row is in a stretch")
     for sketch in evidence.sketches_from(anchor, end) {
       guess = Layout(
         sample.map(at => if at == anchor { sketch.shape() } else { evidence.passage[at] }),
@@ -79,7 +138,8 @@ fn guess_wider_layout(evidence: Evidence) -> Layout? {
       edges = guess.columns.map(column => (column.start, column.end))
       if not adds_columns(evidence.pattern, guess) or tried.has(edges) { continue }
       tried.add(edges)
-      if cost_of_guess(evidence, guess, end) is some(cost) and cost < least_cost {
+      if cost_of_guess(evidence, guess, stretches, untitled_cost) is some(cost)
+          and cost < least_cost {
         best = guess
         least_cost = cost
       }
@@ -87,6 +147,27 @@ fn guess_wider_layout(evidence: Evidence) -> Layout? {
   }
 
   best
+}
+
+// The lines of those rows, with neighbors in one stretch.
+fn stretches_of(evidence: Evidence, positions: [Int]) -> List<Span> {
+  anchors = evidence.found.anchors
+  var stretches = List<Span>()
+  for position in positions {
+    start = if position == 0 { evidence.found.first } else { anchors[position] }
+    end = anchors.get(position + 1) else evidence.end_of_rows()
+    if stretches.last()?.end == start {
+      stretches[stretches.size - 1].end = end
+    } else {
+      stretches.push(Span { start, end })
+    }
+  }
+
+  stretches
+}
+
+fn read_sample(evidence: Evidence, stretches: [Span]) -> List<Row> {
+  stretches.flat_map(stretch => best_reading(evidence.choices(stretch.start, stretch.end)))
 }
 
 // In a table with borders, a new column comes with a border.
@@ -98,10 +179,9 @@ fn adds_columns(known: Layout, guess: Layout) -> Bool {
 
 // Returns none unless the heading and other rows reach the new columns, since one rebuilt row
 // always agrees with itself.
-fn cost_of_guess(evidence: Evidence, guess: Layout, end: Int) -> Int? {
+fn cost_of_guess(evidence: Evidence, guess: Layout, stretches: [Span], untitled_cost: Int) -> Int? {
   supposed = Evidence { ..evidence, pattern: guess }
-  choices = supposed.choices(evidence.found.first, end)
-  reading = best_reading(choices)
+  reading = read_sample(supposed, stretches)
   known = evidence.pattern.columns.size
   reaching = reading.filter(row => row.columns.last() is some(some(at)) and at >= known)
   needed = if known > 2 { 2 } else { 3 }
@@ -110,7 +190,7 @@ fn cost_of_guess(evidence: Evidence, guess: Layout, end: Int) -> Int? {
   if are_labels(evidence, reading, reaching) { return none }
 
   // The extra point for each row makes a last column of running text the likelier explanation.
-  reading.sum(row => row.cost) + reaching.size
+  reading.sum(row => row.cost) + reaching.size + count_untitled(reading) * untitled_cost
 }
 
 // Loosely aligned rows, joined in pairs, can pass for a table that's twice as wide.
@@ -139,10 +219,12 @@ fn are_labels(evidence: Evidence, reading: [Row], reaching: [Row]) -> Bool {
     and reaching.size * 4 <= row_count * 3
 }
 
+fn read_all(evidence: Evidence) -> List<Row> {
+  best_reading(evidence.choices(evidence.found.first, evidence.found.end))
+}
+
 // The mended rows show the alignment and the contents of the columns that were cut off.
-fn layout_as_mended(evidence: Evidence) -> Layout {
-  choices = evidence.choices(evidence.found.first, evidence.found.end)
-  reading = best_reading(choices)
+fn layout_of(evidence: Evidence, reading: [Row]) -> Layout {
   anchored = reading.filter(row => evidence.found.is_anchor(row.first))
   Layout(anchored.map(row => row.shape()))
 }

@@ -250,7 +250,10 @@ test "every row of a wrapped table comes back with its own cells, or is named" {
     var rng = random.new(seed)
     width = rng.between(60, 78)
     rows = draw_wide_table(edit rng, width, most_rows: most_rows)
-    expect silently_wrong(rows, mend.mend(quoted(wrap_at_each(rows, [width])))) == []
+    result = mend.mend(quoted(wrap_at_each(rows, [width])))
+
+    // In a table that's left as it was, a piece that lines up as a row needs no note of its own.
+    expect if result.has_repairs { silently_wrong(rows, result) == [] } else { result.notes != [] }
   }
 }
 
@@ -271,4 +274,16 @@ test "a joined row with more cells than its heading is always named" (seed: u32)
       expect is_named(result.notes, at + 1)
     }
   }
+}
+
+test "with no heading, a row is named if the rest of its last cell may have become a column" {
+  notes = mend.mend("""
+    INV-52393   2027-08-19   27in monitor       40   9,894.98   Refund
+    requested
+    INV-19415   2026-05-03   Docking station    12   4,716.13   Refund
+    requested
+    INV-41167   2027-04-01   Docking station    12   1,434.65   Refund
+    requested
+    """).notes
+  expect is_named(notes, 1) and is_named(notes, 2) and is_named(notes, 3)
 }

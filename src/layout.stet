@@ -7,6 +7,7 @@ pub type Alignment = left | right | unknown
 pub data Contents {
   cells: Int = 0,
   numbers: Int = 0,
+  running_text: Int = 0,  // cells that begin with a plain word in lowercase
   phrases: Int = 0,       // cells of several words
   single_words: Int = 0,  // cells of one word, not counting those that a wrap may have cut
   most_words: Int = 0,
@@ -102,6 +103,7 @@ fn inked_runs(rows: [Shape]) -> List<Span> {
 fn Contents.add(edit self, cell: Cell, is_whole: Bool) {
   @cells += 1
   if cell.is_number() { @numbers += 1 }
+  if cell.words[0].is_running_text() { @running_text += 1 }
   if cell.words[0].text.any(byte => byte.is_digit()) { @notations.add(cell.notation()) }
   if cell.words.size > 1 {
     @phrases += 1

@@ -1,5 +1,6 @@
 // Words the doubts as notes, which name lines by their numbers in the output and the input.
 import ./doubts { Doubt }
+import ./headings { doubts_about_extra_cells }
 import ./lines { Line }
 import ./repairs { Plan }
 import ./requote { requoted_tables }
@@ -68,7 +69,7 @@ fn gather_doubts(all_lines: [Line], plans: [Plan], may_requote: Bool) -> List<Do
 
   placed = place_doubts(plans)
   across = doubts_across_passages(all_lines, place_requoted_tables(all_lines, plans), may_requote)
-  (across + placed).sorted_by(doubt => doubt.first)
+  (across + doubts_about_extra_cells(all_lines, plans) + placed).sorted_by(doubt => doubt.first)
 }
 
 // Returns the plans' doubts, with their lines counted from the top of the email.

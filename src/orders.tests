@@ -24,7 +24,12 @@ table Field | heading: Str | is_numeric: Bool | values: Str {
 pub data Orders { is_numeric: List<Bool>, rows: List<List<Text>> }
 
 // A row always has its first cell.
-pub fn draw_orders(edit rng: Rng, columns: Int, percent_empty: Int = 0, most_rows: Int = 9) -> Orders {
+pub fn draw_orders(
+  edit rng: Rng,
+  columns: Int,
+  percent_empty: Int = 0,
+  most_rows: Int = 9,
+) -> Orders {
   fields = [Field.order] + rng.sample(Field.all[1..], columns - 1)
   var rows: List<List<Text>> = [fields.map(field => copy field.heading)]
   for _ in 0..rng.between(3, most_rows) {
@@ -67,7 +72,12 @@ pub fn Orders.aligned(self) -> List<Text> {
 }
 
 // Draws until some row is too wide.
-pub fn draw_wide_table(edit rng: Rng, width: Int, percent_empty: Int = 0, most_rows: Int = 9) -> List<Text> {
+pub fn draw_wide_table(
+  edit rng: Rng,
+  width: Int,
+  percent_empty: Int = 0,
+  most_rows: Int = 9,
+) -> List<Text> {
   loop {
     rows = draw_orders(edit rng, rng.between(5, 9), percent_empty, most_rows).aligned()
     if rows.any(row => row.size > width) { return rows }

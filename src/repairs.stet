@@ -185,7 +185,7 @@ pub fn Plan.row_start(self, at: Int) -> Int {
     else panic("a passage's first line is never joined")
 }
 
-fn Plan.row_end(self, at: Int) -> Int {
+pub fn Plan.row_end(self, at: Int) -> Int {
   var end = at + 1
   while @edits.get(end) is some(:join(_)) { end += 1 }
   end

@@ -79,7 +79,7 @@ fn respaced(indent: [u8], spacing: Spacing) -> List<u8> {
   }
 }
 
-fn Gap.bytes(self) -> List<u8> {
+pub fn Gap.bytes(self) -> List<u8> {
   claim result == repeated_byte('\t', @tabs) + repeated_byte(' ', @spaces)
 
   List.filled(@tabs, u8('\t')) + List.filled(@spaces, u8(' '))

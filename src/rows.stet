@@ -174,11 +174,11 @@ fn Evidence.rows_from(self, first: Int, limit: Int) -> List<Row> {
 }
 
 // Whether the row's fragments have given it its last cell, so that the line under it mustn't push
-// them aside. If that line ends as the rows do, it takes more to be sure.
+// them aside. If a line below ends as the rows do, it takes more to be sure.
 fn Evidence.is_complete(self, row: Row) -> Bool {
   last_column = @pattern.columns.size - 1
   if not row.is_joined() or row.columns.last() != last_column { return false }
-  if not @ends_like_a_row(row.end()) { return true }
+  if every at in row.end()..@found.end { not @ends_like_a_row(at) } { return true }
   whole = row.shape()
   cells = @pattern.cells(whole.words)
   added = cells[cells.partition_point(cell => cell.start() < row.pieces[0].end) - 1..]
@@ -186,14 +186,16 @@ fn Evidence.is_complete(self, row: Row) -> Bool {
     and costs.is_like_others(@pattern.columns[last_column].contents, added[added.size - 1])
 }
 
-// Whether the line has several cells, or one like the last of some earlier row.
+// Whether the line is a rule, or has several cells, or one like the last of some earlier row.
 pub fn Evidence.ends_like_a_row(self, at: Int) -> Bool {
   line = @passage[at]
-  line.cell_count() > 1 or @found.anchors[1..].last_items(rows_compared).any(next_row => {
-    above = @passage[next_row - 1].words
-    above.find_last_where(word => word.opens_cell) is some(start)
-      and costs.are_alike(above[start..], line.words)
-  })
+  line.is_rule
+    or line.cell_count() > 1
+    or @found.anchors[1..].last_items(rows_compared).any(next_row => {
+      above = @passage[next_row - 1].words
+      above.find_last_where(word => word.opens_cell) is some(start)
+        and costs.are_alike(above[start..], line.words)
+    })
 }
 
 // Leaves out the lines under the last row's first fragment, unless they end as the rows do.
@@ -399,6 +401,7 @@ fn Evidence.seam_cost(self, row: Row, at: Int, cells: [Cell]) -> Int {
   previous = above.words[above.words.size - 1]
   word = row.pieces[at].words[0]
   if cells.first_where(cell => cell.start() < word.start < cell.end())?.column is some(column) {
+    if costs.ends_address(previous, word) { return costs.misfit }
     return costs.continuation_cost(@pattern.columns[column].contents, word, @is_heading(row.first))
   }
 
