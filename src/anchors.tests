@@ -93,3 +93,22 @@ test "nor are those of a second table that shares the first columns" {
     """
   expect mended(intact) == intact
 }
+
+test "a row with empty cells isn't joined to the heading" {
+  broken = """
+    > Order   Qty   Date         Customer                Tax   Email
+    > Debit    Credit
+    > A1001   906                Acme Ltd
+    > bob.jones@example.org   7288.51     36.40
+    > A1002   670   2026-02-19                       3152.81   ann@example.com
+    > 88.07   2066.12
+    > A1003    88   2026-04-01   Northwind Traders    674.41
+    > 2279.64     85.54
+    """
+  expect mended(broken) == """
+    > Order   Qty   Date         Customer                Tax   Email                     Debit    Credit
+    > A1001   906                Acme Ltd                      bob.jones@example.org   7288.51     36.40
+    > A1002   670   2026-02-19                       3152.81   ann@example.com           88.07   2066.12
+    > A1003    88   2026-04-01   Northwind Traders    674.41                           2279.64     85.54
+    """
+}
