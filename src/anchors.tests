@@ -1,4 +1,8 @@
+import random
+import ./invoices { line_starts }
 import ./mend
+import ./orders { draw_wide_table, is_named, quoted }
+import ./round_trip { wrap_at_each }
 
 fn mended(email: Str) -> Text { mend.mend(email).text.utf8_lossy() }
 
@@ -111,4 +115,21 @@ test "a row with empty cells isn't joined to the heading" {
     > A1002   670   2026-02-19                       3152.81   ann@example.com           88.07   2066.12
     > A1003    88   2026-04-01   Northwind Traders    674.41                           2279.64     85.54
     """
+}
+
+// The mender guesses, so this holds it to a fixed set of tables.
+test "in a wrapped table with empty cells, each row begins a line, or the line that took it is named" {
+  set_time_limit(120s)
+  percent_empty = each(20, 40)
+  for seed in 0..200 {
+    var rng = random.new(seed)
+    width = rng.between(60, 78)
+    rows = draw_wide_table(edit rng, width, percent_empty, most_rows: 5)
+    result = mend.mend(quoted(wrap_at_each(rows, [width])))
+    output_starts = line_starts(result.text.utf8_lossy())
+    for start in line_starts(quoted(rows)) {
+      line = output_starts.partition_point(each => each <= start)
+      expect output_starts.has(start) or is_named(result.notes, line)
+    }
+  }
 }
