@@ -77,6 +77,10 @@ None.
 - A table takes at least two lines that line up, so a wrapped row with no neighbors is left alone,
   without a note.
 - Lines are joined and never split, so rows that were run together into a paragraph stay that way.
+- A row with empty cells is never joined to the line above if it keeps to the columns and has one more
+  sign: a code like the first column's, three cells with such a date or a gap for an empty one, another
+  row's overflow right above it, or the table's first digit. A row is named if it takes a piece that has
+  some of those signs, as a heading is if it takes a digit.
 - Three neighboring lines with the same cells in the same columns are never joined to each other.
 - In rule 9, a letter is one of any alphabet, and a no-break space is a space.
 - In rule 18, a table has at least two rows, and may have sentences among them. Up to eight lines with

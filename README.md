@@ -152,6 +152,9 @@ that row. Whole rows get no such note, nor do three or more neighboring lines wi
   cells.
 - In a table with no heading, a cell that wrapped before a capital, as in "Acme" and "Ltd", can be split
   in two with no note. Under a heading, a joined row with too many cells is always named.
+- A wrapped row's empty cells leave no trace, so its other cells can land a column off. That's noted
+  where it's a close call. With no heading and no code in the first column, a row with many empty cells
+  can still be joined to the one above, rarely with no note.
 - Wrapped spreadsheet rows aren't reliably mended.
 - Only `>` is a quotation mark, and not "| " or "Ann> ".
 - A piece that looks like a whole row can be left with no note.

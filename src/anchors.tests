@@ -133,3 +133,13 @@ test "in a wrapped table with empty cells, each row begins a line, or the line t
     }
   }
 }
+
+test "a fragment isn't taken for a row because it begins with a date, as they do" {
+  intact: List<Text> = [
+    "Date        Item                      Tax  Qty  Region      Due         Customer",
+    "2027-01-04  Annual support plan     95.52    2  ap-south-1  2027-10-24  Bolt and Sons",
+    "2027-02-24  Annual support plan  9,624.77   12  ap-south-1  2026-09-07  Wingtip",
+    "2026-04-12  Docking station         12.73  250  eu-west-1   2026-11-13  Tailspin Toys",
+  ]
+  expect mended(quoted(wrap_at_each(intact, [66]))) == quoted(intact)
+}

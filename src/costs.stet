@@ -180,6 +180,19 @@ pub fn is_bare_row(pattern: Layout, line: Shape, rival: Int) -> Bool {
     and not other.notations.has(notation)
 }
 
+// Whether the first column holds dates or codes of one width.
+pub fn has_keys(pattern: Layout) -> Bool {
+  first = pattern.columns[0].contents
+  first.widths.size == 1 and not first.notations.is_empty()
+}
+
+pub fn could_be_key(pattern: Layout, cell: Cell) -> Bool {
+  first = pattern.columns[0].contents
+  has_keys(pattern)
+    and first.notations.has(cell.notation())
+    and first.widths.has(cell.end() - cell.start())
+}
+
 pub fn is_whole_sentence(line: Shape) -> Bool {
   line.cell_count() == 1
     and line.words.size > 2

@@ -1,6 +1,7 @@
 // Finds the rows that a person should check.
+import ./costs
 import ./grids { could_be_heading }
-import ./layout { Layout }
+import ./layout { Cell, Layout }
 import ./lines { Line, is_stray }
 import ./readings
 import ./rows { Choices, Evidence, Row }
@@ -79,6 +80,7 @@ fn doubts_about_rows(
       could_be_shorter = could_be_intact
         or could_end_sooner(evidence.pattern, endings, row, is_wrap_sure)
         or ends_oddly(evidence, row)
+        or may_take_row(evidence, row)
       doubt_of_join(row, choices[at], margins[at + 1..row.end() - start], could_be_shorter)
         else doubt_of_words(row, if may_be_cut { evidence.wraps.last } else { none })
         else doubt_of_cells(evidence, row, shows_cut)
@@ -216,6 +218,22 @@ fn ends_oddly(evidence: Evidence, row: Row) -> Bool {
   row.end() - 1 > evidence.found.last
     and piece.start > above.end + 1
     and not evidence.ends_like_a_row(row.end() - 1)
+}
+
+// Whether some piece could be a row with empty cells. It has a digit under a heading, or a code
+// like the first column's. Or it lines up as the rows do, and has such a date or follows their
+// overflow.
+fn may_take_row(evidence: Evidence, row: Row) -> Bool {
+  is_heading = evidence.is_heading(row.first) and could_be_heading(row.pieces[0])
+  any at in row.first + 1..row.end() {
+    line = evidence.passage[at]
+    first = Cell { words: line.words[..1], column: none }
+    has_key = costs.could_be_key(evidence.pattern, first)
+    is_under_overflow = at > row.first + 1 and evidence.passage[at - 1].cell_count() > 1
+    (is_heading and line.has_digit())
+      or (has_key and not first.is_number())
+      or (evidence.found.is_member(at) and (has_key or is_under_overflow))
+  }
 }
 
 // Labels can also pass for a last column that no intact row has. They're few, or never repeat.

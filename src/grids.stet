@@ -28,7 +28,7 @@ fn are_apart(left: Cell, right: Cell) -> Bool {
   right.words[0].opens_cell or right.start() - left.end() >= 2
 }
 
-fn is_lined_up(pattern: Layout, cell: Cell) -> Bool {
+pub fn is_lined_up(pattern: Layout, cell: Cell) -> Bool {
   column = pattern.columns[cell.column else return false]
   match column.alignment {
     :left => cell.start() == column.usual_start

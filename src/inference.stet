@@ -213,7 +213,7 @@ fn has_numbers(line: Shape) -> Bool { line.words.any(word => word.kind is :numbe
 // Section labels can pass for a last column, but they never repeat, and many rows have none.
 fn are_labels(evidence: Evidence, reading: [Row], reaching: [Row]) -> Bool {
   fragments = reaching.flat_map(row => copy row.pieces[1..])
-  row_count = reading.count(row => evidence.found.is_anchor(row.first))
+  row_count = reading.count(row => evidence.found.is_example(row.first))
   fragments.all(fragment => costs.could_be_label(evidence.pattern, fragment))
     and Set.of(fragments.map(fragment => copy fragment.text)).size == fragments.size
     and reaching.size * 4 <= row_count * 3
@@ -225,7 +225,7 @@ fn read_all(evidence: Evidence) -> List<Row> {
 
 // The mended rows show the alignment and the contents of the columns that were cut off.
 fn layout_of(evidence: Evidence, reading: [Row]) -> Layout {
-  anchored = reading.filter(row => evidence.found.is_anchor(row.first))
+  anchored = reading.filter(row => evidence.found.is_example(row.first))
   Layout(anchored.map(row => row.shape()))
 }
 

@@ -14,6 +14,7 @@ import ./rewrite { Edit, Gap, Spacing, is_joined }
 import ./rows { Evidence, Row, end_of }
 import ./rules { ReadTable, follows_tables, names_line }
 import ./shapes { Shape, Span, tab_stop }
+import ./sparse_rows { with_sparse_rows }
 import ./tables { Table, find_table }
 import ./widths { Widths }
 
@@ -107,7 +108,7 @@ pub fn plan_repairs(source: [Line]) -> Plan {
       if plan.leaves(at) { leftovers.has(at) or (latest.has(at) and at <= from) }
     }
 
-    found = with_row_endings(passage, next)
+    found = with_row_endings(passage, with_sparse_rows(passage, next))
 
     // The table before looked past its last row, but this one is the judge of its own lines.
     leftovers.append(latest.filter(at => at <= found.first))

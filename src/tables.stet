@@ -21,6 +21,7 @@ pub data Table {
   // and the last row may have fragments.
   start: Int,
   end: Int,
+  sparse_rows: List<Int> = [],  // the anchors that have too many empty cells to be a good example
   ends_in_sentences: Bool = false,  // whether most rows do, so that a piece can look like a remark
 }
 
@@ -30,6 +31,11 @@ pub spec fn Table.has_sane_bounds(self) -> Bool {
 
 pub fn Table.is_anchor(self, at: Int) -> Bool { has_sorted(@anchors, at) }
 pub fn Table.is_member(self, at: Int) -> Bool { has_sorted(@members, at) }
+
+pub fn Table.is_example(self, at: Int) -> Bool {
+  @is_anchor(at) and not has_sorted(@sparse_rows, at)
+}
+
 pub fn Table.is_between_rows(self, at: Int) -> Bool { @first < at < @last }
 
 fn has_sorted(indexes: [Int], at: Int) -> Bool {
