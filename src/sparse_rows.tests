@@ -1,4 +1,6 @@
+import random
 import ./mend { mend }
+import ./orders { cells_of, draw_orders, quoted }
 import ./read_notes { read_note }
 
 test "an inline reply doesn't damage an intact table with empty cells" {
@@ -34,4 +36,28 @@ test "an inline reply doesn't damage an intact table with empty cells" {
   mended = mend(email)
   expect mended.text.utf8_lossy() == email
   expect mended.notes.map(note => read_note(note).input_lines) == [[3, 4], [17, 18]]
+}
+
+// The mender guesses, so this holds it to a fixed set of tables.
+test "an intact table is untouched by a reply under any row, and only the reply has a note" {
+  set_time_limit(120s)
+  has_codes = each(false, true)
+  for seed in 0..150 {
+    var rng = random.new(seed)
+    var drawn = draw_orders(edit rng, rng.between(5, 8), percent_empty: 30)
+    if not has_codes {
+      for at in 1..drawn.rows.size { drawn.rows[at][0] = ["Cogs", "Globex", "Ann"][rng.below(3)] }
+    }
+
+    rows = drawn.aligned()
+
+    // A row with just one cell could be a fragment, with or without a reply.
+    if rows.any(row => cells_of(row).size < 2) { continue }
+    for above in 1..=rows.size {
+      email = "{quoted(rows[..above])}refunded today\n{quoted(rows[above..])}"
+      mended = mend(email)
+      expect mended.text.utf8_lossy() == email
+      expect mended.notes.all(note => read_note(note).input_lines == [above, above + 1])
+    }
+  }
 }
