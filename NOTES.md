@@ -81,6 +81,9 @@ None.
   sign: a code like the first column's, three cells with such a date or a gap for an empty one, another
   row's overflow right above it, or the table's first digit. A row is named if it takes a piece that has
   some of those signs, as a heading is if it takes a digit.
+- With or without a heading, a table's lines of two or more cells are all rows if they keep to the same
+  columns, and each column holds words alone or numbers alone. The exception is a table where about
+  every other line is short, with equally many cells.
 - Three neighboring lines with the same cells in the same columns are never joined to each other.
 - In rule 9, a letter is one of any alphabet, and a no-break space is a space.
 - In rule 18, a table has at least two rows, and may have sentences among them. Up to eight lines with

@@ -155,6 +155,8 @@ that row. Whole rows get no such note, nor do three or more neighboring lines wi
 - A wrapped row's empty cells leave no trace, so its other cells can land a column off. That's noted
   where it's a close call. With no heading and no code in the first column, a row with many empty cells
   can still be joined to the one above, rarely with no note.
+- A row that has only its first cell looks like a piece, so it can be noted or joined as one. A reply
+  with as many marks as the table can be taken for the empty cell above it.
 - Wrapped spreadsheet rows aren't reliably mended.
 - Only `>` is a quotation mark, and not "| " or "Ann> ".
 - A piece that looks like a whole row can be left with no note.

@@ -9,6 +9,8 @@ import ./widths { narrowest_likely_width }
 pub fn without_false_anchors(passage: [Shape], take found: Table) -> Table {
   claim result == Table { ..old found, anchors: result.anchors }
 
+  // Sparse rows are only added once the anchors are sure.
+  if not found.sparse_rows.is_empty() { return found }
   top = found.anchors.first_where(at => not passage[at].is_rule) else return found
   is_narrow = found.anchors.all(at => passage[at].end <= narrowest_likely_width)
   if is_narrow or has_inner_border(passage[top]) { return found }

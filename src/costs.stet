@@ -134,6 +134,12 @@ pub fn gap_cost(previous: Word, word: Word) -> Int {
   if is_tight { 1 } else { 0 }
 }
 
+// The cost of filling an empty cell with what could be a reply, where the row had room for it.
+pub fn reply_cost(contents: Contents, line: Shape) -> Int {
+  is_lowercase = line.cell_count() == 1 and line.words[0].is_running_text()
+  if is_lowercase and contents.cells > 0 and contents.running_text == 0 { 2 * oddity } else { 0 }
+}
+
 // The cost of joining a line that also lines up with the first columns where it stands.
 pub fn row_like_cost(line_break: Break) -> Int {
   if line_break is :unexplained | :unlikely { max_vacancy_cost } else { oddity }

@@ -405,7 +405,14 @@ fn Evidence.seam_cost(self, row: Row, at: Int, cells: [Cell]) -> Int {
     return costs.continuation_cost(@pattern.columns[column].contents, word, @is_heading(row.first))
   }
 
-  costs.gap_cost(previous, word)
+  filled = cells.first_where(cell => cell.start() == word.start)?.column
+  reply_cost = if filled is some(known) and row.breaks[at - 1] is :unexplained {
+    costs.reply_cost(@pattern.columns[known].contents, row.pieces[at])
+  } else {
+    0
+  }
+
+  costs.gap_cost(previous, word) + reply_cost
 }
 
 // Returns ways to rebuild a row that reach past the known columns.
