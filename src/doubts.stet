@@ -21,6 +21,7 @@ pub table Reason     | subject: Subject | message: Str {
   maybe_mid_word     | :joined_row      | "joined, but it's unclear whether the break was inside a word"
   unexplained_break  | :joined_row      | "joined by alignment alone, since no wrap width explains the break"
   extra_cells        | :joined_row      | "joined, but it has more cells than the heading"
+  maybe_sign         | :joined_row      | "joined, but a piece's > may have meant \"more than\""
   no_intact_row      | :whole_table     | "no full row was intact, so the last columns' spacing is inferred"
   maybe_fragment     | :left_line       | "left alone, but could belong to the row above"
   other_level        | :left_line       | "left alone: this could be one row, but its lines are quoted at different levels"

@@ -96,6 +96,16 @@ pub fn plan_repairs(source: [Line]) -> Plan {
     }
   }
 
+  // A row is named if a piece that it takes may have lost a "more than" sign.
+  claim every piece in 0..source.size {
+    every first in 0..piece {
+      if rules.is_in_row(result.edits, first, piece)
+          and rules.may_lose_sign(source[first], source[piece]) {
+        rules.names_sign(result.doubts, first, piece)
+      }
+    }
+  }
+
   passage = measure_past_prefixes(source)
   var plan = Plan { edits: List.filled(source.size, Edit.keep) }, from = 0
   var leftovers = List<Int>(), latest = List<Int>()

@@ -312,6 +312,27 @@ pub spec fn lists_line(all_doubts: [Doubt], at: Int) -> Bool {
   }
 }
 
+// Rule 20. The row has a space after its last `>`, and the piece has a digit right after its own.
+pub spec fn may_lose_sign(row: Line, piece: Line) -> Bool {
+  row.quote.has('>')
+    and row.indent.first() == ' '
+    and piece.quote.has('>')
+    and piece.indent.size == 0
+    and piece.text.first() is some('0'..='9')
+}
+
+// Whether the lines after `first`, as far as `last`, are joined to the row that begins there.
+pub spec fn is_in_row(edits: [Edit], first: Int, last: Int) -> Bool {
+  not is_joined(edits, first) and every at in first + 1..last + 1 { is_joined(edits, at) }
+}
+
+// Whether a note about a sign has both lines.
+pub spec fn names_sign(all_doubts: [Doubt], first: Int, piece: Int) -> Bool {
+  any doubt in all_doubts {
+    doubt.reason is :maybe_sign and doubt.first == first and piece < doubt.end
+  }
+}
+
 pub spec fn has_no_columns(passage: [Shape]) -> Bool {
   every line in passage { line.cell_count() <= 1 }
 }
