@@ -45,6 +45,8 @@ None.
     comes out byte for byte, with no note about its rows.
 19. A joined row that comes out with more cells than its table's heading is always named. A row is
     *named* by any note but "no full row was intact" and "requoted", which sound tables get too.
+20. A row is always named if it may have lost a "more than" sign: it has a space after its last `>`, and
+    takes a piece that has a digit right after its own. The note says so, beside any other.
 
 ## Other rules
 - A quotation prefix is all the `>` marks that begin a line, however they're spaced. So a fragment
@@ -52,7 +54,7 @@ None.
   one that looks like the end of a message, such as "--".
 - Under a row that's quoted once, `>500ms` has as many marks as the row, so it's no stray. It stays
   where it is if the table takes strays and all its rows have a space after their marks. Elsewhere its
-  `>` is read as a prefix.
+  `>` is read as a prefix, and rule 20 applies.
 - Only `>` is a quotation mark. A table that's quoted by name ("Ann> ") is left with no note, and a "|"
   before a fragment is joined along with it.
 - Without `--requote`, a fragment that lost some of its `>` marks stays where it is, since it looks

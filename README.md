@@ -142,7 +142,8 @@ that row. Whole rows get no such note, nor do three or more neighboring lines wi
 - A stray that only lengthens an unbordered last cell stays where it is.
 - Under a row that's quoted once, the `>` of `>500ms` can't be told from a prefix. The line stays as
   it is if the table takes strays and all its rows have a space after their marks. Elsewhere it can be
-  joined as `500ms`, without its sign.
+  joined as `500ms`, without its sign. A note then says that the `>` may have meant "more than", if
+  the row has a space after its own marks.
 - Where a table was cut at a fixed width and lost its trailing spaces, "monit" and "or" look just like
   "Docking" and "station". Unless a split title, a rule or a column of amounts, dates or codes settles
   it, the row is named, and may keep a space in its word. In a table with no heading, a split number

@@ -5,7 +5,7 @@ import ./grids { could_be_heading }
 import ./lines { Line }
 import ./messages { is_authored }
 import ./repairs { Plan }
-import ./rewrite { Edit }
+import ./rewrite { Edit, end_of_row }
 import ./shapes { Shape }
 
 pub fn doubts_about_extra_cells(all_lines: [Line], plans: [Plan]) -> List<Doubt> {
@@ -24,7 +24,7 @@ pub fn doubts_about_extra_cells(all_lines: [Line], plans: [Plan]) -> List<Doubt>
         continue
       }
 
-      end = plan.row_end(first)
+      end = end_of_row(plan.edits, first)
       titles = titles_by_level.get(line.depth())
       if is_heading(line, titles is not none, tops.has(first)) {
         titles_by_level[line.depth()] = count_cells(source[first..end], plan.edits[first..end])

@@ -10,10 +10,11 @@ import ./prefixes { measure_past_prefixes }
 import ./readings { best_reading }
 import ./refusals { shortened, without_refused_strays }
 import ./remarks { is_set_apart, with_row_endings }
-import ./rewrite { Edit, Gap, Spacing, is_joined }
+import ./rewrite { Edit, Gap, Spacing, end_of_row, is_joined }
 import ./rows { Evidence, Row, end_of }
 import ./rules { ReadTable, follows_tables, names_line }
 import ./shapes { Shape, Span, tab_stop }
+import ./signs { doubts_about_signs }
 import ./sparse_rows { with_sparse_rows }
 import ./tables { Table, find_table }
 import ./widths { Widths }
@@ -146,6 +147,7 @@ pub fn plan_repairs(source: [Line]) -> Plan {
   plan.note_leftovers(leftovers + latest)
   plan.drop_needless_notes(passage)
   plan.note_joined_strays(source)
+  plan.doubts.append(doubts_about_signs(source, plan.edits))
   plan
 }
 
@@ -194,12 +196,6 @@ pub fn Plan.table_of(self, at: Int) -> Int { @extents.partition_point(extent => 
 pub fn Plan.row_start(self, at: Int) -> Int {
   @edits[..=at].find_last_where(change => change is not :join(_))
     else panic("a passage's first line is never joined")
-}
-
-pub fn Plan.row_end(self, at: Int) -> Int {
-  var end = at + 1
-  while @edits.get(end) is some(:join(_)) { end += 1 }
-  end
 }
 
 spec fn Plan.is_sound(self, passage: [Shape]) -> Bool { rules.are_sound(passage, @edits, @tables) }
@@ -316,7 +312,7 @@ fn Plan.list_strays(self, strays: [Int]) -> Doubt {
   }
 
   first = @row_start(strays[0])
-  end = @row_end(strays[strays.size - 1])
+  end = end_of_row(@edits, strays[strays.size - 1])
   Doubt { first, end, reason: :requoted, listed: strays.map(at => at - first) }
 }
 

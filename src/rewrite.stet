@@ -19,6 +19,16 @@ pub type Edit =
 
 pub spec fn is_joined(edits: [Edit], at: Int) -> Bool { edits.get(at) is some(:join(_)) }
 
+// The line after the last one that's joined to this one.
+pub fn end_of_row(edits: [Edit], at: Int) -> Int {
+  require 0 <= at < edits.size
+  claim at < result <= edits.size and not is_joined(edits, result)
+
+  var end = at + 1
+  while edits.get(end) is some(:join(_)) { end += 1 }
+  end
+}
+
 pub spec fn respells_no_stray(all_lines: [Line], edits: [Edit]) -> Bool {
   every at, change in edits {
     if change is :respell(like, _) {
