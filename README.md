@@ -36,7 +36,7 @@ be a label. The exit code is 0 with or without notes, 2 for a wrong option or un
 ## Overflow that lost its marks
 Many mail programs add `> ` first and wrap afterwards, so a row's overflow has fewer marks than the
 row. Such a *stray* can look just like an inline reply, so it's only joined with `--requote`. Without
-that, its note ends in "(try --requote)".
+that, its note ends in "(try --requote)", unless the table is a spreadsheet or an intact one with `|`.
 
 ```sh
 tmp/main --requote <<'END'
@@ -168,7 +168,7 @@ that row. Whole rows get no such note, nor do three or more neighboring lines wi
 ## What's proved
 These hold for every email on which the tool finishes. They limit what a repair can do, but don't say
 that it's right: a cell can still land under the wrong heading, or a wrapped row be joined to the row
-above, with no note that names it. REVIEWS.md has examples.
+above, with no note that names it. "Limits" says where.
 
 Tables, rows, columns, cells, sentences, remarks and the boundaries between messages, such as "Ann
 wrote:", are those that the tool found. Finding them is only tested. A *passage* is a stretch of lines
@@ -199,6 +199,8 @@ the rules in NOTES.md.
     A passage that's all such lines is unchanged.
   - So is a passage of three or more lines that have equally many tabs inside them, at least one, as
     a spreadsheet's rows do.
+  - So is a passage that's one intact table with `|` (18), of two or more rows. Such a table is also
+    untouched among other lines, but finding it there is only tested.
   - A table's joins stay within eight lines of its rows, and never take a sentence, a sign-off or a
     count from above its first row or under its last.
   - A line that takes no part in a join can only have its prefix respelled, and only inside a table
@@ -222,19 +224,24 @@ runs.
   has one such note, with the right ranges and no other lines.
 - **A piece that's left has a "left alone" note (8).** That's for the lines between a mended table's
   rows, and the one right under the last, within the passage. It leaves out:
-  - a line that lines up as a row, looks like a whole row or a spreadsheet's, or is a horizontal rule
+  - a line that lines up as a row, looks like a whole row or a spreadsheet's, has the same `|` bars as
+    the rest of its table, or is a horizontal rule
   - a line under a full row that had room for its first word
   - under the last row, prose, a new heading and a single capitalized word
-- **Within a passage, some lines are never doubted as pieces (9, 14):** a whole row, a requoted line,
-  and any of three neighboring lines with equally many tabs. A run's range can still cover one,
-  though it's tested not to cover a requoted line.
+- **Within a passage, some lines are never doubted as pieces (9, 14, 18):** a whole row, a requoted
+  line, a line of an intact table with `|`, and any of three neighboring lines with equally many tabs.
+  A run's range can still cover one, though it's tested not to cover a requoted line. It's only tested
+  that a table with `|` has no other note about its rows.
+- **A row that may have lost a "more than" sign has a note that says so (20).** That's any row with a
+  space after its last `>` that takes a piece with a digit right after its own.
 - **Gathering doubts into runs loses none (17).** The runs' counts add up to the number of doubts.
   Every row in a run's range has some doubt, though it may be one with other wording.
 - **If a note can't be written, the exit code isn't 0.**
 
 The rest is only tested: that each run is printed once, the notes' order and output line numbers,
 that repeats are gathered at all (16), and that a run lists its pieces where its range doesn't name
-them. So are the notes on pieces outside their row's passage, which include every "(try --requote)".
+them. So are the notes on pieces outside their row's passage, which include every "(try --requote)",
+and that a joined row with more cells than its heading is named (19).
 
 The claims are on `main` (src/main.stet), `mend` (src/mend.stet), `plan_repairs` (src/repairs.stet)
 and `find_runs` (src/runs.stet), in the terms of src/writing.stet and src/rules.stet.
@@ -247,6 +254,8 @@ neither crashes nor hangs, are only tested too. The tests include made-up emails
 wrapped up to three times, invoices with section labels, neighboring tables, file listings,
 spreadsheets, justified prose, ragged tables, remarks, threads that were quoted before they were
 wrapped, inline replies, a log of 8,000 entries and tables of 20,000 rows, with and without strays.
+Drawn tables are also cut at a fixed width, given empty cells, unpadded bars or a line under them, and
+checked row by row.
 
 A guess can be wrong. The usual mistake is a short line right under a long row, which looks just
 like that row's overflow or its missing last cell. Pasted code with aligned comments is the

@@ -33,7 +33,8 @@ pub fn mend(email: [u8], may_requote: Bool = false) -> Mended {
   // A passage of prose, or of one intact table, comes out byte for byte.
   claim every passage in parts {
     if passage.lines.all(line => shapes.is_plain_prose(line.text))
-        or needs_no_repair(shapes.measure(passage.lines)) {
+        or needs_no_repair(shapes.measure(passage.lines))
+        or rules.is_barred_table(shapes.measure(passage.lines)) {
       mended_passage(passage) == source_of(passage.lines)
     }
   }

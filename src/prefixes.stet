@@ -4,7 +4,7 @@ import ./anchors { without_false_anchors }
 import ./fragments { is_aligned_row }
 import ./lines { Line }
 import ./rules
-import ./shapes { Shape, measure_line, with_barring }
+import ./shapes { Shape, measure_line }
 import ./tables { Table, agreement, find_table, max_fragments }
 
 pub fn measure_past_prefixes(source: [Line]) -> List<Shape> {
@@ -18,12 +18,20 @@ pub fn measure_past_prefixes(source: [Line]) -> List<Shape> {
     if rules.is_aligned_row(standing, at) { rules.is_aligned_row(result, at) }
   }
 
+  claim every at, line in result { line.barring == standing[at].barring }
+
   as_written = shapes.measure(source)
   is_mixed =
     source.any(line => line.has_space_after_marks()) and not shapes.has_spaced_prefixes(source)
   if not is_mixed or as_written.all(line => line.cell_count() <= 1) { return as_written }
 
-  trimmed = with_barring(source.map(line => measure_line(line, line.has_space_after_marks())))
+  trimmed = List.filled_by(source.size, at => {
+    Shape {
+      ..measure_line(source[at], source[at].has_space_after_marks()),
+      barring: as_written[at].barring,
+    }
+  })
+
   to_trim = lines_to_trim(as_written, trimmed)
   chosen = List.filled_by(source.size, at => if to_trim[at] {
     copy trimmed[at]

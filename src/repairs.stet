@@ -74,6 +74,15 @@ pub fn plan_repairs(source: [Line]) -> Plan {
     result.keeps_all() and every at in 0..source.size { not names_line(result.doubts, at) }
   }
 
+  // Nor is such a table touched where it's found among other lines.
+  claim every at, line in as_written {
+    if line.barring is :intact {
+      result.edits[at] is :keep
+        and not is_joined(result.edits, at + 1)
+        and not names_line(result.doubts, at)
+    }
+  }
+
   // A table is never changed on the strength of one line that would only lengthen a last cell.
   claim every each in result.tables { not each.rests_on_one_overflow() }
 
@@ -143,6 +152,7 @@ pub fn plan_repairs(source: [Line]) -> Plan {
   proof spares_intact_tables(plan, passage)
   proof rows_are_aligned(as_written)
   proof spares_remarks(plan, passage)
+  proof spares_barred_rows(plan, passage)
   proof spares_left_strays(plan, source, passage)
   plan.note_leftovers(leftovers + latest)
   plan.drop_needless_notes(passage)

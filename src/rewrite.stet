@@ -23,6 +23,7 @@ pub spec fn is_joined(edits: [Edit], at: Int) -> Bool { edits.get(at) is some(:j
 pub fn end_of_row(edits: [Edit], at: Int) -> Int {
   require 0 <= at < edits.size
   claim at < result <= edits.size and not is_joined(edits, result)
+  claim every piece in at + 1..result { is_joined(edits, piece) }
 
   var end = at + 1
   while edits.get(end) is some(:join(_)) { end += 1 }

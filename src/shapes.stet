@@ -75,7 +75,7 @@ pub fn measure(passage: [Line]) -> List<Shape> {
   with_barring(passage.map(line => measure_line(line, has_spaced_prefix)))
 }
 
-pub fn with_barring(take passage: List<Shape>) -> List<Shape> {
+fn with_barring(take passage: List<Shape>) -> List<Shape> {
   claim result.size == (old passage).size
     and every at, line in result { line == Shape { ..(old passage)[at], barring: line.barring } }
 

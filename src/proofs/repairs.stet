@@ -61,6 +61,15 @@ proof fn table_spares_remarks(read_table: ReadTable, passage: [Shape]) {
   claim read_table.stops_at_remark(passage) and joins_no_remark(read_table, passage)
 }
 
+proof fn spares_barred_rows(plan: Plan, passage: [Shape]) {
+  require plan.edits.size == passage.size <= Size.max_items(), plan.is_sound(passage)
+  claim every at, line in passage {
+    if line.barring is :intact {
+      plan.edits[at] is :keep and not is_joined(plan.edits, at + 1)
+    }
+  }
+}
+
 proof fn spares_left_strays(plan: Plan, source: [Line], passage: [Shape]) {
   require plan.edits.size == source.size <= Size.max_items()
   require follows_tables(plan.edits, plan.tables), plan.spares_strays(source, passage)
