@@ -98,6 +98,7 @@ pub fn is_like_others(contents: Contents, cell: Cell) -> Bool {
 
 // Whether two cells could be of one column, going by how they begin.
 pub fn are_alike(one: [Word], other: [Word]) -> Bool {
+  if one.is_empty() or other.is_empty() { return false }
   ours = Cell { words: one, column: none }
   theirs = Cell { words: other, column: none }
   if ours.is_number() and theirs.is_number() {

@@ -62,6 +62,22 @@ test "a phone number under the table doesn't take the last row's amount" {
     """
 }
 
+test "a line with nothing visible in it stays under the table" {
+  invisible = each("\u{a0}", "\u{200b}", "\u{301}")
+  broken = """
+    Order  Status  Item        Region      Host
+    Total
+    A1001  Open    Rack rails  ap-south-1  web-19.example.net
+    5,593.44
+    A1002  Open    Rack rails  us-east-2   cache-19.example.net
+    468.52
+    A1003  Paid    Toner       ap-south-1  db-06.example.net
+    356.47
+    """
+  expect mend("{broken}\n{invisible}").text.utf8_lossy()
+    == "{mend(broken).text.utf8_lossy()}\n{invisible}"
+}
+
 // The mender guesses, so this holds it to a fixed set of tables.
 test "a line under a table that's mended rightly without it moves none of its cells" {
   set_time_limit(120s)
