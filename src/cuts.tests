@@ -119,3 +119,18 @@ test "an underline that ends at the width doesn't make one number of two" {
   cut = cut_at(intact, each(69, 70, 71)).map(line => copy line.trim_end())
   expect silently_wrong(intact, mend.mend(quoted(cut))) == []
 }
+
+test "a wrap isn't taken for a cut where the word at the width is whole in another row" {
+  broken = """
+    Order  Customer       Qty  Total  Remarks
+    1001   Acme Ltd         1   1.50  no answer yet
+    1002   Acme Ltd         2   2.50  waiting for parts from
+    the warehouse
+    1003   Bolt and Sons    3   3.50  called twice and got no
+    reply
+    1004   Acme Ltd         4   4.50  paid
+    """
+  result = mend.mend(broken)
+  expect result.text.utf8_lossy() == broken.replace("\nthe", " the").replace("\nreply", " reply")
+  expect result.notes.is_empty()
+}

@@ -130,16 +130,29 @@ fn doubt_of_join(row: Row, rivals: [Row], margins: [Int?], could_be_shorter: Boo
 // A wrap moves a whole word down, so one that belongs before the width shows that nothing was cut.
 // After a hyphen, its place is only a guess.
 fn could_be_cut(source: [Line], evidence: Evidence, reading: [Row]) -> Bool {
+  may_be_trimmed = has_half_word(reading, evidence.wraps.last)
   reading.all(row => {
     [head, fragment, ..] = row.pieces else return true
 
     // A cut would have kept the space before a whole word, unless that was left at a line's end.
-    has_space = head.end < evidence.wraps.last
+    has_space = (may_be_trimmed and head.end < evidence.wraps.last)
       or source[row.first].trailer.starts_with(" ")
       or evidence.passage[row.first + 1].start > 0
     if begins_phrase(fragment) and not has_space { return false }
     fragment.start >= evidence.wraps.last or head.may_end_mid_word()
   })
+}
+
+// Whether some row breaks at the width, after a word that the table has nowhere else.
+fn has_half_word(reading: [Row], width: Int) -> Bool {
+  last_words = reading.filter_map(row => {
+    if row.is_joined() and row.pieces[0].end == width { row.pieces[0].words.last() } else { none }
+  })
+
+  if last_words.is_empty() { return false }
+  others = reading.flat_map(row => row.shape().words.filter(word => word.end != width))
+  vocabulary = Set.of(others.map(word => copy word.text))
+  last_words.any(word => not vocabulary.has(word.text))
 }
 
 // Nothing shows whether there was a space after a hyphen, or at the width of a cut.
