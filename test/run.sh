@@ -33,6 +33,23 @@ expect_mended
 # What's intact passes through a pipe.
 "$PROGRAM" < original | cmp - original
 
+# A gateway cuts the totals in two, and then the lines lose their trailing spaces.
+awk 'BEGIN {
+  format = "%-8s  %-18s  %-16s  %10s  %s\n"
+  printf format, "Order", "Customer", "Host", "Total", "Status"
+  for (i = 1; i <= 20000; i++)
+    printf format, 1000 + i, (i % 3 ? "Acme Ltd" : "Bolt and Sons"), "db-" i % 89 ".example",
+      i % 5000 ".50", (i % 4 ? "Paid" : "Overdue")
+}' > uncut
+quote < uncut > original
+fold -w 54 uncut | quote > broken
+(ulimit -t 30; expect_mended)
+
+# An unpadded table with bars is intact, however long it is.
+awk 'BEGIN { for (i = 1; i <= 20000; i++) print i % 977 "|" i * 37 % 1000 ".69|" i % 5000 ".36" }' > original
+cp original broken
+(ulimit -t 30; expect_mended)
+
 # Here the prefix came before the wrap, so every row of a long table has a stray.
 orders 20000 | quote > original
 sed -E 's/^(.{45})  /\1\n/' original > broken
