@@ -222,8 +222,6 @@ fn rows_cut_at(passage: [Shape], found: Table, width: Int, goes_on: [Bool]) -> L
 
     var row = Row { first: at, pieces: [passage[at]] }
     while goes_on[at - found.first] {
-      invariant end_of(row) == at + 1 and is_row_of(passage, found, row)
-
       at += 1
       if at == found.end or found.is_anchor(at) or is_next_row(passage, at) { return none }
       if at > found.last and costs.reads_as_prose(passage[at]) { return none }

@@ -7,13 +7,16 @@ import ./rules { is_in_row, may_lose_sign, names_sign }
 pub fn doubts_about_signs(source: [Line], edits: [Edit]) -> List<Doubt> {
   require source.size == edits.size
   claim every doubt in result { doubt.reason is :maybe_sign }
-  claim names_all_signs(source, edits, result, source.size)
+  claim every first in 0..source.size {
+    every piece in first + 1..source.size {
+      if is_in_row(edits, first, piece) and may_lose_sign(source[first], source[piece]) {
+        names_sign(result, first, piece)
+      }
+    }
+  }
 
   var found = List<Doubt>()
   for first, row in source {
-    invariant every doubt in found { doubt.reason is :maybe_sign }
-    invariant names_all_signs(source, edits, found, first)
-
     if edits[first] is :join(_) or not row.has_space_after_marks() { continue }
     end = end_of_row(edits, first)
     if source[first + 1..end].any(has_digit_after_marks) {
@@ -22,17 +25,6 @@ pub fn doubts_about_signs(source: [Line], edits: [Edit]) -> List<Doubt> {
   }
 
   found
-}
-
-// For the rows that begin before line `limit`.
-pub spec fn names_all_signs(source: [Line], edits: [Edit], found: [Doubt], limit: Int) -> Bool {
-  every first in 0..min(limit, source.size) {
-    every piece in first + 1..source.size {
-      if is_in_row(edits, first, piece) and may_lose_sign(source[first], source[piece]) {
-        names_sign(found, first, piece)
-      }
-    }
-  }
 }
 
 fn has_digit_after_marks(line: Line) -> Bool {
