@@ -1,7 +1,7 @@
 import random
 import ./mend
 import ./orders as drawn { draw_wide_table, is_named, quoted, silently_wrong }
-import ./read_notes { read_note }
+import ./read_notes { named_pieces, read_note }
 import ./round_trip { cut_at }
 
 fn mended(email: Str) -> Text { mend.mend(email).text.utf8_lossy() }
@@ -133,4 +133,40 @@ test "a wrap isn't taken for a cut where the word at the width is whole in anoth
   result = mend.mend(broken)
   expect result.text.utf8_lossy() == broken.replace("\nthe", " the").replace("\nreply", " reply")
   expect result.notes.is_empty()
+}
+
+fn expect_labels_left_alone(email: Str, label_lines: [Int]) {
+  result = mend.mend(email)
+  expect result.text.utf8_lossy() == email
+  expect named_pieces(result.notes) == label_lines
+}
+
+test "a label isn't stuck on to the underline above it" {
+  by_month = """
+    > Invoice    Item                 Qty   Price     Total
+    > ---------  -------------------  ---  ------  --------
+    > January
+    > INV-59808  USB-C cable 2m         5   18.60     93.00
+    > INV-59912  Rack rails             2  546.50  1,093.00
+    > February
+    > INV-61026  Docking station       12  143.60  1,723.20
+    > March
+    > INV-64898  Annual support plan    2  531.98  1,063.96
+    """
+  expect_labels_left_alone(by_month, [3, 6, 8])
+}
+
+test "nor to a database's rule, which is longer than the rows" {
+  by_status = """
+    >  Invoice   | Date       | Customer          | Host                 | Qty |  Price
+    > -----------+------------+-------------------+----------------------+-----+--------
+    > Open invoices
+    >  INV-47889 | 2026-04-26 | Acme Ltd          | web-15.example.net   |  40 | 974.90
+    > Disputed
+    >  INV-73671 | 2026-02-26 | Northwind Traders | cache-14.example.net |   1 | 653.46
+    > Credit notes
+    >  INV-99361 | 2026-09-25 | Wingtip           | web-04.example.net   | 250 | 857.77
+    > (3 rows)
+    """
+  expect_labels_left_alone(by_status, [3, 5, 7])
 }
