@@ -47,6 +47,7 @@ None.
     *named* by any note but "no full row was intact" and "requoted", which sound tables get too.
 20. A row is always named if it may have lost a "more than" sign: it has a space after its last `>`, and
     takes a piece that has a digit right after its own. The note says so, beside any other.
+21. A line with a letter or a digit is never joined to a horizontal rule.
 
 ## Other rules
 - A quotation prefix is all the `>` marks that begin a line, however they're spaced. So a fragment

@@ -1,6 +1,8 @@
-import random
+import random { Rng }
 import ./mend
-import ./orders as drawn { draw_wide_table, is_named, quoted, silently_wrong }
+import ./orders as drawn {
+  Ruling, draw_orders_ending_in, draw_wide_table, is_named, quoted, silently_wrong,
+}
 import ./read_notes { named_pieces, read_note }
 import ./round_trip { cut_at }
 
@@ -169,4 +171,36 @@ test "nor to a database's rule, which is longer than the rows" {
     > (3 rows)
     """
   expect_labels_left_alone(by_status, [3, 5, 7])
+}
+
+const label_sets: List<List<Text>> = [
+  ["January", "February", "May"],
+  ["2024", "2025", "2026"],
+  ["Open invoices", "Disputed", "Credit notes"],
+  ["hardware", "software", "older items"],
+  ["EMEA", "US", "Q1"],
+  ["[archived]", "Январь", "一月"],
+]
+
+// The first label goes above the row at `top`, and the others above any two later rows.
+fn with_labels(edit rng: Rng, take rows: List<Text>, top: Int) -> List<Text> {
+  labels = rng.sample(label_sets[rng.below(label_sets.size)], 3)
+  later = rng.sample(List.filled_by(rows.size - top - 1, at => top + 1 + at), 2)
+  for position, at in reverse ([top] + later.sorted()) { rows.insert(at, labels[position]) }
+  rows
+}
+
+test "no writing shares a line with a horizontal rule, in a table that's labeled or cut" {
+  set_time_limit(120s)
+  ruling = each(Ruling.underlined, :solid, :database)
+  for seed in 0..100 {
+    var rng = random.new(seed)
+    rows = draw_orders_ending_in(edit rng, ["Total", "Tax", "Status"]).ruled(ruling)
+    labeled = with_labels(edit rng, rows, 2)
+    for email in [labeled, cut_at(labeled, rng.between(30, 60)), cut_at(rows, rows[0].size)] {
+      for line in mended(quoted(email)).lines().filter(each => each.contains("---")) {
+        expect line.bytes.all(byte => byte is '>' | ' ' | '-' | '+')
+      }
+    }
+  }
 }

@@ -71,6 +71,36 @@ pub fn Orders.aligned(self) -> List<Text> {
   })
 }
 
+pub type Ruling = unruled | underlined | solid | database
+
+// A rule goes right under the heading.
+pub fn Orders.ruled(self, ruling: Ruling) -> List<Text> {
+  padded = @padded()
+  dashes = padded[0].map(title => "-".repeat(title.size))
+  var rows = if ruling is :database {
+    padded.map(row => " " + row.join(" | ").trim_end())
+  } else {
+    @aligned()
+  }
+
+  match ruling {
+    :unruled => {}
+    :underlined => rows.insert(1, dashes.join("  "))
+    :solid => rows.insert(1, dashes.join("--"))
+    :database => rows.insert(1, "-{dashes.join("-+-")}-")
+  }
+
+  rows
+}
+
+// Draws until the last column is one of these.
+pub fn draw_orders_ending_in(edit rng: Rng, titles: [Str]) -> Orders {
+  loop {
+    orders = draw_orders(edit rng, rng.between(4, 7), most_rows: 6)
+    if titles.any(title => orders.rows[0].last() == title) { return orders }
+  }
+}
+
 // Draws until some row is too wide.
 pub fn draw_wide_table(
   edit rng: Rng,

@@ -63,6 +63,9 @@ pub fn plan_repairs(source: [Line]) -> Plan {
 
   claim every each in result.tables { each.stops_at_remark(measured) }
 
+  // A line with a letter or a digit is never joined to a horizontal rule.
+  claim every each in result.tables { each.keeps_rules_bare(measured) }
+
   // Where nothing is joined, nothing changes at all.
   claim result.keeps_all() or result.edits.any(change => change is :join(_))
   claim if source.all(line => shapes.is_plain_prose(line.text)) { result.keeps_all() }

@@ -333,6 +333,19 @@ pub spec fn names_sign(all_doubts: [Doubt], first: Int, piece: Int) -> Bool {
   }
 }
 
+// Rule 21. No row has both a horizontal rule and a line that someone wrote on.
+pub spec fn ReadTable.keeps_rules_bare(self, passage: [Shape]) -> Bool {
+  every row in @reading {
+    every rule in row.first..end_of(row) {
+      every at in row.first..end_of(row) {
+        if passage.get(rule)?.is_rule == true and passage.get(at) is some(line) {
+          line.is_rule or not line.has_writing()
+        }
+      }
+    }
+  }
+}
+
 pub spec fn has_no_columns(passage: [Shape]) -> Bool {
   every line in passage { line.cell_count() <= 1 }
 }

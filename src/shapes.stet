@@ -218,6 +218,14 @@ table ink(c: Char) -> Ink {
   else                                  => :writing
 }
 
+// Whether the line has anything but spaces and what rules are drawn with.
+pub fn Shape.has_writing(self) -> Bool {
+  claim if @text.any(byte => byte is 'a'..='z' | 'A'..='Z' | '0'..='9') { result }
+
+  @text.any(byte => byte.is_letter() or byte.is_digit())
+    or @text.utf8_lossy().chars.any(c => ink(c) is :writing)
+}
+
 // A dash or two by themselves are a cell's way of saying "nothing".
 fn draws_rule(text: [u8]) -> Bool {
   claim if is_plain_prose(text) { not result }
