@@ -3,7 +3,7 @@
 import ./anchors { without_false_anchors }
 import ./costs
 import ./doubts { Doubt }
-import ./fragments { is_next_row }
+import ./fragments { is_next_row, mixes_rule_and_writing }
 import ./grids { could_be_heading, is_grid }
 import ./inference { gather_evidence }
 import ./layout { Layout }
@@ -224,6 +224,7 @@ fn rows_cut_at(passage: [Shape], found: Table, width: Int, goes_on: [Bool]) -> L
     while goes_on[at - found.first] {
       at += 1
       if at == found.end or found.is_anchor(at) or is_next_row(passage, at) { return none }
+      if mixes_rule_and_writing(row.pieces[0], passage[at]) { return none }
       if at > found.last and costs.reads_as_prose(passage[at]) { return none }
       if is_set_apart(passage, found, at) or row.width() > row.pieces.size * width { return none }
       row.pieces.push(passage[at].moved_to(row.pieces.size * width + passage[at].start))

@@ -7,16 +7,21 @@ import ./whole_rows { is_barred_row, is_sheet_row, is_whole_row }
 const nearby_lines = 12
 
 pub fn could_follow(head: Shape, line: Shape) -> Bool {
-  if head.words.is_empty() or line.words.is_empty() { return false }
-  if head.is_rule or line.is_rule {
-    return head.is_rule and (line.is_rule or line.text == "|".bytes)
+  if head.words.is_empty() or line.words.is_empty() or mixes_rule_and_writing(head, line) {
+    return false
   }
 
+  if head.is_rule { return line.is_rule or line.text == "|".bytes }
   not (is_indented_text(line)
     or is_list_item(line)
     or is_punctuation(line)
     or is_statement(line)
     or repeats_tag(head, line))
+}
+
+// A horizontal rule only goes on with more of itself, and is the rest of nothing else.
+pub fn mixes_rule_and_writing(head: Shape, line: Shape) -> Bool {
+  if line.is_rule { not head.is_rule } else { head.is_rule and line.has_writing() }
 }
 
 // Whether the line and the one above are two rows, even if a wider table next to them has room for

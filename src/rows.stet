@@ -84,11 +84,14 @@ pub spec fn end_of(row: Row) -> Int { row.first + row.pieces.size }
 // Whether the row has the line `at` as a fragment.
 pub spec fn Row.joins(self, at: Int) -> Bool { @first < at < end_of(self) }
 
-// The row begins with its own line, and swallows no row of an intact table.
+// The row begins with its own line, swallows no row of an intact table, and keeps rules bare.
 pub spec fn is_fair(passage: [Shape], row: Row) -> Bool {
   0 <= row.first < end_of(row) <= passage.size
     and row.pieces[0] == passage[row.first]
-    and every at in row.first + 1..end_of(row) { not rules.is_intact_row(passage, at) }
+    and every at in row.first + 1..end_of(row) {
+      not rules.is_intact_row(passage, at)
+        and not fragments.mixes_rule_and_writing(passage[row.first], passage[at])
+    }
 }
 
 // A remark, or else a sentence, a sign-off or a count above the table's first row or under its
