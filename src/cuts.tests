@@ -204,3 +204,35 @@ test "no writing shares a line with a horizontal rule, in a table that's labeled
     }
   }
 }
+
+test "a year isn't stuck on to the amount above it" {
+  by_year = """
+    > Invoice    Host                Qty   Price     Total
+    > INV-14820  db-33.example.net     5  349.88  1,749.40
+    > 2024
+    > INV-28110  web-33.example.net   12  699.63  8,395.56
+    > 2025
+    > INV-51755  web-35.example.net    5  652.22  3,261.10
+    > 2026
+    > INV-71559  web-26.example.net    2  849.35  1,698.70
+    """
+  expect_labels_left_alone(by_year, [3, 5, 7])
+}
+
+test "a wrapped last cell keeps its space, though every row breaks at one place" {
+  wrapped = """
+    > Invoice    Date        Customer           Host                  Item
+    > INV-67667  2026-12-01  Tailspin Toys      web-08.example.net    Rack
+    > rails
+    > INV-55999  2026-08-14  Tailspin Toys      cache-08.example.net  27in
+    > monitor
+    > INV-73183  2026-04-13  Northwind Traders  cache-21.example.net  27in
+    > monitor
+    """
+  expect mended(wrapped) == """
+    > Invoice    Date        Customer           Host                  Item
+    > INV-67667  2026-12-01  Tailspin Toys      web-08.example.net    Rack rails
+    > INV-55999  2026-08-14  Tailspin Toys      cache-08.example.net  27in monitor
+    > INV-73183  2026-04-13  Northwind Traders  cache-21.example.net  27in monitor
+    """
+}
