@@ -1,10 +1,10 @@
 import random { Rng }
 import ./mend
 import ./orders as drawn {
-  Ruling, draw_orders_ending_in, draw_wide_table, is_named, quoted, silently_wrong,
+  Ruling, draw_orders, draw_orders_ending_in, draw_wide_table, is_named, quoted, silently_wrong,
 }
 import ./read_notes { named_pieces, read_note }
-import ./round_trip { cut_at }
+import ./round_trip { cut_at, wrap_at_each }
 
 fn mended(email: Str) -> Text { mend.mend(email).text.utf8_lossy() }
 
@@ -235,4 +235,46 @@ test "a wrapped last cell keeps its space, though every row breaks at one place"
     > INV-55999  2026-08-14  Tailspin Toys      cache-08.example.net  27in monitor
     > INV-73183  2026-04-13  Northwind Traders  cache-21.example.net  27in monitor
     """
+}
+
+fn unquoted_words(text: Str) -> List<Text> {
+  text.words().filter(word => word != ">").map(word => copy word)
+}
+
+// Labels can still pass for a last column, or the rest of a cell, as in any other table.
+test "no label changes a word of a table that ends in amounts, and it's left alone or named" {
+  set_time_limit(120s)
+  ruling = each(Ruling.all)
+  for seed in 0..200 {
+    var rng = random.new(seed)
+    var rows = draw_orders_ending_in(edit rng, ["Total", "Tax", "Qty", "Due"]).ruled(ruling)
+    rows[0] = [copy rows[0], rows[0].upper_ascii(), rows[0].lower_ascii()][seed % 3]
+    labeled = with_labels(edit rng, rows, if ruling is :unruled { 1 } else { 2 })
+    result = mend.mend(quoted(labeled))
+    expect unquoted_words(result.text.utf8_lossy()) == unquoted_words(quoted(labeled))
+    expect silently_wrong(labeled, result) == []
+  }
+}
+
+test "no wrapped last cell loses a space, whatever its words are" {
+  set_time_limit(120s)
+  ruling = each(Ruling.unruled, :underlined, :solid)
+  cells: List<Text> = each(
+    ["Rack rails", "27in monitor", "Desk lamp"],
+    ["872.01 USD", "119.50 EUR", "300.00 GBP"],
+    ["EC4 3AA", "SW1 9BB", "NW3 2QG"],
+  )
+  for seed in 0..40 {
+    var rng = random.new(seed)
+    var drawn_orders = draw_orders(edit rng, rng.between(4, 6))
+    drawn_orders.is_numeric.push(false)
+    title = "Details"[..cells[0].find_or_end(' ')]
+    for at in 0..drawn_orders.rows.size {
+      drawn_orders.rows[at].push(if at == 0 { title } else { cells[rng.below(cells.size)] })
+    }
+
+    rows = drawn_orders.ruled(ruling)
+    wrapped = quoted(wrap_at_each(rows, [rows[0].size + rng.below(3)]))
+    expect unquoted_words(mended(wrapped)) == unquoted_words(wrapped)
+  }
 }
