@@ -48,6 +48,10 @@ None.
 20. A row is always named if it may have lost a "more than" sign: it has a space after its last `>`, and
     takes a piece that has a digit right after its own. The note says so, beside any other.
 21. A line with a letter or a digit is never joined to a horizontal rule.
+22. A cut *shows* if a broken line kept a trailing space, a piece begins with a space, a horizontal rule
+    runs on in the next line, a title is split, or a number is split beside its point or comma. If it
+    doesn't, and every piece, counting the heading's, would only lengthen the last cell above it, the
+    table wasn't cut. It's left alone or mended as any other.
 
 ## Other rules
 - A quotation prefix is all the `>` marks that begin a line, however they're spaced. So a fragment

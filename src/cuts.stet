@@ -2,6 +2,7 @@
 // spaces at a line's end, so each piece goes back just where it was.
 import ./anchors { without_false_anchors }
 import ./costs
+import ./cut_signs { cut_shows }
 import ./doubts { Doubt }
 import ./fragments { is_next_row, mixes_rule_and_writing }
 import ./grids { could_be_heading, is_grid }
@@ -42,6 +43,32 @@ pub fn undo_cuts(source: [Line], passage: [Shape], found: Table) -> CutTable? {
   proved require found.has_sane_bounds()
   claim if result is some(cut) { are_cut_rows(passage, found, cut.reading) }
 
+  cut = try read_as_cut(source, passage, found)
+  if cut_shows(source, passage, cut.reading) or adds_cells(passage, cut.reading) {
+    cut
+  } else {
+    none
+  }
+}
+
+// Whether some piece would do more than lengthen the last cell above it, as a label or a wrapped
+// word would. This goes by the longest row, since any wider cut is only a guess.
+fn adds_cells(passage: [Shape], reading: [Row]) -> Bool {
+  written = reading.filter(row => not row.pieces[0].is_rule)
+  longest = written.map(row => row.pieces[0].end).max() else return false
+  written.any(row => any at in row.first + 1..row.end() {
+    passage[at - 1].end + usual_gap <= longest
+      or passage[at].cell_count() > 1
+      or passage[at - 1].words.last()?.kind == :bar
+      or passage[at].words.first()?.kind == :bar
+  })
+}
+
+fn read_as_cut(source: [Line], passage: [Shape], found: Table) -> CutTable? {
+  from passage
+  proved require found.has_sane_bounds()
+  claim if result is some(cut) { are_cut_rows(passage, found, cut.reading) }
+
   if passage[found.first..found.end].any(line => line.text.has('\t')) { return none }
   width = try found.anchors.map(at => full_width(source[at], passage[at])).max()
   is_full = List.filled_by(found.end - found.first, offset => {
@@ -49,7 +76,7 @@ pub fn undo_cuts(source: [Line], passage: [Shape], found: Table) -> CutTable? {
   })
 
   exact = rows_cut_at(passage, found, width, is_full)
-  if exact is some(reading) and shows_cutting(reading.filter(row => row.is_joined())) {
+  if exact is some(reading) and is_partly_padded(reading.filter(row => row.is_joined())) {
     return CutTable { reading, is_sure: true }
   }
 
@@ -243,7 +270,7 @@ fn full_width(line: Line, shape: Shape) -> Int {
 
 // A column of even width also ends every line at one place. But only a cut leaves some lines padded
 // to that place with spaces, and others ending in a word.
-fn shows_cutting(cut_rows: [Row]) -> Bool {
+fn is_partly_padded(cut_rows: [Row]) -> Bool {
   in_words = cut_rows.count(row => row.pieces[0].end == row.pieces[1].start)
   0 < in_words < cut_rows.size
     and cut_rows.any(row => row.pieces[0].end != cut_rows[0].pieces[0].end)

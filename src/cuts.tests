@@ -278,3 +278,82 @@ test "no wrapped last cell loses a space, whatever its words are" {
     expect unquoted_words(mended(wrapped)) == unquoted_words(wrapped)
   }
 }
+
+test "an indented line under the table doesn't make pieces of its labels" {
+  labeled = """
+    > Date        Latency  Item          Order     Total
+    > Open invoices
+    > 2026-10-13     11ms  USB cable     A1989    422.17
+    > Disputed
+    > 2027-02-04     67ms  Rack rails    A1447  9,113.63
+    > Credit notes
+    > 2026-10-13    129ms  27in monitor  A1476     64.81
+    >  sent from my phone
+    """
+  expect mended(labeled) == labeled
+}
+
+const hosts: List<Text> = [
+  "A1001  Cogs              879.01  db-17.example.net  ",
+  "A1002  Bolt and Sons     794.90  web-08.example.net ",
+  "A1003  Globex          3,085.34  web-24.example.net ",
+]
+
+// Each heading goes over those rows, with these last cells. The cut is three columns into them.
+table OnlySign     | heading: Str | cells: Str {
+  leading_space    | "Day"        | "100 days;1200;3400"
+  trailing_space   | "On"         | "Mo 10:00;Tuesday;Fridays"
+  title            | "Status"     | "Paid;Overdue;Open"
+  title_over_units | "Latency"    | "120ms;340ms;950ms"
+  after_point      | "Tax"        | "12.50;34.75;56.00"
+  before_point     | "Tax"        | "112.50;334.75;556.00"
+}
+
+test "pieces that only lengthen last cells go back exactly, if any one sign shows the cut" {
+  sign = each(OnlySign.all)
+  var rows: List<Text> = ["Order  Customer           Price  Host                {sign.heading}"]
+  for at, cell in sign.cells.split(';').list() { rows.push("{hosts[at]} {cell}") }
+  expect mended(quoted(cut_at(rows, hosts[0].size + 4))) == quoted(rows)
+}
+
+test "a title in capitals can be that sign" {
+  rows: List<Text> = [
+    "ORDER  CUSTOMER           SIZE   ITEM                         COST  INVOICE",
+    "A1249  Acme Ltd           6.5GB  Toner cartridge black  497.59 USD  INV-67828",
+    "A1752  Bolt and Sons      8.4GB  Toner cartridge black  535.67 USD  INV-96855",
+    "A1263  Northwind Traders  217MB  Rack rails             767.49 USD  INV-85161",
+  ]
+  expect mended(quoted(cut_at(rows, 72))) == quoted(rows)
+}
+
+test "a number that's split at its point shows the cut, and needs no note" {
+  result = mend.mend("""
+    > INV-71853   Bolt and Sons         cache-20.example.net   669.21   2,118.
+    > 98
+    > INV-48749   Bolt and Sons         db-36.example.net        6.70   5,442.
+    > 55
+    > INV-59101   Acme Ltd              cache-13.example.net   822.54   6,525.
+    > 29
+    > INV-55105   Initech Europe GmbH   db-16.example.net        1.64     662.
+    > 98
+    """)
+  expect result.notes.is_empty()
+  expect result.text.utf8_lossy() == """
+    > INV-71853   Bolt and Sons         cache-20.example.net   669.21   2,118.98
+    > INV-48749   Bolt and Sons         db-36.example.net        6.70   5,442.55
+    > INV-59101   Acme Ltd              cache-13.example.net   822.54   6,525.29
+    > INV-55105   Initech Europe GmbH   db-16.example.net        1.64     662.98
+    """
+}
+
+test "so does a rule that runs on" {
+  rows: List<Text> = [
+    "Order  Customer       Host                Due",
+    "-----  -------------  ------------------  ----------",
+    "A1001  Cogs           db-17.example.net   2026-06-24",
+    "A1002  Bolt and Sons  web-08.example.net  2026-12-14",
+    "A1003  Globex         web-24.example.net  2026-10-15",
+  ]
+  result = mend.mend(quoted(cut_at(rows, 48)))
+  expect result.text.utf8_lossy() == quoted(rows) and result.notes.is_empty()
+}
