@@ -52,6 +52,8 @@ None.
     runs on in the next line, a title is split, or a number is split beside its point or comma. If it
     doesn't, and every piece, counting the heading's, would only lengthen the last cell above it, the
     table wasn't cut. It's left alone or mended as any other.
+23. A row in which two words were run together is always named, unless its table's cut shows. In a table
+    that's taken for cut, the note says that it's "unclear whether the break was inside a word".
 
 ## Other rules
 - A quotation prefix is all the `>` marks that begin a line, however they're spaced. So a fragment

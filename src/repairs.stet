@@ -1,5 +1,6 @@
 // Decides on the repairs to one passage.
 import ./anchors { without_false_anchors }
+import ./cut_signs { cut_shows }
 import ./cuts { CutTable, undo_cuts }
 import ./doubts { Doubt, doubts_about }
 import ./inference { gather_evidence }
@@ -25,6 +26,7 @@ pub data Plan {
   edits: List<Edit>,
   doubts: List<Doubt> = [],
   extents: List<Span> = [],  // each table's lines, from its first row to the end of its last
+  in_shown_cuts: Set<Int> = Set(),  // the pieces of the tables whose cut shows
   tables: ProofOnly<List<ReadTable>> = proof_only([]),
 }
 
@@ -116,6 +118,13 @@ pub fn plan_repairs(source: [Line]) -> Plan {
           and rules.may_lose_sign(source[first], source[piece]) {
         rules.names_sign(result.doubts, first, piece)
       }
+    }
+  }
+
+  // So is a row in which two words were run together, unless its table's cut shows.
+  claim every at in 0..source.size {
+    if rules.runs_words_together(measured, result.edits, at) {
+      rules.names_join(result.doubts, at) or result.in_shown_cuts.has(at)
     }
   }
 
@@ -239,6 +248,12 @@ fn Plan.uncut(
   var allowed = without_refused_strays(source, evidence, reading)
   if lone_overflow(evidence, allowed) is not none {
     allowed = shortened(evidence, reading, reading.map(_ => 1))
+  }
+
+  if cut_shows(source, passage, reading) {
+    for row in allowed {
+      for at in row.first + 1..row.end() { @in_shown_cuts.add(at) }
+    }
   }
 
   @doubts.append(cuts.doubts_about_cuts(passage, allowed, cut.is_sure))

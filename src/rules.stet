@@ -346,6 +346,21 @@ pub spec fn ReadTable.keeps_rules_bare(self, passage: [Shape]) -> Bool {
   }
 }
 
+// Rule 23. The line is joined with no space at all, and it's no border or rule that it meets.
+pub spec fn runs_words_together(passage: [Shape], edits: [Edit], at: Int) -> Bool {
+  edits.get(at) is some(:join(gap))
+    and gap.tabs + gap.spaces == 0
+    and passage.get(at - 1) is some(above)
+    and not above.is_rule
+    and above.words.last()?.kind != :bar
+    and passage.get(at)?.words.first()?.kind != :bar
+}
+
+// Whether a note about a joined row has this line and the one above.
+pub spec fn names_join(all_doubts: [Doubt], at: Int) -> Bool {
+  any doubt in all_doubts { doubt.reason.subject is :joined_row and doubt.first < at < doubt.end }
+}
+
 pub spec fn has_no_columns(passage: [Shape]) -> Bool {
   every line in passage { line.cell_count() <= 1 }
 }
