@@ -14,6 +14,7 @@ import ./remarks { is_set_apart, with_row_endings }
 import ./rewrite { Edit, Gap, Spacing, end_of_row, is_joined }
 import ./rows { Evidence, Row, end_of }
 import ./rules { ReadTable, follows_tables, names_line }
+import ./seams { doubts_about_seams }
 import ./shapes { Shape, Span, tab_stop }
 import ./signs { doubts_about_signs }
 import ./sparse_rows { with_sparse_rows }
@@ -25,7 +26,7 @@ part proofs/repairs
 pub data Plan {
   edits: List<Edit>,
   doubts: List<Doubt> = [],
-  extents: List<Span> = [],  // each table's lines, from its first row to the end of its last
+  extents: List<Span> = [],         // each table's lines, from its first row to the end of its last
   in_shown_cuts: Set<Int> = Set(),  // the pieces of the tables whose cut shows
   tables: ProofOnly<List<ReadTable>> = proof_only([]),
 }
@@ -169,6 +170,7 @@ pub fn plan_repairs(source: [Line]) -> Plan {
   plan.note_leftovers(leftovers + latest)
   plan.drop_needless_notes(passage)
   plan.note_joined_strays(source)
+  plan.doubts.append(doubts_about_seams(passage, plan.edits, plan.in_shown_cuts, plan.doubts))
   plan.doubts.append(doubts_about_signs(source, plan.edits))
   plan
 }

@@ -358,7 +358,9 @@ pub spec fn runs_words_together(passage: [Shape], edits: [Edit], at: Int) -> Boo
 
 // Whether a note about a joined row has this line and the one above.
 pub spec fn names_join(all_doubts: [Doubt], at: Int) -> Bool {
-  any doubt in all_doubts { doubt.reason.subject is :joined_row and doubt.first < at < doubt.end }
+  any doubt in all_doubts {
+    doubt.reason.subject is :joined_row and doubt.first < at < doubt.end
+  }
 }
 
 pub spec fn has_no_columns(passage: [Shape]) -> Bool {
