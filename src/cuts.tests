@@ -245,13 +245,15 @@ fn unquoted_words(text: Str) -> List<Text> {
 test "no label changes a word of a table that ends in amounts, and it's left alone or named" {
   set_time_limit(120s)
   ruling = each(Ruling.all)
+  sign_off = each("", ">Thanks, Bob\n")
   for seed in 0..200 {
     var rng = random.new(seed)
     var rows = draw_orders_ending_in(edit rng, ["Total", "Tax", "Qty", "Due"]).ruled(ruling)
     rows[0] = [copy rows[0], rows[0].upper_ascii(), rows[0].lower_ascii()][seed % 3]
     labeled = with_labels(edit rng, rows, if ruling is :unruled { 1 } else { 2 })
-    result = mend.mend(quoted(labeled))
-    expect unquoted_words(result.text.utf8_lossy()) == unquoted_words(quoted(labeled))
+    email = quoted(labeled) + sign_off
+    result = mend.mend(email)
+    expect unquoted_words(result.text.utf8_lossy()) == unquoted_words(email)
     expect silently_wrong(labeled, result) == []
   }
 }
@@ -289,6 +291,21 @@ test "an indented line under the table doesn't make pieces of its labels" {
     > Credit notes
     > 2026-10-13    129ms  27in monitor  A1476     64.81
     >  sent from my phone
+    """
+  expect mended(labeled) == labeled
+}
+
+test "the space after a label's quotation mark doesn't show a cut, though another line lacks it" {
+  labeled = """
+    > Invoice    Host                Qty   Price     Total
+    > INV-14820  db-33.example.net     5  349.88  1,749.40
+    > Disputed
+    > INV-28110  web-33.example.net   12  699.63  8,395.56
+    > Open invoices
+    > INV-51755  web-35.example.net    5  652.22  3,261.10
+    > Credit notes
+    > INV-71559  web-26.example.net    2  849.35  1,698.70
+    >Thanks, Bob
     """
   expect mended(labeled) == labeled
 }
