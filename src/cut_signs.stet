@@ -6,13 +6,21 @@ import ./shapes { Shape, Word }
 
 // `reading` has each piece where the cut would put it.
 pub fn cut_shows(source: [Line], passage: [Shape], reading: [Row]) -> Bool {
+  margin = if is_prefix_space_measured(source, passage, reading) { 1 } else { 0 }
   has_split_title(reading) or reading.any(row => {
     any at in 1..row.pieces.size {
       line = row.first + at
       ends_with_space(source[line - 1], passage[line - 1])
-        or begins_with_space(passage[line])
+        or first_word_start(passage[line]) > margin
         or splits_rule_or_number(row.pieces[at - 1], row.pieces[at])
     }
+  })
+}
+
+// The space after the marks is measured as text if another line of the passage lacks it.
+fn is_prefix_space_measured(source: [Line], passage: [Shape], reading: [Row]) -> Bool {
+  reading.all(row => every at in row.first..row.end() {
+    source[at].has_space_after_marks() and not passage[at].has_spaced_prefix
   })
 }
 
@@ -21,7 +29,7 @@ fn ends_with_space(line: Line, shape: Shape) -> Bool {
   line.trailer.has(' ') or (shape.words.last()?.end else 0) < shape.end
 }
 
-fn begins_with_space(shape: Shape) -> Bool { (shape.words.first()?.start else shape.end) > 0 }
+fn first_word_start(shape: Shape) -> Int { shape.words.first()?.start else shape.end }
 
 // A rule that only wrapped at one of its gaps doesn't meet its piece.
 fn splits_rule_or_number(above: Shape, piece: Shape) -> Bool {

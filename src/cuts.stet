@@ -80,7 +80,7 @@ fn read_as_cut(source: [Line], passage: [Shape], found: Table) -> CutTable? {
     return CutTable { reading, is_sure: true }
   }
 
-  if undo_trimmed_cuts(passage, without_false_anchors(passage, found), width) is some(cut) {
+  if undo_trimmed_cuts(source, passage, without_false_anchors(passage, found), width) is some(cut) {
     return cut
   }
 
@@ -94,7 +94,7 @@ fn read_as_cut(source: [Line], passage: [Shape], found: Table) -> CutTable? {
 
 // Lines that lost their trailing spaces don't show where they were cut. The longest may fall short
 // of the width too, if that was in a gap.
-fn undo_trimmed_cuts(passage: [Shape], found: Table, longest: Int) -> CutTable? {
+fn undo_trimmed_cuts(source: [Line], passage: [Shape], found: Table, longest: Int) -> CutTable? {
   from passage
   proved require found.has_sane_bounds()
   claim if result is some(cut) { are_cut_rows(passage, found, cut.reading) }
@@ -106,6 +106,10 @@ fn undo_trimmed_cuts(passage: [Shape], found: Table, longest: Int) -> CutTable? 
 
   for width in longest..=longest + (if has_indent { usual_gap } else { 0 }) {
     reading = grid_cut_at(passage, found, width) else continue
+
+    // The indent may be a prefix's or a signature's, and a wider cut makes a cell of any label.
+    could_be_labeled = width > longest and reading.any(row => not row.is_joined())
+    if could_be_labeled and not cut_shows(source, passage, reading) { return none }
     if is_plainly_cut_at(reading, width) { return CutTable { reading, is_sure: true } }
     may_split = reading.any(splits_word)
     if not may_split and not has_indent { return none }
