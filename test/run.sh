@@ -45,6 +45,20 @@ quote < uncut > original
 fold -w 54 uncut | quote > broken
 (ulimit -t 30; expect_mended)
 
+# Here the rows all end at one place, and the lines under them are only labels.
+awk 'BEGIN {
+  format = "%-8s  %-18s  %-16s  %10s\n"
+  printf format, "Order", "Customer", "Host", "Total"
+  for (i = 1; i <= 20000; i++) {
+    if (i % 10 == 5) print 1900 + i % 127
+    printf format, "A" 10000 + i, (i % 3 ? "Acme Ltd" : "Bolt and Sons"), "db-" i % 89 ".example",
+      1000 + i % 5000 ".50"
+  }
+}' | quote > labeled
+(ulimit -t 30; "$PROGRAM" labeled > out 2> notes)
+cmp labeled out
+test "$(grep -c 'left alone' notes)" -eq 2000
+
 # An unpadded table with bars is intact, however long it is.
 awk 'BEGIN { for (i = 1; i <= 20000; i++) print i % 977 "|" i * 37 % 1000 ".69|" i % 5000 ".36" }' > original
 cp original broken
