@@ -1,7 +1,9 @@
 # Notes
 
 ## Open questions
-None.
+- A label that's indented, as in a table that's indented as a whole, "begins with a space". So by rule
+  22 it shows a cut, and can be joined with no note. Should an indent that the rows share not count?
+  For now it does, since a cut in a gap looks the same.
 
 ## Rules that must always hold
 1. Nothing that anyone wrote is lost, added or reordered. Only whitespace, line breaks and
@@ -127,11 +129,17 @@ None.
   column: any word among numbers, or one in lowercase unless the whole column is, and has a title.
 - A row is named if its break may have been inside a word: after a hyphen, or where the table could
   as well have been cut at a fixed width.
-- A table that was cut at a fixed width goes back exactly, even without its trailing spaces, if three
-  or more rows were cut and every cell then lines up under a title. Without those spaces, the halves of
-  a word are joined with no note if a rule runs across the cut, or their column holds amounts, dates or
-  codes. Otherwise the rows are named, and the halves stay apart unless a title was split or the table
-  would be out of order.
+- Unless rule 22 forbids it, a table that was cut at a fixed width goes back exactly, even without its
+  trailing spaces, if three or more rows were cut and every cell then lines up under a title. Without
+  those spaces, the halves of a word are joined if a rule runs across the cut, or their column holds
+  amounts, dates or codes, with no note unless rule 23 asks for one. Otherwise the rows are named, and
+  the halves stay apart unless a title was split or the table would be out of order.
+- In rule 21, a horizontal rule isn't joined to a row either, even a cut cell such as "---".
+- In rule 22, a space that every line of the table has after its `>` marks doesn't begin a piece. A rule
+  runs on if it's split inside a stroke, and not just wrapped at a gap.
+- A title is split if the heading breaks at the width, inside what reads as one word with no digit, such
+  as "Stat" and "us" or "STAT" and "US". It isn't if every row's first line ends in a number, some row
+  has no piece, and another's piece has a letter, as with "Total" above the label "hardware".
 - Even in rule 10's exception, a whole sentence doesn't lengthen a cell. Nor, in any table, is a date or
   a code like the first column's moved to a column that has none like it. Either can still follow a
   word such as "for".

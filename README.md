@@ -121,6 +121,13 @@ A table with `|` is intact, padded or not, if all its lines apart from horizonta
 many, and are alike in whether they begin and end with one. It comes out byte for byte, with no note
 about its rows.
 
+Some gateways cut every long line at one width, even inside a word. Such a cut *shows* if a broken line
+kept a trailing space, a piece begins with a space, a horizontal rule runs on in the next line, a title
+is split, or a number is split beside its point or comma. Where none of those shows it:
+- If every piece, counting the heading's, would only lengthen the last cell above it, the table wasn't
+  cut. The pieces may be labels or wrapped words, and it's left alone or mended as any other.
+- Otherwise it may still be taken for cut, but each row in which two words were run together is named.
+
 One line that would only lengthen the last cell above it can't be told from a shell's prompt or an
 exception in a log. If that would be a table's only join, the table is left byte for byte and the
 line gets a note. So a table whose only break is inside its last cell stays broken. Two or more such
@@ -145,9 +152,16 @@ that row. Whole rows get no such note, nor do three or more neighboring lines wi
   joined as `500ms`, without its sign. A note then says that the `>` may have meant "more than", if
   the row has a space after its own marks.
 - Where a table was cut at a fixed width and lost its trailing spaces, "monit" and "or" look just like
-  "Docking" and "station". Unless a split title, a rule or a column of amounts, dates or codes settles
-  it, the row is named, and may keep a space in its word. In a table with no heading, a split number
-  can rarely pass for two cells with no note.
+  "Docking" and "station". Unless the cut shows, and a split title, a rule or a column of amounts, dates
+  or codes settles it, the row is named, and may keep a space in its word. In a table with no heading, a
+  split number can pass for two cells with no note.
+- A table that was cut inside its last column doesn't go back exactly unless the cut shows. A date such
+  as "2026-10-1" and "5" stays in pieces or gets a space, usually with a note.
+- A wrapped table can pass for a cut one if its last title wrapped too. "872.01 USD" then comes out as
+  `872.01USD`, with a note that it's "unclear whether the break was inside a word".
+- A cut can seem to show where there was none, and then a label or a wrapped word can be joined with no
+  note. That takes an indented label, or a lowercase word right under a title that ends at the width, as
+  in "Item" and "name".
 - A short line under the table can still lengthen the last row's last cell, or fill it if it was empty.
   The row is then named, unless the line begins with a lowercase word or looks like the other rows' last
   cells.
@@ -179,8 +193,7 @@ the rules in NOTES.md.
 ### The email
 - **Nothing is lost (1).** The command prints exactly the input's bytes, in order, apart from
   whitespace and the `>` marks that begin a line. So the `>` of `a -> b` stays, but that of a line
-  such as `>500ms` can go. It's only tested that a join has a note if it could split a word or run
-  two together.
+  such as `>500ms` can go. It's only tested that a join has a note if it could split a word.
 - **Messages stay apart (2).** Lines of different passages are never joined. Without `--requote`,
   every word stays at its quoting level.
 - **Only a joined stray changes level (11).** It joins a row above it that's quoted more deeply, and
@@ -211,6 +224,8 @@ the rules in NOTES.md.
 - **A remark is untouched (10).** It keeps its own line and its prefix. If it's under a table's last
   row, that table joins nothing below it. That leaves out the tables whose rows end as sentences do,
   and the eight lines on each side of them.
+- **Nothing is written on a horizontal rule (21).** No row is made of both a rule and another line that
+  has a letter or a digit. For those outside ASCII, that's only tested.
 - **No table is changed for one line that only lengthens a last cell (7).** After a number, a word
   that lines up with one in every other row counts as a new cell, as a listing's file name does.
 
@@ -234,6 +249,10 @@ runs.
   that a table with `|` has no other note about its rows.
 - **A row that may have lost a "more than" sign has a note that says so (20).** That's any row with a
   space after its last `>` that takes a piece with a digit right after its own.
+- **A row in which two words were run together is named (23),** unless its table's cut was found to
+  show. That's any join with no space, except at a border or in a rule. Telling whether a cut shows is
+  only tested, as are the note's wording and that a table whose pieces add no cell isn't taken for cut
+  without that (22).
 - **Gathering doubts into runs loses none (17).** The runs' counts add up to the number of doubts.
   Every row in a run's range has some doubt, though it may be one with other wording.
 - **If a note can't be written, the exit code isn't 0.**
@@ -254,8 +273,8 @@ neither crashes nor hangs, are only tested too. The tests include made-up emails
 wrapped up to three times, invoices with section labels, neighboring tables, file listings,
 spreadsheets, justified prose, ragged tables, remarks, threads that were quoted before they were
 wrapped, inline replies, a log of 8,000 entries and tables of 20,000 rows, with and without strays.
-Drawn tables are also cut at a fixed width, given empty cells, unpadded bars or a line under them, and
-checked row by row.
+Drawn tables are also cut at a fixed width, given empty cells, unpadded bars, labels under their amounts
+or a line under them, and checked row by row.
 
 A guess can be wrong. The usual mistake is a short line right under a long row, which looks just
 like that row's overflow or its missing last cell. Pasted code with aligned comments is the
