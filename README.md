@@ -111,7 +111,7 @@ Where only some lines have a space after their last `>`, a table is measured wit
 mended in the way that lines its rows up. So `> 99` above `>100` keeps its space.
 
 Two kinds of line are never joined to the line above, wherever they would fit. NOTES.md defines them,
-in rules 9 and 10:
+in rules 8 and 9:
 - *Whole rows* are three neighboring lines with the same kinds of cells, as in a log with unpadded
   fields or a table that was lined up by eye.
 - A *remark* is a question or a sentence among the rows. Under the last row it ends the table. The
@@ -173,10 +173,18 @@ that row. Whole rows get no such note, nor do three or more neighboring lines wi
 - A row that has only its first cell looks like a piece, so it can be noted or joined as one. A reply
   with as many marks as the table can be taken for the empty cell above it.
 - Wrapped spreadsheet rows aren't reliably mended.
-- Only `>` is a quotation mark, and not "| " or "Ann> ".
+- Only `>` is a quotation mark. A table that's quoted by name ("Ann> "), or a spaced one that's quoted
+  with "| ", is left with no note.
+- Labels that are indented by one space can be added to the rows above them, with no note.
+- A label such as "in stock" passes for a piece that's tied on. One that's taken for a row's empty last
+  cell is noted only if it's a close call.
+- A wrapped row with no neighbors is left with no note. So is a table where every row's second half lines
+  up under its first, which is taken to have two lines to a record.
+- Lines are joined and never split, so rows that were run together into a paragraph stay that way.
+- MIME, quoted-printable and HTML aren't decoded.
 - A piece that looks like a whole row can be left with no note.
 - A table whose every row broke into halves with the same `|` bars passes for intact, and has no note.
-- Ragged rows can still be joined if they aren't whole rows by rule 9: if there are only two, or all
+- Ragged rows can still be joined if they aren't whole rows by rule 8: if there are only two, or all
   their cells have letters, or none does.
 
 ## What's proved
@@ -196,14 +204,14 @@ the rules in NOTES.md.
   such as `>500ms` can go. It's only tested that a join has a note if it could split a word.
 - **Messages stay apart (2).** Lines of different passages are never joined. Without `--requote`,
   every word stays at its quoting level.
-- **Only a joined stray changes level (11).** It joins a row above it that's quoted more deeply, and
+- **Only a joined stray changes level (10).** It joins a row above it that's quoted more deeply, and
   that hasn't yet reached one of the table's columns or borders. It's only tested that this is the
   closing border, or the heading's last column. A reply can be taken for such a stray.
-- **Some strays are always refused (12, 13).** None is joined if it's a remark, if it lacks its row's
+- **Some strays are always refused (10, 11).** None is joined if it's a remark, if it lacks its row's
   space after the last `>`, or if no other row of its table takes one. A stray that's left in the
   table's passage comes out byte for byte, and nothing is joined to it. It's only tested that the
-  option changes nothing if no stray is joined (15).
-- **Some prose and some intact tables are always left alone (3, 4):**
+  option changes nothing if no stray is joined (11).
+- **Some prose and some intact tables are always left alone (3):**
   - An email that comes out with as many lines as it had is unchanged, byte for byte.
   - What becomes of a passage depends on its own lines alone, whatever is mended elsewhere.
   - A passage is unchanged if no line has two cells. That includes any whose lines all have a letter,
@@ -212,63 +220,63 @@ the rules in NOTES.md.
     A passage that's all such lines is unchanged.
   - So is a passage of three or more lines that have equally many tabs inside them, at least one, as
     a spreadsheet's rows do.
-  - So is a passage that's one intact table with `|` (18), of two or more rows. Such a table is also
+  - So is a passage that's one intact table with `|`, of two or more rows. Such a table is also
     untouched among other lines, but finding it there is only tested.
   - A table's joins stay within eight lines of its rows, and never take a sentence, a sign-off or a
     count from above its first row or under its last.
   - A line that takes no part in a join can only have its prefix respelled, and only inside a table
     that had a row joined.
-- **Whole rows stay apart (9).** Where three neighboring lines of a passage have the same kinds of
-  cells, as rule 9 defines that, none is joined to the line above it. This doesn't protect rows that
+- **Whole rows stay apart (8).** Where three neighboring lines of a passage have the same kinds of
+  cells, as rule 8 defines that, none is joined to the line above it. This doesn't protect rows that
   have wrapped pieces between them.
-- **A remark is untouched (10).** It keeps its own line and its prefix. If it's under a table's last
+- **A remark is untouched (9).** It keeps its own line and its prefix. If it's under a table's last
   row, that table joins nothing below it. That leaves out the tables whose rows end as sentences do,
   and the eight lines on each side of them.
-- **Nothing is written on a horizontal rule (21).** No row is made of both a rule and another line that
+- **Nothing is written on a horizontal rule (14).** No row is made of both a rule and another line that
   has a letter or a digit. For those outside ASCII, that's only tested.
-- **No table is changed for one line that only lengthens a last cell (7).** After a number, a word
+- **No table is changed for one line that only lengthens a last cell (6).** After a number, a word
   that lines up with one in every other row counts as a new cell, as a listing's file name does.
 
 ### The notes
 A *doubt* is the tool's finding that some lines need a note. Repeated doubts are then gathered into
 runs.
 
-- **Every doubt within a passage has a note (6),** with its wording. The note gives just the doubt's
+- **Every doubt within a passage has a note (5),** with its wording. The note gives just the doubt's
   input lines, or else is a run that covers them. "Requoted" and "no full row" notes are never runs.
-- **Each line that changed level is listed in a "requoted" note (14).** It's only tested that a table
+- **Each line that changed level is listed in a "requoted" note (12).** It's only tested that a table
   has one such note, with the right ranges and no other lines.
-- **A piece that's left has a "left alone" note (8).** That's for the lines between a mended table's
+- **A piece that's left has a "left alone" note (7).** That's for the lines between a mended table's
   rows, and the one right under the last, within the passage. It leaves out:
   - a line that lines up as a row, looks like a whole row or a spreadsheet's, has the same `|` bars as
     the rest of its table, or is a horizontal rule
   - a line under a full row that had room for its first word
   - under the last row, prose, a new heading and a single capitalized word
-- **Within a passage, some lines are never doubted as pieces (9, 14, 18):** a whole row, a requoted
+- **Within a passage, some lines are never doubted as pieces (3, 8, 12):** a whole row, a requoted
   line, a line of an intact table with `|`, and any of three neighboring lines with equally many tabs.
   A run's range can still cover one, though it's tested not to cover a requoted line. It's only tested
   that a table with `|` has no other note about its rows.
-- **A row that may have lost a "more than" sign has a note that says so (20).** That's any row with a
+- **A row that may have lost a "more than" sign has a note that says so (5).** That's any row with a
   space after its last `>` that takes a piece with a digit right after its own.
-- **A row in which two words were run together is named (23),** unless its table's cut was found to
+- **A row in which two words were run together is named (5),** unless its table's cut was found to
   show. That's any join with no space, except at a border or in a rule. Telling whether a cut shows is
   only tested, as are the note's wording and that a table whose pieces add no cell isn't taken for cut
-  without that (22).
-- **Gathering doubts into runs loses none (17).** The runs' counts add up to the number of doubts.
+  without that (15).
+- **Gathering doubts into runs loses none (13).** The runs' counts add up to the number of doubts.
   Every row in a run's range has some doubt, though it may be one with other wording.
 - **If a note can't be written, the exit code isn't 0.**
 
 The rest is only tested: that each run is printed once, the notes' order and output line numbers,
-that repeats are gathered at all (16), and that a run lists its pieces where its range doesn't name
+that repeats are gathered at all (13), and that a run lists its pieces where its range doesn't name
 them. So are the notes on pieces outside their row's passage, which include every "(try --requote)",
-and that a joined row with more cells than its heading is named (19).
+and that a joined row with more cells than its heading is named (5).
 
 The claims are on `main` (src/main.stet), `mend` (src/mend.stet), `plan_repairs` (src/repairs.stet)
 and `find_runs` (src/runs.stet), in the terms of src/writing.stet and src/rules.stet.
 
 ## What's only tested
-Choosing the repairs is guesswork. So it's only tested that rows come back aligned (5), behind any
+Choosing the repairs is guesswork. So it's only tested that rows come back aligned (4), behind any
 mix of prefixes, that other prose and other intact tables are left alone, such as one with labels or
-empty cells, and that a doubtful row is seen to be so (6). Reading the input, and that the tool
+empty cells, and that a doubtful row is seen to be so (5). Reading the input, and that the tool
 neither crashes nor hangs, are only tested too. The tests include made-up emails and invoices that are
 wrapped up to three times, invoices with section labels, neighboring tables, file listings,
 spreadsheets, justified prose, ragged tables, remarks, threads that were quoted before they were

@@ -21,7 +21,7 @@ pub spec fn follows_tables(edits: [Edit], all_tables: [ReadTable]) -> Bool {
   }
 }
 
-// Rule 7. A join that's away from the table's rows is no second witness.
+// Rule 6. A join that's away from the table's rows is no second witness.
 pub spec fn ReadTable.rests_on_one_overflow(self) -> Bool {
   joined = @reading.filter(row => row.pieces.size > 1)
   own = joined.filter(row => is_among_rows(@evidence.found, row))
@@ -48,7 +48,7 @@ pub spec fn just_lengthens_last_cell(evidence: Evidence, row: Row) -> Bool {
   }
 }
 
-// Rule 8. Whether the line under the row at `position` is a piece that has to be named, unless it's
+// Rule 7. Whether the line under the row at `position` is a piece that has to be named, unless it's
 // joined after all. That covers the lines between the rows, and the one right under the last.
 pub spec fn leaves_piece(evidence: Evidence, reading: [Row], position: Int) -> Bool {
   above = reading.get(position) else return false
@@ -104,8 +104,8 @@ pub spec fn names_line(all_doubts: [Doubt], at: Int) -> Bool {
   }
 }
 
-// Rules 3 and 4. A table's joins stay within eight lines of its rows, and take neither a sentence
-// that's outside them nor a row of an intact table.
+// Rule 3. A table's joins stay within eight lines of its rows, and take neither a sentence that's
+// outside them nor a row of an intact table.
 pub spec fn ReadTable.spares_the_rest(self, passage: [Shape]) -> Bool {
   found = @evidence.found
   every row in @reading {
@@ -161,7 +161,7 @@ pub spec fn is_sheet(passage: [Shape]) -> Bool {
   passage.size >= 3 and every line in passage { line.tab_count() == passage[0].tab_count() > 0 }
 }
 
-// Rule 18. Apart from horizontal rules, there are two or more lines, and all have the same bars.
+// Rule 3. Apart from horizontal rules, there are two or more lines, and all have the same bars.
 pub spec fn is_barred_table(passage: [Shape]) -> Bool {
   passage.count(line => not line.is_rule) >= 2 and every one in passage {
     every other in passage {
@@ -199,7 +199,7 @@ pub spec fn have_same_columns(above: Shape, below: Shape) -> Bool {
     }
 }
 
-// Rule 9. The line is one of three neighbors that have the same kinds of cells.
+// Rule 8. The line is one of three neighbors that have the same kinds of cells.
 pub spec fn is_whole_row(passage: [Shape], at: Int) -> Bool {
   are_whole_rows(passage, at - 2) or are_whole_rows(passage, at - 1) or are_whole_rows(passage, at)
 }
@@ -240,7 +240,7 @@ pub spec fn needs_no_note(passage: [Shape], at: Int, is_unchanged: Bool) -> Bool
     and (line.is_remark or leftovers.resumes_letter(line))
 }
 
-// Rule 10. The line is a remark, and out of reach of any table whose rows end in sentences.
+// Rule 9. The line is a remark, and out of reach of any table whose rows end in sentences.
 pub spec fn is_spared_remark(passage: [Shape], all_tables: [ReadTable], at: Int) -> Bool {
   passage.get(at) is some(line) and line.is_remark and every each in all_tables {
     found = each.evidence.found
@@ -266,7 +266,7 @@ pub spec fn ReadTable.stops_at_remark(self, passage: [Shape]) -> Bool {
   }
 }
 
-// Rules 11 to 13, for one table.
+// Rules 10 and 11, for one table.
 pub spec fn heeds_refusals(source: [Line], evidence: Evidence, reading: [Row]) -> Bool {
   reading.count(row => takes_stray(source, row)) != 1 and every row in reading {
     takes_only_plausible_strays(source, evidence.passage, row)
@@ -305,14 +305,14 @@ pub spec fn takes_strays_while_unfinished(source: [Line], pattern: Layout, row: 
   }
 }
 
-// Rule 14. Whether a note says that this line was requoted.
+// Rule 12. Whether a note says that this line was requoted.
 pub spec fn lists_line(all_doubts: [Doubt], at: Int) -> Bool {
   any doubt in all_doubts {
     doubt.reason is :requoted and any offset in doubt.listed { doubt.first + offset == at }
   }
 }
 
-// Rule 20. The row has a space after its last `>`, and the piece has a digit right after its own.
+// Rule 5. The row has a space after its last `>`, and the piece has a digit right after its own.
 pub spec fn may_lose_sign(row: Line, piece: Line) -> Bool {
   row.quote.has('>')
     and row.indent.first() == ' '
@@ -333,7 +333,7 @@ pub spec fn names_sign(all_doubts: [Doubt], first: Int, piece: Int) -> Bool {
   }
 }
 
-// Rule 21. No row has both a horizontal rule and a line that someone wrote on.
+// Rule 14. No row has both a horizontal rule and a line that someone wrote on.
 pub spec fn ReadTable.keeps_rules_bare(self, passage: [Shape]) -> Bool {
   every row in @reading {
     every rule in row.first..end_of(row) {
@@ -346,7 +346,7 @@ pub spec fn ReadTable.keeps_rules_bare(self, passage: [Shape]) -> Bool {
   }
 }
 
-// Rule 23. The line is joined with no space at all, and it's no border or rule that it meets.
+// Rule 5. The line is joined with no space at all, and it's no border or rule that it meets.
 pub spec fn runs_words_together(passage: [Shape], edits: [Edit], at: Int) -> Bool {
   edits.get(at) is some(:join(gap))
     and gap.tabs + gap.spaces == 0

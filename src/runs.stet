@@ -9,7 +9,7 @@ pub data Run {
 
 pub fn Run.count(self) -> Int { @starts.size }
 
-// Rule 8 has each piece named. A range does that for its two ends, or if it's all pieces.
+// Rule 7 has each piece named. A range does that for its two ends, or if it's all pieces.
 pub fn Run.needs_list(self) -> Bool {
   @doubt.is_about_piece()
     and @count() > 2
