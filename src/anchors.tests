@@ -1,10 +1,9 @@
 import random
-import ./invoices { line_starts }
 import ./mend
-import ./orders { draw_wide_table, is_named, quoted }
-import ./round_trip { wrap_at_each }
-
-fn mended(email: Str) -> Text { mend.mend(email).text.utf8_lossy() }
+import ./orders { draw_wide_table }
+import ./testing/mailers { quoted, wrap_at_each }
+import ./testing/outcomes { line_starts, mended }
+import ./testing/read_notes { is_named }
 
 test "the last row's fragment is joined, though two of its cells line up with the first columns" {
   broken = """

@@ -1,10 +1,9 @@
 import random { Rng }
-import ./mend { Mended, mend }
-import ./orders { draw_orders, lines_under, quoted }
-import ./read_notes { read_note }
-import ./round_trip { wrap_at_each }
-
-fn untouched(email: Str) -> Mended { Mended { text: email.bytes, has_repairs: false, notes: [] } }
+import ./mend { mend }
+import ./orders { draw_orders, lines_under }
+import ./testing/mailers { quoted, wrap_at_each }
+import ./testing/outcomes { untouched }
+import ./testing/read_notes { read_note }
 
 test "the rows of an unpadded table aren't joined in pairs" {
   email = """

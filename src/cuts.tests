@@ -1,12 +1,9 @@
 import random { Rng }
 import ./mend
-import ./orders as drawn {
-  Ruling, draw_orders, draw_orders_ending_in, draw_wide_table, is_named, quoted, silently_wrong,
-}
-import ./read_notes { named_pieces, read_note }
-import ./round_trip { cut_at, wrap_at_each }
-
-fn mended(email: Str) -> Text { mend.mend(email).text.utf8_lossy() }
+import ./orders as drawn { Ruling, draw_orders, draw_orders_ending_in, draw_wide_table }
+import ./testing/mailers { cut_at, quoted, wrap_at_each }
+import ./testing/outcomes { mended, silently_wrong }
+import ./testing/read_notes { is_named, named_pieces, read_note }
 
 const orders: List<Text> = [
   "Order  Customer          Total  Status       Remarks",

@@ -1,10 +1,10 @@
 import random
 import ./doubts { Reason }
 import ./mend
-import ./orders { cells_of, draw_wide_table, is_named, quoted, silently_wrong }
-import ./round_trip { wrap_at_each }
-
-fn mended(email: Str) -> Text { mend.mend(email).text.utf8_lossy() }
+import ./orders { draw_wide_table }
+import ./testing/mailers { quoted, wrap_at_each }
+import ./testing/outcomes { cells_of, mended, silently_wrong }
+import ./testing/read_notes { is_named }
 
 test "a table whose rows all broke in the same gap is rebuilt, with a note" {
   broken = """

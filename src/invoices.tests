@@ -2,8 +2,9 @@
 // with the mender.
 import random { Rng }
 import ./mend { mend }
-import ./read_notes { named_pieces, read_note }
-import ./round_trip { cut_at, wrap_at_each }
+import ./testing/mailers { cut_at, quoted, wrap_at_each }
+import ./testing/outcomes { line_starts }
+import ./testing/read_notes { named_pieces, read_note }
 
 // Each # in a value stands for any digit.
 table Field | heading: Str | is_numeric: Bool | values: Str {
@@ -46,8 +47,6 @@ pub fn draw_invoices(edit rng: Rng, least_gutter: Int = 2) -> List<Text> {
   rows.map(row => copy row.trim_end())
 }
 
-fn quoted(text: [Text]) -> Text { text.map(line => "> {line}\n").join("") }
-
 // The mender guesses, so these tests hold it to a fixed set of tables.
 test "two or more rows that wrapped inside their last cells all come back" {
   set_time_limit(120s)
@@ -60,19 +59,6 @@ test "two or more rows that wrapped inside their last cells all come back" {
       expect mend(quoted(wrapped)).text.utf8_lossy() == quoted(rows)
     }
   }
-}
-
-fn ink(line: Str) -> Int { line.bytes.count(byte => byte is not ' ' | '>') }
-
-// A line is known by how much was written before it, which no repair changes.
-pub fn line_starts(text: Str) -> List<Int> {
-  var starts = List<Int>(), written = 0
-  for line in text.lines() {
-    starts.push(written)
-    written += ink(line)
-  }
-
-  starts
 }
 
 fn kinds_of_cells(line: Str) -> (Bool, List<Bool>) {

@@ -1,5 +1,5 @@
 import ./mend
-import ./read_notes { named_pieces }
+import ./testing/read_notes { named_pieces }
 
 fn named(email: Str) -> List<Int> { named_pieces(mend.mend(email).notes) }
 

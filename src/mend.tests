@@ -1,4 +1,4 @@
-fn mended(email: Str) -> Text { mend(email).text.utf8_lossy() }
+import ./testing/outcomes { mended }
 
 fn is_left_alone(email: Str) -> Bool { mended(email) == email }
 

@@ -2,9 +2,9 @@ import random
 import ./invoices { draw_invoices }
 import ./mend { mend }
 import ./messages { split_passages }
-import ./read_notes { named_pieces, read_note }
 import ./round_trip { make_table }
-import ./threads { after_replies, as_email, draw_widths }
+import ./testing/mailers { after_replies, as_email, draw_widths }
+import ./testing/read_notes { named_pieces, read_note }
 
 const statement = """
   > Invoice    Date        Customer           Item              Total

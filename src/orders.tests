@@ -1,9 +1,6 @@
 // Draws tables of orders, with their columns in any order and some cells empty. Nothing here shares
 // code with the mender.
 import random { Rng }
-import ./invoices { line_starts }
-import ./mend { Mended }
-import ./read_notes { read_note }
 
 // Each # in a value stands for any digit.
 table Field | heading: Str | is_numeric: Bool | values: Str {
@@ -113,37 +110,6 @@ pub fn draw_wide_table(
     if rows.any(row => row.size > width) { return rows }
   }
 }
-
-pub fn cells_of(line: Str) -> List<Text> {
-  line.split_text("  ").filter(cell => not cell.is_blank()).map(cell => copy cell.trim())
-}
-
-// Any note but these two, which sound tables get too.
-pub fn is_named(notes: [Text], output_line: Int) -> Bool {
-  notes.map(read_note).any(note => {
-    note.output_lines.has(output_line)
-      and not note.wording.starts_with("no full row")
-      and not note.wording.starts_with("requoted")
-  })
-}
-
-// The rows that didn't come back with their own cells, and that no note names.
-pub fn silently_wrong(rows: [Text], mended: Mended) -> List<Text> {
-  text = mended.text.utf8_lossy()
-  output_starts = line_starts(text)
-  row_starts = line_starts(quoted(rows + ["end"]))
-  var wrong = List<Text>()
-  for at, row in rows {
-    first = output_starts.partition_point(start => start <= row_starts[at]) - 1
-    end = output_starts.partition_point(start => start < row_starts[at + 1])
-    if cells_of(text.lines()[first]) == cells_of("> {row}") { continue }
-    if every line in first..end { not is_named(mended.notes, line + 1) } { wrong.push(row) }
-  }
-
-  wrong
-}
-
-pub fn quoted(text: [Text]) -> Text { text.map(line => "> {line}\n").join("") }
 
 pub const lines_under: List<Text> = [
   "07700 900123",

@@ -1,6 +1,5 @@
 import ./mend { mend }
-
-fn mended(email: Str) -> Text { mend(email).text.utf8_lossy() }
+import ./testing/outcomes { mended }
 
 test "a table is mended, though only some lines have a space after their marks" {
   broken = """

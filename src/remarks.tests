@@ -1,7 +1,6 @@
 import ./mend { mend }
-import ./round_trip
-
-fn mended(email: Str) -> Text { mend(email).text.utf8_lossy() }
+import ./testing/mailers { wrap_at_each }
+import ./testing/outcomes { mended }
 
 test "a remark doesn't lengthen the cell above it" {
   broken = """
@@ -128,7 +127,7 @@ test "error messages and questions come back, though their pieces look like rema
     10:00:03  db-17.example.net     api.gateways  The disk is full.
     10:00:04  web-01.example.net    auth.session  Is the key still valid?
     """
-  broken = round_trip.wrap_at_each(intact.lines().map(line => copy line), [each(49, 53)])
+  broken = wrap_at_each(intact.lines().map(line => copy line), [each(49, 53)])
   expect mended(broken.join("\n")) == intact
 }
 

@@ -1,6 +1,5 @@
 import ./mend { Mended, mend }
-
-fn mended(email: Str) -> Text { mend(email).text.utf8_lossy() }
+import ./testing/outcomes { mended }
 
 fn left_with_note(email: Str, line: Int) -> Mended {
   note = "line {line} (input line {line}): left alone, but could belong to the row above"

@@ -2,6 +2,7 @@
 // original. Nothing here shares code with the mender.
 import random { Rng }
 import ./mend { mend }
+import ./testing/mailers { cut_at, wrap, wrap_at_each }
 
 table Field | heading: Str | is_numeric: Bool | values: Str {
   order     | "Order"      | false            | "A-1001;B-2040;C-3977;D-4125"
@@ -46,33 +47,6 @@ pub fn make_table(edit rng: Rng, style: Style) -> List<Text> {
     line = row.join("  ")
     copy line.trim_end()
   })
-}
-
-// Breaks each long line at the last space that fits, and drops the spaces there.
-fn wrap(text: [Text], width: Int) -> List<Text> {
-  var wrapped = List<Text>()
-  for line in text {
-    var rest: Str = line
-    while rest.size > width and rest[..=width].find_last(' ') is some(space) {
-      wrapped.push(rest[..space].trim_end())
-      rest = rest[space..].trim_start()
-    }
-
-    wrapped.push(rest)
-  }
-
-  wrapped
-}
-
-// Breaks each long line at the width, even inside a word, and drops nothing.
-pub fn cut_at(text: [Text], width: Int) -> List<Text> {
-  text.flat_map(line => line.bytes.chunks(width).map(piece => piece.utf8_lossy()))
-}
-
-pub fn wrap_at_each(text: [Text], widths: [Int]) -> List<Text> {
-  var wrapped = copy text
-  for width in widths { wrapped = wrap(wrapped, width) }
-  wrapped
 }
 
 const opening: List<Text> = [

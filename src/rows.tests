@@ -1,8 +1,8 @@
 import random
 import ./lines
 import ./mend { mend }
-import ./orders { draw_wide_table, lines_under, quoted }
-import ./round_trip { wrap_at_each }
+import ./orders { draw_wide_table, lines_under }
+import ./testing/mailers { quoted, wrap_at_each }
 
 const intact = """
   Item                  Shipped on     Price  Status

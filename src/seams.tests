@@ -1,8 +1,9 @@
 import random
-import ./invoices { line_starts }
 import ./mend { mend }
-import ./orders { draw_orders, draw_wide_table, is_named, quoted }
-import ./round_trip { cut_at, wrap_at_each }
+import ./orders { draw_orders, draw_wide_table }
+import ./testing/mailers { cut_at, quoted, wrap_at_each }
+import ./testing/outcomes { line_starts }
+import ./testing/read_notes { is_named }
 
 test "rows whose words were run together are named, if nothing shows the cut" {
   result = mend("""

@@ -1,7 +1,9 @@
 import random
 import ./mend { mend }
-import ./orders { cells_of, draw_orders, quoted }
-import ./read_notes { read_note }
+import ./orders { draw_orders }
+import ./testing/mailers { quoted }
+import ./testing/outcomes { cells_of }
+import ./testing/read_notes { read_note }
 
 test "an inline reply doesn't damage an intact table with empty cells" {
   email = """

@@ -1,28 +1,12 @@
 // Draws threads whose mail programs quote first and wrap afterwards. Nothing here shares code with
 // the mender.
-import random { Rng }
-import ./invoices { draw_invoices, line_starts }
+import random
+import ./invoices { draw_invoices }
 import ./mend { mend }
-import ./read_notes { read_note }
-import ./round_trip { make_table, wrap_at_each }
-
-pub fn draw_widths(edit rng: Rng) -> List<Int> {
-  List.filled_by(rng.between(1, 3), _ => rng.between(64, 78))
-}
-
-pub fn after_replies(row: Str, widths: [Int]) -> List<Text> {
-  var pieces: List<Text> = [row]
-  for width in widths {
-    pieces = pieces.map(piece => "> {piece}")
-
-    // A rule has no space to break at, and no mail program breaks it from its prefix.
-    if row.has(' ') { pieces = wrap_at_each(pieces, [width]) }
-  }
-
-  pieces
-}
-
-pub fn as_email(text: [Text]) -> Text { text.map(line => "{line}\n").join("") }
+import ./round_trip { make_table }
+import ./testing/mailers { after_replies, as_email, draw_widths }
+import ./testing/outcomes { line_starts }
+import ./testing/read_notes { read_note }
 
 fn with_marks(email: Str, level: Int) -> Text {
   as_email(email.lines().map(line => "> ".repeat(level) + line.replace("> ", "")))

@@ -1,6 +1,5 @@
-import ./mend { Mended, mend }
-
-fn untouched(email: Str) -> Mended { Mended { text: email.bytes, has_repairs: false, notes: [] } }
+import ./mend { mend }
+import ./testing/outcomes { untouched }
 
 test "a log's entries aren't joined, though their fields aren't padded" {
   log = """

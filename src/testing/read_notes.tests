@@ -33,3 +33,12 @@ pub fn named_pieces(notes: [Text]) -> List<Int> {
     if listed.is_empty() and range.size <= note.count { range } else { listed }
   })
 }
+
+// Any note but these two, which sound tables get too.
+pub fn is_named(notes: [Text], output_line: Int) -> Bool {
+  notes.map(read_note).any(note => {
+    note.output_lines.has(output_line)
+      and not note.wording.starts_with("no full row")
+      and not note.wording.starts_with("requoted")
+  })
+}
