@@ -1,6 +1,6 @@
 import random
 import ./mend
-import ./orders { draw_wide_table }
+import ./testing/drawn_tables { draw_wide_table }
 import ./testing/mailers { quoted, wrap_at_each }
 import ./testing/outcomes { line_starts, mended }
 import ./testing/read_notes { is_named }

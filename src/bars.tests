@@ -1,6 +1,6 @@
 import random { Rng }
 import ./mend { mend }
-import ./orders { draw_orders, lines_under }
+import ./testing/drawn_tables { draw_orders, lines_under }
 import ./testing/mailers { quoted, wrap_at_each }
 import ./testing/outcomes { untouched }
 import ./testing/read_notes { read_note }

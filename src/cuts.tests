@@ -1,6 +1,6 @@
 import random { Rng }
 import ./mend
-import ./orders as drawn { Ruling, draw_orders, draw_orders_ending_in, draw_wide_table }
+import ./testing/drawn_tables { Ruling, draw_orders, draw_orders_ending_in, draw_wide_table }
 import ./testing/mailers { cut_at, quoted, wrap_at_each }
 import ./testing/outcomes { mended, silently_wrong }
 import ./testing/read_notes { is_named, named_pieces, read_note }

@@ -1,7 +1,7 @@
 import random
 import ./doubts { Reason }
 import ./mend
-import ./orders { draw_wide_table }
+import ./testing/drawn_tables { draw_wide_table }
 import ./testing/mailers { quoted, wrap_at_each }
 import ./testing/outcomes { cells_of, mended, silently_wrong }
 import ./testing/read_notes { is_named }

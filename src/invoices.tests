@@ -1,51 +1,10 @@
-// Draws invoice tables like those that customers paste, and wraps them. Nothing here shares code
-// with the mender.
+// Tries the mender on drawn invoices, intact or wrapped, with other lines among their rows.
 import random { Rng }
 import ./mend { mend }
+import ./testing/drawn_tables { Field, draw_invoices, draw_value, invoice_fields }
 import ./testing/mailers { cut_at, quoted, wrap_at_each }
 import ./testing/outcomes { line_starts }
 import ./testing/read_notes { named_pieces, read_note }
-
-// Each # in a value stands for any digit.
-table Field | heading: Str | is_numeric: Bool | values: Str {
-  invoice   | "Invoice"    | false            | "INV-#####"
-  date      | "Date"       | false            | "2026-10-1#;2026-02-0#"
-  customer  | "Customer"   | false            | "Globex;Wingtip;Tailspin Toys;Bolt and Sons;Initech Europe GmbH"
-  host      | "Host"       | false            | "db-##.example.net;web-##.example.net;cache-##.example.net"
-  item      | "Item"       | false            | "SSD 2TB;Rack rails;27in monitor;Docking station;Toner cartridge black"
-  quantity  | "Qty"        | true             | "#;##;###"
-  price     | "Price"      | true             | "##.##;###.##"
-  total     | "Total"      | true             | "###.##;#,###.##"
-  status    | "Status"     | false            | "OK;Paid;Overdue;Waiting for courier;Damaged in transit;Refund requested"
-}
-
-fn draw_value(edit rng: Rng, field: Field) -> Text {
-  values = field.values.split(';').list()
-  var value = ""
-  for c in values[rng.below(values.size)].chars {
-    if c == '#' { value.add_int(1 + rng.below(9)) } else { value.push_char(c) }
-  }
-
-  value
-}
-
-// Every table begins with Invoice and ends with Status.
-pub fn draw_invoices(edit rng: Rng, least_gutter: Int = 2) -> List<Text> {
-  var rows = List<Text>.filled(rng.between(4, 13), "")
-  gutter = " ".repeat(least_gutter + rng.below(2))
-  for field in Field.all {
-    if field is not :invoice | :status and rng.below(4) == 0 { continue }
-    var cells: List<Text> = [field.heading]
-    for _ in 1..rows.size { cells.push(draw_value(edit rng, field)) }
-    width = cells.map(cell => cell.size).max() else 0
-    for at, cell in cells {
-      rows[at] += (if field.is_numeric { cell.pad_start(width) } else { cell.pad_end(width) })
-        + gutter
-    }
-  }
-
-  rows.map(row => copy row.trim_end())
-}
 
 // The mender guesses, so these tests hold it to a fixed set of tables.
 test "two or more rows that wrapped inside their last cells all come back" {
@@ -187,7 +146,7 @@ test "a spreadsheet is untouched, even with empty cells and prose around it" {
   set_time_limit(120s)
   for seed in 0..150 {
     var rng = random.new(seed)
-    fields = rng.sample(Field.all, rng.between(2, 8))
+    fields = rng.sample(invoice_fields, rng.between(2, 8))
     var rows: List<Text> = ["Here they are:", fields.map(field => field.heading).join("\t")]
     for _ in 0..rng.between(3, 10) {
       var row = draw_value(edit rng, fields[0]) + "\t" + draw_value(edit rng, fields[1])
@@ -281,11 +240,12 @@ test "whole rows are untouched and get no note, however wide their gaps are" {
   spread = each(1, 3, 9)
   for seed in 0..100 {
     var rng = random.new(seed), email = ""
-    var fields = rng.sample(Field.all, rng.between(0, 4)) + [Field.status, Field.total]
+    var fields =
+      rng.sample(invoice_fields, rng.between(0, 4)) + [Field.invoice_status, Field.invoice_total]
     rng.shuffle(edit fields)
 
     // Whole rows' first words all have a digit or none does, which isn't so of the items.
-    fields = rng.sample(Field.all.filter(field => field is not :item), 1) + fields
+    fields = rng.sample(invoice_fields.filter(field => field is not :billed_item), 1) + fields
     for row in 0..rng.between(4, 10) {
       email += if rng.below(4) == 0 { ">" } else { "> " }
       for at, field in fields {
@@ -375,7 +335,7 @@ test "a space that lines up a first column of numbers isn't taken for part of th
 }
 
 fn draw_sheet(edit rng: Rng) -> List<Text> {
-  fields = rng.sample(Field.all, rng.between(2, 8))
+  fields = rng.sample(invoice_fields, rng.between(2, 8))
   var rows: List<Text> = [fields.map(field => field.heading).join("\t")]
   for _ in 0..rng.between(2, 10) {
     rows.push(fields.map(field => draw_value(edit rng, field)).join("\t"))

@@ -1,8 +1,7 @@
 import random
-import ./invoices { draw_invoices }
 import ./mend { mend }
 import ./messages { split_passages }
-import ./round_trip { make_table }
+import ./testing/drawn_tables { Style, draw_invoices, draw_shipments }
 import ./testing/mailers { after_replies, as_email, draw_widths }
 import ./testing/read_notes { named_pieces, read_note }
 
@@ -172,12 +171,12 @@ test "each note stands for the next so many of its wording, and no piece goes un
 
 test "the rows that lost their marks get one note for each stretch of them, after any replies" {
   set_time_limit(120s)
-  style = each(round_trip.Style.all)
+  style = each(Style.all)
   var whole_tables = 0
   for seed in 0..100 {
     var rng = random.new(seed), text = List<Text>(), row_lines = List<Int>()
     widths = draw_widths(edit rng)
-    for row in make_table(edit rng, style) {
+    for row in draw_shipments(edit rng, style) {
       if not row.contains("---") { row_lines.push(text.size + 1) }
       text += after_replies(row, widths)
     }

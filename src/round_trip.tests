@@ -2,52 +2,8 @@
 // original. Nothing here shares code with the mender.
 import random { Rng }
 import ./mend { mend }
+import ./testing/drawn_tables { Style, draw_shipments, pick }
 import ./testing/mailers { cut_at, wrap, wrap_at_each }
-
-table Field | heading: Str | is_numeric: Bool | values: Str {
-  order     | "Order"      | false            | "A-1001;B-2040;C-3977;D-4125"
-  customer  | "Customer"   | false            | "Acme Ltd;Bolt and Sons;Cogs Inc.;Dynamo;Eastern Trading Co"
-  quantity  | "Qty"        | true             | "1;7;15;42;380;2500"
-  price     | "Unit price" | true             | "0.99;3.50;12.00;480.25;19999.00"
-  date      | "Date"       | false            | "2027-01-04;2027-03-19;2027-11-30"
-  status    | "Status"     | false            | "Open;Shipped;Backordered;Lost"
-  host      | "Host"       | false            | "db1;web-frontend-2;mail.example.com"
-  remarks   | "Remarks"    | false            | "paid;no answer;stops after page two;waiting on parts from abroad"
-}
-
-pub type Style = plain | underlined | boxed
-
-pub fn make_table(edit rng: Rng, style: Style) -> List<Text> {
-  fields = rng.sample(Field.all, rng.between(5, 8))
-  var rows: List<List<Text>> = [fields.map(field => copy field.heading)]
-  for _ in 0..rng.between(3, 8) {
-    rows.push(fields.map(field => {
-      values = field.values.split(';').list()
-      copy values[rng.below(values.size)]
-    }))
-  }
-
-  var dashes = List<Text>()
-  for at, field in fields {
-    width = rows.map(row => row[at].size).max() else 0
-    dashes.push("-".repeat(width))
-    for edit row in rows {
-      row[at] = if field.is_numeric { row[at].pad_start(width) } else { row[at].pad_end(width) }
-    }
-  }
-
-  if style is :boxed {
-    rule: List<Text> = ["+-{dashes.join("-+-")}-+"]
-    boxed = rows.map(row => "| {row.join(" | ")} |")
-    return rule + boxed[..1] + rule + boxed[1..] + rule
-  }
-
-  if style is :underlined { rows.insert(1, dashes) }
-  rows.map(row => {
-    line = row.join("  ")
-    copy line.trim_end()
-  })
-}
 
 const opening: List<Text> = [
   "We went through all of the open orders again this morning.  These are the ones that are wrong:",
@@ -69,7 +25,7 @@ fn words_by_line(text: Str) -> List<Text> {
 
 test "an intact table and the prose around it are left alone" (seed: u32, style: Style) {
   var rng = random.new(seed)
-  email = quoted_letter(make_table(edit rng, style), [76, 70])
+  email = quoted_letter(draw_shipments(edit rng, style), [76, 70])
   mended = mend(email)
   expect mended.text.utf8_lossy() == email
   expect not mended.has_repairs and mended.notes == []
@@ -77,7 +33,7 @@ test "an intact table and the prose around it are left alone" (seed: u32, style:
 
 test "a sentence whose words line up with a border by chance isn't a row with a piece left over" {
   var rng = random.new(2262159624)
-  expect mend(quoted_letter(make_table(edit rng, :boxed), [76, 70])).notes == []
+  expect mend(quoted_letter(draw_shipments(edit rng, :boxed), [76, 70])).notes == []
 }
 
 const odd_words: List<Text> = [
@@ -87,7 +43,7 @@ const odd_words: List<Text> = [
 
 test "one line of any words never changes a table of full rows" (seed: u32, style: Style) {
   var rng = random.new(seed)
-  var rows = make_table(edit rng, style)
+  var rows = draw_shipments(edit rng, style)
   odd_line = rng.sample(odd_words, rng.between(1, 3)).join(" ")
   rows.insert(1 + rng.below(rows.size), odd_line)
   email = quoted_letter(rows, [76])
@@ -96,7 +52,7 @@ test "one line of any words never changes a table of full rows" (seed: u32, styl
 
 test "such a line is named if it's between rows, and had no room above" (seed: u32, style: Style) {
   var rng = random.new(seed)
-  var rows = make_table(edit rng, style)
+  var rows = draw_shipments(edit rng, style)
   words = rng.sample(odd_words, rng.between(1, 3))
   at = 1 + rng.below(rows.size - 1)
   rows.insert(at, words.join(" "))
@@ -114,7 +70,7 @@ test "nearly all wrapped tables get their rows back, and the others get a note" 
   var wrong = 0
   for seed in 0..90 {
     var rng = random.new(seed)
-    rows = make_table(edit rng, Style.all[seed % 3])
+    rows = draw_shipments(edit rng, Style.all[seed % 3])
     first_width = rng.between(68, 78)
     widths = List.filled_by(replies, reply => first_width - 4 * reply)
     original = quoted_letter(rows, widths)
@@ -155,7 +111,7 @@ const scraps: List<Text> = [
 test "a damaged table never crashes the mender" (seed: u32, style: Style, damage: u8) {
   set_time_limit(120s)
   var rng = random.new(seed)
-  rows = make_table(edit rng, style)
+  rows = draw_shipments(edit rng, style)
   var email = wrap(rows, rng.between(30, 78)).join("\n").into_bytes()
   for _ in 0..damage / 8 {
     at = rng.below(email.size)
@@ -168,7 +124,7 @@ test "a damaged table never crashes the mender" (seed: u32, style: Style, damage
 test "nor does any scrap in place of any line, however the table was broken" {
   set_time_limit(120s)
   var rng = random.new(1)
-  var rows = make_table(edit rng, each(Style.all))
+  var rows = draw_shipments(edit rng, each(Style.all))
   rows.truncate(4)
   broken = if each(false, true) { cut_at(rows, each(44, 50)) } else { wrap(rows, 50) }
   for at in 0..broken.size {
@@ -178,11 +134,6 @@ test "nor does any scrap in place of any line, however the table was broken" {
         == email.count(byte => byte.is_letter())
     }
   }
-}
-
-fn pick(edit rng: Rng, choices: Str) -> Text {
-  values = choices.split(';').list()
-  values[rng.below(values.size)]
 }
 
 test "no file listing is changed, whatever the widths of its numbers" {

@@ -1,7 +1,7 @@
 import random
 import ./lines
 import ./mend { mend }
-import ./orders { draw_wide_table, lines_under }
+import ./testing/drawn_tables { draw_wide_table, lines_under }
 import ./testing/mailers { quoted, wrap_at_each }
 
 const intact = """

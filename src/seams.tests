@@ -1,6 +1,6 @@
 import random
 import ./mend { mend }
-import ./orders { draw_orders, draw_wide_table }
+import ./testing/drawn_tables { draw_orders, draw_wide_table }
 import ./testing/mailers { cut_at, quoted, wrap_at_each }
 import ./testing/outcomes { line_starts }
 import ./testing/read_notes { is_named }

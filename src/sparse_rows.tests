@@ -1,6 +1,6 @@
 import random
 import ./mend { mend }
-import ./orders { draw_orders }
+import ./testing/drawn_tables { draw_orders }
 import ./testing/mailers { quoted }
 import ./testing/outcomes { cells_of }
 import ./testing/read_notes { read_note }

@@ -1,9 +1,7 @@
-// Draws threads whose mail programs quote first and wrap afterwards. Nothing here shares code with
-// the mender.
+// Tries the mender on drawn threads, whose mail programs quote first and wrap afterwards.
 import random
-import ./invoices { draw_invoices }
 import ./mend { mend }
-import ./round_trip { make_table }
+import ./testing/drawn_tables { draw_invoices, draw_shipments }
 import ./testing/mailers { after_replies, as_email, draw_widths }
 import ./testing/outcomes { line_starts }
 import ./testing/read_notes { read_note }
@@ -33,7 +31,7 @@ test "a thread is mended as it would be with its marks put back by hand" {
   var compared = 0
   for seed in 0..80 {
     var rng = random.new(seed)
-    rows = if is_boxed { make_table(edit rng, :boxed) } else { draw_invoices(edit rng) }
+    rows = if is_boxed { draw_shipments(edit rng, :boxed) } else { draw_invoices(edit rng) }
     widths = draw_widths(edit rng)
     broken = rows.map(row => after_replies(row, widths))
     if broken.count(pieces => pieces.size > 1) < 2 { continue }
@@ -69,7 +67,7 @@ test "replies to a table's full rows are never joined, and the option then chang
   rows_per_reply = each(1, 3)
   for seed in 0..80 {
     var rng = random.new(seed), email = ""
-    rows = if seed % 2 == 0 { make_table(edit rng, :boxed) } else { draw_invoices(edit rng) }
+    rows = if seed % 2 == 0 { draw_shipments(edit rng, :boxed) } else { draw_invoices(edit rng) }
     for at, row in rows {
       email += "> > {row}\n"
       if at > 0 and rng.below(rows_per_reply) == 0 {
