@@ -1,8 +1,13 @@
 // Some gateways cut every long line at one width, even inside a word. Such a cut loses at most the
 // spaces at a line's end, so each piece goes back just where it was.
+//
+// A table is taken for cut if both of these hold:
+// - Three or more rows fit a cut at one width, in one of the ways that `read_as_cut` tries.
+// - The cut shows, or some piece adds a cell (rule 15).
+//
+// seams.stet says which of its rows are then named.
 import ./anchors { without_false_anchors }
 import ./costs
-import ./cut_signs { cut_shows }
 import ./doubts { Doubt }
 import ./fragments { is_next_row, mixes_rule_and_writing }
 import ./grids { could_be_heading, is_grid }
@@ -33,22 +38,127 @@ spec fn is_row_of(passage: [Shape], found: Table, row: Row) -> Bool {
 }
 
 pub data CutTable {
-  reading: List<Row>,
-  is_sure: Bool,  // whether a word that reaches the width is known to go on without a space
+  reading: List<Row>,  // with each piece where the cut would put it
+  shows: Bool,         // whether it has one of rule 15's signs
+  is_sure: Bool,       // whether a word that reaches the width is known to go on without a space
 }
 
-// Returns none if the table wasn't cut in this way.
+fn CutTable.new(
+  source: [Line],
+  passage: [Shape],
+  take reading: List<Row>,
+  is_sure: Bool,
+) -> CutTable {
+  from reading
+
+  shows = cut_shows(source, passage, reading)
+  CutTable { reading, shows, is_sure }
+}
+
+// Returns none if the table isn't taken for cut.
 pub fn undo_cuts(source: [Line], passage: [Shape], found: Table) -> CutTable? {
   from passage
   proved require found.has_sane_bounds()
   claim if result is some(cut) { are_cut_rows(passage, found, cut.reading) }
 
   cut = try read_as_cut(source, passage, found)
-  if cut_shows(source, passage, cut.reading) or adds_cells(passage, cut.reading) {
-    cut
+  if cut.shows or adds_cells(passage, cut.reading) { cut } else { none }
+}
+
+// Tries three ways, the most telling first.
+fn read_as_cut(source: [Line], passage: [Shape], found: Table) -> CutTable? {
+  from passage
+  proved require found.has_sane_bounds()
+  claim if result is some(cut) { are_cut_rows(passage, found, cut.reading) }
+
+  if passage[found.first..found.end].any(line => line.text.has('\t')) { return none }
+  width = try found.anchors.map(at => full_width(source[at], passage[at])).max()
+  is_full = List.filled_by(found.end - found.first, offset => {
+    full_width(source[found.first + offset], passage[found.first + offset]) == width
+  })
+
+  // 1. Every broken line is as wide as the cut, and some need their trailing spaces for that.
+  exact = rows_cut_at(passage, found, width, is_full)
+  if exact is some(reading) and is_partly_padded(reading.filter(row => row.is_joined())) {
+    return CutTable(source, passage, reading, is_sure: true)
+  }
+
+  // 2. The lines lost those spaces, but the columns line up once the pieces are put at the width.
+  if read_trimmed_cut(source, passage, without_false_anchors(passage, found), width) is some(cut) {
+    return cut
+  }
+
+  // 3. Every broken line is as wide as the cut, and the first seems to end inside a title. That
+  // could also be "Item" and "name", over a column of equally long words.
+  reading = try exact
+  if not splits_capitalized_title(try reading.first_where(row => row.is_joined())) { return none }
+  CutTable(source, passage, reading, is_sure: false)
+}
+
+// Lines that lost their trailing spaces don't show where they were cut. The longest may fall short
+// of the width too, if that was in a gap, which leaves some piece indented.
+fn read_trimmed_cut(source: [Line], passage: [Shape], found: Table, longest: Int) -> CutTable? {
+  from passage
+  proved require found.has_sane_bounds()
+  claim if result is some(cut) { are_cut_rows(passage, found, cut.reading) }
+
+  has_indent = has_indented_piece(passage, found)
+  widest = if has_indent { longest + usual_gap } else { longest }
+  (width, reading) = try narrowest_grid(passage, found, longest, widest)
+  cut = CutTable(source, passage, reading, is_sure: false)
+
+  // The indent may be a prefix's or a signature's, and a wider cut makes a cell of any label.
+  could_be_labeled = width > longest and cut.reading.any(row => not row.is_joined())
+  if could_be_labeled and not cut.shows { return none }
+  if is_plainly_cut_at(cut.reading, width) { return CutTable { ..cut, is_sure: true } }
+
+  // Otherwise it has to differ from a wrap, and be the better explanation.
+  may_split = cut.reading.any(splits_word)
+  if (may_split or has_indent) and is_likelier_than_wrap(passage, found, cut.reading) {
+    CutTable { ..cut, is_sure: not may_split }
   } else {
     none
   }
+}
+
+// A wrap starts each piece at the margin.
+fn has_indented_piece(passage: [Shape], found: Table) -> Bool {
+  any at in found.first + 1..found.end {
+    passage[at].start > 0 and not begins_row(passage, found, at)
+  }
+}
+
+// A column of even width also ends every line at one place. But only a cut leaves some lines padded
+// to that place with spaces, and others ending in a word.
+fn is_partly_padded(cut_rows: [Row]) -> Bool {
+  in_words = cut_rows.count(row => row.pieces[0].end == row.pieces[1].start)
+  0 < in_words < cut_rows.size
+    and cut_rows.any(row => row.pieces[0].end != cut_rows[0].pieces[0].end)
+}
+
+// The width could be a column further on, with a space where the lines meet. But not if they meet
+// under one title, and either its rule runs across or the cells are amounts, dates or codes.
+fn is_plainly_cut_at(reading: [Row], width: Int) -> Bool {
+  split = reading.filter(splits_word)
+  heading =
+    heading_of(reading) else return not split.is_empty() and split.all(breaks_beside_separator)
+  if splits_word(heading) and not splits_capitalized_title(heading) { return false }
+  written = reading.filter(row => not row.pieces[0].is_rule).map(with_whole_words)
+  pattern = Layout(written)
+  column = pattern.first_column_past(width)
+  cells = written.flat_map(row => pattern.cells(row.words).filter(cell => cell.column == column))
+  if not cells.any(cell => cell.start() < width) or cells[0].words.size > 1 { return false }
+  if reading.any(row => splits_rule(row, 1)) { return true }
+  cells.all(cell => cell.words.size == 1)
+    and split.any(row => row.pieces[0].words.last() is some(word) and not word.is_plain())
+}
+
+// It is if it splits a title, or if the table would be out of order had it wrapped at its spaces.
+fn is_likelier_than_wrap(passage: [Shape], found: Table, cut: [Row]) -> Bool {
+  if heading_of(cut) is some(heading) and splits_capitalized_title(heading) { return true }
+  choices = gather_evidence(passage, found).choices(found.first, cut[cut.size - 1].end())
+  unwrapped = best_reading(choices)
+  not is_grid(unwrapped.map(row => row.shape())) or crowds_titles(unwrapped)
 }
 
 // Whether some piece would do more than lengthen the last cell above it, as a label or a wrapped
@@ -64,58 +174,126 @@ fn adds_cells(passage: [Shape], reading: [Row]) -> Bool {
   })
 }
 
-fn read_as_cut(source: [Line], passage: [Shape], found: Table) -> CutTable? {
-  from passage
-  proved require found.has_sane_bounds()
-  claim if result is some(cut) { are_cut_rows(passage, found, cut.reading) }
+fn heading_of(reading: [Row]) -> read Row? {
+  top = try reading.first_where(row => not row.pieces[0].is_rule)
+  if could_be_heading(top.pieces[0]) { top } else { none }
+}
 
-  if passage[found.first..found.end].any(line => line.text.has('\t')) { return none }
-  width = try found.anchors.map(at => full_width(source[at], passage[at])).max()
-  is_full = List.filled_by(found.end - found.first, offset => {
-    full_width(source[found.first + offset], passage[found.first + offset]) == width
+// The signs of a cut
+
+// Rule 15. Without one of these signs, lines that fit a cut could as well be labels, or words that
+// wrapped.
+fn cut_shows(source: [Line], passage: [Shape], reading: [Row]) -> Bool {
+  margin = if is_prefix_space_measured(source, passage, reading) { 1 } else { 0 }
+  splits_any_title(reading) or reading.any(row => {
+    any at in 1..row.pieces.size {
+      line = row.first + at
+      ends_with_space(source[line - 1], passage[line - 1])
+        or first_word_start(passage[line]) > margin
+        or splits_rule(row, at)
+        or splits_number(row, at)
+    }
   })
+}
 
-  exact = rows_cut_at(passage, found, width, is_full)
-  if exact is some(reading) and is_partly_padded(reading.filter(row => row.is_joined())) {
-    return CutTable { reading, is_sure: true }
-  }
+// The space after the marks is measured as text if another line of the passage lacks it.
+fn is_prefix_space_measured(source: [Line], passage: [Shape], reading: [Row]) -> Bool {
+  reading.all(row => every at in row.first..row.end() {
+    source[at].has_space_after_marks() and not passage[at].has_spaced_prefix
+  })
+}
 
-  if undo_trimmed_cuts(source, passage, without_false_anchors(passage, found), width) is some(cut) {
-    return cut
-  }
+// A no-break space is part of a line's text, but of none of its words.
+fn ends_with_space(line: Line, shape: Shape) -> Bool {
+  line.trailer.has(' ') or (shape.words.last()?.end else 0) < shape.end
+}
 
-  reading = try exact
-  if splits_a_title(try reading.first_where(row => row.is_joined())) {
-    CutTable { reading, is_sure: false }
-  } else {
-    none
+fn first_word_start(shape: Shape) -> Int { shape.words.first()?.start else shape.end }
+
+// A rule that only wrapped at one of its gaps doesn't meet its piece.
+fn splits_rule(row: Row, at: Int) -> Bool { row.pieces[at - 1].is_rule and touches(row, at) }
+
+// As in "89." and "35". It takes a digit on each side of the separator, since this alone can show
+// a cut.
+fn splits_number(row: Row, at: Int) -> Bool {
+  touches(row, at) and match (row.pieces[at - 1].text, row.pieces[at].text) {
+    ([.., '0'..='9', '.' | ','], ['0'..='9', ..]) => true
+    ([.., '0'..='9'], ['.' | ',', '0'..='9', ..]) => true
+    else => false
   }
 }
 
-// Lines that lost their trailing spaces don't show where they were cut. The longest may fall short
-// of the width too, if that was in a gap.
-fn undo_trimmed_cuts(source: [Line], passage: [Shape], found: Table, longest: Int) -> CutTable? {
-  from passage
-  proved require found.has_sane_bounds()
-  claim if result is some(cut) { are_cut_rows(passage, found, cut.reading) }
+// Looser than `splits_number`, so "No." and "35" pass too. It's only trusted if it holds of every
+// row that splits a word, at its first break.
+fn breaks_beside_separator(row: Row) -> Bool {
+  [head, rest, ..] = row.pieces else return false
+  (head.text.last(), rest.text.first()) is (some('.' | ','), some('0'..='9'))
+    | (some('0'..='9'), some('.' | ','))
+}
 
-  // Only a cut leaves a fragment indented.
-  has_indent = any at in found.first + 1..found.end {
-    passage[at].start > 0 and not begins_row(passage, found, at)
+// As in "Stat" and "us", at the first break of a row whose words so far all have capitals. This
+// chooses a cut over a wrap, so the lowercase piece has to be unlike the other titles.
+fn splits_capitalized_title(row: Row) -> Bool {
+  head = row.pieces[0]
+  head.words.all(word => word.kind is :capital | :bar)
+    and row.pieces.get(1)?.words.first() is some(rest)
+    and rest.kind is :lowercase
+    and rest.start == head.end
+}
+
+// Rule 15's sign, at any break of a heading in any case. It can be that much wider, since it's only
+// asked of a table that already reads as cut.
+fn splits_any_title(reading: [Row]) -> Bool {
+  written = reading.filter(row => not row.pieces[0].is_rule)
+  [heading, ..] = written else return false
+  if heading.pieces[0].has_digit_in_first_word() or are_labeled_numbers(written[1..]) {
+    return false
   }
 
-  for width in longest..=longest + (if has_indent { usual_gap } else { 0 }) {
-    reading = grid_cut_at(passage, found, width) else continue
+  any at in 1..heading.pieces.size {
+    heading.pieces[at - 1].words.last() is some(start)
+      and heading.pieces[at].words.first() is some(rest)
+      and are_one_title(start, rest)
+  }
+}
 
-    // The indent may be a prefix's or a signature's, and a wider cut makes a cell of any label.
-    could_be_labeled = width > longest and reading.any(row => not row.is_joined())
-    if could_be_labeled and not cut_shows(source, passage, reading) { return none }
-    if is_plainly_cut_at(reading, width) { return CutTable { reading, is_sure: true } }
-    may_split = reading.any(splits_word)
-    if not may_split and not has_indent { return none }
-    has_split_title = heading_of(reading) is some(heading) and splits_a_title(heading)
-    if not has_split_title and unwraps_neatly(passage, found, reading) { return none }
-    return CutTable { reading, is_sure: not may_split }
+// As in "Stat" and "us", or "STAT" and "US". But "January" and "2024" begin afresh.
+fn are_one_title(start: Word, rest: Word) -> Bool {
+  text = start.text + rest.text
+  rest.start == start.end
+    and start.kind is not :bar
+    and rest.kind is not :bar
+    and not text.any(byte => byte.is_digit())
+    and (rest.kind is not :capital or not text.any(byte => byte is 'a'..='z'))
+}
+
+// "Total" and "hardware" look like a split title too. But then every row ends in a number without
+// its piece, and only some have words under them, so those aren't units.
+fn are_labeled_numbers(body: [Row]) -> Bool {
+  body.all(row => ends_in_number(row.pieces[0]))
+    and body.any(row => not row.is_joined())
+    and body.any(row => row.pieces.get(1) is some(piece) and piece.lettered_cells().has(true))
+}
+
+fn ends_in_number(line: Shape) -> Bool {
+  line.words.last()?.kind == :number and line.text.last() is some('0'..='9')
+}
+
+// Putting the pieces back
+
+// Returns the first width from `narrowest` to `widest` that gives a grid, and its rows.
+fn narrowest_grid(
+  passage: [Shape],
+  found: Table,
+  narrowest: Int,
+  widest: Int,
+) -> (Int, List<Row>)? {
+  from passage
+  proved require found.has_sane_bounds()
+  claim if result is some((_, all_rows)) { are_cut_rows(passage, found, all_rows) }
+
+  for width in narrowest..=widest {
+    if grid_cut_at(passage, found, width) is some(reading) { return (width, reading) }
   }
 
   none
@@ -145,9 +323,47 @@ fn grid_cut_at(passage: [Shape], found: Table, width: Int) -> List<Row>? {
   none
 }
 
+// `goes_on` says, for each line from the table's first, whether the next one is more of it.
+fn rows_cut_at(passage: [Shape], found: Table, width: Int, goes_on: [Bool]) -> List<Row>? {
+  from passage
+  proved require found.has_sane_bounds()
+  claim if result is some(all_rows) { are_cut_rows(passage, found, all_rows) }
+
+  var reading = List<Row>(), at = found.first
+  while at <= found.last {
+    // The rows so far have just the lines before `at`, and none that must be spared.
+    invariant covers(reading, found.first, at)
+    invariant every done in reading { is_row_of(passage, found, done) and end_of(done) <= at }
+
+    // Any other fragment shows that the lines were wrapped at their spaces.
+    if not (found.is_member(at) or passage[at].is_rule) or is_set_apart(passage, found, at) {
+      return none
+    }
+
+    var row = Row { first: at, pieces: [passage[at]] }
+    while goes_on[at - found.first] {
+      at += 1
+      if at == found.end or found.is_anchor(at) or is_next_row(passage, at) { return none }
+      if mixes_rule_and_writing(row.pieces[0], passage[at]) { return none }
+      if at > found.last and costs.reads_as_prose(passage[at]) { return none }
+      if is_set_apart(passage, found, at) or row.width() > row.pieces.size * width { return none }
+      row.pieces.push(passage[at].moved_to(row.pieces.size * width + passage[at].start))
+    }
+
+    at += 1
+    reading.push(row)
+  }
+
+  if reading.count(row => row.is_joined()) < 3 { none } else { reading }
+}
+
 fn begins_row(passage: [Shape], found: Table, at: Int) -> Bool {
   if passage[at].is_rule { return not passage[at - 1].is_rule }
   found.is_anchor(at) or (found.is_member(at) and not found.is_anchor(at - 1))
+}
+
+fn full_width(line: Line, shape: Shape) -> Int {
+  shape.end + line.trailer.count(byte => byte == ' ')
 }
 
 fn touches(row: Row, at: Int) -> Bool { row.pieces.get(at)?.start == row.pieces[at - 1].end }
@@ -199,97 +415,6 @@ fn crowds_titles(reading: [Row]) -> Bool {
     and rest.words.first()?.kind == :capital
 }
 
-// The width could be a column further on, with a space where the lines meet. But not if they meet
-// under one title, and either its rule runs across or the cells are amounts, dates or codes.
-fn is_plainly_cut_at(reading: [Row], width: Int) -> Bool {
-  split = reading.filter(splits_word)
-  heading = heading_of(reading) else return not split.is_empty() and split.all(splits_at_separator)
-  if splits_word(heading) and not splits_a_title(heading) { return false }
-  written = reading.filter(row => not row.pieces[0].is_rule).map(with_whole_words)
-  pattern = Layout(written)
-  column = pattern.first_column_past(width)
-  cells = written.flat_map(row => pattern.cells(row.words).filter(cell => cell.column == column))
-  if not cells.any(cell => cell.start() < width) or cells[0].words.size > 1 { return false }
-  if reading.any(row => row.pieces[0].is_rule and touches(row, 1)) { return true }
-  cells.all(cell => cell.words.size == 1)
-    and split.any(row => row.pieces[0].words.last() is some(word) and not word.is_plain())
-}
-
-// As in "89." and "35".
-fn splits_at_separator(row: Row) -> Bool {
-  [head, rest, ..] = row.pieces else return false
-  (head.text.last(), rest.text.first()) is (some('.' | ','), some('0'..='9'))
-    | (some('0'..='9'), some('.' | ','))
-}
-
-fn heading_of(reading: [Row]) -> read Row? {
-  top = try reading.first_where(row => not row.pieces[0].is_rule)
-  if could_be_heading(top.pieces[0]) { top } else { none }
-}
-
-// Whether the table is just as orderly if it was wrapped at its spaces.
-fn unwraps_neatly(passage: [Shape], found: Table, cut: [Row]) -> Bool {
-  choices = gather_evidence(passage, found).choices(found.first, cut[cut.size - 1].end())
-  reading = best_reading(choices)
-  is_grid(reading.map(row => row.shape())) and not crowds_titles(reading)
-}
-
-// `goes_on` says, for each line from the table's first, whether the next one is more of it.
-fn rows_cut_at(passage: [Shape], found: Table, width: Int, goes_on: [Bool]) -> List<Row>? {
-  from passage
-  proved require found.has_sane_bounds()
-  claim if result is some(all_rows) { are_cut_rows(passage, found, all_rows) }
-
-  var reading = List<Row>(), at = found.first
-  while at <= found.last {
-    // The rows so far have just the lines before `at`, and none that must be spared.
-    invariant covers(reading, found.first, at)
-    invariant every done in reading { is_row_of(passage, found, done) and end_of(done) <= at }
-
-    // Any other fragment shows that the lines were wrapped at their spaces.
-    if not (found.is_member(at) or passage[at].is_rule) or is_set_apart(passage, found, at) {
-      return none
-    }
-
-    var row = Row { first: at, pieces: [passage[at]] }
-    while goes_on[at - found.first] {
-      at += 1
-      if at == found.end or found.is_anchor(at) or is_next_row(passage, at) { return none }
-      if mixes_rule_and_writing(row.pieces[0], passage[at]) { return none }
-      if at > found.last and costs.reads_as_prose(passage[at]) { return none }
-      if is_set_apart(passage, found, at) or row.width() > row.pieces.size * width { return none }
-      row.pieces.push(passage[at].moved_to(row.pieces.size * width + passage[at].start))
-    }
-
-    at += 1
-    reading.push(row)
-  }
-
-  if reading.count(row => row.is_joined()) < 3 { none } else { reading }
-}
-
-fn full_width(line: Line, shape: Shape) -> Int {
-  shape.end + line.trailer.count(byte => byte == ' ')
-}
-
-// A column of even width also ends every line at one place. But only a cut leaves some lines padded
-// to that place with spaces, and others ending in a word.
-fn is_partly_padded(cut_rows: [Row]) -> Bool {
-  in_words = cut_rows.count(row => row.pieces[0].end == row.pieces[1].start)
-  0 < in_words < cut_rows.size
-    and cut_rows.any(row => row.pieces[0].end != cut_rows[0].pieces[0].end)
-}
-
-// As in "Stat" and "us", in a heading whose other words all have capitals.
-fn splits_a_title(row: Row) -> Bool {
-  head = row.pieces[0]
-  head.words.all(word => word.kind is :capital | :bar)
-    and row.pieces.get(1)?.words.first() is some(rest)
-    and rest.kind is :lowercase
-    and rest.start == head.end
-}
-
-// A split title could also be "Item" and "name", over a column of equally long words.
 pub fn doubts_about_cuts(passage: [Shape], reading: [Row], is_sure: Bool) -> List<Doubt> {
   cut_rows = reading.filter(row => row.is_joined())
 

@@ -1,6 +1,5 @@
 // Decides on the repairs to one passage.
 import ./anchors { without_false_anchors }
-import ./cut_signs { cut_shows }
 import ./cuts { CutTable, undo_cuts }
 import ./doubts { Doubt, doubts_about }
 import ./inference { gather_evidence }
@@ -252,7 +251,7 @@ fn Plan.uncut(
     allowed = shortened(evidence, reading, reading.map(_ => 1))
   }
 
-  if cut_shows(source, passage, reading) {
+  if cut.shows {
     for row in allowed {
       for at in row.first + 1..row.end() { @in_shown_cuts.add(at) }
     }
