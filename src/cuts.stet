@@ -8,7 +8,6 @@
 // seams.stet says which of its rows are then named.
 import ./anchors { without_false_anchors }
 import ./costs
-import ./doubts { Doubt }
 import ./fragments { is_next_row, mixes_rule_and_writing }
 import ./grids { could_be_heading, is_grid }
 import ./inference { gather_evidence }
@@ -413,17 +412,4 @@ fn crowds_titles(reading: [Row]) -> Bool {
     and rest.start == head.end + 1
     and head.words.last()?.kind == :capital
     and rest.words.first()?.kind == :capital
-}
-
-pub fn doubts_about_cuts(passage: [Shape], reading: [Row], is_sure: Bool) -> List<Doubt> {
-  cut_rows = reading.filter(row => row.is_joined())
-
-  // Where prefixes differ, a fragment's first space could as well be the one between two words.
-  is_mixed = reading.any(row => not passage[row.first].has_spaced_prefix)
-  doubtful = cut_rows.filter(row => {
-    not is_sure
-      or (is_mixed and passage[row.first + 1..row.end()].any(line => line.has_spaced_prefix))
-  })
-
-  doubtful.map(row => Doubt { first: row.first, end: row.end(), reason: :maybe_mid_word })
 }

@@ -5,6 +5,7 @@ import ./layout { Cell, Layout }
 import ./lines { Line, is_stray }
 import ./readings
 import ./rows { Choices, Evidence, Row }
+import ./seams { may_break_in_word, suspect_cut }
 import ./shapes { Shape, Word }
 
 // A rival reading that costs at most this much more is a real possibility.
@@ -67,9 +68,7 @@ fn doubts_about_rows(
   endings = intact_endings(evidence, reading)
   could_be_intact = could_be_labeled(evidence, reading)
   is_wrap_sure = has_sure_wrap(reading)
-  may_be_cut = could_be_cut(source, evidence, reading)
-  shows_cut =
-    may_be_cut and reading.any(row => row.is_joined() and evidence.passage[row.first + 1].start > 0)
+  suspected_cut = suspect_cut(source, evidence, reading)
   lacks_titles = evidence.is_guessed and not has_heading(evidence)
   reading.filter_map(chosen => {
     at = chosen.first - start
@@ -83,9 +82,11 @@ fn doubts_about_rows(
         or ends_oddly(evidence, row)
         or may_take_row(evidence, row)
       doubt_of_join(row, choices[at], margins[at + 1..row.end() - start], could_be_shorter)
-        else doubt_of_words(row, if may_be_cut { evidence.wraps.last } else { none })
-        else doubt_of_cells(evidence, row, shows_cut)
-        else doubt_of_phrase(evidence, row, lacks_titles)
+        else if may_break_in_word(evidence.passage, row, suspected_cut) {
+          Reason.maybe_mid_word
+        } else {
+          doubt_of_phrase(evidence, row, lacks_titles)
+        }
     } else {
       is_inside = evidence.found.first < row.first <= evidence.found.last + 1
       doubt_of_line(
@@ -127,60 +128,6 @@ fn doubt_of_join(row: Row, rivals: [Row], margins: [Int?], could_be_shorter: Boo
   if margins.any(is_close) or could_be_shorter { :maybe_separate } else { none }
 }
 
-// A wrap moves a whole word down, so one that belongs before the width shows that nothing was cut.
-// After a hyphen, its place is only a guess.
-fn could_be_cut(source: [Line], evidence: Evidence, reading: [Row]) -> Bool {
-  may_be_trimmed = has_half_word(reading, evidence.wraps.last)
-  reading.all(row => {
-    [head, fragment, ..] = row.pieces else return true
-
-    // A cut would have kept the space before a whole word, unless that was left at a line's end.
-    has_space = (may_be_trimmed and head.end < evidence.wraps.last)
-      or source[row.first].trailer.starts_with(" ")
-      or evidence.passage[row.first + 1].start > 0
-    if begins_phrase(fragment) and not has_space { return false }
-    fragment.start >= evidence.wraps.last or head.may_end_mid_word()
-  })
-}
-
-// Whether some row breaks at the width, after a word that the table has nowhere else.
-fn has_half_word(reading: [Row], width: Int) -> Bool {
-  last_words = reading.filter_map(row => {
-    if row.is_joined() and row.pieces[0].end == width { row.pieces[0].words.last() } else { none }
-  })
-
-  if last_words.is_empty() { return false }
-  others = reading.flat_map(row => row.shape().words.filter(word => word.end != width))
-  vocabulary = Set.of(others.map(word => copy word.text))
-  last_words.any(word => not vocabulary.has(word.text))
-}
-
-// Nothing shows whether there was a space after a hyphen, or at the width of a cut.
-fn doubt_of_words(row: Row, cut_width: Int?) -> Reason? {
-  for at in 1..row.pieces.size {
-    above = row.pieces[at - 1]
-    piece = row.pieces[at]
-    if piece.is_rule or piece.start > above.end + 1 { continue }
-    if above.words.last()?.kind == :bar or piece.words[0].kind is :bar { continue }
-    if above.may_end_mid_word() or (above.end == cut_width and not begins_phrase(piece)) {
-      return :maybe_mid_word
-    }
-  }
-
-  none
-}
-
-// Only a cut leaves fragments indented. Where some are, two cells could be the halves of a word.
-fn doubt_of_cells(evidence: Evidence, row: Row, shows_cut: Bool) -> Reason? {
-  fragment = evidence.passage[row.first + 1]
-  is_split = row.pieces[0].end == evidence.wraps.last and fragment.start == 0
-  if shows_cut and is_split and fragment.words[0].is_running_text() {
-    :maybe_mid_word
-  } else {
-    none
-  }
-}
-
 // A word that was made a cell could as well be the rest of the words before it, unless it suits
 // its column. In lowercase, that takes a title too, if only fragments show the column.
 fn doubt_of_phrase(evidence: Evidence, row: Row, lacks_titles: Bool) -> Reason? {
@@ -206,11 +153,6 @@ fn doubt_of_phrase(evidence: Evidence, row: Row, lacks_titles: Bool) -> Reason? 
   }
 
   none
-}
-
-// As "for courier" does, and the "on" of "station" doesn't.
-fn begins_phrase(piece: Shape) -> Bool {
-  piece.words is [first, second, ..] and first.is_link() and not second.opens_cell
 }
 
 // Whether the row is whole without its last pieces, which could as well be a label or a sentence.
@@ -268,7 +210,7 @@ fn has_sure_wrap(reading: [Row]) -> Bool {
     if row.is_joined() and row.shape().cell_count() > row.pieces[0].cell_count() { return true }
     for at in 1..row.pieces.size {
       piece = row.pieces[at]
-      is_tied = begins_phrase(piece) or row.pieces[at - 1].ends_with_link()
+      is_tied = piece.begins_phrase() or row.pieces[at - 1].ends_with_link()
       if is_tied or seen.has(piece.text) { return true }
       seen.add(piece.text)
     }

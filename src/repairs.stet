@@ -13,7 +13,7 @@ import ./remarks { is_set_apart, with_row_endings }
 import ./rewrite { Edit, Gap, Spacing, end_of_row, is_joined }
 import ./rows { Evidence, Row, end_of }
 import ./rules { ReadTable, follows_tables, names_line }
-import ./seams { doubts_about_seams }
+import ./seams { doubts_about_cut_rows, doubts_about_run_words }
 import ./shapes { Shape, Span, tab_stop }
 import ./signs { doubts_about_signs }
 import ./sparse_rows { with_sparse_rows }
@@ -169,7 +169,7 @@ pub fn plan_repairs(source: [Line]) -> Plan {
   plan.note_leftovers(leftovers + latest)
   plan.drop_needless_notes(passage)
   plan.note_joined_strays(source)
-  plan.doubts.append(doubts_about_seams(passage, plan.edits, plan.in_shown_cuts, plan.doubts))
+  plan.doubts.append(doubts_about_run_words(passage, plan.edits, plan.in_shown_cuts, plan.doubts))
   plan.doubts.append(doubts_about_signs(source, plan.edits))
   plan
 }
@@ -257,7 +257,7 @@ fn Plan.uncut(
     }
   }
 
-  @doubts.append(cuts.doubts_about_cuts(passage, allowed, cut.is_sure))
+  @doubts.append(doubts_about_cut_rows(passage, allowed, cut.is_sure))
   @adopt(source, evidence, allowed)
 }
 

@@ -135,6 +135,11 @@ pub fn Shape.lettered_cells(self) -> List<Bool> {
 
 pub fn Shape.ends_with_link(self) -> Bool { @words.last() is some(word) and word.is_link() }
 
+// As "for courier" does, and the "on" of "station" doesn't.
+pub fn Shape.begins_phrase(self) -> Bool {
+  @words is [first, second, ..] and first.is_link() and not second.opens_cell
+}
+
 // Whether the line is one run of words at the margin, as prose and labels are.
 pub fn Shape.is_plain_text(self) -> Bool { @cell_count() <= 1 and @start <= 1 and not @is_rule }
 
