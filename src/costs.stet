@@ -14,7 +14,8 @@ pub const untitled_cell = 2 * oddity
 const max_alignment_cost = 12
 pub const max_vacancy_cost = 6
 
-pub fn row_cost(pattern: Layout, cells: [Cell], is_heading: Bool) -> Int {
+// The top row may be a heading, so its cells needn't be like the others in their columns.
+pub fn row_cost(pattern: Layout, cells: [Cell], is_top_row: Bool) -> Int {
   var filled = 0, previous: Int? = none
   for cell in cells {
     if cell.column is some(at) and at != previous {
@@ -24,10 +25,10 @@ pub fn row_cost(pattern: Layout, cells: [Cell], is_heading: Bool) -> Int {
   }
 
   vacancies = (pattern.columns.size - filled) * oddity
-  cells_cost(pattern, cells, is_heading) + min(vacancies, max_vacancy_cost)
+  cells_cost(pattern, cells, is_top_row) + min(vacancies, max_vacancy_cost)
 }
 
-fn cells_cost(pattern: Layout, cells: [Cell], is_heading: Bool) -> Int {
+fn cells_cost(pattern: Layout, cells: [Cell], is_top_row: Bool) -> Int {
   var alignment = 0, contents = 0, previous: Int? = none
   for cell in cells {
     at = cell.column else {
@@ -42,7 +43,7 @@ fn cells_cost(pattern: Layout, cells: [Cell], is_heading: Bool) -> Int {
 
     previous = at
     alignment += alignment_cost(pattern.columns[at], cell)
-    if not is_heading {
+    if not is_top_row {
       contents += contents_cost(pattern.columns[at].contents, cell)
     }
   }
@@ -109,8 +110,8 @@ pub fn are_alike(one: [Word], other: [Word]) -> Bool {
 }
 
 // The cost of a line break inside a cell, before `word`.
-pub fn continuation_cost(contents: Contents, word: Word, is_heading: Bool) -> Int {
-  if is_heading {
+pub fn continuation_cost(contents: Contents, word: Word, is_top_row: Bool) -> Int {
+  if is_top_row {
     return if word.kind is :capital { 5 } else { oddity }
   }
 

@@ -15,7 +15,7 @@ import ./layout { Layout }
 import ./lines { Line }
 import ./readings { best_reading }
 import ./remarks { is_set_apart }
-import ./rows { Row, covers, end_of }
+import ./rows { Row, covers, end_of, without_rules }
 import ./rules { has_every_line }
 import ./shapes { Shape, Word }
 import ./tables { Table }
@@ -142,7 +142,7 @@ fn is_plainly_cut_at(reading: [Row], width: Int) -> Bool {
   heading =
     heading_of(reading) else return not split.is_empty() and split.all(breaks_beside_separator)
   if splits_word(heading) and not splits_capitalized_title(heading) { return false }
-  written = reading.filter(row => not row.pieces[0].is_rule).map(with_whole_words)
+  written = without_rules(reading).map(with_whole_words)
   pattern = Layout(written)
   column = pattern.first_column_past(width)
   cells = written.flat_map(row => pattern.cells(row.words).filter(cell => cell.column == column))
@@ -163,7 +163,7 @@ fn is_likelier_than_wrap(passage: [Shape], found: Table, cut: [Row]) -> Bool {
 // Whether some piece would do more than lengthen the last cell above it, as a label or a wrapped
 // word would. This goes by the longest row, since any wider cut is only a guess.
 fn adds_cells(passage: [Shape], reading: [Row]) -> Bool {
-  written = reading.filter(row => not row.pieces[0].is_rule)
+  written = without_rules(reading)
   longest = written.map(row => row.pieces[0].end).max() else return false
   written.any(row => any at in row.first + 1..row.end() {
     passage[at - 1].end + usual_gap <= longest
@@ -174,7 +174,7 @@ fn adds_cells(passage: [Shape], reading: [Row]) -> Bool {
 }
 
 fn heading_of(reading: [Row]) -> read Row? {
-  top = try reading.first_where(row => not row.pieces[0].is_rule)
+  top = try reading.first_where(row => not row.is_rule())
   if could_be_heading(top.pieces[0]) { top } else { none }
 }
 
@@ -243,7 +243,7 @@ fn splits_capitalized_title(row: Row) -> Bool {
 // Rule 15's sign, at any break of a heading in any case. It can be that much wider, since it's only
 // asked of a table that already reads as cut.
 fn splits_any_title(reading: [Row]) -> Bool {
-  written = reading.filter(row => not row.pieces[0].is_rule)
+  written = without_rules(reading)
   [heading, ..] = written else return false
   if heading.pieces[0].has_digit_in_first_word() or are_labeled_numbers(written[1..]) {
     return false
@@ -368,7 +368,7 @@ fn full_width(line: Line, shape: Shape) -> Int {
 fn touches(row: Row, at: Int) -> Bool { row.pieces.get(at)?.start == row.pieces[at - 1].end }
 
 fn splits_word(row: Row) -> Bool {
-  not row.pieces[0].is_rule and any at in 1..row.pieces.size {
+  not row.is_rule() and any at in 1..row.pieces.size {
     are_one_word(row.pieces[at - 1].words.last(), row.pieces[at].words.first())
   }
 }

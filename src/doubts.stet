@@ -131,7 +131,7 @@ fn doubt_of_join(row: Row, rivals: [Row], margins: [Int?], could_be_shorter: Boo
 // A word that was made a cell could as well be the rest of the words before it, unless it suits
 // its column. In lowercase, that takes a title too, if only fragments show the column.
 fn doubt_of_phrase(evidence: Evidence, row: Row, lacks_titles: Bool) -> Reason? {
-  if evidence.is_heading(row.first) and could_be_heading(row.pieces[0]) { return none }
+  if evidence.is_top_row(row.first) and could_be_heading(row.pieces[0]) { return none }
   pattern = evidence.pattern
   for at in 1..row.pieces.size {
     piece = row.pieces[at]
@@ -180,7 +180,7 @@ fn ends_oddly(evidence: Evidence, row: Row) -> Bool {
 // like the first column's. Or it lines up as the rows do, and has such a date or follows their
 // overflow.
 fn may_take_row(evidence: Evidence, row: Row) -> Bool {
-  is_heading = evidence.is_heading(row.first) and could_be_heading(row.pieces[0])
+  is_heading = evidence.is_top_row(row.first) and could_be_heading(row.pieces[0])
   any at in row.first + 1..row.end() {
     line = evidence.passage[at]
     first = Cell { words: line.words[..1], column: none }
@@ -220,7 +220,7 @@ fn has_sure_wrap(reading: [Row]) -> Bool {
 }
 
 fn is_intact(evidence: Evidence, row: Row) -> Bool {
-  not row.is_joined() and not row.pieces[0].is_rule and evidence.found.is_anchor(row.first)
+  not row.is_joined() and not row.is_rule() and evidence.found.is_anchor(row.first)
 }
 
 // The last cells of the rows that needed no repair.

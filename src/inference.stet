@@ -6,7 +6,7 @@ import ./grids { could_be_heading }
 import ./layout { Layout }
 import ./readings { best_reading }
 import ./remarks { is_set_apart }
-import ./rows { Evidence, Row }
+import ./rows { Evidence, Row, without_rules }
 import ./shapes { Shape, Span }
 import ./tables { Table, has_edges_of }
 import ./widths { Widths }
@@ -96,7 +96,7 @@ fn trouble_with(evidence: Evidence, pattern: Layout, stretches: [Span]) -> Int {
 
 // How many cells of the joined rows are in columns that a joined heading has no title for.
 fn count_untitled(reading: [Row]) -> Int {
-  written = reading.filter(row => not row.pieces[0].is_rule)
+  written = without_rules(reading)
   heading = written.first() else return 0
   if not heading.is_joined() or not could_be_heading(heading.pieces[0]) { return 0 }
   written.sum(row => row.columns.count(column => column != 0 and not heading.columns.has(column)))
@@ -185,7 +185,7 @@ fn cost_of_guess(evidence: Evidence, guess: Layout, stretches: [Span], untitled_
   known = evidence.pattern.columns.size
   reaching = reading.filter(row => row.columns.last() is some(some(at)) and at >= known)
   needed = if known > 2 { 2 } else { 3 }
-  if reaching.size < needed or not evidence.is_heading(reaching[0].first) { return none }
+  if reaching.size < needed or not evidence.is_top_row(reaching[0].first) { return none }
   if reaching.count(row => swallows_a_row(evidence, row)) * 2 >= reaching.size { return none }
   if are_labels(evidence, reading, reaching) { return none }
 
@@ -254,5 +254,5 @@ fn is_break_deliberate(evidence: Evidence, at: Int) -> Bool {
   is_full = evidence.found.is_anchor(at - 1) and above.end > evidence.pattern.last_column_start()
   above.is_rule
     or (is_full
-      and (evidence.is_heading(at - 1) or evidence.wraps.had_room(above, evidence.passage[at])))
+      and (evidence.is_top_row(at - 1) or evidence.wraps.had_room(above, evidence.passage[at])))
 }

@@ -49,9 +49,7 @@ pub fn find_leftovers(evidence: Evidence, reading: [Row]) -> List<Int> {
 
 fn is_row(evidence: Evidence, above: Row, line: Shape, is_mended: Bool) -> Bool {
   at = above.end()
-  if line.is_rule {
-    return not above.pieces[0].is_rule or line.end == above.width()
-  }
+  if line.is_rule { return not above.is_rule() or line.end == above.width() }
 
   if evidence.found.is_anchor(at) { return true }
 

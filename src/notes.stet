@@ -1,6 +1,6 @@
 // Words the doubts as notes, which name lines by their numbers in the output and the input.
 import ./doubts { Doubt }
-import ./headings { doubts_about_extra_cells }
+import ./extra_cells { doubts_about_extra_cells }
 import ./lines { Line }
 import ./repairs { Plan }
 import ./requote { requoted_tables }

@@ -188,7 +188,7 @@ fn closing_border(pattern: Layout, table_rows: [Row]) -> Int? {
 
 // Where the column of the heading's last title starts, or none if there's no heading.
 fn last_title_start(pattern: Layout, table_rows: [Row]) -> Int? {
-  top = try table_rows.first_where(row => not row.pieces[0].is_rule)
+  top = try table_rows.first_where(row => not row.is_rule())
   heading = top.shape()
   cells = pattern.cells(heading.words)
   if heading.has_digit_in_first_word() or cells.any(cell => cell.is_number()) { return none }

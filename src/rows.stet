@@ -37,6 +37,7 @@ pub data Row {
 
 pub fn Row.end(self) -> Int { @first + @pieces.size }
 pub fn Row.is_joined(self) -> Bool { @pieces.size > 1 }
+pub fn Row.is_rule(self) -> Bool { @pieces[0].is_rule }
 pub fn Row.width(self) -> Int { @pieces[@pieces.size - 1].end }
 
 fn Row.least_gap(self) -> Int {
@@ -48,6 +49,8 @@ pub fn Row.shape(self) -> Shape {
   for piece in @pieces[1..] { whole.append(piece) }
   whole
 }
+
+pub fn without_rules(reading: [Row]) -> List<Row> { reading.filter(row => not row.is_rule()) }
 
 // Holds, for each line in turn, the rows that could begin there. The first is the line alone.
 pub type Choices = List<List<Row>>
@@ -218,7 +221,7 @@ fn Evidence.cost_alone(self, at: Int) -> Int {
   line = @passage[at]
   if line.words.is_empty() or @stands_alone(at) { return 0 }
   cells = @pattern.cells(line.words)
-  as_row = costs.row_cost(@pattern, cells, @is_heading(at))
+  as_row = costs.row_cost(@pattern, cells, @is_top_row(at))
   if line.cell_count() > 1 { return as_row }
   if line.is_rule or line.start >= @pattern.columns[0].end { return 0 }
   as_stray = costs.stray_cost(@pattern, line, @found.is_between_rows(at))
@@ -230,8 +233,9 @@ fn fills_columns(cells: [Cell]) -> Bool {
   cells.size > 1 and cells.all(cell => cell.column is not none)
 }
 
-// The top border and its fragments may come before the heading.
-pub fn Evidence.is_heading(self, at: Int) -> Bool {
+// Whether a row that begins at this line is where the heading would be, whatever it says. The top
+// border and its fragments may come before it.
+pub fn Evidence.is_top_row(self, at: Int) -> Bool {
   lowest = min(@found.last, @found.first + max_fragments + 1)
   at <= @found.first or (at <= lowest and @passage[@found.first..at].all(is_border))
 }
@@ -345,7 +349,7 @@ fn Evidence.extended(self, row: Row, piece: Shape) -> Row? {
   if not longer.overhangs and not @has_support(longer, cells) { return none }
   if @is_line_of_its_own(longer, cells) { return none }
   longer.columns = cells.map(cell => cell.column)
-  longer.cost = costs.row_cost(@pattern, cells, @is_heading(row.first))
+  longer.cost = costs.row_cost(@pattern, cells, @is_top_row(row.first))
   for at in 1..longer.pieces.size {
     longer.cost += longer.breaks[at - 1].cost + @seam_cost(longer, at, cells)
     if @found.is_member(row.first + at) {
@@ -405,7 +409,7 @@ fn Evidence.seam_cost(self, row: Row, at: Int, cells: [Cell]) -> Int {
   word = row.pieces[at].words[0]
   if cells.first_where(cell => cell.start() < word.start < cell.end())?.column is some(column) {
     if costs.ends_address(previous, word) { return costs.misfit }
-    return costs.continuation_cost(@pattern.columns[column].contents, word, @is_heading(row.first))
+    return costs.continuation_cost(@pattern.columns[column].contents, word, @is_top_row(row.first))
   }
 
   filled = cells.first_where(cell => cell.start() == word.start)?.column
