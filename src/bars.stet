@@ -1,5 +1,6 @@
 // Tells an intact table by its `|` bars. The rest of the mender goes by alignment, to which an
 // unpadded row looks like a piece of the one above.
+import ./headings { could_be_heading }
 import ./leftovers { resumes_letter }
 import ./rules
 import ./shapes { Shape }
@@ -63,9 +64,8 @@ fn parts_tables(above: [Shape], between: Shape, below: [Shape]) -> Bool {
   last = above[at]
   next = below[0]
   if have_same_bars(last, next) { return false }
-  if last.has_digit() and not next.has_digit() and matches(next, below[1..].first_where(is_row)) {
-    return true
-  }
+  is_new_heading = could_be_heading(next) and not could_be_heading(last)
+  if is_new_heading and matches(next, below[1..].first_where(is_row)) { return true }
 
   // An empty last cell is no sign of another table.
   is_sentence(between)

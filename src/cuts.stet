@@ -9,7 +9,8 @@
 import ./anchors { without_false_anchors }
 import ./costs
 import ./fragments { is_next_row, mixes_rule_and_writing }
-import ./grids { could_be_heading, is_grid }
+import ./grids { is_grid }
+import ./headings { could_be_heading_with_digits, heading_of }
 import ./inference { gather_evidence }
 import ./layout { Layout }
 import ./lines { Line }
@@ -173,11 +174,6 @@ fn adds_cells(passage: [Shape], reading: [Row]) -> Bool {
   })
 }
 
-fn heading_of(reading: [Row]) -> read Row? {
-  top = try reading.first_where(row => not row.is_rule())
-  if could_be_heading(top.pieces[0]) { top } else { none }
-}
-
 // The signs of a cut
 
 // Rule 15. Without one of these signs, lines that fit a cut could as well be labels, or words that
@@ -245,7 +241,7 @@ fn splits_capitalized_title(row: Row) -> Bool {
 fn splits_any_title(reading: [Row]) -> Bool {
   written = without_rules(reading)
   [heading, ..] = written else return false
-  if heading.pieces[0].has_digit_in_first_word() or are_labeled_numbers(written[1..]) {
+  if not could_be_heading_with_digits(heading.pieces[0]) or are_labeled_numbers(written[1..]) {
     return false
   }
 

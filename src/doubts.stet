@@ -1,12 +1,12 @@
 // Finds the rows that a person should check.
 import ./costs
-import ./grids { could_be_heading }
+import ./headings { has_heading, is_heading }
 import ./layout { Cell, Layout }
 import ./lines { Line, is_stray }
 import ./readings
 import ./rows { Choices, Evidence, Row }
 import ./seams { may_break_in_word, suspect_cut }
-import ./shapes { Shape, Word }
+import ./shapes { Word }
 
 // A rival reading that costs at most this much more is a real possibility.
 const close_call = 2
@@ -69,7 +69,7 @@ fn doubts_about_rows(
   could_be_intact = could_be_labeled(evidence, reading)
   is_wrap_sure = has_sure_wrap(reading)
   suspected_cut = suspect_cut(source, evidence, reading)
-  lacks_titles = evidence.is_guessed and not has_heading(evidence)
+  lacks_titles = evidence.is_guessed and not has_heading(evidence.passage[evidence.found.first..])
   reading.filter_map(chosen => {
     at = chosen.first - start
 
@@ -101,11 +101,6 @@ fn doubts_about_rows(
   })
 }
 
-fn has_heading(evidence: Evidence) -> Bool {
-  evidence.passage[evidence.found.first..].first_where(line => not line.is_rule) is some(top)
-    and could_be_heading(top)
-}
-
 // A table may be too badly broken for any join, and then many of its lines are out of place.
 fn shows_wrapping(evidence: Evidence, reading: [Row]) -> Bool {
   found = evidence.found
@@ -131,7 +126,7 @@ fn doubt_of_join(row: Row, rivals: [Row], margins: [Int?], could_be_shorter: Boo
 // A word that was made a cell could as well be the rest of the words before it, unless it suits
 // its column. In lowercase, that takes a title too, if only fragments show the column.
 fn doubt_of_phrase(evidence: Evidence, row: Row, lacks_titles: Bool) -> Reason? {
-  if evidence.is_top_row(row.first) and could_be_heading(row.pieces[0]) { return none }
+  if is_heading(evidence, row) { return none }
   pattern = evidence.pattern
   for at in 1..row.pieces.size {
     piece = row.pieces[at]
@@ -180,13 +175,13 @@ fn ends_oddly(evidence: Evidence, row: Row) -> Bool {
 // like the first column's. Or it lines up as the rows do, and has such a date or follows their
 // overflow.
 fn may_take_row(evidence: Evidence, row: Row) -> Bool {
-  is_heading = evidence.is_top_row(row.first) and could_be_heading(row.pieces[0])
+  is_in_heading = is_heading(evidence, row)
   any at in row.first + 1..row.end() {
     line = evidence.passage[at]
     first = Cell { words: line.words[..1], column: none }
     has_key = costs.could_be_key(evidence.pattern, first)
     is_under_overflow = at > row.first + 1 and evidence.passage[at - 1].cell_count() > 1
-    (is_heading and line.has_digit())
+    (is_in_heading and line.has_digit())
       or (has_key and not first.is_number())
       or (evidence.found.is_member(at) and (has_key or is_under_overflow))
   }

@@ -1,7 +1,7 @@
 // Names the joined rows that have more cells than their heading. That takes the whole email, since
 // an inline reply puts the rows under it in another passage.
 import ./doubts { Doubt }
-import ./grids { could_be_heading }
+import ./headings { could_set_cell_count }
 import ./lines { Line }
 import ./messages { is_authored }
 import ./repairs { Plan }
@@ -26,7 +26,7 @@ pub fn doubts_about_extra_cells(all_lines: [Line], plans: [Plan]) -> List<Doubt>
 
       end = end_of_row(plan.edits, first)
       titles = titles_by_level.get(line.depth())
-      if is_heading(line, titles is not none, tops.has(first)) {
+      if could_set_cell_count(line, titles is not none, tops.has(first)) {
         titles_by_level[line.depth()] = count_cells(source[first..end], plan.edits[first..end])
       } else if titles is some(most)
           and end > first + 1
@@ -45,15 +45,6 @@ pub fn doubts_about_extra_cells(all_lines: [Line], plans: [Plan]) -> List<Doubt>
 // A table may begin with a border.
 fn top_row(source: [Line], start: Int) -> Int? {
   start + try source[start..].find_where(line => not Shape(line.text, 0).is_rule)
-}
-
-// With no heading above it, even a line of years is one.
-fn is_heading(line: Line, is_under_heading: Bool, is_top_row: Bool) -> Bool {
-  if is_under_heading and not is_top_row { return false }
-  shape = Shape(line.text, 0)
-  if shape.is_rule or shape.cell_count() < 2 { return false }
-  could_be_heading(shape)
-    or (is_top_row and not is_under_heading and not shape.has_digit_in_first_word())
 }
 
 // Cells are parted by borders or, where there are none, by a tab or any two spaces.

@@ -1,4 +1,5 @@
 // Judges a whole table, once its rows have been put together.
+import ./headings { could_be_heading }
 import ./layout { Cell, Layout }
 import ./shapes { Shape }
 
@@ -15,8 +16,6 @@ pub fn is_grid(rows: [Shape]) -> Bool {
   written.all(row => has_own_columns(pattern.cells(row.words)))
     and written[1..].all(row => pattern.cells(row.words).all(cell => is_lined_up(pattern, cell)))
 }
-
-pub fn could_be_heading(line: Shape) -> Bool { not line.has_digit() }
 
 fn has_own_columns(cells: [Cell]) -> Bool {
   cells.all(cell => cell.column is not none) and every at in 1..cells.size {

@@ -2,7 +2,7 @@
 // row in each plausible way, and keeps the columns under which the other rows read best.
 import ./costs
 import ./fragments { could_follow }
-import ./grids { could_be_heading }
+import ./headings { heading_of }
 import ./layout { Layout }
 import ./readings { best_reading }
 import ./remarks { is_set_apart }
@@ -96,9 +96,9 @@ fn trouble_with(evidence: Evidence, pattern: Layout, stretches: [Span]) -> Int {
 
 // How many cells of the joined rows are in columns that a joined heading has no title for.
 fn count_untitled(reading: [Row]) -> Int {
+  heading = heading_of(reading) else return 0
+  if not heading.is_joined() { return 0 }
   written = without_rules(reading)
-  heading = written.first() else return 0
-  if not heading.is_joined() or not could_be_heading(heading.pieces[0]) { return 0 }
   written.sum(row => row.columns.count(column => column != 0 and not heading.columns.has(column)))
 }
 

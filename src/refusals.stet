@@ -1,6 +1,7 @@
 // A stray can look just like an inline reply. A table is read as if its strays had their marks, and
 // only then are some of those joins refused. A search that knew the refusals would get around them,
 // as by making a new column of the words that only lengthen the last one.
+import ./headings { could_set_last_column }
 import ./layout { Layout }
 import ./lines { Line, is_stray, lacks_marks }
 import ./rows { Evidence, Row, covers, end_of }
@@ -191,6 +192,6 @@ fn last_title_start(pattern: Layout, table_rows: [Row]) -> Int? {
   top = try table_rows.first_where(row => not row.is_rule())
   heading = top.shape()
   cells = pattern.cells(heading.words)
-  if heading.has_digit_in_first_word() or cells.any(cell => cell.is_number()) { return none }
+  if not could_set_last_column(heading, cells) { return none }
   pattern.columns.get(pattern.first_column_past(cells[cells.size - 1].start()))?.start
 }

@@ -1,6 +1,7 @@
 // A customer's remarks among a table's rows belong to no row, however well they would fit.
 import ./anchors { without_false_anchors }
 import ./costs
+import ./headings { could_head_sentences }
 import ./rules
 import ./shapes { Shape, ends_in_mark }
 import ./tables { Table }
@@ -39,7 +40,7 @@ fn most_rows_end_in_marks(passage: [Shape], found: Table) -> Bool {
   }
 
   top = stretches.first() else return false
-  has_heading = not top[0].has_digit() and not ends_in_mark(top[0].text)
+  has_heading = could_head_sentences(top[0])
   var all_cells = 0
   if has_heading {
     all_cells = top.sum(line => if line.is_rule or line.is_remark { 0 } else { line.cell_count() })

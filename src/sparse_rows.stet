@@ -2,7 +2,8 @@
 // for a fragment. This makes anchors of such rows.
 import ./anchors { without_false_anchors }
 import ./costs
-import ./grids { could_be_heading, is_lined_up }
+import ./grids { is_lined_up }
+import ./headings { could_be_heading }
 import ./layout { Layout }
 import ./shapes { Shape }
 import ./tables { Table, has_inner_border }

@@ -1,5 +1,6 @@
 // Finds the tables in a passage, by looking for nearby lines whose cells line up.
 import ./costs
+import ./headings { could_be_heading }
 import ./shapes { Shape }
 
 // How many fragments may come between two lines that line up.
@@ -107,10 +108,8 @@ pub fn is_new_heading(passage: [Shape], anchors: [Int], at: Int) -> Bool {
   if gap_count(line) < 1 or line.words[0].kind is not :capital | :lowercase { return false }
   previous = anchors[anchors.size - 1]
   row = passage[previous]
-  if anchors.size < 2 or heading.has_digit() or line.has_digit() or not row.has_digit() {
-    return false
-  }
-
+  if anchors.size < 2 or could_be_heading(row) { return false }
+  if not could_be_heading(heading) or not could_be_heading(line) { return false }
   if line.words[0].kind is :capital and costs.is_whole_sentence(passage[at - 1]) { return true }
   line.words[0].text == heading.words[0].text
     and row.words[0].text != heading.words[0].text
