@@ -1,7 +1,8 @@
 // Decides on the repairs to one passage.
 import ./anchors { without_false_anchors }
 import ./cuts { CutTable, undo_cuts }
-import ./doubts { Doubt, doubts_about }
+import ./doubtful_rows { doubts_about }
+import ./doubts { Doubt }
 import ./inference { gather_evidence }
 import ./layout { Layout }
 import ./leftovers { find_leftovers, needs_no_note }
