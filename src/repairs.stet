@@ -5,14 +5,17 @@ import ./doubtful_rows { doubts_about }
 import ./doubts { Doubt }
 import ./inference { gather_evidence }
 import ./layout { Layout }
-import ./leftovers { find_leftovers, needs_no_note }
+import ./leftovers { find_leftovers }
 import ./lines { Line, is_stray, lacks_marks }
+import ./overflows { lone_overflow }
+import ./plan_doubts { drop_needless_notes, note_joined_strays, note_leftovers }
 import ./prefixes { measure_past_prefixes }
 import ./readings { best_reading }
 import ./refusals { shortened, without_refused_strays }
-import ./remarks { is_set_apart, with_row_endings }
-import ./rewrite { Edit, Gap, Spacing, end_of_row, is_joined }
-import ./rows { Evidence, Row, end_of }
+import ./remarks { with_row_endings }
+import ./respelling { even_out_prefixes }
+import ./rewrite { Edit, Gap, is_joined }
+import ./rows { Evidence, Row, end_of, is_own }
 import ./rules { ReadTable, follows_tables, names_line }
 import ./seams { doubts_about_cut_rows, doubts_about_run_words }
 import ./shapes { Shape, Span, tab_stop }
@@ -167,9 +170,9 @@ pub fn plan_repairs(source: [Line]) -> Plan {
   proof spares_remarks(plan, passage)
   proof spares_barred_rows(plan, passage)
   proof spares_left_strays(plan, source, passage)
-  plan.note_leftovers(leftovers + latest)
-  plan.drop_needless_notes(passage)
-  plan.note_joined_strays(source)
+  note_leftovers(edit plan, leftovers + latest)
+  drop_needless_notes(edit plan, passage)
+  note_joined_strays(edit plan, source)
   plan.doubts.append(doubts_about_run_words(passage, plan.edits, plan.in_shown_cuts, plan.doubts))
   plan.doubts.append(doubts_about_signs(source, plan.edits))
   plan
@@ -283,102 +286,6 @@ fn Plan.unwrap(edit self, source: [Line], passage: [Shape], found: Table) -> Lis
   leftovers
 }
 
-fn Plan.note_leftovers(edit self, leftovers: [Int]) {
-  claim identical(self, Plan { ..old self, doubts: @doubts })
-  claim every at in leftovers { is_joined(@edits, at) or names_line(@doubts, at) }
-
-  left_alone = @doubts.filter(doubt => doubt.is_about_piece())
-  noted = Set.of(left_alone.map(doubt => (doubt.first, doubt.end)))
-  for done, at in leftovers {
-    invariant every doubt in left_alone { @doubts.has(doubt) }
-    invariant every each in leftovers[..done] {
-      is_joined(@edits, each) or names_line(@doubts, each)
-    }
-
-    if @edits[at] is not :join(_) and not noted.has((at, at + 1)) {
-      @doubts.push(Doubt { first: at, end: at + 1, reason: :maybe_fragment })
-    }
-  }
-}
-
-fn Plan.drop_needless_notes(edit self, passage: [Shape]) {
-  claim identical(self, Plan { ..old self, doubts: @doubts })
-  claim every at in 0..passage.size {
-    names_line(@doubts, at)
-      == (names_line(old @doubts, at) and not rules.needs_no_note(passage, at, @keeps_all()))
-  }
-
-  is_unchanged = @keeps_all()
-  @doubts = @doubts.filter(
-    doubt => not (doubt.is_about_piece() and needs_no_note(passage, doubt.first, is_unchanged))
-  )
-}
-
-fn Plan.note_joined_strays(edit self, source: [Line]) {
-  claim identical(self, Plan { ..old self, doubts: @doubts })
-  claim every at in 0..@edits.size {
-    if is_joined(@edits, at) and lacks_marks(source, at) {
-      rules.lists_line(@doubts, at) and not names_line(@doubts, at)
-    } else {
-      names_line(@doubts, at) == names_line(old @doubts, at)
-    }
-  }
-
-  // The table above may have doubted a line that the next one joined.
-  @doubts =
-    @doubts.filter(doubt => not (doubt.is_about_piece() and @joins_stray(source, doubt.first)))
-  joined = @joined_strays(source)
-  by_table = joined.chunks_by(at => @table_of(at))
-  prove by_table.flat_map(strays => strays) == joined
-  lists = by_table.map(strays => @list_strays(strays))
-  prove every at in joined { rules.lists_line(lists, at) }
-  @doubts.append(lists)
-}
-
-fn Plan.list_strays(self, strays: [Int]) -> Doubt {
-  claim result.reason is :requoted
-  claim every at in strays {
-    any offset in result.listed { result.first + offset == at }
-  }
-
-  first = @row_start(strays[0])
-  end = end_of_row(@edits, strays[strays.size - 1])
-  Doubt { first, end, reason: :requoted, listed: strays.map(at => at - first) }
-}
-
-// Returns the table's only fragment, if it would just lengthen a row's last cell. Nothing tells
-// that from a shell's prompt under a listing, or an exception in a log.
-fn lone_overflow(evidence: Evidence, reading: [Row]) -> Int? {
-  claim if result is none { not ReadTable { evidence, reading }.rests_on_one_overflow() }
-
-  joined = reading.filter(row => row.is_joined())
-  own = joined.filter(row => is_own(evidence.found, row))
-  [only] = (if own.is_empty() { joined } else { own }) else return none
-  if only.pieces.size == 2 and not gains_cell(evidence, only) { only.first + 1 } else { none }
-}
-
-// A join that's away from the rows may be in a neighboring table, and can't vouch for this one.
-fn is_own(found: Table, row: Row) -> Bool { row.end() >= found.first and row.first <= found.last }
-
-// A border counts as a cell.
-fn gains_cell(evidence: Evidence, row: Row) -> Bool {
-  claim if result { not rules.just_lengthens_last_cell(evidence, row) }
-
-  head_cells = evidence.pattern.cells(row.pieces[0].words)
-  whole = row.shape()
-  cells = evidence.pattern.cells(whole.words)
-  last = cells[cells.size - 1]
-  if last.start() >= row.pieces[1].start and last.column != head_cells[head_cells.size - 1].column {
-    return true
-  }
-
-  // The layout misses a column that's always a single space after a number, as file names are.
-  if row.pieces[0].words.last()?.kind != :number { return false }
-  others = evidence.found.anchors.filter(at => at != row.first and not evidence.passage[at].is_rule)
-  others.size > 1
-    and others.all(at => evidence.passage[at].words.any(word => word.start == row.pieces[1].start))
-}
-
 // Every edit is made here, so each way of reading a table has to meet these conditions.
 // Returns the lines that are left over.
 fn Plan.adopt(edit self, source: [Line], evidence: Evidence, reading: [Row]) -> List<Int> {
@@ -419,39 +326,6 @@ fn join_row(edit edits: [Edit], row: Row) {
   }
 
   for piece in 1..row.pieces.size { edits[row.first + piece] = :join(gap_before(row, piece)) }
-}
-
-// Rows wouldn't line up behind a mix of ">>" and "> >". Plain text has nothing to line up.
-fn even_out_prefixes(edit edits: [Edit], source: [Line], evidence: Evidence, reading: [Row]) {
-  spec mended = ReadTable { evidence, reading }
-  proved require every row in reading { rows.is_fair(evidence.passage, row) }
-  proved require reading.any(row => row.is_joined() and is_own(evidence.found, row))
-  claim every at in 0..edits.size { is_joined(edits, at) == is_joined(old edits, at) }
-  claim every at, change in edits {
-    change == (old edits)[at] or mended.may_respell(evidence.passage, at)
-  }
-
-  claim if rewrite.respells_no_stray(source, old edits) { rewrite.respells_no_stray(source, edits) }
-
-  found = evidence.found
-  top = found.members.first_where(at => not is_stray(source, at)) else return
-  for row in reading {
-    at = row.first
-    if at < found.first or at > found.last or edits[at] is not :keep { continue }
-    if is_set_apart(evidence.passage, found, at) or is_stray(source, at) { continue }
-    is_row = found.is_member(at) or row.is_joined() or not row.pieces[0].is_plain_text()
-    spacing =
-      respacing(evidence.passage[at].has_spaced_prefix, evidence.passage[top].has_spaced_prefix)
-    if is_row and (source[at].quote != source[top].quote or spacing is not :same) {
-      edits[at] = :respell(top, spacing)
-    }
-  }
-}
-
-table respacing(has_space: Bool, needs_space: Bool) -> Spacing {
-  false | true  => :add_space
-  true  | false => :drop_space
-  _     | _     => :same
 }
 
 // A row that's laid out with tabs gets tabs, since spaces would line up behind only some prefixes.

@@ -50,6 +50,11 @@ pub fn Row.shape(self) -> Shape {
   whole
 }
 
+// A join that's away from the rows may be in a neighboring table, and can't vouch for this one.
+pub fn is_own(found: Table, row: Row) -> Bool {
+  row.end() >= found.first and row.first <= found.last
+}
+
 pub fn without_rules(reading: [Row]) -> List<Row> { reading.filter(row => not row.is_rule()) }
 
 // Holds, for each line in turn, the rows that could begin there. The first is the line alone.
