@@ -5,8 +5,9 @@ import ./headings { has_heading, is_heading }
 import ./layout { Cell, Layout }
 import ./lines { Line, is_stray }
 import ./readings
-import ./rows { Choices, Evidence, Row }
+import ./rows { Row }
 import ./seams { SuspectedCut, may_break_in_word, suspect_cut }
+import ./search { Choices, Evidence }
 import ./shapes { Word }
 import ./tables { Table }
 

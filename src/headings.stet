@@ -2,7 +2,8 @@
 // titles. The usual test is `could_be_heading`, and each of the others says why it differs.
 import ./layout { Cell }
 import ./lines { Line }
-import ./rows { Evidence, Row }
+import ./rows { Row }
+import ./search { Evidence }
 import ./shapes { Shape, ends_in_mark }
 
 // Titles seldom have a digit, and most rows do.

@@ -6,7 +6,8 @@ import ./headings { heading_of }
 import ./layout { Layout }
 import ./readings { best_reading }
 import ./remarks { is_set_apart }
-import ./rows { Evidence, Row, without_rules }
+import ./rows { Row, without_rules }
+import ./search { Evidence }
 import ./shapes { Shape, Span }
 import ./tables { Table, has_edges_of }
 import ./widths { Widths }

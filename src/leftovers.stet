@@ -2,8 +2,9 @@
 // to being joined, since a bad guess is just when they have to be named.
 import ./costs
 import ./remarks { is_set_apart }
-import ./rows { Evidence, Row, end_of, is_in_order }
+import ./rows { Row, end_of, is_in_order }
 import ./rules { ReadTable, leaves_piece }
+import ./search { Evidence }
 import ./shapes { Shape }
 import ./tables { is_new_heading, words_line_up }
 import ./whole_rows { is_sheet_row, looks_whole }

@@ -1,5 +1,6 @@
 // Chooses among the possible rows: a reading divides some lines into rows, and the cheapest wins.
-import ./rows { Choices, Row, are_choices_from, covers, must_lose }
+import ./rows { Row, covers }
+import ./search { Choices, are_choices_from, must_lose }
 
 pub fn best_reading(choices: Choices) -> List<Row> {
   spec start = start_of(choices)

@@ -4,8 +4,9 @@
 import ./headings { could_set_last_column }
 import ./layout { Layout }
 import ./lines { Line, is_stray, lacks_marks }
-import ./rows { Evidence, Row, covers, end_of }
+import ./rows { Row, covers, end_of }
 import ./rules { is_fair_reading, takes_only_plausible_strays, takes_strays_while_unfinished }
+import ./search { Evidence }
 import ./shapes { Shape }
 
 pub fn without_refused_strays(

@@ -15,9 +15,10 @@ import ./refusals { shortened, without_refused_strays }
 import ./remarks { with_row_endings }
 import ./respelling { even_out_prefixes }
 import ./rewrite { Edit, Gap, is_joined }
-import ./rows { Evidence, Row, end_of, is_own }
+import ./rows { Row, end_of, is_own }
 import ./rules { ReadTable, follows_tables, names_line }
 import ./seams { doubts_about_cut_rows, doubts_about_run_words }
+import ./search { Evidence }
 import ./shapes { Shape, Span, tab_stop }
 import ./signs { doubts_about_signs }
 import ./sparse_rows { with_sparse_rows }

@@ -5,7 +5,8 @@ import ./layout { Layout }
 import ./leftovers
 import ./lines { Line, lacks_marks }
 import ./rewrite { Edit, is_joined }
-import ./rows { Evidence, Row, end_of }
+import ./rows { Row, end_of }
+import ./search { Evidence }
 import ./shapes { Shape }
 import ./tables { Table, words_line_up }
 

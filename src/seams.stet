@@ -5,8 +5,9 @@
 import ./doubts { Doubt }
 import ./lines { Line }
 import ./rewrite { Edit, Gap, end_of_row }
-import ./rows { Evidence, Row }
+import ./rows { Row }
 import ./rules { names_join }
+import ./search { Evidence }
 import ./shapes { Shape }
 
 fn mid_word_doubt(first: Int, end: Int) -> Doubt { Doubt { first, end, reason: :maybe_mid_word } }
