@@ -18,6 +18,7 @@ import ./readings { best_reading }
 import ./remarks { is_set_apart }
 import ./rows { Row, covers, end_of, without_rules }
 import ./rules { has_every_line }
+import ./search { find_choices }
 import ./shapes { Shape, Word }
 import ./tables { Table }
 
@@ -156,7 +157,7 @@ fn is_plainly_cut_at(reading: [Row], width: Int) -> Bool {
 // It is if it splits a title, or if the table would be out of order had it wrapped at its spaces.
 fn is_likelier_than_wrap(passage: [Shape], found: Table, cut: [Row]) -> Bool {
   if heading_of(cut) is some(heading) and splits_capitalized_title(heading) { return true }
-  choices = gather_evidence(passage, found).choices(found.first, cut[cut.size - 1].end())
+  choices = find_choices(gather_evidence(passage, found), found.first, cut[cut.size - 1].end())
   unwrapped = best_reading(choices)
   not is_grid(unwrapped.map(row => row.shape())) or crowds_titles(unwrapped)
 }

@@ -1,14 +1,16 @@
 // Finds the rows that a person should check, in a table that's read as wrapped.
 import ./costs
 import ./doubts { Doubt, Reason }
+import ./evidence { Evidence }
 import ./headings { has_heading, is_heading }
 import ./layout { Cell, Layout }
 import ./lines { Line, is_stray }
 import ./readings
 import ./rows { Row }
 import ./seams { SuspectedCut, may_break_in_word, suspect_cut }
-import ./search { Choices, Evidence }
+import ./search { Choices }
 import ./shapes { Word }
+import ./table_ends { ends_like_a_row }
 import ./tables { Table }
 
 // A rival reading that costs at most this much more is a real possibility.
@@ -150,7 +152,7 @@ fn ends_oddly(evidence: Evidence, row: Row) -> Bool {
   [.., above, piece] = row.pieces else return false
   row.end() - 1 > evidence.found.last
     and piece.start > above.end + 1
-    and not evidence.ends_like_a_row(row.end() - 1)
+    and not ends_like_a_row(evidence, row.end() - 1)
 }
 
 // Whether some piece could be a row with empty cells. It has a digit under a heading, or a code

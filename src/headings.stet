@@ -1,9 +1,9 @@
 // Says whether a table has a heading. That's its top row, horizontal rules aside, if it reads as
 // titles. The usual test is `could_be_heading`, and each of the others says why it differs.
+import ./evidence { Evidence }
 import ./layout { Cell }
 import ./lines { Line }
 import ./rows { Row }
-import ./search { Evidence }
 import ./shapes { Shape, ends_in_mark }
 
 // Titles seldom have a digit, and most rows do.

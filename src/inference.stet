@@ -1,14 +1,16 @@
 // Gathers the evidence about a table. If no row reaches its last columns intact, this rebuilds one
 // row in each plausible way, and keeps the columns under which the other rows read best.
 import ./costs
+import ./evidence { Evidence }
 import ./fragments { could_follow }
 import ./headings { heading_of }
 import ./layout { Layout }
 import ./readings { best_reading }
 import ./remarks { is_set_apart }
 import ./rows { Row, without_rules }
-import ./search { Evidence }
+import ./search { find_choices, sketches_from }
 import ./shapes { Shape, Span }
+import ./table_ends { end_of_rows }
 import ./tables { Table, has_edges_of }
 import ./widths { Widths }
 
@@ -131,7 +133,7 @@ fn guess_wider_layout(evidence: Evidence, positions: [Int], untitled_cost: Int) 
   for anchor in sample {
     end = stretches.first_where(stretch => stretch.end > anchor)?.end
       else panic("each row is in a stretch")
-    for sketch in evidence.sketches_from(anchor, end) {
+    for sketch in sketches_from(evidence, anchor, end) {
       guess = Layout(
         sample.map(at => if at == anchor { sketch.shape() } else { evidence.passage[at] }),
         cut,
@@ -156,7 +158,7 @@ fn stretches_of(evidence: Evidence, positions: [Int]) -> List<Span> {
   var stretches = List<Span>()
   for position in positions {
     start = if position == 0 { evidence.found.first } else { anchors[position] }
-    end = anchors.get(position + 1) else evidence.end_of_rows()
+    end = anchors.get(position + 1) else end_of_rows(evidence)
     if stretches.last()?.end == start {
       stretches[stretches.size - 1].end = end
     } else {
@@ -168,7 +170,7 @@ fn stretches_of(evidence: Evidence, positions: [Int]) -> List<Span> {
 }
 
 fn read_sample(evidence: Evidence, stretches: [Span]) -> List<Row> {
-  stretches.flat_map(stretch => best_reading(evidence.choices(stretch.start, stretch.end)))
+  stretches.flat_map(stretch => best_reading(find_choices(evidence, stretch.start, stretch.end)))
 }
 
 // In a table with borders, a new column comes with a border.
@@ -221,7 +223,7 @@ fn are_labels(evidence: Evidence, reading: [Row], reaching: [Row]) -> Bool {
 }
 
 fn read_all(evidence: Evidence) -> List<Row> {
-  best_reading(evidence.choices(evidence.found.first, evidence.found.end))
+  best_reading(find_choices(evidence, evidence.found.first, evidence.found.end))
 }
 
 // The mended rows show the alignment and the contents of the columns that were cut off.
@@ -234,7 +236,7 @@ data Lessons { wraps: Widths, has_labels: Bool }
 
 // What holds of the table as a whole helps to settle its close calls.
 fn learn_from_first_reading(evidence: Evidence) -> Lessons {
-  choices = evidence.choices(evidence.found.start, evidence.found.end)
+  choices = find_choices(evidence, evidence.found.start, evidence.found.end)
   reading = best_reading(choices)
   var wraps = copy evidence.wraps
   wraps.learn(reading.map(row => row.pieces))

@@ -1,10 +1,10 @@
 // Finds the lines of a table that ended up in none of its rows. It doesn't ask how near they came
 // to being joined, since a bad guess is just when they have to be named.
 import ./costs
+import ./evidence { Evidence }
 import ./remarks { is_set_apart }
 import ./rows { Row, end_of, is_in_order }
 import ./rules { ReadTable, leaves_piece }
-import ./search { Evidence }
 import ./shapes { Shape }
 import ./tables { is_new_heading, words_line_up }
 import ./whole_rows { is_sheet_row, looks_whole }

@@ -1,8 +1,8 @@
 // Rule 6: a table is never changed on the strength of one line that would only lengthen a last
 // cell.
+import ./evidence { Evidence }
 import ./rows { Row, is_own }
 import ./rules { ReadTable }
-import ./search { Evidence }
 
 // Returns the table's only fragment, if it would just lengthen a row's last cell. Nothing tells
 // that from a shell's prompt under a listing, or an exception in a log.

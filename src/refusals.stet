@@ -1,12 +1,12 @@
 // A stray can look just like an inline reply. A table is read as if its strays had their marks, and
 // only then are some of those joins refused. A search that knew the refusals would get around them,
 // as by making a new column of the words that only lengthen the last one.
+import ./evidence { Evidence }
 import ./headings { could_set_last_column }
 import ./layout { Layout }
 import ./lines { Line, is_stray, lacks_marks }
 import ./rows { Row, covers, end_of }
 import ./rules { is_fair_reading, takes_only_plausible_strays, takes_strays_while_unfinished }
-import ./search { Evidence }
 import ./shapes { Shape }
 
 pub fn without_refused_strays(

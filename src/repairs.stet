@@ -3,6 +3,7 @@ import ./anchors { without_false_anchors }
 import ./cuts { CutTable, undo_cuts }
 import ./doubtful_rows { doubts_about }
 import ./doubts { Doubt }
+import ./evidence { Evidence }
 import ./inference { gather_evidence }
 import ./layout { Layout }
 import ./leftovers { find_leftovers }
@@ -18,7 +19,7 @@ import ./rewrite { Edit, Gap, is_joined }
 import ./rows { Row, end_of, is_own }
 import ./rules { ReadTable, follows_tables, names_line }
 import ./seams { doubts_about_cut_rows, doubts_about_run_words }
-import ./search { Evidence }
+import ./search { find_choices }
 import ./shapes { Shape, Span, tab_stop }
 import ./signs { doubts_about_signs }
 import ./sparse_rows { with_sparse_rows }
@@ -274,7 +275,7 @@ fn Plan.unwrap(edit self, source: [Line], passage: [Shape], found: Table) -> Lis
   claim if (old self).spares_strays(source, passage) { @spares_strays(source, passage) }
 
   evidence = gather_evidence(passage, found)
-  choices = evidence.choices(found.start, found.end)
+  choices = find_choices(evidence, found.start, found.end)
   var reading = without_refused_strays(source, evidence, best_reading(choices))
   refused = lone_overflow(evidence, reading)
   if refused is not none { reading = choices.map(rivals => copy rivals[0]) }

@@ -1,10 +1,10 @@
 // Spells the prefixes of a mended table's rows like its first row's.
+import ./evidence { Evidence }
 import ./lines { Line, is_stray }
 import ./remarks { is_set_apart }
 import ./rewrite { Edit, Spacing, is_joined }
 import ./rows { Row, is_own }
 import ./rules { ReadTable }
-import ./search { Evidence }
 
 // Rows wouldn't line up behind a mix of ">>" and "> >". Plain text has nothing to line up.
 pub fn even_out_prefixes(edit edits: [Edit], source: [Line], evidence: Evidence, reading: [Row]) {

@@ -1,12 +1,12 @@
 // The rules of NOTES.md, in the terms that the claims use. None of this runs.
 import ./costs
 import ./doubts { Doubt }
+import ./evidence { Evidence }
 import ./layout { Layout }
 import ./leftovers
 import ./lines { Line, lacks_marks }
 import ./rewrite { Edit, is_joined }
 import ./rows { Row, end_of }
-import ./search { Evidence }
 import ./shapes { Shape }
 import ./tables { Table, words_line_up }
 

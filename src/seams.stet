@@ -3,11 +3,11 @@
 // - In a table that's read as wrapped, `may_break_in_word` does.
 // - Once all the joins are made, `doubts_about_run_words` adds any row that rule 5 still asks for.
 import ./doubts { Doubt }
+import ./evidence { Evidence }
 import ./lines { Line }
 import ./rewrite { Edit, Gap, end_of_row }
 import ./rows { Row }
 import ./rules { names_join }
-import ./search { Evidence }
 import ./shapes { Shape }
 
 fn mid_word_doubt(first: Int, end: Int) -> Doubt { Doubt { first, end, reason: :maybe_mid_word } }

@@ -1,8 +1,10 @@
 import random
+import ./layout { Layout }
 import ./lines
 import ./mend { mend }
 import ./testing/drawn_tables { draw_wide_table, lines_under }
 import ./testing/mailers { quoted, wrap_at_each }
+import ./widths { Widths }
 
 const intact = """
   Item                  Shipped on     Price  Status
@@ -18,7 +20,7 @@ fn best_start(head: Str, fragment: Str) -> Int? {
   passage = shapes.measure(all_lines)
   found = tables.find_table(passage, 0) else panic("the intact rows line up")
   evidence = Evidence { passage, found, pattern: Layout(passage[..3]), wraps: Widths(passage) }
-  joined = evidence.rows_from(3, 5).filter(row => row.is_joined())
+  joined = rows_from(evidence, 3, 5).filter(row => row.is_joined())
   best = try joined.min_by(row => row.cost)
   best.pieces[1].start
 }
