@@ -31,9 +31,9 @@ pub fn find_barring(passage: [Shape]) -> List<Barring> {
   found
 }
 
-fn is_row(line: Shape) -> Bool { not line.is_rule and line.text.has('|') }
+fn has_bars(line: Shape) -> Bool { not line.is_rule and line.text.has('|') }
 
-fn is_drawn(line: Shape) -> Bool { line.is_rule or is_row(line) }
+fn is_drawn(line: Shape) -> Bool { line.is_rule or has_bars(line) }
 
 fn is_sentence(line: Shape) -> Bool { line.is_remark or resumes_letter(line) }
 
@@ -47,7 +47,7 @@ fn table_size(rest: [Shape]) -> Int {
   for at in 1..rest.size {
     if at == end and is_drawn(rest[at]) {
       end += 1
-    } else if is_row(rest[at]) {
+    } else if has_bars(rest[at]) {
       if parts_tables(rest[..end], rest[end], rest[at..]) { break }
       end = at + 1
     } else if at - end >= max_fragments or rest[at].words.is_empty() {
@@ -60,16 +60,16 @@ fn table_size(rest: [Shape]) -> Int {
 
 // Another table has other bars. It begins with a heading, or after a sentence under whole rows.
 fn parts_tables(above: [Shape], between: Shape, below: [Shape]) -> Bool {
-  at = above.find_last_where(is_row) else return true
+  at = above.find_last_where(has_bars) else return true
   last = above[at]
   next = below[0]
   if have_same_bars(last, next) { return false }
   is_new_heading = could_be_heading(next) and not could_be_heading(last)
-  if is_new_heading and matches(next, below[1..].first_where(is_row)) { return true }
+  if is_new_heading and matches(next, below[1..].first_where(has_bars)) { return true }
 
   // An empty last cell is no sign of another table.
   is_sentence(between)
-    and matches(last, above[..at].last_where(is_row))
+    and matches(last, above[..at].last_where(has_bars))
     and (count_bars(last) != count_bars(next) or last.text[0] == '|' or next.text[0] == '|')
 }
 
@@ -83,7 +83,7 @@ fn judge_table(table_lines: [Shape]) -> List<Barring> {
     every barring in result { barring is :intact }
   }
 
-  barred = table_lines.filter(is_row)
+  barred = table_lines.filter(has_bars)
   others = table_lines.count(line => not is_drawn(line) and not is_sentence(line))
 
   // A row that was wrapped twice can leave two halves with the same bars, and a piece between them.

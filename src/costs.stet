@@ -98,7 +98,7 @@ pub fn is_like_others(contents: Contents, cell: Cell) -> Bool {
 }
 
 // Whether two cells could be of one column, going by how they begin.
-pub fn are_alike(one: [Word], other: [Word]) -> Bool {
+pub fn could_share_column(one: [Word], other: [Word]) -> Bool {
   if one.is_empty() or other.is_empty() { return false }
   ours = Cell { words: one, column: none }
   theirs = Cell { words: other, column: none }
@@ -149,7 +149,7 @@ pub fn row_like_cost(line_break: Break) -> Int {
 
 // The cost of leaving a line of one cell where it is. Between rows it could be a section's label,
 // and outside them it could be the text around the table.
-pub fn stray_cost(pattern: Layout, line: Shape, is_between_rows: Bool) -> Int {
+pub fn lone_line_cost(pattern: Layout, line: Shape, is_between_rows: Bool) -> Int {
   word = line.words[0]
   if word.kind is :bar { return max_alignment_cost }
   if line.text.ends_with(":") { return 0 }

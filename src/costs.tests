@@ -31,8 +31,8 @@ test "a phrase is likelier to go on than a single word" {
 }
 
 test "a label is likelier to stand alone than a column's value" {
-  label = stray_cost(orders(), Shape("Spares", 0), true)
-  expect label < stray_cost(orders(), Shape(each("Lost", "3.50", "door"), 0), true)
+  label = lone_line_cost(orders(), Shape("Spares", 0), true)
+  expect label < lone_line_cost(orders(), Shape(each("Lost", "3.50", "door"), 0), true)
 }
 
 test "sentences and sign-offs read as prose" {
@@ -41,6 +41,6 @@ test "sentences and sign-offs read as prose" {
 }
 
 test "a value that a column already holds is unlikely to stand alone" {
-  expect stray_cost(orders(), Shape("door", 0), false)
-    > stray_cost(orders(), Shape("bob", 0), false)
+  expect lone_line_cost(orders(), Shape("door", 0), false)
+    > lone_line_cost(orders(), Shape("bob", 0), false)
 }

@@ -28,14 +28,14 @@ const usual_gap = 2
 pub spec fn are_cut_rows(passage: [Shape], found: Table, reading: [Row]) -> Bool {
   reading.filter(row => row.pieces.size > 1).size >= 3
     and has_every_line(found, reading)
-    and every row in reading { is_row_of(passage, found, row) }
+    and every row in reading { is_within_table(passage, found, row) }
 }
 
-spec fn is_row_of(passage: [Shape], found: Table, row: Row) -> Bool {
+spec fn is_within_table(passage: [Shape], found: Table, row: Row) -> Bool {
   found.first <= row.first <= found.last
     and end_of(row) <= found.end
     and rows.is_fair(passage, row)
-    and every at in row.first..end_of(row) { not rows.is_prose(passage, found, at) }
+    and every at in row.first..end_of(row) { not rows.is_protected(passage, found, at) }
 }
 
 pub data CutTable {
@@ -125,7 +125,7 @@ fn read_trimmed_cut(source: [Line], passage: [Shape], found: Table, longest: Int
 // A wrap starts each piece at the margin.
 fn has_indented_piece(passage: [Shape], found: Table) -> Bool {
   any at in found.first + 1..found.end {
-    passage[at].start > 0 and not begins_row(passage, found, at)
+    passage[at].start > 0 and not starts_afresh(passage, found, at)
   }
 }
 
@@ -305,7 +305,7 @@ fn grid_cut_at(passage: [Shape], found: Table, width: Int) -> List<Row>? {
   var goes_on = List.filled_by(end - found.first, offset => {
     next = found.first + offset + 1
     is_long = passage[next - 1].end * 2 > width or found.is_member(next - 1)
-    next < end and is_long and not begins_row(passage, found, next)
+    next < end and is_long and not starts_afresh(passage, found, next)
   })
 
   // The lines under the table are given up one by one, since they may not be the last row's.
@@ -329,7 +329,7 @@ fn rows_cut_at(passage: [Shape], found: Table, width: Int, goes_on: [Bool]) -> L
   while at <= found.last {
     // The rows so far have just the lines before `at`, and none that must be spared.
     invariant covers(reading, found.first, at)
-    invariant every done in reading { is_row_of(passage, found, done) and end_of(done) <= at }
+    invariant every done in reading { is_within_table(passage, found, done) and end_of(done) <= at }
 
     // Any other fragment shows that the lines were wrapped at their spaces.
     if not (found.is_member(at) or passage[at].is_rule) or is_set_apart(passage, found, at) {
@@ -353,7 +353,7 @@ fn rows_cut_at(passage: [Shape], found: Table, width: Int, goes_on: [Bool]) -> L
   if reading.count(row => row.is_joined()) < 3 { none } else { reading }
 }
 
-fn begins_row(passage: [Shape], found: Table, at: Int) -> Bool {
+fn starts_afresh(passage: [Shape], found: Table, at: Int) -> Bool {
   if passage[at].is_rule { return not passage[at - 1].is_rule }
   found.is_anchor(at) or (found.is_member(at) and not found.is_anchor(at - 1))
 }

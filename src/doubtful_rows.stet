@@ -201,11 +201,11 @@ fn may_split_phrase(evidence: Evidence, row: Row, lacks_titles: Bool) -> Bool {
 // A table may be too badly broken for any join, and then many of its lines are out of place.
 fn shows_wrapping(evidence: Evidence, reading: [Row]) -> Bool {
   found = evidence.found
-  strays = reading.count(row => {
+  misfits = reading.count(row => {
     row.cost >= out_of_place and found.is_between_rows(row.first) and not found.is_anchor(row.first)
   })
 
-  reading.any(row => row.is_joined()) or strays * 3 >= found.anchors.size
+  reading.any(row => row.is_joined()) or misfits * 3 >= found.anchors.size
 }
 
 // Labels can also pass for a last column that no intact row has. They're few, or never repeat.

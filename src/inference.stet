@@ -24,7 +24,7 @@ pub fn gather_evidence(passage: [Shape], found: Table) -> Evidence {
   var evidence = Evidence {
     passage,
     found,
-    pattern: Layout(found.anchors.map(at => passage[at]), cut_anchors(found)),
+    pattern: Layout(found.anchors.map(at => passage[at]), open_ended_anchors(found)),
     wraps: Widths(passage[found.first..=found.last]),
   }
 
@@ -47,13 +47,13 @@ pub fn gather_evidence(passage: [Shape], found: Table) -> Evidence {
 }
 
 // The positions in `found.anchors` of those that something other than a row follows.
-fn cut_anchors(found: Table) -> Set<Int> {
-  var cut = Set<Int>()
+fn open_ended_anchors(found: Table) -> Set<Int> {
+  var open_ended = Set<Int>()
   for position, at in found.anchors {
-    if at + 1 < found.end and not found.is_member(at + 1) { cut.add(position) }
+    if at + 1 < found.end and not found.is_member(at + 1) { open_ended.add(position) }
   }
 
-  cut
+  open_ended
 }
 
 // Whether the row's last cell seems to go on in the next line, with a word that it had no room for.
@@ -126,8 +126,9 @@ fn guess_wider_layout(evidence: Evidence, positions: [Int], untitled_cost: Int) 
   anchors = evidence.found.anchors
   stretches = stretches_of(evidence, positions)
   var best: Layout? = none, least_cost = read_sample(evidence, stretches).sum(row => row.cost)
-  all_cut = cut_anchors(evidence.found)
-  cut = Set.of(List.filled_by(positions.size, at => at).filter(at => all_cut.has(positions[at])))
+  all_open_ended = open_ended_anchors(evidence.found)
+  open_ended =
+    Set.of(List.filled_by(positions.size, at => at).filter(at => all_open_ended.has(positions[at])))
   sample = positions.map(position => anchors[position])
   var tried = Set<List<(Int, Int)>>()
   for anchor in sample {
@@ -136,7 +137,7 @@ fn guess_wider_layout(evidence: Evidence, positions: [Int], untitled_cost: Int) 
     for sketch in sketches_from(evidence, anchor, end) {
       guess = Layout(
         sample.map(at => if at == anchor { sketch.shape() } else { evidence.passage[at] }),
-        cut,
+        open_ended,
       )
       edges = guess.columns.map(column => (column.start, column.end))
       if not adds_columns(evidence.pattern, guess) or tried.has(edges) { continue }
@@ -226,7 +227,7 @@ fn read_all(evidence: Evidence) -> List<Row> {
   best_reading(find_choices(evidence, evidence.found.first, evidence.found.end))
 }
 
-// The mended rows show the alignment and the contents of the columns that were cut off.
+// The mended rows show the alignment and the contents of the columns that the wrap took away.
 fn layout_of(evidence: Evidence, reading: [Row]) -> Layout {
   anchored = reading.filter(row => evidence.found.is_example(row.first))
   Layout(anchored.map(row => row.shape()))

@@ -42,7 +42,7 @@ test "a row that broke inside a cell shows where the next column was" {
     """
 }
 
-test "one stray line doesn't make a new column" {
+test "one odd line doesn't make a new column" {
   intact = """
     Invoice   Customer              Issued       Due
     A-1001    Acme Ltd              2027-01-04   2027-02-04

@@ -9,7 +9,7 @@ pub data Contents {
   numbers: Int = 0,
   running_text: Int = 0,  // cells that begin with a plain word in lowercase
   phrases: Int = 0,       // cells of several words
-  single_words: Int = 0,  // cells of one word, not counting those that a wrap may have cut
+  single_words: Int = 0,  // cells of one word, not counting those that a wrap may have broken
   most_words: Int = 0,
   has_inner_capitals: Bool = false,
   widths: Set<Int> = Set(),
@@ -41,9 +41,9 @@ pub fn Cell.notation(self) -> List<u8> {
   @words[0].text.filter(byte => not byte.is_digit() and byte != ',')
 }
 
-// The first row that isn't a rule is taken to be the heading. `cut` has the indexes of the rows
-// whose last cells may go on in a fragment.
-pub fn Layout.new(rows: [Shape], cut: Set<Int> = Set()) -> Layout {
+// The first row that isn't a rule is taken to be the heading. `open_ended` has the indexes of the
+// rows whose last cells may go on in a fragment.
+pub fn Layout.new(rows: [Shape], open_ended: Set<Int> = Set()) -> Layout {
   spans = column_spans(rows)
   heading = rows.find_where(row => not row.is_rule)
   var cells = List.filled(spans.size, List<Cell>()), contents = List.filled(spans.size, Contents {})
@@ -51,7 +51,7 @@ pub fn Layout.new(rows: [Shape], cut: Set<Int> = Set()) -> Layout {
     for words in row.words.chunks_by(word => span_of(spans, word.start)) {
       column = span_of(spans, words[0].start)
       cell = Cell { words, column }
-      is_whole = cell.end() < row.end or not cut.has(at)
+      is_whole = cell.end() < row.end or not open_ended.has(at)
       if at != heading and not row.is_rule { contents[column].add(cell, is_whole) }
       cells[column].push(cell)
     }

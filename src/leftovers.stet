@@ -31,8 +31,8 @@ pub fn find_leftovers(evidence: Evidence, reading: [Row]) -> List<Int> {
 
     // In a table that was wrapped, even a remark could be the rest of the last row.
     if is_last_remark and not is_mended { break }
-    if is_row(evidence, above, line, is_mended) { continue }
-    is_piece = could_be_overflow(evidence, above, line, is_mended)
+    if stands_as_row(evidence, above, line, is_mended) { continue }
+    is_piece = could_be_rest_of_row(evidence, above, line, is_mended)
     if at <= evidence.found.last {
       if is_piece { leftovers.push(at) }
       continue
@@ -48,7 +48,7 @@ pub fn find_leftovers(evidence: Evidence, reading: [Row]) -> List<Int> {
   leftovers
 }
 
-fn is_row(evidence: Evidence, above: Row, line: Shape, is_mended: Bool) -> Bool {
+fn stands_as_row(evidence: Evidence, above: Row, line: Shape, is_mended: Bool) -> Bool {
   at = above.end()
   if line.is_rule { return not above.is_rule() or line.end == above.width() }
 
@@ -65,7 +65,7 @@ fn is_row(evidence: Evidence, above: Row, line: Shape, is_mended: Bool) -> Bool 
 
 // A mended table was wrapped, perhaps more than once or in a long gap, so there a short line above
 // doesn't show that the break was meant. Only a full row with room to spare does.
-fn could_be_overflow(evidence: Evidence, above: Row, line: Shape, is_mended: Bool) -> Bool {
+fn could_be_rest_of_row(evidence: Evidence, above: Row, line: Shape, is_mended: Bool) -> Bool {
   not evidence.wraps.had_room(above.shape(), line)
     or (is_mended and above.width() <= evidence.pattern.last_column_start())
 }

@@ -132,7 +132,7 @@ test "the text after a table isn't taken for the end of its last cell" {
     """)
 }
 
-test "a column of phrases is mended even if each was cut after its first word" {
+test "a column of phrases is mended even if each wrapped after its first word" {
   broken = """
     Order  Shipped on    Quantity      Total  Buyer
     1001   2027-01-04           2      10.00  Acme
@@ -262,7 +262,7 @@ test "justified prose isn't taken for a table" {
     """)
 }
 
-test "nor is wrapped prose with stray double spaces" {
+test "nor is wrapped prose with scattered double spaces" {
   expect is_left_alone("""
     > The requirement to provide Installation  Information does not
     > include  a

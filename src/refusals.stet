@@ -116,7 +116,7 @@ pub fn shortened(evidence: Evidence, reading: [Row], sizes: [Int]) -> List<Row> 
     )
     invariant every done in shorter {
       rows.is_fair(evidence.passage, done)
-        and rows.spares_prose(evidence.passage, evidence.found, done)
+        and rows.spares_protected_lines(evidence.passage, evidence.found, done)
     }
 
     shorter.append(split_row(evidence.passage, row, sizes[position]))

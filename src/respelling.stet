@@ -24,10 +24,10 @@ pub fn even_out_prefixes(edit edits: [Edit], source: [Line], evidence: Evidence,
     at = row.first
     if at < found.first or at > found.last or edits[at] is not :keep { continue }
     if is_set_apart(evidence.passage, found, at) or is_stray(source, at) { continue }
-    is_row = found.is_member(at) or row.is_joined() or not row.pieces[0].is_plain_text()
+    needs_lining_up = found.is_member(at) or row.is_joined() or not row.pieces[0].is_plain_text()
     spacing =
       respacing(evidence.passage[at].has_spaced_prefix, evidence.passage[top].has_spaced_prefix)
-    if is_row and (source[at].quote != source[top].quote or spacing is not :same) {
+    if needs_lining_up and (source[at].quote != source[top].quote or spacing is not :same) {
       edits[at] = :respell(top, spacing)
     }
   }

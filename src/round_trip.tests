@@ -177,7 +177,7 @@ fn justify(edit rng: Rng, line: Str, width: Int) -> Text {
   words.join(" ")
 }
 
-test "no paragraph is changed, whether it's justified or has stray spaces" {
+test "no paragraph is changed, whether it's justified or has extra spaces" {
   set_time_limit(120s)
   is_justified = each(false, true)
   for seed in 0..300 {

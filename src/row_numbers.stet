@@ -29,7 +29,7 @@ pub fn number_rows(all_lines: [Line], plans: [Plan], all_doubts: [Doubt]) -> Lis
         shape = on_screen(line)
         if not is_authored(line) {
           number += 2
-        } else if not is_later_stray and begins_row(shape, row, takes_piece) {
+        } else if not is_later_stray and gets_own_number(shape, row, takes_piece) {
           number += 1
           row_start = at
           row = shape
@@ -48,7 +48,7 @@ pub fn number_rows(all_lines: [Line], plans: [Plan], all_doubts: [Doubt]) -> Lis
 }
 
 // A listing's row may be single-spaced, and then only the row above tells it from a label.
-fn begins_row(line: Shape, row_above: Shape, takes_piece: Bool) -> Bool {
+fn gets_own_number(line: Shape, row_above: Shape, takes_piece: Bool) -> Bool {
   if line.is_rule or line.words.is_empty() { return false }
   if takes_piece or line.cell_count() > 1 { return true }
   words_line_up(line, row_above) or has_edges_of(row_above, line)

@@ -71,15 +71,18 @@ pub spec fn is_fair(passage: [Shape], row: Row) -> Bool {
     }
 }
 
-// A remark, or else a sentence, a sign-off or a count above the table's first row or under its
-// last.
-pub spec fn is_prose(passage: [Shape], found: Table, at: Int) -> Bool {
+// A line that the table may not join:
+// - a remark, or any line after one that's under the last row
+// - a line of an intact table with bars
+// - a sentence, a sign-off or a count, above the first row or under the last
+pub spec fn is_protected(passage: [Shape], found: Table, at: Int) -> Bool {
   if rules.is_set_apart(passage, found, at) { return true }
   (at < found.first or at > found.last)
     and passage.get(at) is some(line)
     and costs.reads_as_prose(line)
 }
 
-pub spec fn spares_prose(passage: [Shape], found: Table, row: Row) -> Bool {
-  row.pieces.size == 1 or every at in row.first..end_of(row) { not is_prose(passage, found, at) }
+pub spec fn spares_protected_lines(passage: [Shape], found: Table, row: Row) -> Bool {
+  row.pieces.size == 1
+    or every at in row.first..end_of(row) { not is_protected(passage, found, at) }
 }

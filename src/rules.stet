@@ -113,7 +113,7 @@ pub spec fn ReadTable.spares_the_rest(self, passage: [Shape]) -> Bool {
     found.first - 8 <= row.first
       and end_of(row) - 1 <= found.last + 8
       and rows.is_fair(passage, row)
-      and rows.spares_prose(passage, found, row)
+      and rows.spares_protected_lines(passage, found, row)
   }
 }
 
@@ -123,7 +123,7 @@ pub spec fn is_fair_reading(passage: [Shape], found: Table, reading: [Row]) -> B
     found.first - 8 <= row.first
       and end_of(row) <= found.end
       and rows.is_fair(passage, row)
-      and rows.spares_prose(passage, found, row)
+      and rows.spares_protected_lines(passage, found, row)
   }
 }
 

@@ -4,7 +4,7 @@ import ./evidence { Evidence }
 import ./fragments
 import ./layout { Cell }
 import ./remarks { is_set_apart }
-import ./rows { Row, end_of, is_fair, is_prose, spares_prose }
+import ./rows { Row, end_of, is_fair, is_protected, spares_protected_lines }
 import ./shapes { Shape }
 import ./table_ends { end_of_rows, has_its_last_cell }
 import ./tables { max_fragments }
@@ -30,10 +30,11 @@ pub spec fn is_undercut(row: Row, rivals: [Row]) -> Bool {
   rivals.any(rival => rival.pieces.size == row.pieces.size - 1 and rival.cost < row.cost)
 }
 
-// A row that takes in prose is only offered so that a near miss can be noted.
+// A row that takes in a protected line is only offered so that a near miss can be noted.
 spec fn may_offer(evidence: Evidence, row: Row, rivals: [Row]) -> Bool {
-  spares_prose(evidence.passage, evidence.found, row)
-    or (is_prose(evidence.passage, evidence.found, end_of(row) - 1) and is_undercut(row, rivals))
+  spares_protected_lines(evidence.passage, evidence.found, row)
+    or (is_protected(evidence.passage, evidence.found, end_of(row) - 1)
+      and is_undercut(row, rivals))
 }
 
 // Its last line costs nothing alone, so the row can't be in the best reading.
@@ -53,7 +54,7 @@ pub fn find_choices(evidence: Evidence, start: Int, end: Int) -> Choices {
   claim every rivals in result { rivals.size > 0 and rivals[0].pieces.size == 1 }
   claim every at, rivals in result {
     every row in rivals {
-      spares_prose(evidence.passage, evidence.found, row) or must_lose(result, at, row)
+      spares_protected_lines(evidence.passage, evidence.found, row) or must_lose(result, at, row)
     }
   }
 
@@ -68,7 +69,7 @@ fn rows_from(evidence: Evidence, first: Int, limit: Int) -> List<Row> {
   }
 
   claim every row in result { may_offer(evidence, row, result) }
-  claim if is_prose(evidence.passage, evidence.found, first) { result[0].cost == 0 }
+  claim if is_protected(evidence.passage, evidence.found, first) { result[0].cost == 0 }
 
   var rows: List<Row> = [
     Row { first, pieces: [evidence.passage[first]], cost: cost_alone(evidence, first) },
@@ -85,7 +86,7 @@ fn rows_from(evidence: Evidence, first: Int, limit: Int) -> List<Row> {
 
     invariant every row in beam { rows.has(row) }
     invariant every row in rows { may_offer(evidence, row, rows) }
-    invariant every at in first..next - 1 { not is_prose(evidence.passage, evidence.found, at) }
+    invariant every at in first..next - 1 { not is_protected(evidence.passage, evidence.found, at) }
 
     if beam.is_empty() or not could_continue(evidence, first, next) { break }
     if next > evidence.found.last and has_its_last_cell(evidence, beam[0]) { beam.truncate(1) }
@@ -109,8 +110,8 @@ fn cost_alone(evidence: Evidence, at: Int) -> Int {
   as_row = costs.row_cost(evidence.pattern, cells, evidence.is_top_row(at))
   if line.cell_count() > 1 { return as_row }
   if line.is_rule or line.start >= evidence.pattern.columns[0].end { return 0 }
-  as_stray = costs.stray_cost(evidence.pattern, line, evidence.found.is_between_rows(at))
-  if fills_columns(cells) { min(as_row, as_stray) } else { as_stray }
+  as_lone_line = costs.lone_line_cost(evidence.pattern, line, evidence.found.is_between_rows(at))
+  if fills_columns(cells) { min(as_row, as_lone_line) } else { as_lone_line }
 }
 
 // A row of long cells has only single spaces, and is told from prose by where those are.
@@ -173,7 +174,7 @@ spec fn extends(evidence: Evidence, longer: Row, row: Row) -> Bool {
   longer.first == row.first
     and longer.pieces.size == row.pieces.size + 1
     and (row.pieces.size == 0 or longer.pieces[0] == row.pieces[0])
-    and (not is_prose(evidence.passage, evidence.found, end_of(row)) or longer.cost > row.cost)
+    and (not is_protected(evidence.passage, evidence.found, end_of(row)) or longer.cost > row.cost)
 }
 
 fn extensions(evidence: Evidence, row: Row, fragment: Shape) -> List<Row> {
@@ -253,7 +254,7 @@ fn extended(evidence: Evidence, row: Row, piece: Shape) -> Row? {
   longer
 }
 
-// The last piece must put a cell under a column, unless it only finishes one that the wrap cut.
+// The last piece must put a cell under a column, unless it only finishes one that the wrap broke.
 fn has_support(evidence: Evidence, row: Row, cells: [Cell]) -> Bool {
   piece = row.pieces[row.pieces.size - 1]
   first_new = cells.find_where(cell => cell.start() >= piece.start)

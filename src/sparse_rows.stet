@@ -44,12 +44,12 @@ fn rows_of_intact_table(passage: [Shape], found: Table) -> List<Int> {
   while to < candidates.size and share_columns(passage, candidates[from..to + 1]) { to += 1 }
   while from > 0 and share_columns(passage, candidates[from - 1..to]) { from -= 1 }
   rows = candidates[from..to].filter(at => not found.is_anchor(at))
-  if could_be_overflow(passage, found, rows) { [] } else { rows }
+  if recur_like_fragments(passage, found, rows) { [] } else { rows }
 }
 
 // Fragments are much alike, so if one keeps to the columns by chance, they all may. They're short
 // lines under about every other row.
-fn could_be_overflow(passage: [Shape], found: Table, lines: [Int]) -> Bool {
+fn recur_like_fragments(passage: [Shape], found: Table, lines: [Int]) -> Bool {
   if lines.size < 2 or lines.size * 2 < found.anchors.size { return false }
   longest = found.anchors.map(at => passage[at].end).max() else panic("a table has an anchor")
   every position, at in lines {

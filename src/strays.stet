@@ -101,7 +101,7 @@ fn is_under_row(all_lines: [Line], at: Int) -> Bool {
   for above in reverse max(at - 1 - usual_fragments, 0)..at {
     line = all_lines[above]
     if line.depth() != all_lines[at - 1].depth() { break }
-    if is_row(all_lines, above) { return true }
+    if could_have_overflowed(all_lines, above) { return true }
     if not is_authored(line) or not could_be_piece(line) { break }
   }
 
@@ -109,7 +109,7 @@ fn is_under_row(all_lines: [Line], at: Int) -> Bool {
 }
 
 // A short line, or one with a single wide space, is a row only if it lines up with one nearby.
-fn is_row(all_lines: [Line], at: Int) -> Bool {
+fn could_have_overflowed(all_lines: [Line], at: Int) -> Bool {
   if not is_authored(all_lines[at]) { return false }
   row = on_screen(all_lines[at])
   if row.cell_count() < 2 { return false }

@@ -27,7 +27,7 @@ pub fn ends_like_a_row(evidence: Evidence, at: Int) -> Bool {
     or evidence.found.anchors[1..].last_items(rows_compared).any(next_row => {
       above = evidence.passage[next_row - 1].words
       above.find_last_where(word => word.opens_cell) is some(start)
-        and costs.are_alike(above[start..], line.words)
+        and costs.could_share_column(above[start..], line.words)
     })
 }
 

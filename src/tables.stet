@@ -154,8 +154,7 @@ pub fn agreement(a: Shape, b: Shape) -> Int {
   if keeps_to_columns(a, b) or keeps_to_columns(b, a) { shared_edges(a, b) } else { 0 }
 }
 
-// Stray wide spaces can line up by chance, so the fewer the rows, the more like a table they must
-// be.
+// Wide spaces can line up by chance, so the fewer the rows, the more like a table they must be.
 fn is_convincing(passage: [Shape], anchors: [Int], member_count: Int) -> Bool {
   if is_paragraph(passage, anchors) { return false }
   terse = anchors.filter(at => passage[at].is_terse())

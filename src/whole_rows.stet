@@ -41,10 +41,11 @@ fn begins_three_alike(passage: [Shape], start: Int) -> Bool {
   claim result == rules.are_whole_rows(passage, start)
 
   if start < 0 or start + 3 > passage.size { return false }
-  are_alike(passage[start], passage[start + 1]) and are_alike(passage[start], passage[start + 2])
+  have_same_kinds_of_cells(passage[start], passage[start + 1])
+    and have_same_kinds_of_cells(passage[start], passage[start + 2])
 }
 
-fn are_alike(a: Shape, b: Shape) -> Bool {
+fn have_same_kinds_of_cells(a: Shape, b: Shape) -> Bool {
   if a.text.has('|') or b.text.has('|') { return false }
   if a.has_digit_in_first_word() != b.has_digit_in_first_word() { return false }
   cells = a.lettered_cells()
