@@ -10,7 +10,6 @@ pub data Contents {
   running_text: Int = 0,  // cells that begin with a plain word in lowercase
   phrases: Int = 0,       // cells of several words
   single_words: Int = 0,  // cells of one word, not counting those that a wrap may have broken
-  most_words: Int = 0,
   has_inner_capitals: Bool = false,
   widths: Set<Int> = Set(),
   vocabulary: Set<List<u8>> = Set(),
@@ -112,7 +111,6 @@ fn Contents.add(edit self, cell: Cell, is_whole: Bool) {
   }
 
   if cell.words[1..].any(word => word.kind is :capital) { @has_inner_capitals = true }
-  @most_words = max(@most_words, cell.words.size)
   @widths.add(cell.end() - cell.start())
   for word in cell.words { @vocabulary.add(word.text) }
 }

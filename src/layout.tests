@@ -16,7 +16,9 @@ test "columns are learned with their alignment and contents" {
   expect columns.map(column => (column.start, column.end)) == [(0, 10), (11, 21), (23, 39)]
   expect columns.map(column => column.alignment) == [:left, :right, :left]
   expect columns.map(column => column.contents.numbers) == [0, 2, 0]
-  expect columns.map(column => column.contents.most_words) == [2, 1, 4]
+  expect columns.map(column => column.contents.phrases) == [1, 0, 1]
+  expect columns.map(column => column.contents.widths.keys()) == [[6, 10], [5, 4], [16, 4]]
+  expect columns.map(column => column.contents.vocabulary.size) == [3, 2, 5]
 }
 
 test "borders are columns too" {
