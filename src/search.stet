@@ -211,9 +211,8 @@ fn starts_to_try(evidence: Evidence, row: Row, fragment: Shape) -> List<Int> {
   var starts: List<Int> = [width + row.least_gap()]
   starts.push_unique(width + 1)
   cells = fragment.moved_to(0).cells()
-  for column in evidence.pattern.columns[evidence.pattern.first_column_past(width)..].first_items(
-    columns_ahead
-  ) {
+  later_columns = evidence.pattern.columns[evidence.pattern.first_column_past(width)..]
+  for column in later_columns.first_items(columns_ahead) {
     for cell in cells.first_items(2) {
       starts.push_unique(column.usual_start - cell.start)
       if not row.pieces[0].is_tabbed() { starts.push_unique(column.usual_end - cell.end) }
