@@ -1,9 +1,12 @@
 # tablemend
 
-Puts back together the tables that email quoting and line wrapping have broken.
+Customers paste aligned tables into emails. A few replies later, the rows have been wrapped and
+littered with `>` marks. tablemend is a command that puts those rows back together. It changes only
+whitespace, line breaks and quotation marks, and it tells you which rows it's unsure of.
 
-Build it with `stet build`, which writes tmp/main. It reads a plain-text email from a file or from
-standard input, and prints it with its tables mended:
+## Running it
+Build it with `stet build`, which writes tmp/main. That reads a plain-text email from a file, as in
+`tmp/main mail.txt`, or else from standard input. It prints the email with its tables mended:
 
 ```sh
 tmp/main <<'END'
@@ -29,14 +32,18 @@ END
 tablemend: line 5 (input line 6): left alone, but could belong to the row above
 ```
 
-The last line is a note, on standard error. "Spares" would have fitted on the line above, so it may
-be a label. The exit code is 0 with or without notes, 2 for a wrong option or unreadable input, and
-3 if the output or a note couldn't be written.
+The last line is a *note*, which goes to standard error and names a line that you should check. Here
+"Spares" would have fitted on the line above, so it may be a label, and it was left where it was. A
+note gives the line's number in the output first, and then its number in the input.
 
-## Overflow that lost its marks
-Many mail programs add `> ` first and wrap afterwards, so a row's overflow has fewer marks than the
-row. Such a *stray* can look just like an inline reply, so it's only joined with `--requote`. Without
-that, its note ends in "(try --requote)", unless the table is a spreadsheet or an intact one with `|`.
+The exit code is 0 with or without notes. It's 2 for a wrong option or unreadable input, and 3 if
+the output or a note couldn't be written.
+
+### Overflow that lost its marks
+Many mail programs add `> ` first and wrap afterwards, so the rest of a row has fewer marks than the
+row. Such a line is called a *stray*. It can look just like an inline reply, so it's only joined if
+you pass `--requote`. Without that, its note ends in "(try --requote)", unless the table is a
+spreadsheet or an intact one with `|`.
 
 ```sh
 tmp/main --requote <<'END'
@@ -60,18 +67,12 @@ tablemend: lines 1-5 (input lines 1-8): requoted input lines 2, 5, 8
 tablemend: line 4 (input line 6): left alone, but could belong to the row above
 ```
 
-A stray is judged as if it had its row's marks. But it stays, byte for byte, if:
-- its row is finished: that has reached the table's closing border or, where there's none, its last
-  column, which is the mended heading's if there's a heading
-- it's a remark, such as "Was this one paid?"
-- it has no space after its last `>` and its row has one, as in `>500ms`
-- no other row of the table takes a stray
+"refunded today" stays, since the row above it already has its last cell. A stray also stays if it's
+a question or a sentence, if it begins like `>500ms`, or if no other row of its table takes one.
 
-If no stray is joined, the option changes nothing but the hint.
-
-## Repeated notes
-Where row after row has the same trouble, one note gives all their lines, and how many notes it
-stands for:
+### Repeated notes
+Where row after row has the same trouble, the notes are gathered into a *run*. One note then gives
+all their lines, and says how many notes it stands for:
 
 ```sh
 tmp/main <<'END'
@@ -94,109 +95,108 @@ END
 tablemend: lines 3-5 (input lines 3-8), 3 times: joined by alignment alone, since no wrap width explains the break
 ```
 
-A note with other wording doesn't break such a *run*. But you can still tell which rows to check:
-- A row with no note ends a run, as a blank line does.
-- Notes that are scattered through another's run stay apart.
-- Three or more pieces that were left, with other lines between them, are listed at the end of their
-  note, as in "(at input lines 2, 4, 6)".
-- A "left alone" run ends at a line that was requoted.
+A row with no note ends a run, so every row in a run's range is worth checking. If a run is about
+three or more pieces that were left, with other lines between them, its note ends in a list such as
+"(at input lines 2, 4, 6)".
 
 ## How it decides
 It separates the messages, finds lines whose cells line up, and learns the columns and the wrap
-widths from them. Then it tries each fragment at each place where it could fit, and takes the
-reading that's most like the intact rows (src/costs.stet). A close call gets a note. Columns may be
-set apart by spaces, tabs or borders.
+widths from them. Columns may be set apart by spaces, tabs or borders. Then it tries each piece at
+each place where it could fit, and takes the reading that's most like the intact rows. A close call
+gets a note.
 
-Where only some lines have a space after their last `>`, a table is measured with and without it, and
-mended in the way that lines its rows up. So `> 99` above `>100` keeps its space.
+Some gateways don't wrap at spaces, but *cut* every long line at one width, even inside a word. The
+tool puts such pieces back where they were. It says that a cut *shows* if there's a plain sign of
+it, such as a split title or a piece that begins with a space.
 
-Two kinds of line are never joined to the line above, wherever they would fit. NOTES.md defines them,
-in rules 8 and 9:
+Two kinds of line are never joined to the line above, wherever they would fit:
 - *Whole rows* are three neighboring lines with the same kinds of cells, as in a log with unpadded
   fields or a table that was lined up by eye.
-- A *remark* is a question or a sentence among the rows. Under the last row it ends the table. The
-  exception is a table whose rows mostly end as sentences do, such as one of error messages.
+- A *remark* is a question or a sentence among the rows. The exception is a table whose rows mostly
+  end as sentences do, such as one of error messages.
 
-A table with `|` is intact, padded or not, if all its lines apart from horizontal rules have equally
-many, and are alike in whether they begin and end with one. It comes out byte for byte, with no note
-about its rows.
-
-Some gateways cut every long line at one width, even inside a word. Such a cut *shows* if a broken line
-kept a trailing space, a piece begins with a space, a horizontal rule runs on in the next line, a title
-is split, or a number is split beside its point or comma. Where none of those shows it:
-- If every piece, counting the heading's, would only lengthen the last cell above it, the table wasn't
-  cut. The pieces may be labels or wrapped words, and it's left alone or mended as any other.
-- Otherwise it may still be taken for cut, but each row in which two words were run together is named.
-
-One line that would only lengthen the last cell above it can't be told from a shell's prompt or an
-exception in a log. If that would be a table's only join, the table is left byte for byte and the
-line gets a note. So a table whose only break is inside its last cell stays broken. Two or more such
-lines can still be taken for a wrap, but a row is then named if its last piece could be a label, as
-"Credit notes" could. A row that lacks its last cell or its closing border is mended even if it's
-the only broken one.
-
-A line between the rows, or right under the last, that is neither a row nor joined to one gets a
-"left alone" note that names it, if its first word wouldn't have fitted on the line
-above. The measure is the table's longest line that has a space in it. In a mended table such a line
-is noted unless the row above has its last cell and room for that word. A sentence, a sign-off or a
-count after the last row needs no note, though a remark there can have one if it could be the rest of
-that row. Whole rows get no such note, nor do three or more neighboring lines with equally many tabs.
+NOTES.md has the exact rules.
 
 ## Limits
+Choosing a repair is guesswork, and a guess can be wrong. A row is *named* if it has any note but
+"no full row was intact" and "requoted", which sound tables get too.
+
+### A table can be changed with no note
+- A short line right under a long row looks just like the rest of that row. Pasted code with aligned
+  comments is the likeliest to have such lines.
+- Labels that are indented by one space can be added to the rows above them, since a cut in a gap
+  looks the same.
+- A label in lowercase can be joined in a table that was wrapped, and one such as "in stock" even in
+  an intact table. A label that's taken for a row's empty last cell is noted only if it's a close
+  call.
+- A lowercase word right under a title that ends at the width, as in "Item" and "name", passes for a
+  split title. The table is then taken for cut, and its labels or wrapped words can be joined.
+- Intact `printf` columns that overflow can have their rows joined. So can other ragged rows that
+  aren't whole rows by rule 8: if there are only two, or all their cells have letters, or none does.
+- A short line under the table can lengthen the last row's last cell, or fill it if it was empty.
+  The row is then named, unless the line begins with a lowercase word or looks like the other rows'
+  last cells.
+- A row that has only its first cell looks like a piece, so it can be noted or joined as one. A
+  reply with as many marks as the table can be taken for the empty cell above it.
+- A wrapped row's empty cells leave no trace, so its other cells can land a column off. That's noted
+  only where it's a close call. With no heading and no code in the first column, a row with many
+  empty cells can be joined to the one above, though rarely with no note.
+- In a table with no heading, a cell that wrapped before a capital, as in "Acme" and "Ltd", can be
+  split in two. If the table was cut and lost its trailing spaces, a split number can pass for two
+  cells.
+- A table that was cut inside its last column doesn't go back exactly unless the cut shows. A date
+  such as "2026-10-1" and "5" stays in pieces or gets a space, though usually with a note.
+- Under a row that's quoted once, the `>` of `>500ms` can't be told from a prefix. The line stays as
+  it is if the table takes strays and all its rows have a space after their marks. Elsewhere it can
+  be joined as `500ms`, without its sign. A note then says that the `>` may have meant "more than",
+  if the row has a space after its own marks.
+- Two tables that share some columns, with no blank line or sentence between them, can be taken for
+  one. Rarely, justified prose that was then wrapped is taken for a table.
+- Wrapped spreadsheet rows aren't reliably mended.
+
+### A table can stay broken with no note
+- A small wrapped table can stay broken. So can one with blank lines or titles, such as
+  "--- January ---", between its rows. A wrapped row with no neighbors is always left.
+- In a mended table, a "Subtotal" row's amount can be left on its own line, unnamed.
+- A piece that looks like a whole row, or lines up with the first columns as well as the rows do,
+  can be taken for a row.
+- Where every row's second half lines up under its first, the table is taken to have two lines to a
+  record. One whose every row broke into halves with the same `|` bars passes for intact.
+- Where nearby rows each have a piece such as `> >90 days`, only the first gets a note.
+- Only `>` is a quotation mark. A table that's quoted by name ("Ann> ") is left as it is, and so is
+  a spaced table that's quoted with `| `. A `|` before a piece is never removed.
+- Lines are joined and never split, so rows that were run together into a paragraph stay that way.
+- MIME, quoted-printable and HTML aren't decoded.
+
+### A table can be wrong, with a note
+- One line that would only lengthen the last cell above it can't be told from a shell's prompt or an
+  exception in a log. So a table whose only break is inside its last cell stays broken, though a row
+  that lacks its last cell or its closing border is mended. Two or more such lines can be taken for
+  a wrap, and a row is then named if its last piece could be a label, as "Credit notes" could.
 - With `--requote`, a short reply under an unfinished row, or under the rows of a table with no
   heading, can be taken for a cell. Rarely, a row's overflow is put a column too early, which leaves
   the row unfinished for the reply under it. So check the lines that the "requoted" note lists.
 - A stray that only lengthens an unbordered last cell stays where it is.
-- Under a row that's quoted once, the `>` of `>500ms` can't be told from a prefix. The line stays as
-  it is if the table takes strays and all its rows have a space after their marks. Elsewhere it can be
-  joined as `500ms`, without its sign. A note then says that the `>` may have meant "more than", if
-  the row has a space after its own marks.
-- Where a table was cut at a fixed width and lost its trailing spaces, "monit" and "or" look just like
-  "Docking" and "station". Unless the cut shows, and a split title, a rule or a column of amounts, dates
-  or codes settles it, the row is named, and may keep a space in its word. In a table with no heading, a
-  split number can pass for two cells with no note.
-- A table that was cut inside its last column doesn't go back exactly unless the cut shows. A date such
-  as "2026-10-1" and "5" stays in pieces or gets a space, usually with a note.
-- A wrapped table can pass for a cut one if its last title wrapped too. "872.01 USD" then comes out as
-  `872.01USD`, with a note that it's "unclear whether the break was inside a word".
-- A cut can seem to show where there was none, and then a label or a wrapped word can be joined with no
-  note. That takes an indented label, or a lowercase word right under a title that ends at the width, as
-  in "Item" and "name".
-- A short line under the table can still lengthen the last row's last cell, or fill it if it was empty.
-  The row is then named, unless the line begins with a lowercase word or looks like the other rows' last
-  cells.
-- In a table with no heading, a cell that wrapped before a capital, as in "Acme" and "Ltd", can be split
-  in two with no note. Under a heading, a joined row with too many cells is always named.
-- A wrapped row's empty cells leave no trace, so its other cells can land a column off. That's noted
-  where it's a close call. With no heading and no code in the first column, a row with many empty cells
-  can still be joined to the one above, rarely with no note.
-- A row that has only its first cell looks like a piece, so it can be noted or joined as one. A reply
-  with as many marks as the table can be taken for the empty cell above it.
-- Wrapped spreadsheet rows aren't reliably mended.
-- Only `>` is a quotation mark. A table that's quoted by name ("Ann> "), or a spaced one that's quoted
-  with "| ", is left with no note.
-- Labels that are indented by one space can be added to the rows above them, with no note.
-- A label such as "in stock" passes for a piece that's tied on. One that's taken for a row's empty last
-  cell is noted only if it's a close call.
-- A wrapped row with no neighbors is left with no note. So is a table where every row's second half lines
-  up under its first, which is taken to have two lines to a record.
-- Lines are joined and never split, so rows that were run together into a paragraph stay that way.
-- MIME, quoted-printable and HTML aren't decoded.
-- A piece that looks like a whole row can be left with no note.
-- A table whose every row broke into halves with the same `|` bars passes for intact, and has no note.
-- Ragged rows can still be joined if they aren't whole rows by rule 8: if there are only two, or all
-  their cells have letters, or none does.
+- Where a table was cut and lost its trailing spaces, "monit" and "or" look just like "Docking" and
+  "station". Unless the cut shows, and a split title, a rule or a column of amounts, dates or codes
+  settles it, the row is named, and may keep a space in its word.
+- A wrapped table can pass for a cut one if its last title wrapped too. "872.01 USD" then comes out
+  as `872.01USD`, with a note that it's "unclear whether the break was inside a word".
+
+### It can be noisy or slow
+- A ruled table that `fold -s` wrapped can get a note for each row.
+- `--requote` takes several seconds on a wrapped spreadsheet of 500 rows.
+- Ragged lines with many wide spaces and no real columns take a few seconds for 500 of them, unless
+  they're whole rows.
 
 ## What's proved
-These hold for every email on which the tool finishes. They limit what a repair can do, but don't say
-that it's right: a cell can still land under the wrong heading, or a wrapped row be joined to the row
-above, with no note that names it. "Limits" says where.
+The statements below are proved for every email on which the tool finishes. They limit what a repair
+can do, but they don't say that it's right. The numbers are those of the rules in NOTES.md.
 
 Tables, rows, columns, cells, sentences, remarks and the boundaries between messages, such as "Ann
-wrote:", are those that the tool found. Finding them is only tested. A *passage* is a stretch of lines
-at one quoting level, with no blank line or boundary in it. With `--requote`, it also has the strays
-of a table that takes some, and choosing where it then ends is only tested. The numbers are those of
-the rules in NOTES.md.
+wrote:", are those that the tool found. Finding them is only tested. A *passage* is a stretch of
+lines at one quoting level, with no blank line or boundary in it. With `--requote`, it also has the
+strays of a table that takes some, and choosing where it then ends is only tested.
 
 ### The email
 - **Nothing is lost (1).** The command prints exactly the input's bytes, in order, apart from
@@ -207,21 +207,21 @@ the rules in NOTES.md.
 - **Only a joined stray changes level (10).** It joins a row above it that's quoted more deeply, and
   that hasn't yet reached one of the table's columns or borders. It's only tested that this is the
   closing border, or the heading's last column. A reply can be taken for such a stray.
-- **Some strays are always refused (10, 11).** None is joined if it's a remark, if it lacks its row's
-  space after the last `>`, or if no other row of its table takes one. A stray that's left in the
-  table's passage comes out byte for byte, and nothing is joined to it. It's only tested that the
-  option changes nothing if no stray is joined (11).
+- **Some strays are always refused (10, 11).** None is joined if it's a remark, if it lacks its
+  row's space after the last `>`, or if no other row of its table takes one. A stray that's left in
+  the table's passage comes out byte for byte, and nothing is joined to it. It's only tested that
+  the option changes nothing if no stray is joined (11).
 - **Some prose and some intact tables are always left alone (3):**
   - An email that comes out with as many lines as it had is unchanged, byte for byte.
   - What becomes of a passage depends on its own lines alone, whatever is mended elsewhere.
-  - A passage is unchanged if no line has two cells. That includes any whose lines all have a letter,
-    and are single-spaced printable ASCII with no `|`.
+  - A passage is unchanged if no line has two cells. That includes any whose lines all have a
+    letter, and are single-spaced printable ASCII with no `|`.
   - Three neighboring lines with the same cells in the same columns are never joined to each other.
     A passage that's all such lines is unchanged.
-  - So is a passage of three or more lines that have equally many tabs inside them, at least one, as
-    a spreadsheet's rows do.
-  - So is a passage that's one intact table with `|`, of two or more rows. Such a table is also
-    untouched among other lines, but finding it there is only tested.
+  - A passage is unchanged if it has three or more lines, and they all have equally many tabs inside
+    them, at least one, as a spreadsheet's rows do.
+  - A passage is unchanged if it's one intact table with `|`, of two or more rows. Such a table is
+    also untouched among other lines, but finding it there is only tested.
   - A table's joins stay within eight lines of its rows, and never take a sentence, a sign-off or a
     count from above its first row or under its last.
   - A line that takes no part in a join can only have its prefix respelled, and only inside a table
@@ -232,64 +232,58 @@ the rules in NOTES.md.
 - **A remark is untouched (9).** It keeps its own line and its prefix. If it's under a table's last
   row, that table joins nothing below it. That leaves out the tables whose rows end as sentences do,
   and the eight lines on each side of them.
-- **Nothing is written on a horizontal rule (14).** No row is made of both a rule and another line that
-  has a letter or a digit. For those outside ASCII, that's only tested.
+- **Nothing is written on a horizontal rule (14).** No row is made of both a rule and another line
+  that has a letter or a digit. For those outside ASCII, that's only tested.
 - **No table is changed for one line that only lengthens a last cell (6).** After a number, a word
   that lines up with one in every other row counts as a new cell, as a listing's file name does.
 
 ### The notes
-A *doubt* is the tool's finding that some lines need a note. Repeated doubts are then gathered into
-runs.
+A *doubt* is the tool's finding that some lines need a note.
 
 - **Every doubt within a passage has a note (5),** with its wording. The note gives just the doubt's
   input lines, or else is a run that covers them. "Requoted" and "no full row" notes are never runs.
-- **Each line that changed level is listed in a "requoted" note (12).** It's only tested that a table
-  has one such note, with the right ranges and no other lines.
+- **Each line that changed level is listed in a "requoted" note (12).** It's only tested that a
+  table has one such note, with the right ranges and no other lines.
 - **A piece that's left has a "left alone" note (7).** That's for the lines between a mended table's
   rows, and the one right under the last, within the passage. It leaves out:
-  - a line that lines up as a row, looks like a whole row or a spreadsheet's, has the same `|` bars as
-    the rest of its table, or is a horizontal rule
+  - a line that lines up as a row, looks like a whole row or a spreadsheet's, has the same `|` bars
+    as the rest of its table, or is a horizontal rule
   - a line under a full row that had room for its first word
   - under the last row, prose, a new heading and a single capitalized word
 - **Within a passage, some lines are never doubted as pieces (3, 8, 12):** a whole row, a requoted
-  line, a line of an intact table with `|`, and any of three neighboring lines with equally many tabs.
-  A run's range can still cover one, though it's tested not to cover a requoted line. It's only tested
-  that a table with `|` has no other note about its rows.
+  line, a line of an intact table with `|`, and any of three neighboring lines with equally many
+  tabs. A run's range can still cover one, though it's tested not to cover a requoted line. It's
+  only tested that a table with `|` has no other note about its rows.
 - **A row that may have lost a "more than" sign has a note that says so (5).** That's any row with a
   space after its last `>` that takes a piece with a digit right after its own.
 - **A row in which two words were run together is named (5),** unless its table's cut was found to
-  show. That's any join with no space, except at a border or in a rule. Telling whether a cut shows is
-  only tested, as are the note's wording and that a table whose pieces add no cell isn't taken for cut
-  without that (15).
+  show. That's any join with no space, except at a border or in a rule. Telling whether a cut shows
+  is only tested, as are the note's wording and that a table whose pieces add no cell isn't taken
+  for cut without that (15).
 - **Gathering doubts into runs loses none (13).** The runs' counts add up to the number of doubts.
   Every row in a run's range has some doubt, though it may be one with other wording.
 - **If a note can't be written, the exit code isn't 0.**
-
-The rest is only tested: that each run is printed once, the notes' order and output line numbers,
-that repeats are gathered at all (13), and that a run lists its pieces where its range doesn't name
-them. So are the notes on pieces outside their row's passage, which include every "(try --requote)",
-and that a joined row with more cells than its heading is named (5).
 
 The claims are on `main` (src/main.stet), `mend` (src/mend.stet), `plan_repairs` (src/repairs.stet)
 and `find_runs` (src/runs.stet), in the terms of src/writing.stet and src/rules.stet.
 
 ## What's only tested
-Choosing the repairs is guesswork. So it's only tested that rows come back aligned (4), behind any
-mix of prefixes, that other prose and other intact tables are left alone, such as one with labels or
-empty cells, and that a doubtful row is seen to be so (5). Reading the input, and that the tool
-neither crashes nor hangs, are only tested too. The tests include made-up emails and invoices that are
-wrapped up to three times, invoices with section labels, neighboring tables, file listings,
-spreadsheets, justified prose, ragged tables, remarks, threads that were quoted before they were
-wrapped, inline replies, a log of 8,000 entries and tables of 20,000 rows, with and without strays.
-Drawn tables are also cut at a fixed width, given empty cells, unpadded bars, labels under their amounts
-or a line under them, and checked row by row.
+Beside the exceptions above, these things are only tested:
+- Wrapped rows come back aligned (4), behind any mix of prefixes.
+- Other prose and other intact tables are left alone (3), such as a table with labels or empty
+  cells.
+- A doubtful row is seen to be doubtful, and a joined row with more cells than its heading is named
+  (5).
+- A piece outside its row's passage is noted. That includes every note that says "(try --requote)".
+- Repeated notes are gathered at all (13), each run is printed once, and a run lists its pieces
+  where its range doesn't name them.
+- The notes come in order, with the right line numbers for the output.
+- The input is read rightly, and the tool neither crashes nor hangs.
 
-A guess can be wrong. The usual mistake is a short line right under a long row, which looks just
-like that row's overflow or its missing last cell. Pasted code with aligned comments is the
-likeliest to have those, and a label in lowercase can be joined with no note in a table that was
-wrapped. Two tables that share some columns, with no blank line or sentence between, can be taken for
-one. Rarely, justified prose that was then wrapped is taken for a table, or a piece lines up with the
-first columns as well as the rows do. It's then taken for a row, and has no note.
+The tests draw thousands of tables. They wrap them up to three times, cut them or quote them first,
+add labels, remarks, replies and empty cells, and check the result row by row. They also try file
+listings, spreadsheets, justified prose and ragged tables. test/run.sh runs the built program on
+tables of 20,000 rows and a log of 8,000 entries. The helpers that the tests share are in
+src/testing.
 
-Ragged lines with many wide spaces and no real columns are slow, unless they're whole rows: a few
-seconds for 500 of them.
+To check all of this, run `stet prove --thorough` and then `stet test --thorough --scripts`.
